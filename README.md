@@ -1,0 +1,3 @@
+# wear
+
+Ages a test folder toward a profile, and checks that every byte survives.
