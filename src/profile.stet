@@ -13,8 +13,8 @@ const max_depth = 100
 // This leaves the simulated clock room for billions of lifetimes, end to end.
 const max_lifetime = 100 * 365 * 24 * 60 * 60
 
+// A number of entries, or a weight.
 pub type Count = Int where 0 <= it <= 1_000_000_000
-pub type Weight = Int where 0 <= it <= 1_000_000_000
 pub type Percent = Int where 0 <= it <= 100
 
 pub data Profile {
@@ -23,7 +23,7 @@ pub data Profile {
   folders: Count = 0,
   sizes: List<SizeClass>,
   lifetimes: List<LifetimeClass>,
-  depths: List<Weight> = [1],  // The first weight is for files at the top of the tree.
+  depths: List<Count> = [1],  // The first weight is for files at the top of the tree.
   holes: Holes = Holes {},
   links: Links = Links {},
   activity: Activity = Activity {},
@@ -34,8 +34,8 @@ pub Profile is Json
 pub data Limits { bytes: WrittenSize, entries: Count }
 
 // A class starts just above the one before it.
-pub data SizeClass { up_to: WrittenSize, weight: Weight }
-pub data LifetimeClass { up_to: WrittenSpan, weight: Weight }
+pub data SizeClass { up_to: WrittenSize, weight: Count }
+pub data LifetimeClass { up_to: WrittenSpan, weight: Count }
 
 // In each of `files` files, about `percent` of the pieces of size `piece` are holes.
 pub data Holes {
@@ -47,12 +47,7 @@ pub data Holes {
 pub data Links { hard: Count = 0, symbolic: Count = 0 }
 
 // How often each way of filling a gap among the files is tried.
-pub data Activity {
-  create: Weight = 45,
-  copy_file: Weight = 10,
-  grow: Weight = 30,
-  move: Weight = 15,
-}
+pub data Activity { create: Count = 45, copy_file: Count = 10, grow: Count = 30, move: Count = 15 }
 
 pub Activity is Json { copy_file as "copy" }
 
