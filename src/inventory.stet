@@ -12,7 +12,8 @@ pub type Id = Int where it >= 0
 // The top of the tree, which isn't an entry.
 pub const top: Id = 0
 
-pub data Entry { folder: Id, kind: Kind }
+// A folder doesn't expire. It's removed when the last thing in it leaves.
+pub data Entry { folder: Id, kind: Kind, expires: Seconds? = none }
 
 pub type Kind =
   | folder(depth: Size)  // the depth of the files in it

@@ -1,0 +1,107 @@
+// The whole state of an aging tree: the inventory, the simulated clock, and the counts that steer
+// the next operation. The planner picks from the Sets by position, so their order is state too.
+import ./inventory { Entry, File, Id, Inventory, top }
+import ./target { Class, Target }
+import ./units { Seconds }
+
+// Operations are numbered from 1, and a new entry's id is its operation's number.
+pub data Operation { number: Id, time: Seconds, action: Action }
+
+pub type Action = add(Entry) | remove(Id)
+
+pub data Expiry { time: Seconds, id: Id }
+
+pub type Model {
+  pub readonly seed: u64,
+  pub readonly target: Target,
+  pub readonly operations: Id = 0,  // how many have been applied
+  pub readonly clock: Seconds = 0,
+  pub readonly inventory: Inventory,
+  pub readonly files: Size = 0,
+  pub readonly files_by_class: List<List<Set<Id>>>,
+  pub readonly files_by_depth: List<Size>,
+  pub readonly folders_by_depth: List<Set<Id>>,
+  pub readonly emptied_folder: Id? = none,  // one that the last operation left empty
+  child_counts: Map<Id, Size> = Map(),      // of the folders that aren't empty
+  expiries: Heap<Expiry> = Heap(),
+}
+
+pub fn Model.new(seed: u64, take target: Target) -> Model {
+  var folders_by_depth = target.folders_by_depth.map(_ => Set<Id>())
+  folders_by_depth[0].add(top)
+  Model {
+    seed,
+    inventory: Inventory(target.allowance),
+    files_by_class: target.files_by_class.map(row => row.map(_ => Set<Id>())),
+    files_by_depth: List.filled(target.files_by_depth.size, 0),
+    folders_by_depth,
+    target,
+  }
+}
+
+pub fn Model.files_in(self, class: Class) -> read Set<Id> {
+  @files_by_class[class.size][class.lifetime]
+}
+
+pub fn Model.next_expiry(self) -> Expiry? { try @expiries.peek() }
+
+// At the same moment the younger entry goes first, so a hard link never outlives its file.
+fn is_sooner(a: Expiry, b: Expiry) -> Bool { (a.time, b.id) < (b.time, a.id) }
+
+pub fn Model.apply(edit self, operation: Operation) {
+  require operation.number == @operations + 1, operation.time >= @clock
+
+  (@operations, @clock, @emptied_folder) = (operation.number, operation.time, none)
+  match operation.action {
+    :add(entry) => {
+      @enter(operation.number, entry)
+      if entry.expires is some(time) {
+        @expiries.push(Expiry { time, id: operation.number }, is_sooner)
+      }
+    }
+    :remove(id) => if @withdraw(id).expires is not none {
+      if @expiries.pop(is_sooner)?.id != id { panic("entries expire in order") }
+    }
+  }
+}
+
+fn Model.enter(edit self, id: Id, entry: Entry) {
+  @inventory.add(id, entry)
+  @child_counts.get_or_insert(entry.folder, 0) += 1
+  match entry.kind {
+    :folder(depth) => @folders_by_depth[depth].add(id)
+    :file(file) => {
+      class = @class_of(file)
+      @files += 1
+      @files_by_class[class.size][class.lifetime].add(id)
+      @files_by_depth[@inventory.depth(entry.folder)] += 1
+    }
+    :hard_link(_) | :symlink(_) => {}
+  }
+}
+
+fn Model.withdraw(edit self, id: Id) -> Entry {
+  entry = @inventory.remove(id)
+  @child_counts[entry.folder] -= 1
+  if @child_counts[entry.folder] == 0 {
+    @child_counts.swap_remove(entry.folder)
+    if entry.folder != top { @emptied_folder = entry.folder }
+  }
+
+  match entry.kind {
+    :folder(depth) => @folders_by_depth[depth].swap_remove(id)
+    :file(file) => {
+      class = @class_of(file)
+      @files -= 1
+      @files_by_class[class.size][class.lifetime].swap_remove(id)
+      @files_by_depth[@inventory.depth(entry.folder)] -= 1
+    }
+    :hard_link(_) | :symlink(_) => {}
+  }
+
+  entry
+}
+
+fn Model.class_of(self, file: File) -> Class {
+  Class { size: @target.size_class(file.recipe.size), lifetime: file.lifetime_class }
+}

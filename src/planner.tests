@@ -1,0 +1,64 @@
+// These count what's in the inventory, and don't trust the model's own counts.
+import ./fixtures { model_of, small_profile }
+
+fn files(model: Model) -> List<(Text, File)> {
+  model.inventory.entries.filter_map((id, entry) => {
+    :file(file) = entry.kind else return none
+    (model.inventory.path(id), file)
+  })
+}
+
+// The small profile's mix, worked out by hand.
+fn expect_small_target(model: Model) {
+  all = files(model)
+  sizes = [0, 100, 8192, 16384].map(limit => all.count(((_, file)) => file.recipe.size <= limit))
+  expect sizes == [2, 6, 8, 12]
+  expect [0, 1, 2, 3].map(depth => all.count(((path, _)) => path.count("/") == depth))
+    == [2, 4, 0, 6]
+  expect all.count(((_, file)) => file.lifetime_class == 0) == 4
+  expect model.inventory.entries.count((_, entry) => entry.kind is :folder(_)) == 6
+}
+
+test "time passes only while the tree is on target" (seed: u64) {
+  var model = model_of(seed, small_profile())
+  for _ in 0..400 {
+    operation = next_operation(model)
+    if operation.time > model.clock { expect_small_target(model) }
+    model.apply(operation)
+  }
+
+  expect model.clock > 30
+}
+
+test "a file lives as long as its class says" (seed: u64) {
+  var model = model_of(seed, small_profile()), births = Map<Id, Seconds>()
+  for _ in 0..400 {
+    operation = next_operation(model)
+    births[operation.number] = operation.time
+    if operation.action is :remove(id) and model.inventory.entries[id].kind is :file(file) {
+      age = operation.time - births[id]
+      expect if file.lifetime_class == 0 { 1 <= age <= 10 } else { 11 <= age <= 60 }
+    }
+
+    model.apply(operation)
+  }
+}
+
+// From the least that the small profile accepts, to about what it wants.
+type TightBytes = Int where 9 * 4096 <= it <= 30 * 4096
+type TightEntries = Int where 7 <= it <= 24
+
+test "a tight allowance is kept, and the tree still ages" (
+  seed: u64,
+  bytes: TightBytes,
+  entries: TightEntries,
+) {
+  var model = model_of(seed, small_profile(bytes, entries))
+  for _ in 0..300 {
+    model.apply(next_operation(model))
+    expect model.inventory.entries.size <= entries
+    expect files(model).sum(((_, file)) => file.recipe.size) <= bytes
+  }
+
+  expect model.clock > 10
+}
