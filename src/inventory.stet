@@ -23,6 +23,12 @@ pub type Kind =
 
 pub data File { recipe: Recipe, lifetime_class: Size, modified: Seconds }
 
+pub fn File.grown_to(self, size: ByteCount, now: Seconds) -> File {
+  require size > @recipe.size
+
+  File { ..self, recipe: Recipe { ..@recipe, size }, modified: now }
+}
+
 // What an entry takes from the byte allowance.
 pub fn Kind.charge(self) -> ByteCount {
   claim if self is :file(file) { file.recipe.size <= result < file.recipe.size + 4096 }

@@ -2,12 +2,17 @@
 // the next operation. The planner picks from the Sets by position, so their order is state too.
 import ./inventory { Entry, File, Id, Inventory, top }
 import ./target { Class, Target }
-import ./units { Seconds }
+import ./units { ByteCount, Seconds }
 
 // Operations are numbered from 1, and a new entry's id is its operation's number.
 pub data Operation { number: Id, time: Seconds, action: Action }
 
-pub type Action = add(Entry) | remove(Id)
+pub type Action =
+  | add(Entry)
+  | copy_file(source: Id, Entry)
+  | grow(file: Id, size: ByteCount)
+  | move(file: Id, folder: Id)
+  | remove(Id)
 
 pub data Expiry { time: Seconds, id: Id }
 
@@ -53,11 +58,20 @@ pub fn Model.apply(edit self, operation: Operation) {
 
   (@operations, @clock, @emptied_folder) = (operation.number, operation.time, none)
   match operation.action {
-    :add(entry) => {
+    :add(entry) | :copy_file(_, entry) => {
       @enter(operation.number, entry)
       if entry.expires is some(time) {
         @expiries.push(Expiry { time, id: operation.number }, is_sooner)
       }
+    }
+    :grow(id, size) => {
+      grown = @inventory.file(id).grown_to(size, @clock)
+      entry = @withdraw(id)
+      @enter(id, Entry { ..entry, kind: :file(grown) })
+    }
+    :move(id, folder) => {
+      entry = @withdraw(id)
+      @enter(id, Entry { ..entry, folder })
     }
     :remove(id) => if @withdraw(id).expires is not none {
       if @expiries.pop(is_sooner)?.id != id { panic("entries expire in order") }
@@ -68,6 +82,7 @@ pub fn Model.apply(edit self, operation: Operation) {
 fn Model.enter(edit self, id: Id, entry: Entry) {
   @inventory.add(id, entry)
   @child_counts.get_or_insert(entry.folder, 0) += 1
+  if @emptied_folder == entry.folder { @emptied_folder = none }
   match entry.kind {
     :folder(depth) => @folders_by_depth[depth].add(id)
     :file(file) => {

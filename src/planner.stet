@@ -29,7 +29,25 @@ fn removal(model: Model) -> Action? {
 
 fn close_gap(model: Model, edit rng: Rng) -> Action? {
   if new_folder(model, edit rng) is some(action) { return action }
-  create_file(model, try neediest_class(model), edit rng)
+  fill_class(model, try neediest_class(model), edit rng)
+}
+
+type Way = create | copy_file | grow | move
+
+// Creating or copying a file closes the gap. Growing or moving one hands the gap to the place that
+// the file left. They use files with the gap's own lifetime, so that the short-lived files are the
+// busy ones, and old files lie still.
+fn fill_class(model: Model, class: Class, edit rng: Rng) -> Action {
+  activity = model.target.activity
+  weights: [Int; 4] = [activity.create, activity.copy_file, activity.grow, activity.move]
+  action: Action? = match Way.all[draw_weighted(weights, edit rng)] {
+    :create => none
+    :copy_file => copy_file(model, class, edit rng)
+    :grow => grow_file(model, class, edit rng)
+    :move => move_file(model, class, edit rng)
+  }
+
+  action else create_file(model, class, edit rng)
 }
 
 // Folders come before all else, from the top down, so there's always room for one and a parent.
@@ -99,6 +117,33 @@ fn create_file(model: Model, class: Class, edit rng: Rng) -> Action {
   :add(file_entry(model, recipe, class.lifetime, edit rng))
 }
 
+fn copy_file(model: Model, class: Class, edit rng: Rng) -> Action? {
+  source = try pick_file(model.files_by_class[class.size], edit rng)
+  recipe = model.inventory.file(source).recipe
+  if recipe.size > largest_that_fits(model) { return none }
+  :copy_file(source, file_entry(model, recipe, class.lifetime, edit rng))
+}
+
+// Grows a file into the class from the one below, or adds a little to one that's in it already.
+fn grow_file(model: Model, class: Class, edit rng: Rng) -> Action? {
+  is_from_below = class.size > 0 and rng.below(2) == 0
+  from = if is_from_below { Class { ..class, size: class.size - 1 } } else { class }
+  id = try pick(model.files_in(from), edit rng)
+  size = model.inventory.file(id).recipe.size
+  sizes = model.target.sizes[class.size]
+  low = max(sizes.low, size + 1)
+  wanted = if is_from_below { sizes.high } else { min(sizes.high, low + size / 8) }
+  high = min(wanted, size.round_up(block_size) + largest_that_fits(model))
+  if low > high { return none }
+  :grow(id, draw(Range { low, high }, edit rng))
+}
+
+fn move_file(model: Model, class: Class, edit rng: Rng) -> Action? {
+  id = try pick(model.files_in(class), edit rng)
+  folder = vacant_folder(model, edit rng)
+  if folder == model.inventory.entries[id].folder { none } else { :move(id, folder) }
+}
+
 fn file_entry(model: Model, recipe: Recipe, lifetime_class: Size, edit rng: Rng) -> Entry {
   folder = vacant_folder(model, edit rng)
   expires = draw_expiry(model, lifetime_class, edit rng)
@@ -111,3 +156,25 @@ fn draw_expiry(model: Model, lifetime_class: Size, edit rng: Rng) -> Seconds {
 
 // This uses `below`, whose results the library promises to keep from release to release.
 fn draw(range: Range, edit rng: Rng) -> Int { range.low + rng.below(range.high - range.low + 1) }
+
+// Returns the position of one of the weights.
+fn draw_weighted(weights: [Int], edit rng: Rng) -> Size {
+  var left = rng.below(weights.sum())
+  for at, weight in weights {
+    if left < weight { return at }
+    left -= weight
+  }
+
+  panic("the draw is below the sum")
+}
+
+fn pick(ids: Set<Id>, edit rng: Rng) -> Id? {
+  if ids.is_empty() { none } else { ids.key_at(rng.below(ids.size)) }
+}
+
+// Picks one file from several classes, with the same chance for each file.
+fn pick_file(classes: [Set<Id>], edit rng: Rng) -> Id? {
+  if classes.all(files => files.is_empty()) { return none }
+  at = draw_weighted(classes.map(files => Int(files.size)), edit rng)
+  pick(classes[at], edit rng)
+}

@@ -62,3 +62,47 @@ test "a tight allowance is kept, and the tree still ages" (
 
   expect model.clock > 10
 }
+
+test "only what has expired or been emptied is removed, and nothing else widens the gap" (
+  seed: u64,
+) {
+  var model = model_of(seed, small_profile())
+  for _ in 0..400 {
+    operation = next_operation(model)
+    if operation.action is :remove(id) {
+      expires = model.inventory.entries[id].expires
+      expect expires is none or expires == operation.time
+      expect not model.inventory.entries.any((_, entry) => entry.folder == id)
+    }
+
+    gap_before = size_gap(model)
+    model.apply(operation)
+    expect operation.action is :remove(_) or size_gap(model) <= gap_before
+  }
+}
+
+// How many files the small profile's size classes are away from 2, 4, 2 and 4.
+fn size_gap(model: Model) -> Int {
+  sizes = files(model).map(((_, file)) => file.recipe.size)
+  [(0, 0, 2), (1, 100, 4), (101, 8192, 2), (8193, 16384, 4)].sum(((low, high, wanted)) => {
+    (sizes.count(size => low <= size <= high) - wanted).abs()
+  })
+}
+
+test "every kind of operation happens, and folders come and go" {
+  var model = model_of(1, small_profile()), seen = Set<Text>()
+  for _ in 0..500 {
+    operation = next_operation(model)
+    seen.add(match operation.action {
+      :add(_) => "add"
+      :copy_file(_, _) => "copy"
+      :grow(_, _) => "grow"
+      :move(_, _) => "move"
+      :remove(id) => if model.inventory.entries[id].kind is :folder(_) { "rmdir" } else { "remove" }
+    })
+
+    model.apply(operation)
+  }
+
+  expect seen.size == 6
+}
