@@ -13,6 +13,9 @@ pub data Recipe { key: u64, size: ByteCount, holes: HolePattern? = none }
 // each of the others is a hole by chance.
 pub data HolePattern { piece: ByteCount, percent: Percent } where piece > 0
 
+// The size of the smallest file that has a whole hole.
+pub fn HolePattern.least_size(self) -> Int { 2 * @piece }
+
 // The definition of a file's contents. Outside its holes, it's the output of SplitMix64, which
 // can't be compressed, and differs from file to file and from place to place.
 spec fn byte_at(recipe: Recipe, offset: ByteCount) -> u8 {

@@ -23,6 +23,9 @@ pub type Model {
   pub readonly clock: Seconds = 0,
   pub readonly inventory: Inventory,
   pub readonly files: Size = 0,
+  pub readonly sparse_files: Size = 0,
+  pub readonly hard_links: Size = 0,
+  pub readonly symlinks: Size = 0,
   pub readonly files_by_class: List<List<Set<Id>>>,
   pub readonly files_by_depth: List<Size>,
   pub readonly folders_by_depth: List<Set<Id>>,
@@ -88,10 +91,12 @@ fn Model.enter(edit self, id: Id, entry: Entry) {
     :file(file) => {
       class = @class_of(file)
       @files += 1
+      if file.recipe.holes is not none { @sparse_files += 1 }
       @files_by_class[class.size][class.lifetime].add(id)
       @files_by_depth[@inventory.depth(entry.folder)] += 1
     }
-    :hard_link(_) | :symlink(_) => {}
+    :hard_link(_) => @hard_links += 1
+    :symlink(_) => @symlinks += 1
   }
 }
 
@@ -108,10 +113,12 @@ fn Model.withdraw(edit self, id: Id) -> Entry {
     :file(file) => {
       class = @class_of(file)
       @files -= 1
+      if file.recipe.holes is not none { @sparse_files -= 1 }
       @files_by_class[class.size][class.lifetime].swap_remove(id)
       @files_by_depth[@inventory.depth(entry.folder)] -= 1
     }
-    :hard_link(_) | :symlink(_) => {}
+    :hard_link(_) => @hard_links -= 1
+    :symlink(_) => @symlinks -= 1
   }
 
   entry

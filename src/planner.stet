@@ -2,8 +2,8 @@
 // the target that's furthest behind, and when no gap can be closed, it moves the clock on to the
 // next expiry.
 import random { Rng }
-import ./contents { Recipe }
-import ./inventory { Entry, File, Id }
+import ./contents { HolePattern, Recipe }
+import ./inventory { Entry, File, Id, Kind }
 import ./model { Action, Model, Operation }
 import ./profile { block_size }
 import ./target { Class, Range }
@@ -29,7 +29,11 @@ fn removal(model: Model) -> Action? {
 
 fn close_gap(model: Model, edit rng: Rng) -> Action? {
   if new_folder(model, edit rng) is some(action) { return action }
-  fill_class(model, try neediest_class(model), edit rng)
+  match try neediest_gap(model) {
+    :files(class) => fill_class(model, class, edit rng)
+    :hard_links => new_hard_link(model, edit rng)
+    :symlinks => new_symlink(model, edit rng)
+  }
 }
 
 type Way = create | copy_file | grow | move
@@ -72,17 +76,27 @@ fn Fill.is_needier_than(self, other: Fill?) -> Bool {
   (2 * @present + 1) * rival.wanted < (2 * rival.present + 1) * @wanted
 }
 
-// The class that's furthest behind, among those that have room for one more file.
-fn neediest_class(model: Model) -> Class? {
+type Gap = files(Class) | hard_links | symlinks
+
+// The part of the target that's furthest behind, among those that have room for one more entry.
+fn neediest_gap(model: Model) -> Gap? {
   if model.inventory.entries.size >= model.target.allowance.entries { return none }
-  var neediest: Class? = none, least: Fill? = none
+  var neediest: Gap? = none, least: Fill? = none
   for size, row in model.files_by_class {
     if model.target.sizes[size].low > largest_that_fits(model) { break }
     for lifetime, files in row {
       class = Class { size, lifetime }
       fill = Fill { present: files.size, wanted: model.target.files_in(class) }
-      if fill.is_needier_than(least) { (neediest, least) = (class, fill) }
+      if fill.is_needier_than(least) { (neediest, least) = (:files(class), fill) }
     }
+  }
+
+  if model.files == 0 { return neediest }
+  hard_links = Fill { present: model.hard_links, wanted: model.target.hard_links }
+  if hard_links.is_needier_than(least) { (neediest, least) = (:hard_links, hard_links) }
+  symlinks = Fill { present: model.symlinks, wanted: model.target.symlinks }
+  if symlinks.is_needier_than(least) and model.inventory.has_room_for(Kind.symlink("")) {
+    return :symlinks
   }
 
   neediest
@@ -110,23 +124,41 @@ fn pick_folder(model: Model, depth: Size, edit rng: Rng) -> Id {
   folders.key_at(rng.below(bound))
 }
 
-fn create_file(model: Model, class: Class, edit rng: Rng) -> Action {
+// The sizes that a new file in this class can have.
+fn sizes_that_fit(model: Model, class: Class) -> Range {
   sizes = model.target.sizes[class.size]
-  size = draw(Range { ..sizes, high: min(sizes.high, largest_that_fits(model)) }, edit rng)
-  recipe = Recipe { key: rng.next(), size }
+  Range { ..sizes, high: min(sizes.high, largest_that_fits(model)) }
+}
+
+// The holes for the next file in this class: none, unless the tree lacks a sparse file and this one
+// can be large enough.
+fn holes_for(model: Model, class: Class) -> HolePattern? {
+  if model.sparse_files >= model.target.holes.files { return none }
+  holes = HolePattern { piece: model.target.holes.piece.bytes, percent: model.target.holes.percent }
+  if holes.least_size() <= sizes_that_fit(model, class).high { holes } else { none }
+}
+
+fn create_file(model: Model, class: Class, edit rng: Rng) -> Action {
+  holes = holes_for(model, class)
+  sizes = sizes_that_fit(model, class)
+  low = if holes is some(pattern) { max(sizes.low, pattern.least_size()) } else { sizes.low }
+  recipe = Recipe { key: rng.next(), size: draw(Range { ..sizes, low }, edit rng), holes }
   :add(file_entry(model, recipe, class.lifetime, edit rng))
 }
 
 fn copy_file(model: Model, class: Class, edit rng: Rng) -> Action? {
   source = try pick_file(model.files_by_class[class.size], edit rng)
   recipe = model.inventory.file(source).recipe
-  if recipe.size > largest_that_fits(model) { return none }
+  if recipe.size > largest_that_fits(model) or recipe.holes != holes_for(model, class) {
+    return none
+  }
+
   :copy_file(source, file_entry(model, recipe, class.lifetime, edit rng))
 }
 
 // Grows a file into the class from the one below, or adds a little to one that's in it already.
 fn grow_file(model: Model, class: Class, edit rng: Rng) -> Action? {
-  is_from_below = class.size > 0 and rng.below(2) == 0
+  is_from_below = class.size > 0 and holes_for(model, class) is none and rng.below(2) == 0
   from = if is_from_below { Class { ..class, size: class.size - 1 } } else { class }
   id = try pick(model.files_in(from), edit rng)
   size = model.inventory.file(id).recipe.size
@@ -148,6 +180,35 @@ fn file_entry(model: Model, recipe: Recipe, lifetime_class: Size, edit rng: Rng)
   folder = vacant_folder(model, edit rng)
   expires = draw_expiry(model, lifetime_class, edit rng)
   Entry { folder, kind: :file(File { recipe, lifetime_class, modified: model.clock }), expires }
+}
+
+// A hard link goes when its file does, if not before.
+fn new_hard_link(model: Model, edit rng: Rng) -> Action {
+  file = any_file(model, edit rng)
+  folder = busy_folder(model, edit rng)
+  own_end = draw_expiry(model, model.inventory.file(file).lifetime_class, edit rng)
+  file_end = model.inventory.entries[file].expires else panic("every file expires")
+  :add(Entry { folder, kind: :hard_link(file), expires: min(own_end, file_end) })
+}
+
+// A symbolic link is left dangling if its file moves or goes, as it would be in real life.
+fn new_symlink(model: Model, edit rng: Rng) -> Action {
+  file = any_file(model, edit rng)
+  folder = busy_folder(model, edit rng)
+  text = "../".repeat(model.inventory.depth(folder)) + model.inventory.path(file)
+  expires = draw_expiry(model, model.inventory.file(file).lifetime_class, edit rng)
+  :add(Entry { folder, kind: :symlink(text), expires })
+}
+
+fn any_file(model: Model, edit rng: Rng) -> Id {
+  counts = model.files_by_class.map(row => row.sum(files => Int(files.size)))
+  row = model.files_by_class[draw_weighted(counts, edit rng)]
+  pick_file(row, edit rng) else panic("the row was drawn by its files")
+}
+
+// Picks a folder in proportion to the files in it.
+fn busy_folder(model: Model, edit rng: Rng) -> Id {
+  model.inventory.entries[any_file(model, edit rng)].folder
 }
 
 fn draw_expiry(model: Model, lifetime_class: Size, edit rng: Rng) -> Seconds {

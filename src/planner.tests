@@ -17,6 +17,9 @@ fn expect_small_target(model: Model) {
     == [2, 4, 0, 6]
   expect all.count(((_, file)) => file.lifetime_class == 0) == 4
   expect model.inventory.entries.count((_, entry) => entry.kind is :folder(_)) == 6
+  expect model.inventory.entries.count((_, entry) => entry.kind is :hard_link(_)) == 3
+  expect model.inventory.entries.count((_, entry) => entry.kind is :symlink(_)) == 2
+  expect all.count(((_, file)) => file.recipe.size >= 8192 and file.recipe.is_hole(4096)) == 2
 }
 
 test "time passes only while the tree is on target" (seed: u64) {
@@ -105,4 +108,14 @@ test "every kind of operation happens, and folders come and go" {
   }
 
   expect seen.size == 6
+}
+
+test "a hard link never outlives its file" (seed: u64) {
+  var model = model_of(seed, small_profile())
+  for _ in 0..400 {
+    model.apply(next_operation(model))
+    for _, entry in model.inventory.entries {
+      if entry.kind is :hard_link(file) { expect model.inventory.entries.has(file) }
+    }
+  }
 }
