@@ -1,5 +1,6 @@
 // What should exist in the tree. Nothing reaches the disk before it's been entered here, so this is
 // where the allowance is enforced.
+import bytes { Bytes }
 import ./contents { Recipe }
 import ./names
 import ./profile { block_size }
@@ -52,6 +53,8 @@ pub type Inventory {
 }
   claim @bytes == @entries.values().sum(entry => entry.kind.charge())
   claim @bytes <= @allowance.bytes and @entries.size <= @allowance.entries
+
+pub Inventory is Bytes
 
 pub fn Inventory.new(allowance: Allowance) -> Inventory { Inventory { allowance } }
 

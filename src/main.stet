@@ -1,19 +1,75 @@
 // The command line of `wear`.
 import cli
 import io
-import ./profile
+import system
+import ./model { Model }
+import ./profile { InvalidProfile }
+import ./state { StateError }
+import ./status
+import ./target
 
-// Ages a test folder toward a profile, and checks that every byte survives.
+// Ages a test folder toward a profile, and checks that every byte survives. TREE is the folder to
+// age, and STATE is another, where its model is kept.
 type Command =
-  | sample  // print a profile to start from
+  | sample                                       // print a profile to start from
+  | init(state: cli.File, tree: cli.File, Init)  // begin with an empty tree
+  | status(state: cli.File)                      // compare the present mix with the target
+
+data Init {
+  profile: cli.File,  // the target, in JSON
+  seed: u64,          // chooses the operations and the contents
+}
 
 Command is cli.Cli
+Init is cli.Cli { profile as "--profile FILE" }
+
+// A command that can't be carried out as it was given.
+data Refusal { reason: Text }
+
+const exit_refused: u8 = 2
+const exit_io_error: u8 = 3
 
 fn main() -> u8 {
   command = cli.read<Command>("wear") catch e { return cli.report(e) }
+  dispatch(command) catch e {
+    match e {
+      Refusal(refusal) => report(exit_refused, refusal.reason)
+      InvalidProfile(invalid) => report(exit_refused, "bad profile: {invalid.reason}")
+      StateError(error) => report(exit_refused, error.message)
+      io.Error(error) => report(exit_io_error, "{error}")
+    }
+  }
+}
+
+fn report(exit_code: u8, message: Str) -> u8 {
+  io.report(exit_code, "wear: {system.unquoted_line(message)}")
+}
+
+fn dispatch(command: Command) -> u8 {
   match command {
     :sample => io.write_stdout(profile.sample)
+    :init(state_folder, tree, options) => init(state_folder.path(), tree.path(), options)
+    :status(state_folder) => print_status(state_folder.path())
   }
 
   0
+}
+
+fn init(state_folder: Path, tree: Path, options: Init) {
+  model = Model(options.seed, target.of(profile.parse(io.read(options.profile.path()))))
+  refuse_overlap(state_folder, tree)
+  if not io.Folder.open_or_create(tree).list_names().is_empty() {
+    fail Refusal { reason: "the tree must be an empty folder, or a new one" }
+  }
+
+  state.create(state_folder, model)
+}
+
+fn refuse_overlap(state_folder: Path, tree: Path) {
+  if io.is_within(state_folder, tree) { fail Refusal { reason: "the state can't be in the tree" } }
+}
+
+fn print_status(state_folder: Path) {
+  model = state.load(state_folder).model
+  io.write_stdout("seed {model.seed}, {status.summary(model)}\n\n{status.mix(model)}")
 }

@@ -1,5 +1,6 @@
 // The whole state of an aging tree: the inventory, the simulated clock, and the counts that steer
 // the next operation. The planner picks from the Sets by position, so their order is state too.
+import bytes { Bytes }
 import ./inventory { Entry, File, Id, Inventory, top }
 import ./target { Class, Target }
 import ./units { ByteCount, Seconds }
@@ -33,6 +34,8 @@ pub type Model {
   child_counts: Map<Id, Size> = Map(),      // of the folders that aren't empty
   expiries: Heap<Expiry> = Heap(),
 }
+
+pub Model is Bytes { is_saved = true }
 
 pub fn Model.new(seed: u64, take target: Target) -> Model {
   var folders_by_depth = target.folders_by_depth.map(_ => Set<Id>())

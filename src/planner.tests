@@ -1,4 +1,5 @@
 // These count what's in the inventory, and don't trust the model's own counts.
+import bytes
 import ./fixtures { model_of, small_profile }
 
 fn files(model: Model) -> List<(Text, File)> {
@@ -117,5 +118,17 @@ test "a hard link never outlives its file" (seed: u64) {
     for _, entry in model.inventory.entries {
       if entry.kind is :hard_link(file) { expect model.inventory.entries.has(file) }
     }
+  }
+}
+
+test "a model that's saved and read back plans the same operations" (seed: u64, stop: u8) {
+  var original = model_of(seed, small_profile())
+  for _ in 0..Int(stop) { original.apply(next_operation(original)) }
+  var restored = bytes.try_decode<Model>(bytes.encode(original)) else panic("it reads back")
+  for _ in 0..200 {
+    operation = next_operation(original)
+    expect next_operation(restored) == operation
+    original.apply(operation)
+    restored.apply(operation)
   }
 }

@@ -1,0 +1,72 @@
+// The state folder, which has two files. `progress` is tiny, and is saved around every batch of
+// operations. `model` is a snapshot that may be behind it, and is brought up to date by planning
+// the operations in between again. So nothing here grows with the length of the run.
+import bytes { Bytes }
+import crc
+import io
+import ./inventory { Id }
+import ./model { Model }
+import ./planner
+
+// Operations up to `done` are safely on the drive. Those after it, up to `begun`, may be there
+// wholly, partly or not at all.
+pub data Progress { done: Id, begun: Id } where done <= begun
+
+pub Progress is Bytes { is_saved = true }
+
+// The model is as it was after the last operation that's done.
+pub data State { model: Model, begun: Id }
+
+pub table StateError | message: Str {
+  missing            | "there's no model in the state folder; make one with `wear init`"
+  exists             | "the state folder has a model already"
+  damaged            | "the state folder is damaged, or comes from another version of wear"
+}
+
+pub fn create(folder: Path, model: Model) {
+  io.make_folders(folder)
+  _lock = lock(folder)
+  if io.exists("{folder}/model") { fail StateError.exists }
+
+  // The model comes last, so a creation that's cut short can be repeated.
+  save_progress(folder, Progress { done: 0, begun: 0 })
+  save_model(folder, model)
+}
+
+// Keeps other runs out until the result is dropped.
+pub fn lock(folder: Path) -> io.Lock { io.lock("{folder}/", wait: 0s) }
+
+// This needs no lock. A snapshot is only saved after its progress, and is read before it here.
+pub fn load(folder: Path) -> State {
+  snapshot = io.read("{folder}/model") catch io.Error { reason: :missing, .. } {
+    fail StateError.missing
+  }
+
+  var model = bytes.try_decode<Model>(unseal(snapshot)) else fail StateError.damaged
+  saved = io.read("{folder}/progress")
+  progress = bytes.try_decode<Progress>(unseal(saved)) else fail StateError.damaged
+  if progress.done < model.operations { fail StateError.damaged }
+  while model.operations < progress.done { model.apply(planner.next_operation(model)) }
+  State { model, begun: progress.begun }
+}
+
+pub fn save_progress(folder: Path, progress: Progress) {
+  io.save("{folder}/progress", seal(bytes.encode(progress)))
+}
+
+pub fn save_model(folder: Path, model: Model) {
+  io.save("{folder}/model", seal(bytes.encode(model)))
+}
+
+// The checksum keeps damage to the state from being blamed on the tree.
+fn seal(take payload: List<u8>) -> List<u8> {
+  payload.put_le32(crc.crc32c(0, payload))
+  payload
+}
+
+fn unseal(sealed: [u8]) -> [u8] {
+  checksum = sealed.le32(sealed.size - 4) else fail StateError.damaged
+  payload = sealed[..sealed.size - 4]
+  if crc.crc32c(0, payload) != checksum { fail StateError.damaged }
+  payload
+}

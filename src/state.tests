@@ -1,0 +1,22 @@
+import system { FakeDisk }
+import ./fixtures { model_of, small_profile }
+
+with Fs, Disk, FileInfo, FileControl = FakeDisk.new()
+
+test "a snapshot that's behind is brought up to the progress" {
+  var model = model_of(5, small_profile())
+  create("state", model)
+  save_progress("state", Progress { done: 40, begun: 50 })
+  for _ in 0..40 { model.apply(planner.next_operation(model)) }
+  loaded = load("state")
+  expect bytes.encode(loaded.model) == bytes.encode(model) and loaded.begun == 50
+}
+
+test "a changed byte in either file is noticed" (position: u16) {
+  create("state", model_of(5, small_profile()))
+  name = each("model", "progress")
+  var saved = io.read("state/{name}")
+  saved[Int(position) % saved.size] ^= 1
+  io.save("state/{name}", saved)
+  expect load("state") fails StateError.damaged
+}
