@@ -1,4 +1,5 @@
 // These tests run the real main on a simulated machine.
+import crc
 import server/scenarios { CommandResult, check_all_or_nothing, run_command, write_file }
 import ./fixtures { small_profile }
 
@@ -44,4 +45,15 @@ test "a bad profile is refused" with scenarios {
 
 test "an init that's cut short can be repeated" with scenarios {
   on_machine(() => check_all_or_nothing(init_command, reads: ["status state"]))
+}
+
+// If this fails, trees that were aged by an earlier build no longer match their models.
+test "a seed's operations never change" with scenarios {
+  on_machine(() => {
+    _ = run_command(init_command)
+    expect run_command("log state") == CommandResult {}
+    log = run_command("log state --ops 2000").stdout
+    expect log.lines()[0] == "1 0y000d00:00:00 mkdir archive-1"
+    expect crc.crc32(0, log) == 547_167_248
+  })
 }

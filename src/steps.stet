@@ -1,0 +1,71 @@
+// An operation in terms of paths, as it's carried out on the disk and shown to people.
+import ./inventory { File, Id, Inventory }
+import ./model { Operation }
+import ./units { ByteCount, format_age }
+
+pub type Step =
+  | make_folder(path: Text)
+  | create(path: Text, File)
+  | copy_file(from: Text, to: Text, File)
+  | grow(path: Text, old_size: ByteCount, File)
+  | move(from: Text, to: Text)
+  | hard_link(path: Text, file_path: Text)
+  | symlink(path: Text, text: Text)
+  | remove(path: Text)
+
+// `before` is the inventory as it was before the operation, here and below.
+pub fn of(operation: Operation, before: Inventory) -> Step {
+  match operation.action {
+    :add(entry) => {
+      path = before.path_for(operation.number, entry)
+      match entry.kind {
+        :folder(_) => :make_folder(path)
+        :file(file) => :create(path, file)
+        :hard_link(file) => :hard_link(path, before.path(file))
+        :symlink(text) => :symlink(path, text)
+      }
+    }
+    :copy_file(source, entry) => {
+      :file(file) = entry.kind else panic("a copy is a file")
+      :copy_file(before.path(source), before.path_for(operation.number, entry), file)
+    }
+    :grow(id, size) => {
+      file = before.file(id)
+      :grow(before.path(id), file.recipe.size, file.grown_to(size, operation.time))
+    }
+    :move(id, folder) => {
+      moved = inventory.Entry { ..before.entries[id], folder }
+      :move(before.path(id), before.path_for(id, moved))
+    }
+    :remove(id) => :remove(before.path(id))
+  }
+}
+
+// The ids in whose histories the operation belongs.
+pub fn subjects(operation: Operation, before: Inventory) -> List<Id> {
+  match operation.action {
+    :add(entry) => [entry.kind.subject(operation.number)]
+    :copy_file(source, _) => [source, operation.number]
+    :grow(id, _) | :move(id, _) => [id]
+    :remove(id) => [before.entries[id].kind.subject(id)]
+  }
+}
+
+pub fn describe(operation: Operation, before: Inventory) -> Text {
+  action = match of(operation, before) {
+    :make_folder(path) => "mkdir {path}"
+    :create(path, file) => "create {path}, {describe_size(file)}"
+    :copy_file(from, to, file) => "copy {from} to {to}, {describe_size(file)}"
+    :grow(path, old_size, file) => "grow {path} from {old_size} to {describe_size(file)}"
+    :move(from, to) => "move {from} to {to}"
+    :hard_link(path, file_path) => "link {path} to {file_path}"
+    :symlink(path, text) => "symlink {path} to {text}"
+    :remove(path) => "delete {path}"
+  }
+
+  "{operation.number} {format_age(operation.time)} {action}"
+}
+
+fn describe_size(file: File) -> Text {
+  "{file.recipe.size} bytes" + if file.recipe.holes is none { "" } else { " with holes" }
+}
