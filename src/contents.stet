@@ -39,15 +39,22 @@ fn is_hole_piece(key: u64, piece: ByteCount, percent: Percent) -> Bool {
   piece == 1 or Int(data_word(~key, piece) % 100) < percent
 }
 
+// How many bytes to handle at once from `offset` on. A chunk stops at the end of its piece.
+pub fn Recipe.chunk_size(self, offset: ByteCount) -> Size {
+  require offset < @size
+
+  size = min(@size - offset, max_chunk_size)
+  if @holes is some(holes) { min(size, holes.piece - offset % holes.piece) } else { size }
+}
+
 // Puts in `chunk` the file's next bytes from `offset` on. They're all data, or all in a hole.
-pub fn Recipe.read_chunk(self, offset: ByteCount, edit chunk: List<u8>) {
+fn Recipe.read_chunk(self, offset: ByteCount, edit chunk: List<u8>) {
   require offset < @size
   claim 0 < chunk.size <= @size - offset
   claim every at in 0..chunk.size { chunk[at] == byte_at(self, offset + at) }
   claim every at in 0..chunk.size { @is_hole(offset + at) == @is_hole(offset) }
 
-  var size = min(@size - offset, max_chunk_size)
-  if @holes is some(holes) { size = min(size, holes.piece - offset % holes.piece) }
+  size = @chunk_size(offset)
   chunk.truncate(size)
   chunk.grow_to(size, 0)
   if @is_hole(offset) { chunk.fill(0) } else { fill_data(@key, offset, edit chunk) }

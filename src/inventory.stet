@@ -107,3 +107,14 @@ pub fn Inventory.path(self, id: Id) -> Text {
 pub fn Inventory.path_for(self, id: Id, entry: Entry) -> Text {
   names.join(@path(entry.folder), entry.name(id))
 }
+
+// Finds a file by any of its names.
+pub fn Inventory.file_at(self, path: Str) -> File? {
+  subject = try names.subject_of(path)
+  for id, entry in @entries {
+    if entry.kind.subject(id) != subject or @path(id) != path { continue }
+    if @entries[subject].kind is :file(file) { return file }
+  }
+
+  none
+}

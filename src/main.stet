@@ -7,22 +7,32 @@ import ./inventory { Id }
 import ./model { Model }
 import ./names
 import ./profile { InvalidProfile }
+import ./runner { Interval, Schedule }
 import ./state { StateError }
 import ./status
 import ./steps
 import ./target
+import ./units { WrittenSpan }
 
 // Ages a test folder toward a profile, and checks that every byte survives. TREE is the folder to
 // age, and STATE is another, where its model is kept.
 type Command =
-  | sample                                       // print a profile to start from
+  | sample  // print a profile to start from
   | init(state: cli.File, tree: cli.File, Init)  // begin with an empty tree
-  | status(state: cli.File)                      // compare the present mix with the target
-  | log(state: cli.File, LogOptions)             // list the operations
+  | run(state: cli.File, tree: cli.File, RunOptions)  // age the tree, from where it last stopped
+  | status(state: cli.File)  // compare the present mix with the target
+  | log(state: cli.File, LogOptions)  // list the operations
+  | expected(state: cli.File, path: Text)  // print the bytes that a file in the tree should have
 
 data Init {
   profile: cli.File,  // the target, in JSON
   seed: u64,          // chooses the operations and the contents
+}
+
+data RunOptions {
+  ops: Id?,                     // stop once N operations have been done, counting earlier runs
+  age: WrittenSpan?,            // stop once the tree is this old, such as 5y
+  sync_every: Interval = 1000,  // make the tree durable every N operations
 }
 
 data LogOptions {
@@ -31,6 +41,7 @@ data LogOptions {
 }
 
 Command is cli.Cli
+RunOptions is cli.Cli { age as "--age TIME" }
 LogOptions is cli.Cli { path as "--path PATH" }
 Init is cli.Cli { profile as "--profile FILE" }
 
@@ -60,8 +71,10 @@ fn dispatch(command: Command) -> u8 {
   match command {
     :sample => io.write_stdout(profile.sample)
     :init(state_folder, tree, options) => init(state_folder.path(), tree.path(), options)
+    :run(state_folder, tree, options) => run(state_folder.path(), tree.path(), options)
     :status(state_folder) => print_status(state_folder.path())
     :log(state_folder, options) => print_log(state_folder.path(), options)
+    :expected(state_folder, path) => print_expected(state_folder.path(), path)
   }
 
   0
@@ -75,6 +88,19 @@ fn init(state_folder: Path, tree: Path, options: Init) {
   }
 
   state.create(state_folder, model)
+}
+
+fn run(state_folder: Path, tree: Path, options: RunOptions) {
+  _lock = state.lock(state_folder)
+  var model = state.load(state_folder).model
+  schedule = Schedule {
+    last_operation: options.ops else Int.max_value(),
+    last_time: options.age?.seconds else Int.max_value(),
+    sync_every: options.sync_every,
+  }
+
+  runner.run(state_folder, io.Folder.open_to_edit(tree), edit model, schedule)
+  io.write_stdout("{status.summary(model)}\n")
 }
 
 fn refuse_overlap(state_folder: Path, tree: Path) {
@@ -98,4 +124,11 @@ fn print_log(state_folder: Path, options: LogOptions) {
 
 fn subject_of(path: Str) -> Id {
   names.subject_of(path) else fail Refusal { reason: "{path} isn't a name that wear gives" }
+}
+
+fn print_expected(state_folder: Path, path: Str) {
+  file = state.load(state_folder).model.inventory.file_at(path)
+    else fail Refusal { reason: "the model has no file at {path}" }
+
+  io.with_stdout(print => file.recipe.each_chunk(0, (_, chunk) => print(chunk)))
 }

@@ -1,6 +1,9 @@
 // These tests run the real main on a simulated machine.
 import crc
-import server/scenarios { CommandResult, check_all_or_nothing, run_command, write_file }
+import file_details
+import server/scenarios {
+  CommandResult, check_all_or_nothing, main_host, run_command, start_command, write_file,
+}
 import ./fixtures { small_profile }
 
 const init_command = "init state tree --profile small.json --seed 7"
@@ -12,6 +15,29 @@ fn on_machine(scene: fn()) {
 
 fn refused(message: Str) -> CommandResult {
   CommandResult { exit_code: 2, stderr: "wear: {message}\n" }
+}
+
+// Everything in a tree, as the disk has it: each path, its kind and links, and its bytes.
+fn snapshot(path: Path = "tree") -> List<(Text, Text, List<u8>)> {
+  main_host().run_function(() => read_tree(path) catch e { panic("{e}") })
+}
+
+fn read_tree(path: Path) -> List<(Text, Text, List<u8>)> {
+  top = io.Folder.open_to_read(path)
+  top.walk(_ => true).map(entry => {
+    found = file_details.metadata_in(top, entry.name) else panic("it was just listed")
+    match found.kind {
+      :file => (entry.name, "{found.links} names, {found.modified}", top.read(entry.name))
+      :link => (entry.name, "link", file_details.link_target_in(top, entry.name))
+      else => (entry.name, "folder", List<u8>())
+    }
+  })
+}
+
+fn succeeds_with(arguments: Str) -> Text {
+  result = run_command(arguments)
+  expect result.exit_code == 0 and result.stderr == ""
+  result.stdout
 }
 
 test "sample prints a profile that init takes" with scenarios {
@@ -55,5 +81,51 @@ test "a seed's operations never change" with scenarios {
     log = run_command("log state --ops 2000").stdout
     expect log.lines()[0] == "1 0y000d00:00:00 mkdir archive-1"
     expect crc.crc32(0, log) == 547_167_248
+  })
+}
+
+type Stop = Int where 0 <= it <= 150
+type Stops = List<Stop> where it.size <= 3
+
+test "stopping and restarting gives the same tree as one run" (seed: u64, stops: Stops)
+    with scenarios {
+  on_machine(() => {
+    _ = succeeds_with("init state tree --profile small.json --seed {seed}")
+    _ = succeeds_with("init state2 tree2 --profile small.json --seed {seed}")
+    for stop in stops {
+      _ = succeeds_with("run state tree --ops {stop} --sync-every 7")
+    }
+
+    _ = succeeds_with("run state tree --ops 150")
+    _ = succeeds_with("run state2 tree2 --ops 150")
+    expect snapshot("tree") == snapshot("tree2")
+    expect succeeds_with("status state") == succeeds_with("status state2")
+  })
+}
+
+test "a run stops on target at the age that's asked for" with scenarios {
+  on_machine(() => {
+    _ = succeeds_with(init_command)
+    _ = succeeds_with("run state tree --age 1m")
+    done = succeeds_with("log state").lines().size
+    log = succeeds_with("log state --ops {done + 1}")
+    ages = log.lines().map(line => line.split(' ').get(1) else "")
+    expect ages[done - 1] <= "0y000d00:01:00" < ages[done]
+    expect snapshot().size == 12 + 6 + 3 + 2
+  })
+}
+
+test "expected prints every file's bytes, by any of its names" with scenarios {
+  on_machine(() => {
+    _ = succeeds_with(init_command)
+    _ = succeeds_with("run state tree --ops 200")
+    for (path, kind, contents) in snapshot() {
+      process = start_command("expected state {path}")
+      if kind == "folder" or kind == "link" {
+        expect process.wait_for_exit(1m) == 2
+      } else {
+        expect process.wait_for_exit(1m) == 0 and process.stdout_bytes() == contents
+      }
+    }
   })
 }
