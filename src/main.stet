@@ -2,6 +2,8 @@
 import cli
 import io
 import system
+import ./audit
+import ./differences
 import ./history
 import ./inventory { Id }
 import ./model { Model }
@@ -20,6 +22,7 @@ type Command =
   | sample  // print a profile to start from
   | init(state: cli.File, tree: cli.File, Init)  // begin with an empty tree
   | run(state: cli.File, tree: cli.File, RunOptions)  // age the tree, from where it last stopped
+  | check(state: cli.File, tree: cli.File)  // compare the tree with the model, and change nothing
   | status(state: cli.File)  // compare the present mix with the target
   | log(state: cli.File, LogOptions)  // list the operations
   | expected(state: cli.File, path: Text)  // print the bytes that a file in the tree should have
@@ -48,6 +51,7 @@ Init is cli.Cli { profile as "--profile FILE" }
 // A command that can't be carried out as it was given.
 data Refusal { reason: Text }
 
+const exit_differences: u8 = 1
 const exit_refused: u8 = 2
 const exit_io_error: u8 = 3
 
@@ -72,6 +76,7 @@ fn dispatch(command: Command) -> u8 {
     :sample => io.write_stdout(profile.sample)
     :init(state_folder, tree, options) => init(state_folder.path(), tree.path(), options)
     :run(state_folder, tree, options) => run(state_folder.path(), tree.path(), options)
+    :check(state_folder, tree) => return check(state_folder.path(), tree.path())
     :status(state_folder) => print_status(state_folder.path())
     :log(state_folder, options) => print_log(state_folder.path(), options)
     :expected(state_folder, path) => print_expected(state_folder.path(), path)
@@ -91,7 +96,7 @@ fn init(state_folder: Path, tree: Path, options: Init) {
 }
 
 fn run(state_folder: Path, tree: Path, options: RunOptions) {
-  _lock = state.lock(state_folder)
+  _lock = state.lock(state_folder, :to_change)
   var model = state.load(state_folder).model
   schedule = Schedule {
     last_operation: options.ops else Int.max_value(),
@@ -101,6 +106,19 @@ fn run(state_folder: Path, tree: Path, options: RunOptions) {
 
   runner.run(state_folder, io.Folder.open_to_edit(tree), edit model, schedule)
   io.write_stdout("{status.summary(model)}\n")
+}
+
+fn check(state_folder: Path, tree: Path) -> u8 {
+  _lock = state.lock(state_folder, :to_read)
+  model = state.load(state_folder).model
+  found = audit.check_tree(io.Folder.open_to_read(tree), model.inventory)
+  if found.is_empty() {
+    io.write_stdout("intact at {status.summary(model)}\n")
+    return 0
+  }
+
+  io.write_stdout(differences.report(model, found))
+  exit_differences
 }
 
 fn refuse_overlap(state_folder: Path, tree: Path) {

@@ -129,3 +129,31 @@ test "expected prints every file's bytes, by any of its names" with scenarios {
     }
   })
 }
+
+test "check reports damage with the file's history, and exits with 1" with scenarios {
+  on_machine(() => {
+    _ = succeeds_with(init_command)
+    _ = succeeds_with("run state tree --ops 200")
+    expect succeeds_with("check state tree").starts_with("intact at operation 200, ")
+
+    (path, _, contents) = lone_file()
+    history = succeeds_with("log state --path {path}").lines().map(line => "    {line}\n").join("")
+    write_file("tree/{path}", [~contents[0], ~contents[1]] + contents[2..])
+    write_file("tree/stray\nname", "")
+    result = run_command("check state tree")
+    expect result.exit_code == 1
+      and result.stdout.ends_with("\n2 differences after operation 200\n")
+    expect result.stdout.contains("stray\u{fffd}name shouldn't exist\n")
+    expect history != ""
+      and result.stdout.contains(
+        "{path} has 2 wrong bytes at offsets 0 to 1; the first is 0x{(~contents[0]).hex(2)}, "
+          + "and should be 0x{contents[0].hex(2)}\n{history}"
+      )
+  })
+}
+
+// A file that has some bytes, and no other name.
+fn lone_file() -> (Text, Text, List<u8>) {
+  snapshot().first_where(((_, kind, contents)) => kind.starts_with("1 names") and contents.size > 2)
+    else panic("the small profile has one")
+}

@@ -20,12 +20,13 @@ pub data State { model: Model, begun: Id }
 pub table StateError | message: Str {
   missing            | "there's no model in the state folder; make one with `wear init`"
   exists             | "the state folder has a model already"
+  busy               | "another wear command is using the state folder"
   damaged            | "the state folder is damaged, or comes from another version of wear"
 }
 
 pub fn create(folder: Path, model: Model) {
   io.make_folders(folder)
-  _lock = lock(folder)
+  _lock = lock(folder, :to_change)
   if io.exists("{folder}/model") { fail StateError.exists }
 
   // The model comes last, so a creation that's cut short can be repeated.
@@ -33,8 +34,16 @@ pub fn create(folder: Path, model: Model) {
   save_model(folder, model)
 }
 
-// Keeps other runs out until the result is dropped.
-pub fn lock(folder: Path) -> io.Lock { io.lock("{folder}/", wait: 0s) }
+pub type Purpose = to_read | to_change
+
+// Until the result is dropped, nobody else can change the state or its tree.
+pub fn lock(folder: Path, purpose: Purpose) -> io.Lock {
+  io.lock("{folder}/", wait: 0s, shared: purpose is :to_read) catch e {
+    if e.reason is :busy { fail StateError.busy }
+    if e.reason is :missing { fail StateError.missing }
+    fail e
+  }
+}
 
 // This needs no lock. A snapshot is only saved after its progress, and is read before it here.
 pub fn load(folder: Path) -> State {

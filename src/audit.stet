@@ -1,0 +1,138 @@
+// Compares the real tree with the inventory. What can't be read is a difference like any other, so
+// one bad sector doesn't hide the rest.
+import file_details
+import io
+import system { FileKind }
+import unix { Metadata }
+import ./contents { Recipe }
+import ./differences { Difference, Problem, WrongBytes }
+import ./inventory { Id, Inventory, Kind }
+import ./names
+
+pub fn check_tree(top: io.Folder, expected: Inventory) -> List<Difference> {
+  claim never uses files except [files.read]
+
+  var children = Map.of_pairs([(inventory.top, List<Id>())]), link_counts = Map<Id, Int>()
+  for id, entry in expected.entries {
+    children.get_or_insert(entry.folder, []).push(id)
+    if entry.kind is :folder(_) { _ = children.get_or_insert(id, []) }
+    link_counts.increment(entry.kind.subject(id))
+  }
+
+  var found = List<Difference>()
+  for folder, ids in children {
+    found.append(find_strays(top, expected, folder, ids))
+    for id in ids {
+      found.append(inspect(top, expected, id, :contents, link_counts.get(id)))
+    }
+  }
+
+  found.sort_by(difference => difference.path[..])
+  found
+}
+
+// Finds the names in a folder that don't belong to one of `children`.
+fn find_strays(
+  top: io.Folder,
+  expected: Inventory,
+  folder: Id,
+  children: [Id],
+) -> List<Difference> {
+  path = expected.path(folder)
+  listed = top.list_names(path) catch e {
+    // If there's no folder there, `inspect` says so.
+    if e.reason is :missing | :not_folder | :link and folder != inventory.top { return [] }
+    return [Difference { path, problem: :unreadable(e.reason) }]
+  }
+
+  known = Set.of(children.map(id => expected.entries[id].name(id)))
+  listed
+    .filter(name => not known.has(name))
+    .map(name => Difference { path: names.join(path, name), problem: :unexpected })
+}
+
+type Extent = metadata | contents
+
+// A file's link count is only compared if one is given.
+fn inspect(
+  top: io.Folder,
+  expected: Inventory,
+  id: Id,
+  extent: Extent,
+  link_count: Int? = none,
+) -> List<Difference> {
+  path = expected.path(id)
+  var problems = List<Problem>()
+  find_problems(top, expected, id, extent, link_count, edit problems) catch e {
+    problems.push(:unreadable(e.reason))
+  }
+
+  problems.map(problem => Difference { path, problem })
+}
+
+fn find_problems(
+  top: io.Folder,
+  expected: Inventory,
+  id: Id,
+  extent: Extent,
+  link_count: Int?,
+  edit problems: List<Problem>,
+) {
+  path = expected.path(id)
+  kind = expected.entries[id].kind
+  found: Metadata = file_details.metadata_in(top, path) else return problems.push(:missing)
+  if found.kind != on_disk(kind) { return problems.push(:wrong_kind(found.kind, on_disk(kind))) }
+  match kind {
+    :folder(_) => {}
+    :file(file) => {
+      if link_count is some(count) and found.links != count {
+        problems.push(:wrong_link_count(found.links, count))
+      }
+
+      if found.size != file.recipe.size { problems.push(:wrong_size(found.size, file.recipe.size)) }
+      if extent is :metadata { return }
+      shared_part = Recipe { ..file.recipe, size: min(found.size, file.recipe.size) }
+      if compare_contents(top.open(path), shared_part) is some(wrong) {
+        problems.push(:wrong_bytes(wrong))
+      }
+    }
+    :hard_link(file) => {
+      original = file_details.metadata_in(top, expected.path(file))
+      if not (original?.is_same_file(found) else false) {
+        problems.push(:not_linked_to(expected.path(file)))
+      }
+    }
+    :symlink(text) => {
+      found_text = file_details.link_target_in(top, path)
+      if found_text != text.bytes {
+        problems.push(:wrong_link_text(found_text.utf8_lossy(), text))
+      }
+    }
+  }
+}
+
+table on_disk(kind: Kind) -> FileKind {
+  :folder(_)                => :folder
+  :file(_) or :hard_link(_) => :file
+  :symlink(_)               => :link
+}
+
+fn compare_contents(file: io.File, recipe: Recipe) -> WrongBytes? {
+  var wrong: WrongBytes? = none
+  recipe.each_chunk(0, (offset, expected) => {
+    found = file.read_exact(offset, expected.size) else fail file.error(:changed)
+    if found != expected { note_wrong_bytes(edit wrong, offset, found, expected) }
+  })
+
+  wrong
+}
+
+fn note_wrong_bytes(edit wrong: WrongBytes?, offset: Int, found: [u8], expected: [u8]) {
+  for at, byte in found {
+    if byte == expected[at] { continue }
+    last = offset + at
+    before = wrong
+      else WrongBytes { count: 0, first: last, last, found: byte, expected: expected[at] }
+    wrong = WrongBytes { ..before, count: before.count + 1, last }
+  }
+}
