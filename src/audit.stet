@@ -6,8 +6,10 @@ import system { FileKind }
 import unix { Metadata }
 import ./contents { Recipe }
 import ./differences { Difference, Problem, WrongBytes }
-import ./inventory { Id, Inventory, Kind }
+import ./inventory { Entry, Id, Inventory, Kind }
+import ./model { Operation }
 import ./names
+import ./steps
 
 pub fn check_tree(top: io.Folder, expected: Inventory) -> List<Difference> {
   claim never uses files except [files.read]
@@ -28,6 +30,44 @@ pub fn check_tree(top: io.Folder, expected: Inventory) -> List<Difference> {
   }
 
   found.sort_by(difference => difference.path[..])
+  found
+}
+
+// Checks what an operation is about to use. A deletion would destroy the evidence of damage, and a
+// copy would spread it, so those read every byte.
+pub fn check_operands(
+  top: io.Folder,
+  expected: Inventory,
+  operation: Operation,
+) -> List<Difference> {
+  claim never uses files except [files.read]
+
+  operands: List<(Id, Extent)> = match operation.action {
+    :add(Entry { kind: :hard_link(file), folder, .. }) => [(file, :metadata), (folder, :metadata)]
+    :add(entry) => [(entry.folder, :metadata)]
+    :copy_file(source, entry) => [(source, :contents), (entry.folder, :metadata)]
+    :grow(file, _) => [(file, :metadata)]
+    :move(file, folder) => [(file, :metadata), (folder, :metadata)]
+    :remove(id) => [(id, :contents)]
+  }
+
+  var found = List<Difference>()
+  for (id, extent) in operands {
+    if id != inventory.top { found.append(inspect(top, expected, id, extent)) }
+  }
+
+  if operation.action is :remove(id) and expected.entries[id].kind is :folder(_) {
+    found.append(find_strays(top, expected, id, []))
+  }
+
+  if found.is_empty() and steps.of(operation, expected).new_path() is some(path) {
+    is_taken = (file_details.metadata_in(top, path) is not none) catch e {
+      return [Difference { path, problem: :unreadable(e.reason) }]
+    }
+
+    if is_taken { return [Difference { path, problem: :unexpected }] }
+  }
+
   found
 }
 

@@ -94,6 +94,40 @@ test "a symbolic link that points elsewhere is found" {
   expect sample.check() is [Difference { problem: :wrong_link_text("elsewhere", _), .. }]
 }
 
+test "damage is found before the operation that would destroy or copy it" (seed: u64) {
+  top = io.Folder.open_or_create("tree")
+  var model = model_of(seed, small_profile())
+  for _ in 0..150 {
+    operation = planner.next_operation(model)
+    step = steps.of(operation, model.inventory)
+    if operation.action is :remove(id) | :copy_file(id, _)
+        and model.inventory.entries[id].kind is :file(file)
+        and file.recipe.size > 0 {
+      path = model.inventory.path(id)
+      flip_last_bit(top, path)
+      expect check_operands(top, model.inventory, operation).map(found => found.path) == [path]
+      flip_last_bit(top, path)
+    }
+
+    expect check_operands(top, model.inventory, operation) == []
+    tree.perform(top, step)
+    model.apply(operation)
+  }
+}
+
+fn flip_last_bit(top: io.Folder, path: Str) {
+  bytes = top.read(path)
+  top.open_to_write(path).write_at(bytes.size - 1, [bytes[bytes.size - 1] ^ 1])
+}
+
+test "a stray is found before an operation takes its name" {
+  top = io.Folder.open_or_create("tree")
+  model = model_of(1, small_profile())
+  top.make_folders("archive-1")
+  expect check_operands(top, model.inventory, planner.next_operation(model))
+    == [Difference { path: "archive-1", problem: :unexpected }]
+}
+
 test "a read error is a difference, and the check goes on" {
   sample = aged()
   sample.top.save("stray", "")

@@ -2,14 +2,12 @@
 import cli
 import io
 import system
-import ./audit
-import ./differences
 import ./history
 import ./inventory { Id }
 import ./model { Model }
 import ./names
 import ./profile { InvalidProfile }
-import ./runner { Interval, Schedule }
+import ./runner { Interval, Outcome, Schedule }
 import ./state { StateError }
 import ./status
 import ./steps
@@ -33,9 +31,10 @@ data Init {
 }
 
 data RunOptions {
-  ops: Id?,                     // stop once N operations have been done, counting earlier runs
-  age: WrittenSpan?,            // stop once the tree is this old, such as 5y
-  sync_every: Interval = 1000,  // make the tree durable every N operations
+  ops: Id?,                         // stop once N operations have been done, counting earlier runs
+  age: WrittenSpan?,                // stop once the tree is this old, such as 5y
+  check_every: Interval = 100_000,  // check the whole tree every N operations
+  sync_every: Interval = 1000,      // make the tree durable every N operations
 }
 
 data LogOptions {
@@ -75,8 +74,9 @@ fn dispatch(command: Command) -> u8 {
   match command {
     :sample => io.write_stdout(profile.sample)
     :init(state_folder, tree, options) => init(state_folder.path(), tree.path(), options)
-    :run(state_folder, tree, options) => run(state_folder.path(), tree.path(), options)
-    :check(state_folder, tree) => return check(state_folder.path(), tree.path())
+    :run(state_folder, tree, options) =>
+      return finish(run(state_folder.path(), tree.path(), options))
+    :check(state_folder, tree) => return finish(check(state_folder.path(), tree.path()))
     :status(state_folder) => print_status(state_folder.path())
     :log(state_folder, options) => print_log(state_folder.path(), options)
     :expected(state_folder, path) => print_expected(state_folder.path(), path)
@@ -95,30 +95,29 @@ fn init(state_folder: Path, tree: Path, options: Init) {
   state.create(state_folder, model)
 }
 
-fn run(state_folder: Path, tree: Path, options: RunOptions) {
+fn run(state_folder: Path, tree: Path, options: RunOptions) -> Outcome {
   _lock = state.lock(state_folder, :to_change)
   var model = state.load(state_folder).model
   schedule = Schedule {
     last_operation: options.ops else Int.max_value(),
     last_time: options.age?.seconds else Int.max_value(),
     sync_every: options.sync_every,
+    check_every: options.check_every,
   }
 
   runner.run(state_folder, io.Folder.open_to_edit(tree), edit model, schedule)
-  io.write_stdout("{status.summary(model)}\n")
 }
 
-fn check(state_folder: Path, tree: Path) -> u8 {
+fn check(state_folder: Path, tree: Path) -> Outcome {
   _lock = state.lock(state_folder, :to_read)
-  model = state.load(state_folder).model
-  found = audit.check_tree(io.Folder.open_to_read(tree), model.inventory)
-  if found.is_empty() {
-    io.write_stdout("intact at {status.summary(model)}\n")
-    return 0
-  }
+  runner.check(io.Folder.open_to_read(tree), state.load(state_folder).model)
+}
 
-  io.write_stdout(differences.report(model, found))
-  exit_differences
+fn finish(outcome: Outcome) -> u8 {
+  match outcome {
+    :intact => 0
+    :damaged => exit_differences
+  }
 }
 
 fn refuse_overlap(state_folder: Path, tree: Path) {

@@ -2,7 +2,8 @@
 import crc
 import file_details
 import server/scenarios {
-  CommandResult, check_all_or_nothing, main_host, run_command, start_command, write_file,
+  CommandResult, check_all_or_nothing, check_concurrent, main_host, run_command, start_command,
+  write_file,
 }
 import ./fixtures { small_profile }
 
@@ -156,4 +157,42 @@ test "check reports damage with the file's history, and exits with 1" with scena
 fn lone_file() -> (Text, Text, List<u8>) {
   snapshot().first_where(((_, kind, contents)) => kind.starts_with("1 names") and contents.size > 2)
     else panic("the small profile has one")
+}
+
+test "a run checks first, at every interval, and last" with scenarios {
+  on_machine(() => {
+    _ = succeeds_with(init_command)
+    _ = succeeds_with("run state tree --ops 30")
+    lines = succeeds_with("run state tree --ops 120 --check-every 50 --sync-every 15")
+    expect lines.lines().map(line => copy line.cut(',').0)
+      == [30, 50, 100, 120].map(count => "intact at operation {count}")
+  })
+}
+
+test "a run leaves a damaged tree, or the wrong one, as it is" with scenarios {
+  on_machine(() => {
+    _ = succeeds_with(init_command)
+    write_file("home/thesis", "years of work")
+    expect run_command("run state home --ops 200") == CommandResult {
+      exit_code: 1,
+      stdout: "thesis shouldn't exist\n1 difference after operation 0\n",
+    }
+
+    expect snapshot("home").size == 1
+
+    _ = succeeds_with("run state tree --ops 200")
+    write_file("tree/{lone_file().0}", "")
+    damaged = snapshot()
+    expect run_command("run state tree --ops 300").exit_code == 1
+    expect snapshot() == damaged
+  })
+}
+
+test "two commands at once act as if one ran after the other" with scenarios {
+  on_machine(() => {
+    _ = succeeds_with(init_command)
+    _ = succeeds_with("run state tree --ops 8")
+    second = each("run state tree --ops 12", "check state tree", "status state")
+    check_concurrent("run state tree --ops 10", second, busy: [StateError.busy.message])
+  })
 }

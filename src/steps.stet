@@ -13,6 +13,15 @@ pub type Step =
   | symlink(path: Text, text: Text)
   | remove(path: Text)
 
+// The name that this step brings into use.
+pub fn Step.new_path(self) -> Text? {
+  match self {
+    :make_folder(path) | :create(path, _) | :hard_link(path, _) | :symlink(path, _) => path
+    :copy_file(_, to, _) | :move(_, to) => to
+    :grow(_, _, _) | :remove(_) => none
+  }
+}
+
 // `before` is the inventory as it was before the operation, here and below.
 pub fn of(operation: Operation, before: Inventory) -> Step {
   match operation.action {
