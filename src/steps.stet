@@ -1,5 +1,5 @@
 // An operation in terms of paths, as it's carried out on the disk and shown to people.
-import ./inventory { File, Id, Inventory }
+import ./inventory { Entry, File, Id, Inventory }
 import ./model { Operation }
 import ./units { ByteCount, format_age }
 
@@ -12,28 +12,21 @@ pub type Step =
   | hard_link(path: Text, file_path: Text)
   | symlink(path: Text, text: Text)
   | remove(path: Text)
+  | remove_folder(path: Text)
 
 // The name that this step brings into use.
 pub fn Step.new_path(self) -> Text? {
   match self {
     :make_folder(path) | :create(path, _) | :hard_link(path, _) | :symlink(path, _) => path
     :copy_file(_, to, _) | :move(_, to) => to
-    :grow(_, _, _) | :remove(_) => none
+    :grow(_, _, _) | :remove(_) | :remove_folder(_) => none
   }
 }
 
 // `before` is the inventory as it was before the operation, here and below.
 pub fn of(operation: Operation, before: Inventory) -> Step {
   match operation.action {
-    :add(entry) => {
-      path = before.path_for(operation.number, entry)
-      match entry.kind {
-        :folder(_) => :make_folder(path)
-        :file(file) => :create(path, file)
-        :hard_link(file) => :hard_link(path, before.path(file))
-        :symlink(text) => :symlink(path, text)
-      }
-    }
+    :add(entry) => to_make(operation.number, entry, before)
     :copy_file(source, entry) => {
       :file(file) = entry.kind else panic("a copy is a file")
       :copy_file(before.path(source), before.path_for(operation.number, entry), file)
@@ -43,10 +36,21 @@ pub fn of(operation: Operation, before: Inventory) -> Step {
       :grow(before.path(id), file.recipe.size, file.grown_to(size, operation.time))
     }
     :move(id, folder) => {
-      moved = inventory.Entry { ..before.entries[id], folder }
+      moved = Entry { ..before.entries[id], folder }
       :move(before.path(id), before.path_for(id, moved))
     }
+    :remove(id) if before.entries[id].kind is :folder(_) => :remove_folder(before.path(id))
     :remove(id) => :remove(before.path(id))
+  }
+}
+
+pub fn to_make(id: Id, entry: Entry, before: Inventory) -> Step {
+  path = before.path_for(id, entry)
+  match entry.kind {
+    :folder(_) => :make_folder(path)
+    :file(file) => :create(path, file)
+    :hard_link(file) => :hard_link(path, before.path(file))
+    :symlink(text) => :symlink(path, text)
   }
 }
 
@@ -69,7 +73,7 @@ pub fn describe(operation: Operation, before: Inventory) -> Text {
     :move(from, to) => "move {from} to {to}"
     :hard_link(path, file_path) => "link {path} to {file_path}"
     :symlink(path, text) => "symlink {path} to {text}"
-    :remove(path) => "delete {path}"
+    :remove(path) | :remove_folder(path) => "delete {path}"
   }
 
   "{operation.number} {format_age(operation.time)} {action}"

@@ -1,4 +1,4 @@
-// Carries out steps on the real tree. Nothing is synced here, since that's done once for a batch.
+// Carries out steps on the real tree. Files aren't synced here, since that's done once for a batch.
 // An `io.Folder` follows no link and can't be left, so no step can reach outside the tree.
 import file_details
 import io
@@ -13,7 +13,8 @@ const clock_start = 1_420_070_400
 
 pub fn perform(tree: io.Folder, step: Step) {
   match step {
-    :make_folder(path) => tree.make_folders(path, durable: false)
+    // This is durable, or a power cut could lose the folder along with an old file moved into it.
+    :make_folder(path) => tree.make_folders(path)
     :create(path, file) => write(tree.create_new(path, none), file, 0)
     :copy_file(from, to, file) => {
       source = tree.open(from)
@@ -26,7 +27,19 @@ pub fn perform(tree: io.Folder, step: Step) {
     :hard_link(path, file_path) => file_details.make_hard_link_in(tree, file_path, path)
     :symlink(path, text) => file_details.make_symlink_below(tree, path, text)
     :remove(path) => tree.remove(path, durable: false)
+    :remove_folder(path) => {
+      tree.sync(path)  // Once it's gone, a move through it can't be synced, and could be undone.
+      tree.remove(path, durable: false)
+    }
   }
+}
+
+// Takes back any growth since the file was like this. One that's too short is left for a check.
+pub fn cut_back(tree: io.Folder, path: Str, file: File) {
+  opened = tree.open_to_write(path, create: false)
+  if opened.size() < file.recipe.size { return }
+  opened.resize(file.recipe.size)
+  finish(opened, file)
 }
 
 fn write(take opened: io.File, file: File, start: ByteCount) {

@@ -1,0 +1,170 @@
+// Deals with a batch that was cut short by a kill, a power cut or an error. Any part of it may be
+// on the disk, so it's undone, and the run then does the same operations again. Undoing never
+// rewrites a byte that has survived, so it can't hide damage, and it can itself be cut short and
+// repeated.
+import file_details
+import io
+import ./differences { Difference }
+import ./inventory { Id, Inventory }
+import ./model { Action, Model }
+import ./names
+import ./planner
+import ./steps
+import ./tree
+
+// What the batch may have done to an entry from before it.
+data Touched {
+  id: Id,
+  other_paths: List<Text> = [],  // where else it may be
+  is_grown: Bool = false,
+  is_deleted: Bool = false,
+}
+
+pub type Batch {
+  touched: Map<Text, Touched> = Map(),  // by the entry's path before the batch
+  subjects: Set<Id> = Set(),
+  other_paths: Set<Text> = Set(),  // of all that's touched
+  new_paths: Set<Text> = Set(),    // of new files and links, and of drafts that undoing makes
+  new_folders: Set<Text> = Set(),  // parents first
+}
+
+// Works out what the operations after the model's, up to `begun`, would do.
+pub fn Batch.new(done: Model, begun: Id) -> Batch {
+  var batch = Batch {}, model = copy done
+  while model.operations < begun {
+    operation = planner.next_operation(model)
+    new_path = steps.of(operation, model.inventory).new_path()
+    batch.subjects.extend(steps.subjects(operation, model.inventory))
+    match operation.action {
+      :grow(id, _) | :move(id, _) | :remove(id) if id <= done.operations => {
+        batch.note_change(done.inventory, id, operation.action, new_path)
+      }
+      :add(entry) if entry.kind is :folder(_) => if new_path is some(path) {
+        batch.new_folders.add(path)
+      }
+      else => if new_path is some(path) { batch.new_paths.add(path) }
+    }
+
+    model.apply(operation)
+  }
+
+  batch
+}
+
+fn Batch.note_change(edit self, before: Inventory, id: Id, action: Action, new_path: Text?) {
+  home = before.path(id)
+  if action is :remove(_) and before.entries[id].kind is :file(_) {
+    @new_paths.add(draft_path(home))
+  }
+
+  edit touched = @touched.get_or_insert(home, Touched { id })
+  if action is :grow(_, _) { touched.is_grown = true }
+  if action is :remove(_) { touched.is_deleted = true }
+  if new_path is some(moved_to) {
+    for path in [moved_to, waiting_path(home)] {
+      if path != home and @other_paths.add(path) { touched.other_paths.push(path) }
+    }
+  }
+}
+
+// A deleted file is written here, and gets its name back only once it's whole and durable.
+fn draft_path(home: Str) -> Text { "{home}.draft" }
+
+// A moved file waits at the top of the tree while the folders are put back. Making the old folders
+// before the new ones are gone could exceed the allowance.
+fn waiting_path(home: Str) -> Text { names.last_name(home) }
+
+// Whether the batch accounts for a difference from the tree as it was before.
+pub fn Batch.explains(self, top: io.Folder, difference: Difference) -> Bool {
+  claim if difference.problem is :wrong_bytes(_) | :unreadable(_) { succeeds and not result }
+
+  path = difference.path
+  match difference.problem {
+    :unexpected => @new_paths.has(path) or @new_folders.has(path) or @other_paths.has(path)
+    :missing => {
+      touched = @touched.get(path) else return false
+      touched.is_deleted or touched.other_paths.any(other => exists(top, other))
+    }
+    :wrong_size(found, expected) => found > expected and (@touched.get(path)?.is_grown else false)
+    :wrong_link_count(_, _) | :not_linked_to(_) =>
+      names.subject_of(path) is some(id) and @subjects.has(id)
+    :unreadable(_) | :wrong_kind(_, _) | :wrong_bytes(_) | :wrong_link_text(_, _) => false
+  }
+}
+
+fn exists(top: io.Folder, path: Str) -> Bool { file_details.metadata_in(top, path) is not none }
+
+// Puts the tree back as it was before the batch, durably. It frees all that it can before it makes
+// anything, so the allowance holds throughout.
+pub fn Batch.undo(self, top: io.Folder, before: Inventory) {
+  @take_away(top, before)
+  @put_back(top, before)
+  top.sync_tree()
+}
+
+fn Batch.take_away(self, top: io.Folder, before: Inventory) {
+  for path in @new_paths { top.remove(path, durable: false) }
+  for home, touched in @touched {
+    match before.entries[touched.id].kind {
+      :file(file) => if gather(top, home, touched.other_paths) is some(path) and touched.is_grown {
+        tree.cut_back(top, path, file)
+      }
+      // The file may have to be written again, and a link that was left would be to the old one.
+      :hard_link(_) | :symlink(_) => top.remove(home, durable: false)
+      :folder(_) => {}
+    }
+  }
+
+  for path in reverse @new_folders.keys() { tree.perform(top, :remove_folder(path)) }
+}
+
+// Leaves a file either at home or waiting at the top, and returns its path if it still exists.
+// After a power cut, a file that was being moved may have more than one name.
+fn gather(top: io.Folder, home: Str, other_paths: [Text]) -> Text? {
+  waiting = waiting_path(home)
+  found = other_paths.filter(path => exists(top, path))
+  var kept: Text? = if exists(top, home) {
+    home
+  } else if found.has(waiting) {
+    waiting
+  } else {
+    none
+  }
+
+  for path in found {
+    if kept is none {
+      top.rename_new(path, waiting, durable: false)
+      kept = waiting
+    } else if kept != path {
+      top.remove(path, durable: false)
+    }
+  }
+
+  kept
+}
+
+// An older entry has a lower id, so a folder comes before what's in it, and a file before its
+// links.
+fn Batch.put_back(self, top: io.Folder, before: Inventory) {
+  var drafted = List<Text>(), links = List<Id>()
+  for id in @touched.map((_, touched) => touched.id).sorted() {
+    home = before.path(id)
+    match before.entries[id].kind {
+      :folder(_) => tree.perform(top, :make_folder(home))
+      :file(_) if exists(top, home) => {}
+      :file(_) if exists(top, waiting_path(home)) =>
+        tree.perform(top, :move(waiting_path(home), home))
+      :file(file) => if @touched[home].is_deleted {
+        tree.perform(top, :create(draft_path(home), file))
+        drafted.push(home)
+      }
+      :hard_link(_) | :symlink(_) => links.push(id)
+    }
+  }
+
+  top.sync_tree()
+  for home in drafted { tree.perform(top, :move(draft_path(home), home)) }
+  for id in links {
+    tree.perform(top, steps.to_make(id, before.entries[id], before))
+  }
+}
