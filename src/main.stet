@@ -7,7 +7,7 @@ import ./inventory { Id }
 import ./model { Model }
 import ./names
 import ./profile { InvalidProfile }
-import ./runner { Interval, Outcome, Schedule }
+import ./runner { BatchSize, Interval, Outcome, Schedule }
 import ./state { StateError }
 import ./status
 import ./steps
@@ -34,7 +34,7 @@ data RunOptions {
   ops: Id?,                         // stop once N operations have been done, counting earlier runs
   age: WrittenSpan?,                // stop once the tree is this old, such as 5y
   check_every: Interval = 100_000,  // check the whole tree every N operations
-  sync_every: Interval = 1000,      // make the tree durable every N operations
+  sync_every: BatchSize = 1000,     // make the tree durable every N operations
 }
 
 data LogOptions {
@@ -53,6 +53,7 @@ data Refusal { reason: Text }
 const exit_differences: u8 = 1
 const exit_refused: u8 = 2
 const exit_io_error: u8 = 3
+const exit_unsettled: u8 = 4
 
 fn main() -> u8 {
   command = cli.read<Command>("wear") catch e { return cli.report(e) }
@@ -97,7 +98,7 @@ fn init(state_folder: Path, tree: Path, options: Init) {
 
 fn run(state_folder: Path, tree: Path, options: RunOptions) -> Outcome {
   _lock = state.lock(state_folder, :to_change)
-  var model = state.load(state_folder).model
+  saved = state.load(state_folder)
   schedule = Schedule {
     last_operation: options.ops else Int.max_value(),
     last_time: options.age?.seconds else Int.max_value(),
@@ -105,18 +106,19 @@ fn run(state_folder: Path, tree: Path, options: RunOptions) -> Outcome {
     check_every: options.check_every,
   }
 
-  runner.run(state_folder, io.Folder.open_to_edit(tree), edit model, schedule)
+  runner.run(state_folder, io.Folder.open_to_edit(tree), saved, schedule)
 }
 
 fn check(state_folder: Path, tree: Path) -> Outcome {
   _lock = state.lock(state_folder, :to_read)
-  runner.check(io.Folder.open_to_read(tree), state.load(state_folder).model)
+  runner.check(io.Folder.open_to_read(tree), state.load(state_folder))
 }
 
 fn finish(outcome: Outcome) -> u8 {
   match outcome {
     :intact => 0
     :damaged => exit_differences
+    :unsettled => exit_unsettled
   }
 }
 

@@ -2,8 +2,8 @@
 import crc
 import file_details
 import server/scenarios {
-  CommandResult, check_all_or_nothing, check_concurrent, main_host, run_command, start_command,
-  write_file,
+  CommandResult, check_all_or_nothing, check_concurrent, main_host, power_loss, remove_file,
+  run_command, start_command, write_file,
 }
 import ./fixtures { small_profile }
 
@@ -194,5 +194,53 @@ test "two commands at once act as if one ran after the other" with scenarios {
     _ = succeeds_with("run state tree --ops 8")
     second = each("run state tree --ops 12", "check state tree", "status state")
     check_concurrent("run state tree --ops 10", second, busy: [StateError.busy.message])
+  })
+}
+
+// Whether the state says that a batch was cut short.
+fn is_cut_short() -> Bool {
+  main_host().run_function(() => state.load("state").has_unfinished_batch() catch _ {
+    panic("the state is always readable")
+  })
+}
+
+test "after a kill, a power cut or a disk error, a run ends with the same tree" with scenarios {
+  set_time_limit(120s)
+  on_machine(() => {
+    _ = succeeds_with(init_command)
+    _ = succeeds_with("init state2 tree2 --profile small.json --seed 7")
+    _ = succeeds_with("run state2 tree2 --ops 64")
+    _ = succeeds_with("run state tree --ops 40")
+
+    simulate(() => { _ = run_command("run state tree --ops 64 --sync-every 12") })
+
+    // This is read first, since the simulation may cut the power again after the check.
+    expected_code = if is_cut_short() { 4 } else { 0 }
+    expect run_command("check state tree").exit_code == expected_code
+    expect run_command("run state tree --ops 64").exit_code == 0
+    power_loss()
+    expect snapshot("tree") == snapshot("tree2")
+    expect succeeds_with("status state") == succeeds_with("status state2")
+  })
+}
+
+test "a full disk stops a run, and the next one undoes the batch and carries on" with scenarios {
+  on_machine(() => {
+    _ = succeeds_with(init_command)
+    main_host().edit_disk((edit disk) => disk.free_bytes = 20_000)
+    failed = run_command("run state tree --ops 100")
+    expect failed.exit_code == 3 and failed.stderr.contains("the disk is full")
+    main_host().edit_disk((edit disk) => disk.free_bytes = 1 << 30)
+    expect run_command("check state tree").exit_code == 4
+
+    write_file("tree/stray", "")
+    evidence = snapshot()
+    expect run_command(each("check state tree", "run state tree --ops 100")).exit_code == 1
+    expect snapshot() == evidence
+
+    remove_file("tree/stray")
+    lines = succeeds_with("run state tree --ops 100")
+    expect lines.starts_with("undid operations 1 to 100, which were cut short\n")
+    expect lines.contains("intact at operation 100, ")
   })
 }

@@ -1,11 +1,12 @@
 // Ages the tree, a batch of operations at a time.
 import io
 import ./audit
-import ./differences
+import ./differences { Difference }
 import ./inventory { Id }
 import ./model { Model, Operation }
 import ./planner
-import ./state { Progress }
+import ./recovery { Batch }
+import ./state { Progress, State }
 import ./status
 import ./steps
 import ./tree
@@ -13,11 +14,14 @@ import ./units { Seconds }
 
 pub type Interval = Int where it >= 1
 
+// Recovery has to plan a whole batch, and hold its paths in memory.
+pub type BatchSize = Int where 1 <= it <= 1_000_000
+
 // Both goals count from the empty tree, so repeating a command that was stopped finishes its work.
 pub data Schedule {
   last_operation: Id,
   last_time: Seconds,
-  sync_every: Interval,
+  sync_every: BatchSize,
   check_every: Interval,
 }
 
@@ -32,17 +36,27 @@ fn Schedule.batch_end(self, done: Id) -> Id {
   done + min(min(@sync_every, @check_every - done % @check_every), @last_operation - done)
 }
 
-pub type Outcome = intact | damaged
+pub type Outcome =
+  | intact
+  | damaged
+  | unsettled  // No damage was found, but an unfinished batch kept some entries from being checked.
 
 // Checks the whole tree first, at regular intervals, and last. It stops at the first sign of
 // damage.
-pub fn run(state_folder: Path, top: io.Folder, edit model: Model, schedule: Schedule) -> Outcome {
-  if check(top, model) is :damaged { return :damaged }
+pub fn run(state_folder: Path, top: io.Folder, take saved: State, schedule: Schedule) -> Outcome {
+  // The last run may have been killed before its save of this was durable.
+  state.save_progress(state_folder, Progress { done: saved.model.operations, begun: saved.begun })
+  if saved.has_unfinished_batch() and recover(state_folder, top, saved) is :damaged {
+    return :damaged
+  }
+
+  var model = take saved.model
+  if check_settled(top, model) is :damaged { return :damaged }
   while schedule.has_work(model) {
     if run_batch(state_folder, top, edit model, schedule) is :damaged { return :damaged }
     if model.operations % schedule.check_every == 0 or not schedule.has_work(model) {
       state.save_model(state_folder, model)
-      if check(top, model) is :damaged { return :damaged }
+      if check_settled(top, model) is :damaged { return :damaged }
     }
   }
 
@@ -50,17 +64,49 @@ pub fn run(state_folder: Path, top: io.Folder, edit model: Model, schedule: Sche
 }
 
 // Checks the whole tree, and prints the result.
-pub fn check(top: io.Folder, model: Model) -> Outcome {
+pub fn check(top: io.Folder, saved: State) -> Outcome {
   claim never uses files except [files.read]
 
-  found = audit.check_tree(top, model.inventory)
-  if found.is_empty() {
-    io.write_stdout("intact at {status.summary(model)}\n")
-    return :intact
-  }
+  if not saved.has_unfinished_batch() { return check_settled(top, saved.model) }
+  if check_around(top, saved.model, Batch(saved.model, saved.begun)) is :damaged { return :damaged }
+  io.write_stdout(
+    "no damage found, but operations {saved.model.operations + 1} to {saved.begun} were cut short, "
+      + "and what they touched can't all be checked until the next run\n"
+  )
 
+  :unsettled
+}
+
+fn check_settled(top: io.Folder, model: Model) -> Outcome {
+  outcome = report(model, audit.check_tree(top, model.inventory))
+  if outcome is :intact { io.write_stdout("intact at {status.summary(model)}\n") }
+  outcome
+}
+
+// Looks for differences that an unfinished batch doesn't account for.
+fn check_around(top: io.Folder, model: Model, batch: Batch) -> Outcome {
+  found = audit.check_tree(top, model.inventory)
+  report(model, found.filter(difference => not batch.explains(top, difference)))
+}
+
+fn report(model: Model, found: [Difference]) -> Outcome {
+  if found.is_empty() { return :intact }
   io.write_stdout(differences.report(model, found))
   :damaged
+}
+
+// Looks before it writes, so that it neither disturbs evidence nor changes the wrong folder.
+fn recover(state_folder: Path, top: io.Folder, saved: State) -> Outcome {
+  claim before Batch.undo(_, _, _) { check_around returned :intact }
+
+  done = saved.model.operations
+  batch = Batch(saved.model, saved.begun)
+  if check_around(top, saved.model, batch) is not :intact { return :damaged }
+
+  batch.undo(top, saved.model.inventory)
+  state.save_progress(state_folder, Progress { done, begun: done })
+  io.write_stdout("undid operations {done + 1} to {saved.begun}, which were cut short\n")
+  :intact
 }
 
 // Says on the disk how far the batch may go before it starts, and counts it as done only once the
@@ -88,11 +134,7 @@ fn carry_out(top: io.Folder, edit model: Model, operation: Operation) -> Outcome
   claim before tree.perform(_, _) { Model.apply(_, operation) returned _ }
 
   found = audit.check_operands(top, model.inventory, operation)
-  if not found.is_empty() {
-    io.write_stdout(differences.report(model, found))
-    return :damaged
-  }
-
+  if not found.is_empty() { return report(model, found) }
   step = steps.of(operation, model.inventory)
   model.apply(operation)
   tree.perform(top, step)

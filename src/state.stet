@@ -17,6 +17,8 @@ pub Progress is Bytes { is_saved = true }
 // The model is as it was after the last operation that's done.
 pub data State { model: Model, begun: Id }
 
+pub fn State.has_unfinished_batch(self) -> Bool { @begun > @model.operations }
+
 pub table StateError | message: Str {
   missing            | "there's no model in the state folder; make one with `wear init`"
   exists             | "the state folder has a model already"
