@@ -119,6 +119,10 @@ fn finish(outcome: Outcome) -> u8 {
     :intact => 0
     :damaged => exit_differences
     :unsettled => exit_unsettled
+    :stopped(signal) => {
+      Signals.exit_with_signal(signal)  // Shells expect this, and it replaces the exit code.
+      0
+    }
   }
 }
 

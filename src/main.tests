@@ -3,7 +3,7 @@ import crc
 import file_details
 import server/scenarios {
   CommandResult, check_all_or_nothing, check_concurrent, main_host, power_loss, remove_file,
-  run_command, start_command, write_file,
+  run_command, start_command, wait, write_file,
 }
 import ./fixtures { small_profile }
 
@@ -242,5 +242,17 @@ test "a full disk stops a run, and the next one undoes the batch and carries on"
     lines = succeeds_with("run state tree --ops 100")
     expect lines.starts_with("undid operations 1 to 100, which were cut short\n")
     expect lines.contains("intact at operation 100, ")
+  })
+}
+
+test "Ctrl-C ends a run between operations, and leaves nothing to undo" with scenarios {
+  on_machine(() => {
+    _ = succeeds_with(init_command)
+    process = start_command("run state tree")
+    wait(300ms)
+    process.signal(:int)
+    expect process.wait_for_exit(1m) == 130 and process.stdout().contains("stopped at operation ")
+    expect 0 < succeeds_with("log state").lines().size < 1000
+    expect succeeds_with("check state tree").starts_with("intact")
   })
 }

@@ -1,5 +1,7 @@
 // Ages the tree, a batch of operations at a time.
 import io
+import sockets { SignalQueue }
+import unix { SignalKind }
 import ./audit
 import ./differences { Difference }
 import ./inventory { Id }
@@ -39,6 +41,7 @@ fn Schedule.batch_end(self, done: Id) -> Id {
 pub type Outcome =
   | intact
   | damaged
+  | stopped(SignalKind)
   | unsettled  // No damage was found, but an unfinished batch kept some entries from being checked.
 
 // Checks the whole tree first, at regular intervals, and last. It stops at the first sign of
@@ -53,7 +56,13 @@ pub fn run(state_folder: Path, top: io.Folder, take saved: State, schedule: Sche
   var model = take saved.model
   if check_settled(top, model) is :damaged { return :damaged }
   while schedule.has_work(model) {
-    if run_batch(state_folder, top, edit model, schedule) is :damaged { return :damaged }
+    // Between batches there's nothing to finish, so a signal can end the program as usual.
+    outcome = sockets.receive_signals([:int, :term, :hup], signals => {
+      run_batch(state_folder, top, edit model, schedule, signals)
+    })
+
+    if outcome is :stopped(_) { io.write_stdout("stopped at {status.summary(model)}\n") }
+    if outcome is not :intact { return outcome }
     if model.operations % schedule.check_every == 0 or not schedule.has_work(model) {
       state.save_model(state_folder, model)
       if check_settled(top, model) is :damaged { return :damaged }
@@ -111,19 +120,33 @@ fn recover(state_folder: Path, top: io.Folder, saved: State) -> Outcome {
 
 // Says on the disk how far the batch may go before it starts, and counts it as done only once the
 // drive has all of it.
-fn run_batch(state_folder: Path, top: io.Folder, edit model: Model, schedule: Schedule) -> Outcome {
+fn run_batch(
+  state_folder: Path,
+  top: io.Folder,
+  edit model: Model,
+  schedule: Schedule,
+  signals: SignalQueue,
+) -> Outcome {
   last = schedule.batch_end(model.operations)
   state.save_progress(state_folder, Progress { done: model.operations, begun: last })
   var outcome = Outcome.intact
   while model.operations < last and outcome is :intact {
     operation = planner.next_operation(model)
     if not schedule.includes(operation) { break }
-    outcome = carry_out(top, edit model, operation)
+    outcome = or_stopped(carry_out(top, edit model, operation), signals)
   }
 
   top.sync_tree()
   state.save_progress(state_folder, Progress { done: model.operations, begun: model.operations })
-  outcome
+  or_stopped(outcome, signals)
+}
+
+fn or_stopped(outcome: Outcome, signals: SignalQueue) -> Outcome {
+  if outcome is :intact and signals.next(wait: 0s) is some(signal) {
+    :stopped(signal)
+  } else {
+    outcome
+  }
 }
 
 fn carry_out(top: io.Folder, edit model: Model, operation: Operation) -> Outcome {
