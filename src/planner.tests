@@ -1,6 +1,10 @@
 // These count what's in the inventory, and don't trust the model's own counts.
 import bytes
+import json
 import ./fixtures { model_of, small_profile }
+import ./profile { Activity, Count, Holes, Limits, Links, Profile }
+import ./steps
+import ./units { WrittenSize, WrittenSpan }
 
 fn files(model: Model) -> List<(Text, File)> {
   model.inventory.entries.filter_map((id, entry) => {
@@ -131,4 +135,67 @@ test "a model that's saved and read back plans the same operations" (seed: u64, 
     original.apply(operation)
     restored.apply(operation)
   }
+}
+
+type Few = Int where 0 <= it <= 6
+type Weights = List<Count> where 1 <= it.size <= 5
+
+data OddProfile {
+  bytes: ByteCount,
+  entries: Count,
+  files: Count,
+  spare_folders: Few,
+  size_limits: List<ByteCount>,
+  weights: Weights,
+  depths: Weights,
+  sparse_files: Count,
+  piece_blocks: u32,
+  links: Links,
+  activity: Activity,
+}
+
+// Most of these are valid, where most generated Profiles wouldn't be.
+fn OddProfile.to_profile(self) -> Profile {
+  folders = if @depths.size == 1 { 0 } else { @depths.size + @spare_folders }
+  var limits = (@size_limits + [0]).sorted()
+  limits.dedup()
+  Profile {
+    allowance: Limits {
+      bytes: WrittenSize { bytes: max(@bytes, folders * 4096) },
+      entries: max(@entries, folders + 1),
+    },
+    files: max(@files, 1),
+    folders,
+    sizes: List.filled_by(limits.size, at => profile.SizeClass {
+      up_to: WrittenSize { bytes: limits[at] },
+      weight: @weights[at % @weights.size],
+    }),
+    lifetimes: List.filled_by(@weights.size, at => profile.LifetimeClass {
+      up_to: WrittenSpan { seconds: 200.pow(at) },
+      weight: @weights[at],
+    }),
+    depths: @depths,
+    holes: Holes {
+      files: min(@sparse_files, @files),
+      piece: WrittenSize { bytes: (Int(@piece_blocks) + 1) * 4096 },
+    },
+    links: @links,
+    activity: Activity { ..@activity, create: max(@activity.create, 1) },
+  }
+}
+
+test "any profile that's accepted can be planned, within its allowance" (
+  seed: u64,
+  odd: OddProfile,
+) {
+  wanted = odd.to_profile()
+  var model = model_of(seed, json.encode(wanted)) catch _ { return }
+  for _ in 0..200 {
+    operation = next_operation(model)
+    _ = steps.describe(operation, model.inventory)
+    model.apply(operation)
+  }
+
+  expect model.inventory.entries.size <= wanted.allowance.entries
+  expect files(model).sum(((_, file)) => file.recipe.size) <= wanted.allowance.bytes.bytes
 }

@@ -127,6 +127,16 @@ fn run_batch(
   schedule: Schedule,
   signals: SignalQueue,
 ) -> Outcome {
+  // No operation starts before the batch is recorded, or after the tree has been synced.
+  claim before carry_out(_, _, _) {
+    state.save_progress returned _ and io.Folder.sync_tree never called
+  }
+
+  // No operation is recorded as done until that sync has succeeded.
+  claim before state.save_progress(_, progress) {
+    progress.done == old model.operations or io.Folder.sync_tree returned _
+  }
+
   last = schedule.batch_end(model.operations)
   state.save_progress(state_folder, Progress { done: model.operations, begun: last })
   var outcome = Outcome.intact
