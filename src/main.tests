@@ -256,3 +256,21 @@ test "Ctrl-C ends a run between operations, and leaves nothing to undo" with sce
     expect succeeds_with("check state tree").starts_with("intact")
   })
 }
+
+test "damage between checks stops the run before the file is deleted" with scenarios {
+  on_machine(() => {
+    _ = succeeds_with(init_command)
+    process = start_command("run state tree")
+    wait(300ms)
+    process.signal(:stop)
+    (path, _, contents) = lone_file()
+    write_file("tree/{path}", [~contents[0]] + contents[1..])
+    process.signal(:cont)
+
+    expect process.wait_for_exit(1h) == 1
+    name = names.last_name(path)
+    expect process.stdout().contains("{name} has 1 wrong byte at offsets 0 to 0")
+    expect not is_cut_short()
+    expect run_command("check state tree").stdout.contains("{name} has 1 wrong byte")
+  })
+}
