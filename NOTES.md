@@ -13,3 +13,17 @@
 5. A healthy drive is never blamed, even after a kill or a power cut.
 6. The tree reaches the target mix and stays there, as far as the allowance lets it.
 7. Nothing that the program didn't make is changed or removed.
+
+## Other rules
+- If the target doesn't fit in the allowance, the tree stays as full as it can, and the large sizes fall short first. A profile is refused only if the allowance can't hold its folders and one file of its largest class.
+- If too few files are large enough for holes, that target is missed, and `status` shows it.
+- A folder is deleted when the last thing in it leaves, and a new one is made at its depth. Only files move.
+- A link's lifetime is drawn from its file's class. A hard link goes with its file at the latest, and a symbolic link may be left dangling.
+- A year is 365 days. Files carry simulated dates from 2015-01-01 on, and folders and symbolic links carry real ones.
+- A check compares names, kinds, lengths, bytes, link counts and where links lead. It doesn't compare dates, modes, owners or whether a hole takes up space.
+- `init` wants an empty tree, so on a fresh file system with a lost+found, name a folder below the top.
+- The tree is synced every 1,000 operations (`--sync-every`, at most 1,000,000). A batch that's cut short is undone and done again, so the tree is the same, though its place on the drive may not be.
+- Undoing a batch writes again the files that it had deleted. If the drive lost one that the batch was about to delete, that can't be told apart, and isn't reported.
+- After a power cut, a file system that doesn't keep changes in order may bring deleted files back beside new ones. The next run removes the new ones before it writes anything.
+- Histories are worked out again from the seed, at about two million operations a second, so a report on a very old tree takes a while.
+- A seed's operations and contents must stay the same from build to build, or saved trees stop matching their models.
