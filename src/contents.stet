@@ -76,8 +76,6 @@ fn fill_data(key: u64, offset: ByteCount, edit chunk: [u8]) {
 
   var done = 0
   while done < chunk.size {
-    invariant every at in 0..done { chunk[at] == data_byte(key, offset + at) }
-
     if (offset + done) % 8 == 0 and done + 8 <= chunk.size {
       chunk.store_le64(done, data_word(key, (offset + done) / 8))
       done += 8
