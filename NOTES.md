@@ -15,7 +15,7 @@
 7. Nothing that the program didn't make is changed or removed.
 
 ## Other rules
-- If the target doesn't fit in the allowance, the tree stays as full as it can, and the large sizes fall short first. A profile is refused only if the allowance can't hold its folders and one file of its largest class.
+- If the target doesn't fit in the allowance, the tree stays as full as it can, in about the same proportions, though the large sizes fall a little further short. A profile is refused only if the allowance can't hold its folders and one file of its largest class.
 - If too few files are large enough for holes, that target is missed, and `status` shows it.
 - A folder is deleted when the last thing in it leaves, and a new one is made at its depth. Only files move.
 - A link's lifetime is drawn from its file's class. A hard link goes with its file at the latest, and a symbolic link may be left dangling.
