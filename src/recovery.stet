@@ -143,22 +143,25 @@ fn gather(top: io.Folder, home: Str, other_paths: [Text]) -> Text? {
   kept
 }
 
-// An older entry has a lower id, so a folder comes before what's in it, and a file before its
-// links.
+// Folders come first, then files, then links. Their ids don't give that order, since a file may
+// have been moved into a folder that's younger than it.
 fn Batch.put_back(self, top: io.Folder, before: Inventory) {
+  for home, touched in @touched {
+    if before.entries[touched.id].kind is :folder(_) { tree.perform(top, :make_folder(home)) }
+  }
+
   var drafted = List<Text>(), links = List<Id>()
-  for id in @touched.map((_, touched) => touched.id).sorted() {
-    home = before.path(id)
-    match before.entries[id].kind {
-      :folder(_) => tree.perform(top, :make_folder(home))
+  for home, touched in @touched {
+    match before.entries[touched.id].kind {
+      :folder(_) => {}
       :file(_) if exists(top, home) => {}
       :file(_) if exists(top, waiting_path(home)) =>
         tree.perform(top, :move(waiting_path(home), home))
-      :file(file) => if @touched[home].is_deleted {
+      :file(file) => if touched.is_deleted {
         tree.perform(top, :create(draft_path(home), file))
         drafted.push(home)
       }
-      :hard_link(_) | :symlink(_) => links.push(id)
+      :hard_link(_) | :symlink(_) => links.push(touched.id)
     }
   }
 

@@ -8,6 +8,7 @@ const max_bytes = 16 * 4096
 const max_entries = 16
 
 type Count = Int where 0 <= it <= 60
+type Age = Int where 0 <= it <= 200  // in operations
 
 // A tree that's pressing on its allowance, with some of a batch of 60 operations done.
 type CutShort { done: Model, batch: Batch }
@@ -15,23 +16,27 @@ type CutShort { done: Model, batch: Batch }
 // Each call opens the tree afresh, as a new run would.
 fn open_top() -> io.Folder { io.Folder.open_or_create("tree") }
 
-fn cut_short(seed: u64, begun: Count) -> CutShort {
+fn cut_short(seed: u64, age: Age, begun: Count) -> CutShort {
   top = open_top()
   var model = model_of(seed, small_profile(max_bytes, max_entries))
-  advance(top, edit model, 40)
+  advance(top, edit model, age)
   top.sync_tree()
   done = copy model
   advance(top, edit model, begun)
-  CutShort { batch: Batch(done, 100), done }
+  CutShort { batch: Batch(done, age + 60), done }
 }
 
 fn advance(top: io.Folder, edit model: Model, count: Int) {
   for _ in 0..count {
-    operation = planner.next_operation(model)
-    tree.perform(top, steps.of(operation, model.inventory))
-    model.apply(operation)
+    perform_next(top, edit model)
     expect_within_allowance(top)
   }
+}
+
+fn perform_next(top: io.Folder, edit model: Model) {
+  operation = planner.next_operation(model)
+  tree.perform(top, steps.of(operation, model.inventory))
+  model.apply(operation)
 }
 
 fn expect_within_allowance(top: io.Folder) {
@@ -52,12 +57,63 @@ fn CutShort.unexplained(self) -> List<Difference> {
   @differences().filter(difference => not @batch.explains(open_top(), difference))
 }
 
+// A real kill in test/interrupt.sh found this batch. Operation 429 had moved file 150 into folder
+// 313, and operations 2975 and 2976 delete them both.
+test "a file is put back in a folder that's younger than it" {
+  profile_text = """
+    \{
+      "allowance": \{ "bytes": "6M", "entries": 330 },
+      "files": 300,
+      "folders": 60,
+      "sizes": [
+        \{ "up_to": "4K", "weight": 5 },
+        \{ "up_to": "64K", "weight": 4 },
+        \{ "up_to": "512K", "weight": 1 }
+      ],
+      "lifetimes": [\{ "up_to": "1d", "weight": 1 }, \{ "up_to": "30d", "weight": 3 }],
+      "depths": [1, 2, 3, 2],
+      "holes": \{ "files": 15, "piece": "8K" },
+      "links": \{ "hard": 20, "symbolic": 20 }
+    }
+    """
+
+  top = open_top()
+  var model = model_of(42, profile_text)
+  while model.operations < 2700 { perform_next(top, edit model) }
+  scene = CutShort { done: copy model, batch: Batch(model, 3000) }
+  while model.operations < 3000 { perform_next(top, edit model) }
+  expect scene.done.inventory.entries[150].folder == 313 and not model.inventory.entries.has(313)
+
+  scene.undo()
+  expect scene.differences() == []
+}
+
+test "every batch of a run that keeps moving its files can be undone" (
+  seed: u64,
+  begun: [Count; 8],
+) {
+  activity = `"activity": { "create": 1, "copy": 1, "grow": 1, "move": 6 }, "links"`
+  top = open_top()
+  var model = model_of(seed, small_profile().replace(`"links"`, activity))
+  for count in begun {
+    scene = CutShort { done: copy model, batch: Batch(model, model.operations + 60) }
+    for _ in 0..count { perform_next(top, edit model) }
+    expect scene.unexplained() == []
+    scene.undo()
+    expect scene.differences() == []
+
+    model = scene.done
+    for _ in 0..60 { perform_next(top, edit model) }
+  }
+}
+
 test "an undo can fail at any point and be repeated, within the allowance" (
   seed: u64,
+  age: Age,
   begun: Count,
   strides: List<Count>,
 ) {
-  scene = cut_short(seed, begun)
+  scene = cut_short(seed, age, begun)
   for stride in strides.first_items(4) {
     expect scene.unexplained() == []
     Fs.failing_changes = [stride]
@@ -73,11 +129,12 @@ test "an undo can fail at any point and be repeated, within the allowance" (
 
 test "a power cut in a batch, and another in its undo, aren't taken for damage" (
   seed: u64,
+  age: Age,
   begun: Count,
   changes: Count,
   losses: (u8, u8),
 ) {
-  scene = cut_short(seed, begun)
+  scene = cut_short(seed, age, begun)
   Disk.restart(losses.0)
   expect scene.unexplained() == []
 
@@ -91,8 +148,13 @@ test "a power cut in a batch, and another in its undo, aren't taken for damage" 
   expect scene.differences() == []
 }
 
-test "an undo doesn't hide damage to a file that survived" (seed: u64, begun: Count, choice: u8) {
-  scene = cut_short(seed, begun)
+test "an undo doesn't hide damage to a file that survived" (
+  seed: u64,
+  age: Age,
+  begun: Count,
+  choice: u8,
+) {
+  scene = cut_short(seed, age, begun)
   survivors = open_top().walk(_ => true).filter_map(entry => {
     id = try names.subject_of(entry.name)
     :file(file) = (try scene.done.inventory.entries.get(id)).kind else return none
@@ -107,10 +169,10 @@ test "an undo doesn't hide damage to a file that survived" (seed: u64, begun: Co
     and reported == scene.done.inventory.path(id)
 }
 
-test "a batch doesn't explain the loss of a file that it wouldn't delete" (seed: u64) {
-  scene = cut_short(seed, 0)
+test "a batch doesn't explain the loss of a file that it wouldn't delete" (seed: u64, age: Age) {
+  scene = cut_short(seed, age, 0)
   var later = copy scene.done
-  while later.operations < 100 { later.apply(planner.next_operation(later)) }
+  while later.operations < age + 60 { later.apply(planner.next_operation(later)) }
   for id, entry in scene.done.inventory.entries {
     if entry.kind is :file(_) and later.inventory.entries.has(id) {
       path = scene.done.inventory.path(id)
