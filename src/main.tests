@@ -85,6 +85,25 @@ test "a seed's operations never change" with scenarios {
   })
 }
 
+// The build before quotas saved these, for seed 7 of the small profile with 64K and 16 entries.
+const old_model_at_0: [u8] = embed "../test/before_quotas/at_0.model"
+const old_model_at_100: [u8] = embed "../test/before_quotas/at_100.model"
+
+// The answers here are that build's.
+test "a tree that was short of room before quotas carries on as it began" with scenarios {
+  on_machine(() => {
+    _ = succeeds_with(init_command)
+    write_file("state/model", old_model_at_0)
+    _ = succeeds_with("run state tree --ops 130")
+    write_file("state/model", old_model_at_100)
+    expect succeeds_with("run state tree --ops 400").lines() == [
+      "intact at operation 130, age 0y000d00:01:26, 14 of 16 entries, 56.0 KiB of 64.0 KiB",
+      "intact at operation 400, age 0y000d00:04:15, 16 of 16 entries, 64.0 KiB of 64.0 KiB",
+    ]
+    expect crc.crc32(0, succeeds_with("log state")) == 2_307_591_625
+  })
+}
+
 type Stop = Int where 0 <= it <= 150
 type Stops = List<Stop> where it.size <= 3
 

@@ -1,10 +1,13 @@
 // These count what's in the inventory, and don't trust the model's own counts.
 import bytes
+import crc
 import json
 import ./fixtures { model_of, small_profile }
 import ./profile { Activity, Count, Holes, Limits, Links, Profile }
 import ./steps
 import ./units { WrittenSize, WrittenSpan }
+
+const year = 365 * 24 * 60 * 60
 
 fn files(model: Model) -> List<(Text, File)> {
   model.inventory.entries.filter_map((id, entry) => {
@@ -135,6 +138,16 @@ test "a model that's saved and read back plans the same operations" (seed: u64, 
     original.apply(operation)
     restored.apply(operation)
   }
+}
+
+// The inventory has each file's recipe, so this covers the contents too. At 1500M the sample fits,
+// though it wouldn't if every file were as large as its class allows.
+test "a profile with room to spare keeps its operations and contents" {
+  (allowance, checksum) = each((`"1500M"`, 3_168_746_677), (`"2G"`, 4_114_942_808))
+  var model = model_of(1, profile.sample.replace(`"2G"`, allowance))
+  while model.clock < 5 * year { model.apply(next_operation(model)) }
+  expect model.operations == 482_313
+  expect crc.crc32(0, bytes.encode(model.inventory)) == checksum
 }
 
 type Few = Int where 0 <= it <= 6
