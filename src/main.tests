@@ -135,6 +135,72 @@ test "a run stops on target at the age that's asked for" with scenarios {
   })
 }
 
+// A quarter of these files are empty, and the rest take one block each.
+fn init_blocks(allowance: Str) -> CommandResult {
+  blocks = """
+    \{
+      "allowance": \{ "bytes": "{allowance}", "entries": 1000 },
+      "files": 100,
+      "sizes": [
+        \{ "up_to": "0", "weight": 1 },
+        \{ "up_to": "4095", "weight": 0 },
+        \{ "up_to": "4K", "weight": 3 }
+      ],
+      "lifetimes": [\{ "up_to": "1s", "weight": 1 }],
+      "links": \{ "hard": 10 },
+      "activity": \{ "create": 1, "copy": 0, "grow": 0, "move": 0 }
+    }
+    """
+
+  write_file("p.json", blocks)
+  run_command("init state tree --profile p.json --seed 1")
+}
+
+test "a fifth of the room holds a fifth of everything, and status shows the whole target"
+    with scenarios {
+  on_machine(() => {
+    expect init_blocks("60K") == CommandResult {}
+    young = "operation 22, age 0y000d00:00:00, 22 of 1000 entries, 60.0 KiB of 60.0 KiB"
+    aged = "operation 462, age 0y000d00:00:10, 22 of 1000 entries, 60.0 KiB of 60.0 KiB"
+    expect succeeds_with("run state tree --age 0s")
+      == "intact at operation 0, age 0y000d00:00:00, 0 of 1000 entries, 0 B of 60.0 KiB\n"
+        + "intact at {young}\n"
+    expect succeeds_with("run state tree --age 10s") == "intact at {young}\nintact at {aged}\n"
+    expect succeeds_with("status state") == """
+      seed 1, {aged}
+
+                          present  target
+      files                    20     100
+      folders                   0       0
+      files with holes          0       0
+      hard links                2      10
+      symbolic links            0       0
+      size up to 0 B            5      25
+      size up to 4.0 KiB        0       0
+      size up to 4.0 KiB       15      75
+      lifetime up to 1s        20     100
+      depth 0                  20     100
+
+      """
+  })
+}
+
+test "an allowance that just holds the target is filled, and one that holds no block is refused"
+    with scenarios {
+  on_machine(() => {
+    expect init_blocks("4095") == refused(
+      "bad profile: the allowance must hold the folders and a file of the largest class: "
+        + "1 entries and 4096 bytes"
+    )
+
+    expect init_blocks("300K") == CommandResult {}
+    expect succeeds_with("run state tree --age 2s").lines() == [
+      "intact at operation 0, age 0y000d00:00:00, 0 of 1000 entries, 0 B of 300.0 KiB",
+      "intact at operation 550, age 0y000d00:00:02, 110 of 1000 entries, 300.0 KiB of 300.0 KiB",
+    ]
+  })
+}
+
 test "expected prints every file's bytes, by any of its names" with scenarios {
   on_machine(() => {
     _ = succeeds_with(init_command)

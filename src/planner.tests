@@ -212,3 +212,75 @@ test "any profile that's accepted can be planned, within its allowance" (
   expect model.inventory.entries.size <= wanted.allowance.entries
   expect files(model).sum(((_, file)) => file.recipe.size) <= wanted.allowance.bytes.bytes
 }
+
+// A row of `status`.
+data Row { present: Int, wanted: Int }
+
+data Mix { files: Row, folders: Row, holes: Row, others: List<Row> }
+
+fn mix(model: Model) -> Mix {
+  target = model.target
+  entries = model.inventory.entries
+  all = files(model)
+  var others: List<Row> = [
+    Row {
+      present: entries.count((_, entry) => entry.kind is :hard_link(_)),
+      wanted: target.hard_links,
+    },
+    Row {
+      present: entries.count((_, entry) => entry.kind is :symlink(_)),
+      wanted: target.symlinks,
+    },
+  ]
+
+  for at, sizes in target.sizes {
+    present = all.count(((_, file)) => sizes.low <= file.recipe.size <= sizes.high)
+    others.push(Row { present, wanted: target.files_by_class[at].sum() })
+  }
+
+  for at in 0..target.lifetimes.size {
+    present = all.count(((_, file)) => file.lifetime_class == at)
+    others.push(Row { present, wanted: target.files_by_class.sum(row => row[at]) })
+  }
+
+  for depth, wanted in target.files_by_depth {
+    others.push(Row { present: all.count(((path, _)) => path.count("/") == depth), wanted })
+  }
+
+  folders = entries.count((_, entry) => entry.kind is :folder(_))
+  sparse_files = all.count(((_, file)) => file.recipe.holes is not none)
+  Mix {
+    files: Row { present: all.size, wanted: target.files },
+    folders: Row { present: folders, wanted: target.folders_by_depth[1..].sum() },
+    holes: Row { present: sparse_files, wanted: target.holes.files },
+    others,
+  }
+}
+
+// The rows that are a whole file or more away from the fraction of the files that's present.
+fn Mix.out_of_proportion(self, rows: [Row]) -> List<Row> {
+  rows.filter(row => {
+    (row.present * @files.wanted - row.wanted * @files.present).abs() >= @files.wanted
+  })
+}
+
+// Does what `run --age` would.
+fn age_to(edit model: Model, time: Seconds) {
+  loop {
+    operation = next_operation(model)
+    if operation.time > time { return }
+    model.apply(operation)
+  }
+}
+
+test "the sample keeps its mix in a small allowance, and uses three quarters of it" {
+  megabytes = each(300, 700)
+  var model = model_of(1, profile.sample.replace(`"2G"`, "\"{megabytes}M\""))
+  for quarter in 0..=20 {
+    age_to(edit model, quarter * year / 4)
+    found = mix(model)
+    expect found.out_of_proportion(found.others + [found.holes]) == []
+    expect found.folders.present == 900
+    expect model.inventory.bytes >= (megabytes << 20) / 4 * 3
+  }
+}
