@@ -216,44 +216,41 @@ test "any profile that's accepted can be planned, within its allowance" (
 // A row of `status`.
 data Row { present: Int, wanted: Int }
 
-data Mix { files: Row, folders: Row, holes: Row, others: List<Row> }
+// `classes` has the sizes, the lifetimes and the depths.
+data Mix { files: Row, folders: Row, holes: Row, links: List<Row>, classes: List<Row> }
 
 fn mix(model: Model) -> Mix {
   target = model.target
   entries = model.inventory.entries
   all = files(model)
-  var others: List<Row> = [
-    Row {
-      present: entries.count((_, entry) => entry.kind is :hard_link(_)),
-      wanted: target.hard_links,
-    },
-    Row {
-      present: entries.count((_, entry) => entry.kind is :symlink(_)),
-      wanted: target.symlinks,
-    },
-  ]
-
+  var classes = List<Row>()
   for at, sizes in target.sizes {
     present = all.count(((_, file)) => sizes.low <= file.recipe.size <= sizes.high)
-    others.push(Row { present, wanted: target.files_by_class[at].sum() })
+    classes.push(Row { present, wanted: target.files_by_class[at].sum() })
   }
 
   for at in 0..target.lifetimes.size {
     present = all.count(((_, file)) => file.lifetime_class == at)
-    others.push(Row { present, wanted: target.files_by_class.sum(row => row[at]) })
+    classes.push(Row { present, wanted: target.files_by_class.sum(row => row[at]) })
   }
 
   for depth, wanted in target.files_by_depth {
-    others.push(Row { present: all.count(((path, _)) => path.count("/") == depth), wanted })
+    classes.push(Row { present: all.count(((path, _)) => path.count("/") == depth), wanted })
   }
 
   folders = entries.count((_, entry) => entry.kind is :folder(_))
+  hard_links = entries.count((_, entry) => entry.kind is :hard_link(_))
+  symlinks = entries.count((_, entry) => entry.kind is :symlink(_))
   sparse_files = all.count(((_, file)) => file.recipe.holes is not none)
   Mix {
     files: Row { present: all.size, wanted: target.files },
     folders: Row { present: folders, wanted: target.folders_by_depth[1..].sum() },
     holes: Row { present: sparse_files, wanted: target.holes.files },
-    others,
+    links: [
+      Row { present: hard_links, wanted: target.hard_links },
+      Row { present: symlinks, wanted: target.symlinks },
+    ],
+    classes,
   }
 }
 
@@ -279,8 +276,148 @@ test "the sample keeps its mix in a small allowance, and uses three quarters of 
   for quarter in 0..=20 {
     age_to(edit model, quarter * year / 4)
     found = mix(model)
-    expect found.out_of_proportion(found.others + [found.holes]) == []
+    expect found.out_of_proportion(found.classes + found.links + [found.holes]) == []
     expect found.folders.present == 900
     expect model.inventory.bytes >= (megabytes << 20) / 4 * 3
+  }
+}
+
+type Some = Int where 1 <= it <= 6
+type Dozens = Int where 0 <= it <= 60
+type Blocks = Int where 0 <= it <= 40
+
+// Small enough to age many times over, with allowances on both sides of what it wants.
+data CrampedProfile {
+  files: Dozens,
+  size_steps: [(Blocks, u8, Few); 4],  // blocks and bytes above the class before, and the weight
+  lifetimes: [Some; 3],
+  depths: [Few; 3],
+  sparse_percent: profile.Percent,
+  piece_blocks: Some,
+  hard_links: Dozens,
+  symlinks: Dozens,
+  activity: [Few; 3],
+  bytes_percent: profile.Percent,
+  entries_percent: profile.Percent?,
+}
+
+fn CrampedProfile.to_profile(self) -> Profile {
+  count = @files + 1
+  var sizes = List<profile.SizeClass>(), limit = -1
+  for (blocks, extra, weight) in @size_steps {
+    limit += blocks * 4096 + Int(extra) + 1
+    sizes.push(profile.SizeClass { up_to: WrittenSize { bytes: limit }, weight })
+  }
+
+  sizes[1].weight += 1
+  most_bytes = count * limit.round_up(4096) / 2 + @symlinks * 4096
+  most_entries = count + @hard_links + @symlinks
+  Profile {
+    allowance: Limits {
+      bytes: WrittenSize { bytes: 4 * 4096 + most_bytes * @bytes_percent / 100 },
+      entries: 5 + most_entries * (@entries_percent else 100) / 100,
+    },
+    files: count,
+    folders: 4,
+    sizes,
+    lifetimes: List.filled_by(3, at => profile.LifetimeClass {
+      up_to: WrittenSpan { seconds: 4.pow(at) },
+      weight: @lifetimes[at],
+    }),
+    depths: [@depths[0], @depths[1], @depths[2] + 1],
+    holes: Holes {
+      files: count * @sparse_percent / 100,
+      piece: WrittenSize { bytes: @piece_blocks * 4 * 4096 },
+    },
+    links: Links { hard: @hard_links, symbolic: @symlinks },
+    activity: Activity {
+      create: 2,
+      copy_file: @activity[0],
+      grow: @activity[1],
+      move: @activity[2],
+    },
+  }
+}
+
+test "whatever the allowance, every row is within one file of the same fraction at every age" (
+  seed: u64,
+  cramped: CrampedProfile,
+) {
+  var model = model_of(seed, json.encode(cramped.to_profile())) catch _ { return }
+  for age in 0..30 {
+    age_to(edit model, age)
+    expect_in_proportion(model)
+  }
+}
+
+fn expect_in_proportion(model: Model) {
+  found = mix(model)
+  expect found.files.present > 0 and found.folders.present == found.folders.wanted
+  expect found.out_of_proportion(found.classes) == []
+
+  // There's no less than one file, so its links may be more than there's room for.
+  if found.files.present == 1 and found.out_of_proportion(found.links) != [] {
+    [hard, symbolic] = found.links else panic("there are two kinds")
+    expect (hard.present * symbolic.wanted - symbolic.present * hard.wanted).abs()
+      <= hard.wanted + symbolic.wanted
+    return
+  }
+
+  expect found.out_of_proportion(found.links) == []
+  large_enough = files(model).count(((_, file)) => {
+    sizes = model.target.sizes[model.target.size_class(file.recipe.size)]
+    sizes.high >= 2 * model.target.holes.piece.bytes
+  })
+
+  expect found.out_of_proportion([found.holes]) == []
+    or found.holes.present == large_enough
+      and large_enough * found.files.wanted < found.holes.wanted * found.files.present
+}
+
+// The files of 0, 1 and 4 blocks in a unit of a tree, and its other parts.
+data Unit { files: [Few; 3], sparse_files: Few, hard_links: Few, symlinks: Few }
+
+test "a smaller copy that fills either allowance exactly is what the tree holds" (
+  seed: u64,
+  unit: Unit,
+  units_held: Some,
+  units_lacking: Some,
+  is_short_of_bytes: Bool,
+) {
+  (empty, small, large) = (unit.files[0], unit.files[1], unit.files[2] + 1)
+  count = empty + small + large
+  units = units_held + units_lacking
+  blocks = 2 + units_held * (small + 4 * large + unit.symlinks)
+  entries = 2 + units_held * (count + unit.hard_links + unit.symlinks)
+  limits: List<(Int, Int)> = [(0, empty), (4096, small), (3 * 4096, 0), (4 * 4096, large)]
+  wanted = Profile {
+    allowance: Limits {
+      bytes: WrittenSize { bytes: if is_short_of_bytes { blocks * 4096 } else { 1 << 30 } },
+      entries: if is_short_of_bytes { 1000 } else { entries },
+    },
+    files: units * count,
+    folders: 2,
+    sizes: limits.map(((bytes, weight)) => {
+      profile.SizeClass { up_to: WrittenSize { bytes }, weight }
+    }),
+    lifetimes: [
+      profile.LifetimeClass { up_to: WrittenSpan { seconds: 2 }, weight: small },
+      profile.LifetimeClass { up_to: WrittenSpan { seconds: 9 }, weight: empty + large },
+    ],
+    depths: [empty, small + large],
+    holes: Holes {
+      files: units * min(unit.sparse_files, large),
+      piece: WrittenSize { bytes: 8192 },
+    },
+    links: Links { hard: units * unit.hard_links, symbolic: units * unit.symlinks },
+  }
+
+  var model = model_of(seed, json.encode(wanted))
+  for age in 0..20 {
+    age_to(edit model, age)
+    found = mix(model)
+    for row in found.classes + found.links + [found.holes] {
+      expect row.present * units == row.wanted * units_held
+    }
   }
 }
