@@ -134,7 +134,7 @@ fn sizes_that_fit(model: Model, class: Class) -> Range {
 // can be large enough.
 fn holes_for(model: Model, class: Class) -> HolePattern? {
   if model.sparse_files >= model.target.holes.files { return none }
-  holes = HolePattern { piece: model.target.holes.piece.bytes, percent: model.target.holes.percent }
+  holes = model.target.hole_pattern()
   if holes.least_size() <= sizes_that_fit(model, class).high { holes } else { none }
 }
 

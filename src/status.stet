@@ -17,22 +17,21 @@ pub fn mix(model: Model) -> Text {
   var rows: List<List<Text>> = [
     ["", "present", "target"],
     row("files", model.files, target.files),
-    row("folders", folders, target.folders_by_depth[1..].sum(count => Int(count))),
+    row("folders", folders, target.folders()),
     row("files with holes", model.sparse_files, target.holes.files),
     row("hard links", model.hard_links, target.hard_links),
     row("symbolic links", model.symlinks, target.symlinks),
   ]
 
-  for at, sizes in target.sizes {
+  for at, wanted in target.files_by_size() {
     present = model.files_by_class[at].sum(ids => Int(ids.size))
-    wanted = target.files_by_class[at].sum(count => Int(count))
-    rows.push(row("size up to {format_size(sizes.high)}", present, wanted))
+    rows.push(row("size up to {format_size(target.sizes[at].high)}", present, wanted))
   }
 
-  for at, lifetimes in target.lifetimes {
+  for at, wanted in target.files_by_lifetime() {
     present = model.files_by_class.sum(by_lifetime => Int(by_lifetime[at].size))
-    wanted = target.files_by_class.sum(by_lifetime => Int(by_lifetime[at]))
-    rows.push(row("lifetime up to {WrittenSpan { seconds: lifetimes.high }}", present, wanted))
+    limit = WrittenSpan { seconds: target.lifetimes[at].high }
+    rows.push(row("lifetime up to {limit}", present, wanted))
   }
 
   for depth, wanted in target.files_by_depth {

@@ -1,4 +1,5 @@
 // The target population: a profile's weights, turned into exact numbers of files.
+import ./contents { HolePattern }
 import ./profile { Activity, Count, Holes, InvalidProfile, Profile, block_size }
 import ./units { ByteCount }
 
@@ -26,6 +27,19 @@ pub data Target {
 }
 
 pub fn Target.files_in(self, class: Class) -> Count { @files_by_class[class.size][class.lifetime] }
+
+pub fn Target.files_by_size(self) -> List<Count> { @files_by_class.map(row => Count(row.sum())) }
+
+pub fn Target.files_by_lifetime(self) -> List<Count> {
+  List.filled_by(@lifetimes.size, at => Count(@files_by_class.sum(row => Int(row[at]))))
+}
+
+// The top of the tree isn't counted.
+pub fn Target.folders(self) -> Count { @folders_by_depth[1..].sum() }
+
+pub fn Target.hole_pattern(self) -> HolePattern {
+  HolePattern { piece: @holes.piece.bytes, percent: @holes.percent }
+}
 
 pub fn Target.size_class(self, size: ByteCount) -> Size {
   @sizes.find_where(range => size <= range.high) else panic("sizes are drawn from the classes")
@@ -95,7 +109,7 @@ fn apportion(total: Count, weights: [Count]) -> List<Count> {
 
 // Makes a table whose rows and columns have these totals, with each row in about the same
 // proportions.
-fn cross(rows: [Count], columns: [Count]) -> List<List<Count>> {
+pub fn cross(rows: [Count], columns: [Count]) -> List<List<Count>> {
   var left = copy columns, table = List<List<Count>>()
   for total in rows {
     row = apportion(total, left)

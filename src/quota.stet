@@ -1,0 +1,145 @@
+// What a tree is steered toward: its target, or a smaller copy of it if the allowance can't hold
+// that. It's chosen once, since files can't be taken back before they expire.
+import ./profile { Count, Holes, block_size }
+import ./target { Range, Target, cross }
+
+pub data Quota { target: Target }
+
+// What a tree lacks of its quota, of the things that take up bytes. Folders aren't here, since
+// they're made before anything else.
+pub data Vacancies { files_by_size: List<Int>, sparse_files: Int, symlinks: Int }
+
+// The fewest bytes that would fill the vacancies. Holes go in the largest classes, where they add
+// the least to a file's size.
+pub fn Quota.least_bytes(self, vacancies: Vacancies) -> i128 {
+  var bytes = i128(vacancies.symlinks) * block_size, holes_left = vacancies.sparse_files
+  for at, files in reverse vacancies.files_by_size {
+    if files == 0 { continue }
+    sizes = @target.sizes[at]
+    sparse = min(files, holes_left)
+    holes_left -= sparse
+    bytes += i128(files - sparse) * sizes.low.round_up(block_size)
+    bytes += i128(sparse) * max(sizes.low, least_sparse_size(@target)).round_up(block_size)
+  }
+
+  bytes
+}
+
+// The largest copy of the target that fits. That's all of it if there's room.
+pub fn of(whole: Target) -> Quota {
+  if largest_copy(whole, whole.files) is some(quota) { return quota }
+
+  // There's always room for one file, but here not for its share of the links or the holes.
+  steps = whole.files + whole.hard_links + whole.symlinks
+  largest_copy(whole, steps) else copy_at(whole, Fraction { part: 0, steps })
+}
+
+data Fraction { part: Int, steps: Int } where 0 <= part <= steps and steps > 0
+
+// The nearest whole number to this fraction of a count.
+fn Fraction.of(self, count: Count) -> Count { (count * @part + @steps / 2) / @steps }
+
+// Finds a fraction above 0 whose copy fits, and whose next step up doesn't.
+fn largest_copy(whole: Target, steps: Int) -> Quota? {
+  var found: Quota? = none, low = 1, high = steps
+  while low <= high {
+    fraction = Fraction { part: (low + high) / 2, steps }
+    quota = copy_at(whole, fraction)
+    if quota.can_fit() and quota.fits_on_average(whole, fraction) {
+      (found, low) = (quota, fraction.part + 1)
+    } else {
+      high = fraction.part - 1
+    }
+  }
+
+  found
+}
+
+// A copy has at least one file, and all of the folders.
+fn copy_at(whole: Target, fraction: Fraction) -> Quota {
+  files = max(whole.files * fraction.part / fraction.steps, 1)
+  files_by_size = nearest_shares(files, whole.files_by_size())
+  sparse_files = min(fraction.of(whole.holes.files), large_enough(whole, files_by_size))
+  Quota {
+    target: Target {
+      ..whole,
+      files,
+      files_by_class: cross(files_by_size, nearest_shares(files, whole.files_by_lifetime())),
+      files_by_depth: nearest_shares(files, whole.files_by_depth),
+      holes: Holes { ..whole.holes, files: sparse_files },
+      hard_links: fraction.of(whole.hard_links),
+      symlinks: fraction.of(whole.symlinks),
+    },
+  }
+}
+
+// Shares `total` out in proportion to the weights, and rounds up the shares that are nearest to the
+// next whole number. Of two that are as near, it takes the first.
+fn nearest_shares(total: Count, weights: [Count]) -> List<Count> {
+  sum = weights.sum()
+  var shares = weights.map(weight => Count(total * weight / sum))
+  nearest = List.filled_by(weights.size, at => at).sorted_by(at => -(total * weights[at] % sum))
+  for at in nearest[..total - shares.sum()] { shares[at] += 1 }
+  shares
+}
+
+// Whether it fits with every file as small as it may be. The planner relies on this.
+fn Quota.can_fit(self) -> Bool {
+  everything = Vacancies {
+    files_by_size: @target.files_by_size().map(files => Int(files)),
+    sparse_files: @target.holes.files,
+    symlinks: @target.symlinks,
+  }
+
+  entries = @target.folders() + @target.files + @target.hard_links + @target.symlinks
+  entries <= @target.allowance.entries and @least_bytes(everything) <= room(@target)
+}
+
+// Whether it fits with sizes spread evenly within each class. This goes by the exact fraction, or
+// rounding would let a few more of the cheap entries in beside a copy that fills the allowance. But
+// what the copy has none of takes no room, and a single file can't be made any fewer.
+fn Quota.fits_on_average(self, whole: Target, fraction: Fraction) -> Bool {
+  var bytes = if @target.symlinks > 0 { i128(whole.symlinks) * block_size } else { i128(0) }
+  for at, files in @target.files_by_size() {
+    if files > 0 { bytes += average_bytes(whole, at) }
+  }
+
+  @target.files == 1 or bytes * fraction.part <= i128(room(whole)) * fraction.steps
+}
+
+// The bytes in whole blocks that the folders leave.
+fn room(target: Target) -> Int {
+  (target.allowance.bytes / block_size - target.folders()) * block_size
+}
+
+// What all the files of a size class take on average. A class whose files can have holes gets its
+// share of those, and they're from its larger sizes.
+fn average_bytes(target: Target, class: Size) -> i128 {
+  files_by_size = target.files_by_size()
+  files = files_by_size[class]
+  sizes = target.sizes[class]
+  if files == 0 or sizes.high < least_sparse_size(target) { return mean_charge(sizes) * files }
+  sparse = min(files * target.holes.files / large_enough(target, files_by_size), files)
+  sparse_sizes = Range { ..sizes, low: max(sizes.low, least_sparse_size(target)) }
+  mean_charge(sizes) * (files - sparse) + mean_charge(sparse_sizes) * sparse
+}
+
+// What a file takes from the allowance, on average over these sizes.
+fn mean_charge(sizes: Range) -> i128 {
+  blocks = blocks_up_to(sizes.high) - blocks_up_to(max(sizes.low - 1, 0))
+  blocks * block_size / (sizes.high - sizes.low + 1)
+}
+
+// The blocks in a set of files that has one of each size up to this.
+fn blocks_up_to(size: Int) -> i128 {
+  full = i128(size / block_size)
+  block_size * full * (full + 1) / 2 + size % block_size * (full + 1)
+}
+
+// How many of these files are in classes that are large enough for holes.
+fn large_enough(target: Target, files_by_size: [Count]) -> Int {
+  first = target.sizes.partition_point(sizes => sizes.high < least_sparse_size(target))
+  files_by_size[first..].sum()
+}
+
+fn least_sparse_size(target: Target) -> Int { target.hole_pattern().least_size() }
