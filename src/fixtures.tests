@@ -1,6 +1,7 @@
 // A profile that's small enough to churn quickly, for the tests of several modules.
 import ./model { Model }
 import ./profile
+import ./quota
 import ./target
 
 pub fn small_profile(bytes: Int = 1 << 20, entries: Int = 100) -> Text {
@@ -24,5 +25,11 @@ pub fn small_profile(bytes: Int = 1 << 20, entries: Int = 100) -> Text {
 }
 
 pub fn model_of(seed: u64, profile_text: [u8]) -> Model {
-  Model(seed, target.of(profile.parse(profile_text)))
+  wanted = target.of(profile.parse(profile_text))
+  Model(seed, wanted, quota.of(wanted))
+}
+
+// A model as the build before quotas began it.
+pub fn old_model_of(seed: u64, profile_text: [u8]) -> Model {
+  Model(seed, target.of(profile.parse(profile_text)), none)
 }

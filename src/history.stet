@@ -6,7 +6,7 @@ import ./steps
 
 // Calls `visit` with each of the operations up to `last`, and the inventory before it.
 pub fn replay<E>(current: Model, last: Id, visit: fn(Operation, Inventory) fails E) {
-  var model = Model(current.seed, current.target)
+  var model = Model(current.seed, current.target, current.quota)
   while model.operations < last {
     operation = planner.next_operation(model)
     visit(operation, model.inventory)

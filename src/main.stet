@@ -7,6 +7,7 @@ import ./inventory { Id }
 import ./model { Model }
 import ./names
 import ./profile { InvalidProfile }
+import ./quota
 import ./runner { BatchSize, Interval, Outcome, Schedule }
 import ./state { StateError }
 import ./status
@@ -87,7 +88,8 @@ fn dispatch(command: Command) -> u8 {
 }
 
 fn init(state_folder: Path, tree: Path, options: Init) {
-  model = Model(options.seed, target.of(profile.parse(io.read(options.profile.path()))))
+  wanted = target.of(profile.parse(io.read(options.profile.path())))
+  model = Model(options.seed, wanted, quota.of(wanted))
   refuse_overlap(state_folder, tree)
   if not io.Folder.open_or_create(tree).list_names().is_empty() {
     fail Refusal { reason: "the tree must be an empty folder, or a new one" }

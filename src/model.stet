@@ -2,6 +2,7 @@
 // the next operation. The planner picks from the Sets by position, so their order is state too.
 import bytes { Bytes }
 import ./inventory { Entry, File, Id, Inventory, top }
+import ./quota { Quota, Vacancies }
 import ./target { Class, Target }
 import ./units { ByteCount, Seconds }
 
@@ -20,7 +21,8 @@ pub data Expiry { time: Seconds, id: Id }
 pub type Model {
   pub readonly seed: u64,
   pub readonly target: Target,
-  pub readonly operations: Id = 0,  // how many have been applied
+  pub readonly quota: Quota? = none,  // none if the tree was begun before there were quotas
+  pub readonly operations: Id = 0,    // how many have been applied
   pub readonly clock: Seconds = 0,
   pub readonly inventory: Inventory,
   pub readonly files: Size = 0,
@@ -37,7 +39,7 @@ pub type Model {
 
 pub Model is Bytes { is_saved = true }
 
-pub fn Model.new(seed: u64, take target: Target) -> Model {
+pub fn Model.new(seed: u64, take target: Target, take quota: Quota?) -> Model {
   var folders_by_depth = target.folders_by_depth.map(_ => Set<Id>())
   folders_by_depth[0].add(top)
   Model {
@@ -47,6 +49,23 @@ pub fn Model.new(seed: u64, take target: Target) -> Model {
     files_by_depth: List.filled(target.files_by_depth.size, 0),
     folders_by_depth,
     target,
+    quota,
+  }
+}
+
+// The counts that the planner works toward.
+pub fn Model.aim(self) -> read Target {
+  if @quota is some(quota) { quota.target } else { @target }
+}
+
+pub fn Model.vacancies(self) -> Vacancies {
+  aim = @aim()
+  Vacancies {
+    files_by_size: List.filled_by(aim.sizes.size, at => {
+      aim.files_by_class[at].sum() - @files_by_class[at].sum(ids => Int(ids.size))
+    }),
+    sparse_files: aim.holes.files - @sparse_files,
+    symlinks: aim.symlinks - @symlinks,
   }
 }
 

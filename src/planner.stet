@@ -1,11 +1,13 @@
 // Chooses each operation. What has expired goes first. Otherwise the planner works on the part of
-// the target that's furthest behind, and when no gap can be closed, it moves the clock on to the
-// next expiry.
+// the quota that's furthest behind, and when there's no gap, it moves the clock on to the next
+// expiry. No file may take room that the rest of the quota needs, so every gap can be closed. A
+// tree that was begun before quotas works toward its whole target, and skips what has no room.
 import random { Rng }
 import ./contents { HolePattern, Recipe }
 import ./inventory { Entry, File, Id, Kind }
 import ./model { Action, Model, Operation }
 import ./profile { block_size }
+import ./quota { Quota }
 import ./target { Class, Range }
 import ./units { ByteCount, Seconds }
 
@@ -51,7 +53,47 @@ fn fill_class(model: Model, class: Class, edit rng: Rng) -> Action {
     :move => move_file(model, class, edit rng)
   }
 
-  action else create_file(model, class, edit rng)
+  proposed = action else create_file(model, class, edit rng)
+  if model.quota is some(quota) and not suits_quota(model, quota, class, proposed) {
+    return create_file_to_suit(model, quota, class, edit rng)
+  }
+
+  proposed
+}
+
+// Whether the tree could still reach its quota after this way of working on a gap in the class.
+fn suits_quota(model: Model, quota: Quota, class: Class, action: Action) -> Bool {
+  var vacancies = model.vacancies(), used = model.inventory.bytes
+  match action {
+    :add(entry) | :copy_file(_, entry) => {
+      vacancies.fill(class.size, entry.kind is :file(file) and file.recipe.holes is not none)
+      used += entry.kind.charge()
+    }
+    :grow(id, size) => {
+      old_size = model.inventory.file(id).recipe.size
+      vacancies.files_by_size[model.target.size_class(old_size)] += 1
+      vacancies.fill(class.size, has_holes: false)
+      used += size.round_up(block_size) - old_size.round_up(block_size)
+    }
+    :move(_, _) | :remove(_) => return true
+  }
+
+  used <= quota.most_used(vacancies)
+}
+
+// If holes would make the file too large, they're left for a vacancy in a larger class.
+fn create_file_to_suit(model: Model, quota: Quota, class: Class, edit rng: Rng) -> Action {
+  for holes in [holes_for(model, class), none] {
+    var vacancies = model.vacancies()
+    vacancies.fill(class.size, holes is not none)
+    sizes = new_sizes(model, class, holes)
+    high = min(sizes.high, quota.most_used(vacancies) - model.inventory.bytes)
+    if sizes.low <= high {
+      return new_file(model, class, Range { ..sizes, high }, holes, edit rng)
+    }
+  }
+
+  panic("room is kept for every vacancy")
 }
 
 // Folders come before all else, from the top down, so there's always room for one and a parent.
@@ -65,11 +107,11 @@ fn new_folder(model: Model, edit rng: Rng) -> Action? {
   none
 }
 
-// How much of one part of the target is present.
+// How much of one part of the quota is present.
 data Fill { present: Size, wanted: Size }
 
-// Compares shares, not numbers, so that the mix is right even while the tree is filling or the
-// allowance keeps it small. This is Sainte-Laguë's rule for sharing out seats.
+// Compares shares, not numbers, so that the mix is right even while the tree is filling. This is
+// Sainte-Laguë's rule for sharing out seats.
 fn Fill.is_needier_than(self, other: Fill?) -> Bool {
   if @present >= @wanted { return false }
   rival = other else return true
@@ -78,7 +120,7 @@ fn Fill.is_needier_than(self, other: Fill?) -> Bool {
 
 type Gap = files(Class) | hard_links | symlinks
 
-// The part of the target that's furthest behind, among those that have room for one more entry.
+// The part of the quota that's furthest behind, among those that have room for one more entry.
 fn neediest_gap(model: Model) -> Gap? {
   if model.inventory.entries.size >= model.target.allowance.entries { return none }
   var neediest: Gap? = none, least: Fill? = none
@@ -86,15 +128,15 @@ fn neediest_gap(model: Model) -> Gap? {
     if model.target.sizes[size].low > largest_that_fits(model) { break }
     for lifetime, files in row {
       class = Class { size, lifetime }
-      fill = Fill { present: files.size, wanted: model.target.files_in(class) }
+      fill = Fill { present: files.size, wanted: model.aim().files_in(class) }
       if fill.is_needier_than(least) { (neediest, least) = (:files(class), fill) }
     }
   }
 
   if model.files == 0 { return neediest }
-  hard_links = Fill { present: model.hard_links, wanted: model.target.hard_links }
+  hard_links = Fill { present: model.hard_links, wanted: model.aim().hard_links }
   if hard_links.is_needier_than(least) { (neediest, least) = (:hard_links, hard_links) }
-  symlinks = Fill { present: model.symlinks, wanted: model.target.symlinks }
+  symlinks = Fill { present: model.symlinks, wanted: model.aim().symlinks }
   if symlinks.is_needier_than(least) and model.inventory.has_room_for(Kind.symlink("")) {
     return :symlinks
   }
@@ -110,7 +152,7 @@ fn largest_that_fits(model: Model) -> ByteCount {
 fn vacant_folder(model: Model, edit rng: Rng) -> Id {
   var neediest: Size? = none, least: Fill? = none
   for depth, present in model.files_by_depth {
-    fill = Fill { present, wanted: model.target.files_by_depth[depth] }
+    fill = Fill { present, wanted: model.aim().files_by_depth[depth] }
     if fill.is_needier_than(least) { (neediest, least) = (depth, fill) }
   }
 
@@ -133,16 +175,31 @@ fn sizes_that_fit(model: Model, class: Class) -> Range {
 // The holes for the next file in this class: none, unless the tree lacks a sparse file and this one
 // can be large enough.
 fn holes_for(model: Model, class: Class) -> HolePattern? {
-  if model.sparse_files >= model.target.holes.files { return none }
+  if model.sparse_files >= model.aim().holes.files { return none }
   holes = model.target.hole_pattern()
   if holes.least_size() <= sizes_that_fit(model, class).high { holes } else { none }
 }
 
+// The sizes that fit, and are large enough for any holes.
+fn new_sizes(model: Model, class: Class, holes: HolePattern?) -> Range {
+  sizes = sizes_that_fit(model, class)
+  pattern = holes else return sizes
+  Range { ..sizes, low: max(sizes.low, pattern.least_size()) }
+}
+
 fn create_file(model: Model, class: Class, edit rng: Rng) -> Action {
   holes = holes_for(model, class)
-  sizes = sizes_that_fit(model, class)
-  low = if holes is some(pattern) { max(sizes.low, pattern.least_size()) } else { sizes.low }
-  recipe = Recipe { key: rng.next(), size: draw(Range { ..sizes, low }, edit rng), holes }
+  new_file(model, class, new_sizes(model, class, holes), holes, edit rng)
+}
+
+fn new_file(
+  model: Model,
+  class: Class,
+  sizes: Range,
+  holes: HolePattern?,
+  edit rng: Rng,
+) -> Action {
+  recipe = Recipe { key: rng.next(), size: draw(sizes, edit rng), holes }
   :add(file_entry(model, recipe, class.lifetime, edit rng))
 }
 

@@ -9,9 +9,19 @@ pub data Quota { target: Target }
 // they're made before anything else.
 pub data Vacancies { files_by_size: List<Int>, sparse_files: Int, symlinks: Int }
 
+pub fn Vacancies.fill(edit self, size_class: Size, has_holes: Bool) {
+  @files_by_size[size_class] -= 1
+  if has_holes { @sparse_files -= 1 }
+}
+
+// The bytes that a tree may hold while it has these vacancies, if they're all to be filled.
+pub fn Quota.most_used(self, vacancies: Vacancies) -> Int {
+  @target.allowance.bytes / block_size * block_size - Int(@least_bytes(vacancies))
+}
+
 // The fewest bytes that would fill the vacancies. Holes go in the largest classes, where they add
 // the least to a file's size.
-pub fn Quota.least_bytes(self, vacancies: Vacancies) -> i128 {
+fn Quota.least_bytes(self, vacancies: Vacancies) -> i128 {
   var bytes = i128(vacancies.symlinks) * block_size, holes_left = vacancies.sparse_files
   for at, files in reverse vacancies.files_by_size {
     if files == 0 { continue }

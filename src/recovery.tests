@@ -1,6 +1,6 @@
 import system { FakeDisk }
 import ./audit
-import ./fixtures { model_of, small_profile }
+import ./fixtures { model_of, old_model_of, small_profile }
 
 with Fs, Disk, FileInfo, FileControl = FakeDisk.new()
 
@@ -78,7 +78,7 @@ test "a file is put back in a folder that's younger than it" {
     """
 
   top = open_top()
-  var model = model_of(42, profile_text)
+  var model = old_model_of(42, profile_text)
   while model.operations < 2700 { perform_next(top, edit model) }
   scene = CutShort { done: copy model, batch: Batch(model, 3000) }
   while model.operations < 3000 { perform_next(top, edit model) }
