@@ -282,6 +282,36 @@ test "the sample keeps its mix in a small allowance, and uses three quarters of 
   }
 }
 
+// With these seeds, the seven largest files would by chance all be small at once.
+test "the sample in 300M is never less than three quarters full when time passes" {
+  var model = model_of(each(64, 111), profile.sample.replace(`"2G"`, `"300M"`))
+  while model.clock < 6 * year {
+    operation = next_operation(model)
+    if operation.time > model.clock { expect model.inventory.bytes >= (225 << 20) }
+    model.apply(operation)
+  }
+}
+
+type RoomForFew = Int where 4 * 129 * 4096 <= it <= 8 << 20
+
+test "a few files of widely spread sizes still use three quarters of a small allowance" (
+  seed: u64,
+  bytes: RoomForFew,
+) {
+  wanted = Profile {
+    allowance: Limits { bytes: WrittenSize { bytes }, entries: 100 },
+    files: 50,
+    sizes: [profile.SizeClass { up_to: WrittenSize { bytes: 1 << 20 }, weight: 1 }],
+    lifetimes: [profile.LifetimeClass { up_to: WrittenSpan { seconds: 3 }, weight: 1 }],
+  }
+
+  var model = model_of(seed, json.encode(wanted))
+  for age in 0..50 {
+    age_to(edit model, age)
+    expect model.inventory.bytes * 4 >= bytes / 4096 * 4096 * 3
+  }
+}
+
 type Some = Int where 1 <= it <= 6
 type Dozens = Int where 0 <= it <= 60
 type Blocks = Int where 0 <= it <= 40
