@@ -78,7 +78,7 @@ fn suits_quota(model: Model, quota: Quota, class: Class, action: Action) -> Bool
     :move(_, _) | :remove(_) => return true
   }
 
-  used <= quota.most_used(vacancies)
+  quota.least_used(vacancies) <= used <= quota.most_used(vacancies)
 }
 
 // If holes would make the file too large, they're left for a vacancy in a larger class.
@@ -87,9 +87,11 @@ fn create_file_to_suit(model: Model, quota: Quota, class: Class, edit rng: Rng) 
     var vacancies = model.vacancies()
     vacancies.fill(class.size, holes is not none)
     sizes = new_sizes(model, class, holes)
-    high = min(sizes.high, quota.most_used(vacancies) - model.inventory.bytes)
-    if sizes.low <= high {
-      return new_file(model, class, Range { ..sizes, high }, holes, edit rng)
+    used = model.inventory.bytes
+    low = max(sizes.low, quota.least_used(vacancies) - used - (block_size - 1))  // It's rounded up.
+    high = min(sizes.high, quota.most_used(vacancies) - used)
+    if low <= high {
+      return new_file(model, class, Range { low, high }, holes, edit rng)
     }
   }
 

@@ -2,8 +2,12 @@
 // that. It's chosen once, since files can't be taken back before they expire.
 import ./profile { Count, Holes, block_size }
 import ./target { Range, Target, cross }
+import ./units { ByteCount }
 
-pub data Quota { target: Target }
+pub data Quota {
+  target: Target,
+  floor: ByteCount = 0,  // the fewest bytes that the tree may use once it has no vacancy
+}
 
 // What a tree lacks of its quota, of the things that take up bytes. Folders aren't here, since
 // they're made before anything else.
@@ -14,7 +18,17 @@ pub fn Vacancies.fill(edit self, size_class: Size, has_holes: Bool) {
   if has_holes { @sparse_files -= 1 }
 }
 
-// The bytes that a tree may hold while it has these vacancies, if they're all to be filled.
+// The fewest bytes that a tree with these vacancies may use, if filling them is to reach the floor.
+pub fn Quota.least_used(self, vacancies: Vacancies) -> Int {
+  var bytes = i128(@floor) - vacancies.symlinks * block_size
+  for at, files in vacancies.files_by_size {
+    bytes -= i128(files) * @target.sizes[at].high.round_up(block_size)
+  }
+
+  Int(max(bytes, 0))
+}
+
+// The most bytes that a tree with these vacancies may use, if they're all to be filled.
 pub fn Quota.most_used(self, vacancies: Vacancies) -> Int {
   @target.allowance.bytes / block_size * block_size - Int(@least_bytes(vacancies))
 }
@@ -37,11 +51,22 @@ fn Quota.least_bytes(self, vacancies: Vacancies) -> i128 {
 
 // The largest copy of the target that fits. That's all of it if there's room.
 pub fn of(whole: Target) -> Quota {
-  if largest_copy(whole, whole.files) is some(quota) { return quota }
+  if largest_copy(whole, whole.files) is some(quota) {
+    return if quota.target == whole { quota } else { quota.with_floor() }
+  }
 
   // There's always room for one file, but here not for its share of the links or the holes.
   steps = whole.files + whole.hard_links + whole.symlinks
   largest_copy(whole, steps) else copy_at(whole, Fraction { part: 0, steps })
+}
+
+// A smaller copy has few large files, which may by chance all be small at once. If it fills three
+// quarters of the allowance on average, it's kept at least that full.
+fn Quota.with_floor(self) -> Quota {
+  floor = (@target.allowance.bytes / block_size * 3).ceil_div(4) * block_size
+  var average = i128(@target.folders() + @target.symlinks) * block_size
+  for at in 0..@target.sizes.size { average += average_bytes(@target, at) }
+  if average >= floor { Quota { ..self, floor } } else { self }
 }
 
 data Fraction { part: Int, steps: Int } where 0 <= part <= steps and steps > 0
