@@ -54,11 +54,19 @@ fn fill_class(model: Model, class: Class, edit rng: Rng) -> Action {
   }
 
   proposed = action else create_file(model, class, edit rng)
-  if model.quota is some(quota) and not suits_quota(model, quota, class, proposed) {
-    return create_file_to_suit(model, quota, class, edit rng)
-  }
+  quota = model.quota else return proposed
+  if any_size_suits(model, quota) or suits_quota(model, quota, class, proposed) { return proposed }
+  create_file_to_suit(model, quota, class, edit rng)
+}
 
-  proposed
+// This is only for speed. Usually the tree is above its floor, and would have room even if every
+// vacancy took the largest size, and a file grew by as much.
+fn any_size_suits(model: Model, quota: Quota) -> Bool {
+  aim = quota.target
+  vacancies = aim.files - model.files + aim.symlinks - model.symlinks
+  largest = aim.sizes[aim.sizes.size - 1].high + block_size
+  model.inventory.bytes >= quota.floor
+    and i128(vacancies + 1) * largest <= model.inventory.free_bytes()
 }
 
 // Whether the tree could still reach its quota after this way of working on a gap in the class.
