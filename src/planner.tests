@@ -2,7 +2,7 @@
 import bytes
 import crc
 import json
-import ./fixtures { model_of, small_profile }
+import ./fixtures { model_of, old_model_of, small_profile }
 import ./profile { Activity, Count, Holes, Limits, Links, Profile }
 import ./steps
 import ./units { WrittenSize, WrittenSpan }
@@ -402,6 +402,30 @@ fn expect_in_proportion(model: Model) {
   expect found.out_of_proportion([found.holes]) == []
     or found.holes.present == large_enough
       and large_enough * found.files.wanted < found.holes.wanted * found.files.present
+}
+
+test "a quota of the whole target changes nothing, so long as the target was reached without it" (
+  seed: u64,
+  cramped: CrampedProfile,
+) {
+  // The least allowance that gives the whole target is where a quota is likeliest to matter.
+  for bytes_percent in 0..=100 by 4 {
+    text =
+      json.encode(CrampedProfile { ..cramped, bytes_percent, entries_percent: none }.to_profile())
+    var model = model_of(seed, text) catch _ { continue }
+    aim = copy model.aim()
+    if (aim.files, aim.symlinks) != (model.target.files, model.target.symlinks) { continue }
+    var before = old_model_of(seed, text)
+    for age in 0..30 {
+      age_to(edit before, age)
+      reached = (before.files, before.symlinks, before.sparse_files)
+      if reached != (aim.files, aim.symlinks, aim.holes.files) { return }
+      age_to(edit model, age)
+      expect model.inventory.entries == before.inventory.entries
+    }
+
+    return
+  }
 }
 
 // The files of 0, 1 and 4 blocks in a unit of a tree, and its other parts.

@@ -52,7 +52,7 @@ fn Quota.least_bytes(self, vacancies: Vacancies) -> i128 {
 // The largest copy of the target that fits. That's all of it if there's room.
 pub fn of(whole: Target) -> Quota {
   if largest_copy(whole, whole.files) is some(quota) {
-    return if quota.target == whole { quota } else { quota.with_floor() }
+    return if quota.target.files == whole.files { quota } else { quota.with_floor() }
   }
 
   // There's always room for one file, but here not for its share of the links or the holes.

@@ -21,6 +21,12 @@ test "a target that fits is its own quota" {
   expect of(whole).target == whole
 }
 
+test "a target that fits has no floor, even if too few of its files can have holes" {
+  text = profile.sample.replace(`"2G"`, `"1500M"`).replace(`"files": 100,`, `"files": 9000,`)
+  quota = of(target_of(text))
+  expect (quota.target.files, quota.target.holes.files, quota.floor) == (10_000, 1450, 0)
+}
+
 test "the sample's quota in 300M" {
   smaller = of(target_of(profile.sample.replace(`"2G"`, `"300M"`))).target
   expect smaller.files_by_size() == [33, 553, 508, 464, 331, 199, 88, 27, 7]
