@@ -385,26 +385,25 @@ fn expect_in_proportion(model: Model) {
   expect found.files.present > 0 and found.folders.present == found.folders.wanted
   expect found.out_of_proportion(found.classes) == []
 
-  // There's no less than one file, so its links may be more than there's room for.
-  if found.files.present == 1 and found.out_of_proportion(found.links) != [] {
-    [hard, symbolic] = found.links else panic("there are two kinds")
-    expect (hard.present * symbolic.wanted - symbolic.present * hard.wanted).abs()
-      <= hard.wanted + symbolic.wanted
-    return
-  }
-
-  expect found.out_of_proportion(found.links) == []
+  room = model.target.allowance.bytes - found.folders.present * 4096
   large_enough = files(model).count(((_, file)) => {
     sizes = model.target.sizes[model.target.size_class(file.recipe.size)]
-    sizes.high >= 2 * model.target.holes.piece.bytes
+    min(sizes.high, room) >= 2 * model.target.holes.piece.bytes
   })
 
   expect found.out_of_proportion([found.holes]) == []
     or found.holes.present == large_enough
       and large_enough * found.files.wanted < found.holes.wanted * found.files.present
+
+  // There's no less than one file, so its links may be more than there's room for.
+  [hard, symbolic] = found.links else panic("there are two kinds")
+  expect found.out_of_proportion(found.links) == []
+    or found.files.present == 1
+      and (hard.present * symbolic.wanted - symbolic.present * hard.wanted).abs()
+        <= hard.wanted + symbolic.wanted
 }
 
-test "a quota of the whole target changes nothing, so long as the target was reached without it" (
+test "a quota of the whole target changes nothing, so long as there was room without it" (
   seed: u64,
   cramped: CrampedProfile,
 ) {
@@ -417,9 +416,17 @@ test "a quota of the whole target changes nothing, so long as the target was rea
     if (aim.files, aim.symlinks) != (model.target.files, model.target.symlinks) { continue }
     var before = old_model_of(seed, text)
     for age in 0..30 {
-      age_to(edit before, age)
+      // Growing a file can close a gap in less room than a new one needs, but only by luck.
+      var reused = 0
+      while next_operation(before).time <= age {
+        operation = next_operation(before)
+        if operation.action is :grow(id, _) { reused += before.inventory.entries[id].kind.charge() }
+        before.apply(operation)
+      }
+
       reached = (before.files, before.symlinks, before.sparse_files)
       if reached != (aim.files, aim.symlinks, aim.holes.files) { return }
+      if before.inventory.free_bytes() < reused { return }
       age_to(edit model, age)
       expect model.inventory.entries == before.inventory.entries
     }

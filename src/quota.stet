@@ -55,7 +55,7 @@ pub fn of(whole: Target) -> Quota {
     return if quota.target.files == whole.files { quota } else { quota.with_floor() }
   }
 
-  // There's always room for one file, but here not for its share of the links or the holes.
+  // There's always room for one file, but here not for its share of the links.
   steps = whole.files + whole.hard_links + whole.symlinks
   largest_copy(whole, steps) else copy_at(whole, Fraction { part: 0, steps })
 }
@@ -94,7 +94,8 @@ fn largest_copy(whole: Target, steps: Int) -> Quota? {
 fn copy_at(whole: Target, fraction: Fraction) -> Quota {
   files = max(whole.files * fraction.part / fraction.steps, 1)
   files_by_size = nearest_shares(files, whole.files_by_size())
-  sparse_files = min(fraction.of(whole.holes.files), large_enough(whole, files_by_size))
+  sparse_share = Fraction { part: files, steps: whole.files }.of(whole.holes.files)
+  sparse_files = min(sparse_share, large_enough(whole, files_by_size))
   Quota {
     target: Target {
       ..whole,
@@ -153,8 +154,9 @@ fn average_bytes(target: Target, class: Size) -> i128 {
   files_by_size = target.files_by_size()
   files = files_by_size[class]
   sizes = target.sizes[class]
-  if files == 0 or sizes.high < least_sparse_size(target) { return mean_charge(sizes) * files }
-  sparse = min(files * target.holes.files / large_enough(target, files_by_size), files)
+  candidates = large_enough(target, files_by_size)
+  if candidates == 0 or sizes.high < least_sparse_size(target) { return mean_charge(sizes) * files }
+  sparse = min(files * target.holes.files / candidates, files)
   sparse_sizes = Range { ..sizes, low: max(sizes.low, least_sparse_size(target)) }
   mean_charge(sizes) * (files - sparse) + mean_charge(sparse_sizes) * sparse
 }
@@ -171,8 +173,9 @@ fn blocks_up_to(size: Int) -> i128 {
   block_size * full * (full + 1) / 2 + size % block_size * (full + 1)
 }
 
-// How many of these files are in classes that are large enough for holes.
+// How many of these files can be large enough for holes.
 fn large_enough(target: Target, files_by_size: [Count]) -> Int {
+  if least_sparse_size(target) > room(target) { return 0 }
   first = target.sizes.partition_point(sizes => sizes.high < least_sparse_size(target))
   files_by_size[first..].sum()
 }

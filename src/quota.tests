@@ -56,6 +56,15 @@ test "if one file's links don't all fit, both kinds are cut alike" {
   expect (smaller.files, smaller.hard_links, smaller.symlinks) == (1, 30, 10)
 }
 
+test "holes that there's no room for don't cost a tree its links" {
+  smaller = quota_for("64K", 99, `
+    "files": 3, "sizes": [{ "up_to": "1M", "weight": 1 }],
+    "holes": { "files": 3 }, "links": { "hard": 30 }
+    `)
+
+  expect (smaller.files, smaller.holes.files, smaller.hard_links) == (1, 0, 10)
+}
+
 test "the largest numbers that a profile allows can be scaled" {
   smaller = quota_for("1024P", 1_000_000_000, `
     "files": 1000000000, "sizes": [{ "up_to": "1024P", "weight": 1 }],
