@@ -5,12 +5,13 @@ import ./fixtures { model_of, old_model_of, small_profile }
 with Fs, Disk, FileInfo, FileControl = FakeDisk.new()
 
 const max_bytes = 16 * 4096
-const max_entries = 16
+const max_entries = 13
 
 type Count = Int where 0 <= it <= 60
 type Age = Int where 0 <= it <= 200  // in operations
 
-// A tree that's pressing on its allowance, with some of a batch of 60 operations done.
+// A tree that's pressing on its allowance, with some of a batch of 60 operations done. With an
+// odd seed, it was begun before quotas.
 type CutShort { done: Model, batch: Batch }
 
 // Each call opens the tree afresh, as a new run would.
@@ -18,7 +19,8 @@ fn open_top() -> io.Folder { io.Folder.open_or_create("tree") }
 
 fn cut_short(seed: u64, age: Age, begun: Count) -> CutShort {
   top = open_top()
-  var model = model_of(seed, small_profile(max_bytes, max_entries))
+  tight = small_profile(max_bytes, max_entries)
+  var model = if seed % 2 == 0 { model_of(seed, tight) } else { old_model_of(seed, tight) }
   advance(top, edit model, age)
   top.sync_tree()
   done = copy model

@@ -5,7 +5,7 @@ set -e
 
 cat > profile.json <<'END'
 {
-  "allowance": { "bytes": "6M", "entries": 330 },
+  "allowance": { "bytes": "6M", "entries": 206 },
   "files": 300,
   "folders": 60,
   "sizes": [
@@ -34,7 +34,7 @@ describe() {
 "$PROGRAM" init state tree --profile profile.json --seed 42
 for delay in 0.05 0.3 0.02 0.11 0.4 0.03 0.17 0.25 0.04 0.21; do
   expect_exit 137 timeout --foreground -s KILL "$delay" "$PROGRAM" run state tree --sync-every 300
-  test "$(find tree -mindepth 1 | wc -l)" -le 330
+  test "$(find tree -mindepth 1 | wc -l)" -le 206
   bytes=$(find tree ! -type d -printf '%i %s\n' | sort -u | awk '{ sum += $2 } END { print sum + 0 }')
   test "$bytes" -le 6291456
 
