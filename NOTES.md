@@ -1,21 +1,24 @@
 # Notes
 
 ## Open questions about the spec
-- **What does the byte allowance count?** We count whole 4 KiB blocks: each file's length rounded up, holes included, once however many hard links it has, and one block for each folder and symbolic link. The file system's own bookkeeping, such as a folder that outgrows a block, isn't counted. The entry allowance counts every name below the top of the tree.
-- **Do the lifetimes describe the files that exist, or the files that are made?** We take the first, like the rest of the profile. Short-lived files are replaced more often, so they're most of the operations.
-- **What should happen after a difference is found?** We stop, and repair nothing, so that the evidence is kept.
+- **When can't the byte allowance hold the target?** Sizes are drawn, so there's no one number. We say that it can't if the target takes more on average, with sizes spread evenly within each class. For the sample that's about 1.3G.
 
 ## Rules that must always hold
 1. The same seed and profile give the same operations, however often the run is stopped, killed or loses power.
 2. The tree never exceeds its byte or entry allowance, not even for a moment, or while a stopped run is tidied up.
 3. Every file's contents can be recomputed exactly from the model, with no second copy.
 4. Damage never goes unreported: a check names every difference with the operations that touched that file, and no file is deleted or copied before its bytes are checked.
-5. A healthy drive is never blamed, even after a kill or a power cut.
-6. The tree reaches the target mix and stays there, as far as the allowance lets it.
+5. A healthy drive is never blamed, even after a kill or a power cut, or if its tree was begun by an earlier build.
+6. The tree reaches the target mix and stays there. One that's short of room keeps the target's proportions, however old it gets.
 7. Nothing that the program didn't make is changed or removed.
 
 ## Other rules
-- If the target doesn't fit in the allowance, the tree stays as full as it can, in about the same proportions, though the large sizes fall a little further short. A profile is refused only if the allowance can't hold its folders and one file of its largest class.
+- The byte allowance counts whole 4 KiB blocks: each file's length rounded up, holes included, once however many hard links it has, and one block for each folder and symbolic link. The file system's own bookkeeping, such as a folder that outgrows a block, isn't counted. The entry allowance counts every name below the top of the tree.
+- The lifetimes describe the files that exist, not the files that are made. Short-lived files are replaced more often, so they're most of the operations.
+- After a difference is found, a run stops and repairs nothing, so that the evidence is kept.
+- A profile is refused for its allowance only if that can't hold its folders and one file of its largest class.
+- A smaller copy of the target is rounded to whole files, so a class whose share is under one file may get none. It has at least one file. If that file's share of the links doesn't fit, both kinds are cut alike.
+- A file is made smaller within its class if it would take room that the rest of the mix needs. A smaller copy that fills three quarters of the bytes on average is kept at least that full, by making a file larger within its class.
 - If too few files are large enough for holes, that target is missed, and `status` shows it.
 - A folder is deleted when the last thing in it leaves, and a new one is made at its depth. Only files move.
 - A link's lifetime is drawn from its file's class. A hard link goes with its file at the latest, and a symbolic link may be left dangling.
@@ -26,4 +29,4 @@
 - Undoing a batch writes again the files that it had deleted. If the drive lost one that the batch was about to delete, that can't be told apart, and isn't reported.
 - After a power cut, a file system that doesn't keep changes in order may bring deleted files back beside new ones. The next run removes the new ones before it writes anything.
 - Histories are worked out again from the seed, at about two million operations a second, so a report on a very old tree takes a while.
-- A seed's operations and contents must stay the same from build to build, or saved trees stop matching their models.
+- A saved tree's operations and contents must stay the same from build to build, or it stops matching its model. For a profile with room to spare, so must a new tree's.

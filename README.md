@@ -45,6 +45,10 @@ A run checks the whole tree when it starts, every 100,000 operations (`--check-e
 
 `allowance`, `files`, `sizes` and `lifetimes` are required.
 
+**If either allowance can't hold the target,** the tree holds the largest copy of it that fits, which `init` works out. At every age, each size class, lifetime class, depth and kind of link has the same fraction of its target, to within one file. So do files with holes, if enough files are large enough. Folders keep their full count, some room may stay free, and `status` still shows the whole target.
+
+A tree that was begun by a build from before that rule carries on with that build's operations, so if it's short of room, it still drifts toward small files. Begin a new tree to get the right mix.
+
 ## What's proved, and what isn't
 **Proved:**
 - Each chunk that's generated for a file has exactly the bytes of a short definition, wherever it starts. That the definition is SplitMix64, and joining, writing and comparing the chunks, are only tested.
@@ -54,4 +58,4 @@ A run checks the whole tree when it starts, every 100,000 operations (`--check-e
 - A check only reads the tree, and the choice of an operation depends on nothing but the model.
 - When a count is shared out by weights, the shares add up, and a weight of 0 gets none.
 
-**Only tested:** that the mix reaches the target; that the real tree stays within its allowance, during recovery too; that a stop, a kill, a power cut or a disk error leads to the same tree, with no false alarm; that each kind of damage is found, with the right history; and that other people's files are left alone. Power cuts and disk errors are tested on a simulated disk, and kills on a real one too.
+**Only tested:** that the mix reaches the target, or keeps its proportions when room is short; that an earlier build's trees carry on; that the real tree stays within its allowance, during recovery too; that a stop, a kill, a power cut or a disk error leads to the same tree, with no false alarm; that each kind of damage is found, with the right history; and that other people's files are left alone. Power cuts and disk errors are tested on a simulated disk, and kills on a real one too.
