@@ -65,7 +65,7 @@ pub fn of(whole: Target) -> Quota {
 fn Quota.with_floor(self) -> Quota {
   floor = (@target.allowance.bytes / block_size * 3).ceil_div(4) * block_size
   var average = i128(@target.folders() + @target.symlinks) * block_size
-  for at in 0..@target.sizes.size { average += average_bytes(@target, at) }
+  for bytes in average_bytes(@target) { average += bytes }
   if average >= floor { Quota { ..self, floor } } else { self }
 }
 
@@ -135,9 +135,10 @@ fn Quota.can_fit(self) -> Bool {
 // rounding would let a few more of the cheap entries in beside a copy that fills the allowance. But
 // what the copy has none of takes no room, and a single file can't be made any fewer.
 fn Quota.fits_on_average(self, whole: Target, fraction: Fraction) -> Bool {
+  averages = average_bytes(whole)
   var bytes = if @target.symlinks > 0 { i128(whole.symlinks) * block_size } else { i128(0) }
   for at, files in @target.files_by_size() {
-    if files > 0 { bytes += average_bytes(whole, at) }
+    if files > 0 { bytes += averages[at] }
   }
 
   @target.files == 1 or bytes * fraction.part <= i128(room(whole)) * fraction.steps
@@ -148,17 +149,19 @@ fn room(target: Target) -> Int {
   (target.allowance.bytes / block_size - target.folders()) * block_size
 }
 
-// What all the files of a size class take on average. A class whose files can have holes gets its
+// What the files of each size class take on average. A class whose files can have holes gets its
 // share of those, and they're from its larger sizes.
-fn average_bytes(target: Target, class: Size) -> i128 {
+fn average_bytes(target: Target) -> List<i128> {
   files_by_size = target.files_by_size()
-  files = files_by_size[class]
-  sizes = target.sizes[class]
   candidates = large_enough(target, files_by_size)
-  if candidates == 0 or sizes.high < least_sparse_size(target) { return mean_charge(sizes) * files }
-  sparse = min(files * target.holes.files / candidates, files)
-  sparse_sizes = Range { ..sizes, low: max(sizes.low, least_sparse_size(target)) }
-  mean_charge(sizes) * (files - sparse) + mean_charge(sparse_sizes) * sparse
+  least = least_sparse_size(target)
+  List.filled_by(target.sizes.size, at => {
+    (sizes, files) = (target.sizes[at], files_by_size[at])
+    if candidates == 0 or sizes.high < least { return mean_charge(sizes) * files }
+    sparse = min(files * target.holes.files / candidates, files)
+    sparse_sizes = Range { ..sizes, low: max(sizes.low, least) }
+    mean_charge(sizes) * (files - sparse) + mean_charge(sparse_sizes) * sparse
+  })
 }
 
 // What a file takes from the allowance, on average over these sizes.
