@@ -35,3 +35,11 @@ test "holes are zeros, and about as common as the pattern says" {
   expect pieces[1]
   expect 250 < pieces.count(is_hole => is_hole) < 350
 }
+
+// If this fails, the sparse files that an earlier build made no longer match their recipes.
+test "a recipe's holes never move" {
+  recipe = Recipe { key: 9, size: 64 * 16, holes: HolePattern { piece: 16, percent: 30 } }
+  pieces =
+    whole(recipe).chunks(16).map(piece => if piece.all(byte => byte == 0) { "." } else { "#" })
+  expect pieces.join("") == "#.##.#####..#############.#.######.###.##.####..##.#.####.#.#.##"
+}
