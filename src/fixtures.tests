@@ -24,6 +24,26 @@ pub fn small_profile(bytes: Int = 1 << 20, entries: Int = 100) -> Text {
     """
 }
 
+// Its sizes are spread so widely that a smaller copy often has to make a file smaller or larger.
+pub fn spread_profile(bytes: Int) -> Text {
+  """
+    \{
+      "allowance": \{ "bytes": "{bytes}", "entries": 100 },
+      "files": 40,
+      "folders": 3,
+      "sizes": [
+        \{ "up_to": "1K", "weight": 2 },
+        \{ "up_to": "12K", "weight": 1 },
+        \{ "up_to": "80K", "weight": 1 }
+      ],
+      "lifetimes": [\{ "up_to": "10s", "weight": 1 }, \{ "up_to": "1m", "weight": 2 }],
+      "depths": [1, 2],
+      "holes": \{ "files": 12, "piece": "4K" },
+      "links": \{ "hard": 8, "symbolic": 8 }
+    }
+    """
+}
+
 pub fn model_of(seed: u64, profile_text: [u8]) -> Model {
   wanted = target.of(profile.parse(profile_text))
   Model(seed, wanted, quota.of(wanted))

@@ -104,6 +104,25 @@ test "a tree that was short of room before quotas carries on as it began" with s
   })
 }
 
+// The first build with quotas saved these, for seed 7 of `fixtures.spread_profile` with 160K.
+const quota_model_at_0: [u8] = embed "../test/smaller_quota/at_0.model"
+const quota_model_at_100: [u8] = embed "../test/smaller_quota/at_100.model"
+
+// The answers here are that build's.
+test "a saved tree with a smaller quota carries on as it began" with scenarios {
+  on_machine(() => {
+    _ = succeeds_with(init_command)
+    write_file("state/model", quota_model_at_0)
+    _ = succeeds_with("run state tree --ops 130")
+    write_file("state/model", quota_model_at_100)
+    expect succeeds_with("run state tree --ops 400").lines() == [
+      "intact at operation 130, age 0y000d00:00:58, 13 of 100 entries, 152.0 KiB of 160.0 KiB",
+      "intact at operation 400, age 0y000d00:03:08, 15 of 100 entries, 136.0 KiB of 160.0 KiB",
+    ]
+    expect crc.crc32(0, succeeds_with("log state --ops 5000")) == 1_041_783_048
+  })
+}
+
 type Stop = Int where 0 <= it <= 150
 type Stops = List<Stop> where it.size <= 3
 

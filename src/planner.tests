@@ -2,7 +2,7 @@
 import bytes
 import crc
 import json
-import ./fixtures { model_of, old_model_of, small_profile }
+import ./fixtures { model_of, old_model_of, small_profile, spread_profile }
 import ./profile { Activity, Count, Holes, Limits, Links, Profile }
 import ./steps
 import ./units { WrittenSize, WrittenSpan }
@@ -148,6 +148,41 @@ test "a profile with room to spare keeps its operations and contents" {
   while model.clock < 5 * year { model.apply(next_operation(model)) }
   expect model.operations == 482_313
   expect crc.crc32(0, bytes.encode(model.inventory)) == checksum
+}
+
+// A checksum of the next operations, with the keys, holes and expiries that a log leaves out.
+fn checksum_of_plan(take model: Model, count: Int, before: u32 = 0) -> u32 {
+  var checksum = before
+  for _ in 0..count {
+    operation = next_operation(model)
+    checksum = crc.crc32(checksum, steps.describe(operation, model.inventory))
+    if operation.action is :add(entry) | :copy_file(_, entry) and entry.kind is :file(file) {
+      recipe = file.recipe
+      checksum = crc.crc32(checksum, "{recipe.key} {recipe.holes is none} {entry.expires else 0}")
+    }
+
+    model.apply(operation)
+  }
+
+  checksum
+}
+
+// If one of these fails, the saved trees that are short of room no longer match their models.
+test "the sample's smaller copy keeps its operations and contents" {
+  expect checksum_of_plan(model_of(64, profile.sample.replace(`"2G"`, `"300M"`)), 100_000)
+    == 2_549_971_921
+}
+
+test "under every allowance that's too small, a tree keeps its operations and contents" {
+  var with_quota: u32 = 0, before_quotas: u32 = 0
+  for blocks in 7..170 {
+    text = spread_profile(blocks * 4096)
+    with_quota = checksum_of_plan(model_of(u64(blocks), text), 400, with_quota)
+    before_quotas = checksum_of_plan(old_model_of(u64(blocks), text), 400, before_quotas)
+  }
+
+  expect with_quota == 4_175_809_152
+  expect before_quotas == 1_909_841_427
 }
 
 type Few = Int where 0 <= it <= 6
