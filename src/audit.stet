@@ -4,7 +4,7 @@ import file_details
 import io
 import system { FileKind }
 import unix { Metadata }
-import ./contents { Recipe }
+import ./contents { Recipe, byte_at }
 import ./differences { Difference, Problem, WrongBytes }
 import ./inventory { Entry, Id, Inventory, Kind }
 import ./model { Operation }
@@ -157,22 +157,74 @@ table on_disk(kind: Kind) -> FileKind {
   :symlink(_)               => :link
 }
 
+// The offsets below `end` at which a file's bytes aren't those of its recipe.
+spec fn wrong_offsets(bytes: [u8], recipe: Recipe, end: Int) -> [Int] {
+  range_list(0, end).filter(at => is_wrong(bytes, recipe, at))
+}
+
+spec fn is_wrong(bytes: [u8], recipe: Recipe, at: Int) -> Bool {
+  0 <= at < recipe.size and bytes.get(at) != byte_at(recipe, at)
+}
+
+// Whether `wrong` tells the truth about the bytes below `end`.
+spec fn is_true_report(wrong: WrongBytes?, bytes: [u8], recipe: Recipe, end: Int) -> Bool {
+  offsets = wrong_offsets(bytes, recipe, end)
+  told = wrong else return offsets.is_empty()
+  told.count == offsets.size
+    and offsets.first() == told.first
+    and offsets.last() == told.last
+    and bytes.get(told.first) == told.found
+    and 0 <= told.first < recipe.size
+    and told.expected == byte_at(recipe, told.first)
+}
+
 fn compare_contents(file: io.File, recipe: Recipe) -> WrongBytes? {
-  var wrong: WrongBytes? = none
-  recipe.each_chunk(0, (offset, expected) => {
+  claim never uses files except [files.read]
+
+  // It reads the whole file, misses no wrong byte, and blames no right one.
+  claim every bytes: List<u8> {
+    if succeeds and io.holds(file.name, bytes) {
+      is_true_report(result, bytes, recipe, recipe.size)
+    }
+  }
+
+  var wrong: WrongBytes? = none, offset = 0, expected = List<u8>()
+  while offset < recipe.size {
+    invariant 0 <= offset <= recipe.size
+    invariant every bytes: List<u8> {
+      if io.holds(file.name, bytes) { is_true_report(wrong, bytes, recipe, offset) }
+    }
+
+    recipe.read_chunk(offset, edit expected)
     found = file.read_exact(offset, expected.size) else fail file.error(:changed)
-    if found != expected { note_wrong_bytes(edit wrong, offset, found, expected) }
-  })
+    if found == expected {
+      prove every bytes: List<u8> {
+        if io.holds(file.name, bytes) { is_true_report(wrong, bytes, recipe, offset + found.size) }
+      } by {
+        nothing_more_is_wrong(bytes, recipe, offset, offset + found.size)
+      }
+    } else {
+      for at, byte in found {
+        invariant every bytes: List<u8> {
+          if io.holds(file.name, bytes) { is_true_report(wrong, bytes, recipe, offset + at) }
+        }
+
+        if byte != expected[at] { note_wrong_byte(edit wrong, offset + at, byte, expected[at]) }
+      }
+    }
+
+    offset += expected.size
+  }
 
   wrong
 }
 
-fn note_wrong_bytes(edit wrong: WrongBytes?, offset: Int, found: [u8], expected: [u8]) {
-  for at, byte in found {
-    if byte == expected[at] { continue }
-    last = offset + at
-    before = wrong
-      else WrongBytes { count: 0, first: last, last, found: byte, expected: expected[at] }
-    wrong = WrongBytes { ..before, count: before.count + 1, last }
-  }
+fn note_wrong_byte(edit wrong: WrongBytes?, offset: Int, found: u8, expected: u8) {
+  before = wrong else WrongBytes { count: 0, first: offset, last: offset, found, expected }
+  wrong = WrongBytes { ..before, count: before.count + 1, last: offset }
+}
+
+proof fn nothing_more_is_wrong(bytes: [u8], recipe: Recipe, start: Int, end: Int) {
+  require 0 <= start <= end, every at in start..end { not is_wrong(bytes, recipe, at) }
+  claim wrong_offsets(bytes, recipe, end) == wrong_offsets(bytes, recipe, start)
 }

@@ -18,7 +18,7 @@ pub fn HolePattern.least_size(self) -> Int { 2 * @piece }
 
 // The definition of a file's contents. Outside its holes, it's the output of SplitMix64, which
 // can't be compressed, and differs from file to file and from place to place.
-spec fn byte_at(recipe: Recipe, offset: ByteCount) -> u8 {
+pub spec fn byte_at(recipe: Recipe, offset: ByteCount) -> u8 {
   if recipe.is_hole(offset) { 0 } else { data_byte(recipe.key, offset) }
 }
 
@@ -48,7 +48,7 @@ pub fn Recipe.chunk_size(self, offset: ByteCount) -> Size {
 }
 
 // Puts in `chunk` the file's next bytes from `offset` on. They're all data, or all in a hole.
-fn Recipe.read_chunk(self, offset: ByteCount, edit chunk: List<u8>) {
+pub fn Recipe.read_chunk(self, offset: ByteCount, edit chunk: List<u8>) {
   require offset < @size
   claim 0 < chunk.size <= @size - offset
   claim every at in 0..chunk.size { chunk[at] == byte_at(self, offset + at) }
