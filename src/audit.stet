@@ -41,6 +41,16 @@ pub fn check_operands(
   operation: Operation,
 ) -> List<Difference> {
   claim never uses files except [files.read]
+  claim if result.is_empty() and operation.action is :remove(id) | :copy_file(id, _) {
+    was_seen_intact(top, expected, id, :contents)
+  }
+
+  claim if result.is_empty()
+      and operation.action is :grow(id, _)
+        | :move(id, _)
+        | :add(Entry { kind: :hard_link(id), .. }) {
+    was_seen_intact(top, expected, id, :metadata)
+  }
 
   operands: List<(Id, Extent)> = match operation.action {
     :add(Entry { kind: :hard_link(file), folder, .. }) => [(file, :metadata), (folder, :metadata)]
@@ -52,7 +62,11 @@ pub fn check_operands(
   }
 
   var found = List<Difference>()
-  for (id, extent) in operands {
+  for at, (id, extent) in operands {
+    invariant if found.is_empty() {
+      every (done, how) in operands[..at] { was_seen_intact(top, expected, done, how) }
+    }
+
     if id != inventory.top { found.append(inspect(top, expected, id, extent)) }
   }
 
@@ -91,7 +105,34 @@ fn find_strays(
     .map(name => Difference { path: names.join(path, name), problem: :unexpected })
 }
 
-type Extent = metadata | contents
+pub type Extent = metadata | contents
+
+// Whether the disk has been asked about an entry, and has given the answers that it should. The top
+// of the tree isn't an entry.
+pub spec fn was_seen_intact(top: io.Folder, expected: Inventory, id: Id, extent: Extent) -> Bool {
+  path = expected.path(id)
+  id == inventory.top or any file_details.metadata_in(_, asked) returned some(found) {
+    asked == path and match expected.entries[id].kind {
+      :folder(_) => found.kind is :folder
+      :file(file) => found.kind is :file
+        and found.size == file.recipe.size
+        and (extent is :metadata or was_read_as(top.name_of(path), file.recipe))
+      :hard_link(file) => any file_details.metadata_in(_, other) returned some(original) {
+        other == expected.path(file) and original.is_same_file(found)
+      }
+      :symlink(text) => any file_details.link_target_in(_, link) returned found_text {
+        link == path and found_text == text.bytes
+      }
+    }
+  }
+}
+
+// Whether enough of a file has been read to know that it has every byte of the recipe.
+spec fn was_read_as(name: Str, recipe: Recipe) -> Bool {
+  every bytes: List<u8> {
+    if io.holds(name, bytes) { wrong_offsets(bytes, recipe, recipe.size).is_empty() }
+  }
+}
 
 // A file's link count is only compared if one is given.
 fn inspect(
@@ -101,6 +142,8 @@ fn inspect(
   extent: Extent,
   link_count: Int? = none,
 ) -> List<Difference> {
+  claim if result.is_empty() { was_seen_intact(top, expected, id, extent) }
+
   path = expected.path(id)
   var problems = List<Problem>()
   find_problems(top, expected, id, extent, link_count, edit problems) catch e {
@@ -118,6 +161,8 @@ fn find_problems(
   link_count: Int?,
   edit problems: List<Problem>,
 ) {
+  claim if succeeds and problems.is_empty() { was_seen_intact(top, expected, id, extent) }
+
   path = expected.path(id)
   kind = expected.entries[id].kind
   found: Metadata = file_details.metadata_in(top, path) else return problems.push(:missing)

@@ -163,6 +163,15 @@ fn carry_out(top: io.Folder, edit model: Model, operation: Operation) -> Outcome
   // No operation goes ahead if a difference was found in what it uses.
   claim before tree.perform(_, _) { last audit.check_operands(_, _, operation) returned [] }
 
+  // No file is deleted or copied until all of its bytes have been read, and found to be right.
+  claim before tree.perform(_, step) {
+    if step is :remove(path) | :copy_file(path, _, _) {
+      operation.action is :remove(id) | :copy_file(id, _)
+        and path == (old model.inventory).path(id)
+        and audit.was_seen_intact(top, old model.inventory, id, :contents)
+    }
+  }
+
   // The model takes each operation before the disk does, since it enforces the allowance.
   claim before tree.perform(_, _) { Model.apply(_, operation) returned _ }
 
