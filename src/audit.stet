@@ -13,23 +13,103 @@ import ./steps
 
 pub fn check_tree(top: io.Folder, expected: Inventory) -> List<Difference> {
   claim never uses files except [files.read]
-
-  var children = Map.of_pairs([(inventory.top, List<Id>())]), link_counts = Map<Id, Int>()
-  for id, entry in expected.entries {
-    children.get_or_insert(entry.folder, []).push(id)
-    if entry.kind is :folder(_) { _ = children.get_or_insert(id, []) }
-    link_counts.increment(entry.kind.subject(id))
+  claim if result.is_empty() {
+    every id, _ in expected.entries { was_seen_intact(top, expected, id, :contents) }
   }
 
-  var found = List<Difference>()
-  for folder, ids in children {
-    found.append(find_strays(top, expected, folder, ids))
-    for id in ids {
-      found.append(inspect(top, expected, id, :contents, link_counts.get(id)))
+  claim if result.is_empty() {
+    every id: Id {
+      if is_folder(expected, id) { was_seen_without_strays(expected, id) }
     }
   }
 
+  children = children_by_folder(expected)
+  var link_counts = Map<Id, Int>(), found = List<Difference>()
+  for id, entry in expected.entries { link_counts.increment(entry.kind.subject(id)) }
+  for folder, ids in children {
+    invariant if found.is_empty() {
+      every done, inside in children {
+        _rest.has(done)
+          or was_seen_without_strays(expected, done)
+            and every id in inside { was_seen_intact(top, expected, id, :contents) }
+      }
+    }
+
+    found.append(check_folder(top, expected, folder, ids, link_counts))
+  }
+
   found.sort_by(difference => difference.path[..])
+  found
+}
+
+spec fn is_folder(expected: Inventory, id: Id) -> Bool {
+  id == inventory.top or expected.entries.get(id)?.kind is some(:folder(_))
+}
+
+spec fn are_in(expected: Inventory, ids: [Id], folder: Id) -> Bool {
+  every id in ids { expected.entries.get(id)?.folder == folder }
+}
+
+fn children_by_folder(expected: Inventory) -> Map<Id, List<Id>> {
+  claim every id: Id {
+    if is_folder(expected, id) { result.has(id) }
+  }
+
+  claim every id, entry in expected.entries {
+    result.get(entry.folder) is some(ids) and ids.has(id)
+  }
+
+  claim every folder, ids in result { are_in(expected, ids, folder) }
+
+  var children = Map.of_pairs([(inventory.top, List<Id>())])
+  for id, entry in expected.entries {
+    invariant every done: Id {
+      if is_folder(expected, done) and (done == inventory.top or not _rest.has(done)) {
+        children.has(done)
+      }
+    }
+
+    invariant every done, its in expected.entries {
+      _rest.has(done) or children.get(its.folder) is some(ids) and ids.has(done)
+    }
+
+    invariant every folder, ids in children { are_in(expected, ids, folder) }
+
+    children.get_or_insert(entry.folder, []).push(id)
+    if entry.kind is :folder(_) { _ = children.get_or_insert(id, []) }
+  }
+
+  children
+}
+
+fn check_folder(
+  top: io.Folder,
+  expected: Inventory,
+  folder: Id,
+  children: [Id],
+  link_counts: Map<Id, Int>,
+) -> List<Difference> {
+  claim if result.is_empty() and are_in(expected, children, folder) {
+    was_seen_without_strays(expected, folder)
+  }
+
+  claim if result.is_empty() {
+    every id in children { was_seen_intact(top, expected, id, :contents) }
+  }
+
+  var found = find_strays(top, expected, folder, children)
+  for at, id in children {
+    invariant if found.is_empty() and are_in(expected, children, folder) {
+      was_seen_without_strays(expected, folder)
+    }
+
+    invariant if found.is_empty() {
+      every done in children[..at] { was_seen_intact(top, expected, done, :contents) }
+    }
+
+    found.append(inspect(top, expected, id, :contents, link_counts.get(id)))
+  }
+
   found
 }
 
@@ -85,6 +165,19 @@ pub fn check_operands(
   found
 }
 
+// Whether a folder has been listed, and had only the names that it should. If it wasn't there at
+// all, that's for `was_seen_intact` to say.
+spec fn was_seen_without_strays(expected: Inventory, folder: Id) -> Bool {
+  (any io.Folder.list_names(_, path) returned listed {
+    path == expected.path(folder) and every name in listed {
+      any id, entry in expected.entries { entry.folder == folder and entry.name(id) == name }
+    }
+  })
+    or folder != inventory.top and any io.Folder.list_names(_, path) failed e {
+      path == expected.path(folder) and e.reason is :missing | :not_folder | :link
+    }
+}
+
 // Finds the names in a folder that don't belong to one of `children`.
 fn find_strays(
   top: io.Folder,
@@ -92,6 +185,10 @@ fn find_strays(
   folder: Id,
   children: [Id],
 ) -> List<Difference> {
+  claim if result.is_empty() and are_in(expected, children, folder) {
+    was_seen_without_strays(expected, folder)
+  }
+
   path = expected.path(folder)
   listed = top.list_names(path) catch e {
     // If there's no folder there, `inspect` says so.

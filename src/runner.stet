@@ -47,6 +47,9 @@ pub type Outcome =
 // Checks the whole tree first, at regular intervals, and last. It stops at the first sign of
 // damage.
 pub fn run(state_folder: Path, top: io.Folder, take saved: State, schedule: Schedule) -> Outcome {
+  // A run that ends well has checked the whole tree since its last batch.
+  claim if succeeds and result is :intact { is_freshly_checked() }
+
   // The last run may have been killed before its save of this was durable.
   state.save_progress(state_folder, Progress { done: saved.model.operations, begun: saved.begun })
   if saved.has_unfinished_batch() and recover(state_folder, top, saved) is :damaged {
@@ -56,6 +59,9 @@ pub fn run(state_folder: Path, top: io.Folder, take saved: State, schedule: Sche
   var model = take saved.model
   if check_settled(top, model) is :damaged { return :damaged }
   while schedule.has_work(model) {
+    invariant check_settled returned :intact
+    invariant schedule.has_work(model) or is_freshly_checked()
+
     // Between batches there's nothing to finish, so a signal can end the program as usual.
     outcome = sockets.receive_signals([:int, :term, :hup], signals => {
       run_batch(state_folder, top, edit model, schedule, signals)
@@ -72,9 +78,14 @@ pub fn run(state_folder: Path, top: io.Folder, take saved: State, schedule: Sche
   :intact
 }
 
+spec fn is_freshly_checked() -> Bool {
+  check_settled returned :intact and after run_batch returned _ { check_settled returned :intact }
+}
+
 // Checks the whole tree, and prints the result.
 pub fn check(top: io.Folder, saved: State) -> Outcome {
   claim never uses files except [files.read]
+  claim if succeeds and result is :intact { check_settled(top, saved.model) returned :intact }
 
   if not saved.has_unfinished_batch() { return check_settled(top, saved.model) }
   if check_around(top, saved.model, Batch(saved.model, saved.begun)) is :damaged { return :damaged }
@@ -87,6 +98,9 @@ pub fn check(top: io.Folder, saved: State) -> Outcome {
 }
 
 fn check_settled(top: io.Folder, model: Model) -> Outcome {
+  claim if succeeds { result is :intact | :damaged }
+  claim if succeeds and result is :intact { audit.check_tree(_, model.inventory) returned [] }
+
   outcome = report(model, audit.check_tree(top, model.inventory))
   if outcome is :intact { io.write_stdout("intact at {status.summary(model)}\n") }
   outcome
