@@ -42,6 +42,8 @@ fn is_hole_piece(key: u64, piece: ByteCount, percent: Percent) -> Bool {
 // How many bytes to handle at once from `offset` on. A chunk stops at the end of its piece.
 pub fn Recipe.chunk_size(self, offset: ByteCount) -> Size {
   require offset < @size
+  claim 0 < result <= @size - offset
+  claim every at in 0..result { @is_hole(offset + at) == @is_hole(offset) }
 
   size = min(@size - offset, max_chunk_size)
   if @holes is some(holes) { min(size, holes.piece - offset % holes.piece) } else { size }
@@ -58,16 +60,6 @@ pub fn Recipe.read_chunk(self, offset: ByteCount, edit chunk: List<u8>) {
   chunk.truncate(size)
   chunk.grow_to(size, 0)
   if @is_hole(offset) { chunk.fill(0) } else { fill_data(@key, offset, edit chunk) }
-}
-
-// Calls `visit` with each chunk of the file and its offset, from `start` to the end.
-pub fn Recipe.each_chunk<E>(self, start: ByteCount, visit: fn(ByteCount, [u8]) fails E) {
-  var offset = start, chunk = List<u8>()
-  while offset < @size {
-    @read_chunk(offset, edit chunk)
-    visit(offset, chunk)
-    offset += chunk.size
-  }
 }
 
 fn fill_data(key: u64, offset: ByteCount, edit chunk: [u8]) {

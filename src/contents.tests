@@ -1,8 +1,12 @@
 import codec
 
 fn whole(recipe: Recipe, start: ByteCount = 0) -> List<u8> {
-  var all = List<u8>()
-  recipe.each_chunk(start, (_, chunk) => all.extend(chunk))
+  var all = List<u8>(), chunk = List<u8>()
+  while start + all.size < recipe.size {
+    recipe.read_chunk(start + all.size, edit chunk)
+    all.extend(chunk)
+  }
+
   all
 }
 

@@ -2,6 +2,7 @@
 import cli
 import io
 import system
+import ./contents { Recipe, byte_at }
 import ./history
 import ./inventory { Id }
 import ./model { Model }
@@ -155,5 +156,26 @@ fn print_expected(state_folder: Path, path: Str) {
   file = state.load(state_folder).model.inventory.file_at(path)
     else fail Refusal { reason: "the model has no file at {path}" }
 
-  io.with_stdout(print => file.recipe.each_chunk(0, (_, chunk) => print(chunk)))
+  print_contents(file.recipe)
+}
+
+fn print_contents(recipe: Recipe) {
+  claim if succeeds { is_printed(recipe, recipe.size) }
+
+  var offset = 0, chunk = List<u8>()
+  while offset < recipe.size {
+    invariant is_printed(recipe, offset)
+
+    recipe.read_chunk(offset, edit chunk)
+    io.write_stdout(chunk)
+    offset += chunk.size
+  }
+}
+
+// Whether what's been printed is exactly the file's first `size` bytes.
+spec fn is_printed(recipe: Recipe, size: Int) -> Bool {
+  io.printed() is some(bytes)
+    and bytes.size == size
+    and size <= recipe.size
+    and every at in 0..size { bytes[at] == byte_at(recipe, at) }
 }

@@ -3,7 +3,7 @@
 import file_details
 import io
 import system { FileTime }
-import ./contents { Recipe }
+import ./contents { Recipe, byte_at }
 import ./inventory { File }
 import ./steps { Step }
 import ./units { ByteCount }
@@ -43,17 +43,59 @@ pub fn cut_back(tree: io.Folder, path: Str, file: File) {
 }
 
 fn write(take opened: io.File, file: File, start: ByteCount) {
-  file.recipe.each_chunk(start, (offset, chunk) => {
-    if not file.recipe.is_hole(offset) { opened.write_at(offset, chunk) }
-  })
-
+  write_data(opened, file.recipe, start)
   finish(opened, file)
+}
+
+// Whether these offsets are all in the file, and none is in a hole.
+spec fn is_data(recipe: Recipe, offset: Int, size: Int) -> Bool {
+  0 <= offset
+    and offset + size <= recipe.size
+    and every at in 0..size { not recipe.is_hole(offset + at) }
+}
+
+// Whether everything but the holes has been written, from `start` up to `end`.
+spec fn is_written(recipe: Recipe, start: ByteCount, end: Int) -> Bool {
+  every at in start..min(end, recipe.size) {
+    recipe.is_hole(at)
+      or any io.File.write_at(_, offset, chunk) returned _ { offset <= at < offset + chunk.size }
+  }
+}
+
+fn write_data(opened: io.File, recipe: Recipe, start: ByteCount) {
+  claim never uses files except [io.File.write_at]
+  claim before io.File.write_at(_, offset, chunk) {
+    offset >= start
+      and is_data(recipe, offset, chunk.size)
+      and every at in 0..chunk.size { chunk[at] == byte_at(recipe, offset + at) }
+  }
+
+  claim if succeeds { is_written(recipe, start, recipe.size) }
+
+  var offset = start, chunk = List<u8>()
+  while offset < recipe.size {
+    invariant offset >= start and is_written(recipe, start, offset)
+
+    recipe.read_chunk(offset, edit chunk)
+    if not recipe.is_hole(offset) { opened.write_at(offset, chunk) }
+    offset += chunk.size
+  }
 }
 
 // This reads the source as a real copy would, and leaves the same holes.
 fn copy_data(source: io.File, duplicate: io.File, recipe: Recipe) {
+  claim before io.File.write_at(_, offset, chunk) {
+    is_data(recipe, offset, chunk.size)
+      and last io.File.read_exact(_, offset, _) returned some(got)
+      and got == chunk
+  }
+
+  claim if succeeds { is_written(recipe, 0, recipe.size) }
+
   var offset = 0
   while offset < recipe.size {
+    invariant offset >= 0 and is_written(recipe, 0, offset)
+
     size = recipe.chunk_size(offset)
     if not recipe.is_hole(offset) {
       duplicate.write_at(offset, source.read_exact(offset, size) else fail source.error(:changed))
