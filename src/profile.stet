@@ -53,7 +53,17 @@ pub Activity is Json { copy_file as "copy" }
 
 pub data InvalidProfile { reason: Text }
 
+// The rules of a profile that the proofs about targets and quotas rest on.
+pub spec fn Profile.is_valid(self) -> Bool {
+  @files > 0
+    and @holes.files <= @files
+    and @holes.piece.bytes > 0
+    and every at in 1..@sizes.size { @sizes[at - 1].up_to.bytes < @sizes[at].up_to.bytes }
+}
+
 pub fn parse(text: [u8]) -> Profile {
+  claim if succeeds { result.is_valid() }
+
   profile = json.decode_strict<Profile>(text) catch e {
     fail InvalidProfile { reason: e.public_message() }
   }
@@ -66,6 +76,8 @@ pub fn parse(text: [u8]) -> Profile {
 pub fn Profile.deepest(self) -> Int { @depths.find_last_where(weight => weight > 0) else 0 }
 
 fn Profile.mistake(self) -> Text? {
+  claim if result is none { @is_valid() }
+
   size_limits = @sizes.map(class => Int(class.up_to.bytes))
   lifetime_limits = @lifetimes.map(class => Int(class.up_to.seconds))
   if @files == 0 { return "files must be at least 1" }

@@ -45,7 +45,48 @@ pub fn Target.size_class(self, size: ByteCount) -> Size {
   @sizes.find_where(range => size <= range.high) else panic("sizes are drawn from the classes")
 }
 
+// Whether the classes rise, and each way of counting the files has all of them.
+pub spec fn Target.is_well_formed(self) -> Bool {
+  are_rising(@sizes)
+    and @files > 0
+    and @files_by_class.size == @sizes.size
+    and (every row in @files_by_class { row.size == @lifetimes.size })
+    and row_totals(@files_by_class).sum() == @files
+    and @files_by_depth.sum() == @files
+    and @folders_by_depth.first() == 1
+    and @holes.files <= @files
+    and @holes.piece.bytes > 0
+}
+
+pub spec fn are_rising(sizes: [Range]) -> Bool {
+  every at, range in sizes {
+    range.high <= units.max_bytes
+      and every later in at + 1..sizes.size { range.high < sizes[later].low }
+  }
+}
+
+pub spec fn row_totals(table: [List<Count>]) -> [Int] { table.map(row => row.sum()) }
+
+pub spec fn column_total(table: [List<Count>], at: Int) -> Int {
+  table.sum(row => row.get(at) else 0)
+}
+
+// Whether the allowance holds the folders and any one of the files.
+pub spec fn Target.has_room_for_a_file(self) -> Bool {
+  folders = @folders_by_depth.sum() - 1
+  folders < @allowance.entries and every at, sizes in @sizes {
+    (row_totals(@files_by_class).get(at) else 0) == 0
+      or folders * block_size + in_blocks(sizes.low) <= @allowance.bytes
+  }
+}
+
+// What a file of this size takes from the allowance.
+pub spec fn in_blocks(size: Int) -> Int { (size + block_size - 1) / block_size * block_size }
+
 pub fn of(wanted: Profile) -> Target {
+  claim if succeeds and wanted.is_valid() { result.is_well_formed() }
+  claim if succeeds and wanted.is_valid() { result.has_room_for_a_file() }
+
   sizes = ranges(0, wanted.sizes.map(class => Int(class.up_to.bytes)))
   files_by_size = apportion(wanted.files, wanted.sizes.map(class => class.weight))
   files_by_lifetime = apportion(wanted.files, wanted.lifetimes.map(class => class.weight))
@@ -78,10 +119,21 @@ pub fn of(wanted: Profile) -> Target {
 }
 
 fn ranges(lowest: Int, limits: [Int]) -> List<Range> {
+  claim result.size == limits.size
+  claim every at, range in result { range.high == limits[at] }
+  claim every at, range in result {
+    every later in at + 1..result.size { range.high < result[later].low }
+  }
+
   List.filled_by(limits.size, at => Range {
     low: if at == 0 { lowest } else { limits[at - 1] + 1 },
     high: limits[at],
   })
+}
+
+// Whether `share` is less than one away from `weight` parts in `whole` of the total.
+pub spec fn is_share(share: Int, total: Int, weight: Int, whole: Int) -> Bool {
+  -whole < share * whole - total * weight < whole
 }
 
 // Shares `total` out in proportion to the weights. It rounds the running total, and not each share,
@@ -93,11 +145,17 @@ fn apportion(total: Count, weights: [Count]) -> List<Count> {
     if weights[at] == 0 { result[at] == 0 }
   }
 
+  claim every at, weight in weights {
+    total == 0 or is_share(result[at], total, weight, weights.sum())
+  }
+
   if total == 0 { return List.filled(weights.size, 0) }
   whole = weights.sum()
   var shares = List<Count>(), carry = 0
   for at, weight in weights {
     invariant 0 <= carry < whole and shares.sum() * whole + carry == total * weights[..at].sum()
+    invariant shares.size == at
+      and every i, share in shares { is_share(share, total, weights[i], whole) }
 
     due = total * weight + carry
     shares.push(due / whole)
@@ -110,10 +168,30 @@ fn apportion(total: Count, weights: [Count]) -> List<Count> {
 // Makes a table whose rows and columns have these totals, with each row in about the same
 // proportions.
 pub fn cross(rows: [Count], columns: [Count]) -> List<List<Count>> {
+  claim result.size == rows.size
+  claim every at, row in result { row.size == columns.size and row.sum() == rows[at] }
+  claim if rows.sum() == columns.sum() {
+    every at, total in columns { column_total(result, at) == total }
+  }
+
   var left = copy columns, table = List<List<Count>>()
-  for total in rows {
+  for done, total in rows {
+    invariant table.size == done and left.size == columns.size
+    invariant every at, row in table { row.size == columns.size and row.sum() == rows[at] }
+    invariant left.sum() == columns.sum() - rows[..done].sum()
+    invariant every at, column in columns { column_total(table, at) + left[at] == column }
+
     row = apportion(total, left)
-    for at, share in row { left[at] -= share }
+    spec before = left
+    for at, share in row {
+      invariant left.size == before.size and left.sum() == before.sum() - row[..at].sum()
+      invariant every i, had in before {
+        left[i] == if i < at { had - row[i] } else { had }
+      }
+
+      left[at] -= share
+    }
+
     table.push(row)
   }
 
@@ -122,6 +200,8 @@ pub fn cross(rows: [Count], columns: [Count]) -> List<List<Count>> {
 
 // Every depth gets one folder, so that the deepest can be reached. The rest follow the files.
 fn spread_folders(folders: Count, depths: [Count]) -> List<Count> {
+  claim result.first() == 1 and result.sum() == folders + 1
+
   below_top = depths[1..]
   var counts: List<Count> = [1]
   for share in apportion(folders - below_top.size, below_top) { counts.push(share + 1) }
