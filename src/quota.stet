@@ -1,7 +1,9 @@
 // What a tree is steered toward: its target, or a smaller copy of it if the allowance can't hold
 // that. It's chosen once, since files can't be taken back before they expire.
+part proofs/quota
+
 import ./profile { Count, Holes, block_size }
-import ./target { Range, Target, cross }
+import ./target { Range, Target, column_total, cross, in_blocks, is_share, row_totals }
 import ./units { ByteCount }
 
 pub data Quota {
@@ -49,8 +51,67 @@ fn Quota.least_bytes(self, vacancies: Vacancies) -> i128 {
   bytes
 }
 
+// Whether it's the same target with fewer files, and each size class, lifetime class and depth is
+// within one file of the same fraction. So are the holes, or else every file that can have them
+// does.
+pub spec fn is_copy(part: Target, whole: Target) -> Bool {
+  sizes = row_totals(part.files_by_class)
+  part.is_well_formed()
+    and part.files <= whole.files
+    and (part.allowance, part.sizes, part.lifetimes)
+      == (whole.allowance, whole.sizes, whole.lifetimes)
+    and (part.folders_by_depth, part.holes.piece) == (whole.folders_by_depth, whole.holes.piece)
+    and are_shares(sizes, part.files, row_totals(whole.files_by_class), whole.files)
+    and are_shares(column_totals(part), part.files, column_totals(whole), whole.files)
+    and are_shares(part.files_by_depth, part.files, whole.files_by_depth, whole.files)
+    and (is_share(part.holes.files, part.files, whole.holes.files, whole.files)
+      or part.holes.files * whole.files < part.files * whole.holes.files
+        and part.holes.files == room_for_holes(part))
+}
+
+spec fn are_shares(shares: [Int], total: Int, weights: [Int], whole: Int) -> Bool {
+  shares.size == weights.size
+    and every at, share in shares { is_share(share, total, weights[at], whole) }
+}
+
+spec fn column_totals(target: Target) -> [Int] {
+  range_list(0, target.lifetimes.size).map(at => column_total(target.files_by_class, at))
+}
+
+// How many of a target's files could have holes.
+spec fn room_for_holes(target: Target) -> Int {
+  least = 2 * target.holes.piece.bytes
+  if least
+      > (target.allowance.bytes / block_size - target.folders_by_depth.sum() + 1) * block_size {
+    return 0
+  }
+
+  large_files(target.sizes, least, row_totals(target.files_by_class))
+}
+
+// How many of these files, which are counted by size class, can have at least `least` bytes.
+pub spec fn large_files(sizes: [Range], least: Int, files: [Int]) -> Int {
+  count = files.last() else return 0
+  at = files.size - 1
+  large_files(sizes, least, files[..at])
+    + if (sizes.get(at)?.high else 0) >= least { count } else { 0 }
+}
+
+spec fn has_share_of_links(part: Target, whole: Target) -> Bool {
+  is_share(part.hard_links, part.files, whole.hard_links, whole.files)
+    and is_share(part.symlinks, part.files, whole.symlinks, whole.files)
+}
+
 // The largest copy of the target that fits. That's all of it if there's room.
 pub fn of(whole: Target) -> Quota {
+  claim if whole.is_well_formed() { is_copy(result.target, whole) }
+
+  // It has its share of the links, unless there's no room for even one file's.
+  claim if whole.is_well_formed()
+      and copy_at(whole, Fraction { part: 1, steps: whole.files }).can_fit() {
+    has_share_of_links(result.target, whole)
+  }
+
   if largest_copy(whole, whole.files) is some(quota) {
     return if quota.target.files == whole.files { quota } else { quota.with_floor() }
   }
@@ -76,8 +137,27 @@ fn Fraction.of(self, count: Count) -> Count { (count * @part + @steps / 2) / @st
 
 // Finds a fraction above 0 whose copy fits, and whose next step up doesn't.
 fn largest_copy(whole: Target, steps: Int) -> Quota? {
+  claim if whole.is_well_formed() and result is some(quota) { is_copy(quota.target, whole) }
+  claim if whole.is_well_formed() and steps == whole.files {
+    if result is some(quota) {
+      has_share_of_links(quota.target, whole)
+    } else {
+      not copy_at(whole, Fraction { part: 1, steps }).can_fit()
+    }
+  }
+
   var found: Quota? = none, low = 1, high = steps
   while low <= high {
+    invariant low >= 1 and high <= steps and (found is not none or low == 1)
+    invariant if whole.is_well_formed() and found is some(quota) { is_copy(quota.target, whole) }
+    invariant if whole.is_well_formed() and steps == whole.files {
+      if found is some(quota) {
+        has_share_of_links(quota.target, whole)
+      } else {
+        high >= 1 or not copy_at(whole, Fraction { part: 1, steps }).can_fit()
+      }
+    }
+
     fraction = Fraction { part: (low + high) / 2, steps }
     quota = copy_at(whole, fraction)
     if quota.can_fit() and quota.fits_on_average(whole, fraction) {
@@ -92,6 +172,11 @@ fn largest_copy(whole: Target, steps: Int) -> Quota? {
 
 // A copy has at least one file, and all of the folders.
 fn copy_at(whole: Target, fraction: Fraction) -> Quota {
+  claim if whole.is_well_formed() { is_copy(result.target, whole) }
+  claim if fraction.steps == whole.files and fraction.part > 0 {
+    result.target.files == fraction.part and has_share_of_links(result.target, whole)
+  }
+
   files = max(whole.files * fraction.part / fraction.steps, 1)
   files_by_size = nearest_shares(files, whole.files_by_size())
   sparse_share = Fraction { part: files, steps: whole.files }.of(whole.holes.files)
@@ -112,10 +197,26 @@ fn copy_at(whole: Target, fraction: Fraction) -> Quota {
 // Shares `total` out in proportion to the weights, and rounds up the shares that are nearest to the
 // next whole number. Of two that are as near, it takes the first.
 fn nearest_shares(total: Count, weights: [Count]) -> List<Count> {
+  require weights.sum() > 0
+  claim result.sum() == total and are_shares(result, total, weights, weights.sum())
+
   sum = weights.sum()
   var shares = weights.map(weight => Count(total * weight / sum))
   nearest = List.filled_by(weights.size, at => at).sorted_by(at => -(total * weights[at] % sum))
-  for at in nearest[..total - shares.sum()] { shares[at] += 1 }
+  prove List.filled_by(weights.size, at => at) == range_list(0, weights.size)
+  spec floors = shares
+  spec remainders = weights.map(weight => total * weight % sum)
+  proof remainders_add_up(weights, total, sum)
+  proof largest_are_above_zero(remainders, nearest, sum, total - shares.sum())
+  for done, at in nearest[..total - shares.sum()] {
+    invariant shares.size == floors.size and shares.sum() == floors.sum() + done
+    invariant every i, floor in floors {
+      shares[i] == floor + if nearest[..done].has(i) { 1 } else { 0 }
+    }
+
+    shares[at] += 1
+  }
+
   shares
 }
 
@@ -178,8 +279,21 @@ fn blocks_up_to(size: Int) -> i128 {
 
 // How many of these files can be large enough for holes.
 fn large_enough(target: Target, files_by_size: [Count]) -> Int {
+  claim if target.is_well_formed() and files_by_size.size == target.sizes.size {
+    result
+      == if 2 * target.holes.piece.bytes > room(target) {
+        0
+      } else {
+        large_files(target.sizes, 2 * target.holes.piece.bytes, files_by_size)
+      }
+  }
+
   if least_sparse_size(target) > room(target) { return 0 }
   first = target.sizes.partition_point(sizes => sizes.high < least_sparse_size(target))
+  proof if target.is_well_formed() and files_by_size.size == target.sizes.size {
+    large_files_are_last(target.sizes, least_sparse_size(target), files_by_size, first)
+  }
+
   files_by_size[first..].sum()
 }
 

@@ -28,9 +28,20 @@ pub data Target {
 
 pub fn Target.files_in(self, class: Class) -> Count { @files_by_class[class.size][class.lifetime] }
 
-pub fn Target.files_by_size(self) -> List<Count> { @files_by_class.map(row => Count(row.sum())) }
+pub fn Target.files_by_size(self) -> List<Count> {
+  claim result == row_totals(@files_by_class)
+
+  @files_by_class.map(row => Count(row.sum()))
+}
 
 pub fn Target.files_by_lifetime(self) -> List<Count> {
+  claim if @is_well_formed() {
+    result == range_list(0, @lifetimes.size).map(at => column_total(@files_by_class, at))
+  }
+
+  claim if @is_well_formed() { result.sum() == @files }
+
+  proof if @is_well_formed() { columns_add_up(@files_by_class, @lifetimes.size) }
   List.filled_by(@lifetimes.size, at => Count(@files_by_class.sum(row => Int(row[at]))))
 }
 
@@ -206,4 +217,18 @@ fn spread_folders(folders: Count, depths: [Count]) -> List<Count> {
   var counts: List<Count> = [1]
   for share in apportion(folders - below_top.size, below_top) { counts.push(share + 1) }
   counts
+}
+
+proof fn columns_add_up(table: [List<Count>], width: Int) {
+  require width >= 0, every row in table { row.size == width }
+  claim range_list(0, width).sum(at => column_total(table, at)) == row_totals(table).sum()
+
+  row = table.last() else return
+  above = table[..table.size - 1]
+  columns_add_up(above, width)
+  prove every at in 0..width {
+    column_total(table, at) == column_total(above, at) + (row.get(at) else 0)
+  }
+
+  prove range_list(0, width).map(at => row.get(at) else 0) == row
 }
