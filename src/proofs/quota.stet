@@ -41,3 +41,88 @@ proof fn large_files_are_last(sizes: [Range], least: Int, files: [Int], first: I
     large_files_are_last(sizes, least, files[..files.size - 1], first)
   }
 }
+
+spec fn total_blocks(size: Int) -> Int {
+  if size <= 0 { 0 } else { total_blocks(size - 1) + in_blocks(size) / block_size }
+}
+
+proof fn closed_form(size: Int) {
+  require size >= 0
+
+  spec full = size / block_size
+  claim 2 * total_blocks(size)
+    == block_size * full * (full + 1) + 2 * (size % block_size) * (full + 1)
+
+  if size > 0 { closed_form(size - 1) }
+}
+
+proof fn blocks_between(low: Int, high: Int) {
+  require 0 <= low <= high
+  claim 0 <= (total_blocks(high) - total_blocks(low)) * block_size <= (high - low) * in_blocks(high)
+  decreases high - low
+
+  if low < high { blocks_between(low + 1, high) }
+}
+
+proof fn at_most(target: Target, files: [Int], averages: [Int]) {
+  require averages.size == files.size
+  require every at, count in files { averages[at] <= count * most_charge(target, at) }
+  claim averages.sum() <= most_bytes(target, files)
+
+  if files.size > 0 {
+    at_most(target, files[..files.size - 1], averages[..files.size - 1])
+  }
+}
+
+proof fn bytes_are_positive(target: Target, files: [Int], sparse: Int) {
+  require sparse >= 0, every count in files { count >= 0 }
+  claim fewest_bytes(target, files, sparse) >= 0 and most_bytes(target, files) >= 0
+
+  count = files.last() else return
+  bytes_are_positive(target, files[..files.size - 1], sparse - min(count, sparse))
+}
+
+proof fn one_file(target: Target, files: [Int], sparse: Int) {
+  require 0 <= sparse <= 1, files.sum() <= 1, every count in files { count >= 0 }
+  claim if files.sum() == 0 {
+    fewest_bytes(target, files, sparse) == 0
+  } else {
+    any at, count in files {
+      count == 1 and fewest_bytes(target, files, sparse) == least_charge(target, at, sparse == 1)
+    }
+  }
+
+  count = files.last() else return
+  one_file(target, files[..files.size - 1], sparse - min(count, sparse))
+}
+
+proof fn large_files_are_some(sizes: [Range], least: Int, files: [Int]) {
+  require every count in files { count >= 0 }
+  claim 0 <= large_files(sizes, least, files) <= files.sum()
+
+  if files.size > 0 { large_files_are_some(sizes, least, files[..files.size - 1]) }
+}
+
+// The allowance holds any one of the files, and it only has holes if there's room for those.
+proof fn lone_file_fits(quota: Quota, whole: Target) {
+  spec part = quota.target
+  spec files = row_totals(part.files_by_class)
+
+  require whole.is_well_formed(), whole.has_room_for_a_file(), is_copy(part, whole)
+  require (part.files, part.hard_links, part.symlinks, quota.floor) == (1, 0, 0, 0)
+  require quota.can_place(files, part.holes.files)
+
+  claim quota.fits()
+
+  unfold is_copy(part, whole)
+  unfold quota.fits()
+  one_file(part, files, part.holes.files)
+  bytes_are_positive(part, files, part.holes.files)
+  spec left = capacity(part) - (part.folders_by_depth.sum() - 1) * block_size
+  prove every at, count in files {
+    if count == 1 { least_charge(part, at, part.holes.files == 1) <= left }
+  } by {
+    prove is_share(1, 1, row_totals(whole.files_by_class)[at], whole.files)
+    prove least_charge(part, at, false) <= left
+  }
+}
