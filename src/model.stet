@@ -1,6 +1,7 @@
 // The whole state of an aging tree: the inventory, the simulated clock, and the counts that steer
 // the next operation. The planner picks from the Sets by position, so their order is state too.
 import bytes { Bytes }
+import ./course { has_one_more, is_consistent }
 import ./inventory { Entry, File, Id, Inventory, top }
 import ./quota { Quota, Vacancies }
 import ./target { Class, Target }
@@ -40,6 +41,8 @@ pub type Model {
 pub Model is Bytes { is_saved = true }
 
 pub fn Model.new(seed: u64, take target: Target, take quota: Quota?) -> Model {
+  claim if target.is_well_formed() { is_consistent(result) }
+
   var folders_by_depth = target.folders_by_depth.map(_ => Set<Id>())
   folders_by_depth[0].add(top)
   Model {
@@ -80,6 +83,7 @@ fn is_sooner(a: Expiry, b: Expiry) -> Bool { (a.time, b.id) < (b.time, a.id) }
 
 pub fn Model.apply(edit self, operation: Operation) {
   require operation.number == @operations + 1, operation.time >= @clock
+  claim if is_consistent(old self) { is_consistent(self) }
 
   (@operations, @clock, @emptied_folder) = (operation.number, operation.time, none)
   match operation.action {
@@ -105,6 +109,10 @@ pub fn Model.apply(edit self, operation: Operation) {
 }
 
 fn Model.enter(edit self, id: Id, entry: Entry) {
+  claim if is_consistent(old self) and id != top {
+    is_consistent(self) and has_one_more(self, old self, entry.kind)
+  }
+
   @inventory.add(id, entry)
   @child_counts.get_or_insert(entry.folder, 0) += 1
   if @emptied_folder == entry.folder { @emptied_folder = none }
@@ -120,9 +128,24 @@ fn Model.enter(edit self, id: Id, entry: Entry) {
     :hard_link(_) => @hard_links += 1
     :symlink(_) => @symlinks += 1
   }
+
+  proof if is_consistent(old self) and id != top {
+    unfold is_consistent(old self)
+    prove course.has_shape_of_target(self)
+    prove course.lists_its_files(self)
+    prove course.lists_its_folders(self)
+    prove has_one_more(self, old self, entry.kind)
+    prove @files == course.files_by_size(self).sum()
+    prove @files == @files_by_depth.sum()
+    prove @inventory.bytes % 4096 == 0
+  }
 }
 
 fn Model.withdraw(edit self, id: Id) -> Entry {
+  claim if is_consistent(old self) {
+    id != top and is_consistent(self) and has_one_more(old self, self, result.kind)
+  }
+
   entry = @inventory.remove(id)
   @child_counts[entry.folder] -= 1
   if @child_counts[entry.folder] == 0 {
@@ -141,6 +164,17 @@ fn Model.withdraw(edit self, id: Id) -> Entry {
     }
     :hard_link(_) => @hard_links -= 1
     :symlink(_) => @symlinks -= 1
+  }
+
+  proof if is_consistent(old self) {
+    unfold is_consistent(old self)
+    prove course.has_shape_of_target(self)
+    prove course.lists_its_files(self)
+    prove course.lists_its_folders(self)
+    prove has_one_more(old self, self, entry.kind)
+    prove @files == course.files_by_size(self).sum()
+    prove @files == @files_by_depth.sum()
+    prove @inventory.bytes % 4096 == 0
   }
 
   entry

@@ -53,6 +53,11 @@ pub fn Target.hole_pattern(self) -> HolePattern {
 }
 
 pub fn Target.size_class(self, size: ByteCount) -> Size {
+  claim result < @sizes.size
+  claim if are_rising(@sizes) {
+    every at, range in @sizes { (range.low <= size <= range.high) == (at == result) }
+  }
+
   @sizes.find_where(range => size <= range.high) else panic("sizes are drawn from the classes")
 }
 
@@ -71,7 +76,8 @@ pub spec fn Target.is_well_formed(self) -> Bool {
 
 pub spec fn are_rising(sizes: [Range]) -> Bool {
   every at, range in sizes {
-    range.high <= units.max_bytes
+    range.low == (if at == 0 { 0 } else { sizes[at - 1].high + 1 })
+      and range.high <= units.max_bytes
       and every later in at + 1..sizes.size { range.high < sizes[later].low }
   }
 }
@@ -131,7 +137,10 @@ pub fn of(wanted: Profile) -> Target {
 
 fn ranges(lowest: Int, limits: [Int]) -> List<Range> {
   claim result.size == limits.size
-  claim every at, range in result { range.high == limits[at] }
+  claim every at, range in result {
+    range.high == limits[at] and range.low == if at == 0 { lowest } else { limits[at - 1] + 1 }
+  }
+
   claim every at, range in result {
     every later in at + 1..result.size { range.high < result[later].low }
   }

@@ -1,0 +1,106 @@
+// What's true of a model after every operation, as terms for the claims of the model and the
+// planner. Nothing here is run.
+import ./inventory { Id, Kind, top }
+import ./model { Model }
+import ./target { Target }
+
+// Whether the counts and the Sets that steer the planner tell the truth about the inventory.
+pub spec fn is_consistent(model: Model) -> Bool {
+  opaque
+  entries = model.inventory.entries
+  has_shape_of_target(model)
+    and lists_its_files(model)
+    and lists_its_folders(model)
+    and model.inventory.bytes % 4096 == 0
+    and model.files == files_by_size(model).sum()
+    and model.files == model.files_by_depth.sum()
+    and model.sparse_files == entries.values().count(entry => has_holes(entry.kind))
+    and model.hard_links == entries.values().count(entry => entry.kind is :hard_link(_))
+    and model.symlinks == entries.values().count(entry => entry.kind is :symlink(_))
+    and entries.size == folders(model) + model.files + model.hard_links + model.symlinks
+}
+
+pub spec fn has_shape_of_target(model: Model) -> Bool {
+  target = model.target
+  target.is_well_formed()
+    and model.inventory.allowance == target.allowance
+    and model.files_by_class.size == target.sizes.size
+    and (every row in model.files_by_class { row.size == target.lifetimes.size })
+    and model.files_by_depth.size == target.files_by_depth.size
+    and model.folders_by_depth.size == target.folders_by_depth.size
+}
+
+pub spec fn lists_its_files(model: Model) -> Bool {
+  opaque
+  every size, row in model.files_by_class {
+    every lifetime, ids in row {
+      every id: Id {
+        ids.has(id)
+          == (model.inventory.entries.get(id) is some(entry)
+            and is_in_class(model.target, entry.kind, size, lifetime))
+      }
+    }
+  }
+}
+
+pub spec fn lists_its_folders(model: Model) -> Bool {
+  opaque
+  not model.inventory.entries.has(top) and every depth, ids in model.folders_by_depth {
+    every id: Id {
+      ids.has(id)
+        == if id == top {
+          depth == 0
+        } else {
+          model.inventory.entries.get(id) is some(entry) and is_folder_at(entry.kind, depth)
+        }
+    }
+  }
+}
+
+pub spec fn is_in_class(target: Target, kind: Kind, size: Int, lifetime: Int) -> Bool {
+  is_of_size(target, kind, size) and kind is :file(file) and file.lifetime_class == lifetime
+}
+
+pub spec fn is_of_size(target: Target, kind: Kind, size: Int) -> Bool {
+  kind is :file(file)
+    and target.sizes.get(size) is some(sizes)
+    and sizes.low <= file.recipe.size <= sizes.high
+}
+
+pub spec fn is_folder_at(kind: Kind, depth: Int) -> Bool { kind is :folder(its) and its == depth }
+
+pub spec fn has_holes(kind: Kind) -> Bool { kind is :file(file) and file.recipe.holes is not none }
+
+pub spec fn files_by_size(model: Model) -> [Int] {
+  model.files_by_class.map(row => total_size(row))
+}
+
+// The top of the tree isn't counted.
+pub spec fn folders(model: Model) -> Int { total_size(model.folders_by_depth) - 1 }
+
+pub spec fn total_size(sets: [Set<Id>]) -> Int { sets.sum(ids => ids.size) }
+
+// Whether `larger` counts one more entry than `smaller`, of this kind, and is otherwise the same.
+pub spec fn has_one_more(larger: Model, smaller: Model, kind: Kind) -> Bool {
+  (larger.target, larger.quota) == (smaller.target, smaller.quota)
+    and larger.inventory.bytes == smaller.inventory.bytes + kind.charge()
+    and larger.inventory.entries.size == smaller.inventory.entries.size + 1
+    and larger.files == smaller.files + Int(kind is :file(_))
+    and larger.sparse_files == smaller.sparse_files + Int(has_holes(kind))
+    and larger.hard_links == smaller.hard_links + Int(kind is :hard_link(_))
+    and larger.symlinks == smaller.symlinks + Int(kind is :symlink(_))
+    and folders(larger) == folders(smaller) + Int(kind is :folder(_))
+    and larger.folders_by_depth.size == smaller.folders_by_depth.size
+    and (every depth, ids in larger.folders_by_depth {
+      ids.size == smaller.folders_by_depth[depth].size + Int(is_folder_at(kind, depth))
+    })
+    and larger.files_by_class.size == smaller.files_by_class.size
+    and every size, row in larger.files_by_class {
+      fewer = smaller.files_by_class[size]
+      row.size == fewer.size
+        and total_size(row) == total_size(fewer) + Int(is_of_size(larger.target, kind, size))
+        and every lifetime, ids in row {
+          ids.size == fewer[lifetime].size + Int(is_in_class(larger.target, kind, size, lifetime))
+        }
+    }
+}
