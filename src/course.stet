@@ -1,8 +1,57 @@
 // What's true of a model after every operation, as terms for the claims of the model and the
 // planner. Nothing here is run.
 import ./inventory { Id, Kind, top }
-import ./model { Model }
-import ./target { Target }
+import ./model { Action, Model }
+import ./profile { Count }
+import ./target { Target, in_blocks }
+
+// A new model is on course, and each operation that the planner chooses keeps it so.
+pub spec fn is_on_course(model: Model) -> Bool {
+  is_consistent(model) and has_room_for_folders(model)
+}
+
+// Whether the tree is within both allowances after this action.
+pub spec fn fits(model: Model, action: Action) -> Bool {
+  inventory = model.inventory
+  match action {
+    :add(entry) | :copy_file(_, entry) => inventory.entries.size < inventory.allowance.entries
+      and inventory.bytes + entry.kind.charge() <= inventory.allowance.bytes
+    :grow(id, size) => inventory.entries.get(id) is some(entry)
+      and inventory.bytes - entry.kind.charge() + in_blocks(size) <= inventory.allowance.bytes
+    :move(_, _) | :remove(_) => true
+  }
+}
+
+// What the planner promises of each action. Nothing but a folder takes room while one is missing.
+pub spec fn keeps_course(model: Model, action: Action) -> Bool {
+  fits(model, action) and match action {
+    :add(entry) | :copy_file(_, entry) => if entry.kind is :folder(depth) {
+      lacks_folder(model, depth)
+    } else {
+      missing_folders(model) == 0
+    }
+    :grow(_, _) => missing_folders(model) == 0
+    :move(_, _) | :remove(_) => true
+  }
+}
+
+pub spec fn lacks_folder(model: Model, depth: Int) -> Bool {
+  model.folders_by_depth.get(depth) is some(ids)
+    and ids.size < (model.target.folders_by_depth.get(depth) else 0)
+}
+
+pub spec fn missing_folders(model: Model) -> Int {
+  model.target.folders_by_depth.sum() - 1 - folders(model)
+}
+
+pub spec fn has_room_for_folders(model: Model) -> Bool {
+  inventory = model.inventory
+  (every depth, ids in model.folders_by_depth {
+    ids.size <= (model.target.folders_by_depth.get(depth) else 0)
+  })
+    and inventory.bytes + missing_folders(model) * 4096 <= inventory.allowance.bytes
+    and inventory.entries.size + missing_folders(model) <= inventory.allowance.entries
+}
 
 // Whether the counts and the Sets that steer the planner tell the truth about the inventory.
 pub spec fn is_consistent(model: Model) -> Bool {
@@ -103,4 +152,13 @@ pub spec fn has_one_more(larger: Model, smaller: Model, kind: Kind) -> Bool {
           ids.size == fewer[lifetime].size + Int(is_in_class(larger.target, kind, size, lifetime))
         }
     }
+}
+
+// If no Set is larger than its count, they have the same total only when each is full.
+pub proof fn shortfall(sets: [Set<Id>], counts: [Count]) {
+  require sets.size == counts.size, every at, ids in sets { ids.size <= counts[at] }
+  claim total_size(sets) <= counts.sum()
+  claim (total_size(sets) == counts.sum()) == every at, ids in sets { ids.size == counts[at] }
+
+  if sets.size > 0 { shortfall(sets[..sets.size - 1], counts[..sets.size - 1]) }
 }

@@ -3,6 +3,7 @@ import cli
 import io
 import system
 import ./contents { Recipe, byte_at }
+import ./course
 import ./history
 import ./inventory { Id }
 import ./model { Model }
@@ -89,6 +90,8 @@ fn dispatch(command: Command) -> u8 {
 }
 
 fn init(state_folder: Path, tree: Path, options: Init) {
+  claim before state.create(_, model) { course.is_on_course(model) }
+
   wanted = target.of(profile.parse(io.read(options.profile.path())))
   model = Model(options.seed, wanted, quota.of(wanted))
   refuse_overlap(state_folder, tree)

@@ -1,7 +1,7 @@
 // The whole state of an aging tree: the inventory, the simulated clock, and the counts that steer
 // the next operation. The planner picks from the Sets by position, so their order is state too.
 import bytes { Bytes }
-import ./course { has_one_more, is_consistent }
+import ./course { has_one_more, is_consistent, is_on_course, keeps_course }
 import ./inventory { Entry, File, Id, Inventory, top }
 import ./quota { Quota, Vacancies }
 import ./target { Class, Target }
@@ -42,6 +42,7 @@ pub Model is Bytes { is_saved = true }
 
 pub fn Model.new(seed: u64, take target: Target, take quota: Quota?) -> Model {
   claim if target.is_well_formed() { is_consistent(result) }
+  claim if target.is_well_formed() and target.has_room_for_a_file() { is_on_course(result) }
 
   var folders_by_depth = target.folders_by_depth.map(_ => Set<Id>())
   folders_by_depth[0].add(top)
@@ -83,7 +84,14 @@ fn is_sooner(a: Expiry, b: Expiry) -> Bool { (a.time, b.id) < (b.time, a.id) }
 
 pub fn Model.apply(edit self, operation: Operation) {
   require operation.number == @operations + 1, operation.time >= @clock
+  proved require not is_on_course(self) or keeps_course(self, operation.action)
   claim if is_consistent(old self) { is_consistent(self) }
+  claim if is_on_course(old self) { is_on_course(self) }
+
+  // So the inventory's own test for room, which would stop the run, never fails.
+  claim before Model.enter(model, _, entry) {
+    if is_on_course(old self) { model.inventory.has_room_for(entry.kind) }
+  }
 
   (@operations, @clock, @emptied_folder) = (operation.number, operation.time, none)
   match operation.action {

@@ -4,6 +4,7 @@
 // tree that was begun before quotas works toward its whole target, and skips what has no room.
 import random { Rng }
 import ./contents { HolePattern, Recipe }
+import ./course { is_on_course, keeps_course, missing_folders }
 import ./inventory { Entry, File, Id, Kind }
 import ./model { Action, Model, Operation }
 import ./profile { block_size }
@@ -13,6 +14,11 @@ import ./units { ByteCount, Seconds }
 
 // The next operation depends on the model alone. Each one has its own stream of random numbers.
 pub fn next_operation(model: Model) -> Operation uses nothing {
+  claim if is_on_course(model) { keeps_course(model, result.action) }
+
+  // It never looks for a size in a class that has no room even for its smallest.
+  claim before sizes_that_fit(_, class) { has_room_for_least(model, class) }
+
   number = model.operations + 1
   var rng = random.stream(model.seed, number)
   if (removal(model) else close_gap(model, edit rng)) is some(action) {
@@ -30,6 +36,8 @@ fn removal(model: Model) -> Action? {
 }
 
 fn close_gap(model: Model, edit rng: Rng) -> Action? {
+  claim if is_on_course(model) and result is some(action) { keeps_course(model, action) }
+
   if new_folder(model, edit rng) is some(action) { return action }
   match try neediest_gap(model) {
     :files(class) => fill_class(model, class, edit rng)
@@ -38,12 +46,21 @@ fn close_gap(model: Model, edit rng: Rng) -> Action? {
   }
 }
 
+// Whether the folders are all there, and there's room for another entry.
+spec fn can_fill(model: Model) -> Bool {
+  is_on_course(model)
+    and missing_folders(model) == 0
+    and model.inventory.entries.size < model.inventory.allowance.entries
+}
+
 type Way = create | copy_file | grow | move
 
 // Creating or copying a file closes the gap. Growing or moving one hands the gap to the place that
 // the file left. They use files with the gap's own lifetime, so that the short-lived files are the
 // busy ones, and old files lie still.
 fn fill_class(model: Model, class: Class, edit rng: Rng) -> Action {
+  claim if can_fill(model) { keeps_course(model, result) }
+
   activity = model.target.activity
   weights: [Int; 4] = [activity.create, activity.copy_file, activity.grow, activity.move]
   action: Action? = match Way.all[draw_weighted(weights, edit rng)] {
@@ -91,6 +108,8 @@ fn suits_quota(model: Model, quota: Quota, class: Class, action: Action) -> Bool
 
 // If holes would make the file too large, they're left for a vacancy in a larger class.
 fn create_file_to_suit(model: Model, quota: Quota, class: Class, edit rng: Rng) -> Action {
+  claim if can_fill(model) { keeps_course(model, result) }
+
   for holes in [holes_for(model, class), none] {
     var vacancies = model.vacancies()
     vacancies.fill(class.size, holes is not none)
@@ -108,6 +127,14 @@ fn create_file_to_suit(model: Model, quota: Quota, class: Class, edit rng: Rng) 
 
 // Folders come before all else, from the top down, so there's always room for one and a parent.
 fn new_folder(model: Model, edit rng: Rng) -> Action? {
+  claim if is_on_course(model) {
+    if result is some(action) { keeps_course(model, action) } else { missing_folders(model) == 0 }
+  }
+
+  proof if is_on_course(model) {
+    course.shortfall(model.folders_by_depth, model.target.folders_by_depth)
+  }
+
   for depth, folders in model.folders_by_depth {
     if folders.size < model.target.folders_by_depth[depth] {
       return :add(Entry { folder: pick_folder(model, depth - 1, edit rng), kind: :folder(depth) })
@@ -132,6 +159,13 @@ type Gap = files(Class) | hard_links | symlinks
 
 // The part of the quota that's furthest behind, among those that have room for one more entry.
 fn neediest_gap(model: Model) -> Gap? {
+  claim if result is not none {
+    model.inventory.entries.size < model.target.allowance.entries
+  }
+
+  claim if result is some(:files(class)) { has_room_for_least(model, class) }
+  claim if result is some(:symlinks) { model.inventory.free_bytes() >= block_size }
+
   if model.inventory.entries.size >= model.target.allowance.entries { return none }
   var neediest: Gap? = none, least: Fill? = none
   for size, row in model.files_by_class {
@@ -152,6 +186,10 @@ fn neediest_gap(model: Model) -> Gap? {
   }
 
   neediest
+}
+
+spec fn has_room_for_least(model: Model, class: Class) -> Bool {
+  model.target.sizes.get(class.size) is some(sizes) and sizes.low <= largest_that_fits(model)
 }
 
 fn largest_that_fits(model: Model) -> ByteCount {
@@ -209,11 +247,19 @@ fn new_file(
   holes: HolePattern?,
   edit rng: Rng,
 ) -> Action {
+  claim result is :add(entry)
+    and entry.kind is :file(file)
+    and sizes.low <= file.recipe.size <= sizes.high
+    and file.recipe.holes == holes
+    and file.lifetime_class == class.lifetime
+
   recipe = Recipe { key: rng.next(), size: draw(sizes, edit rng), holes }
   :add(file_entry(model, recipe, class.lifetime, edit rng))
 }
 
 fn copy_file(model: Model, class: Class, edit rng: Rng) -> Action? {
+  claim if can_fill(model) and result is some(action) { keeps_course(model, action) }
+
   source = try pick_file(model.files_by_class[class.size], edit rng)
   recipe = model.inventory.file(source).recipe
   if recipe.size > largest_that_fits(model) or recipe.holes != holes_for(model, class) {
@@ -225,6 +271,8 @@ fn copy_file(model: Model, class: Class, edit rng: Rng) -> Action? {
 
 // Grows a file into the class from the one below, or adds a little to one that's in it already.
 fn grow_file(model: Model, class: Class, edit rng: Rng) -> Action? {
+  claim if can_fill(model) and result is some(action) { keeps_course(model, action) }
+
   is_from_below = class.size > 0 and holes_for(model, class) is none and rng.below(2) == 0
   from = if is_from_below { Class { ..class, size: class.size - 1 } } else { class }
   id = try pick(model.files_in(from), edit rng)

@@ -3,6 +3,7 @@ import io
 import sockets { SignalQueue }
 import unix { SignalKind }
 import ./audit
+import ./course { is_on_course, keeps_course }
 import ./differences { Difference }
 import ./inventory { Id }
 import ./model { Model, Operation }
@@ -174,6 +175,8 @@ fn or_stopped(outcome: Outcome, signals: SignalQueue) -> Outcome {
 }
 
 fn carry_out(top: io.Folder, edit model: Model, operation: Operation) -> Outcome {
+  proved require not is_on_course(model) or keeps_course(model, operation.action)
+
   // No operation goes ahead if a difference was found in what it uses.
   claim before tree.perform(_, _) { last audit.check_operands(_, _, operation) returned [] }
 
