@@ -1,9 +1,9 @@
 // What a tree is steered toward: its target, or a smaller copy of it if the allowance can't hold
 // that. It's chosen once, since files can't be taken back before they expire.
-part proofs/quota
+part proofs/quota, proofs/vacancies
 
 import ./profile { Count, Holes, block_size }
-import ./target { Range, Target, column_total, cross, in_blocks, is_share, row_totals }
+import ./target { Range, Target, are_rising, column_total, cross, in_blocks, is_share, row_totals }
 import ./units { ByteCount }
 
 pub data Quota {
@@ -34,6 +34,7 @@ pub spec fn Quota.is_within_reach(
     and used + symlinks * block_size + fewest_bytes(@target, files, sparse) <= capacity(@target)
     and used + symlinks * block_size + most_bytes(@target, files) >= @floor
     and @floor <= capacity(@target)
+    and @floor % block_size == 0
 }
 
 // Whether enough of the vacancies are large enough for the holes.
@@ -41,6 +42,16 @@ pub spec fn Quota.can_place(self, files: [Int], sparse: Int) -> Bool {
   files.size == @target.sizes.size
     and (every count in files { count >= 0 })
     and 0 <= sparse <= large_files(@target.sizes, 2 * @target.holes.piece.bytes, files)
+}
+
+// The same counts, with more or fewer in one class.
+pub spec fn changed(files: [Int], at: Int, more: Int) -> [Int] {
+  count = files.get(at) else return files
+  files.with_item_at(at, count + more)
+}
+
+pub spec fn can_have_holes(target: Target, at: Int) -> Bool {
+  (target.sizes.get(at)?.high else 0) >= 2 * target.holes.piece.bytes
 }
 
 // The allowance's bytes, in whole blocks.
