@@ -1,13 +1,130 @@
 // What's true of a model after every operation, as terms for the claims of the model and the
 // planner. Nothing here is run.
-import ./inventory { Id, Kind, top }
+part proofs/course
+
+import ./contents { Recipe }
+import ./inventory { Entry, File, Id, Kind, top }
 import ./model { Action, Model }
 import ./profile { Count }
-import ./target { Target, in_blocks }
+import ./quota { Quota, changed, removal_stays_in_reach }
+import ./target { Target, in_blocks, row_totals }
+import ./units { ByteCount }
 
 // A new model is on course, and each operation that the planner chooses keeps it so.
 pub spec fn is_on_course(model: Model) -> Bool {
-  is_consistent(model) and has_room_for_folders(model)
+  is_consistent(model)
+    and has_room_for_folders(model)
+    and if model.quota is some(quota) { keeps_quota(model, quota) }
+}
+
+// Whether the tree has no more of anything than its quota, and has room for all that it lacks.
+pub spec fn keeps_quota(model: Model, quota: Quota) -> Bool {
+  opaque
+  aim = quota.target
+  is_quota_for(quota, model.target)
+    and (every size, row in model.files_by_class {
+      every lifetime, ids in row { ids.size <= wanted(aim, size, lifetime) }
+    })
+    and model.hard_links <= aim.hard_links
+    and has_whole_holes(model)
+    and quota.is_within_reach(
+      model.inventory.bytes + missing_folders(model) * 4096,
+      lacking(model, aim),
+      aim.holes.files - model.sparse_files,
+      aim.symlinks - model.symlinks,
+    )
+}
+
+pub spec fn is_quota_for(quota: Quota, target: Target) -> Bool {
+  aim = quota.target
+  aim.is_well_formed()
+    and (aim.allowance, aim.sizes, aim.lifetimes)
+      == (target.allowance, target.sizes, target.lifetimes)
+    and (aim.folders_by_depth, aim.holes.piece) == (target.folders_by_depth, target.holes.piece)
+    and aim.files_by_depth.size == target.files_by_depth.size
+    and aim.folders_by_depth.sum() - 1 + aim.files + aim.hard_links + aim.symlinks
+      <= aim.allowance.entries
+}
+
+pub spec fn wanted(aim: Target, size: Int, lifetime: Int) -> Int {
+  row = aim.files_by_class.get(size) else return 0
+  row.get(lifetime) else 0
+}
+
+// The vacancies in each size class.
+pub spec fn lacking(model: Model, aim: Target) -> [Int] {
+  opaque
+
+  claim result.size == min(aim.files_by_class.size, model.files_by_class.size)
+  claim every size, count in result {
+    count == aim.files_by_class[size].sum() - total_size(model.files_by_class[size])
+  }
+
+  range_list(0, min(aim.files_by_class.size, model.files_by_class.size)).map(size => {
+    (row_totals(aim.files_by_class).get(size) else 0) - (files_by_size(model).get(size) else 0)
+  })
+}
+
+pub spec fn has_whole_holes(model: Model) -> Bool {
+  every _, entry in model.inventory.entries { is_large_enough(model.target, entry.kind) }
+}
+
+pub spec fn is_large_enough(target: Target, kind: Kind) -> Bool {
+  if kind is :file(file) and file.recipe.holes is not none {
+    file.recipe.size >= 2 * target.holes.piece.bytes
+  }
+}
+
+// Whether an action leaves the tree within its quota, with room for all that it then lacks.
+pub spec fn suits(model: Model, quota: Quota, action: Action) -> Bool {
+  aim = quota.target
+  match action {
+    :add(entry) | :copy_file(_, entry) => match entry.kind {
+      :folder(_) => true
+      :file(file) => suits_file(model, quota, file, none)
+      :hard_link(_) => model.hard_links < aim.hard_links
+      :symlink(_) => model.symlinks < aim.symlinks
+    }
+    :grow(id, size) => model.inventory.entries.get(id)?.kind is some(:file(file))
+      and suits_file(
+        model,
+        quota,
+        File { ..file, recipe: Recipe { ..file.recipe, size } },
+        file.recipe.size,
+      )
+    :move(_, _) | :remove(_) => true
+  }
+}
+
+// The same for a file that's new, or that has grown from an old size.
+pub spec fn suits_file(model: Model, quota: Quota, file: File, old_size: ByteCount?) -> Bool {
+  aim = quota.target
+  size = size_class(model.target, file.recipe.size)
+  is_large_enough(model.target, :file(file))
+    and lacks_file(model, aim, size, file.lifetime_class)
+    and quota.is_within_reach(
+      model.inventory.bytes + in_blocks(file.recipe.size) - in_blocks(old_size else 0),
+      lacking_after(model, aim, size, old_size),
+      aim.holes.files
+        - model.sparse_files
+        - Int(old_size is none and file.recipe.holes is not none),
+      aim.symlinks - model.symlinks,
+    )
+}
+
+pub spec fn lacks_file(model: Model, aim: Target, size: Int, lifetime: Int) -> Bool {
+  model.files_by_class.get(size) is some(row)
+    and row.get(lifetime) is some(ids)
+    and ids.size < wanted(aim, size, lifetime)
+}
+
+pub spec fn lacking_after(model: Model, aim: Target, size: Int, old_size: ByteCount?) -> [Int] {
+  had = old_size else return changed(lacking(model, aim), size, -1)
+  changed(changed(lacking(model, aim), size_class(model.target, had), 1), size, -1)
+}
+
+pub spec fn size_class(target: Target, size: Int) -> Int {
+  target.sizes.find_where(sizes => size <= sizes.high) else target.sizes.size
 }
 
 // Whether the tree is within both allowances after this action.
@@ -24,15 +141,17 @@ pub spec fn fits(model: Model, action: Action) -> Bool {
 
 // What the planner promises of each action. Nothing but a folder takes room while one is missing.
 pub spec fn keeps_course(model: Model, action: Action) -> Bool {
-  fits(model, action) and match action {
-    :add(entry) | :copy_file(_, entry) => if entry.kind is :folder(depth) {
-      lacks_folder(model, depth)
-    } else {
-      missing_folders(model) == 0
+  fits(model, action)
+    and (if model.quota is some(quota) { suits(model, quota, action) })
+    and match action {
+      :add(entry) | :copy_file(_, entry) => if entry.kind is :folder(depth) {
+        lacks_folder(model, depth)
+      } else {
+        missing_folders(model) == 0
+      }
+      :grow(_, _) => missing_folders(model) == 0
+      :move(_, _) | :remove(_) => true
     }
-    :grow(_, _) => missing_folders(model) == 0
-    :move(_, _) | :remove(_) => true
-  }
 }
 
 pub spec fn lacks_folder(model: Model, depth: Int) -> Bool {
@@ -132,6 +251,14 @@ pub spec fn total_size(sets: [Set<Id>]) -> Int { sets.sum(ids => ids.size) }
 // Whether `larger` counts one more entry than `smaller`, of this kind, and is otherwise the same.
 pub spec fn has_one_more(larger: Model, smaller: Model, kind: Kind) -> Bool {
   (larger.target, larger.quota) == (smaller.target, smaller.quota)
+    and (if kind is :file(file) {
+      is_in_class(
+        larger.target,
+        kind,
+        size_class(larger.target, file.recipe.size),
+        file.lifetime_class,
+      ) and file.lifetime_class < larger.target.lifetimes.size
+    })
     and larger.inventory.bytes == smaller.inventory.bytes + kind.charge()
     and larger.inventory.entries.size == smaller.inventory.entries.size + 1
     and larger.files == smaller.files + Int(kind is :file(_))
@@ -152,13 +279,4 @@ pub spec fn has_one_more(larger: Model, smaller: Model, kind: Kind) -> Bool {
           ids.size == fewer[lifetime].size + Int(is_in_class(larger.target, kind, size, lifetime))
         }
     }
-}
-
-// If no Set is larger than its count, they have the same total only when each is full.
-pub proof fn shortfall(sets: [Set<Id>], counts: [Count]) {
-  require sets.size == counts.size, every at, ids in sets { ids.size <= counts[at] }
-  claim total_size(sets) <= counts.sum()
-  claim (total_size(sets) == counts.sum()) == every at, ids in sets { ids.size == counts[at] }
-
-  if sets.size > 0 { shortfall(sets[..sets.size - 1], counts[..sets.size - 1]) }
 }

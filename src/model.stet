@@ -1,10 +1,12 @@
 // The whole state of an aging tree: the inventory, the simulated clock, and the counts that steer
 // the next operation. The planner picks from the Sets by position, so their order is state too.
 import bytes { Bytes }
-import ./course { has_one_more, is_consistent, is_on_course, keeps_course }
+import ./course {
+  has_one_more, has_whole_holes, is_consistent, is_large_enough, is_on_course, keeps_course,
+}
 import ./inventory { Entry, File, Id, Inventory, top }
-import ./quota { Quota, Vacancies }
-import ./target { Class, Target }
+import ./quota { Quota, Vacancies, is_copy }
+import ./target { Class, Target, row_totals }
 import ./units { ByteCount, Seconds }
 
 // Operations are numbered from 1, and a new entry's id is its operation's number.
@@ -42,11 +44,15 @@ pub Model is Bytes { is_saved = true }
 
 pub fn Model.new(seed: u64, take target: Target, take quota: Quota?) -> Model {
   claim if target.is_well_formed() { is_consistent(result) }
-  claim if target.is_well_formed() and target.has_room_for_a_file() { is_on_course(result) }
+  claim if target.is_well_formed()
+      and target.has_room_for_a_file()
+      and (if quota is some(given) { given.fits() and is_copy(given.target, target) }) {
+    is_on_course(result)
+  }
 
   var folders_by_depth = target.folders_by_depth.map(_ => Set<Id>())
   folders_by_depth[0].add(top)
-  Model {
+  model = Model {
     seed,
     inventory: Inventory(target.allowance),
     files_by_class: target.files_by_class.map(row => row.map(_ => Set<Id>())),
@@ -55,6 +61,18 @@ pub fn Model.new(seed: u64, take target: Target, take quota: Quota?) -> Model {
     target,
     quota,
   }
+
+  proof if model.target.is_well_formed()
+      and model.quota is some(given)
+      and given.fits()
+      and is_copy(given.target, model.target) {
+    unfold given.fits()
+    unfold is_copy(given.target, model.target)
+    prove course.lacking(model, given.target) == row_totals(given.target.files_by_class)
+    prove course.keeps_quota(model, given)
+  }
+
+  model
 }
 
 // The counts that the planner works toward.
@@ -63,6 +81,15 @@ pub fn Model.aim(self) -> read Target {
 }
 
 pub fn Model.vacancies(self) -> Vacancies {
+  claim if is_on_course(self) and @quota is some(quota) {
+    result.files_by_size == course.lacking(self, quota.target)
+  }
+
+  claim if @quota is some(quota) {
+    result.sparse_files == quota.target.holes.files - @sparse_files
+      and result.symlinks == quota.target.symlinks - @symlinks
+  }
+
   aim = @aim()
   Vacancies {
     files_by_size: List.filled_by(aim.sizes.size, at => {
@@ -94,9 +121,22 @@ pub fn Model.apply(edit self, operation: Operation) {
   }
 
   (@operations, @clock, @emptied_folder) = (operation.number, operation.time, none)
+  spec before = self
+  prove if is_on_course(before) and @quota is some(quota) {
+    has_whole_holes(before) and course.is_quota_for(quota, @target)
+  }
+
+  prove if is_on_course(old self) {
+    is_on_course(before) and keeps_course(before, operation.action)
+  }
+
   match operation.action {
     :add(entry) | :copy_file(_, entry) => {
       @enter(operation.number, entry)
+      proof if is_on_course(before) and @quota is some(quota) {
+        course.after_adding(before, self, quota, entry)
+      }
+
       if entry.expires is some(time) {
         @expiries.push(Expiry { time, id: operation.number }, is_sooner)
       }
@@ -104,19 +144,39 @@ pub fn Model.apply(edit self, operation: Operation) {
     :grow(id, size) => {
       grown = @inventory.file(id).grown_to(size, @clock)
       entry = @withdraw(id)
+      spec without = self
       @enter(id, Entry { ..entry, kind: :file(grown) })
+      proof if is_on_course(before) and @quota is some(quota) {
+        course.after_change(before, without, self, quota, entry.kind, :file(grown))
+      }
     }
     :move(id, folder) => {
       entry = @withdraw(id)
+      spec without = self
+      spec kind = entry.kind
       @enter(id, Entry { ..entry, folder })
+      proof if is_on_course(before) and @quota is some(quota) {
+        course.after_change(before, without, self, quota, kind, kind)
+      }
     }
-    :remove(id) => if @withdraw(id).expires is not none {
-      if @expiries.pop(is_sooner)?.id != id { panic("entries expire in order") }
+    :remove(id) => {
+      entry = @withdraw(id)
+      proof if is_on_course(before) and @quota is some(quota) {
+        course.after_removal(before, self, quota, entry.kind)
+      }
+
+      if entry.expires is not none and @expiries.pop(is_sooner)?.id != id {
+        panic("entries expire in order")
+      }
     }
   }
 }
 
 fn Model.enter(edit self, id: Id, entry: Entry) {
+  claim if has_whole_holes(old self) and is_large_enough(@target, entry.kind) {
+    has_whole_holes(self)
+  }
+
   claim if is_consistent(old self) and id != top {
     is_consistent(self) and has_one_more(self, old self, entry.kind)
   }
@@ -150,6 +210,11 @@ fn Model.enter(edit self, id: Id, entry: Entry) {
 }
 
 fn Model.withdraw(edit self, id: Id) -> Entry {
+  claim (old @inventory).entries.get(id) == result
+  claim if has_whole_holes(old self) {
+    has_whole_holes(self) and is_large_enough(@target, result.kind)
+  }
+
   claim if is_consistent(old self) {
     id != top and is_consistent(self) and has_one_more(old self, self, result.kind)
   }

@@ -2,19 +2,31 @@
 // the quota that's furthest behind, and when there's no gap, it moves the clock on to the next
 // expiry. No file may take room that the rest of the quota needs, so every gap can be closed. A
 // tree that was begun before quotas works toward its whole target, and skips what has no room.
+part proofs/planner
+
 import random { Rng }
 import ./contents { HolePattern, Recipe }
-import ./course { is_on_course, keeps_course, missing_folders }
+import ./course {
+  fits, is_in_class, is_large_enough, is_on_course, keeps_course, lacking, lacking_after,
+  lacks_file, missing_folders, suits,
+}
 import ./inventory { Entry, File, Id, Kind }
 import ./model { Action, Model, Operation }
 import ./profile { block_size }
-import ./quota { Quota }
-import ./target { Class, Range }
+import ./quota {
+  Quota, bytes_in_order, can_have_holes, capacity, changed, fewest_bytes, in_whole_blocks,
+  large_files, least_charge, most_bytes, most_charge, needs_holes, smallest_file_fits,
+  totals_after_change,
+}
+import ./target { Class, Range, in_blocks }
 import ./units { ByteCount, Seconds }
 
 // The next operation depends on the model alone. Each one has its own stream of random numbers.
 pub fn next_operation(model: Model) -> Operation uses nothing {
   claim if is_on_course(model) { keeps_course(model, result.action) }
+
+  // Room is kept for every vacancy.
+  claim if is_on_course(model) { out_of_room never called }
 
   // It never looks for a size in a class that has no room even for its smallest.
   claim before sizes_that_fit(_, class) { has_room_for_least(model, class) }
@@ -37,6 +49,7 @@ fn removal(model: Model) -> Action? {
 
 fn close_gap(model: Model, edit rng: Rng) -> Action? {
   claim if is_on_course(model) and result is some(action) { keeps_course(model, action) }
+  claim if is_on_course(model) { out_of_room never called }
 
   if new_folder(model, edit rng) is some(action) { return action }
   match try neediest_gap(model) {
@@ -46,11 +59,47 @@ fn close_gap(model: Model, edit rng: Rng) -> Action? {
   }
 }
 
-// Whether the folders are all there, and there's room for another entry.
-spec fn can_fill(model: Model) -> Bool {
+// Whether it's the turn of a gap in this class: the folders are all there, there's room for another
+// entry, and the class is short of any quota.
+spec fn is_due(model: Model, class: Class) -> Bool {
   is_on_course(model)
     and missing_folders(model) == 0
     and model.inventory.entries.size < model.inventory.allowance.entries
+    and if model.quota is some(quota) {
+      lacks_file(model, quota.target, class.size, class.lifetime)
+    }
+}
+
+// Whether an action is a way to work on that gap. It fits, but it may take room from other gaps.
+spec fn is_proposal(model: Model, class: Class, action: Action) -> Bool {
+  fits(model, action) and match action {
+    :add(entry) | :copy_file(_, entry) =>
+      entry.kind is :file(file) and can_join(model, class, file, none)
+    :grow(id, size) => model.inventory.entries.get(id)?.kind is some(:file(file))
+      and size > file.recipe.size
+      and can_join(
+        model,
+        class,
+        File { ..file, recipe: Recipe { ..file.recipe, size } },
+        file.recipe.size,
+      )
+    :move(_, _) => true
+    :remove(_) => false
+  }
+}
+
+// Whether a file that's new or has grown is of this class, and leaves a place for every hole.
+spec fn can_join(model: Model, class: Class, file: File, old_size: ByteCount?) -> Bool {
+  is_in_class(model.target, :file(file), class.size, class.lifetime)
+    and if model.quota is some(quota) {
+      is_large_enough(model.target, :file(file))
+        and quota.can_place(
+          lacking_after(model, quota.target, class.size, old_size),
+          quota.target.holes.files
+            - model.sparse_files
+            - Int(old_size is none and file.recipe.holes is not none),
+        )
+    }
 }
 
 type Way = create | copy_file | grow | move
@@ -59,7 +108,8 @@ type Way = create | copy_file | grow | move
 // the file left. They use files with the gap's own lifetime, so that the short-lived files are the
 // busy ones, and old files lie still.
 fn fill_class(model: Model, class: Class, edit rng: Rng) -> Action {
-  claim if can_fill(model) { keeps_course(model, result) }
+  claim if is_due(model, class) { keeps_course(model, result) }
+  claim if is_due(model, class) { out_of_room never called }
 
   activity = model.target.activity
   weights: [Int; 4] = [activity.create, activity.copy_file, activity.grow, activity.move]
@@ -72,6 +122,10 @@ fn fill_class(model: Model, class: Class, edit rng: Rng) -> Action {
 
   proposed = action else create_file(model, class, edit rng)
   quota = model.quota else return proposed
+  proof if is_due(model, class) and any_size_suits(model, quota) {
+    plenty_of_room(model, quota, class, proposed)
+  }
+
   if any_size_suits(model, quota) or suits_quota(model, quota, class, proposed) { return proposed }
   create_file_to_suit(model, quota, class, edit rng)
 }
@@ -88,6 +142,14 @@ fn any_size_suits(model: Model, quota: Quota) -> Bool {
 
 // Whether the tree could still reach its quota after this way of working on a gap in the class.
 fn suits_quota(model: Model, quota: Quota, class: Class, action: Action) -> Bool {
+  claim if is_due(model, class)
+      and model.quota == quota
+      and is_proposal(model, class, action)
+      and result {
+    suits(model, quota, action)
+  }
+
+  proof if is_due(model, class) and model.quota == quota { vacancy(model, quota, class) }
   var vacancies = model.vacancies(), used = model.inventory.bytes
   match action {
     :add(entry) | :copy_file(_, entry) => {
@@ -108,21 +170,66 @@ fn suits_quota(model: Model, quota: Quota, class: Class, action: Action) -> Bool
 
 // If holes would make the file too large, they're left for a vacancy in a larger class.
 fn create_file_to_suit(model: Model, quota: Quota, class: Class, edit rng: Rng) -> Action {
-  claim if can_fill(model) { keeps_course(model, result) }
+  claim if is_due(model, class) and model.quota == quota { keeps_course(model, result) }
+  claim if is_due(model, class) and model.quota == quota { out_of_room never called }
 
-  for holes in [holes_for(model, class), none] {
-    var vacancies = model.vacancies()
-    vacancies.fill(class.size, holes is not none)
-    sizes = new_sizes(model, class, holes)
-    used = model.inventory.bytes
-    low = max(sizes.low, quota.least_used(vacancies) - used - (block_size - 1))  // It's rounded up.
-    high = min(sizes.high, quota.most_used(vacancies) - used)
-    if low <= high {
-      return new_file(model, class, Range { low, high }, holes, edit rng)
+  proof if is_due(model, class) and model.quota == quota { vacancy(model, quota, class) }
+  holes = holes_for(model, class)
+  if sizes_to_suit(model, quota, class, holes) is some(sizes) {
+    return new_file(model, class, sizes, holes, edit rng)
+  }
+
+  sizes = sizes_to_suit(model, quota, class, none) else out_of_room()
+  new_file(model, class, sizes, none, edit rng)
+}
+
+fn out_of_room() -> never { panic("room is kept for every vacancy") }
+
+// The sizes of a new file that leave the quota within reach.
+fn sizes_to_suit(model: Model, quota: Quota, class: Class, holes: HolePattern?) -> Range? {
+  spec is_asked = is_due(model, class)
+    and model.quota == quota
+    and (holes is none or holes == holes_for(model, class))
+  spec rest = lacking_after(model, quota.target, class.size, none)
+  spec sparse = quota.target.holes.files - model.sparse_files
+  claim if is_asked
+      and (holes is not none) == needs_holes(lacking(model, quota.target), sparse, class.size) {
+    result is not none
+  }
+
+  claim if is_asked
+      and quota.can_place(rest, sparse - Int(holes is not none))
+      and result is some(sizes) {
+    sizes.low >= model.target.sizes[class.size].low
+      and sizes.high <= model.target.sizes[class.size].high
+      and sizes.high <= largest_that_fits(model)
+      and (holes is none or sizes.low >= 2 * model.target.holes.piece.bytes)
+      and every size in sizes.low..=sizes.high {
+        quota.is_within_reach(
+          model.inventory.bytes + in_blocks(size),
+          rest,
+          sparse - Int(holes is not none),
+          quota.target.symlinks - model.symlinks,
+        )
+      }
+  }
+
+  var vacancies = model.vacancies()
+  vacancies.fill(class.size, holes is not none)
+  proof if is_asked {
+    vacancy(model, quota, class)
+    prove vacancies.files_by_size == rest and vacancies.sparse_files >= 0
+    in_whole_blocks(quota.target, rest, vacancies.sparse_files)
+    if quota.can_place(rest, vacancies.sparse_files) {
+      bytes_in_order(quota.target, rest, vacancies.sparse_files)
     }
   }
 
-  panic("room is kept for every vacancy")
+  sizes = new_sizes(model, class, holes)
+  used = model.inventory.bytes
+  low = max(sizes.low, quota.least_used(vacancies) - used - (block_size - 1))  // It's rounded up.
+  high = min(sizes.high, quota.most_used(vacancies) - used)
+  if low <= high { Range { low, high } } else { none }
 }
 
 // Folders come before all else, from the top down, so there's always room for one and a parent.
@@ -164,6 +271,14 @@ fn neediest_gap(model: Model) -> Gap? {
   }
 
   claim if result is some(:files(class)) { has_room_for_least(model, class) }
+  claim if is_on_course(model) and model.quota is some(quota) and result is some(gap) {
+    match gap {
+      :files(class) => lacks_file(model, quota.target, class.size, class.lifetime)
+      :hard_links => model.hard_links < quota.target.hard_links
+      :symlinks => model.symlinks < quota.target.symlinks
+    }
+  }
+
   claim if result is some(:symlinks) { model.inventory.free_bytes() >= block_size }
 
   if model.inventory.entries.size >= model.target.allowance.entries { return none }
@@ -236,6 +351,9 @@ fn new_sizes(model: Model, class: Class, holes: HolePattern?) -> Range {
 }
 
 fn create_file(model: Model, class: Class, edit rng: Rng) -> Action {
+  claim if is_due(model, class) { is_proposal(model, class, result) }
+
+  proof if is_due(model, class) and model.quota is some(quota) { vacancy(model, quota, class) }
   holes = holes_for(model, class)
   new_file(model, class, new_sizes(model, class, holes), holes, edit rng)
 }
@@ -258,9 +376,11 @@ fn new_file(
 }
 
 fn copy_file(model: Model, class: Class, edit rng: Rng) -> Action? {
-  claim if can_fill(model) and result is some(action) { keeps_course(model, action) }
+  claim if is_due(model, class) and result is some(action) { is_proposal(model, class, action) }
 
+  proof if is_due(model, class) and model.quota is some(quota) { vacancy(model, quota, class) }
   source = try pick_file(model.files_by_class[class.size], edit rng)
+  proof if is_due(model, class) { course.listed_file(model, source, class.size) }
   recipe = model.inventory.file(source).recipe
   if recipe.size > largest_that_fits(model) or recipe.holes != holes_for(model, class) {
     return none
@@ -271,8 +391,9 @@ fn copy_file(model: Model, class: Class, edit rng: Rng) -> Action? {
 
 // Grows a file into the class from the one below, or adds a little to one that's in it already.
 fn grow_file(model: Model, class: Class, edit rng: Rng) -> Action? {
-  claim if can_fill(model) and result is some(action) { keeps_course(model, action) }
+  claim if is_due(model, class) and result is some(action) { is_proposal(model, class, action) }
 
+  proof if is_due(model, class) and model.quota is some(quota) { vacancy(model, quota, class) }
   is_from_below = class.size > 0 and holes_for(model, class) is none and rng.below(2) == 0
   from = if is_from_below { Class { ..class, size: class.size - 1 } } else { class }
   id = try pick(model.files_in(from), edit rng)
@@ -282,6 +403,18 @@ fn grow_file(model: Model, class: Class, edit rng: Rng) -> Action? {
   wanted = if is_from_below { sizes.high } else { min(sizes.high, low + size / 8) }
   high = min(wanted, size.round_up(block_size) + largest_that_fits(model))
   if low > high { return none }
+  proof if is_due(model, class) and model.quota is some(quota) {
+    prove is_in_class(model.target, model.inventory.entries[id].kind, from.size, from.lifetime)
+    course.in_one_class(model.target, model.inventory.entries[id].kind, from.size)
+    totals_after_change(quota.target, lacking(model, quota.target), from.size, 1)
+    totals_after_change(
+      quota.target,
+      changed(lacking(model, quota.target), from.size, 1),
+      class.size,
+      -1,
+    )
+  }
+
   :grow(id, draw(Range { low, high }, edit rng))
 }
 
@@ -345,11 +478,17 @@ fn draw_weighted(weights: [Int], edit rng: Rng) -> Size {
 }
 
 fn pick(ids: Set<Id>, edit rng: Rng) -> Id? {
+  claim if result is some(id) { ids.has(id) }
+
   if ids.is_empty() { none } else { ids.key_at(rng.below(ids.size)) }
 }
 
 // Picks one file from several classes, with the same chance for each file.
 fn pick_file(classes: [Set<Id>], edit rng: Rng) -> Id? {
+  claim if result is some(id) {
+    any ids in classes { ids.has(id) }
+  }
+
   if classes.all(files => files.is_empty()) { return none }
   at = draw_weighted(classes.map(files => Int(files.size)), edit rng)
   pick(classes[at], edit rng)

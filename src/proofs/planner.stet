@@ -1,0 +1,106 @@
+// Lemmas for the claims in planner.stet.
+part of planner
+
+// What the planner can rely on when it works on a gap in a tree that has a quota.
+proof fn vacancy(model: Model, quota: Quota, class: Class) {
+  spec aim = quota.target
+  spec files = lacking(model, aim)
+  spec rest = changed(files, class.size, -1)
+  spec sparse = aim.holes.files - model.sparse_files
+  spec has_holes = needs_holes(files, sparse, class.size)
+  spec least = 2 * aim.holes.piece.bytes
+
+  require is_due(model, class), model.quota == quota
+
+  claim course.is_quota_for(quota, model.target)
+    and course.has_shape_of_target(model)
+    and course.has_whole_holes(model)
+  claim model.inventory.bytes % block_size == 0
+  claim quota.is_within_reach(model.inventory.bytes, files, sparse, aim.symlinks - model.symlinks)
+  claim files[class.size] > 0 and files.sum() == aim.files - model.files
+  claim sparse == 0 or least <= largest_that_fits(model)
+  claim not has_holes or sparse > 0 and can_have_holes(aim, class.size)
+  claim quota.can_place(rest, sparse - Int(has_holes))
+  claim fewest_bytes(aim, rest, sparse - Int(has_holes)) + least_charge(aim, class.size, has_holes)
+    == fewest_bytes(aim, files, sparse)
+  claim most_bytes(aim, rest) + most_charge(aim, class.size) == most_bytes(aim, files)
+  claim large_files(aim.sizes, least, rest) + Int(can_have_holes(aim, class.size))
+    == large_files(aim.sizes, least, files)
+  claim every size: ByteCount {
+    if aim.sizes[class.size].low <= size <= aim.sizes[class.size].high {
+      course.size_class(model.target, size) == class.size
+    }
+  }
+
+  unfold course.keeps_quota(model, quota)
+  unfold course.is_consistent(model)
+  course.shortfall(model.files_by_class[class.size], aim.files_by_class[class.size])
+  course.lacking_adds_up(model, aim)
+  bytes_in_order(aim, files, sparse)
+  smallest_file_fits(quota, files, sparse, class.size)
+  totals_after_change(aim, files, class.size, -1)
+}
+
+// The shortcut is safe: where it applies, any proposal leaves the quota within reach.
+proof fn plenty_of_room(model: Model, quota: Quota, class: Class, action: Action) {
+  require is_due(model, class), model.quota == quota, is_proposal(model, class, action)
+
+  spec aim = quota.target
+  spec largest = aim.sizes[aim.sizes.size - 1].high + block_size
+
+  require model.inventory.bytes >= quota.floor
+  require (aim.files - model.files + aim.symlinks - model.symlinks + 1) * largest
+    <= model.inventory.free_bytes()
+
+  claim suits(model, quota, action)
+
+  vacancy(model, quota, class)
+  if action is :add(entry) | :copy_file(_, entry) and entry.kind is :file(file) {
+    plenty_for_file(model, quota, class, file, none)
+  }
+
+  if action is :grow(id, size) and model.inventory.entries[id].kind is :file(file) {
+    plenty_for_file(
+      model,
+      quota,
+      class,
+      File { ..file, recipe: Recipe { ..file.recipe, size } },
+      file.recipe.size,
+    )
+  }
+}
+
+proof fn plenty_for_file(
+  model: Model,
+  quota: Quota,
+  class: Class,
+  file: File,
+  old_size: ByteCount?,
+) {
+  require is_due(model, class),
+    model.quota == quota,
+    can_join(model, class, file, old_size),
+    (old_size else 0) <= file.recipe.size
+
+  spec aim = quota.target
+  spec largest = aim.sizes[aim.sizes.size - 1].high + block_size
+
+  require model.inventory.bytes >= quota.floor
+  require (aim.files - model.files + aim.symlinks - model.symlinks + 1) * largest
+    <= model.inventory.free_bytes()
+
+  claim course.suits_file(model, quota, file, old_size)
+
+  vacancy(model, quota, class)
+  spec rest = lacking_after(model, aim, class.size, old_size)
+  spec sparse =
+    aim.holes.files - model.sparse_files - Int(old_size is none and file.recipe.holes is not none)
+  spec symlinks = aim.symlinks - model.symlinks
+  bytes_in_order(aim, rest, sparse)
+  in_whole_blocks(aim, rest, sparse)
+  prove 0 <= rest.sum() <= aim.files - model.files
+  prove 0 <= most_charge(aim, aim.sizes.size - 1) <= largest
+    and in_blocks(file.recipe.size) <= largest
+  prove fewest_bytes(aim, rest, sparse) <= (aim.files - model.files) * largest
+  prove symlinks * block_size <= symlinks * largest
+}
