@@ -17,6 +17,20 @@ pub spec fn is_on_course(model: Model) -> Bool {
     and if model.quota is some(quota) { keeps_quota(model, quota) }
 }
 
+// Whether the tree has just what its quota says, in each class and of each kind.
+pub spec fn holds_quota(model: Model, quota: Quota) -> Bool {
+  aim = quota.target
+  (every size, row in model.files_by_class {
+    every lifetime, ids in row { ids.size == wanted(aim, size, lifetime) }
+  })
+    and model.files == aim.files
+    and missing_folders(model) == 0
+    and model.sparse_files == aim.holes.files
+    and model.hard_links == aim.hard_links
+    and model.symlinks == aim.symlinks
+    and model.inventory.bytes >= quota.floor
+}
+
 // Whether the tree has no more of anything than its quota, and has room for all that it lacks.
 pub spec fn keeps_quota(model: Model, quota: Quota) -> Bool {
   opaque

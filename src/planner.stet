@@ -7,16 +7,16 @@ part proofs/planner
 import random { Rng }
 import ./contents { HolePattern, Recipe }
 import ./course {
-  fits, is_in_class, is_large_enough, is_on_course, keeps_course, lacking, lacking_after,
-  lacks_file, missing_folders, suits,
+  fits, holds_quota, is_in_class, is_large_enough, is_on_course, keeps_course, lacking,
+  lacking_after, lacks_file, missing_folders, suits,
 }
 import ./inventory { Entry, File, Id, Kind }
 import ./model { Action, Model, Operation }
 import ./profile { block_size }
 import ./quota {
   Quota, bytes_in_order, can_have_holes, capacity, changed, fewest_bytes, in_whole_blocks,
-  large_files, least_charge, most_bytes, most_charge, needs_holes, smallest_file_fits,
-  totals_after_change,
+  large_files, large_files_are_some, least_charge, most_bytes, most_charge, needs_holes,
+  smallest_file_fits, totals_after_change,
 }
 import ./target { Class, Range, in_blocks }
 import ./units { ByteCount, Seconds }
@@ -24,6 +24,11 @@ import ./units { ByteCount, Seconds }
 // The next operation depends on the model alone. Each one has its own stream of random numbers.
 pub fn next_operation(model: Model) -> Operation uses nothing {
   claim if is_on_course(model) { keeps_course(model, result.action) }
+
+  // Time passes only while the tree holds exactly its quota.
+  claim if is_on_course(model) and model.quota is some(quota) and result.time != model.clock {
+    holds_quota(model, quota)
+  }
 
   // Room is kept for every vacancy.
   claim if is_on_course(model) { out_of_room never called }
@@ -49,6 +54,10 @@ fn removal(model: Model) -> Action? {
 
 fn close_gap(model: Model, edit rng: Rng) -> Action? {
   claim if is_on_course(model) and result is some(action) { keeps_course(model, action) }
+  claim if is_on_course(model) and model.quota is some(quota) and result is none {
+    holds_quota(model, quota)
+  }
+
   claim if is_on_course(model) { out_of_room never called }
 
   if new_folder(model, edit rng) is some(action) { return action }
@@ -59,11 +68,14 @@ fn close_gap(model: Model, edit rng: Rng) -> Action? {
   }
 }
 
+spec fn has_every_folder(model: Model) -> Bool {
+  is_on_course(model) and missing_folders(model) == 0
+}
+
 // Whether it's the turn of a gap in this class: the folders are all there, there's room for another
 // entry, and the class is short of any quota.
 spec fn is_due(model: Model, class: Class) -> Bool {
-  is_on_course(model)
-    and missing_folders(model) == 0
+  has_every_folder(model)
     and model.inventory.entries.size < model.inventory.allowance.entries
     and if model.quota is some(quota) {
       lacks_file(model, quota.target, class.size, class.lifetime)
@@ -281,15 +293,38 @@ fn neediest_gap(model: Model) -> Gap? {
 
   claim if result is some(:symlinks) { model.inventory.free_bytes() >= block_size }
 
+  claim if has_every_folder(model) and model.quota is some(quota) and result is none {
+    holds_quota(model, quota)
+  }
+
+  proof if has_every_folder(model) and model.quota is some(quota) {
+    every_gap_has_room(model, quota)
+  }
+
   if model.inventory.entries.size >= model.target.allowance.entries { return none }
   var neediest: Gap? = none, least: Fill? = none
   for size, row in model.files_by_class {
+    invariant (neediest is none) == (least is none)
+    invariant if has_every_folder(model) and model.quota is some(quota) and neediest is none {
+      every done in 0..size { is_full(model, quota, done, model.target.lifetimes.size) }
+    }
+
     if model.target.sizes[size].low > largest_that_fits(model) { break }
     for lifetime, files in row {
+      invariant (neediest is none) == (least is none)
+      invariant if has_every_folder(model) and model.quota is some(quota) and neediest is none {
+        is_full(model, quota, size, lifetime)
+          and every done in 0..size { is_full(model, quota, done, model.target.lifetimes.size) }
+      }
+
       class = Class { size, lifetime }
       fill = Fill { present: files.size, wanted: model.aim().files_in(class) }
       if fill.is_needier_than(least) { (neediest, least) = (:files(class), fill) }
     }
+  }
+
+  prove if has_every_folder(model) and model.quota is some(quota) and neediest is none {
+    has_every_file(model, quota)
   }
 
   if model.files == 0 { return neediest }

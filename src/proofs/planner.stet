@@ -104,3 +104,62 @@ proof fn plenty_for_file(
   prove fewest_bytes(aim, rest, sparse) <= (aim.files - model.files) * largest
   prove symlinks * block_size <= symlinks * largest
 }
+
+// Whether a size class lacks no file in its first few lifetime classes.
+spec fn is_full(model: Model, quota: Quota, size: Int, lifetimes: Int) -> Bool {
+  every lifetime in 0..lifetimes { not lacks_file(model, quota.target, size, lifetime) }
+}
+
+spec fn has_every_file(model: Model, quota: Quota) -> Bool {
+  every size in 0..model.target.sizes.size {
+    is_full(model, quota, size, model.target.lifetimes.size)
+  }
+}
+
+// So no gap is passed over for want of room.
+proof fn every_gap_has_room(model: Model, quota: Quota) {
+  spec aim = quota.target
+  spec files = lacking(model, aim)
+  spec sparse = aim.holes.files - model.sparse_files
+
+  require has_every_folder(model), model.quota == quota
+
+  claim course.has_shape_of_target(model)
+  claim every size, sizes in model.target.sizes {
+    sizes.low <= largest_that_fits(model) or every later in size..files.size {
+      is_full(model, quota, later, model.target.lifetimes.size)
+    }
+  }
+
+  claim files.size == model.target.sizes.size
+  claim model.hard_links <= aim.hard_links and model.symlinks <= aim.symlinks
+  claim model.symlinks == aim.symlinks or model.inventory.free_bytes() >= block_size
+  claim model.inventory.entries.size < aim.allowance.entries or holds_quota(model, quota)
+  claim aim.allowance == model.target.allowance
+  claim if has_every_file(model, quota) {
+    model.files > 0
+      and (holds_quota(model, quota)
+        or model.hard_links < aim.hard_links
+        or model.symlinks < aim.symlinks)
+  }
+
+  unfold course.keeps_quota(model, quota)
+  unfold course.is_consistent(model)
+  course.lacking_adds_up(model, aim)
+  bytes_in_order(aim, files, sparse)
+  large_files_are_some(aim.sizes, 2 * aim.holes.piece.bytes, files)
+  prove every size, count in files {
+    (count == 0) == is_full(model, quota, size, aim.lifetimes.size)
+  } by {
+    course.shortfall(model.files_by_class[size], aim.files_by_class[size])
+  }
+
+  prove every size, count in files {
+    if count > 0 { aim.sizes[size].low <= largest_that_fits(model) }
+  } by {
+    smallest_file_fits(quota, files, sparse, size)
+    bytes_in_order(aim, changed(files, size, -1), sparse - Int(needs_holes(files, sparse, size)))
+  }
+
+  prove files.sum() >= 0 and (files.sum() == 0) == has_every_file(model, quota)
+}

@@ -96,7 +96,7 @@ proof fn one_file(target: Target, files: [Int], sparse: Int) {
   one_file(target, files[..files.size - 1], sparse - min(count, sparse))
 }
 
-proof fn large_files_are_some(sizes: [Range], least: Int, files: [Int]) {
+pub proof fn large_files_are_some(sizes: [Range], least: Int, files: [Int]) {
   require every count in files { count >= 0 }
   claim 0 <= large_files(sizes, least, files) <= files.sum()
 
