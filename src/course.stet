@@ -14,7 +14,9 @@ import ./units { ByteCount }
 pub spec fn is_on_course(model: Model) -> Bool {
   is_consistent(model)
     and has_room_for_folders(model)
-    and if model.quota is some(quota) { keeps_quota(model, quota) }
+    and if model.quota is some(quota) {
+      keeps_quota(model, quota) and keeps_depths(model, quota.target)
+    }
 }
 
 // Whether the tree has just what its quota says, in each class and of each kind.
@@ -24,6 +26,7 @@ pub spec fn holds_quota(model: Model, quota: Quota) -> Bool {
     every lifetime, ids in row { ids.size == wanted(aim, size, lifetime) }
   })
     and model.files == aim.files
+    and model.files_by_depth == aim.files_by_depth
     and missing_folders(model) == 0
     and model.sparse_files == aim.holes.files
     and model.hard_links == aim.hard_links
@@ -47,6 +50,31 @@ pub spec fn keeps_quota(model: Model, quota: Quota) -> Bool {
       aim.holes.files - model.sparse_files,
       aim.symlinks - model.symlinks,
     )
+}
+
+pub spec fn keeps_depths(model: Model, aim: Target) -> Bool {
+  every depth, files in model.files_by_depth { files <= (aim.files_by_depth.get(depth) else 0) }
+}
+
+// Whether a folder is at a depth that's short of files.
+pub spec fn is_vacant(model: Model, aim: Target, folder: Id) -> Bool {
+  every depth, files in model.files_by_depth {
+    if is_at_depth(model, folder, depth) { files < (aim.files_by_depth.get(depth) else 0) }
+  }
+}
+
+pub spec fn is_at_depth(model: Model, folder: Id, depth: Int) -> Bool {
+  model.folders_by_depth.get(depth) is some(ids) and ids.has(folder)
+}
+
+// Whether any file that an action makes or moves goes to such a folder.
+pub spec fn suits_depths(model: Model, aim: Target, action: Action) -> Bool {
+  match action {
+    :add(entry) | :copy_file(_, entry) =>
+      entry.kind is not :file(_) or is_vacant(model, aim, entry.folder)
+    :move(_, folder) => is_vacant(model, aim, folder)
+    :grow(_, _) | :remove(_) => true
+  }
 }
 
 pub spec fn is_quota_for(quota: Quota, target: Target) -> Bool {
@@ -156,7 +184,9 @@ pub spec fn fits(model: Model, action: Action) -> Bool {
 // What the planner promises of each action. Nothing but a folder takes room while one is missing.
 pub spec fn keeps_course(model: Model, action: Action) -> Bool {
   fits(model, action)
-    and (if model.quota is some(quota) { suits(model, quota, action) })
+    and (if model.quota is some(quota) {
+      suits(model, quota, action) and suits_depths(model, quota.target, action)
+    })
     and match action {
       :add(entry) | :copy_file(_, entry) => if entry.kind is :folder(depth) {
         lacks_folder(model, depth)
@@ -292,5 +322,15 @@ pub spec fn has_one_more(larger: Model, smaller: Model, kind: Kind) -> Bool {
         and every lifetime, ids in row {
           ids.size == fewer[lifetime].size + Int(is_in_class(larger.target, kind, size, lifetime))
         }
+    }
+}
+
+// The same for the counts by depth.
+pub spec fn has_one_more_at_depth(larger: Model, smaller: Model, entry: Entry) -> Bool {
+  if entry.kind is not :file(_) { return larger.files_by_depth == smaller.files_by_depth }
+  identical(larger.folders_by_depth, smaller.folders_by_depth)
+    and larger.files_by_depth.size == smaller.files_by_depth.size
+    and every depth, files in larger.files_by_depth {
+      files == smaller.files_by_depth[depth] + Int(is_at_depth(smaller, entry.folder, depth))
     }
 }

@@ -2,7 +2,8 @@
 // the next operation. The planner picks from the Sets by position, so their order is state too.
 import bytes { Bytes }
 import ./course {
-  has_one_more, has_whole_holes, is_consistent, is_large_enough, is_on_course, keeps_course,
+  has_one_more, has_one_more_at_depth, has_whole_holes, is_consistent, is_large_enough,
+  is_on_course, keeps_course,
 }
 import ./inventory { Entry, File, Id, Inventory, top }
 import ./quota { Quota, Vacancies, is_copy }
@@ -142,6 +143,7 @@ pub fn Model.apply(edit self, operation: Operation) {
       }
     }
     :grow(id, size) => {
+      prove if is_on_course(before) { course.missing_folders(before) == 0 }
       grown = @inventory.file(id).grown_to(size, @clock)
       entry = @withdraw(id)
       spec without = self
@@ -178,7 +180,9 @@ fn Model.enter(edit self, id: Id, entry: Entry) {
   }
 
   claim if is_consistent(old self) and id != top {
-    is_consistent(self) and has_one_more(self, old self, entry.kind)
+    is_consistent(self)
+      and has_one_more(self, old self, entry.kind)
+      and has_one_more_at_depth(self, old self, entry)
   }
 
   @inventory.add(id, entry)
@@ -203,6 +207,7 @@ fn Model.enter(edit self, id: Id, entry: Entry) {
     prove course.lists_its_files(self)
     prove course.lists_its_folders(self)
     prove has_one_more(self, old self, entry.kind)
+    prove has_one_more_at_depth(self, old self, entry)
     prove @files == course.files_by_size(self).sum()
     prove @files == @files_by_depth.sum()
     prove @inventory.bytes % 4096 == 0
@@ -216,7 +221,10 @@ fn Model.withdraw(edit self, id: Id) -> Entry {
   }
 
   claim if is_consistent(old self) {
-    id != top and is_consistent(self) and has_one_more(old self, self, result.kind)
+    id != top
+      and is_consistent(self)
+      and has_one_more(old self, self, result.kind)
+      and has_one_more_at_depth(old self, self, result)
   }
 
   entry = @inventory.remove(id)
@@ -245,6 +253,7 @@ fn Model.withdraw(edit self, id: Id) -> Entry {
     prove course.lists_its_files(self)
     prove course.lists_its_folders(self)
     prove has_one_more(old self, self, entry.kind)
+    prove has_one_more_at_depth(old self, self, entry)
     prove @files == course.files_by_size(self).sum()
     prove @files == @files_by_depth.sum()
     prove @inventory.bytes % 4096 == 0

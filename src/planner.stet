@@ -32,6 +32,7 @@ pub fn next_operation(model: Model) -> Operation uses nothing {
 
   // Room is kept for every vacancy.
   claim if is_on_course(model) { out_of_room never called }
+  claim if is_on_course(model) and model.quota is not none { no_vacant_depth never called }
 
   // It never looks for a size in a class that has no room even for its smallest.
   claim before sizes_that_fit(_, class) { has_room_for_least(model, class) }
@@ -84,20 +85,22 @@ spec fn is_due(model: Model, class: Class) -> Bool {
 
 // Whether an action is a way to work on that gap. It fits, but it may take room from other gaps.
 spec fn is_proposal(model: Model, class: Class, action: Action) -> Bool {
-  fits(model, action) and match action {
-    :add(entry) | :copy_file(_, entry) =>
-      entry.kind is :file(file) and can_join(model, class, file, none)
-    :grow(id, size) => model.inventory.entries.get(id)?.kind is some(:file(file))
-      and size > file.recipe.size
-      and can_join(
-        model,
-        class,
-        File { ..file, recipe: Recipe { ..file.recipe, size } },
-        file.recipe.size,
-      )
-    :move(_, _) => true
-    :remove(_) => false
-  }
+  fits(model, action)
+    and (if model.quota is some(quota) { course.suits_depths(model, quota.target, action) })
+    and match action {
+      :add(entry) | :copy_file(_, entry) =>
+        entry.kind is :file(file) and can_join(model, class, file, none)
+      :grow(id, size) => model.inventory.entries.get(id)?.kind is some(:file(file))
+        and size > file.recipe.size
+        and can_join(
+          model,
+          class,
+          File { ..file, recipe: Recipe { ..file.recipe, size } },
+          file.recipe.size,
+        )
+      :move(_, _) => true
+      :remove(_) => false
+    }
 }
 
 // Whether a file that's new or has grown is of this class, and leaves a place for every hole.
@@ -122,7 +125,9 @@ type Way = create | copy_file | grow | move
 fn fill_class(model: Model, class: Class, edit rng: Rng) -> Action {
   claim if is_due(model, class) { keeps_course(model, result) }
   claim if is_due(model, class) { out_of_room never called }
+  claim if is_due(model, class) and model.quota is not none { no_vacant_depth never called }
 
+  proof if is_due(model, class) and model.quota is some(quota) { vacancy(model, quota, class) }
   activity = model.target.activity
   weights: [Int; 4] = [activity.create, activity.copy_file, activity.grow, activity.move]
   action: Action? = match Way.all[draw_weighted(weights, edit rng)] {
@@ -348,17 +353,39 @@ fn largest_that_fits(model: Model) -> ByteCount {
 
 // Picks a folder at the depth that's furthest behind.
 fn vacant_folder(model: Model, edit rng: Rng) -> Id {
+  claim if is_on_course(model) and model.quota is some(quota) {
+    course.is_vacant(model, quota.target, result)
+  }
+
+  claim if is_on_course(model) and model.quota is some(quota) and model.files < quota.target.files {
+    no_vacant_depth never called
+  }
+
   var neediest: Size? = none, least: Fill? = none
   for depth, present in model.files_by_depth {
+    invariant (neediest is none) == (least is none)
+    invariant if model.quota is some(quota) {
+      depth <= quota.target.files_by_depth.size
+        and if neediest is some(found) {
+          found < depth and model.files_by_depth[found] < quota.target.files_by_depth[found]
+        } else {
+          model.files_by_depth[..depth].sum() >= quota.target.files_by_depth[..depth].sum()
+        }
+    }
+
     fill = Fill { present, wanted: model.aim().files_by_depth[depth] }
     if fill.is_needier_than(least) { (neediest, least) = (depth, fill) }
   }
 
-  pick_folder(model, neediest else panic("if a class lacks a file, so does a depth"), edit rng)
+  pick_folder(model, neediest else no_vacant_depth(), edit rng)
 }
+
+fn no_vacant_depth() -> never { panic("if a class lacks a file, so does a depth") }
 
 // Favors the early folders, since a real tree has a few crowded folders and many small ones.
 fn pick_folder(model: Model, depth: Size, edit rng: Rng) -> Id {
+  claim course.is_at_depth(model, result, depth)
+
   folders = model.folders_by_depth[depth]
   bound = rng.below(folders.size) + 1
   folders.key_at(rng.below(bound))
@@ -400,6 +427,10 @@ fn new_file(
   holes: HolePattern?,
   edit rng: Rng,
 ) -> Action {
+  claim if is_on_course(model) and model.quota is some(quota) {
+    course.suits_depths(model, quota.target, result)
+  }
+
   claim result is :add(entry)
     and entry.kind is :file(file)
     and sizes.low <= file.recipe.size <= sizes.high

@@ -69,6 +69,7 @@ pub spec fn Target.is_well_formed(self) -> Bool {
     and (every row in @files_by_class { row.size == @lifetimes.size })
     and row_totals(@files_by_class).sum() == @files
     and @files_by_depth.sum() == @files
+    and @folders_by_depth.size == @files_by_depth.size
     and @folders_by_depth.first() == 1
     and @holes.files <= @files
     and @holes.piece.bytes > 0
@@ -220,7 +221,7 @@ pub fn cross(rows: [Count], columns: [Count]) -> List<List<Count>> {
 
 // Every depth gets one folder, so that the deepest can be reached. The rest follow the files.
 fn spread_folders(folders: Count, depths: [Count]) -> List<Count> {
-  claim result.first() == 1 and result.sum() == folders + 1
+  claim result.size == depths.size and result.first() == 1 and result.sum() == folders + 1
 
   below_top = depths[1..]
   var counts: List<Count> = [1]

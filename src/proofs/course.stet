@@ -135,3 +135,12 @@ pub proof fn listed_file(model: Model, id: Id, size: Int) {
   unfold is_consistent(model)
   unfold lists_its_files(model)
 }
+
+pub proof fn depths_add_up(present: [Int], wanted_files: [Int]) {
+  require present.size == wanted_files.size,
+    every at, files in present { files <= wanted_files[at] }
+  claim present.sum() < wanted_files.sum() or present == wanted_files
+
+  spec last = present.size - 1
+  if last >= 0 { depths_add_up(present[..last], wanted_files[..last]) }
+}

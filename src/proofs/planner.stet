@@ -17,6 +17,7 @@ proof fn vacancy(model: Model, quota: Quota, class: Class) {
     and course.has_whole_holes(model)
   claim model.inventory.bytes % block_size == 0
   claim quota.is_within_reach(model.inventory.bytes, files, sparse, aim.symlinks - model.symlinks)
+  claim model.files < aim.files
   claim files[class.size] > 0 and files.sum() == aim.files - model.files
   claim sparse == 0 or least <= largest_that_fits(model)
   claim not has_holes or sparse > 0 and can_have_holes(aim, class.size)
@@ -161,5 +162,6 @@ proof fn every_gap_has_room(model: Model, quota: Quota) {
     bytes_in_order(aim, changed(files, size, -1), sparse - Int(needs_holes(files, sparse, size)))
   }
 
+  course.depths_add_up(model.files_by_depth, aim.files_by_depth)
   prove files.sum() >= 0 and (files.sum() == 0) == has_every_file(model, quota)
 }
