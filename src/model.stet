@@ -113,6 +113,7 @@ fn is_sooner(a: Expiry, b: Expiry) -> Bool { (a.time, b.id) < (b.time, a.id) }
 pub fn Model.apply(edit self, operation: Operation) {
   require operation.number == @operations + 1, operation.time >= @clock
   proved require not is_on_course(self) or keeps_course(self, operation.action)
+  claim @operations == operation.number
   claim if is_consistent(old self) { is_consistent(self) }
   claim if is_on_course(old self) { is_on_course(self) }
 

@@ -74,9 +74,35 @@ fn draft_path(home: Str) -> Text { "{home}.draft" }
 // before the new ones are gone could exceed the allowance.
 fn waiting_path(home: Str) -> Text { names.last_name(home) }
 
+// Whether the batch, or an undo of it, makes, changes or deletes something at this path.
+spec fn Batch.has_path(self, path: Str) -> Bool {
+  @touched.has(path)
+    or @new_paths.has(path)
+    or @new_folders.has(path)
+    or @other_paths.has(path)
+    or any _, touched in @touched {
+      any other in touched.other_paths { other == path }
+    }
+}
+
 // Whether the batch accounts for a difference from the tree as it was before.
 pub fn Batch.explains(self, top: io.Folder, difference: Difference) -> Bool {
-  claim if difference.problem is :wrong_bytes(_) | :unreadable(_) { succeeds and not result }
+  claim if difference.problem is :wrong_bytes(_)
+      | :unreadable(_)
+      | :wrong_kind(_, _)
+      | :wrong_link_text(_, _) {
+    succeeds and not result
+  }
+
+  // Nor does it explain a file that has shrunk, or any change to a name that it didn't touch.
+  claim if difference.problem is :wrong_size(found, expected) and found < expected {
+    succeeds and not result
+  }
+
+  claim if difference.problem is :unexpected | :missing | :wrong_size(_, _)
+      and not @has_path(difference.path) {
+    succeeds and not result
+  }
 
   path = difference.path
   match difference.problem {
@@ -97,12 +123,29 @@ fn exists(top: io.Folder, path: Str) -> Bool { file_details.metadata_in(top, pat
 // Puts the tree back as it was before the batch, durably. It frees all that it can before it makes
 // anything, so the allowance holds throughout.
 pub fn Batch.undo(self, top: io.Folder, before: Inventory) {
+  claim before Batch.put_back(_, _, _) { Batch.take_away returned _ }
+  claim if succeeds {
+    Batch.put_back returned _ and after Batch.put_back returned _ { io.Folder.sync_tree returned _ }
+  }
+
   @take_away(top, before)
   @put_back(top, before)
   top.sync_tree()
 }
 
 fn Batch.take_away(self, top: io.Folder, before: Inventory) {
+  // It makes nothing, and removes only what the batch had a hand in.
+  claim never uses files except [
+    files.read,
+    io.Folder.remove,
+    io.Folder.rename_new,
+    tree.cut_back,
+    tree.perform,
+  ]
+  claim before tree.perform(_, step) { step is :remove_folder(path) and @new_folders.has(path) }
+  claim before io.Folder.remove(_, path, _) { @has_path(path) }
+  claim before io.Folder.rename_new(_, from, _, _) { @has_path(from) }
+
   for path in @new_paths { top.remove(path, durable: false) }
   for home, touched in @touched {
     match before.entries[touched.id].kind {
@@ -146,6 +189,19 @@ fn gather(top: io.Folder, home: Str, other_paths: [Text]) -> Text? {
 // Folders come first, then files, then links. Their ids don't give that order, since a file may
 // have been moved into a folder that's younger than it.
 fn Batch.put_back(self, top: io.Folder, before: Inventory) {
+  // It removes nothing, and writes only new files, so a byte that survived stays as it is.
+  claim never uses files except [files.read, io.Folder.sync_tree, tree.perform]
+  claim before tree.perform(_, step) {
+    step is :make_folder(_) | :create(_, _) | :move(_, _) | :hard_link(_, _) | :symlink(_, _)
+  }
+
+  // A draft gets its name only once it's durable.
+  claim before publish_draft(_, _) {
+    after tree.perform(_, step) returned _ {
+      step is not :create(_, _) or io.Folder.sync_tree returned _
+    }
+  }
+
   for home, touched in @touched {
     if before.entries[touched.id].kind is :folder(_) { tree.perform(top, :make_folder(home)) }
   }
@@ -166,8 +222,10 @@ fn Batch.put_back(self, top: io.Folder, before: Inventory) {
   }
 
   top.sync_tree()
-  for home in drafted { tree.perform(top, :move(draft_path(home), home)) }
+  for home in drafted { publish_draft(top, home) }
   for id in links {
     tree.perform(top, steps.to_make(id, before.entries[id], before))
   }
 }
+
+fn publish_draft(top: io.Folder, home: Str) { tree.perform(top, :move(draft_path(home), home)) }

@@ -48,6 +48,12 @@ pub type Outcome =
 // Checks the whole tree first, at regular intervals, and last. It stops at the first sign of
 // damage.
 pub fn run(state_folder: Path, top: io.Folder, take saved: State, schedule: Schedule) -> Outcome {
+  // No batch starts until one that was cut short has been undone, and the whole tree checked.
+  claim before run_batch(_, _, _, _, _) {
+    check_settled returned :intact
+      and (not (old saved).has_unfinished_batch() or Batch.undo returned _)
+  }
+
   // A run that ends well has checked the whole tree since its last batch.
   claim if succeeds and result is :intact { is_freshly_checked() }
 
@@ -109,8 +115,24 @@ fn check_settled(top: io.Folder, model: Model) -> Outcome {
 
 // Looks for differences that an unfinished batch doesn't account for.
 fn check_around(top: io.Folder, model: Model, batch: Batch) -> Outcome {
+  claim if succeeds and result is :intact {
+    any audit.check_tree(_, inventory) returned found {
+      inventory == model.inventory
+        and every difference in found { Batch.explains(_, _, difference) returned true }
+    }
+  }
+
   found = audit.check_tree(top, model.inventory)
-  report(model, found.filter(difference => not batch.explains(top, difference)))
+  var unexplained = List<Difference>()
+  for at, difference in found {
+    invariant if unexplained.is_empty() {
+      every seen in found[..at] { Batch.explains(_, _, seen) returned true }
+    }
+
+    if not batch.explains(top, difference) { unexplained.push(difference) }
+  }
+
+  report(model, unexplained)
 }
 
 fn report(model: Model, found: [Difference]) -> Outcome {
@@ -122,6 +144,13 @@ fn report(model: Model, found: [Difference]) -> Outcome {
 // Looks before it writes, so that it neither disturbs evidence nor changes the wrong folder.
 fn recover(state_folder: Path, top: io.Folder, saved: State) -> Outcome {
   claim before Batch.undo(_, _, _) { check_around returned :intact }
+
+  // The batch stays on record until it has been undone, so an undo that's cut short is repeated.
+  claim before state.save_progress(_, progress) {
+    Batch.undo returned _ and progress.done == saved.model.operations
+  }
+
+  claim if succeeds and result is not :damaged { Batch.undo returned _ }
 
   done = saved.model.operations
   batch = Batch(saved.model, saved.begun)
@@ -147,6 +176,12 @@ fn run_batch(
     state.save_progress returned _ and io.Folder.sync_tree never called
   }
 
+  // The record covers each operation that starts, so an undo knows of all that may have been done.
+  claim before carry_out(_, _, operation) {
+    last state.save_progress(_, progress) returned _
+      and progress.done < operation.number <= progress.begun
+  }
+
   // No operation is recorded as done until that sync has succeeded.
   claim before state.save_progress(_, progress) {
     progress.done == old model.operations or io.Folder.sync_tree returned _
@@ -156,6 +191,8 @@ fn run_batch(
   state.save_progress(state_folder, Progress { done: model.operations, begun: last })
   var outcome = Outcome.intact
   while model.operations < last and outcome is :intact {
+    invariant model.operations >= old model.operations
+
     operation = planner.next_operation(model)
     if not schedule.includes(operation) { break }
     outcome = or_stopped(carry_out(top, edit model, operation), signals)
@@ -176,6 +213,8 @@ fn or_stopped(outcome: Outcome, signals: SignalQueue) -> Outcome {
 
 fn carry_out(top: io.Folder, edit model: Model, operation: Operation) -> Outcome {
   proved require not is_on_course(model) or keeps_course(model, operation.action)
+
+  claim model.operations >= old model.operations
 
   // No operation goes ahead if a difference was found in what it uses.
   claim before tree.perform(_, _) { last audit.check_operands(_, _, operation) returned [] }

@@ -36,6 +36,12 @@ pub fn perform(tree: io.Folder, step: Step) {
 
 // Takes back any growth since the file was like this. One that's too short is left for a check.
 pub fn cut_back(tree: io.Folder, path: Str, file: File) {
+  claim before io.File.resize(_, size) {
+    size == file.recipe.size and any io.File.size(_) returned had { had >= size }
+  }
+
+  claim io.File.write_at never called
+
   opened = tree.open_to_write(path, create: false)
   if opened.size() < file.recipe.size { return }
   opened.resize(file.recipe.size)
