@@ -308,15 +308,15 @@ fn is_cut_short() -> Bool {
   })
 }
 
-test "after a kill, a power cut or a disk error, a run ends with the same tree" with scenarios {
-  set_time_limit(120s)
+// Has a fault strike during a run, and expects the next one to end with the right tree.
+fn expect_recovery(with_faults: fn()) {
   on_machine(() => {
     _ = succeeds_with(init_command)
     _ = succeeds_with("init state2 tree2 --profile small.json --seed 7")
     _ = succeeds_with("run state2 tree2 --ops 64")
     _ = succeeds_with("run state tree --ops 40")
 
-    simulate(() => { _ = run_command("run state tree --ops 64 --sync-every 12") })
+    with_faults()
 
     // This is read first, since the simulation may cut the power again after the check.
     expected_code = if is_cut_short() { 4 } else { 0 }
@@ -326,6 +326,19 @@ test "after a kill, a power cut or a disk error, a run ends with the same tree" 
     expect snapshot("tree") == snapshot("tree2")
     expect succeeds_with("status state") == succeeds_with("status state2")
   })
+}
+
+fn run_two_batches() { _ = run_command("run state tree --ops 64 --sync-every 12") }
+
+// The faults are shared among these tests, since one test has runs for only some of them.
+test "after a kill or a power cut, a run ends with the same tree" with scenarios {
+  set_time_limit(120s)
+  expect_recovery(() => simulate(only: [:crash, :power_loss], run_two_batches))
+}
+
+test "after a disk error or any other fault, a run ends with the same tree" with scenarios {
+  set_time_limit(120s)
+  expect_recovery(() => simulate(except: [:crash, :power_loss], run_two_batches))
 }
 
 test "a full disk stops a run, and the next one undoes the batch and carries on" with scenarios {
