@@ -2,8 +2,8 @@
 import crc
 import file_details
 import server/scenarios {
-  CommandResult, check_all_or_nothing, check_concurrent, main_host, power_loss, remove_file,
-  run_command, start_command, wait, write_file,
+  CommandResult, check_all_or_nothing, check_concurrent, main_host, power_loss, read_file_bytes,
+  remove_file, run_command, start_command, wait, write_file,
 }
 import ./fixtures { small_profile }
 
@@ -308,20 +308,20 @@ fn is_cut_short() -> Bool {
   })
 }
 
-// Has a fault strike during a run, and expects the next one to end with the right tree.
-fn expect_recovery(with_faults: fn()) {
+// Has a fault strike between two operations, and expects the next run to end with the right tree.
+fn expect_recovery(from: Int, to: Int, with_faults: fn()) {
   on_machine(() => {
     _ = succeeds_with(init_command)
     _ = succeeds_with("init state2 tree2 --profile small.json --seed 7")
-    _ = succeeds_with("run state2 tree2 --ops 64")
-    _ = succeeds_with("run state tree --ops 40")
+    _ = succeeds_with("run state2 tree2 --ops {to}")
+    _ = succeeds_with("run state tree --ops {from}")
 
     with_faults()
 
     // This is read first, since the simulation may cut the power again after the check.
     expected_code = if is_cut_short() { 4 } else { 0 }
     expect run_command("check state tree").exit_code == expected_code
-    expect run_command("run state tree --ops 64").exit_code == 0
+    expect run_command("run state tree --ops {to}").exit_code == 0
     power_loss()
     expect snapshot("tree") == snapshot("tree2")
     expect succeeds_with("status state") == succeeds_with("status state2")
@@ -333,12 +333,53 @@ fn run_two_batches() { _ = run_command("run state tree --ops 64 --sync-every 12"
 // The faults are shared among these tests, since one test has runs for only some of them.
 test "after a kill or a power cut, a run ends with the same tree" with scenarios {
   set_time_limit(120s)
-  expect_recovery(() => simulate(only: [:crash, :power_loss], run_two_batches))
+  expect_recovery(40, 64, () => simulate(only: [:crash, :power_loss], run_two_batches))
 }
 
 test "after a disk error or any other fault, a run ends with the same tree" with scenarios {
   set_time_limit(120s)
-  expect_recovery(() => simulate(except: [:crash, :power_loss], run_two_batches))
+  expect_recovery(40, 64, () => simulate(except: [:crash, :power_loss], run_two_batches))
+}
+
+// The batches above copy nothing. This one does, and grows an older file that it then deletes.
+test "after any fault in a copy, a run ends with the same tree" with scenarios {
+  set_time_limit(120s)
+  expect_recovery(73, 79, () => {
+    simulate(() => { _ = run_command("run state tree --ops 79") })
+  })
+}
+
+// Leaves the state as a kill would have, just before the batch up to `last` was recorded as done.
+fn leave_unfinished(last: Int) {
+  model = read_file_bytes("state/model") else panic("there's a model")
+  done = succeeds_with("log state").lines().size
+  _ = succeeds_with("run state tree --ops {last}")
+  write_file("state/model", model)
+  main_host().run_function(() => {
+    state.save_progress("state", state.Progress { done, begun: last }) catch e { panic("{e}") }
+  })
+
+  expect is_cut_short()
+}
+
+// This batch deletes an older file, folder and link of each kind, and moves and grows older files.
+fn expect_recovery_of_undo(with_faults: fn()) {
+  expect_recovery(57, 74, () => {
+    leave_unfinished(74)
+    with_faults()
+  })
+}
+
+fn run_undo() { _ = run_command("run state tree --ops 0") }
+
+test "after a kill or a power cut in an undo, a run ends with the same tree" with scenarios {
+  set_time_limit(120s)
+  expect_recovery_of_undo(() => simulate(only: [:crash, :power_loss], run_undo))
+}
+
+test "after any other fault in an undo, a run ends with the same tree" with scenarios {
+  set_time_limit(120s)
+  expect_recovery_of_undo(() => simulate(except: [:crash, :power_loss], run_undo))
 }
 
 test "a full disk stops a run, and the next one undoes the batch and carries on" with scenarios {
