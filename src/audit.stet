@@ -202,6 +202,18 @@ fn find_strays(
     .map(name => Difference { path: names.join(path, name), problem: :unexpected })
 }
 
+// `check_tree` doesn't look inside a folder that the inventory lacks. This does, if there is one.
+pub fn check_unknown_folder(top: io.Folder, path: Str) -> List<Difference> {
+  claim never uses files except [files.read]
+
+  listed = top.list_names(path) catch e {
+    if e.reason is :missing | :not_folder | :link { return [] }
+    return [Difference { path, problem: :unreadable(e.reason) }]
+  }
+
+  listed.map(name => Difference { path: names.join(path, name), problem: :unexpected })
+}
+
 pub type Extent = metadata | contents
 
 // Whether the disk has been asked about an entry, and has given the answers that it should. The top

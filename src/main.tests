@@ -382,6 +382,23 @@ test "after any other fault in an undo, a run ends with the same tree" with scen
   expect_recovery_of_undo(() => simulate(except: [:crash, :power_loss], run_undo))
 }
 
+test "a stray in a folder that an unfinished batch made is reported, and nothing is undone"
+    with scenarios {
+  on_machine(() => {
+    _ = succeeds_with(init_command)
+    _ = succeeds_with("run state tree --ops 57")
+    leave_unfinished(74)
+    write_file("tree/old-2/backup-3/work-68/thesis", "years of work")
+    evidence = snapshot()
+    expect run_command(each("run state tree --ops 74", "check state tree")) == CommandResult {
+      exit_code: 1,
+      stdout: "old-2/backup-3/work-68/thesis shouldn't exist\n1 difference after operation 57\n",
+    }
+
+    expect snapshot() == evidence
+  })
+}
+
 test "a full disk stops a run, and the next one undoes the batch and carries on" with scenarios {
   on_machine(() => {
     _ = succeeds_with(init_command)

@@ -24,8 +24,8 @@ pub type Batch {
   touched: Map<Text, Touched> = Map(),  // by the entry's path before the batch
   subjects: Set<Id> = Set(),
   other_paths: Set<Text> = Set(),  // of all that's touched
-  new_paths: Set<Text> = Set(),    // of new files and links, and of drafts that undoing makes
-  new_folders: Set<Text> = Set(),  // parents first
+  new_paths: Set<Text> = Set(),  // of new files and links, and of drafts that undoing makes
+  pub readonly new_folders: Set<Text> = Set(),  // parents first
 }
 
 // Works out what the operations after the model's, up to `begun`, would do.

@@ -123,6 +123,7 @@ fn check_around(top: io.Folder, model: Model, batch: Batch) -> Outcome {
   }
 
   found = audit.check_tree(top, model.inventory)
+    + batch.new_folders.keys().flat_map(path => audit.check_unknown_folder(top, path))
   var unexplained = List<Difference>()
   for at, difference in found {
     invariant if unexplained.is_empty() {
