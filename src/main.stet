@@ -10,6 +10,7 @@ import ./model { Model }
 import ./names
 import ./profile { InvalidProfile }
 import ./quota
+import ./recovery
 import ./runner { BatchSize, Interval, Outcome, Schedule }
 import ./state { StateError }
 import ./status
@@ -49,6 +50,21 @@ Command is cli.Cli
 RunOptions is cli.Cli { age as "--age TIME" }
 LogOptions is cli.Cli { path as "--path PATH" }
 Init is cli.Cli { profile as "--profile FILE" }
+
+// Only an operation or an undo changes what's in the tree, so the claims on those cover every
+// change.
+claim never uses files except [
+  files.read,
+  runner.carry_out,
+  recovery.Batch.undo,
+  io.Folder.sync_tree,
+  io.Folder.open_or_create,
+  io.Folder.open_to_edit,
+  state.create,
+  state.lock,
+  state.save_progress,
+  state.save_model,
+]
 
 // A command that can't be carried out as it was given.
 data Refusal { reason: Text }

@@ -217,6 +217,8 @@ fn carry_out(top: io.Folder, edit model: Model, operation: Operation) -> Outcome
 
   claim model.operations >= old model.operations
 
+  claim never uses files except [files.read, tree.perform]
+
   // No operation goes ahead if a difference was found in what it uses.
   claim before tree.perform(_, _) { last audit.check_operands(_, _, operation) returned [] }
 
