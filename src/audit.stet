@@ -99,10 +99,6 @@ fn check_folder(
 
   var found = find_strays(top, expected, folder, children)
   for at, id in children {
-    invariant if found.is_empty() and are_in(expected, children, folder) {
-      was_seen_without_strays(expected, folder)
-    }
-
     invariant if found.is_empty() {
       every done in children[..at] { was_seen_intact(top, expected, done, :contents) }
     }

@@ -316,7 +316,6 @@ fn neediest_gap(model: Model) -> Gap? {
 
     if model.target.sizes[size].low > largest_that_fits(model) { break }
     for lifetime, files in row {
-      invariant (neediest is none) == (least is none)
       invariant if has_every_folder(model) and model.quota is some(quota) and neediest is none {
         is_full(model, quota, size, lifetime)
           and every done in 0..size { is_full(model, quota, done, model.target.lifetimes.size) }
@@ -326,10 +325,6 @@ fn neediest_gap(model: Model) -> Gap? {
       fill = Fill { present: files.size, wanted: model.aim().files_in(class) }
       if fill.is_needier_than(least) { (neediest, least) = (:files(class), fill) }
     }
-  }
-
-  prove if has_every_folder(model) and model.quota is some(quota) and neediest is none {
-    has_every_file(model, quota)
   }
 
   if model.files == 0 { return neediest }

@@ -453,9 +453,6 @@ fn large_enough(target: Target, files_by_size: [Count]) -> Int {
 
   if least_sparse_size(target) > room(target) { return 0 }
   first = target.sizes.partition_point(sizes => sizes.high < least_sparse_size(target))
-  proof if target.is_well_formed() and files_by_size.size == target.sizes.size {
-    large_files_are_last(target.sizes, least_sparse_size(target), files_by_size, first)
-  }
 
   files_by_size[first..].sum()
 }

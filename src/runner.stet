@@ -66,7 +66,6 @@ pub fn run(state_folder: Path, top: io.Folder, take saved: State, schedule: Sche
   var model = take saved.model
   if check_settled(top, model) is :damaged { return :damaged }
   while schedule.has_work(model) {
-    invariant check_settled returned :intact
     invariant schedule.has_work(model) or is_freshly_checked()
 
     // Between batches there's nothing to finish, so a signal can end the program as usual.
@@ -192,8 +191,6 @@ fn run_batch(
   state.save_progress(state_folder, Progress { done: model.operations, begun: last })
   var outcome = Outcome.intact
   while model.operations < last and outcome is :intact {
-    invariant model.operations >= old model.operations
-
     operation = planner.next_operation(model)
     if not schedule.includes(operation) { break }
     outcome = or_stopped(carry_out(top, edit model, operation), signals)

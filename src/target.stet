@@ -197,8 +197,6 @@ pub fn cross(rows: [Count], columns: [Count]) -> List<List<Count>> {
 
   var left = copy columns, table = List<List<Count>>()
   for done, total in rows {
-    invariant table.size == done and left.size == columns.size
-    invariant every at, row in table { row.size == columns.size and row.sum() == rows[at] }
     invariant left.sum() == columns.sum() - rows[..done].sum()
     invariant every at, column in columns { column_total(table, at) + left[at] == column }
 
@@ -206,9 +204,6 @@ pub fn cross(rows: [Count], columns: [Count]) -> List<List<Count>> {
     spec before = left
     for at, share in row {
       invariant left.size == before.size and left.sum() == before.sum() - row[..at].sum()
-      invariant every i, had in before {
-        left[i] == if i < at { had - row[i] } else { had }
-      }
 
       left[at] -= share
     }

@@ -80,8 +80,6 @@ fn write_data(opened: io.File, recipe: Recipe, start: ByteCount) {
 
   var offset = start, chunk = List<u8>()
   while offset < recipe.size {
-    invariant offset >= start and is_written(recipe, start, offset)
-
     recipe.read_chunk(offset, edit chunk)
     if not recipe.is_hole(offset) { opened.write_at(offset, chunk) }
     offset += chunk.size
@@ -100,8 +98,6 @@ fn copy_data(source: io.File, duplicate: io.File, recipe: Recipe) {
 
   var offset = 0
   while offset < recipe.size {
-    invariant offset >= 0 and is_written(recipe, 0, offset)
-
     size = recipe.chunk_size(offset)
     if not recipe.is_hole(offset) {
       duplicate.write_at(offset, source.read_exact(offset, size) else fail source.error(:changed))

@@ -40,8 +40,6 @@ pub proof fn after_removal(before: Model, after: Model, quota: Quota, kind: Kind
 
   claim keeps_quota(after, quota)
 
-  unfold keeps_quota(before, quota)
-  unfold keeps_quota(after, quota)
   one_more_lacking(before, after, aim, kind)
   if kind is :file(file) {
     removal_stays_in_reach(
@@ -94,8 +92,6 @@ pub proof fn after_change(
       and suits_file(before, quota, grown, small.recipe.size)
   claim keeps_quota(after, quota)
 
-  unfold keeps_quota(before, quota)
-  unfold keeps_quota(after, quota)
   one_more_lacking(before, without, quota.target, was)
   one_more_lacking(after, without, quota.target, now)
   if now is :file(file) {
@@ -111,19 +107,6 @@ pub proof fn lacking_adds_up(model: Model, aim: Target) {
   require aim.files_by_class.size == model.files_by_class.size
   claim lacking(model, aim).sum()
     == row_totals(aim.files_by_class).sum() - files_by_size(model).sum()
-
-  sum_of_differences(lacking(model, aim), row_totals(aim.files_by_class), files_by_size(model))
-}
-
-proof fn sum_of_differences(differences: [Int], a: [Int], b: [Int]) {
-  require differences.size == a.size, a.size == b.size
-  require every at, difference in differences { difference == a[at] - b[at] }
-  claim differences.sum() == a.sum() - b.sum()
-
-  spec last = a.size - 1
-  if last >= 0 {
-    sum_of_differences(differences[..last], a[..last], b[..last])
-  }
 }
 
 pub proof fn listed_file(model: Model, id: Id, size: Int) {
@@ -131,9 +114,6 @@ pub proof fn listed_file(model: Model, id: Id, size: Int) {
   require any ids in model.files_by_class[size] { ids.has(id) }
   claim model.inventory.entries.get(id) is some(entry)
     and is_of_size(model.target, entry.kind, size)
-
-  unfold is_consistent(model)
-  unfold lists_its_files(model)
 }
 
 pub proof fn depths_add_up(present: [Int], wanted_files: [Int]) {

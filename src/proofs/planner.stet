@@ -33,8 +33,6 @@ proof fn vacancy(model: Model, quota: Quota, class: Class) {
     }
   }
 
-  unfold course.keeps_quota(model, quota)
-  unfold course.is_consistent(model)
   course.shortfall(model.files_by_class[class.size], aim.files_by_class[class.size])
   course.lacking_adds_up(model, aim)
   bytes_in_order(aim, files, sparse)
@@ -55,19 +53,8 @@ proof fn plenty_of_room(model: Model, quota: Quota, class: Class, action: Action
 
   claim suits(model, quota, action)
 
-  vacancy(model, quota, class)
   if action is :add(entry) | :copy_file(_, entry) and entry.kind is :file(file) {
     plenty_for_file(model, quota, class, file, none)
-  }
-
-  if action is :grow(id, size) and model.inventory.entries[id].kind is :file(file) {
-    plenty_for_file(
-      model,
-      quota,
-      class,
-      File { ..file, recipe: Recipe { ..file.recipe, size } },
-      file.recipe.size,
-    )
   }
 }
 

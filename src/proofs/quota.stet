@@ -23,8 +23,6 @@ proof fn largest_are_above_zero(remainders: [Int], order: [Int], whole: Int, cou
   claim every i in 0..min(count, order.size) { remainders[order[i]] > 0 }
 
   sorted = order.map(at => remainders.get(at) else 0)
-  permutation_sum(order, range_list(0, remainders.size), at => remainders.get(at) else 0)
-  prove range_list(0, remainders.size).map(at => remainders.get(at) else 0) == remainders
   prove sorted.sum() == count * whole
   prove every i in 0..min(count, order.size) { remainders[order[i]] > 0 } by {
     prove sorted[..i].sum() <= i * whole
@@ -115,14 +113,6 @@ proof fn lone_file_fits(quota: Quota, whole: Target) {
   claim quota.fits()
 
   unfold is_copy(part, whole)
-  unfold quota.fits()
   one_file(part, files, part.holes.files)
   bytes_are_positive(part, files, part.holes.files)
-  spec left = capacity(part) - (part.folders_by_depth.sum() - 1) * block_size
-  prove every at, count in files {
-    if count == 1 { least_charge(part, at, part.holes.files == 1) <= left }
-  } by {
-    prove is_share(1, 1, row_totals(whole.files_by_class)[at], whole.files)
-    prove least_charge(part, at, false) <= left
-  }
 }

@@ -25,7 +25,6 @@ pub proof fn removal_stays_in_reach(
     symlinks,
   )
 
-  large_files_are_some(target.sizes, 2 * target.holes.piece.bytes, files)
   totals_after_change(target, files, at, 1)
   one_more_vacancy(target, files, sparse, at)
 }
@@ -52,11 +51,6 @@ pub proof fn smallest_file_fits(quota: Quota, files: [Int], sparse: Int, at: Int
   spec least = 2 * target.holes.piece.bytes
   spec first = target.sizes.find_where(sizes => sizes.high >= least) else files.size
   large_files_are_last(target.sizes, least, files, first)
-  prove files[at..].sum() == files[at] + files[at + 1..].sum() and files[at + 1..].sum() >= 0
-  prove if first <= at {
-    files[first..].sum() == files[first..at].sum() + files[at..].sum()
-      and files[first..at].sum() >= 0
-  }
 
   prove if first > at {
     files[at + 1..].sum() == files[at + 1..first].sum() + files[first..].sum()
@@ -78,7 +72,6 @@ pub proof fn totals_after_change(target: Target, files: [Int], at: Int, more: In
     == large_files(target.sizes, least, files) + if can_have_holes(target, at) { more } else { 0 }
 
   spec top = files.size - 1
-  prove changed(files, at, more)[..top] == changed(files[..top], at, more)
   if at < top { totals_after_change(target, files[..top], at, more) }
 }
 
@@ -97,7 +90,6 @@ pub proof fn bytes_in_order(target: Target, files: [Int], sparse: Int) {
   count = files.last() else return
   spec top = files.size - 1
   spec with_holes = min(count, sparse)
-  large_files_are_some(target.sizes, least, files[..top])
   if not can_have_holes(target, top) {
     large_files_are_last(target.sizes, least, files, files.size)
   }
@@ -129,10 +121,7 @@ proof fn one_less_vacancy(target: Target, files: [Int], sparse: Int, at: Int) {
     == fewest_bytes(target, files, sparse)
 
   spec top = files.size - 1
-  prove changed(files, at, -1)[..top] == changed(files[..top], at, -1)
   if at < top {
-    prove files[at..].sum() == files[..top][at..].sum() + files[top]
-      and files[..top][at..].sum() >= files[at]
     one_less_vacancy(target, files[..top], sparse - min(files[top], sparse), at)
   }
 }
@@ -156,11 +145,10 @@ proof fn one_more_vacancy(target: Target, files: [Int], sparse: Int, at: Int) {
 
   spec top = files.size - 1
   spec left = sparse - min(files[top], sparse)
-  prove changed(files, at, 1)[..top] == changed(files[..top], at, 1)
-  prove files.sum() == files[..top].sum() + files[top] and files[..top].sum() >= 0
   if at < top {
-    one_more_vacancy(target, files[..top], left, at)
+    // The new hole may go in the top class instead, which costs no more.
     prove cost_of_holes(target, top) <= cost_of_holes(target, at)
+    one_more_vacancy(target, files[..top], left, at)
   } else if left > 0 {
     one_more_hole(target, files[..top], left - 1, top)
   }
@@ -173,10 +161,7 @@ proof fn one_more_hole(target: Target, files: [Int], sparse: Int, larger: Int) {
     >= fewest_bytes(target, files, sparse) + cost_of_holes(target, larger)
 
   spec top = files.size - 1
-  prove files.sum() == files[..top].sum() + files[top]
   if sparse >= files[top] {
     one_more_hole(target, files[..top], sparse - files[top], larger)
-  } else {
-    prove cost_of_holes(target, larger) <= cost_of_holes(target, top)
   }
 }
