@@ -144,8 +144,11 @@ pub fn Model.apply(edit self, operation: Operation) {
       }
     }
     :grow(id, size) => {
-      prove if is_on_course(before) { course.missing_folders(before) == 0 }
       grown = @inventory.file(id).grown_to(size, @clock)
+      proof if is_on_course(before) and @quota is some(quota) {
+        course.growth_suits(before, quota, id, grown)
+      }
+
       entry = @withdraw(id)
       spec without = self
       @enter(id, Entry { ..entry, kind: :file(grown) })

@@ -13,11 +13,7 @@ import ./course {
 import ./inventory { Entry, File, Id, Kind }
 import ./model { Action, Model, Operation }
 import ./profile { block_size }
-import ./quota {
-  Quota, bytes_in_order, can_have_holes, capacity, changed, fewest_bytes, in_whole_blocks,
-  large_files, large_files_are_some, least_charge, most_bytes, most_charge, needs_holes,
-  smallest_file_fits, totals_after_change,
-}
+import ./quota { Quota, bytes_in_order, in_whole_blocks, needs_holes }
 import ./target { Class, Range, in_blocks }
 import ./units { ByteCount, Seconds }
 
@@ -464,19 +460,9 @@ fn grow_file(model: Model, class: Class, edit rng: Rng) -> Action? {
   wanted = if is_from_below { sizes.high } else { min(sizes.high, low + size / 8) }
   high = min(wanted, size.round_up(block_size) + largest_that_fits(model))
   if low > high { return none }
-  proof if is_due(model, class) and model.quota is some(quota) {
-    prove is_in_class(model.target, model.inventory.entries[id].kind, from.size, from.lifetime)
-    course.in_one_class(model.target, model.inventory.entries[id].kind, from.size)
-    totals_after_change(quota.target, lacking(model, quota.target), from.size, 1)
-    totals_after_change(
-      quota.target,
-      changed(lacking(model, quota.target), from.size, 1),
-      class.size,
-      -1,
-    )
-  }
-
-  :grow(id, draw(Range { low, high }, edit rng))
+  new_size = draw(Range { low, high }, edit rng)
+  proof if is_due(model, class) { growth_is_proposal(model, class, from, id, new_size) }
+  :grow(id, new_size)
 }
 
 fn move_file(model: Model, class: Class, edit rng: Rng) -> Action? {

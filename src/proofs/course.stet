@@ -124,3 +124,13 @@ pub proof fn depths_add_up(present: [Int], wanted_files: [Int]) {
   spec last = present.size - 1
   if last >= 0 { depths_add_up(present[..last], wanted_files[..last]) }
 }
+
+// Whether a file suits the quota doesn't depend on its date.
+pub proof fn growth_suits(model: Model, quota: Quota, id: Id, grown: File) {
+  require model.quota == quota, keeps_course(model, :grow(id, grown.recipe.size))
+  require model.inventory.entries.get(id)?.kind is some(:file(file))
+    and (file.recipe.holes, file.lifetime_class) == (grown.recipe.holes, grown.lifetime_class)
+  claim missing_folders(model) == 0
+  claim model.inventory.entries[id].kind is :file(file)
+    and suits_file(model, quota, grown, file.recipe.size)
+}

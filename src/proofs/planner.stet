@@ -1,6 +1,11 @@
 // Lemmas for the claims in planner.stet.
 part of planner
 
+import /src/quota {
+  can_have_holes, changed, fewest_bytes, large_files, large_files_are_some, least_charge,
+  most_bytes, most_charge, smallest_file_fits, totals_after_change,
+}
+
 // What the planner can rely on when it works on a gap in a tree that has a quota.
 proof fn vacancy(model: Model, quota: Quota, class: Class) {
   spec aim = quota.target
@@ -151,4 +156,36 @@ proof fn every_gap_has_room(model: Model, quota: Quota) {
 
   course.depths_add_up(model.files_by_depth, aim.files_by_depth)
   prove files.sum() >= 0 and (files.sum() == 0) == has_every_file(model, quota)
+}
+
+// A file only grows into a class that can have holes when none are lacking, or from within it.
+proof fn growth_is_proposal(model: Model, class: Class, from: Class, id: Id, size: ByteCount) {
+  require is_due(model, class),
+    class.size < model.target.sizes.size,
+    from.lifetime == class.lifetime
+  require from.size <= class.size,
+    model.files_by_class.get(from.size)?.get(from.lifetime)?.has(id) == true
+  require model.target.sizes[class.size].low <= size <= model.target.sizes[class.size].high
+  require model.inventory.entries.get(id)?.kind is some(:file(file)) and size > file.recipe.size
+  require fits(model, :grow(id, size))
+  require if model.quota is some(quota) {
+    from.size == class.size
+      or model.sparse_files == quota.target.holes.files
+      or not can_have_holes(quota.target, class.size)
+  }
+
+  claim is_proposal(model, class, :grow(id, size))
+
+  unfold course.is_consistent(model)
+  unfold course.lists_its_files(model)
+  spec kind = model.inventory.entries[id].kind
+  prove is_in_class(model.target, kind, from.size, from.lifetime)
+  course.in_one_class(model.target, kind, from.size)
+  if model.quota is some(quota) {
+    spec files = lacking(model, quota.target)
+    vacancy(model, quota, class)
+    totals_after_change(quota.target, files, from.size, 1)
+    totals_after_change(quota.target, changed(files, from.size, 1), class.size, -1)
+    prove is_large_enough(model.target, kind)
+  }
 }
