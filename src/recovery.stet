@@ -195,7 +195,13 @@ fn Batch.put_back(self, top: io.Folder, before: Inventory) {
     step is :make_folder(_) | :create(_, _) | :move(_, _) | :hard_link(_, _) | :symlink(_, _)
   }
 
-  // A draft gets its name only once it's durable.
+  // A file is written again as a draft, which gets its name only once it's durable.
+  claim before tree.perform(_, step) {
+    if step is :create(path, _) {
+      any home, _ in @touched { path == draft_path(home) }
+    }
+  }
+
   claim before publish_draft(_, _) {
     after tree.perform(_, step) returned _ {
       step is not :create(_, _) or io.Folder.sync_tree returned _

@@ -54,6 +54,13 @@ pub fn run(state_folder: Path, top: io.Folder, take saved: State, schedule: Sche
       and (not (old saved).has_unfinished_batch() or Batch.undo returned _)
   }
 
+  // Until then, the record of that batch is kept as it is.
+  claim before state.save_progress(_, progress) {
+    not (old saved).has_unfinished_batch()
+      or Batch.undo returned _
+      or (progress.done, progress.begun) == ((old saved).model.operations, (old saved).begun)
+  }
+
   // A run that ends well has checked the whole tree since its last batch.
   claim if succeeds and result is :intact { is_freshly_checked() }
 

@@ -12,6 +12,16 @@ import ./units { ByteCount }
 const clock_start = 1_420_070_400
 
 pub fn perform(tree: io.Folder, step: Step) {
+  // The claims on writing and copying cover the whole of each new file, and all of any growth.
+  claim if succeeds {
+    match step {
+      :create(_, file) => write_data(_, file.recipe, 0) returned _
+      :grow(_, old_size, file) => write_data(_, file.recipe, old_size) returned _
+      :copy_file(_, _, file) => copy_data(_, _, file.recipe) returned _
+      else => true
+    }
+  }
+
   match step {
     // This is durable, or a power cut could lose the folder along with an old file moved into it.
     :make_folder(path) => tree.make_folders(path)
