@@ -26,6 +26,7 @@
 - A check compares names, kinds, lengths, bytes, link counts and where links lead. It doesn't compare dates, modes, owners or whether a hole takes up space.
 - `init` wants an empty tree, so on a fresh file system with a lost+found, name a folder below the top.
 - The tree is synced every 1,000 operations (`--sync-every`, at most 1,000,000). A batch that's cut short is undone and done again, so the tree is the same, though its place on the drive may not be.
+- An undo removes whatever has a name that the unfinished batch would have made, since it can't tell who made it. Any other stray is reported, even in a folder that the batch made, and nothing is undone.
 - Undoing a batch writes again the files that it had deleted. If the drive lost one that the batch was about to delete, that can't be told apart, and isn't reported.
 - After a power cut, a file system that doesn't keep changes in order may bring deleted files back beside new ones. The next run removes the new ones before it writes anything.
 - Histories are worked out again from the seed, at about two million operations a second, so a report on a very old tree takes a while.

@@ -50,12 +50,48 @@ A run checks the whole tree when it starts, every 100,000 operations (`--check-e
 A tree that was begun by a build from before that rule carries on with that build's operations, so if it's short of room, it still drifts toward small files. Begin a new tree to get the right mix.
 
 ## What's proved, and what isn't
-**Proved:**
-- Each chunk that's generated for a file has exactly the bytes of a short definition, wherever it starts. That the definition is SplitMix64, and joining, writing and comparing the chunks, are only tested.
-- The model's byte total is the sum of its entries', a file counts for at least its length, and the model is never over either allowance. That holds because room is checked on every change, and the program would stop rather than go over. The model takes each operation before the disk does.
-- No operation goes ahead if a difference was found in what it uses, and a batch isn't undone if one was found that it doesn't explain. Wrong bytes and read errors are never put down to an unfinished batch. Finding the differences is only tested.
-- A batch's operations aren't recorded as done until a sync of the tree that came after them has succeeded.
-- A check only reads the tree, and the choice of an operation depends on nothing but the model.
-- When a count is shared out by weights, the shares add up, and a weight of 0 gets none.
+The proofs are about calls that return, and assume that memory doesn't run out. [src/course.stet](src/course.stet) defines what's true of the model after every operation.
 
-**Only tested:** that the mix reaches the target, or keeps its proportions when room is short; that an earlier build's trees carry on; that the real tree stays within its allowance, during recovery too; that a stop, a kill, a power cut or a disk error leads to the same tree, with no false alarm; that each kind of damage is found, with the right history; and that other people's files are left alone. Power cuts and disk errors are tested on a simulated disk, and kills on a real one too.
+### Targets and quotas
+A tree's *quota* is what it's steered toward: its target, or the smaller copy of it.
+
+**Proved:**
+- When a count is shared out by weights, the shares add up, each is within one of its exact share, and a weight of 0 gets none.
+- For any profile that's accepted, the quota fits both allowances, with every file as small as its class and holes allow.
+- Each size class, lifetime class and depth of the quota is within one file of the same fraction of the target. So are files with holes, or else every file that can have holes has them. So are both kinds of link, unless there's no room for one file with its share of them.
+
+**Only tested:** that the quota is the *largest* copy that fits, and so is the whole target when there's room; which quotas get the floor of three quarters; and that a lone file's links are cut alike.
+
+### Planning
+**Proved,** for the model that `init` makes and every model that follows from it:
+- The choice of an operation depends on nothing but the model, and the model takes each operation before the disk does.
+- Every operation that's planned fits both allowances, so the model's own test for room never stops a run. The model's byte total is the sum of its entries', and a file counts for at least its length.
+- Room is kept for every vacancy: the planner always has a size for the file that it wants to make, and a depth to put it at.
+- No class, depth or kind of entry ever passes its quota, and time passes only while the tree holds exactly its quota, and is at or above any floor. The counts by class, of holes and of links are proved to match the model's entries. That the count at each depth does is only tested.
+
+A tree that was begun before quotas has none, so only the first two apply to it. That a saved model reads back as it was, including one that an earlier build saved, is only tested, and its checksum is checked on every load.
+
+**Checked at run time, and tested:** the planner's other assumptions, such as that an entry that it picks exists, that entries expire in order, and that no number overflows. If one failed, the run would stop at the same operation on every retry.
+
+**Only tested:** that time does pass; that files live as long as their class says; that a folder is empty when it's deleted; and that a seed's operations are the same as in earlier builds, with and without room to spare.
+
+### Contents and checks
+**Proved,** where a file doesn't change while it's being read:
+- A file's bytes have a short definition. Creating or growing a file writes each new byte of it outside the holes, at its own offset, and nothing else. A copy writes those same places with what it read there. `wear expected` prints exactly those bytes.
+- Comparing a file reads all of it, misses no wrong byte and blames no right one. The count, the first and last offsets and the two bytes that it reports are exact.
+- A check that finds nothing has seen every entry with the right kind, length, bytes and link, and has found no stray name in any folder that it could list. `check` only ends with the tree intact after such a check, and `run` only with one that came after its last batch. A check only reads the tree.
+- No file is deleted or copied until its length and all of its bytes have been found right. No operation goes ahead if a difference was found in what it uses. An undo is the exception: it removes or cuts off what the unfinished batch wrote, unread.
+
+**Only tested:** that the definition is SplitMix64; that the bytes and the holes on a real disk are the same as in earlier builds; names and paths, which the writer and the check get from the same code; that each step opens the right file, and that a file which ends in a hole gets its full length; link counts; that a healthy tree gets no other false alarm; the histories in a report; and the exit codes.
+
+### Recovery
+**Proved:**
+- Only an operation or an undo changes what's in the tree.
+- An operation starts only once a saved record covers it, and isn't recorded as done until a sync of the tree that came after it has succeeded.
+- A run starts no batch until any unfinished one has been undone, and the whole tree has been checked. The record of that batch stays until its undo has been synced.
+- A batch isn't undone if a check found a difference that it doesn't explain. It never explains wrong bytes, a read error, a wrong kind, a symbolic link that leads elsewhere, a file that has shrunk, or a stray, lost or grown file at a path that it didn't touch.
+- An undo frees before it makes anything, removes only paths that the batch touched, and gives a rewritten file its name only after a sync.
+
+**Only tested:** that the batch's paths are worked out rightly, and so that other people's files are left alone; that strays are found in the folders that it made; that the real tree stays within its allowance, during an undo too; and that a stop, a kill, a power cut or a disk error leads to the same tree, with no false alarm.
+
+`stet test --thorough` tries every single fault that the simulated disk offers, in three small batches that have each kind of operation between them, and in the undo of a fourth. Several faults together are only sampled. Kills are tested on a real disk too. One of the scripts in test/ needs Python 3.
