@@ -134,6 +134,8 @@ pub fn Model.apply(edit self, operation: Operation) {
 
   match operation.action {
     :add(entry) | :copy_file(_, entry) => {
+      // Without this step, the proof takes a long search.
+      prove if is_on_course(before) and @quota is not none { is_large_enough(@target, entry.kind) }
       @enter(operation.number, entry)
       proof if is_on_course(before) and @quota is some(quota) {
         course.after_adding(before, self, quota, entry)
