@@ -449,3 +449,22 @@ test "damage between checks stops the run before the file is deleted" with scena
     expect run_command("check state tree").stdout.contains("{name} has 1 wrong byte")
   })
 }
+
+test "damage that a run has found is still there to report, if the run's output is lost"
+    with scenarios {
+  on_machine(() => {
+    _ = succeeds_with(init_command)
+    process = start_command("run state tree")
+    wait(300ms)
+    process.signal(:stop)
+    (path, _, contents) = lone_file()
+    write_file("tree/{path}", [~contents[0]] + contents[1..])
+    process.close_output()
+    process.signal(:cont)
+    expect process.wait_for_exit(1h) == 3
+
+    result = run_command(each("run state tree --ops 0", "check state tree"))
+    expect result.exit_code == 1
+      and result.stdout.contains("{names.last_name(path)} has 1 wrong byte at offsets 0 to 0")
+  })
+}
