@@ -194,6 +194,19 @@ fn run_batch(
     progress.done == old model.operations or io.Folder.sync_tree returned _
   }
 
+  // An undo could destroy the evidence of damage. So the batch is closed, if it can be, before the
+  // report is worked out, which takes long and may never be printed.
+  claim before differences.report(_, _) {
+    (last state.save_progress(_, progress) returned _ and progress.done == progress.begun)
+      or io.Folder.sync_tree failed _
+      or state.save_progress failed _
+  }
+
+  // Damage that's been found is reported, whatever else fails.
+  claim after audit.check_operands returned found {
+    found.is_empty() or differences.report(_, found) called
+  }
+
   last = schedule.batch_end(model.operations)
   state.save_progress(state_folder, Progress { done: model.operations, begun: last })
   var outcome = Outcome.intact
