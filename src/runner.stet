@@ -209,27 +209,32 @@ fn run_batch(
 
   last = schedule.batch_end(model.operations)
   state.save_progress(state_folder, Progress { done: model.operations, begun: last })
-  var outcome = Outcome.intact
-  while model.operations < last and outcome is :intact {
+  var found = List<Difference>(), signal: SignalKind? = none
+  while model.operations < last and found.is_empty() and signal is none {
+    invariant every audit.check_operands returned seen { seen.is_empty() or seen == found }
+
     operation = planner.next_operation(model)
     if not schedule.includes(operation) { break }
-    outcome = or_stopped(carry_out(top, edit model, operation), signals)
+    found = carry_out(top, edit model, operation)
+    signal = signals.next(wait: 0s)
   }
 
+  close_batch(state_folder, top, model.operations) catch e {
+    _ = report(model, found)
+    fail e
+  }
+
+  if report(model, found) is :damaged { return :damaged }
+  if (signal else signals.next(wait: 0s)) is some(kind) { :stopped(kind) } else { :intact }
+}
+
+fn close_batch(state_folder: Path, top: io.Folder, done: Id) {
   top.sync_tree()
-  state.save_progress(state_folder, Progress { done: model.operations, begun: model.operations })
-  or_stopped(outcome, signals)
+  state.save_progress(state_folder, Progress { done, begun: done })
 }
 
-fn or_stopped(outcome: Outcome, signals: SignalQueue) -> Outcome {
-  if outcome is :intact and signals.next(wait: 0s) is some(signal) {
-    :stopped(signal)
-  } else {
-    outcome
-  }
-}
-
-fn carry_out(top: io.Folder, edit model: Model, operation: Operation) -> Outcome {
+// Returns any differences that kept the operation from going ahead.
+fn carry_out(top: io.Folder, edit model: Model, operation: Operation) -> List<Difference> {
   proved require not is_on_course(model) or keeps_course(model, operation.action)
 
   claim model.operations >= old model.operations
@@ -252,9 +257,9 @@ fn carry_out(top: io.Folder, edit model: Model, operation: Operation) -> Outcome
   claim before tree.perform(_, _) { Model.apply(_, operation) returned _ }
 
   found = audit.check_operands(top, model.inventory, operation)
-  if not found.is_empty() { return report(model, found) }
+  if not found.is_empty() { return found }
   step = steps.of(operation, model.inventory)
   model.apply(operation)
   tree.perform(top, step)
-  :intact
+  []
 }
