@@ -399,6 +399,30 @@ test "a stray in a folder that an unfinished batch made is reported, and nothing
   })
 }
 
+fn change_tree(change: fn(io.Folder) fails io.Error) {
+  main_host().run_function(() => change(io.Folder.open_to_edit("tree")) catch e { panic("{e}") })
+}
+
+// Operation 61 moves archive-1/track-22.mp3 into this folder.
+test "a path that can't be looked up doesn't hide the differences in an unfinished batch"
+    with scenarios {
+  on_machine(() => {
+    _ = succeeds_with(init_command)
+    _ = succeeds_with("run state tree --ops 57")
+    leave_unfinished(74)
+    folder = "old-2/backup-3/clients-49"
+    change_tree(top => {
+      top.remove_tree(folder)
+      file_details.make_symlink_below(top, folder, "elsewhere")
+    })
+
+    result = run_command(each("run state tree --ops 74", "check state tree"))
+    expect result.exit_code == 1 and result.stderr == ""
+    expect result.stdout.contains("{folder} is a link, and should be a folder\n")
+    expect result.stdout.contains("archive-1/track-22.mp3 can't be read: ")
+  })
+}
+
 test "a full disk stops a run, and the next one undoes the batch and carries on" with scenarios {
   on_machine(() => {
     _ = succeeds_with(init_command)
