@@ -100,6 +100,9 @@ pub fn check(top: io.Folder, saved: State) -> Outcome {
   claim never uses files except [files.read]
   claim if succeeds and result is :intact { check_settled(top, saved.model) returned :intact }
 
+  // Whatever the drive answers, a check gets as far as its verdict.
+  claim if fails { io.write_stdout failed _ }
+
   if not saved.has_unfinished_batch() { return check_settled(top, saved.model) }
   if check_around(top, saved.model, Batch(saved.model, saved.begun)) is :damaged { return :damaged }
   io.write_stdout(
