@@ -139,7 +139,12 @@ fn check_around(top: io.Folder, model: Model, batch: Batch) -> Outcome {
       every seen in found[..at] { Batch.explains(_, _, seen) returned true }
     }
 
-    if not batch.explains(top, difference) { unexplained.push(difference) }
+    is_explained = batch.explains(top, difference) catch e {
+      unexplained.push(Difference { ..difference, problem: :unreadable(e.reason) })
+      continue
+    }
+
+    if not is_explained { unexplained.push(difference) }
   }
 
   report(model, unexplained)
