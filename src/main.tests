@@ -403,6 +403,38 @@ fn change_tree(change: fn(io.Folder) fails io.Error) {
   main_host().run_function(() => change(io.Folder.open_to_edit("tree")) catch e { panic("{e}") })
 }
 
+// Operations 58 to 74 make the folder work-68 and a track-69.mp3 of 69 bytes, and grow
+// invoice-57.pdf to 11,093 bytes. Operation 59 deletes the link, and 60 its file.
+test "what an unfinished batch can't have made is reported, even under one of its names"
+    with scenarios {
+  folder = "old-2/backup-3"
+  (last, path, size) = each(
+    (74, "track-69.mp3", 70),
+    (74, "track-69.mp3/thesis", 5),
+    (74, "{folder}/work-68", 5),
+    (74, "{folder}/downloads-5/invoice-57.pdf", 11_094),
+    (59, "{folder}/downloads-5/budget-11-link19.xlsx", 9106),
+  )
+
+  name = path.trim_suffix("/thesis")
+  on_machine(() => {
+    _ = succeeds_with(init_command)
+    _ = succeeds_with("run state tree --ops 57")
+    leave_unfinished(last)
+    change_tree(top => {
+      if name.ends_with(".pdf") { return top.open_to_write(name).resize(size) }
+      top.remove(name)
+      if path != name { top.make_folders(name) }
+      top.save(path, "x".repeat(size))
+    })
+
+    evidence = snapshot()
+    result = run_command(each("run state tree --ops 74", "check state tree"))
+    expect result.exit_code == 1 and result.stdout.starts_with("{name} ")
+    expect snapshot() == evidence
+  })
+}
+
 // Operation 61 moves archive-1/track-22.mp3 into this folder.
 test "a path that can't be looked up doesn't hide the differences in an unfinished batch"
     with scenarios {
