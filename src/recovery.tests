@@ -56,7 +56,9 @@ fn CutShort.undo(self) { @batch.undo(open_top(), @done.inventory) }
 fn CutShort.differences(self) -> List<Difference> { audit.check_tree(open_top(), @done.inventory) }
 
 fn CutShort.unexplained(self) -> List<Difference> {
-  @differences().filter(difference => not @batch.explains(open_top(), difference))
+  in_new_folders =
+    @batch.new_folders.keys().flat_map(path => audit.check_unknown_folder(open_top(), path))
+  (@differences() + in_new_folders).filter(found => not @batch.explains(open_top(), found))
 }
 
 // A real kill in test/interrupt.sh found this batch. Operation 429 had moved file 150 into folder
@@ -180,6 +182,67 @@ test "a batch doesn't explain the loss of a file that it wouldn't delete" (seed:
       path = scene.done.inventory.path(id)
       open_top().remove(path)
       expect scene.unexplained().has(Difference { path, problem: :missing })
+    }
+  }
+}
+
+test "a batch doesn't explain any entry that has become another kind" (
+  seed: u64,
+  age: Age,
+  begun: Count,
+) {
+  scene = cut_short(seed, age, begun)
+  top = open_top()
+  kind: system.FileKind = each(:file, :folder, :link)
+  for entry in reverse top.walk(_ => true) {
+    path = entry.name
+    if file_details.metadata_in(top, path)?.kind == kind { continue }
+    top.remove_tree(path)
+    match kind {
+      :file => top.save(path, "")
+      :folder => top.make_folders(path)
+      else => file_details.make_symlink_below(top, path, "elsewhere")
+    }
+
+    expect scene.unexplained().any(found => found.path == path)
+  }
+}
+
+test "a batch doesn't explain any file that's longer than it would ever have been" (
+  seed: u64,
+  age: Age,
+  begun: Count,
+) {
+  scene = cut_short(seed, age, begun)
+  var model = copy scene.done, longest = Map<Id, Int>()
+  for _ in 0..=60 {
+    for id, entry in model.inventory.entries {
+      if entry.kind is :file(file) { longest[id] = file.recipe.size }
+    }
+
+    model.apply(planner.next_operation(model))
+  }
+
+  for entry in open_top().walk(_ => true) {
+    id = names.subject_of(entry.name) else panic("wear named it")
+    size = longest.get(id) else continue
+    open_top().open_to_write(entry.name).resize(size + 1)
+    expect scene.unexplained().any(found => names.subject_of(found.path) == id)
+  }
+}
+
+test "a batch doesn't explain any older hard link that has become a copy" (
+  seed: u64,
+  age: Age,
+  begun: Count,
+) {
+  scene = cut_short(seed, age, begun)
+  top = open_top()
+  for id, entry in scene.done.inventory.entries {
+    path = scene.done.inventory.path(id)
+    if entry.kind is :hard_link(_) and exists(top, path) {
+      top.save(path, top.read(path))
+      expect scene.unexplained().any(found => found.path == path)
     }
   }
 }
