@@ -5,7 +5,7 @@
 import file_details
 import io
 import ./differences { Difference }
-import ./inventory { Id, Inventory }
+import ./inventory { Id, Inventory, Kind }
 import ./model { Action, Model }
 import ./names
 import ./planner
@@ -22,7 +22,7 @@ data Touched {
 
 pub type Batch {
   touched: Map<Text, Touched> = Map(),  // by the entry's path before the batch
-  subjects: Set<Id> = Set(),
+  subjects: Map<Id, Kind> = Map(),  // as they last were, so each file is at its longest
   other_paths: Set<Text> = Set(),  // of all that's touched
   new_paths: Set<Text> = Set(),  // of new files and links, and of drafts that undoing makes
   pub readonly new_folders: Set<Text> = Set(),  // parents first
@@ -34,7 +34,8 @@ pub fn Batch.new(done: Model, begun: Id) -> Batch {
   while model.operations < begun {
     operation = planner.next_operation(model)
     new_path = steps.of(operation, model.inventory).new_path()
-    batch.subjects.extend(steps.subjects(operation, model.inventory))
+    subjects = steps.subjects(operation, model.inventory)
+    batch.note_kinds(subjects, model.inventory)
     match operation.action {
       :grow(id, _) | :move(id, _) | :remove(id) if id <= done.operations => {
         batch.note_change(done.inventory, id, operation.action, new_path)
@@ -46,9 +47,17 @@ pub fn Batch.new(done: Model, begun: Id) -> Batch {
     }
 
     model.apply(operation)
+    batch.note_kinds(subjects, model.inventory)
   }
 
   batch
+}
+
+// An entry isn't there before the operation that makes it, or after the one that deletes it.
+fn Batch.note_kinds(edit self, ids: [Id], present: Inventory) {
+  for id in ids {
+    if present.entries.get(id) is some(entry) { @subjects[id] = entry.kind }
+  }
 }
 
 fn Batch.note_change(edit self, before: Inventory, id: Id, action: Action, new_path: Text?) {
@@ -106,16 +115,40 @@ pub fn Batch.explains(self, top: io.Folder, difference: Difference) -> Bool {
 
   path = difference.path
   match difference.problem {
-    :unexpected => @new_paths.has(path) or @new_folders.has(path) or @other_paths.has(path)
+    :unexpected => (@new_paths.has(path) or @new_folders.has(path) or @other_paths.has(path))
+      and @could_have_left(top, path)
     :missing => {
       touched = @touched.get(path) else return false
       touched.is_deleted or touched.other_paths.any(other => exists(top, other))
     }
-    :wrong_size(found, expected) => found > expected and (@touched.get(path)?.is_grown else false)
-    :wrong_link_count(_, _) | :not_linked_to(_) =>
-      names.subject_of(path) is some(id) and @subjects.has(id)
+    :wrong_size(found, expected) =>
+      found > expected and @touched.has(path) and @could_have_left(top, path)
+    :wrong_link_count(_, _) => names.subject_of(path) is some(id) and @subjects.has(id)
+    :not_linked_to(home) => {
+      touched = @touched.get(home) else return false
+      ([home] + touched.other_paths).all(place => not is_another_file(top, place, path))
+    }
     :unreadable(_) | :wrong_kind(_, _) | :wrong_bytes(_) | :wrong_link_text(_, _) => false
   }
+}
+
+// Whether what's at one of the batch's paths is of the right kind, and no longer than it would ever
+// have been. Its bytes can't tell who made it, since a power cut may leave anything in them.
+fn Batch.could_have_left(self, top: io.Folder, path: Str) -> Bool {
+  found = file_details.metadata_in(top, path) else return false
+  id = names.subject_of(path) else panic("each of a batch's names has an id")
+  match @subjects[id] {
+    :folder(_) => found.kind is :folder
+    :file(file) => found.kind is :file and found.size <= file.recipe.size
+    :symlink(_) => found.kind is :link
+    :hard_link(_) => panic("a hard link's subject is its file")
+  }
+}
+
+// Whether there's something at `place`, and it isn't the file that `link` is a name of.
+fn is_another_file(top: io.Folder, place: Str, link: Str) -> Bool {
+  found = file_details.metadata_in(top, place) else return false
+  not (file_details.metadata_in(top, link)?.is_same_file(found) else false)
 }
 
 fn exists(top: io.Folder, path: Str) -> Bool { file_details.metadata_in(top, path) is not none }
