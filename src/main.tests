@@ -301,6 +301,20 @@ test "two commands at once act as if one ran after the other" with scenarios {
   })
 }
 
+const tree_is_busy = "another wear command is using the tree"
+
+test "a tree that's being aged is refused to a command that has another state" with scenarios {
+  on_machine(() => {
+    _ = succeeds_with(init_command)
+    _ = succeeds_with("init state2 tree --profile small.json --seed 8")
+    process = start_command("run state tree --ops 200")
+    wait(100ms)
+    expect run_command(each("run state2 tree --ops 200", "check state2 tree"))
+      == refused(tree_is_busy)
+    expect process.wait_for_exit(1h) == 0
+  })
+}
+
 // Whether the state says that a batch was cut short.
 fn is_cut_short() -> Bool {
   main_host().run_function(() => state.load("state").has_unfinished_batch() catch _ {
