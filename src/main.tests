@@ -303,6 +303,16 @@ test "two commands at once act as if one ran after the other" with scenarios {
 
 const tree_is_busy = "another wear command is using the tree"
 
+test "two commands on one tree act as if one ran after the other, whatever their states"
+    with scenarios {
+  on_machine(() => {
+    _ = succeeds_with(init_command)
+    _ = succeeds_with("init state2 tree --profile small.json --seed 7")
+    second = each("run state2 tree --ops 3", "check state2 tree")
+    check_concurrent("run state tree --ops 2", second, busy: [tree_is_busy])
+  })
+}
+
 test "a tree that's being aged is refused to a command that has another state" with scenarios {
   on_machine(() => {
     _ = succeeds_with(init_command)
