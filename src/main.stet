@@ -60,6 +60,7 @@ claim never uses files except [
   io.Folder.sync_tree,
   io.Folder.open_or_create,
   io.Folder.open_to_edit,
+  io.Folder.lock,
   state.create,
   state.lock,
   state.save_progress,
@@ -119,7 +120,8 @@ fn init(state_folder: Path, tree: Path, options: Init) {
 }
 
 fn run(state_folder: Path, tree: Path, options: RunOptions) -> Outcome {
-  _lock = state.lock(state_folder, :to_change)
+  refuse_overlap(state_folder, tree)
+  _state_lock = state.lock(state_folder, :to_change)
   saved = state.load(state_folder)
   schedule = Schedule {
     last_operation: options.ops else Int.max_value(),
@@ -128,12 +130,29 @@ fn run(state_folder: Path, tree: Path, options: RunOptions) -> Outcome {
     check_every: options.check_every,
   }
 
-  runner.run(state_folder, io.Folder.open_to_edit(tree), saved, schedule)
+  top = io.Folder.open_to_edit(tree)
+  _tree_lock = lock_tree(top, :to_change)
+  runner.run(state_folder, top, saved, schedule)
 }
 
 fn check(state_folder: Path, tree: Path) -> Outcome {
-  _lock = state.lock(state_folder, :to_read)
-  runner.check(io.Folder.open_to_read(tree), state.load(state_folder))
+  _state_lock = state.lock(state_folder, :to_read)
+  top = io.Folder.open_to_read(tree)
+  _tree_lock = lock_tree(top, :to_read)
+  runner.check(top, state.load(state_folder))
+}
+
+// Keeps out a command that has another state for this tree. A drive with no locks can still be
+// aged.
+fn lock_tree(top: io.Folder, purpose: state.Purpose) -> io.Lock? {
+  top.lock(wait: 0s, shared: purpose is :to_read) catch e {
+    if e.reason is :busy {
+      fail Refusal { reason: "another wear command is using the tree" }
+    }
+
+    if e.reason is :unsupported { return none }
+    fail e
+  }
 }
 
 fn finish(outcome: Outcome) -> u8 {

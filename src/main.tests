@@ -5,6 +5,7 @@ import server/scenarios {
   CommandResult, check_all_or_nothing, check_concurrent, main_host, power_loss, read_file_bytes,
   remove_file, run_command, start_command, wait, write_file,
 }
+import system { FakeDisk }
 import ./fixtures { small_profile }
 
 const init_command = "init state tree --profile small.json --seed 7"
@@ -322,6 +323,20 @@ test "a tree that's being aged is refused to a command that has another state" w
     expect run_command(each("run state2 tree --ops 200", "check state2 tree"))
       == refused(tree_is_busy)
     expect process.wait_for_exit(1h) == 0
+  })
+}
+
+test "a tree on a drive that has no locks isn't refused"
+    with Fs, Disk, FileInfo, FileControl = FakeDisk.new() {
+  Fs.has_flock = false
+  expect lock_tree(io.Folder.open_or_create("tree"), each(state.Purpose.all)) is none
+}
+
+test "a run refuses a state that's in its tree" with scenarios {
+  on_machine(() => {
+    _ = succeeds_with("init home/state tree --profile small.json --seed 7")
+    expect run_command(each("run home/state home", "run home/state home/state"))
+      == refused("the state can't be in the tree")
   })
 }
 

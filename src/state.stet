@@ -38,7 +38,7 @@ pub fn create(folder: Path, model: Model) {
 
 pub type Purpose = to_read | to_change
 
-// Until the result is dropped, nobody else can change the state or its tree.
+// Until the result is dropped, nobody else can change the state.
 pub fn lock(folder: Path, purpose: Purpose) -> io.Lock {
   io.lock("{folder}/", wait: 0s, shared: purpose is :to_read) catch e {
     if e.reason is :busy { fail StateError.busy }
