@@ -258,6 +258,19 @@ test "check reports damage with the file's history, and exits with 1" with scena
   })
 }
 
+// Operation 3 makes the folder backup-3.
+test "a name that no operation gave has no history, though it has a number" with scenarios {
+  on_machine(() => {
+    _ = succeeds_with(init_command)
+    _ = succeeds_with("run state tree --ops 20")
+    name = each("report-3.pdf", "shortcut-3")
+    write_file("tree/{name}", "")
+    expect run_command("check state tree").stdout
+      == "{name} shouldn't exist\n1 difference after operation 20\n"
+    expect succeeds_with("log state --path {name}") == ""
+  })
+}
+
 // A file that has some bytes, and no other name.
 fn lone_file() -> (Text, Text, List<u8>) {
   snapshot().first_where(((_, kind, contents)) => kind.starts_with("1 names") and contents.size > 2)
