@@ -2,9 +2,7 @@
 import printf
 import system { FileKind, FsError }
 import ./history
-import ./inventory { Id }
 import ./model { Model }
-import ./names
 
 pub data Difference { path: Text, problem: Problem }
 
@@ -40,15 +38,13 @@ fn Problem.describe(self) -> Text {
 
 // Lists each difference, with the operations so far that touched its file.
 pub fn report(model: Model, found: [Difference]) -> Text {
-  subjects = found.filter_map(difference => Id.of(try names.subject_of(difference.path)))
-  histories = history.of(model, model.operations, subjects)
+  histories = history.of(model, model.operations, found.map(difference => difference.path))
   var text = ""
   for difference in found {
     // A stray name or a link's text may hold anything.
     shown = if difference.path.is_empty() { "." } else { difference.path }
     text.add(printf.replace_control_chars("{shown} {difference.problem.describe()}") + "\n")
-    subject = names.subject_of(difference.path) else continue
-    for line in histories[subject] { text.add("    {line}\n") }
+    for line in histories[difference.path] { text.add("    {line}\n") }
   }
 
   text + "{found.size.with_noun("difference", "differences")} after operation {model.operations}\n"

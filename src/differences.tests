@@ -1,4 +1,5 @@
 import ./fixtures { model_of, small_profile }
+import ./names
 import ./planner
 import ./steps
 

@@ -1,6 +1,7 @@
 // Past operations. No journal is kept, since planning them again from the seed gives the same ones.
 import ./inventory { Id, Inventory }
 import ./model { Model, Operation }
+import ./names
 import ./planner
 import ./steps
 
@@ -14,17 +15,29 @@ pub fn replay<E>(current: Model, last: Id, visit: fn(Operation, Inventory) fails
   }
 }
 
-// Describes the operations up to `last` that touched each of these files, folders or links.
-pub fn of(current: Model, last: Id, subjects: [Id]) -> Map<Id, List<Text>> {
-  var histories = Map.of(subjects, id => (id, List<Text>()))
-  if histories.is_empty() { return histories }
-  replay(
-    current,
-    last,
-    (operation, before) => for id in steps.subjects(operation, before) {
-      if edit histories.get(id) is some(lines) { lines.push(steps.describe(operation, before)) }
-    },
-  )
+// Describes the operations up to `last` that touched the file, folder or link with each path's last
+// name. A name that no operation gave has none, even if it holds an entry's id.
+pub fn of(current: Model, last: Id, paths: [Text]) -> Map<Text, List<Text>> {
+  var histories = Map.of(paths, path => (path, List<Text>()))
+  var by_subject = Map.of(paths.filter_map(names.subject_of), id => (id, List<Text>()))
+  if by_subject.is_empty() { return histories }
+
+  var given = Set<Text>()
+  replay(current, last, (operation, before) => {
+    for id in steps.subjects(operation, before) {
+      edit lines = by_subject.get(id) else continue
+      lines.push(steps.describe(operation, before))
+      if operation.action is :add(entry) | :copy_file(_, entry) {
+        given.add(entry.name(operation.number))
+      }
+    }
+  })
+
+  for path in paths {
+    if given.has(names.last_name(path)) and names.subject_of(path) is some(id) {
+      histories[path] = by_subject[id]
+    }
+  }
 
   histories
 }

@@ -179,15 +179,19 @@ fn print_status(state_folder: Path) {
 fn print_log(state_folder: Path, options: LogOptions) {
   model = state.load(state_folder).model
   last = options.ops else model.operations
-  subject: Id? = if options.path is some(path) { subject_of(path) } else { none }
+  if options.path is some(path) { return print_history(model, last, path) }
   io.with_stdout(print => history.replay(model, last, (operation, before) => {
-    if subject is some(id) and not steps.subjects(operation, before).has(id) { return }
     print("{steps.describe(operation, before)}\n")
   }))
 }
 
-fn subject_of(path: Str) -> Id {
-  names.subject_of(path) else fail Refusal { reason: "{path} isn't a name that wear gives" }
+fn print_history(model: Model, last: Id, path: Text) {
+  if names.subject_of(path) is none {
+    fail Refusal { reason: "{path} isn't a name that wear gives" }
+  }
+
+  lines = history.of(model, last, [path])[path]
+  io.with_stdout(print => for line in lines { print("{line}\n") })
 }
 
 fn print_expected(state_folder: Path, path: Str) {
