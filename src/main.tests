@@ -507,6 +507,21 @@ test "a path that can't be looked up doesn't hide the differences in an unfinish
   })
 }
 
+test "a file's history in a report has the growth that was cut short" with scenarios {
+  on_machine(() => {
+    _ = succeeds_with(init_command)
+    _ = succeeds_with("run state tree --ops 57")
+    leave_unfinished(74)
+    path = "old-2/backup-3/downloads-5/invoice-57.pdf"
+    change_tree(top => top.open_to_write(path).write_at(10_622, [~top.read(path)[10_622]]))
+    expect run_command("check state tree").stdout.lines()[1..] == [
+      "    57 0y000d00:00:16 create {path}, 10623 bytes",
+      "    74 0y000d00:00:20 grow {path} from 10623 to 11093 bytes (cut short)",
+      "1 difference after operation 57",
+    ]
+  })
+}
+
 test "a full disk stops a run, and the next one undoes the batch and carries on" with scenarios {
   on_machine(() => {
     _ = succeeds_with(init_command)
