@@ -5,6 +5,7 @@ import unix { SignalKind }
 import ./audit
 import ./course { is_on_course, keeps_course }
 import ./differences { Difference }
+import ./history
 import ./inventory { Id }
 import ./model { Model, Operation }
 import ./planner
@@ -61,6 +62,9 @@ pub fn run(state_folder: Path, top: io.Folder, take saved: State, schedule: Sche
       or (progress.done, progress.begun) == ((old saved).model.operations, (old saved).begun)
   }
 
+  // A report on the tree as it was found goes through every operation that may have touched it.
+  claim before history.of(_, last, _) { run_batch called or last >= (old saved).begun }
+
   // A run that ends well has checked the whole tree since its last batch.
   claim if succeeds and result is :intact { is_freshly_checked() }
 
@@ -99,6 +103,9 @@ spec fn is_freshly_checked() -> Bool {
 pub fn check(top: io.Folder, saved: State) -> Outcome {
   claim never uses files except [files.read]
   claim if succeeds and result is :intact { check_settled(top, saved.model) returned :intact }
+
+  // Its report goes through every operation that may have touched the tree.
+  claim before history.of(_, last, _) { last >= saved.begun }
 
   // Whatever the drive answers, a check gets as far as its verdict.
   claim if fails { io.write_stdout failed _ }
