@@ -2,6 +2,7 @@
 import printf
 import system { FileKind, FsError }
 import ./history
+import ./inventory { Id }
 import ./model { Model }
 
 pub data Difference { path: Text, problem: Problem }
@@ -36,9 +37,10 @@ fn Problem.describe(self) -> Text {
   }
 }
 
-// Lists each difference, with the operations so far that touched its file.
-pub fn report(model: Model, found: [Difference]) -> Text {
-  histories = history.of(model, model.operations, found.map(difference => difference.path))
+// Lists each difference, with the operations up to `begun` that touched its file.
+pub fn report(model: Model, found: [Difference], begun: Id) -> Text {
+  paths = found.map(difference => difference.path)
+  histories = history.of(model, begun, paths, mark: " (cut short)")
   var text = ""
   for difference in found {
     // A stray name or a link's text may hold anything.

@@ -33,7 +33,7 @@ test "a report has a history for just the names that operations gave" (seed: u64
   }
 
   found = candidates.map(path => Difference { path, problem: :unexpected })
-  lines = report(model, found).lines()
+  lines = report(model, found, model.operations).lines()
   for at, line in lines {
     name = line.strip_suffix(" shouldn't exist") else continue
     expect lines[at + 1].starts_with("    ") == given.has(name)

@@ -16,8 +16,9 @@ pub fn replay<E>(current: Model, last: Id, visit: fn(Operation, Inventory) fails
 }
 
 // Describes the operations up to `last` that touched the file, folder or link with each path's last
-// name. A name that no operation gave has none, even if it holds an entry's id.
-pub fn of(current: Model, last: Id, paths: [Text]) -> Map<Text, List<Text>> {
+// name. A name that no operation gave has none, even if it holds an entry's id. `mark` is added to
+// each operation that the model hasn't taken.
+pub fn of(current: Model, last: Id, paths: [Text], mark: Str = "") -> Map<Text, List<Text>> {
   var histories = Map.of(paths, path => (path, List<Text>()))
   var by_subject = Map.of(paths.filter_map(names.subject_of), id => (id, List<Text>()))
   if by_subject.is_empty() { return histories }
@@ -26,7 +27,8 @@ pub fn of(current: Model, last: Id, paths: [Text]) -> Map<Text, List<Text>> {
   replay(current, last, (operation, before) => {
     for id in steps.subjects(operation, before) {
       edit lines = by_subject.get(id) else continue
-      lines.push(steps.describe(operation, before))
+      suffix = if operation.number > current.operations { mark } else { "" }
+      lines.push(steps.describe(operation, before) + suffix)
       if operation.action is :add(entry) | :copy_file(_, entry) {
         given.add(entry.name(operation.number))
       }

@@ -62,8 +62,10 @@ pub fn run(state_folder: Path, top: io.Folder, take saved: State, schedule: Sche
       or (progress.done, progress.begun) == ((old saved).model.operations, (old saved).begun)
   }
 
-  // A report on the tree as it was found goes through every operation that may have touched it.
-  claim before history.of(_, last, _) { run_batch called or last >= (old saved).begun }
+  // Until the tree has passed a check, a report goes through every operation that was begun.
+  claim before history.of(_, last, _) {
+    check_settled returned :intact or last >= (old saved).begun
+  }
 
   // A run that ends well has checked the whole tree since its last batch.
   claim if succeeds and result is :intact { is_freshly_checked() }
@@ -74,8 +76,9 @@ pub fn run(state_folder: Path, top: io.Folder, take saved: State, schedule: Sche
     return :damaged
   }
 
+  if check_settled(top, saved.model, saved.begun) is :damaged { return :damaged }
+
   var model = take saved.model
-  if check_settled(top, model) is :damaged { return :damaged }
   while schedule.has_work(model) {
     invariant schedule.has_work(model) or is_freshly_checked()
 
@@ -88,7 +91,7 @@ pub fn run(state_folder: Path, top: io.Folder, take saved: State, schedule: Sche
     if outcome is not :intact { return outcome }
     if model.operations % schedule.check_every == 0 or not schedule.has_work(model) {
       state.save_model(state_folder, model)
-      if check_settled(top, model) is :damaged { return :damaged }
+      if check_settled(top, model, model.operations) is :damaged { return :damaged }
     }
   }
 
@@ -110,8 +113,8 @@ pub fn check(top: io.Folder, saved: State) -> Outcome {
   // Whatever the drive answers, a check gets as far as its verdict.
   claim if fails { io.write_stdout failed _ }
 
-  if not saved.has_unfinished_batch() { return check_settled(top, saved.model) }
-  if check_around(top, saved.model, Batch(saved.model, saved.begun)) is :damaged { return :damaged }
+  if not saved.has_unfinished_batch() { return check_settled(top, saved.model, saved.begun) }
+  if check_around(top, saved, Batch(saved.model, saved.begun)) is :damaged { return :damaged }
   io.write_stdout(
     "no damage found, but operations {saved.model.operations + 1} to {saved.begun} were cut short, "
       + "and what they touched can't all be checked until the next run\n"
@@ -120,25 +123,26 @@ pub fn check(top: io.Folder, saved: State) -> Outcome {
   :unsettled
 }
 
-fn check_settled(top: io.Folder, model: Model) -> Outcome {
+// `begun` is ahead of the model if a batch has just been undone.
+fn check_settled(top: io.Folder, model: Model, begun: Id) -> Outcome {
   claim if succeeds { result is :intact | :damaged }
   claim if succeeds and result is :intact { audit.check_tree(_, model.inventory) returned [] }
 
-  outcome = report(model, audit.check_tree(top, model.inventory))
+  outcome = report(model, audit.check_tree(top, model.inventory), begun)
   if outcome is :intact { io.write_stdout("intact at {status.summary(model)}\n") }
   outcome
 }
 
 // Looks for differences that an unfinished batch doesn't account for.
-fn check_around(top: io.Folder, model: Model, batch: Batch) -> Outcome {
+fn check_around(top: io.Folder, saved: State, batch: Batch) -> Outcome {
   claim if succeeds and result is :intact {
     any audit.check_tree(_, inventory) returned found {
-      inventory == model.inventory
+      inventory == saved.model.inventory
         and every difference in found { Batch.explains(_, _, difference) returned true }
     }
   }
 
-  found = audit.check_tree(top, model.inventory)
+  found = audit.check_tree(top, saved.model.inventory)
     + batch.new_folders.keys().flat_map(path => audit.check_unknown_folder(top, path))
   var unexplained = List<Difference>()
   for at, difference in found {
@@ -154,12 +158,12 @@ fn check_around(top: io.Folder, model: Model, batch: Batch) -> Outcome {
     if not is_explained { unexplained.push(difference) }
   }
 
-  report(model, unexplained)
+  report(saved.model, unexplained, saved.begun)
 }
 
-fn report(model: Model, found: [Difference]) -> Outcome {
+fn report(model: Model, found: [Difference], begun: Id) -> Outcome {
   if found.is_empty() { return :intact }
-  io.write_stdout(differences.report(model, found))
+  io.write_stdout(differences.report(model, found, begun))
   :damaged
 }
 
@@ -176,7 +180,7 @@ fn recover(state_folder: Path, top: io.Folder, saved: State) -> Outcome {
 
   done = saved.model.operations
   batch = Batch(saved.model, saved.begun)
-  if check_around(top, saved.model, batch) is not :intact { return :damaged }
+  if check_around(top, saved, batch) is not :intact { return :damaged }
 
   batch.undo(top, saved.model.inventory)
   state.save_progress(state_folder, Progress { done, begun: done })
@@ -235,11 +239,11 @@ fn run_batch(
   }
 
   close_batch(state_folder, top, model.operations) catch e {
-    _ = report(model, found)
+    _ = report(model, found, model.operations)
     fail e
   }
 
-  if report(model, found) is :damaged { return :damaged }
+  if report(model, found, model.operations) is :damaged { return :damaged }
   if (signal else signals.next(wait: 0s)) is some(kind) { :stopped(kind) } else { :intact }
 }
 
