@@ -132,6 +132,19 @@ test "damage is found before the operation that would destroy or copy it" (seed:
   }
 }
 
+test "a wrong link count is found before its file is deleted" {
+  sample = aged()
+  id = sample.expected.entries.keys().first_where(
+    id => sample.expected.entries[id].kind is :file(_)
+      and not sample.expected.entries.any((_, entry) => entry.kind == :hard_link(id))
+  ) else panic("most files have one name")
+  path = sample.expected.path(id)
+  file_details.make_hard_link_in(io.Folder.open_to_edit("."), "tree/{path}", "outside")
+  deletion = Operation { number: 1000, time: 10, action: :remove(id) }
+  expect check_operands(sample.top, sample.expected, deletion)
+    == [Difference { path, problem: :wrong_link_count(2, 1) }]
+}
+
 fn flip_last_bit(top: io.Folder, path: Str) {
   bytes = top.read(path)
   top.open_to_write(path).write_at(bytes.size - 1, [bytes[bytes.size - 1] ^ 1])
