@@ -145,6 +145,44 @@ test "a wrong link count is found before its file is deleted" {
     == [Difference { path, problem: :wrong_link_count(2, 1) }]
 }
 
+type Harm = lose | replace_with_pipe | add_byte | flip_bit | add_name
+
+fn Harm.do_to(self, top: io.Folder, path: Str) {
+  match self {
+    :lose => top.remove(path)
+    :replace_with_pipe => {
+      top.remove(path)
+      tree_path: Path = "tree"
+      file_details.make_pipe(tree_path.inside(path) else panic("it's inside"), 0o600)
+    }
+    :add_byte => top.open_to_write(path).add("x")
+    :flip_bit => if top.read(path).size > 0 { flip_last_bit(top, path) }
+    :add_name =>
+      file_details.make_hard_link_in(io.Folder.open_to_edit("."), "tree/{path}", "outside")
+  }
+}
+
+test "all that a check would find in a file is found before the file is deleted" (
+  seed: u64,
+  age: u8,
+) {
+  top = io.Folder.open_or_create("tree")
+  var model = model_of(seed, small_profile())
+  loop {
+    operation = planner.next_operation(model)
+    if operation.number > Int(age)
+        and operation.action is :remove(id)
+        and model.inventory.entries[id].kind is :file(_) {
+      each(Harm.all).do_to(top, model.inventory.path(id))
+      expect check_operands(top, model.inventory, operation) == check_tree(top, model.inventory)
+      return
+    }
+
+    tree.perform(top, steps.of(operation, model.inventory))
+    model.apply(operation)
+  }
+}
+
 fn flip_last_bit(top: io.Folder, path: Str) {
   bytes = top.read(path)
   top.open_to_write(path).write_at(bytes.size - 1, [bytes[bytes.size - 1] ^ 1])
