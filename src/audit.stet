@@ -137,13 +137,15 @@ pub fn check_operands(
     :remove(id) => [(id, :contents)]
   }
 
+  // A file's hard links are deleted before it is.
+  link_count: Int? = if operation.action is :remove(_) { 1 } else { none }
   var found = List<Difference>()
   for at, (id, extent) in operands {
     invariant if found.is_empty() {
       every (done, how) in operands[..at] { was_seen_intact(top, expected, done, how) }
     }
 
-    if id != inventory.top { found.append(inspect(top, expected, id, extent)) }
+    if id != inventory.top { found.append(inspect(top, expected, id, extent, link_count)) }
   }
 
   if operation.action is :remove(id) and expected.entries[id].kind is :folder(_) {
