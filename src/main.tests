@@ -64,6 +64,14 @@ test "init keeps away from anything that's there already" with scenarios {
   })
 }
 
+test "a state that has lost its progress is refused as damaged" with scenarios {
+  on_machine(() => {
+    _ = succeeds_with(init_command)
+    remove_file("state/progress")
+    expect run_command("check state tree") == refused(StateError.damaged.message)
+  })
+}
+
 test "a bad profile is refused" with scenarios {
   on_machine(() => {
     write_file("small.json", small_profile().replace(`"files": 12`, `"files": 0`))
