@@ -72,6 +72,23 @@ test "a state that has lost its progress is refused as damaged" with scenarios {
   })
 }
 
+test "every command exits with 2, whichever part of the state is lost or is something else"
+    with scenarios {
+  on_machine(() => {
+    _ = succeeds_with(init_command)
+    part = each("state", "state/model", "state/progress")
+    main_host()
+      .run_function(() => io.Folder.open_to_edit(".").remove_tree(part) catch e { panic("{e}") })
+
+    if each(none, part, "{part}/inside") is some(path) { write_file(path, "") }
+    for command in ["run state tree", "check state tree", "status state", "log state"] {
+      expect run_command(command).exit_code == 2
+    }
+
+    expect run_command("expected state store-9.db").exit_code == 2
+  })
+}
+
 test "a bad profile is refused" with scenarios {
   on_machine(() => {
     write_file("small.json", small_profile().replace(`"files": 12`, `"files": 0`))
