@@ -42,23 +42,27 @@ pub type Purpose = to_read | to_change
 pub fn lock(folder: Path, purpose: Purpose) -> io.Lock {
   io.lock("{folder}/", wait: 0s, shared: purpose is :to_read) catch e {
     if e.reason is :busy { fail StateError.busy }
-    if e.reason is :missing { fail StateError.missing }
+    if e.reason is :missing | :not_folder { fail StateError.missing }
     fail e
   }
 }
 
 // This needs no lock. A snapshot is only saved after its progress, and is read before it here.
 pub fn load(folder: Path) -> State {
-  snapshot = io.read("{folder}/model") catch io.Error { reason: :missing, .. } {
-    fail StateError.missing
-  }
-
+  snapshot = read_if_there("{folder}/model") else fail StateError.missing
   var model = bytes.try_decode<Model>(unseal(snapshot)) else fail StateError.damaged
-  saved = io.read("{folder}/progress")
+  saved = read_if_there("{folder}/progress") else fail StateError.damaged
   progress = bytes.try_decode<Progress>(unseal(saved)) else fail StateError.damaged
   if progress.done < model.operations { fail StateError.damaged }
   while model.operations < progress.done { model.apply(planner.next_operation(model)) }
   State { model, begun: progress.begun }
+}
+
+fn read_if_there(path: Path) -> List<u8>? {
+  io.read(path) catch e {
+    if e.reason is :missing | :not_folder | :is_folder { return none }
+    fail e
+  }
 }
 
 pub fn save_progress(folder: Path, progress: Progress) {
