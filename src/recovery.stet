@@ -158,7 +158,8 @@ fn exists(top: io.Folder, path: Str) -> Bool { file_details.metadata_in(top, pat
 pub fn Batch.undo(self, top: io.Folder, before: Inventory) {
   claim before Batch.put_back(_, _, _) { Batch.take_away returned _ }
   claim if succeeds {
-    Batch.put_back returned _ and after Batch.put_back returned _ { io.Folder.sync_tree returned _ }
+    Batch.put_back returned _
+      and after Batch.put_back returned _ { io.Folder.sync_tree(_, "") returned _ }
   }
 
   @take_away(top, before)
@@ -237,7 +238,7 @@ fn Batch.put_back(self, top: io.Folder, before: Inventory) {
 
   claim before publish_draft(_, _) {
     after tree.perform(_, step) returned _ {
-      step is not :create(_, _) or io.Folder.sync_tree returned _
+      step is not :create(_, _) or io.Folder.sync_tree(_, "") returned _
     }
   }
 

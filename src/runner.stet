@@ -170,6 +170,7 @@ fn report(model: Model, found: [Difference], begun: Id) -> Outcome {
 // Looks before it writes, so that it neither disturbs evidence nor changes the wrong folder.
 fn recover(state_folder: Path, top: io.Folder, saved: State) -> Outcome {
   claim before Batch.undo(_, _, _) { check_around returned :intact }
+  claim before Batch.undo(_, _, _) { Batch.new(_, saved.begun) returned _ }
 
   // The batch stays on record until it has been undone, so an undo that's cut short is repeated.
   claim before state.save_progress(_, progress) {
@@ -208,9 +209,15 @@ fn run_batch(
       and progress.done < operation.number <= progress.begun
   }
 
-  // No operation is recorded as done until that sync has succeeded.
+  // No operation is recorded as done until a sync of the whole tree has succeeded.
   claim before state.save_progress(_, progress) {
-    progress.done == old model.operations or io.Folder.sync_tree returned _
+    progress.done == old model.operations or io.Folder.sync_tree(_, "") returned _
+  }
+
+  // Nor is one that failed, or that was never begun.
+  claim before state.save_progress(_, _) { not tree.perform failed _ }
+  claim if succeeds {
+    last state.save_progress(_, progress) returned _ and progress.done == model.operations
   }
 
   // An undo could destroy the evidence of damage. So the batch is closed, if it can be, before the
@@ -224,6 +231,10 @@ fn run_batch(
   // Damage that's been found is reported, whatever else fails.
   claim after audit.check_operands returned found {
     found.is_empty() or differences.report(_, found) called
+  }
+
+  claim if succeeds and result is not :damaged {
+    every audit.check_operands returned found { found.is_empty() }
   }
 
   last = schedule.batch_end(model.operations)
