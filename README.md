@@ -45,7 +45,7 @@ A run checks the whole tree when it starts, every 100,000 operations (`--check-e
 
 `allowance`, `files`, `sizes` and `lifetimes` are required.
 
-**If either allowance can't hold the target,** the tree holds the largest copy of it that fits, which `init` works out. At every age, each size class, lifetime class, depth and kind of link has the same fraction of its target, to within one file. So do files with holes, if enough files are large enough. Folders keep their full count, some room may stay free, and `status` still shows the whole target.
+**If either allowance can't hold the target,** the tree holds a smaller copy of it, which `init` works out. That copy fits, and wouldn't with one more file, though rounding sometimes lets a still larger one fit. At every age, each size class, lifetime class, depth and kind of link has the same fraction of its target, to within one file. So do files with holes, if enough files are large enough. Folders keep their full count, some room may stay free, and `status` still shows the whole target.
 
 A tree that was begun by a build from before that rule carries on with that build's operations, so if it's short of room, it still drifts toward small files. Begin a new tree to get the right mix.
 
@@ -60,7 +60,7 @@ A tree's *quota* is what it's steered toward: its target, or the smaller copy of
 - For any profile that's accepted, the quota fits both allowances, with every file as small as its class and holes allow.
 - Each size class, lifetime class and depth of the quota is within one file of the same fraction of the target. So are files with holes, or else every file that can have holes has them. So are both kinds of link, unless there's no room for one file with its share of them.
 
-**Only tested:** that the quota is the *largest* copy that fits, and so is the whole target when there's room; which quotas get the floor of three quarters; and that a lone file's links are cut alike.
+**Only tested:** that the quota is the whole target when there's room, and otherwise that it fills an allowance which holds an exact fraction; which quotas get the floor of three quarters; and that a lone file's links are cut alike.
 
 ### Planning
 **Proved,** for the model that `init` makes and every model that follows from it:

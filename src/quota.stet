@@ -204,7 +204,9 @@ spec fn has_share_of_links(part: Target, whole: Target) -> Bool {
     and is_share(part.symlinks, part.files, whole.symlinks, whole.files)
 }
 
-// The largest copy of the target that fits. That's all of it if there's room.
+// A copy of the target that fits, and wouldn't with one more file. That's all of it if there's
+// room. A larger copy may fit too, since rounding can give a huge class a file, and then take it
+// back.
 pub fn of(whole: Target) -> Quota {
   claim if whole.is_well_formed() { is_copy(result.target, whole) }
 
