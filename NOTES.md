@@ -2,6 +2,11 @@
 
 ## Open questions about the spec
 - **When can't the byte allowance hold the target?** Sizes are drawn, so there's no one number. We say that it can't if the target takes more on average, with sizes spread evenly within each class. For the sample that's about 1.3G.
+- **Must a check read the drive itself?** It reads through the page cache, so on a machine with memory to spare, a check of the sample reads 0 bytes from the drive. README.md says how to drop the cache by hand. Stet has no call for that, so doing it in every check would take a child process or Stet's experimental C glue.
+- **Is it all right that a lost file can go unreported after a kill or a power cut?** That's any file that the unfinished batch would have deleted, which the undo writes again. A tree of 20 files that loses them all is then called intact. Recording each deletion before it's done would close the gap, at the cost of two syncs each.
+- **Should a state know its own tree?** An undo removes a file that has a name the batch would have made, and is no longer than it would have been. So if a state that was cut short is run on another tree with the same seed and profile, and that tree's age is within the batch, it's rolled back. A mark on the tree would stop that, but it would be a file or an attribute that the profile didn't ask for.
+- **Does the byte allowance cover the file system's own bookkeeping?** We say no, since that differs by file system, and the operations mustn't. So 50,000 empty files in one folder fit a 4K allowance, and take 1.8M on ext4.
+- **Should a smaller copy be the very largest that fits?** The sample in 24M gets 152 files, where 199 would fit. Finding the largest would give such a profile other operations for the same seed, in new trees.
 
 ## Rules that must always hold
 1. The same seed and profile give the same operations, however often the run is stopped, killed or loses power.
@@ -15,18 +20,20 @@
 ## Other rules
 - The byte allowance counts whole 4 KiB blocks: each file's length rounded up, holes included, once however many hard links it has, and one block for each folder and symbolic link. The file system's own bookkeeping, such as a folder that outgrows a block, isn't counted. The entry allowance counts every name below the top of the tree.
 - The lifetimes describe the files that exist, not the files that are made. Short-lived files are replaced more often, so they're most of the operations.
-- After a difference is found, a run stops and repairs nothing, so that the evidence is kept.
+- After a difference is found, a run stops and repairs nothing, so that the evidence is kept. But if the sync after that fails, the batch is unfinished, and the next run may undo the evidence with it.
 - A profile is refused for its allowance only if that can't hold its folders and one file of its largest class.
 - A smaller copy of the target is rounded to whole files, so a class whose share is under one file may get none. It has at least one file. If that file's share of the links doesn't fit, both kinds are cut alike.
 - A file is made smaller within its class if it would take room that the rest of the mix needs. A smaller copy that fills three quarters of the bytes on average is kept at least that full, by making a file larger within its class.
+- The second piece of a file with holes is always a hole, whatever `holes.percent` is.
 - If too few files are large enough for holes, that target is missed, and `status` shows it.
 - A folder is deleted when the last thing in it leaves, and a new one is made at its depth. Only files move.
 - A link's lifetime is drawn from its file's class. A hard link goes with its file at the latest, and a symbolic link may be left dangling.
 - A year is 365 days. Files carry simulated dates from 2015-01-01 on, and folders and symbolic links carry real ones.
 - A check compares names, kinds, lengths, bytes, link counts and where links lead. It doesn't compare dates, modes, owners or whether a hole takes up space.
 - `init` wants an empty tree, so on a fresh file system with a lost+found, name a folder below the top.
+- A run or a check locks its tree as well as its state, unless the drive has no locks. A run refuses a state that's in its tree.
 - The tree is synced every 1,000 operations (`--sync-every`, at most 1,000,000). A batch that's cut short is undone and done again, so the tree is the same, though its place on the drive may not be.
-- An undo removes whatever has a name that the unfinished batch would have made, since it can't tell who made it. Any other stray is reported, even in a folder that the batch made, and nothing is undone.
+- An undo removes whatever has a name that the unfinished batch would have made, if it's of the right kind and no longer than it would have been. Any other stray is reported, even in a folder that the batch made, and nothing is undone.
 - Undoing a batch writes again the files that it had deleted. If the drive lost one that the batch was about to delete, that can't be told apart, and isn't reported.
 - After a power cut, a file system that doesn't keep changes in order may bring deleted files back beside new ones. The next run removes the new ones before it writes anything.
 - Histories are worked out again from the seed, at about two million operations a second, so a report on a very old tree takes a while.

@@ -20,15 +20,21 @@ A run checks the whole tree when it starts, every 100,000 operations (`--check-e
         897986 0y000d00:00:00 copy clients-502/index-30679.html to downloads-1472/index-897986.html, 1010 bytes
     1 difference after operation 1600000
 
+An operation that's marked `(cut short)` was in a batch that didn't finish, so it may not have been done.
+
 | Exit code | Meaning |
 |-|-|
 | 0 | Done, and no difference was found |
 | 1 | The tree differs from the model |
-| 2 | A bad command line or profile, or the state is missing, damaged or in use |
+| 2 | A bad command line or profile, the state is missing or damaged, or the state or the tree is in use |
 | 3 | A file operation failed, as on a full disk |
 | 4 | `check` found no damage, but the last run was cut short, so the entries that it was changing couldn't all be checked. `wear run state tree --ops 0` undoes that batch, and checks them |
 
-**Reads go through Linux's page cache.** To be sure that a check reads the drive itself, first remount it, or drop the caches, or use a tree that's much larger than memory.
+**Reads go through Linux's page cache.** To be sure that a check reads the drive itself, first remount it, or drop the caches, or use a tree that's much larger than memory. This drops just the tree's bytes, and doesn't need root:
+
+    find tree -type f -exec dd if={} iflag=nocache count=0 status=none \;
+
+**After a kill or a power cut, the loss of a file that the unfinished batch would have deleted isn't reported.** In a small tree that may be every file. For a test of power cuts, `--sync-every 1` narrows it to one.
 
 ## The profile
 [profiles/desktop.json](profiles/desktop.json) is the sample. Sizes are in powers of 1,024, such as `"64K"`. Times are simulated, in `s`, `m`, `h`, `d` or `y`, and the clock jumps ahead to the next expiry whenever no gap can be closed.
@@ -37,7 +43,7 @@ A run checks the whole tree when it starts, every 100,000 operations (`--check-e
 |-|-|
 | `allowance` | The most `bytes` and `entries` that the tree may ever have. Bytes are counted in 4 KiB blocks, holes included |
 | `files`, `folders` | How many of each to keep |
-| `sizes`, `lifetimes` | Rising classes, each with an `up_to` and a `weight`, which is its share of the files that exist. Values are spread evenly within a class. A lifetime is at most 100y |
+| `sizes`, `lifetimes` | Rising classes, each with an `up_to` and a `weight`, which is its share of the files that exist. New values are spread evenly within a class, and growth then tilts the sizes upward. A lifetime is at most 100y |
 | `depths` | Weights for files at the top, one folder down, and so on, to at most 100 down |
 | `holes` | In each of `files` files, about `percent` (50) of the pieces of size `piece` (64K) are holes. Only a file of two pieces or more can be one of them |
 | `links` | How many `hard` and `symbolic` links to keep |
@@ -79,19 +85,20 @@ A tree that was begun before quotas has none, so only the first two apply to it.
 **Proved,** where a file doesn't change while it's being read:
 - A file's bytes have a short definition. Creating or growing a file writes each new byte of it outside the holes, at its own offset, and nothing else. A copy writes those same places with what it read there. `wear expected` prints exactly those bytes.
 - Comparing a file reads all of it, misses no wrong byte and blames no right one. The count, the first and last offsets and the two bytes that it reports are exact.
-- A check that finds nothing has seen every entry with the right kind, length, bytes and link, and has found no stray name in any folder that it could list. `check` only ends with the tree intact after such a check, and `run` only with one that came after its last batch. A check only reads the tree.
+- A check that finds nothing has seen every entry with the right kind, length, bytes and link, and has found no stray name in any folder that it could list. `check` only ends with the tree intact after such a check, and `run` only with one that came after its last batch. A check only reads the tree, and no error from reading its entries keeps `check` from a verdict.
 - No file is deleted or copied until its length and all of its bytes have been found right. No operation goes ahead if a difference was found in what it uses. An undo is the exception: it removes or cuts off what the unfinished batch wrote, unread.
+- Such a difference ends the batch, and its report is worked out even if the sync then fails. Otherwise the batch is recorded as finished first, so a kill or lost output during the report leaves nothing to undo.
 
-**Only tested:** that the definition is SplitMix64; that the bytes and the holes on a real disk are the same as in earlier builds; names and paths, which the writer and the check get from the same code; that each step opens the right file, and that a file which ends in a hole gets its full length; link counts; that a healthy tree gets no other false alarm; the histories in a report; and the exit codes.
+**Only tested:** that the definition is SplitMix64; that the bytes and the holes on a real disk are the same as in earlier builds; names and paths, which the writer and the check get from the same code; that each step opens the right file, and that a file which ends in a hole gets its full length; link counts; that a healthy tree gets no other false alarm; the histories in a report; that two commands keep out of each other's way; and the exit codes.
 
 ### Recovery
 **Proved:**
 - Only an operation or an undo changes what's in the tree.
-- An operation starts only once a saved record covers it, and isn't recorded as done until a sync of the tree that came after it has succeeded.
+- An operation starts only once a saved record covers it, and isn't recorded as done until a sync of the whole tree that came after it has succeeded. One that failed isn't recorded as done.
 - A run starts no batch until any unfinished one has been undone, and the whole tree has been checked. The record of that batch stays until its undo has been synced.
 - A batch isn't undone if a check found a difference that it doesn't explain. It never explains wrong bytes, a read error, a wrong kind, a symbolic link that leads elsewhere, a file that has shrunk, or a stray, lost or grown file at a path that it didn't touch.
 - An undo frees before it makes anything, removes only paths that the batch touched, and gives a rewritten file its name only after a sync.
 
-**Only tested:** that the batch's paths are worked out rightly, and so that other people's files are left alone; that strays are found in the folders that it made; that the real tree stays within its allowance, during an undo too; and that a stop, a kill, a power cut or a disk error leads to the same tree, with no false alarm.
+**Only tested:** that the batch's paths are worked out rightly, and so that other people's files are left alone; that strays are found in the folders that it made; that a wrong kind, too great a length or a broken hard link is found under one of its own names; that the real tree stays within its allowance, during an undo too; and that a stop, a kill, a power cut or a disk error leads to the same tree, with no false alarm.
 
 `stet test --thorough` tries every single fault that the simulated disk offers, in three small batches that have each kind of operation between them, and in the undo of a fourth. Several faults together are only sampled. Kills are tested on a real disk too. One of the scripts in test/ needs Python 3.
