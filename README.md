@@ -87,7 +87,7 @@ A tree that was begun before quotas has none, so only the first two apply to it.
 - Comparing a file reads all of it, misses no wrong byte and blames no right one. The count, the first and last offsets and the two bytes that it reports are exact.
 - A check that finds nothing has seen every entry with the right kind, length, bytes and link, and has found no stray name in any folder that it could list. `check` only ends with the tree intact after such a check, and `run` only with one that came after its last batch. A check only reads the tree, and no error from reading its entries keeps `check` from a verdict.
 - No file is deleted or copied until its length and all of its bytes have been found right. No operation goes ahead if a difference was found in what it uses. An undo is the exception: it removes or cuts off what the unfinished batch wrote, unread.
-- Such a difference ends the batch, and its report is worked out even if the sync then fails. Otherwise the batch is recorded as finished first, so a kill or lost output during the report leaves nothing to undo.
+- A batch that finds such a difference is recorded as finished before the report is worked out, so a kill or lost output then leaves nothing to undo. If the sync or that record fails, the report is still worked out.
 
 **Only tested:** that the definition is SplitMix64; that the bytes and the holes on a real disk are the same as in earlier builds; names and paths, which the writer and the check get from the same code; that each step opens the right file, and that a file which ends in a hole gets its full length; link counts; that a healthy tree gets no other false alarm; the histories in a report; that two commands keep out of each other's way; and the exit codes.
 
