@@ -1,0 +1,81 @@
+#!/usr/bin/env python3
+# Asks the kernel how much each command read from the drive, while the whole tree is in memory.
+import json
+import os
+import resource
+import subprocess
+import sys
+from pathlib import Path
+
+# No file is small, so one that came from memory isn't made up for by other reads.
+PROFILE = {
+    "allowance": {"bytes": "64M", "entries": 1000},
+    "files": 20,
+    "folders": 4,
+    "sizes": [{"up_to": "100K", "weight": 0}, {"up_to": "600K", "weight": 1}],
+    "lifetimes": [{"up_to": "1d", "weight": 1}],
+    "depths": [1, 2],
+}
+
+
+def drive_bytes(who):
+    return resource.getrusage(who).ru_inblock * 512
+
+
+def read_from_drive(paths):
+    """Brings these files into memory, and returns how many bytes that took from the drive."""
+    before = drive_bytes(resource.RUSAGE_SELF)
+    for path in paths:
+        path.read_bytes()
+    return drive_bytes(resource.RUSAGE_SELF) - before
+
+
+def has_drive():
+    with open("probe", "wb", buffering=0) as file:
+        file.write(os.urandom(1 << 16))
+        os.fsync(file.fileno())
+        os.posix_fadvise(file.fileno(), 0, 0, os.POSIX_FADV_DONTNEED)
+    return read_from_drive([Path("probe")]) > 0
+
+
+def wear(*arguments):
+    """Runs a command that has to succeed quietly, and returns its output."""
+    done = subprocess.run([os.environ["PROGRAM"], *arguments], capture_output=True, text=True)
+    if (done.returncode, done.stderr) != (0, ""):
+        sys.exit(f"{done}")
+    return done.stdout
+
+
+def files_in(tree):
+    return [path for path in Path(tree).rglob("*") if path.is_file()]
+
+
+def size_of(tree):
+    return sum(path.stat().st_size for path in files_in(tree))
+
+
+def expect_reads(least, command, tree, *options):
+    read_from_drive(files_in(tree))
+    before = drive_bytes(resource.RUSAGE_CHILDREN)
+    wear(command, f"{tree}-state", tree, *options)
+    read = drive_bytes(resource.RUSAGE_CHILDREN) - before
+    if read < least:
+        sys.exit(f"{command} {tree} read {read} bytes from the drive, and should read {least}")
+
+
+def age(tree, seed, operations):
+    wear("init", f"{tree}-state", tree, "--profile=profile.json", f"--seed={seed}")
+    wear("run", f"{tree}-state", tree, f"--ops={operations}")
+
+
+def test_check():
+    age("checked", 1, 100)
+    expect_reads(size_of("checked"), "check", "checked")
+
+
+if not has_drive():
+    Path(os.environ["SKIP_FILE"]).write_text("this folder's reads don't reach a drive")
+    sys.exit()
+
+Path("profile.json").write_text(json.dumps(PROFILE))
+test_check()
