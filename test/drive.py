@@ -73,9 +73,38 @@ def test_check():
     expect_reads(size_of("checked"), "check", "checked")
 
 
+def synced_bytes_checked(log, start, sync_every, check_every):
+    """The synced bytes that a run from operation `start` calls right, going by its log."""
+    sizes, synced, total = {}, {}, 0
+    for number, (_, _, action, path, *rest) in enumerate(map(str.split, log), 1):
+        if number > start and action in ("delete", "copy"):
+            total += synced.get(Path(path).name, 0)
+        if action in ("create", "copy", "grow"):
+            sizes[Path((rest[1] if action == "copy" else path).rstrip(",")).name] = int(rest[-2])
+        if action == "delete":
+            sizes.pop(Path(path).name, None)
+
+        is_checked = number in (start, len(log)) or number > start and number % check_every == 0
+        if is_checked or number % sync_every == 0:
+            synced = dict(sizes)
+        if is_checked:
+            total += sum(sizes.values())
+    return total
+
+
+def test_run(seed, sync_every, check_every):
+    tree = f"run-{seed}"
+    age(tree, seed, 100)
+    log = wear("log", f"{tree}-state", "--ops=400").splitlines()
+    options = "--ops=400", f"--sync-every={sync_every}", f"--check-every={check_every}"
+    expect_reads(synced_bytes_checked(log, 100, sync_every, check_every), "run", tree, *options)
+
+
 if not has_drive():
     Path(os.environ["SKIP_FILE"]).write_text("this folder's reads don't reach a drive")
     sys.exit()
 
 Path("profile.json").write_text(json.dumps(PROFILE))
 test_check()
+for seed, schedule in enumerate([(1, 1000), (5, 1000), (20, 1000), (50, 100), (100, 1000)]):
+    test_run(seed, *schedule)
