@@ -2,7 +2,6 @@
 
 ## Open questions about the spec
 - **When can't the byte allowance hold the target?** Sizes are drawn, so there's no one number. We say that it can't if the target takes more on average, with sizes spread evenly within each class. For the sample that's about 1.3G.
-- **Must a check read the drive itself?** It reads through the page cache, so on a machine with memory to spare, a check of the sample reads 0 bytes from the drive. README.md says how to drop the cache by hand. Stet has no call for that, so doing it in every check would take a child process or Stet's experimental C glue.
 - **Is it all right that a lost file can go unreported after a kill or a power cut?** That's any file that the unfinished batch would have deleted, which the undo writes again. A tree of 20 files that loses them all is then called intact. Recording each deletion before it's done would close the gap, at the cost of two syncs each.
 - **Should a state know its own tree?** An undo removes a file that has a name the batch would have made, and is no longer than it would have been. So if a state that was cut short is run on another tree with the same seed and profile, and that tree's age is within the batch, it's rolled back. A mark on the tree would stop that, but it would be a file or an attribute that the profile didn't ask for.
 - **Does the byte allowance cover the file system's own bookkeeping?** We say no, since that differs by file system, and the operations mustn't. So 50,000 empty files in one folder fit a 4K allowance, and take 1.8M on ext4.
@@ -16,6 +15,7 @@
 5. A healthy drive is never blamed, even after a kill or a power cut, or if its tree was begun by an earlier build.
 6. The tree reaches the target mix and stays there. One that's short of room keeps the target's proportions, however old it gets.
 7. Nothing that the program didn't make is changed or removed.
+8. Synced bytes that wear calls right came from the drive, unless it has warned otherwise.
 
 ## Other rules
 - The byte allowance counts whole 4 KiB blocks: each file's length rounded up, holes included, once however many hard links it has, and one block for each folder and symbolic link. The file system's own bookkeeping, such as a folder that outgrows a block, isn't counted. The entry allowance counts every name below the top of the tree.
@@ -30,6 +30,8 @@
 - A link's lifetime is drawn from its file's class. A hard link goes with its file at the latest, and a symbolic link may be left dangling.
 - A year is 365 days. Files carry simulated dates from 2015-01-01 on, and folders and symbolic links carry real ones.
 - A check compares names, kinds, lengths, bytes, link counts and where links lead. It doesn't compare dates, modes, owners or whether a hole takes up space.
+- Only a file that the open batch made is read from memory. Any other that has unsynced bytes, as after growth, is synced by itself before it's read. If the drive refuses those bytes, the file is reported as one that can't be read.
+- The warning about the cache comes with the first file that it applies to, so a tree that has no bytes gets none.
 - `init` wants an empty tree, so on a fresh file system with a lost+found, name a folder below the top.
 - A run or a check locks its tree as well as its state, unless the drive has no locks. A run refuses a state that's in its tree.
 - The tree is synced every 1,000 operations (`--sync-every`, at most 1,000,000). A batch that's cut short is undone and done again, so the tree is the same, though its place on the drive may not be.

@@ -3,7 +3,7 @@
 Years of wear overnight. `wear` ages a test folder by creating, growing, copying, moving, linking and deleting real files, steers it toward the mix in a profile, and checks that every byte survives. The same seed and profile always give the same operations, and a run can be stopped, killed or lose power, and then carry on.
 
 ## Running it
-Build it with `stet build -o wear`, and put it on your PATH. `tree` goes on the drive under test. `state` holds the model, about 60 bytes an entry, and is best kept on another drive.
+Build it with `stet build -o wear`, which needs a C compiler, `cc`. That also makes a folder, wear.foreign, which has to stay beside the program, so copy both to a folder on your PATH. To run, it needs only Linux and its C library. `tree` goes on the drive under test. `state` holds the model, about 60 bytes an entry, and is best kept on another drive.
 
     wear sample > profile.json
     wear init state tree --profile profile.json --seed 1
@@ -30,9 +30,9 @@ An operation that's marked `(cut short)` was in a batch that didn't finish, so i
 | 3 | A file operation failed, as on a full disk |
 | 4 | `check` found no damage, but the last run was cut short, so the entries that it was changing couldn't all be checked. `wear run state tree --ops 0` undoes that batch, and checks them |
 
-**Reads go through Linux's page cache.** To be sure that a check reads the drive itself, first remount it, or drop the caches, or use a tree that's much larger than memory. This drops just the tree's bytes, and doesn't need root:
+**A file's bytes are read from the drive,** in every whole check and before the file is deleted or copied. Just before it reads a file, wear drops that one file from Linux's page cache, which doesn't need root. Only a file that's been written since the tree's last sync may come from memory, as may names, lengths and links. `--sync-every 1` leaves no such file.
 
-    find tree -type f -exec dd if={} iflag=nocache count=0 status=none \;
+If wear can't get past the cache, it says so once on standard error, and goes on to its usual verdict. That happens on tmpfs, FUSE and ZFS, for a file that another program is reading or has mapped, and for one that you neither own nor may write. It can't see a cache on the far side of the device, such as the drive's own, a virtual machine's host's or a file server's.
 
 **After a kill or a power cut, the loss of a file that the unfinished batch would have deleted isn't reported.** In a small tree that may be every file. For a test of power cuts, `--sync-every 1` narrows it to one.
 
@@ -56,7 +56,7 @@ An operation that's marked `(cut short)` was in a batch that didn't finish, so i
 A tree that was begun by a build from before that rule carries on with that build's operations, so if it's short of room, it still drifts toward small files. Begin a new tree to get the right mix.
 
 ## What's proved, and what isn't
-The proofs are about calls that return, and assume that memory doesn't run out. [src/course.stet](src/course.stet) defines what's true of the model after every operation.
+The proofs are about calls that return. They assume that memory doesn't run out, and that [src/page_cache.c](src/page_cache.c), which runs in wear's own process, changes no file and none of its memory. [src/course.stet](src/course.stet) defines what's true of the model after every operation.
 
 ### Targets and quotas
 A tree's *quota* is what it's steered toward: its target, or the smaller copy of it.
@@ -86,10 +86,11 @@ A tree that was begun before quotas has none, so only the first two apply to it.
 - A file's bytes have a short definition. Creating or growing a file writes each new byte of it outside the holes, at its own offset, and nothing else. A copy writes those same places with what it read there. `wear expected` prints exactly those bytes.
 - Comparing a file reads all of it, misses no wrong byte and blames no right one. The count, the first and last offsets and the two bytes that it reports are exact.
 - A check that finds nothing has seen every entry with the right kind, length, bytes and link, and has found no stray name in any folder that it could list. `check` only ends with the tree intact after such a check, and `run` only with one that came after its last batch. A check only reads the tree, and no error from reading its entries keeps `check` from a verdict.
+- Before a whole check reads any of a file, it has asked for that much of it to be dropped from the cache, and has either been told that it was, or called for the warning. So has the read before a deletion or a copy, unless the file was made in the same batch.
 - No file is deleted or copied until its length and all of its bytes have been found right. No operation goes ahead if a difference was found in what it uses. An undo is the exception: it removes or cuts off what the unfinished batch wrote, unread.
 - A batch that finds such a difference is recorded as finished before the report is worked out, so a kill or lost output then leaves nothing to undo. If the sync or that record fails, the report is still worked out.
 
-**Only tested:** that the definition is SplitMix64; that the bytes and the holes on a real disk are the same as in earlier builds; names and paths, which the writer and the check get from the same code; that each step opens the right file, and that a file which ends in a hole gets its full length; link counts; that a healthy tree gets no other false alarm; the histories in a report; that two commands keep out of each other's way; and the exit codes.
+**Only tested:** that the bytes then do come from the drive, by the kernel's count on ext4; that the warning is printed once, on tmpfs and for a mapped file (its other causes weren't tried); that the definition is SplitMix64; that the bytes and the holes on a real disk are the same as in earlier builds; names and paths, which the writer and the check get from the same code; that each step opens the right file, and that a file which ends in a hole gets its full length; link counts; that a healthy tree gets no other false alarm; the histories in a report; that two commands keep out of each other's way; and the exit codes.
 
 ### Recovery
 **Proved:**
@@ -101,4 +102,4 @@ A tree that was begun before quotas has none, so only the first two apply to it.
 
 **Only tested:** that the batch's paths are worked out rightly, and so that other people's files are left alone; that strays are found in the folders that it made; that a wrong kind, too great a length or a broken hard link is found under one of its own names; that the real tree stays within its allowance, during an undo too; and that a stop, a kill, a power cut or a disk error leads to the same tree, with no false alarm.
 
-`stet test --thorough` tries every single fault that the simulated disk offers, in three small batches that have each kind of operation between them, and in the undo of a fourth. Several faults together are only sampled. Kills are tested on a real disk too. One of the scripts in test/ needs Python 3.
+`stet test --thorough` tries every single fault that the simulated disk offers, in three small batches that have each kind of operation between them, and in the undo of a fourth. Several faults together are only sampled. Kills are tested on a real disk too. Two of the scripts in test/ need Python 3.

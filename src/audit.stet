@@ -6,13 +6,16 @@ import system { FileKind }
 import unix { Metadata }
 import ./contents { Recipe, byte_at }
 import ./differences { Difference, Problem, WrongBytes }
+import ./drive
 import ./inventory { Entry, Id, Inventory, Kind }
 import ./model { Operation }
 import ./names
+import ./page_cache { PageCache }
 import ./steps
 
 pub fn check_tree(top: io.Folder, expected: Inventory) -> List<Difference> {
-  claim never uses files except [files.read]
+  claim never uses files except [files.read, PageCache.evict]
+  claim before io.File.read_exact(file, at, count) { is_past_cache(file, at + count) }
   claim if result.is_empty() {
     every id, _ in expected.entries { was_seen_intact(top, expected, id, :contents) }
   }
@@ -40,6 +43,13 @@ pub fn check_tree(top: io.Folder, expected: Inventory) -> List<Difference> {
 
   found.sort_by(difference => difference.path[..])
   found
+}
+
+// Whether the cache was last bypassed for this file, at least as far as `end`.
+spec fn is_past_cache(file: io.File, end: Int) -> Bool {
+  last drive.bypass_cache(bypassed, _, size) returned _
+    and bypassed.name == file.name
+    and end <= size
 }
 
 spec fn is_folder(expected: Inventory, id: Id) -> Bool {
@@ -110,15 +120,23 @@ fn check_folder(
 }
 
 // Checks what an operation is about to use. A deletion would destroy the evidence of damage, and a
-// copy would spread it, so those read every byte.
+// copy would spread it, so those read every byte. The tree was last synced after operation
+// `synced`.
 pub fn check_operands(
   top: io.Folder,
   expected: Inventory,
   operation: Operation,
+  synced: Id,
 ) -> List<Difference> {
-  claim never uses files except [files.read]
+  claim never uses files except [files.read, PageCache.evict]
   claim if result.is_empty() and operation.action is :remove(id) | :copy_file(id, _) {
     was_seen_intact(top, expected, id, :contents)
+  }
+
+  // Only a file that was made after that sync may come from memory.
+  claim before io.File.read_exact(file, at, count) {
+    is_past_cache(file, at + count)
+      or operation.action is :remove(id) | :copy_file(id, _) and id > synced
   }
 
   claim if result.is_empty()
@@ -131,10 +149,10 @@ pub fn check_operands(
   operands: List<(Id, Extent)> = match operation.action {
     :add(Entry { kind: :hard_link(file), folder, .. }) => [(file, :metadata), (folder, :metadata)]
     :add(entry) => [(entry.folder, :metadata)]
-    :copy_file(source, entry) => [(source, :contents), (entry.folder, :metadata)]
+    :copy_file(source, entry) => [(source, all_of(source, synced)), (entry.folder, :metadata)]
     :grow(file, _) => [(file, :metadata)]
     :move(file, folder) => [(file, :metadata), (folder, :metadata)]
-    :remove(id) => [(id, :contents)]
+    :remove(id) => [(id, all_of(id, synced))]
   }
 
   // A file's hard links are deleted before it is.
@@ -212,7 +230,14 @@ pub fn check_unknown_folder(top: io.Folder, path: Str) -> List<Difference> {
   listed.map(name => Difference { path: names.join(path, name), problem: :unexpected })
 }
 
-pub type Extent = metadata | contents
+// `contents` come from the drive, and `cached_contents` may come from memory.
+pub type Extent = metadata | cached_contents | contents
+
+// A file that's newer than the last sync needn't be on the drive yet, and putting it there would
+// cost a sync for each deletion. An older one has synced bytes, even if it has grown since.
+fn all_of(id: Id, synced: Id) -> Extent {
+  if id > synced { :cached_contents } else { :contents }
+}
 
 // Whether the disk has been asked about an entry, and has given the answers that it should. The top
 // of the tree isn't an entry.
@@ -284,9 +309,9 @@ fn find_problems(
       if found.size != file.recipe.size { problems.push(:wrong_size(found.size, file.recipe.size)) }
       if extent is :metadata { return }
       shared_part = Recipe { ..file.recipe, size: min(found.size, file.recipe.size) }
-      if compare_contents(top.open(path), shared_part) is some(wrong) {
-        problems.push(:wrong_bytes(wrong))
-      }
+      opened = top.open(path)
+      if extent is :contents { drive.bypass_cache(opened, found, shared_part.size) }
+      if compare_contents(opened, shared_part) is some(wrong) { problems.push(:wrong_bytes(wrong)) }
     }
     :hard_link(file) => {
       original = file_details.metadata_in(top, expected.path(file))

@@ -1,11 +1,11 @@
 import system { FakeDisk }
 import ./contents { HolePattern }
-import ./fixtures { model_of, small_profile }
+import ./fixtures { FakeCache, model_of, small_profile }
 import ./planner
 import ./steps
 import ./tree
 
-with Fs, Disk, FileInfo, FileControl = FakeDisk.new()
+with Fs, Disk, FileInfo, FileControl = FakeDisk.new(), PageCache = FakeCache {}
 
 type Aged { top: io.Folder, expected: Inventory }
 
@@ -111,7 +111,7 @@ test "a symbolic link that points elsewhere is found" {
   expect sample.check() is [Difference { problem: :wrong_link_text("elsewhere", _), .. }]
 }
 
-test "damage is found before the operation that would destroy or copy it" (seed: u64) {
+test "damage is found before the operation that would destroy or copy it" (seed: u64, synced: u8) {
   top = io.Folder.open_or_create("tree")
   var model = model_of(seed, small_profile())
   for _ in 0..150 {
@@ -122,11 +122,12 @@ test "damage is found before the operation that would destroy or copy it" (seed:
         and file.recipe.size > 0 {
       path = model.inventory.path(id)
       flip_last_bit(top, path)
-      expect check_operands(top, model.inventory, operation).map(found => found.path) == [path]
+      expect check_operands(top, model.inventory, operation, synced).map(found => found.path)
+        == [path]
       flip_last_bit(top, path)
     }
 
-    expect check_operands(top, model.inventory, operation) == []
+    expect check_operands(top, model.inventory, operation, synced) == []
     tree.perform(top, step)
     model.apply(operation)
   }
@@ -141,7 +142,7 @@ test "a wrong link count is found before its file is deleted" {
   path = sample.expected.path(id)
   file_details.make_hard_link_in(io.Folder.open_to_edit("."), "tree/{path}", "outside")
   deletion = Operation { number: 1000, time: 10, action: :remove(id) }
-  expect check_operands(sample.top, sample.expected, deletion)
+  expect check_operands(sample.top, sample.expected, deletion, 0)
     == [Difference { path, problem: :wrong_link_count(2, 1) }]
 }
 
@@ -174,7 +175,7 @@ test "all that a check would find in a file is found before the file is deleted"
         and operation.action is :remove(id)
         and model.inventory.entries[id].kind is :file(_) {
       each(Harm.all).do_to(top, model.inventory.path(id))
-      expect check_operands(top, model.inventory, operation) == check_tree(top, model.inventory)
+      expect check_operands(top, model.inventory, operation, 0) == check_tree(top, model.inventory)
       return
     }
 
@@ -192,7 +193,7 @@ test "a stray is found before an operation takes its name" {
   top = io.Folder.open_or_create("tree")
   model = model_of(1, small_profile())
   top.make_folders("archive-1")
-  expect check_operands(top, model.inventory, planner.next_operation(model))
+  expect check_operands(top, model.inventory, planner.next_operation(model), 0)
     == [Difference { path: "archive-1", problem: :unexpected }]
 }
 
@@ -202,4 +203,27 @@ test "a read error is a difference, and the check goes on" {
   Disk.read_at.answer_next(:failed(:other))
   problems = sample.check().map(found => found.problem)
   expect problems.size == 2 and problems.has(:unreadable(:other)) and problems.has(:unexpected)
+}
+
+test "a deletion or a copy goes to the drive for just the files that have synced bytes" (
+  seed: u64,
+  synced: u8,
+) {
+  top = io.Folder.open_or_create("tree")
+  var model = model_of(seed, small_profile()), wanted = List<(Text, Int)>()
+  for _ in 0..150 {
+    operation = planner.next_operation(model)
+    if operation.action is :remove(id) | :copy_file(id, _)
+        and id <= synced
+        and model.inventory.entries[id].kind is :file(file)
+        and file.recipe.size > 0 {
+      wanted.push(("tree/{model.inventory.path(id)}", file.recipe.size))
+    }
+
+    expect check_operands(top, model.inventory, operation, synced) == []
+    tree.perform(top, steps.of(operation, model.inventory))
+    model.apply(operation)
+  }
+
+  expect PageCache.evict.calls.map(call => (call.args.path.utf8_lossy(), call.args.size)) == wanted
 }

@@ -1,9 +1,18 @@
-// A profile that's small enough to churn quickly, for the tests of several modules.
+// What the tests of several modules share.
 import ./model { Model }
+import ./page_cache { Eviction, PageCache }
 import ./profile
 import ./quota
 import ./target
 
+// The simulated disk has no cache that C could reach. test/drive.py tries the real one.
+pub shared type FakeCache { pub answer: Eviction = :done }
+
+pub FakeCache is PageCache {
+  fn evict(self, _path: [u8], _device: Int, _inode: Int, _size: Int) -> Eviction { @answer }
+}
+
+// This is small enough to churn quickly.
 pub fn small_profile(bytes: Int = 1 << 20, entries: Int = 100) -> Text {
   """
     \{

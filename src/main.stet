@@ -8,6 +8,7 @@ import ./history
 import ./inventory { Id }
 import ./model { Model }
 import ./names
+import ./page_cache { PageCache }
 import ./profile { InvalidProfile }
 import ./quota
 import ./recovery
@@ -55,6 +56,7 @@ Init is cli.Cli { profile as "--profile FILE" }
 // change.
 claim never uses files except [
   files.read,
+  PageCache.evict,
   runner.carry_out,
   recovery.Batch.undo,
   io.Folder.sync_tree,

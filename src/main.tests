@@ -6,7 +6,9 @@ import server/scenarios {
   remove_file, run_command, start_command, wait, write_file,
 }
 import system { FakeDisk }
-import ./fixtures { small_profile }
+import ./fixtures { FakeCache, small_profile }
+
+with PageCache = FakeCache {}
 
 const init_command = "init state tree --profile small.json --seed 7"
 
@@ -309,6 +311,40 @@ test "a run checks first, at every interval, and last" with scenarios {
     lines = succeeds_with("run state tree --ops 120 --check-every 50 --sync-every 15")
     expect lines.lines().map(line => copy line.cut(',').0)
       == [30, 50, 100, 120].map(count => "intact at operation {count}")
+  })
+}
+
+const cache_warning =
+  "wear: can't get past the cache, so some bytes may be checked in memory, and not on a drive\n"
+
+test "a command that can't get past the cache says so once, and gives its usual verdict"
+    with scenarios {
+  on_machine(() => {
+    _ = succeeds_with(init_command)
+    PageCache.answer = :unconfirmed
+    for command in ["run state tree --ops 200 --check-every 50", "check state tree"] {
+      result = run_command(command)
+      expect result.exit_code == 0 and result.stderr == cache_warning
+      expect result.stdout.contains("intact at operation 200, ")
+    }
+
+    (path, _, contents) = lone_file()
+    write_file("tree/{path}", [~contents[0]] + contents[1..])
+    result = run_command("check state tree")
+    expect result.exit_code == 1 and result.stderr == cache_warning
+    expect result.stdout.starts_with("{path} has 1 wrong byte")
+  })
+}
+
+test "a write that the drive loses while a file is put out of memory is a difference"
+    with scenarios {
+  on_machine(() => {
+    _ = succeeds_with(init_command)
+    _ = succeeds_with("run state tree --ops 20")
+    PageCache.evict.answer_next(:write_failed)
+    result = run_command("check state tree")
+    expect result.exit_code == 1 and result.stdout.contains(" can't be read: ")
+    expect result.stdout.ends_with("\n1 difference after operation 20\n")
   })
 }
 

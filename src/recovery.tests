@@ -1,8 +1,9 @@
 import system { FakeDisk }
 import ./audit
-import ./fixtures { model_of, old_model_of, small_profile }
+import ./fixtures { FakeCache, model_of, old_model_of, small_profile }
+import ./page_cache { PageCache }
 
-with Fs, Disk, FileInfo, FileControl = FakeDisk.new()
+with Fs, Disk, FileInfo, FileControl = FakeDisk.new(), PageCache = FakeCache {}
 
 const max_bytes = 16 * 4096
 const max_entries = 13

@@ -8,6 +8,7 @@ import ./differences { Difference }
 import ./history
 import ./inventory { Id }
 import ./model { Model, Operation }
+import ./page_cache { PageCache }
 import ./planner
 import ./recovery { Batch }
 import ./state { Progress, State }
@@ -104,7 +105,7 @@ spec fn is_freshly_checked() -> Bool {
 
 // Checks the whole tree, and prints the result.
 pub fn check(top: io.Folder, saved: State) -> Outcome {
-  claim never uses files except [files.read]
+  claim never uses files except [files.read, PageCache.evict]
   claim if succeeds and result is :intact { check_settled(top, saved.model) returned :intact }
 
   // Its report goes through every operation that may have touched the tree.
@@ -199,15 +200,18 @@ fn run_batch(
   signals: SignalQueue,
 ) -> Outcome {
   // No operation starts before the batch is recorded, or after the tree has been synced.
-  claim before carry_out(_, _, _) {
+  claim before carry_out(_, _, _, _) {
     state.save_progress returned _ and io.Folder.sync_tree never called
   }
 
   // The record covers each operation that starts, so an undo knows of all that may have been done.
-  claim before carry_out(_, _, operation) {
+  claim before carry_out(_, _, operation, _) {
     last state.save_progress(_, progress) returned _
       and progress.done < operation.number <= progress.begun
   }
+
+  // Every file from before the batch is taken to be on the drive, and so is read from there.
+  claim before audit.check_operands(_, _, _, synced) { synced == old model.operations }
 
   // No operation is recorded as done until a sync of the whole tree has succeeded.
   claim before state.save_progress(_, progress) {
@@ -237,15 +241,16 @@ fn run_batch(
     every audit.check_operands returned found { found.is_empty() }
   }
 
-  last = schedule.batch_end(model.operations)
-  state.save_progress(state_folder, Progress { done: model.operations, begun: last })
+  done = model.operations
+  last = schedule.batch_end(done)
+  state.save_progress(state_folder, Progress { done, begun: last })
   var found = List<Difference>(), signal: SignalKind? = none
   while model.operations < last and found.is_empty() and signal is none {
     invariant every audit.check_operands returned seen { seen.is_empty() or seen == found }
 
     operation = planner.next_operation(model)
     if not schedule.includes(operation) { break }
-    found = carry_out(top, edit model, operation)
+    found = carry_out(top, edit model, operation, done)
     signal = signals.next(wait: 0s)
   }
 
@@ -264,12 +269,17 @@ fn close_batch(state_folder: Path, top: io.Folder, done: Id) {
 }
 
 // Returns any differences that kept the operation from going ahead.
-fn carry_out(top: io.Folder, edit model: Model, operation: Operation) -> List<Difference> {
+fn carry_out(
+  top: io.Folder,
+  edit model: Model,
+  operation: Operation,
+  synced: Id,
+) -> List<Difference> {
   proved require not is_on_course(model) or keeps_course(model, operation.action)
 
   claim model.operations >= old model.operations
 
-  claim never uses files except [files.read, tree.perform]
+  claim never uses files except [files.read, PageCache.evict, tree.perform]
 
   // No operation goes ahead if a difference was found in what it uses.
   claim before tree.perform(_, _) { last audit.check_operands(_, _, operation) returned [] }
@@ -286,7 +296,7 @@ fn carry_out(top: io.Folder, edit model: Model, operation: Operation) -> List<Di
   // The model takes each operation before the disk does, since it enforces the allowance.
   claim before tree.perform(_, _) { Model.apply(_, operation) returned _ }
 
-  found = audit.check_operands(top, model.inventory, operation)
+  found = audit.check_operands(top, model.inventory, operation, synced)
   if not found.is_empty() { return found }
   step = steps.of(operation, model.inventory)
   model.apply(operation)

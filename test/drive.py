@@ -1,10 +1,12 @@
 #!/usr/bin/env python3
 # Asks the kernel how much each command read from the drive, while the whole tree is in memory.
 import json
+import mmap
 import os
 import resource
 import subprocess
 import sys
+import tempfile
 from pathlib import Path
 
 # No file is small, so one that came from memory isn't made up for by other reads.
@@ -16,6 +18,10 @@ PROFILE = {
     "lifetimes": [{"up_to": "1d", "weight": 1}],
     "depths": [1, 2],
 }
+
+WARNING = (
+    "wear: can't get past the cache, so some bytes may be checked in memory, and not on a drive\n"
+)
 
 
 def drive_bytes(who):
@@ -38,10 +44,10 @@ def has_drive():
     return read_from_drive([Path("probe")]) > 0
 
 
-def wear(*arguments):
-    """Runs a command that has to succeed quietly, and returns its output."""
+def wear(*arguments, stderr=""):
+    """Runs a command that has to succeed, and returns its output."""
     done = subprocess.run([os.environ["PROGRAM"], *arguments], capture_output=True, text=True)
-    if (done.returncode, done.stderr) != (0, ""):
+    if (done.returncode, done.stderr) != (0, stderr):
         sys.exit(f"{done}")
     return done.stdout
 
@@ -71,6 +77,40 @@ def age(tree, seed, operations):
 def test_check():
     age("checked", 1, 100)
     expect_reads(size_of("checked"), "check", "checked")
+
+
+def test_unsynced_files():
+    tree = os.fsdecode(b"not UTF-8 \xff")
+    age(tree, 1, 100)
+    for path in files_in(tree):
+        with open(path, "r+b") as file:
+            os.pwrite(file.fileno(), file.read(), 0)
+    expect_reads(size_of(tree), "check", tree)
+
+
+def test_other_files():
+    other = Path("other")
+    with open(other, "wb", buffering=0) as file:
+        file.write(os.urandom(1 << 20))
+        os.fsync(file.fileno())
+    age("beside", 1, 100)
+    if read_from_drive([other]) > 0:
+        sys.exit("a file outside the tree was put out of memory")
+
+
+def test_page_held_in_memory():
+    age("held", 1, 100)
+    with open(files_in("held")[0], "rb") as file:
+        with mmap.mmap(file.fileno(), 0, prot=mmap.PROT_READ) as view:
+            view[-1]  # Linux doesn't drop a page that a program has mapped and touched.
+            wear("check", "held-state", "held", stderr=WARNING)
+
+
+def test_no_drive():
+    with tempfile.TemporaryDirectory(dir="/dev/shm") as tree:
+        wear("init", "memory-state", tree, "--profile=profile.json", "--seed=1")
+        wear("run", "memory-state", tree, "--ops=100", "--check-every=30", stderr=WARNING)
+        wear("check", "memory-state", tree, stderr=WARNING)
 
 
 def synced_bytes_checked(log, start, sync_every, check_every):
@@ -106,5 +146,9 @@ if not has_drive():
 
 Path("profile.json").write_text(json.dumps(PROFILE))
 test_check()
+test_unsynced_files()
+test_other_files()
+test_page_held_in_memory()
+test_no_drive()
 for seed, schedule in enumerate([(1, 1000), (5, 1000), (20, 1000), (50, 100), (100, 1000)]):
     test_run(seed, *schedule)

@@ -1,0 +1,38 @@
+// Makes a read reach the drive, or else tells the user that it may not have.
+import io
+import system
+import unix { Metadata }
+import ./page_cache { PageCache }
+
+// Call this just before reading a file's first `size` bytes. `found` is the file's metadata.
+pub fn bypass_cache(file: io.File, found: Metadata, size: Int) {
+  claim if succeeds and size > 0 {
+    PageCache.evict(size: size) returned :done or CacheWarning.give called
+  }
+
+  if size <= 0 { return }
+  match PageCache.evict(system.raw_name_bytes(file.name), found.device, found.inode, size) {
+    :done => {}
+    :unconfirmed => CacheWarning.give()
+    // Linux reports a lost write only once, so the tree's sync may never hear of this one.
+    :write_failed => fail file.error(:other)
+  }
+}
+
+port CacheWarning {
+  give()
+}
+
+type WarnOnce { is_given: Bool = false }
+
+WarnOnce is CacheWarning {
+  fn give(edit self) {
+    if @is_given { return }
+    @is_given = true
+    io.print_error(
+      "wear: can't get past the cache, so some bytes may be checked in memory, and not on a drive"
+    )
+  }
+}
+
+default CacheWarning = WarnOnce {}
