@@ -652,3 +652,45 @@ test "damage that a run has found is still there to report, if the run's output 
       and result.stdout.contains("{names.last_name(path)} has 1 wrong byte at offsets 0 to 0")
   })
 }
+
+// This tree has enough files for its sync to be a call of its own, which a test can have fail.
+fn init_wide(seed: u64) {
+  write_file("wide.json", small_profile().replace(`"files": 12`, `"files": 40`))
+  _ = succeeds_with("init state tree --profile wide.json --seed {seed}")
+}
+
+fn fail_tree_sync() { FileControl.sync_filesystem.answer_next(:failed(:other)) }
+
+// Starts a run's first batch, and pauses it once a file that it made has had a bit flipped.
+fn start_damaged_run() -> (scenarios.HostProcess, Text) {
+  init_wide(7)
+  process = start_command("run state tree")
+  wait(600ms)
+  process.signal(:stop)
+  (path, _, contents) = lone_file()
+  write_file("tree/{path}", [contents[0] ^ 1] + contents[1..])
+  (process, "{names.last_name(path)} has 1 wrong byte at offsets 0 to 0")
+}
+
+const not_synced = "found in a batch that couldn't be synced"
+
+test "damage in a batch that can't be synced is reported by every later run and check"
+    with scenarios {
+  on_machine(() => {
+    (process, complaint) = start_damaged_run()
+    fail_tree_sync()
+    process.signal(:cont)
+    expect process.wait_for_exit(1h) == 1 and process.stdout().contains(complaint)
+    expect process.stderr() == "wear: {io.error("tree", :other)}\n"
+
+    evidence = snapshot()
+    for command in ["check state tree", "run state tree --ops 0", "run state tree"] {
+      result = run_command(command)
+      expect result.exit_code == 1 and result.stdout.starts_with(process.stdout())
+      expect result.stdout.contains(not_synced) and snapshot() == evidence
+    }
+
+    expect succeeds_with("status state").starts_with("seed 7, operation 0, ")
+    expect succeeds_with("log state --ops 5").lines().size == 5
+  })
+}
