@@ -694,3 +694,23 @@ test "damage in a batch that can't be synced is reported by every later run and 
     expect succeeds_with("log state --ops 5").lines().size == 5
   })
 }
+
+test "no later run erases damage that was reported, whatever else went wrong" with scenarios {
+  set_time_limit(120s)
+  on_machine(() => {
+    (process, complaint) = start_damaged_run()
+    if each(false, true) { fail_tree_sync() }
+    simulate(() => {
+      process.signal(:cont)
+      _ = process.wait_for_exit(1h)
+    })
+
+    // Whatever has been reported by now has to outlast a power cut.
+    reports = process.stdout() + run_command("check state tree").stdout
+    if not reports.contains(complaint) or process.stderr().contains("state/progress") { return }
+    power_loss()
+    evidence = snapshot()
+    result = run_command("run state tree --ops 0")
+    expect result.exit_code == 1 and snapshot() == evidence
+  })
+}

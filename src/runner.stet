@@ -228,7 +228,6 @@ fn run_batch(
   // report is worked out, which takes long and may never be printed.
   claim before differences.report(_, _) {
     (last state.save_progress(_, progress) returned _ and progress.done == progress.begun)
-      or io.Folder.sync_tree failed _
       or state.save_progress failed _
   }
 
