@@ -16,11 +16,13 @@
 6. The tree reaches the target mix and stays there. One that's short of room keeps the target's proportions, however old it gets.
 7. Nothing that the program didn't make is changed or removed.
 8. Synced bytes that wear calls right came from the drive, unless it has warned otherwise.
+9. No later run erases damage that was reported, so long as the state could be written.
 
 ## Other rules
 - The byte allowance counts whole 4 KiB blocks: each file's length rounded up, holes included, once however many hard links it has, and one block for each folder and symbolic link. The file system's own bookkeeping, such as a folder that outgrows a block, isn't counted. The entry allowance counts every name below the top of the tree.
 - The lifetimes describe the files that exist, not the files that are made. Short-lived files are replaced more often, so they're most of the operations.
-- After a difference is found, a run stops and repairs nothing, so that the evidence is kept. But if the sync after that fails, the batch is unfinished, and the next run may undo the evidence with it.
+- After a difference is found, a run stops and repairs nothing, so that the evidence is kept. It exits with 1 even if the tree or the state then can't be written.
+- A batch also counts as one that couldn't be synced if its run was killed, or couldn't write the state, between recording the damage and recording the sync. Mending the files doesn't clear that, and it's reported even if the tree is gone. `status` and `log` go up to the batch before it.
 - A profile is refused for its allowance only if that can't hold its folders and one file of its largest class.
 - A smaller copy of the target is rounded to whole files, so a class whose share is under one file may get none. It has at least one file. If that file's share of the links doesn't fit, both kinds are cut alike.
 - A file is made smaller within its class if it would take room that the rest of the mix needs. A smaller copy that fills three quarters of the bytes on average is kept at least that full, by making a file larger within its class.

@@ -22,10 +22,12 @@ A run checks the whole tree when it starts, every 100,000 operations (`--check-e
 
 An operation that's marked `(cut short)` was in a batch that didn't finish, so it may not have been done.
 
+**If the tree can't be synced after a run finds damage,** the run gives that error on standard error, and keeps its report in the state. Every later `run` or `check` with that state repeats the report, lists any other differences, and exits with 1, without changing the tree. `status` and `log` still work, but to age a tree again, begin a new one. If the state can't be written either, the report is still printed, but keep it: the next run may undo the batch, and the evidence with it.
+
 | Exit code | Meaning |
 |-|-|
 | 0 | Done, and no difference was found |
-| 1 | The tree differs from the model |
+| 1 | The tree differs from the model, or was found to in a batch that couldn't be synced |
 | 2 | A bad command line or profile, the state is missing or damaged, or the state or the tree is in use |
 | 3 | A file operation failed, as on a full disk |
 | 4 | `check` found no damage, but the last run was cut short, so the entries that it was changing couldn't all be checked. `wear run state tree --ops 0` undoes that batch, and checks them |
@@ -88,9 +90,10 @@ A tree that was begun before quotas has none, so only the first two apply to it.
 - A check that finds nothing has seen every entry with the right kind, length, bytes and link, and has found no stray name in any folder that it could list. `check` only ends with the tree intact after such a check, and `run` only with one that came after its last batch. A check only reads the tree, and no error from reading its entries keeps `check` from a verdict.
 - Before a whole check reads any of a file, it has asked for that much of it to be dropped from the cache, and has either been told that it was, or called for the warning. So has the read before a deletion or a copy, unless the file was made in the same batch.
 - No file is deleted or copied until its length and all of its bytes have been found right. No operation goes ahead if a difference was found in what it uses. An undo is the exception: it removes or cuts off what the unfinished batch wrote, unread.
-- A batch that finds such a difference is recorded as finished before the report is worked out, so a kill or lost output then leaves nothing to undo. If the sync or that record fails, the report is still worked out.
+- A batch that finds such a difference saves it in the state, or fails to, before the report is worked out, and drops that record only once the tree has been synced and there's nothing to undo. Whatever fails, the report is still worked out, and the batch ends as damaged unless that can't be printed.
+- While the state has such a record, no run undoes anything or starts a batch.
 
-**Only tested:** that the bytes then do come from the drive, by the kernel's count on ext4; that the warning is printed once, on tmpfs and for a mapped file (its other causes weren't tried); that the definition is SplitMix64; that the bytes and the holes on a real disk are the same as in earlier builds; names and paths, which the writer and the check get from the same code; that each step opens the right file, and that a file which ends in a hole gets its full length; link counts; that a healthy tree gets no other false alarm; the histories in a report; that two commands keep out of each other's way; and the exit codes.
+**Only tested:** that the bytes then do come from the drive, by the kernel's count on ext4; that the warning is printed once, on tmpfs and for a mapped file (its other causes weren't tried); that the definition is SplitMix64; that the bytes and the holes on a real disk are the same as in earlier builds; names and paths, which the writer and the check get from the same code; that each step opens the right file, and that a file which ends in a hole gets its full length; link counts; that a healthy tree gets no other false alarm; the histories in a report; that recorded damage reads back, and is reported again; that two commands keep out of each other's way; and the exit codes.
 
 ### Recovery
 **Proved:**

@@ -37,16 +37,33 @@ fn Problem.describe(self) -> Text {
   }
 }
 
+// A difference in words, which is how it's saved.
+pub data Finding { path: Text, complaint: Text }
+
+pub fn Difference.finding(self) -> Finding {
+  Finding { path: @path, complaint: @problem.describe() }
+}
+
+pub fn findings(found: [Difference]) -> List<Finding> {
+  claim result.size == found.size and every at, finding in result { finding.path == found[at].path }
+
+  found.map(difference => difference.finding())
+}
+
 // Lists each difference, with the operations up to `begun` that touched its file.
 pub fn report(model: Model, found: [Difference], begun: Id) -> Text {
-  paths = found.map(difference => difference.path)
+  report_findings(model, findings(found), begun)
+}
+
+pub fn report_findings(model: Model, found: [Finding], begun: Id) -> Text {
+  paths = found.map(finding => finding.path)
   histories = history.of(model, begun, paths, mark: " (cut short)")
   var text = ""
-  for difference in found {
+  for finding in found {
     // A stray name or a link's text may hold anything.
-    shown = if difference.path.is_empty() { "." } else { difference.path }
-    text.add(printf.replace_control_chars("{shown} {difference.problem.describe()}") + "\n")
-    for line in histories[difference.path] { text.add("    {line}\n") }
+    shown = if finding.path.is_empty() { "." } else { finding.path }
+    text.add(printf.replace_control_chars("{shown} {finding.complaint}") + "\n")
+    for line in histories[finding.path] { text.add("    {line}\n") }
   }
 
   text + "{found.size.with_noun("difference", "differences")} after operation {model.operations}\n"

@@ -67,6 +67,7 @@ claim never uses files except [
   state.lock,
   state.save_progress,
   state.save_model,
+  state.sync,
 ]
 
 // A command that can't be carried out as it was given.
@@ -122,9 +123,10 @@ fn init(state_folder: Path, tree: Path, options: Init) {
 }
 
 fn run(state_folder: Path, tree: Path, options: RunOptions) -> Outcome {
-  refuse_overlap(state_folder, tree)
   _state_lock = state.lock(state_folder, :to_change)
   saved = state.load(state_folder)
+  if saved.has_unsynced_damage() { return report_unsynced_damage(state_folder, tree, saved) }
+  refuse_overlap(state_folder, tree)
   schedule = Schedule {
     last_operation: options.ops else Int.max_value(),
     last_time: options.age?.seconds else Int.max_value(),
@@ -139,9 +141,35 @@ fn run(state_folder: Path, tree: Path, options: RunOptions) -> Outcome {
 
 fn check(state_folder: Path, tree: Path) -> Outcome {
   _state_lock = state.lock(state_folder, :to_read)
+  saved = state.load(state_folder)
+  if saved.has_unsynced_damage() { return report_unsynced_damage(state_folder, tree, saved) }
   top = io.Folder.open_to_read(tree)
   _tree_lock = lock_tree(top, :to_read)
-  runner.check(top, state.load(state_folder))
+  runner.check(top, saved)
+}
+
+// The verdict doesn't depend on the tree, whose drive may be gone by now.
+fn report_unsynced_damage(state_folder: Path, tree: Path, saved: state.State) -> Outcome {
+  claim never uses files except [files.read, PageCache.evict, io.Folder.lock, state.sync]
+  claim if succeeds { result is :damaged } else { io.write_stdout failed _ }
+
+  // What's reported has to outlast a power cut.
+  state.sync(state_folder) catch e { io.print_error("wear: {e}") }
+  runner.repeat_report(saved)
+  look_for_other_damage(tree, saved) catch e {
+    match e {
+      Refusal(refusal) => io.print_error("wear: {refusal.reason}")
+      io.Error(error) => io.print_error("wear: {error}")
+    }
+  }
+
+  :damaged
+}
+
+fn look_for_other_damage(tree: Path, saved: state.State) {
+  top = io.Folder.open_to_read(tree)
+  _tree_lock = lock_tree(top, :to_read)
+  runner.report_other_damage(top, saved)
 }
 
 // Keeps out a command that has another state for this tree. A drive with no locks can still be

@@ -672,7 +672,11 @@ fn start_damaged_run() -> (scenarios.HostProcess, Text) {
   (process, "{names.last_name(path)} has 1 wrong byte at offsets 0 to 0")
 }
 
-const not_synced = "found in a batch that couldn't be synced"
+// What later commands print, after this run found damage and couldn't sync.
+fn repeated(process: scenarios.HostProcess) -> Text {
+  (_, some(printed)) = process.stdout().cut('\n') else panic("a run begins with a check")
+  printed + "this was found in a batch that couldn't be synced, so the tree is kept as it is\n"
+}
 
 test "damage in a batch that can't be synced is reported by every later run and check"
     with scenarios {
@@ -685,13 +689,71 @@ test "damage in a batch that can't be synced is reported by every later run and 
 
     evidence = snapshot()
     for command in ["check state tree", "run state tree --ops 0", "run state tree"] {
-      result = run_command(command)
-      expect result.exit_code == 1 and result.stdout.starts_with(process.stdout())
-      expect result.stdout.contains(not_synced) and snapshot() == evidence
+      expect run_command(command) == CommandResult { exit_code: 1, stdout: repeated(process) }
+      expect snapshot() == evidence
     }
 
     expect succeeds_with("status state").starts_with("seed 7, operation 0, ")
     expect succeeds_with("log state --ops 5").lines().size == 5
+  })
+}
+
+test "damage in a batch that can't be synced is reported once the tree is gone" with scenarios {
+  on_machine(() => {
+    (process, _) = start_damaged_run()
+    fail_tree_sync()
+    process.signal(:cont)
+    expect process.wait_for_exit(1h) == 1
+    main_host().run_function(() => io.remove_tree("tree") catch e { panic("{e}") })
+    expect run_command(each("check state tree", "run state tree")) == CommandResult {
+      exit_code: 1,
+      stdout: repeated(process),
+      stderr: "wear: {io.error("tree", :missing)}\n",
+    }
+  })
+}
+
+test "damage in a batch that can't be synced is listed once, and doesn't hide other damage"
+    with scenarios {
+  on_machine(() => {
+    init_wide(7)
+    _ = succeeds_with("run state tree --ops 100")
+    (path, _, contents) = lone_file()
+    process = start_command("run state tree")
+    while not is_cut_short() { wait(10ms) }
+    process.signal(:stop)
+    write_file("tree/{path}", [~contents[0]] + contents[1..])
+    fail_tree_sync()
+    process.signal(:cont)
+    expect process.wait_for_exit(1h) == 1
+
+    write_file("tree/stray", "")
+    expect run_command(each("check state tree", "run state tree")) == CommandResult {
+      exit_code: 1,
+      stdout: repeated(process) + "stray shouldn't exist\n1 difference after operation 100\n",
+    }
+  })
+}
+
+test "damage is reported if neither the tree nor the state can be written" with scenarios {
+  on_machine(() => {
+    (process, complaint) = start_damaged_run()
+    fail_tree_sync()
+    main_host().edit_disk((edit disk) => disk.denied = ["state", "state/progress"])
+    process.signal(:cont)
+    expect process.wait_for_exit(1h) == 1 and process.stdout().contains(complaint)
+    expect process.stderr().lines() is [unrecorded, unsynced]
+      and unrecorded.starts_with("wear: the damage couldn't be recorded: ")
+      and unsynced == "wear: {io.error("tree", :other)}"
+  })
+}
+
+test "a failed sync with no damage stops a run, and the next one carries on" with scenarios {
+  on_machine(() => {
+    init_wide(7)
+    fail_tree_sync()
+    expect run_command("run state tree --ops 100").exit_code == 3
+    expect succeeds_with("run state tree --ops 100").starts_with("undid operations 1 to 100, ")
   })
 }
 

@@ -4,7 +4,7 @@ import sockets { SignalQueue }
 import unix { SignalKind }
 import ./audit
 import ./course { is_on_course, keeps_course }
-import ./differences { Difference }
+import ./differences { Difference, findings }
 import ./history
 import ./inventory { Id }
 import ./model { Model, Operation }
@@ -50,6 +50,8 @@ pub type Outcome =
 // Checks the whole tree first, at regular intervals, and last. It stops at the first sign of
 // damage.
 pub fn run(state_folder: Path, top: io.Folder, take saved: State, schedule: Schedule) -> Outcome {
+  proved require not saved.has_unsynced_damage()
+
   // No batch starts until one that was cut short has been undone, and the whole tree checked.
   claim before run_batch(_, _, _, _, _) {
     check_settled returned :intact
@@ -105,6 +107,7 @@ spec fn is_freshly_checked() -> Bool {
 
 // Checks the whole tree, and prints the result.
 pub fn check(top: io.Folder, saved: State) -> Outcome {
+  proved require not saved.has_unsynced_damage()
   claim never uses files except [files.read, PageCache.evict]
   claim if succeeds and result is :intact { check_settled(top, saved.model) returned :intact }
 
@@ -124,6 +127,23 @@ pub fn check(top: io.Folder, saved: State) -> Outcome {
   :unsettled
 }
 
+// Prints the report of the run that found damage and couldn't sync, without the tree's help.
+pub fn repeat_report(saved: State) {
+  claim if succeeds { differences.report_findings(_, saved.damage) returned _ }
+
+  var model = copy saved.model
+  while model.operations < saved.begun { model.apply(planner.next_operation(model)) }
+  io.write_stdout(
+    differences.report_findings(model, saved.damage, saved.begun)
+      + "this was found in a batch that couldn't be synced, so the tree is kept as it is\n"
+  )
+}
+
+// Prints any differences that aren't in that report.
+pub fn report_other_damage(top: io.Folder, saved: State) {
+  _ = check_around(top, saved, Batch(saved.model, saved.begun))
+}
+
 // `begun` is ahead of the model if a batch has just been undone.
 fn check_settled(top: io.Folder, model: Model, begun: Id) -> Outcome {
   claim if succeeds { result is :intact | :damaged }
@@ -134,9 +154,9 @@ fn check_settled(top: io.Folder, model: Model, begun: Id) -> Outcome {
   outcome
 }
 
-// Looks for differences that an unfinished batch doesn't account for.
+// Looks for differences that an unfinished batch doesn't account for, and that aren't on record.
 fn check_around(top: io.Folder, saved: State, batch: Batch) -> Outcome {
-  claim if succeeds and result is :intact {
+  claim if succeeds and result is :intact and not saved.has_unsynced_damage() {
     any audit.check_tree(_, inventory) returned found {
       inventory == saved.model.inventory
         and every difference in found { Batch.explains(_, _, difference) returned true }
@@ -147,10 +167,11 @@ fn check_around(top: io.Folder, saved: State, batch: Batch) -> Outcome {
     + batch.new_folders.keys().flat_map(path => audit.check_unknown_folder(top, path))
   var unexplained = List<Difference>()
   for at, difference in found {
-    invariant if unexplained.is_empty() {
+    invariant if unexplained.is_empty() and not saved.has_unsynced_damage() {
       every seen in found[..at] { Batch.explains(_, _, seen) returned true }
     }
 
+    if saved.damage.has(difference.finding()) { continue }
     is_explained = batch.explains(top, difference) catch e {
       unexplained.push(Difference { ..difference, problem: :unreadable(e.reason) })
       continue
@@ -170,6 +191,7 @@ fn report(model: Model, found: [Difference], begun: Id) -> Outcome {
 
 // Looks before it writes, so that it neither disturbs evidence nor changes the wrong folder.
 fn recover(state_folder: Path, top: io.Folder, saved: State) -> Outcome {
+  proved require not saved.has_unsynced_damage()
   claim before Batch.undo(_, _, _) { check_around returned :intact }
   claim before Batch.undo(_, _, _) { Batch.new(_, saved.begun) returned _ }
 
@@ -220,14 +242,28 @@ fn run_batch(
 
   // Nor is one that failed, or that was never begun.
   claim before state.save_progress(_, _) { not tree.perform failed _ }
-  claim if succeeds {
+  claim if succeeds and result is not :damaged {
     last state.save_progress(_, progress) returned _ and progress.done == model.operations
   }
 
-  // An undo could destroy the evidence of damage. So the batch is closed, if it can be, before the
-  // report is worked out, which takes long and may never be printed.
+  // An undo could destroy the evidence of damage. So that's recorded, if the state can be written,
+  // before the report is worked out, which takes long and may never be printed.
+  claim before differences.report(_, found) {
+    (any state.save_progress(_, progress) returned _ { progress.damage == findings(found) })
+      or any state.save_progress(_, progress) failed _ { progress.damage == findings(found) }
+  }
+
+  // The record only goes once the batch has been synced, and there's nothing left to undo.
+  claim before state.save_progress(_, progress) {
+    (every audit.check_operands returned found {
+      found.is_empty() or progress.damage == findings(found)
+    }) or progress.done == progress.begun and io.Folder.sync_tree(_, "") returned _
+  }
+
+  // A batch that finds damage is closed as well, if it can be.
   claim before differences.report(_, _) {
     (last state.save_progress(_, progress) returned _ and progress.done == progress.begun)
+      or io.Folder.sync_tree failed _
       or state.save_progress failed _
   }
 
@@ -235,6 +271,11 @@ fn run_batch(
   claim after audit.check_operands returned found {
     found.is_empty() or differences.report(_, found) called
   }
+
+  // It's the outcome too, unless the report can't be printed.
+  claim (every audit.check_operands returned found { found.is_empty() })
+    or (succeeds and result is :damaged)
+    or io.write_stdout failed _
 
   claim if succeeds and result is not :damaged {
     every audit.check_operands returned found { found.is_empty() }
@@ -253,13 +294,27 @@ fn run_batch(
     signal = signals.next(wait: 0s)
   }
 
-  close_batch(state_folder, top, model.operations) catch e {
-    _ = report(model, found, model.operations)
-    fail e
+  if not found.is_empty() {
+    keep_evidence(state_folder, top, Progress {
+      done,
+      begun: model.operations,
+      damage: findings(found),
+    })
+
+    return report(model, found, model.operations)
   }
 
-  if report(model, found, model.operations) is :damaged { return :damaged }
+  close_batch(state_folder, top, model.operations)
   if (signal else signals.next(wait: 0s)) is some(kind) { :stopped(kind) } else { :intact }
+}
+
+// The record comes first, since the sync of a failing drive may never return.
+fn keep_evidence(state_folder: Path, top: io.Folder, progress: Progress) {
+  state.save_progress(state_folder, progress) catch e {
+    io.print_error("wear: the damage couldn't be recorded: {e}")
+  }
+
+  close_batch(state_folder, top, progress.begun) catch e { io.print_error("wear: {e}") }
 }
 
 fn close_batch(state_folder: Path, top: io.Folder, done: Id) {

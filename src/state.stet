@@ -4,20 +4,24 @@
 import bytes { Bytes }
 import crc
 import io
+import ./differences { Finding }
 import ./inventory { Id }
 import ./model { Model }
 import ./planner
 
 // Operations up to `done` are safely on the drive. Those after it, up to `begun`, may be there
-// wholly, partly or not at all.
-pub data Progress { done: Id, begun: Id } where done <= begun
+// wholly, partly or not at all. `damage` is what they found, if they haven't been synced since.
+pub data Progress { done: Id, begun: Id, damage: List<Finding> = [] } where done <= begun
 
 pub Progress is Bytes { is_saved = true }
 
 // The model is as it was after the last operation that's done.
-pub data State { model: Model, begun: Id }
+pub data State { model: Model, begun: Id, damage: List<Finding> }
 
 pub fn State.has_unfinished_batch(self) -> Bool { @begun > @model.operations }
+
+// Such a batch can't be counted as done, and undoing it could destroy the evidence.
+pub fn State.has_unsynced_damage(self) -> Bool { not @damage.is_empty() }
 
 pub table StateError | message: Str {
   missing            | "there's no model in the state folder; make one with `wear init`"
@@ -55,7 +59,7 @@ pub fn load(folder: Path) -> State {
   progress = bytes.try_decode<Progress>(unseal(saved)) else fail StateError.damaged
   if progress.done < model.operations { fail StateError.damaged }
   while model.operations < progress.done { model.apply(planner.next_operation(model)) }
-  State { model, begun: progress.begun }
+  State { model, begun: progress.begun, damage: progress.damage }
 }
 
 fn read_if_there(path: Path) -> List<u8>? {
@@ -68,6 +72,9 @@ fn read_if_there(path: Path) -> List<u8>? {
 pub fn save_progress(folder: Path, progress: Progress) {
   io.save("{folder}/progress", seal(bytes.encode(progress)))
 }
+
+// Makes durable whatever was saved last, in case its run was killed first.
+pub fn sync(folder: Path) { io.sync(folder) }
 
 pub fn save_model(folder: Path, model: Model) {
   io.save("{folder}/model", seal(bytes.encode(model)))

@@ -20,3 +20,8 @@ test "a changed byte in either file is noticed" (position: u16) {
   io.save("state/{name}", saved)
   expect load("state") fails StateError.damaged
 }
+
+test "progress that was saved before it could hold damage is read as it was" {
+  saved: [u8; 15] = [130, 7, 63, 130, 166, 25, 104, 66, 25, 128, 62, 30, 101, 210, 222]
+  expect bytes.try_decode<Progress>(unseal(saved)) == Progress { done: 16_000, begun: 17_000 }
+}
