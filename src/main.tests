@@ -495,6 +495,33 @@ test "after any other fault in an undo, a run ends with the same tree" with scen
   expect_recovery_of_undo(() => simulate(except: [:crash, :power_loss], run_undo))
 }
 
+test "an undo says that it wrote a tree's lost files again" with scenarios {
+  on_machine(() => {
+    write_file(
+      "p.json",
+      """
+        \{
+          "allowance": \{ "bytes": "1M", "entries": 100 },
+          "files": 20,
+          "sizes": [\{ "up_to": "4K", "weight": 1 }],
+          "lifetimes": [\{ "up_to": "1d", "weight": 1 }]
+        }
+        """,
+    )
+
+    _ = succeeds_with("init state tree --profile p.json --seed 1")
+    intact = copy succeeds_with("run state tree --ops 1000").lines()[1]
+    count = snapshot().size
+    leave_unfinished(1300)
+    change_tree(top => for name in top.list_names() { top.remove(name) })
+    expect succeeds_with("run state tree --ops 0").lines() == [
+      "undid operations 1001 to 1300, which were cut short",
+      "wrote {count} missing files again, which that batch deleted or the drive lost",
+      intact,
+    ]
+  })
+}
+
 test "a stray in a folder that an unfinished batch made is reported, and nothing is undone"
     with scenarios {
   on_machine(() => {
