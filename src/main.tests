@@ -468,6 +468,10 @@ fn leave_unfinished(last: Int) {
   done = succeeds_with("log state").lines().size
   _ = succeeds_with("run state tree --ops {last}")
   write_file("state/model", model)
+  record_unfinished(done, last)
+}
+
+fn record_unfinished(done: Int, last: Int) {
   main_host().run_function(() => {
     state.save_progress("state", state.Progress { done, begun: last }) catch e { panic("{e}") }
   })
@@ -519,6 +523,52 @@ test "an undo says that it wrote a tree's lost files again" with scenarios {
       "wrote {count} missing files again, which that batch deleted or the drive lost",
       intact,
     ]
+  })
+}
+
+// Finds each file by its own name, wherever it has been moved, and not by a hard link's.
+fn own_files() -> Map<Text, Text> {
+  paths = snapshot().filter_map(((path, kind, _)) => {
+    if kind.contains(" names, ") and not path.contains("-link") { path } else { none }
+  })
+
+  Map.of(paths, path => (copy names.last_name(path), path))
+}
+
+type BatchLength = Int where 1 <= it <= 40
+
+test "an undo counts just the files that it had to write again" (
+  seed: u64,
+  age: Stop,
+  length: BatchLength,
+  is_done: Bool,
+  losses: u16,
+) with scenarios {
+  on_machine(() => {
+    _ = succeeds_with("init state tree --profile small.json --seed {seed}")
+    _ = succeeds_with("run state tree --ops {age}")
+    before = own_files()
+    log = succeeds_with("log state --ops {age + length}").lines()[age..].map(line => copy line)
+    if is_done { leave_unfinished(age + length) } else { record_unfinished(age, age + length) }
+
+    // The drive loses some of the files that the batch would have deleted.
+    present = own_files()
+    for at, name in before.keys() {
+      path = present.get(name) else continue
+      is_deleted = log.any(line => line.contains(" delete ") and line.ends_with(name))
+      if is_deleted and losses >> at & 1 == 1 { remove_file("tree/{path}") }
+    }
+
+    left = own_files()
+    lines = succeeds_with("run state tree --ops 0").lines().map(line => copy line)
+    cause = "which that batch deleted or the drive lost"
+    expected: List<Text> = match before.count((name, _) => not left.has(name)) {
+      0 => []
+      1 => ["wrote 1 missing file again, {cause}"]
+      count => ["wrote {count} missing files again, {cause}"]
+    }
+
+    expect lines[0].starts_with("undid ") and lines[1..lines.size - 1] == expected
   })
 }
 
