@@ -2,7 +2,6 @@
 
 ## Open questions about the spec
 - **When can't the byte allowance hold the target?** Sizes are drawn, so there's no one number. We say that it can't if the target takes more on average, with sizes spread evenly within each class. For the sample that's about 1.3G.
-- **Is it all right that a lost file can go unreported after a kill or a power cut?** That's any file that the unfinished batch would have deleted, which the undo writes again. A tree of 20 files that loses them all is then called intact. Recording each deletion before it's done would close the gap, at the cost of two syncs each.
 - **Should a state know its own tree?** An undo removes a file that has a name the batch would have made, and is no longer than it would have been. So if a state that was cut short is run on another tree with the same seed and profile, and that tree's age is within the batch, it's rolled back. A mark on the tree would stop that, but it would be a file or an attribute that the profile didn't ask for.
 - **Does the byte allowance cover the file system's own bookkeeping?** We say no, since that differs by file system, and the operations mustn't. So 50,000 empty files in one folder fit a 4K allowance, and take 1.8M on ext4.
 - **Should a smaller copy be the very largest that fits?** The sample in 24M gets 152 files, where 199 would fit. Finding the largest would give such a profile other operations for the same seed, in new trees.
@@ -38,7 +37,7 @@
 - A run or a check locks its tree as well as its state, unless the drive has no locks. A run refuses a state that's in its tree.
 - The tree is synced every 1,000 operations (`--sync-every`, at most 1,000,000). A batch that's cut short is undone and done again, so the tree is the same, though its place on the drive may not be.
 - An undo removes whatever has a name that the unfinished batch would have made, if it's of the right kind and no longer than it would have been. Any other stray is reported, even in a folder that the batch made, and nothing is undone.
-- Undoing a batch writes again the files that it had deleted. If the drive lost one that the batch was about to delete, that can't be told apart, and isn't reported.
+- Undoing a batch writes again any missing file that it would have deleted, and says how many this run wrote, without links or folders. For none, there's no line.
 - After a power cut, a file system that doesn't keep changes in order may bring deleted files back beside new ones. The next run removes the new ones before it writes anything.
 - Histories are worked out again from the seed, at about two million operations a second, so a report on a very old tree takes a while.
 - A saved tree's operations and contents must stay the same from build to build, or it stops matching its model. For a profile with room to spare, so must a new tree's.

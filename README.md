@@ -36,7 +36,12 @@ An operation that's marked `(cut short)` was in a batch that didn't finish, so i
 
 If wear can't get past the cache, it says so once on standard error, and goes on to its usual verdict. That happens on tmpfs, FUSE and ZFS, for a file that another program is reading or has mapped, and for one that you neither own nor may write. It can't see a cache on the far side of the device, such as the drive's own, a virtual machine's host's or a file server's.
 
-**After a kill or a power cut, the loss of a file that the unfinished batch would have deleted isn't reported.** In a small tree that may be every file. For a test of power cuts, `--sync-every 1` narrows it to one.
+**After a kill or a power cut, wear can't tell whether the unfinished batch deleted a file or the drive lost it.** The next run writes such files again, and counts them, without changing its exit code:
+
+    undid operations 1001 to 2000, which were cut short
+    wrote 19 missing files again, which that batch deleted or the drive lost
+
+In a small tree that may be every file. For a test of power cuts, `--sync-every 1` narrows it to one. If the undo is itself cut short, the next run counts only the files that were still missing.
 
 ## The profile
 [profiles/desktop.json](profiles/desktop.json) is the sample. Sizes are in powers of 1,024, such as `"64K"`. Times are simulated, in `s`, `m`, `h`, `d` or `y`, and the clock jumps ahead to the next expiry whenever no gap can be closed.
@@ -103,6 +108,6 @@ A tree that was begun before quotas has none, so only the first two apply to it.
 - A batch isn't undone if a check found a difference that it doesn't explain. It never explains wrong bytes, a read error, a wrong kind, a symbolic link that leads elsewhere, a file that has shrunk, or a stray, lost or grown file at a path that it didn't touch.
 - An undo frees before it makes anything, removes only paths that the batch touched, and gives a rewritten file its name only after a sync.
 
-**Only tested:** that the batch's paths are worked out rightly, and so that other people's files are left alone; that strays are found in the folders that it made; that a wrong kind, too great a length or a broken hard link is found under one of its own names; that the real tree stays within its allowance, during an undo too; and that a stop, a kill, a power cut or a disk error leads to the same tree, with no false alarm.
+**Only tested:** the count of files that's printed after an undo; that the batch's paths are worked out rightly, and so that other people's files are left alone; that strays are found in the folders that it made; that a wrong kind, too great a length or a broken hard link is found under one of its own names; that the real tree stays within its allowance, during an undo too; and that a stop, a kill, a power cut or a disk error leads to the same tree, with no false alarm.
 
 `stet test --thorough` tries every single fault that the simulated disk offers, in three small batches that have each kind of operation between them, and in the undo of a fourth. Several faults together are only sampled. Kills are tested on a real disk too. Two of the scripts in test/ need Python 3.

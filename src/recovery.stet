@@ -154,8 +154,9 @@ fn is_another_file(top: io.Folder, place: Str, link: Str) -> Bool {
 fn exists(top: io.Folder, path: Str) -> Bool { file_details.metadata_in(top, path) is not none }
 
 // Puts the tree back as it was before the batch, durably. It frees all that it can before it makes
-// anything, so the allowance holds throughout.
-pub fn Batch.undo(self, top: io.Folder, before: Inventory) {
+// anything, so the allowance holds throughout. Returns how many files it wrote again.
+pub fn Batch.undo(self, top: io.Folder, before: Inventory) -> Size {
+  claim if succeeds { result == publish_draft.calls.size }
   claim before Batch.put_back(_, _, _) { Batch.take_away returned _ }
   claim if succeeds {
     Batch.put_back returned _
@@ -163,8 +164,9 @@ pub fn Batch.undo(self, top: io.Folder, before: Inventory) {
   }
 
   @take_away(top, before)
-  @put_back(top, before)
+  rewritten = @put_back(top, before)
   top.sync_tree()
+  rewritten
 }
 
 fn Batch.take_away(self, top: io.Folder, before: Inventory) {
@@ -222,7 +224,9 @@ fn gather(top: io.Folder, home: Str, other_paths: [Text]) -> Text? {
 
 // Folders come first, then files, then links. Their ids don't give that order, since a file may
 // have been moved into a folder that's younger than it.
-fn Batch.put_back(self, top: io.Folder, before: Inventory) {
+fn Batch.put_back(self, top: io.Folder, before: Inventory) -> Size {
+  claim if succeeds { result == publish_draft.calls.size }
+
   // It removes nothing, and writes only new files, so a byte that survived stays as it is.
   claim never uses files except [files.read, io.Folder.sync_tree, tree.perform]
   claim before tree.perform(_, step) {
@@ -266,6 +270,8 @@ fn Batch.put_back(self, top: io.Folder, before: Inventory) {
   for id in links {
     tree.perform(top, steps.to_make(id, before.entries[id], before))
   }
+
+  drafted.size
 }
 
 fn publish_draft(top: io.Folder, home: Str) { tree.perform(top, :move(draft_path(home), home)) }

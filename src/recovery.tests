@@ -53,7 +53,7 @@ fn expect_within_allowance(top: io.Folder) {
   expect entries.size <= max_entries and sizes.values().sum() <= max_bytes
 }
 
-fn CutShort.undo(self) { @batch.undo(open_top(), @done.inventory) }
+fn CutShort.undo(self) { _ = @batch.undo(open_top(), @done.inventory) }
 fn CutShort.differences(self) -> List<Difference> { audit.check_tree(open_top(), @done.inventory) }
 
 fn CutShort.unexplained(self) -> List<Difference> {

@@ -206,9 +206,17 @@ fn recover(state_folder: Path, top: io.Folder, saved: State) -> Outcome {
   batch = Batch(saved.model, saved.begun)
   if check_around(top, saved, batch) is not :intact { return :damaged }
 
-  batch.undo(top, saved.model.inventory)
-  state.save_progress(state_folder, Progress { done, begun: done })
+  // No later run could count these files, so they're told of before the save has a chance to fail.
+  rewritten = batch.undo(top, saved.model.inventory)
   io.write_stdout("undid operations {done + 1} to {saved.begun}, which were cut short\n")
+  if rewritten > 0 {
+    files = if rewritten == 1 { "file" } else { "files" }
+    io.write_stdout(
+      "wrote {rewritten} missing {files} again, which that batch deleted or the drive lost\n"
+    )
+  }
+
+  state.save_progress(state_folder, Progress { done, begun: done })
   :intact
 }
 
