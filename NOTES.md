@@ -1,10 +1,7 @@
 # Notes
 
 ## Open questions about the spec
-- **When can't the byte allowance hold the target?** Sizes are drawn, so there's no one number. We say that it can't if the target takes more on average, with sizes spread evenly within each class. For the sample that's about 1.3G.
-- **Should a state know its own tree?** An undo removes a file that has a name the batch would have made, and is no longer than it would have been. So if a state that was cut short is run on another tree with the same seed and profile, and that tree's age is within the batch, it's rolled back. A mark on the tree would stop that, but it would be a file or an attribute that the profile didn't ask for.
-- **Does the byte allowance cover the file system's own bookkeeping?** We say no, since that differs by file system, and the operations mustn't. So 50,000 empty files in one folder fit a 4K allowance, and take 1.8M on ext4.
-- **Should a smaller copy be the very largest that fits?** The sample in 24M gets 152 files, where 199 would fit. Finding the largest would give such a profile other operations for the same seed, in new trees.
+None.
 
 ## Rules that must always hold
 1. The same seed and profile give the same operations, however often the run is stopped, killed or loses power.
@@ -23,7 +20,8 @@
 - After a difference is found, a run stops and repairs nothing, so that the evidence is kept. It exits with 1 even if the tree or the state then can't be written.
 - A batch also counts as one that couldn't be synced if its run was killed, or couldn't write the state, between recording the damage and recording the sync. Mending the files doesn't clear that, and it's reported even if the tree is gone. `status` and `log` go up to the batch before it.
 - A profile is refused for its allowance only if that can't hold its folders and one file of its largest class.
-- A smaller copy of the target is rounded to whole files, so a class whose share is under one file may get none. It has at least one file. If that file's share of the links doesn't fit, both kinds are cut alike.
+- The byte allowance can't hold a target that takes more on average, with sizes spread evenly within each class. For the sample that's about 1.3G.
+- A smaller copy needn't be the largest that fits, and it's rounded to whole files, so a class whose share is under one file may get none. It has at least one file. If that file's share of the links doesn't fit, both kinds are cut alike.
 - A file is made smaller within its class if it would take room that the rest of the mix needs. A smaller copy that fills three quarters of the bytes on average is kept at least that full, by making a file larger within its class.
 - The second piece of a file with holes is always a hole, whatever `holes.percent` is.
 - If too few files are large enough for holes, that target is missed, and `status` shows it.
@@ -35,6 +33,7 @@
 - The warning about the cache comes with the first file that it applies to, so a tree that has no bytes gets none.
 - `init` wants an empty tree, so on a fresh file system with a lost+found, name a folder below the top.
 - A run or a check locks its tree as well as its state, unless the drive has no locks. A run refuses a state that's in its tree.
+- The tree has no mark, so a state doesn't know its own tree.
 - The tree is synced every 1,000 operations (`--sync-every`, at most 1,000,000). A batch that's cut short is undone and done again, so the tree is the same, though its place on the drive may not be.
 - An undo removes whatever has a name that the unfinished batch would have made, if it's of the right kind and no longer than it would have been. Any other stray is reported, even in a folder that the batch made, and nothing is undone.
 - Undoing a batch writes again any missing file that it would have deleted, and says how many this run wrote, without links or folders. For none, there's no line.

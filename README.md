@@ -43,12 +43,14 @@ If wear can't get past the cache, it says so once on standard error, and goes on
 
 In a small tree that may be every file. For a test of power cuts, `--sync-every 1` narrows it to one. If the undo is itself cut short, the next run counts only the files that were still missing.
 
+**Don't swap the states of trees that have the same seed and profile.** A state doesn't know its own tree. If its last run was cut short, and the other tree's age is within that batch, the undo rolls that tree back.
+
 ## The profile
 [profiles/desktop.json](profiles/desktop.json) is the sample. Sizes are in powers of 1,024, such as `"64K"`. Times are simulated, in `s`, `m`, `h`, `d` or `y`, and the clock jumps ahead to the next expiry whenever no gap can be closed.
 
 | Field | Meaning |
 |-|-|
-| `allowance` | The most `bytes` and `entries` that the tree may ever have. Bytes are counted in 4 KiB blocks, holes included |
+| `allowance` | The most `bytes` and `entries` that the tree may ever have. Bytes are counted in 4 KiB blocks, with holes, and without the file system's own bookkeeping |
 | `files`, `folders` | How many of each to keep |
 | `sizes`, `lifetimes` | Rising classes, each with an `up_to` and a `weight`, which is its share of the files that exist. New values are spread evenly within a class, and growth then tilts the sizes upward. A lifetime is at most 100y |
 | `depths` | Weights for files at the top, one folder down, and so on, to at most 100 down |
