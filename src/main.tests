@@ -248,6 +248,65 @@ test "an allowance that just holds the target is filled, and one that holds no b
   })
 }
 
+// Takes the fields that differ among these profiles, whose files are only created and deleted.
+fn init_brief_lives(fields: Str) {
+  brief_lives = """
+    \{
+      "allowance": \{ "bytes": "1M", "entries": 100 },
+      "lifetimes": [\{ "up_to": "1s", "weight": 1 }],
+      "activity": \{ "create": 1, "copy": 0, "grow": 0, "move": 0 },
+      {fields}
+    }
+    """
+
+  write_file("p.json", brief_lives)
+  expect run_command("init state tree --profile p.json --seed 1") == CommandResult {}
+}
+
+test "a tree that's synced after each operation is intact until a file is overwritten"
+    with scenarios {
+  on_machine(() => {
+    init_brief_lives(
+      `"files": 2, "sizes": [{ "up_to": "3", "weight": 0 }, { "up_to": "4", "weight": 1 }]`
+    )
+
+    expect succeeds_with("run state tree --age 2s --sync-every 1 --check-every 4").lines() == [
+      "intact at operation 0, age 0y000d00:00:00, 0 of 100 entries, 0 B of 1.0 MiB",
+      "intact at operation 4, age 0y000d00:00:01, 0 of 100 entries, 0 B of 1.0 MiB",
+      "intact at operation 8, age 0y000d00:00:02, 0 of 100 entries, 0 B of 1.0 MiB",
+      "intact at operation 10, age 0y000d00:00:02, 2 of 100 entries, 8.0 KiB of 1.0 MiB",
+    ]
+
+    write_file("tree/store-9.db", "!*AA")
+    stdout = """
+      store-9.db has 2 wrong bytes at offsets 2 to 3; the first is 0x41, and should be 0xde
+          9 0y000d00:00:02 create store-9.db, 4 bytes
+      1 difference after operation 10
+
+      """
+
+    for command in ["check state tree", "run state tree --age 5s"] {
+      expect run_command(command) == CommandResult { exit_code: 1, stdout }
+    }
+  })
+}
+
+test "empty files, holes and links are intact when they're synced after each operation"
+    with scenarios {
+  on_machine(() => {
+    init_brief_lives(
+      `"files": 4, "sizes": [{ "up_to": "0", "weight": 1 }, { "up_to": "8191", "weight": 0 }, `
+        + `{ "up_to": "8K", "weight": 1 }], "holes": { "files": 2, "piece": "4K", "percent": 100 }, `
+        + `"links": { "hard": 1, "symbolic": 1 }`
+    )
+
+    aged = "intact at operation 42, age 0y000d00:00:03, 6 of 100 entries, 20.0 KiB of 1.0 MiB\n"
+    expect succeeds_with("run state tree --age 3s --sync-every 1")
+      == "intact at operation 0, age 0y000d00:00:00, 0 of 100 entries, 0 B of 1.0 MiB\n" + aged
+    expect succeeds_with("check state tree") == aged
+  })
+}
+
 test "expected prints every file's bytes, by any of its names" with scenarios {
   on_machine(() => {
     _ = succeeds_with(init_command)

@@ -69,7 +69,8 @@ def expect_reads(least, command, tree, *options):
         sys.exit(f"{command} {tree} read {read} bytes from the drive, and should read {least}")
 
 
-def age(tree, seed, operations):
+def age(tree, seed, operations, profile=PROFILE):
+    Path("profile.json").write_text(json.dumps(profile))
     wear("init", f"{tree}-state", tree, "--profile=profile.json", f"--seed={seed}")
     wear("run", f"{tree}-state", tree, f"--ops={operations}")
 
@@ -86,6 +87,13 @@ def test_unsynced_files():
         with open(path, "r+b") as file:
             os.pwrite(file.fileno(), file.read(), 0)
     expect_reads(size_of(tree), "check", tree)
+
+
+def test_holes():
+    """No drive stores a hole, and that's no cause for a warning."""
+    for percent in 50, 100:
+        holes = {"files": 20, "piece": "8K", "percent": percent}
+        age(f"holes-{percent}", 1, 200, {**PROFILE, "holes": holes})
 
 
 def test_other_files():
@@ -107,6 +115,7 @@ def test_page_held_in_memory():
 
 
 def test_no_drive():
+    Path("profile.json").write_text(json.dumps(PROFILE))
     with tempfile.TemporaryDirectory(dir="/dev/shm") as tree:
         wear("init", "memory-state", tree, "--profile=profile.json", "--seed=1")
         wear("run", "memory-state", tree, "--ops=100", "--check-every=30", stderr=WARNING)
@@ -144,9 +153,9 @@ if not has_drive():
     Path(os.environ["SKIP_FILE"]).write_text("this folder's reads don't reach a drive")
     sys.exit()
 
-Path("profile.json").write_text(json.dumps(PROFILE))
 test_check()
 test_unsynced_files()
+test_holes()
 test_other_files()
 test_page_held_in_memory()
 test_no_drive()
