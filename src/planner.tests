@@ -143,11 +143,25 @@ test "a model that's saved and read back plans the same operations" (seed: u64, 
 // The inventory has each file's recipe, so this covers the contents too. At 1500M the sample fits,
 // though it wouldn't if every file were as large as its class allows.
 test "a profile with room to spare keeps its operations and contents" {
-  (allowance, checksum) = each((`"1500M"`, 3_168_746_677), (`"2G"`, 4_114_942_808))
+  (allowance, checksum) = each((`"1500M"`, 1_969_148_961), (`"2G"`, 1_969_148_961))
   var model = model_of(1, profile.sample.replace(`"2G"`, allowance))
   while model.clock < 5 * year { model.apply(next_operation(model)) }
   expect model.operations == 482_313
-  expect crc.crc32(0, bytes.encode(model.inventory)) == checksum
+  expect crc.crc32(0, "{model.inventory.entries.map((id, entry) => spell_out(id, entry))}")
+    == checksum
+}
+
+// Everything about an entry, in a form that doesn't depend on how it's saved.
+fn spell_out(id: Id, entry: Entry) -> Text {
+  kind = match entry.kind {
+    :folder(depth) => "folder {depth}"
+    :file(file) => "file {file.recipe.key} {file.recipe.size} {file.lifetime_class} {file.modified}"
+      + (file.recipe.holes.map(holes => " {holes.piece} {holes.percent}") else "")
+    :hard_link(file) => "link {file}"
+    :symlink(text) => "symlink {text}"
+  }
+
+  "{id} {entry.folder} {entry.expires else -1} {kind}"
 }
 
 // A checksum of the next operations, with the keys, holes and expiries that a log leaves out.
