@@ -27,9 +27,10 @@ pub data Profile {
   holes: Holes = Holes {},
   links: Links = Links {},
   activity: Activity = Activity {},
+  rewrites: Rewrites? = none,
 }
 
-pub Profile is Json
+pub Profile is Json { null_is_none = false }
 
 pub data Limits { bytes: WrittenSize, entries: Count }
 
@@ -50,6 +51,15 @@ pub data Links { hard: Count = 0, symbolic: Count = 0 }
 pub data Activity { create: Count = 45, copy_file: Count = 10, grow: Count = 30, move: Count = 15 }
 
 pub Activity is Json { copy_file as "copy" }
+
+// After each `interval`, one piece of a file is written over. At most `files` files are kept busy.
+pub data Rewrites {
+  interval: WrittenSpan,
+  files: Count,
+  piece: WrittenSize = WrittenSize { bytes: block_size },
+}
+
+pub Rewrites is Json { interval as "every" }
 
 pub data InvalidProfile { reason: Text }
 
@@ -100,13 +110,17 @@ fn Profile.mistake(self) -> Text? {
 
   if @folders > 0 and @deepest() == 0 { return "folders must be 0 if every file is at the top" }
   if @holes.files > @files { return "holes.files can't be more than files" }
-  if @holes.piece.bytes == 0 or @holes.piece.bytes % block_size != 0 {
-    return "holes.piece must be a multiple of 4K"
-  }
-
+  if not is_whole_blocks(@holes.piece) { return "holes.piece must be a multiple of 4K" }
   if @activity.create == 0 { return "activity.create must be at least 1" }
+
+  rewrites = try @rewrites
+  if rewrites.interval.seconds == 0 { return "rewrites.every must be at least 1s" }
+  if not 1 <= rewrites.files <= @files { return "rewrites.files must be from 1 to files" }
+  if not is_whole_blocks(rewrites.piece) { return "rewrites.piece must be a multiple of 4K" }
   none
 }
+
+fn is_whole_blocks(size: WrittenSize) -> Bool { size.bytes > 0 and size.bytes % block_size == 0 }
 
 fn is_rising(limits: [Int]) -> Bool {
   for at in 1..limits.size {

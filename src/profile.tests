@@ -28,3 +28,40 @@ test "a misspelled name or a bad unit is refused, with its place" {
   expect refusal(`"links"`, `"lynx"`).contains("lynx")
   expect refusal(`"2G"`, `"2 gallons"`) == `"allowance.bytes": must be a size such as 64K or 2G`
 }
+
+fn rewrites_refusal(value: Str) -> Text { refusal(`"links"`, "\"rewrites\": {value}, \"links\"") }
+
+test rewrites_refusal {
+  `{ "every": "1s", "files": 1 }`                => "accepted"
+  `{ "every": "900y", "files": 10000 }`          => "accepted"
+  `{ "every": "1s", "files": 1, "piece": "1P" }` => "accepted"
+  `{ "every": "0s", "files": 1 }`                => "rewrites.every must be at least 1s"
+  `{ "every": "1s", "files": 0 }`                => "rewrites.files must be from 1 to files"
+  `{ "every": "1s", "files": 10001 }`            => "rewrites.files must be from 1 to files"
+  `{ "every": "1s", "files": 1, "piece": "0" }`  => "rewrites.piece must be a multiple of 4K"
+  `{ "every": "1s", "files": 1, "piece": "6K" }` => "rewrites.piece must be a multiple of 4K"
+}
+
+test "rewrites that lack a field, or have one that's unknown or null, are refused" {
+  value = each(
+    `{ "every": "1s" }`,
+    `{ "files": 1 }`,
+    `{ "every": 1, "files": 1 }`,
+    `{ "every": "1s", "files": 1, "percent": 5 }`,
+    `{ "every": "1s", "files": 1, "piece": null }`,
+    "null",
+  )
+
+  expect rewrites_refusal(value).contains("rewrites")
+}
+
+test "a rewrite's piece is 4K unless the profile says otherwise, and the sample has no rewrites" {
+  profile = parse(sample.replace(`"links"`, `"rewrites": { "every": "10m", "files": 2 }, "links"`))
+  expect profile.rewrites == Rewrites {
+    interval: WrittenSpan { seconds: 600 },
+    files: 2,
+    piece: WrittenSize { bytes: 4096 },
+  }
+
+  expect parse(sample).rewrites is none
+}

@@ -1,6 +1,6 @@
 // The target population: a profile's weights, turned into exact numbers of files.
 import ./contents { HolePattern }
-import ./profile { Activity, Count, Holes, InvalidProfile, Profile, block_size }
+import ./profile { Activity, Count, Holes, InvalidProfile, Profile, Rewrites, block_size }
 import ./units { ByteCount }
 
 pub data Allowance { bytes: ByteCount, entries: Count }
@@ -24,6 +24,7 @@ pub data Target {
   hard_links: Count,
   symlinks: Count,
   activity: Activity,
+  rewrites: Rewrites? = none,
 }
 
 pub fn Target.files_in(self, class: Class) -> Count { @files_by_class[class.size][class.lifetime] }
@@ -133,6 +134,7 @@ pub fn of(wanted: Profile) -> Target {
     hard_links: wanted.links.hard,
     symlinks: wanted.links.symbolic,
     activity: wanted.activity,
+    rewrites: wanted.rewrites,
   }
 }
 
