@@ -47,3 +47,36 @@ test "a recipe's holes never move" {
     whole(recipe).chunks(16).map(piece => if piece.all(byte => byte == 0) { "." } else { "#" })
   expect pieces.join("") == "#.##.#####..#############.#.######.###.##.####..##.#.####.#.#.##"
 }
+
+type Position = Int where 0 <= it <= 6
+
+// These pieces straddle the edges of chunks, and the file ends with part of one.
+test "a rewrite changes every word of its piece to one that's new there, and nothing else" (
+  key: u64,
+  positions: [Position; 6],
+) {
+  size = each(24, 44 << 10)
+  var recipe = Recipe { key, size: 7 * size + 5 }
+  var versions: List<List<u8>> = [whole(recipe)]
+  for at, position in positions {
+    piece = Piece { offset: position * size, size, key: recipe.new_key(at + 1) }
+    recipe.rewrite(piece)
+    (before, after) = (copy versions[at], whole(recipe))
+    expect after
+      == before[..piece.offset] + whole(piece.recipe(), piece.offset) + before[piece.end()..]
+    for offset in piece.offset..piece.end() by 8 {
+      expect versions.all(earlier => earlier.le64(offset) != after.le64(offset))
+    }
+
+    versions.push(after)
+  }
+}
+
+test "a copy of a recipe keeps its bytes when the original is rewritten, and both can grow" {
+  var source = Recipe { key: 3, size: 40 }
+  source.rewrite(Piece { offset: 16, size: 16, key: source.new_key(1) })
+  (duplicate, bytes) = (copy source, whole(source))
+  source.rewrite(Piece { offset: each(0, 16), size: 16, key: source.new_key(2) })
+  expect whole(duplicate) == bytes and whole(source) != bytes
+  expect whole(Recipe { ..duplicate, size: 99 }) == bytes + whole(Recipe { key: 3, size: 99 }, 40)
+}

@@ -5,7 +5,7 @@ import ./course {
   has_one_more, has_one_more_at_depth, has_whole_holes, is_consistent, is_large_enough,
   is_on_course, keeps_course,
 }
-import ./inventory { Entry, File, Id, Inventory, top }
+import ./inventory { Entry, File, Id, Inventory, Kind, top }
 import ./quota { Quota, Vacancies, is_copy }
 import ./target { Class, Target, row_totals }
 import ./units { ByteCount, Seconds }
@@ -153,9 +153,10 @@ pub fn Model.apply(edit self, operation: Operation) {
 
       entry = @withdraw(id)
       spec without = self
+      spec kind = Kind.file(grown)
       @enter(id, Entry { ..entry, kind: :file(grown) })
       proof if is_on_course(before) and @quota is some(quota) {
-        course.after_change(before, without, self, quota, entry.kind, :file(grown))
+        course.after_change(before, without, self, quota, entry.kind, kind)
       }
     }
     :move(id, folder) => {
