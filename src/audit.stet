@@ -4,7 +4,7 @@ import file_details
 import io
 import system { FileKind }
 import unix { Metadata }
-import ./contents { Recipe, byte_at }
+import ./contents { Piece, Recipe, byte_at }
 import ./differences { Difference, Problem, WrongBytes }
 import ./drive
 import ./inventory { Entry, Id, Inventory, Kind }
@@ -12,10 +12,11 @@ import ./model { Operation }
 import ./names
 import ./page_cache { PageCache }
 import ./steps
+import ./units { ByteCount }
 
 pub fn check_tree(top: io.Folder, expected: Inventory) -> List<Difference> {
   claim never uses files except [files.read, PageCache.evict]
-  claim before io.File.read_exact(file, at, count) { is_past_cache(file, at + count) }
+  claim before io.File.read_exact(file, at, count) { is_past_cache(file, at, at + count) }
   claim if result.is_empty() {
     every id, _ in expected.entries { was_seen_intact(top, expected, id, :contents) }
   }
@@ -45,11 +46,12 @@ pub fn check_tree(top: io.Folder, expected: Inventory) -> List<Difference> {
   found
 }
 
-// Whether the cache was last bypassed for this file, at least as far as `end`.
-spec fn is_past_cache(file: io.File, end: Int) -> Bool {
-  last drive.bypass_cache(bypassed, _, size) returned _
+// Whether the cache was last bypassed for this file, at least from `start` up to `end`.
+spec fn is_past_cache(file: io.File, start: Int, end: Int) -> Bool {
+  last drive.bypass_cache(bypassed, _, from, to) returned _
     and bypassed.name == file.name
-    and end <= size
+    and from <= start
+    and end <= to
 }
 
 spec fn is_folder(expected: Inventory, id: Id) -> Bool {
@@ -135,7 +137,7 @@ pub fn check_operands(
 
   // Only a file that was made after that sync may come from memory.
   claim before io.File.read_exact(file, at, count) {
-    is_past_cache(file, at + count)
+    is_past_cache(file, at, at + count)
       or operation.action is :remove(id) | :copy_file(id, _) and id > synced
   }
 
@@ -179,6 +181,42 @@ pub fn check_operands(
   }
 
   found
+}
+
+// Reads only the piece, unless something's wrong, and then the report covers the whole file.
+fn check_piece(
+  top: io.Folder,
+  expected: Inventory,
+  id: Id,
+  piece: Piece,
+  extent: Extent,
+) -> List<Difference> {
+  var found = inspect(top, expected, id, :metadata)
+  if found.is_empty() {
+    path = expected.path(id)
+    problem = compare_piece(top, path, expected.file(id).recipe, piece, extent) catch e {
+      :unreadable(e.reason)
+    }
+
+    found.push(Difference { path, problem: problem else return [] })
+  }
+
+  // A drive that answers rightly the second time has still given a wrong answer.
+  whole = inspect(top, expected, id, extent)
+  if whole.is_empty() { found } else { whole }
+}
+
+fn compare_piece(
+  top: io.Folder,
+  path: Str,
+  recipe: Recipe,
+  piece: Piece,
+  extent: Extent,
+) -> Problem? {
+  found = file_details.metadata_in(top, path) else return :missing
+  opened = top.open(path)
+  if extent is :contents { drive.bypass_cache(opened, found, piece.offset, piece.end()) }
+  :wrong_bytes(try compare_contents(opened, Recipe { ..recipe, size: piece.end() }, piece.offset))
 }
 
 // Whether a folder has been listed, and had only the names that it should. If it wasn't there at
@@ -248,7 +286,8 @@ pub spec fn was_seen_intact(top: io.Folder, expected: Inventory, id: Id, extent:
       :folder(_) => found.kind is :folder
       :file(file) => found.kind is :file
         and found.size == file.recipe.size
-        and (extent is :metadata or was_read_as(top.name_of(path), file.recipe))
+        and (extent is :metadata
+          or was_read_as(top.name_of(path), file.recipe, 0, file.recipe.size))
       :hard_link(file) => any file_details.metadata_in(_, other) returned some(original) {
         other == expected.path(file) and original.is_same_file(found)
       }
@@ -259,10 +298,10 @@ pub spec fn was_seen_intact(top: io.Folder, expected: Inventory, id: Id, extent:
   }
 }
 
-// Whether enough of a file has been read to know that it has every byte of the recipe.
-spec fn was_read_as(name: Str, recipe: Recipe) -> Bool {
+// Whether enough of a file has been read to know that it has the recipe's bytes in this range.
+spec fn was_read_as(name: Str, recipe: Recipe, start: Int, end: Int) -> Bool {
   every bytes: List<u8> {
-    if io.holds(name, bytes) { wrong_offsets(bytes, recipe, recipe.size).is_empty() }
+    if io.holds(name, bytes) { wrong_offsets(bytes, recipe, start, end).is_empty() }
   }
 }
 
@@ -310,7 +349,7 @@ fn find_problems(
       if extent is :metadata { return }
       shared_part = Recipe { ..file.recipe, size: min(found.size, file.recipe.size) }
       opened = top.open(path)
-      if extent is :contents { drive.bypass_cache(opened, found, shared_part.size) }
+      if extent is :contents { drive.bypass_cache(opened, found, 0, shared_part.size) }
       if compare_contents(opened, shared_part) is some(wrong) { problems.push(:wrong_bytes(wrong)) }
     }
     :hard_link(file) => {
@@ -334,18 +373,24 @@ table on_disk(kind: Kind) -> FileKind {
   :symlink(_)               => :link
 }
 
-// The offsets below `end` at which a file's bytes aren't those of its recipe.
-spec fn wrong_offsets(bytes: [u8], recipe: Recipe, end: Int) -> [Int] {
-  range_list(0, end).filter(at => is_wrong(bytes, recipe, at))
+// The offsets from `start` up to `end` at which a file's bytes aren't those of its recipe.
+spec fn wrong_offsets(bytes: [u8], recipe: Recipe, start: Int, end: Int) -> [Int] {
+  range_list(start, end).filter(at => is_wrong(bytes, recipe, at))
 }
 
 spec fn is_wrong(bytes: [u8], recipe: Recipe, at: Int) -> Bool {
   0 <= at < recipe.size and bytes.get(at) != byte_at(recipe, at)
 }
 
-// Whether `wrong` tells the truth about the bytes below `end`.
-spec fn is_true_report(wrong: WrongBytes?, bytes: [u8], recipe: Recipe, end: Int) -> Bool {
-  offsets = wrong_offsets(bytes, recipe, end)
+// Whether `wrong` tells the truth about those bytes.
+spec fn is_true_report(
+  wrong: WrongBytes?,
+  bytes: [u8],
+  recipe: Recipe,
+  start: Int,
+  end: Int,
+) -> Bool {
+  offsets = wrong_offsets(bytes, recipe, start, end)
   told = wrong else return offsets.is_empty()
   told.count == offsets.size
     and offsets.first() == told.first
@@ -355,35 +400,38 @@ spec fn is_true_report(wrong: WrongBytes?, bytes: [u8], recipe: Recipe, end: Int
     and told.expected == byte_at(recipe, told.first)
 }
 
-fn compare_contents(file: io.File, recipe: Recipe) -> WrongBytes? {
+fn compare_contents(file: io.File, recipe: Recipe, start: ByteCount = 0) -> WrongBytes? {
+  require start <= recipe.size
   claim never uses files except [files.read]
 
-  // It reads the whole file, misses no wrong byte, and blames no right one.
+  // It reads all of the file from `start` on, misses no wrong byte, and blames no right one.
   claim every bytes: List<u8> {
     if succeeds and io.holds(file.name, bytes) {
-      is_true_report(result, bytes, recipe, recipe.size)
+      is_true_report(result, bytes, recipe, start, recipe.size)
     }
   }
 
-  var wrong: WrongBytes? = none, offset = 0, expected = List<u8>()
+  var wrong: WrongBytes? = none, offset = start, expected = List<u8>()
   while offset < recipe.size {
-    invariant 0 <= offset <= recipe.size
+    invariant start <= offset <= recipe.size
     invariant every bytes: List<u8> {
-      if io.holds(file.name, bytes) { is_true_report(wrong, bytes, recipe, offset) }
+      if io.holds(file.name, bytes) { is_true_report(wrong, bytes, recipe, start, offset) }
     }
 
     recipe.read_chunk(offset, edit expected)
     found = file.read_exact(offset, expected.size) else fail file.error(:changed)
     if found == expected {
       prove every bytes: List<u8> {
-        if io.holds(file.name, bytes) { is_true_report(wrong, bytes, recipe, offset + found.size) }
+        if io.holds(file.name, bytes) {
+          is_true_report(wrong, bytes, recipe, start, offset + found.size)
+        }
       } by {
-        nothing_more_is_wrong(bytes, recipe, offset, offset + found.size)
+        nothing_more_is_wrong(bytes, recipe, start, offset, offset + found.size)
       }
     } else {
       for at, byte in found {
         invariant every bytes: List<u8> {
-          if io.holds(file.name, bytes) { is_true_report(wrong, bytes, recipe, offset + at) }
+          if io.holds(file.name, bytes) { is_true_report(wrong, bytes, recipe, start, offset + at) }
         }
 
         if byte != expected[at] { note_wrong_byte(edit wrong, offset + at, byte, expected[at]) }
@@ -401,7 +449,7 @@ fn note_wrong_byte(edit wrong: WrongBytes?, offset: Int, found: u8, expected: u8
   wrong = WrongBytes { ..before, count: before.count + 1, last: offset }
 }
 
-proof fn nothing_more_is_wrong(bytes: [u8], recipe: Recipe, start: Int, end: Int) {
-  require 0 <= start <= end, every at in start..end { not is_wrong(bytes, recipe, at) }
-  claim wrong_offsets(bytes, recipe, end) == wrong_offsets(bytes, recipe, start)
+proof fn nothing_more_is_wrong(bytes: [u8], recipe: Recipe, start: Int, done: Int, end: Int) {
+  require 0 <= start <= done <= end, every at in done..end { not is_wrong(bytes, recipe, at) }
+  claim wrong_offsets(bytes, recipe, start, end) == wrong_offsets(bytes, recipe, start, done)
 }

@@ -3,6 +3,7 @@ import ./contents { HolePattern }
 import ./fixtures { FakeCache, model_of, small_profile }
 import ./planner
 import ./steps
+import ./target
 import ./tree
 
 with Fs, Disk, FileInfo, FileControl = FakeDisk.new(), PageCache = FakeCache {}
@@ -226,4 +227,60 @@ test "a deletion or a copy goes to the drive for just the files that have synced
   }
 
   expect PageCache.evict.calls.map(call => (call.args.path.utf8_lossy(), call.args.size)) == wanted
+}
+
+// A tree of one file, which has five pieces of 8K and a little more.
+fn one_file() -> Aged {
+  recipe = Recipe { key: 5, size: 5 * 8192 + 9 }
+  entry = Entry {
+    folder: 0,
+    kind: :file(inventory.File { recipe, lifetime_class: 0, modified: 0 }),
+  }
+
+  var expected = Inventory(target.Allowance { bytes: 1 << 20, entries: 1 })
+  top = io.Folder.open_or_create("tree")
+  tree.perform(top, steps.to_make(1, entry, expected))
+  expected.add(1, entry)
+  Aged { top, expected }
+}
+
+fn Aged.check_third_piece(self, extent: Extent = :contents) -> List<Difference> {
+  check_piece(@top, @expected, 1, Piece { offset: 16_384, size: 8192, key: 0 }, extent)
+}
+
+fn Aged.flip_bit(self, at: Int) {
+  path = @expected.path(1)
+  @top.open_to_write(path).write_at(at, [@top.read(path)[at] ^ 1])
+}
+
+test "a piece that's right is all that's read, and it comes from the drive if it has to" {
+  sample = one_file()
+  for at in [16_383, 24_576] { sample.flip_bit(at) }
+  (extent, earlier) = (each(Extent.contents, :cached_contents), Disk.read_at.calls.size)
+  expect sample.check_third_piece(extent) == []
+  expect Disk.read_at.calls[earlier..].map(call => call.result) == [:ok(8192)]
+  expect PageCache.evict.calls.map(call => (call.args.start, call.args.size))
+    == if extent is :contents { [(16_384, 8192)] } else { [] }
+}
+
+test "a piece that's wrong brings a report on its whole file" {
+  sample = one_file()
+  for at in [3, each(16_384, 24_575), 40_968] { sample.flip_bit(at) }
+  expect sample.check_third_piece() == sample.check()
+  expect sample.check() is [
+    Difference { problem: :wrong_bytes(WrongBytes { count: 3, first: 3, last: 40_968, .. }), .. },
+  ]
+}
+
+test "a piece's file is reported in full if it's lost, or of the wrong kind or length" {
+  sample = one_file()
+  sample.flip_bit(3)
+  each(Harm.lose, :replace_with_pipe, :add_byte).do_to(sample.top, sample.expected.path(1))
+  expect sample.check() != [] and sample.check_third_piece() == sample.check()
+}
+
+test "a piece that can't be read is reported, though its file then can" {
+  sample = one_file()
+  Disk.read_at.answer_next(:failed(:other))
+  expect sample.check_third_piece().map(found => found.problem) == [:unreadable(:other)]
 }

@@ -3,15 +3,18 @@ import io
 import system
 import unix { Metadata }
 import ./page_cache { PageCache }
+import ./units { ByteCount }
 
-// Call this just before reading a file's first `size` bytes. `found` is the file's metadata.
-pub fn bypass_cache(file: io.File, found: Metadata, size: Int) {
+// Call this just before reading a file from `start` up to `end`. `found` is its metadata.
+pub fn bypass_cache(file: io.File, found: Metadata, start: ByteCount, end: ByteCount) {
+  spec size = end - start
   claim if succeeds and size > 0 {
-    PageCache.evict(size: size) returned :done or CacheWarning.give called
+    PageCache.evict(start: start, size: size) returned :done or CacheWarning.give called
   }
 
-  if size <= 0 { return }
-  match PageCache.evict(system.raw_name_bytes(file.name), found.device, found.inode, size) {
+  if end <= start { return }
+  path = system.raw_name_bytes(file.name)
+  match PageCache.evict(path, found.device, found.inode, start, end - start) {
     :done => {}
     :unconfirmed => CacheWarning.give()
     // Linux reports a lost write only once, so the tree's sync may never hear of this one.

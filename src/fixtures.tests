@@ -9,7 +9,9 @@ import ./target
 pub shared type FakeCache { pub answer: Eviction = :done }
 
 pub FakeCache is PageCache {
-  fn evict(self, _path: [u8], _device: Int, _inode: Int, _size: Int) -> Eviction { @answer }
+  fn evict(self, _path: [u8], _device: Int, _inode: Int, _start: Int, _size: Int) -> Eviction {
+    @answer
+  }
 }
 
 // This is small enough to churn quickly.

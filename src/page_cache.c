@@ -12,11 +12,11 @@
 #include <unistd.h>
 
 // True as well if Linux won't say, as for a file that this user neither owns nor may write.
-static bool has_pages_in_memory(int file, int64_t size) {
+static bool has_pages_in_memory(int file, int64_t start, int64_t end) {
   unsigned char pages[4096];
   int64_t page = sysconf(_SC_PAGESIZE), window = page * sizeof pages;
-  for (int64_t at = 0; at < size; at += window) {
-    int64_t length = size - at < window ? size - at : window;
+  for (int64_t at = start - start % page; at < end; at += window) {
+    int64_t length = end - at < window ? end - at : window;
     void *view = mmap(NULL, length, PROT_READ, MAP_SHARED, file, at);
     if (view == MAP_FAILED) return true;
     int failed = mincore(view, length, pages);
@@ -29,8 +29,11 @@ static bool has_pages_in_memory(int file, int64_t size) {
   return false;
 }
 
-static bool drop_pages(int file, int64_t size) {
-  return posix_fadvise(file, 0, 0, POSIX_FADV_DONTNEED) == 0 && !has_pages_in_memory(file, size);
+// This asks for the whole file, since Linux keeps a run of pages that's only partly in the range.
+// That costs nothing for the pages that aren't in memory.
+static bool drop_pages(int file, int64_t start, int64_t end) {
+  return posix_fadvise(file, 0, 0, POSIX_FADV_DONTNEED) == 0
+    && !has_pages_in_memory(file, start, end);
 }
 
 static long blocks_read(void) {
@@ -40,32 +43,34 @@ static long blocks_read(void) {
 
 // The bytes may be in some other cache, as on FUSE, or where a small file is kept in its inode. So
 // this reads one, and sees whether a drive was asked. A read error is left for the caller's read.
-static bool reaches_drive(int file, int64_t size) {
+static bool reaches_drive(int file, int64_t start, int64_t end) {
   // ZFS has a cache of its own, and counts a read from that as one from the drive.
   const long zfs = 0x2fc12fc1;
   struct statfs system;
   if (fstatfs(file, &system) != 0 || system.f_type == zfs) return false;
 
-  off_t data = lseek(file, 0, SEEK_DATA);
+  off_t data = lseek(file, start, SEEK_DATA);
   if (data < 0) return errno == ENXIO;  // It's all holes, which no drive stores.
-  if (data >= size) return true;
+  if (data >= end) return true;
   char byte;
   long before = blocks_read();
   return pread(file, &byte, 1, data) < 0 || blocks_read() > before;
 }
 
-static Eviction evict(int file, int64_t size) {
-  if (!drop_pages(file, size)) {
+static Eviction evict(int file, int64_t start, int64_t end) {
+  if (!drop_pages(file, start, end)) {
     // A page that's waiting to be written can't be dropped until it has been.
     if (fdatasync(file) != 0) {
       return errno == EIO || errno == ENOSPC ? Eviction_write_failed : Eviction_unconfirmed;
     }
-    if (!drop_pages(file, size)) return Eviction_unconfirmed;
+    if (!drop_pages(file, start, end)) return Eviction_unconfirmed;
   }
-  return reaches_drive(file, size) ? Eviction_done : Eviction_unconfirmed;
+  return reaches_drive(file, start, end) ? Eviction_done : Eviction_unconfirmed;
 }
 
-static Eviction page_cache_evict(Bytes path, int64_t device, int64_t inode, int64_t size) {
+static Eviction page_cache_evict(
+  Bytes path, int64_t device, int64_t inode, int64_t start, int64_t size
+) {
   const char *name = stet_text((const char *)path.data, path.size).data;
   int file = open(name, O_RDONLY | O_NOFOLLOW | O_NONBLOCK | O_CLOEXEC);
   if (file < 0) return Eviction_unconfirmed;
@@ -73,7 +78,7 @@ static Eviction page_cache_evict(Bytes path, int64_t device, int64_t inode, int6
   struct stat found;
   bool is_same = fstat(file, &found) == 0 && (int64_t)found.st_dev == device
     && (int64_t)found.st_ino == inode;
-  Eviction result = is_same ? evict(file, size) : Eviction_unconfirmed;
+  Eviction result = is_same ? evict(file, start, start + size) : Eviction_unconfirmed;
   close(file);
   return result;
 }

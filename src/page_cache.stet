@@ -6,7 +6,8 @@ pub type Eviction =
   | write_failed  // Some were waiting to be written, and the drive didn't take them.
 
 pub port PageCache {
-  // Covers a file's first `size` bytes. It's left alone unless it has this device and inode.
-  evict(path: [u8], device: Int, inode: Int, size: Int) readonly -> Eviction
-    require not path.has(0), size > 0
+  // Covers `size` bytes of a file, from `start` on. It's left alone unless it has this device and
+  // inode.
+  evict(path: [u8], device: Int, inode: Int, start: Int, size: Int) readonly -> Eviction
+    require not path.has(0), start >= 0, size > 0
 }
