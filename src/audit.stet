@@ -122,8 +122,8 @@ fn check_folder(
 }
 
 // Checks what an operation is about to use. A deletion would destroy the evidence of damage, and a
-// copy would spread it, so those read every byte. The tree was last synced after operation
-// `synced`.
+// copy would spread it, so those read every byte. A rewrite reads those that it will write over.
+// The tree was last synced after operation `synced`.
 pub fn check_operands(
   top: io.Folder,
   expected: Inventory,
@@ -138,7 +138,7 @@ pub fn check_operands(
   // Only a file that was made after that sync may come from memory.
   claim before io.File.read_exact(file, at, count) {
     is_past_cache(file, at, at + count)
-      or operation.action is :remove(id) | :copy_file(id, _) and id > synced
+      or operation.action is :remove(id) | :copy_file(id, _) | :rewrite(id, _) and id > synced
   }
 
   claim if result.is_empty()
@@ -154,6 +154,7 @@ pub fn check_operands(
     :copy_file(source, entry) => [(source, all_of(source, synced)), (entry.folder, :metadata)]
     :grow(file, _) => [(file, :metadata)]
     :move(file, folder) => [(file, :metadata), (folder, :metadata)]
+    :rewrite(file, piece) => return check_piece(top, expected, file, piece, all_of(file, synced))
     :remove(id) => [(id, all_of(id, synced))]
   }
 

@@ -1,6 +1,6 @@
 import system { FakeDisk }
 import ./contents { HolePattern }
-import ./fixtures { FakeCache, model_of, small_profile }
+import ./fixtures { FakeCache, model_of, small_profile, with_rewrites }
 import ./planner
 import ./steps
 import ./target
@@ -134,6 +134,36 @@ test "damage is found before the operation that would destroy or copy it" (seed:
   }
 }
 
+test "damage is found before the rewrite that would cover it, and from the drive if it's synced" (
+  seed: u64,
+  synced: u8,
+  position: u16,
+) {
+  top = io.Folder.open_or_create("tree")
+  var model = model_of(seed, with_rewrites(small_profile()))
+  for _ in 0..150 {
+    operation = planner.next_operation(model)
+    if operation.action is :rewrite(id, piece) {
+      (sample, at) = (
+        Aged { top: io.Folder.open_to_edit("tree"), expected: model.inventory },
+        piece.offset + position % 4096,
+      )
+      sample.flip_bit(at, id)
+      found = check_operands(top, model.inventory, operation, synced)
+      expect found.size == 1 and found == sample.check()
+      sample.flip_bit(at, id)
+
+      earlier = PageCache.evict.calls.size
+      expect check_operands(top, model.inventory, operation, synced) == []
+      expect PageCache.evict.calls[earlier..].map(call => (call.args.start, call.args.size))
+        == if id <= synced { [(piece.offset, 4096)] } else { [] }
+    }
+
+    tree.perform(top, steps.of(operation, model.inventory))
+    model.apply(operation)
+  }
+}
+
 test "a wrong link count is found before its file is deleted" {
   sample = aged()
   id = sample.expected.entries.keys().first_where(
@@ -248,8 +278,8 @@ fn Aged.check_third_piece(self, extent: Extent = :contents) -> List<Difference> 
   check_piece(@top, @expected, 1, Piece { offset: 16_384, size: 8192, key: 0 }, extent)
 }
 
-fn Aged.flip_bit(self, at: Int) {
-  path = @expected.path(1)
+fn Aged.flip_bit(self, at: Int, file: Id = 1) {
+  path = @expected.path(file)
   @top.open_to_write(path).write_at(at, [@top.read(path)[at] ^ 1])
 }
 

@@ -73,7 +73,7 @@ pub spec fn suits_depths(model: Model, aim: Target, action: Action) -> Bool {
     :add(entry) | :copy_file(_, entry) =>
       entry.kind is not :file(_) or is_vacant(model, aim, entry.folder)
     :move(_, folder) => is_vacant(model, aim, folder)
-    :grow(_, _) | :remove(_) => true
+    :grow(_, _) | :rewrite(_, _) | :remove(_) => true
   }
 }
 
@@ -134,7 +134,7 @@ pub spec fn suits(model: Model, quota: Quota, action: Action) -> Bool {
         File { ..file, recipe: Recipe { ..file.recipe, size } },
         file.recipe.size,
       )
-    :move(_, _) | :remove(_) => true
+    :move(_, _) | :rewrite(_, _) | :remove(_) => true
   }
 }
 
@@ -177,7 +177,7 @@ pub spec fn fits(model: Model, action: Action) -> Bool {
       and inventory.bytes + entry.kind.charge() <= inventory.allowance.bytes
     :grow(id, size) => inventory.entries.get(id) is some(entry)
       and inventory.bytes - entry.kind.charge() + in_blocks(size) <= inventory.allowance.bytes
-    :move(_, _) | :remove(_) => true
+    :move(_, _) | :rewrite(_, _) | :remove(_) => true
   }
 }
 
@@ -194,7 +194,7 @@ pub spec fn keeps_course(model: Model, action: Action) -> Bool {
         missing_folders(model) == 0
       }
       :grow(_, _) => missing_folders(model) == 0
-      :move(_, _) | :remove(_) => true
+      :move(_, _) | :rewrite(_, _) | :remove(_) => true
     }
 }
 

@@ -35,6 +35,17 @@ pub fn small_profile(bytes: Int = 1 << 20, entries: Int = 100) -> Text {
     """
 }
 
+// Adds rewrites to one of these profiles.
+pub fn with_rewrites(
+  profile_text: Str,
+  interval: Int = 1,
+  files: Int = 2,
+  piece: Int = 4096,
+) -> Text {
+  rewrites = "\{ \"every\": \"{interval}s\", \"files\": {files}, \"piece\": \"{piece}\" }"
+  profile_text.replace(`"links"`, "\"rewrites\": {rewrites}, \"links\"")
+}
+
 // Its sizes are spread so widely that a smaller copy often has to make a file smaller or larger.
 pub fn spread_profile(bytes: Int) -> Text {
   """

@@ -1,7 +1,7 @@
 // What should exist in the tree. Nothing reaches the disk before it's been entered here, so this is
 // where the allowance is enforced.
 import bytes { Bytes }
-import ./contents { Recipe }
+import ./contents { Piece, Recipe }
 import ./names
 import ./profile { block_size }
 import ./target { Allowance }
@@ -28,6 +28,11 @@ pub fn File.grown_to(self, size: ByteCount, now: Seconds) -> File {
   require size > @recipe.size
 
   File { ..self, recipe: Recipe { ..@recipe, size }, modified: now }
+}
+
+pub fn File.rewrite(edit self, piece: Piece, now: Seconds) {
+  @recipe.rewrite(piece)
+  @modified = now
 }
 
 // What an entry takes from the byte allowance.

@@ -6,7 +6,7 @@ import server/scenarios {
   remove_file, run_command, start_command, wait, write_file,
 }
 import system { FakeDisk }
-import ./fixtures { FakeCache, small_profile }
+import ./fixtures { FakeCache, small_profile, with_rewrites }
 
 with PageCache = FakeCache {}
 
@@ -157,6 +157,7 @@ type Stops = List<Stop> where it.size <= 3
 test "stopping and restarting gives the same tree as one run" (seed: u64, stops: Stops)
     with scenarios {
   on_machine(() => {
+    if each(false, true) { write_file("small.json", with_rewrites(small_profile())) }
     _ = succeeds_with("init state tree --profile small.json --seed {seed}")
     _ = succeeds_with("init state2 tree2 --profile small.json --seed {seed}")
     for stop in stops {
@@ -309,6 +310,7 @@ test "empty files, holes and links are intact when they're synced after each ope
 
 test "expected prints every file's bytes, by any of its names" with scenarios {
   on_machine(() => {
+    if each(false, true) { write_file("small.json", with_rewrites(small_profile())) }
     _ = succeeds_with(init_command)
     _ = succeeds_with("run state tree --ops 200")
     for (path, kind, contents) in snapshot() {
@@ -910,5 +912,90 @@ test "no later run erases damage that was reported, whatever else went wrong" wi
     evidence = snapshot()
     result = run_command("run state tree --ops 0")
     expect result.exit_code == 1 and snapshot() == evidence
+  })
+}
+
+// Takes the fields that differ among these profiles, whose files are never copied, grown or moved.
+fn init_still_files(size: (Str, Str), lifetime: Int, fields: Str) {
+  still_files = """
+    \{
+      "allowance": \{ "bytes": "1M", "entries": 100 },
+      "sizes": [\{ "up_to": "{size.0}", "weight": 0 }, \{ "up_to": "{size.1}", "weight": 1 }],
+      "lifetimes": [
+        \{ "up_to": "{lifetime - 1}s", "weight": 0 },
+        \{ "up_to": "{lifetime}s", "weight": 1 }
+      ],
+      "activity": \{ "create": 1, "copy": 0, "grow": 0, "move": 0 },
+      {fields}
+    }
+    """
+
+  write_file("p.json", still_files)
+  expect run_command("init state tree --profile p.json --seed 1") == CommandResult {}
+}
+
+const empty_tree = "intact at operation 0, age 0y000d00:00:00, 0 of 100 entries, 0 B of 1.0 MiB\n"
+
+test "a rewrite comes after its second's other operations, and is in its file's history"
+    with scenarios {
+  on_machine(() => {
+    init_still_files(("4095", "4K"), 10, `"files": 1, "rewrites": { "every": "5s", "files": 1 }`)
+    expect succeeds_with("run state tree --age 15s")
+      == empty_tree
+        + "intact at operation 6, age 0y000d00:00:15, 1 of 100 entries, 4.0 KiB of 1.0 MiB\n"
+    write_file("tree/clip-4.mp4", "")
+    stdout = """
+      clip-4.mp4 has 0 bytes, and should have 4096
+          4 0y000d00:00:10 create clip-4.mp4, 4096 bytes
+          5 0y000d00:00:10 rewrite clip-4.mp4, 4096 bytes at offset 0
+          6 0y000d00:00:15 rewrite clip-4.mp4, 4096 bytes at offset 0
+      1 difference after operation 6
+
+      """
+
+    expect run_command("check state tree") == CommandResult { exit_code: 1, stdout }
+  })
+}
+
+test "status counts the busy files" with scenarios {
+  on_machine(() => {
+    rewrites = `"rewrites": { "every": "10s", "files": 2, "piece": "4K" }`
+    init_still_files(("4K", "7K"), 100, `"files": 3, ` + rewrites)
+    aged = "operation 8, age 0y000d00:00:50, 3 of 100 entries, 24.0 KiB of 1.0 MiB"
+    expect succeeds_with("run state tree --age 59s") == "{empty_tree}intact at {aged}\n"
+    expect succeeds_with("status state") == """
+      seed 1, {aged}
+
+                           present  target
+      files                      3       3
+      folders                    0       0
+      files with holes           0       0
+      hard links                 0       0
+      symbolic links             0       0
+      busy files                 2       2
+      size up to 4.0 KiB         0       0
+      size up to 7.0 KiB         3       3
+      lifetime up to 99s         0       0
+      lifetime up to 100s        3       3
+      depth 0                    3       3
+
+      """
+  })
+}
+
+test "a file with holes is never rewritten, and a skipped rewrite takes no number" with scenarios {
+  on_machine(() => {
+    init_still_files(
+      ("8191", "8K"),
+      10,
+      `"files": 1, "holes": { "files": 1, "piece": "4K", "percent": 0 }, `
+        + `"rewrites": { "every": "1s", "files": 1 }`,
+    )
+
+    expect succeeds_with("log state --ops 3").lines() == [
+      "1 0y000d00:00:00 create budget-1.xlsx, 8192 bytes with holes",
+      "2 0y000d00:00:10 delete budget-1.xlsx",
+      "3 0y000d00:00:10 create clip-3.mp4, 8192 bytes with holes",
+    ]
   })
 }

@@ -1,6 +1,7 @@
 // The whole state of an aging tree: the inventory, the simulated clock, and the counts that steer
 // the next operation. The planner picks from the Sets by position, so their order is state too.
 import bytes { Bytes }
+import ./contents { Piece }
 import ./course {
   has_one_more, has_one_more_at_depth, has_whole_holes, is_consistent, is_large_enough,
   is_on_course, keeps_course,
@@ -18,6 +19,7 @@ pub type Action =
   | copy_file(source: Id, Entry)
   | grow(file: Id, size: ByteCount)
   | move(file: Id, folder: Id)
+  | rewrite(file: Id, Piece)
   | remove(Id)
 
 pub data Expiry { time: Seconds, id: Id }
@@ -36,8 +38,11 @@ pub type Model {
   pub readonly files_by_class: List<List<Set<Id>>>,
   pub readonly files_by_depth: List<Size>,
   pub readonly folders_by_depth: List<Set<Id>>,
-  pub readonly emptied_folder: Id? = none,  // one that the last operation left empty
-  child_counts: Map<Id, Size> = Map(),      // of the folders that aren't empty
+  pub readonly emptied_folder: Id? = none,   // one that the last operation left empty
+  pub readonly busy_files: Set<Id> = Set(),  // those that have been rewritten
+  pub readonly idle_files: Set<Id> = Set(),  // the others that could be
+  pub readonly last_rewrite: Seconds = 0,
+  child_counts: Map<Id, Size> = Map(),  // of the folders that aren't empty
   expiries: Heap<Expiry> = Heap(),
 }
 
@@ -168,6 +173,12 @@ pub fn Model.apply(edit self, operation: Operation) {
         course.after_change(before, without, self, quota, kind, kind)
       }
     }
+    :rewrite(id, piece) => {
+      var entry = @withdraw(id)
+      :file(file) = edit entry.kind else panic("only a file is rewritten")
+      file.rewrite(piece, @clock)
+      @enter(id, entry)
+    }
     :remove(id) => {
       entry = @withdraw(id)
       proof if is_on_course(before) and @quota is some(quota) {
@@ -178,6 +189,33 @@ pub fn Model.apply(edit self, operation: Operation) {
         panic("entries expire in order")
       }
     }
+  }
+
+  if @target.rewrites is some(rewrites) { @track_busy_files(operation, rewrites.piece.bytes) }
+}
+
+// Follows an operation that has just been applied.
+fn Model.track_busy_files(edit self, operation: Operation, piece: ByteCount) {
+  match operation.action {
+    :add(_) | :copy_file(_, _) => @note_if_idle(operation.number, piece)
+    :grow(id, _) => @note_if_idle(id, piece)
+    :move(_, _) => {}
+    :rewrite(id, _) => {
+      @idle_files.swap_remove(id)
+      @busy_files.add(id)
+      @last_rewrite = operation.time
+    }
+    :remove(id) => {
+      @idle_files.swap_remove(id)
+      @busy_files.swap_remove(id)
+    }
+  }
+}
+
+fn Model.note_if_idle(edit self, id: Id, piece: ByteCount) {
+  :file(file) = @inventory.entries[id].kind else return
+  if file.recipe.size >= piece and file.recipe.holes is none and not @busy_files.has(id) {
+    @idle_files.add(id)
   }
 }
 

@@ -1,18 +1,19 @@
 // Chooses each operation. What has expired goes first. Otherwise the planner works on the part of
 // the quota that's furthest behind, and when there's no gap, it moves the clock on to the next
-// expiry. No file may take room that the rest of the quota needs, so every gap can be closed. A
-// tree that was begun before quotas works toward its whole target, and skips what has no room.
+// expiry or rewrite. No file may take room that the rest of the quota needs, so every gap can be
+// closed. A tree that was begun before quotas works toward its whole target, and skips what has no
+// room.
 part proofs/planner
 
 import random { Rng }
-import ./contents { HolePattern, Recipe }
+import ./contents { HolePattern, Piece, Recipe }
 import ./course {
   fits, holds_quota, is_in_class, is_large_enough, is_on_course, keeps_course, lacking,
   lacking_after, lacks_file, missing_folders, suits,
 }
 import ./inventory { Entry, File, Id, Kind }
 import ./model { Action, Model, Operation }
-import ./profile { block_size }
+import ./profile { Rewrites, block_size }
 import ./quota { Quota, bytes_in_order, in_whole_blocks, needs_holes }
 import ./target { Class, Range, in_blocks }
 import ./units { ByteCount, Seconds }
@@ -40,6 +41,13 @@ pub fn next_operation(model: Model) -> Operation uses nothing {
   }
 
   expiry = model.next_expiry() else panic("the allowance has room for a file beside the folders")
+  if model.target.rewrites is some(rewrites) {
+    time = rewrite_time(model, rewrites)
+    if time < expiry.time and rewrite(model, rewrites, edit rng) is some(action) {
+      return Operation { number, time, action }
+    }
+  }
+
   Operation { number, time: expiry.time, action: :remove(expiry.id) }
 }
 
@@ -47,6 +55,19 @@ fn removal(model: Model) -> Action? {
   if model.emptied_folder is some(folder) { return :remove(folder) }
   expiry = try model.next_expiry()
   if expiry.time <= model.clock { :remove(expiry.id) } else { none }
+}
+
+// When the next rewrite is due. Any that the clock has passed were skipped, since no file would do.
+fn rewrite_time(model: Model, rewrites: Rewrites) -> Seconds {
+  max(model.clock, model.last_rewrite + 1).round_up(rewrites.interval.seconds)
+}
+
+fn rewrite(model: Model, rewrites: Rewrites, edit rng: Rng) -> Action? {
+  takes_another = model.busy_files.size < rewrites.files and not model.idle_files.is_empty()
+  id = try pick(if takes_another { model.idle_files } else { model.busy_files }, edit rng)
+  (recipe, size) = (model.inventory.file(id).recipe, rewrites.piece.bytes)
+  offset = rng.below(recipe.size / size) * size
+  :rewrite(id, Piece { offset, size, key: recipe.new_key(model.operations + 1) })
 }
 
 fn close_gap(model: Model, edit rng: Rng) -> Action? {
@@ -95,7 +116,7 @@ spec fn is_proposal(model: Model, class: Class, action: Action) -> Bool {
           file.recipe.size,
         )
       :move(_, _) => true
-      :remove(_) => false
+      :rewrite(_, _) | :remove(_) => false
     }
 }
 
@@ -175,7 +196,7 @@ fn suits_quota(model: Model, quota: Quota, class: Class, action: Action) -> Bool
       vacancies.fill(class.size, has_holes: false)
       used += size.round_up(block_size) - old_size.round_up(block_size)
     }
-    :move(_, _) | :remove(_) => return true
+    :move(_, _) | :rewrite(_, _) | :remove(_) => return true
   }
 
   quota.least_used(vacancies) <= used <= quota.most_used(vacancies)

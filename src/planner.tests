@@ -2,7 +2,7 @@
 import bytes
 import crc
 import json
-import ./fixtures { model_of, old_model_of, small_profile, spread_profile }
+import ./fixtures { model_of, old_model_of, small_profile, spread_profile, with_rewrites }
 import ./profile { Activity, Count, Holes, Limits, Links, Profile }
 import ./steps
 import ./units { WrittenSize, WrittenSpan }
@@ -109,6 +109,7 @@ test "every kind of operation happens, and folders come and go" {
       :copy_file(_, _) => "copy"
       :grow(_, _) => "grow"
       :move(_, _) => "move"
+      :rewrite(_, _) => "rewrite"
       :remove(id) => if model.inventory.entries[id].kind is :folder(_) { "rmdir" } else { "remove" }
     })
 
@@ -530,4 +531,89 @@ test "a smaller copy that fills either allowance exactly is what the tree holds"
       expect row.present * units == row.wanted * units_held
     }
   }
+}
+
+// The files that have a piece of this size, and no holes.
+fn will_do(model: Model, piece: Int) -> List<Id> {
+  model.inventory.entries.filter_map((id, entry) => {
+    :file(file) = entry.kind else return none
+    if file.recipe.size >= piece and file.recipe.holes is none { id } else { none }
+  })
+}
+
+type Interval = Int where 1 <= it <= 25
+type PieceBlocks = Int where 1 <= it <= 21
+
+// This follows the rules a second at a time. The larger pieces fit few files, or none.
+test "each rewrite that's due comes last in its second, and takes the kind of file that it should" (
+  seed: u64,
+  interval: Interval,
+  most_busy: Some,
+  blocks: PieceBlocks,
+  is_cramped: Bool,
+) {
+  size = blocks * 4096
+  text = spread_profile(if is_cramped { 300 << 10 } else { 4 << 20 })
+  var model = model_of(seed, with_rewrites(text, interval, most_busy, size)), busy = Set<Id>()
+  for second in 0..100 {
+    var operation = next_operation(model)
+    while operation.time == second and operation.action is not :rewrite(_, _) {
+      if operation.action is :remove(id) { busy.swap_remove(id) }
+      model.apply(operation)
+      operation = next_operation(model)
+    }
+
+    candidates = will_do(model, size)
+    if second > 0 and second % interval == 0 and not candidates.is_empty() {
+      :rewrite(id, piece) = operation.action else panic("a rewrite is due at {second}")
+      expect operation.time == second and candidates.has(id)
+      expect busy.has(id) == (busy.size == most_busy or candidates.all(each => busy.has(each)))
+      expect piece.size == size and piece.offset % size == 0
+      expect piece.offset + size <= model.inventory.file(id).recipe.size
+      busy.add(id)
+      model.apply(operation)
+    }
+
+    expect next_operation(model).time > second and model.busy_files == busy
+  }
+}
+
+// Takes the length of the files, which live for 100 years.
+fn lasting_files(files: Int, size: Int, rewrites: Str) -> Text {
+  """
+    \{
+      "allowance": \{ "bytes": "1G", "entries": 100 },
+      "files": {files},
+      "sizes": [\{ "up_to": "{size - 1}", "weight": 0 }, \{ "up_to": "{size}", "weight": 1 }],
+      "lifetimes": [\{ "up_to": "99y", "weight": 0 }, \{ "up_to": "100y", "weight": 1 }],
+      "activity": \{ "create": 1, "copy": 0, "grow": 0, "move": 0 },
+      "rewrites": {rewrites}
+    }
+    """
+}
+
+test "rewrites are spread evenly over the busy files and their pieces, and the model stops growing" {
+  var model = model_of(1, lasting_files(5, 4 * 4096 + 4095, `{ "every": "1s", "files": 3 }`))
+  age_to(edit model, 1000)
+  var counts = Map<(Id, Int), Int>()
+  young_size = bytes.encode(model).size
+  for _ in 0..24_000 {
+    operation = next_operation(model)
+    if operation.action is :rewrite(id, piece) { counts.increment((id, piece.offset)) }
+    model.apply(operation)
+  }
+
+  expect counts.size == 12 and counts.all((_, count) => 1850 < count < 2150)
+  expect bytes.encode(model).size < young_size + 20
+}
+
+test "rewrites that no file will do for, or that are never due, take no time to skip" {
+  rewrites = each(
+    `{ "every": "1s", "files": 1, "piece": "8K" }`,
+    `{ "every": "9223372036854775807s", "files": 1 }`,
+  )
+
+  var model = model_of(1, lasting_files(1, 8191, rewrites))
+  age_to(edit model, 250 * year)
+  expect model.operations == 5
 }

@@ -23,6 +23,10 @@ pub fn mix(model: Model) -> Text {
     row("symbolic links", model.symlinks, target.symlinks),
   ]
 
+  if target.rewrites is some(rewrites) {
+    rows.push(row("busy files", model.busy_files.size, rewrites.files))
+  }
+
   for at, wanted in target.files_by_size() {
     present = model.files_by_class[at].sum(ids => Int(ids.size))
     rows.push(row("size up to {format_size(target.sizes[at].high)}", present, wanted))

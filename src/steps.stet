@@ -1,7 +1,8 @@
 // An operation in terms of paths, as it's carried out on the disk and shown to people.
+import ./contents { Piece }
 import ./inventory { Entry, File, Id, Inventory }
 import ./model { Operation }
-import ./units { ByteCount, format_age }
+import ./units { ByteCount, Seconds, format_age }
 
 pub type Step =
   | make_folder(path: Text)
@@ -9,6 +10,7 @@ pub type Step =
   | copy_file(from: Text, to: Text, File)
   | grow(path: Text, old_size: ByteCount, File)
   | move(from: Text, to: Text)
+  | rewrite(path: Text, Piece, modified: Seconds)
   | hard_link(path: Text, file_path: Text)
   | symlink(path: Text, text: Text)
   | remove(path: Text)
@@ -19,7 +21,7 @@ pub fn Step.new_path(self) -> Text? {
   match self {
     :make_folder(path) | :create(path, _) | :hard_link(path, _) | :symlink(path, _) => path
     :copy_file(_, to, _) | :move(_, to) => to
-    :grow(_, _, _) | :remove(_) | :remove_folder(_) => none
+    :grow(_, _, _) | :rewrite(_, _, _) | :remove(_) | :remove_folder(_) => none
   }
 }
 
@@ -39,6 +41,7 @@ pub fn of(operation: Operation, before: Inventory) -> Step {
       moved = Entry { ..before.entries[id], folder }
       :move(before.path(id), before.path_for(id, moved))
     }
+    :rewrite(id, piece) => :rewrite(before.path(id), piece, operation.time)
     :remove(id) if before.entries[id].kind is :folder(_) => :remove_folder(before.path(id))
     :remove(id) => :remove(before.path(id))
   }
@@ -59,7 +62,7 @@ pub fn subjects(operation: Operation, before: Inventory) -> List<Id> {
   match operation.action {
     :add(entry) => [entry.kind.subject(operation.number)]
     :copy_file(source, _) => [source, operation.number]
-    :grow(id, _) | :move(id, _) => [id]
+    :grow(id, _) | :move(id, _) | :rewrite(id, _) => [id]
     :remove(id) => [before.entries[id].kind.subject(id)]
   }
 }
@@ -71,6 +74,7 @@ pub fn describe(operation: Operation, before: Inventory) -> Text {
     :copy_file(from, to, file) => "copy {from} to {to}, {describe_size(file)}"
     :grow(path, old_size, file) => "grow {path} from {old_size} to {describe_size(file)}"
     :move(from, to) => "move {from} to {to}"
+    :rewrite(path, piece, _) => "rewrite {path}, {piece.size} bytes at offset {piece.offset}"
     :hard_link(path, file_path) => "link {path} to {file_path}"
     :symlink(path, text) => "symlink {path} to {text}"
     :remove(path) | :remove_folder(path) => "delete {path}"

@@ -6,17 +6,18 @@ import system { FileTime }
 import ./contents { Recipe, byte_at }
 import ./inventory { File }
 import ./steps { Step }
-import ./units { ByteCount }
+import ./units { ByteCount, Seconds }
 
 // The date at which the simulated clock starts, 2015-01-01, in seconds since 1970.
 const clock_start = 1_420_070_400
 
 pub fn perform(tree: io.Folder, step: Step) {
-  // The claims on writing and copying cover the whole of each new file, and all of any growth.
+  // The claims on writing and copying cover the whole of each new file, growth and piece.
   claim if succeeds {
     match step {
       :create(_, file) => write_data(_, file.recipe, 0) returned _
       :grow(_, old_size, file) => write_data(_, file.recipe, old_size) returned _
+      :rewrite(_, piece, _) => write_data(_, piece.recipe(), piece.offset) returned _
       :copy_file(_, _, file) => copy_data(_, _, file.recipe) returned _
       else => true
     }
@@ -34,6 +35,11 @@ pub fn perform(tree: io.Folder, step: Step) {
     }
     :grow(path, old_size, file) => write(tree.open_to_write(path, create: false), file, old_size)
     :move(from, to) => tree.rename_new(from, to, durable: false)
+    :rewrite(path, piece, modified) => {
+      opened = tree.open_to_write(path, create: false)
+      write_data(opened, piece.recipe(), piece.offset)
+      close_with_date(opened, modified)
+    }
     :hard_link(path, file_path) => file_details.make_hard_link_in(tree, file_path, path)
     :symlink(path, text) => file_details.make_symlink_below(tree, path, text)
     :remove(path) => tree.remove(path, durable: false)
@@ -119,7 +125,11 @@ fn copy_data(source: io.File, duplicate: io.File, recipe: Recipe) {
 
 fn finish(take opened: io.File, file: File) {
   if file.recipe.holes is not none { opened.resize(file.recipe.size) }  // It may end in a hole.
-  time = FileTime.from_seconds(clock_start + file.modified)
+  close_with_date(opened, file.modified)
+}
+
+fn close_with_date(take opened: io.File, modified: Seconds) {
+  time = FileTime.from_seconds(clock_start + modified)
   file_details.set_metadata(opened, modified: time, accessed: time)
   opened.close()
 }
