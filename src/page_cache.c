@@ -57,7 +57,16 @@ static bool reaches_drive(int file, int64_t start, int64_t end) {
   return pread(file, &byte, 1, data) < 0 || blocks_read() > before;
 }
 
-static Eviction evict(int file, int64_t start, int64_t end) {
+// Left to itself, Linux would read megabytes past the end. Those that were still on their way
+// couldn't be dropped next time. So this fetches just the range, and leaves it nothing to guess.
+static void fetch_exactly(int file, int64_t start, int64_t end) {
+  const int64_t step = 128 << 10;  // A larger request may be cut short.
+  for (int64_t at = start; at < end; at += step) {
+    posix_fadvise(file, at, end - at < step ? end - at : step, POSIX_FADV_WILLNEED);
+  }
+}
+
+static Eviction evict(int file, int64_t start, int64_t end, bool has_more) {
   if (!drop_pages(file, start, end)) {
     // A page that's waiting to be written can't be dropped until it has been.
     if (fdatasync(file) != 0) {
@@ -65,7 +74,10 @@ static Eviction evict(int file, int64_t start, int64_t end) {
     }
     if (!drop_pages(file, start, end)) return Eviction_unconfirmed;
   }
-  return reaches_drive(file, start, end) ? Eviction_done : Eviction_unconfirmed;
+  if (has_more) posix_fadvise(file, 0, 0, POSIX_FADV_RANDOM);
+  if (!reaches_drive(file, start, end)) return Eviction_unconfirmed;
+  if (has_more) fetch_exactly(file, start, end);
+  return Eviction_done;
 }
 
 static Eviction page_cache_evict(
@@ -78,7 +90,8 @@ static Eviction page_cache_evict(
   struct stat found;
   bool is_same = fstat(file, &found) == 0 && (int64_t)found.st_dev == device
     && (int64_t)found.st_ino == inode;
-  Eviction result = is_same ? evict(file, start, start + size) : Eviction_unconfirmed;
+  int64_t end = start + size;
+  Eviction result = is_same ? evict(file, start, end, end < found.st_size) : Eviction_unconfirmed;
   close(file);
   return result;
 }

@@ -67,6 +67,7 @@ def expect_reads(least, command, tree, *options):
     read = drive_bytes(resource.RUSAGE_CHILDREN) - before
     if read < least:
         sys.exit(f"{command} {tree} read {read} bytes from the drive, and should read {least}")
+    return read
 
 
 def age(tree, seed, operations, profile=PROFILE):
@@ -149,6 +150,25 @@ def test_run(seed, sync_every, check_every):
     expect_reads(synced_bytes_checked(log, 100, sync_every, check_every), "run", tree, *options)
 
 
+def test_rewrites(size, piece):
+    """Each piece comes from the drive, even if its batch has rewritten it, and nothing else does."""
+    tree, count = f"busy-{size}-{piece}", 100
+    profile = {
+        "allowance": {"bytes": "64M", "entries": 1},
+        "files": 1,
+        "sizes": [{"up_to": f"{size - 1}", "weight": 0}, {"up_to": f"{size}", "weight": 1}],
+        "lifetimes": [{"up_to": "1d", "weight": 0}, {"up_to": "2d", "weight": 1}],
+        "rewrites": {"every": "1s", "files": 1, "piece": f"{piece}"},
+    }
+    age(tree, 1, 1, profile)
+    wanted = 2 * size + count * piece  # A run begins and ends with a whole check.
+    read = expect_reads(wanted, "run", tree, f"--ops={1 + count}")
+
+    # The file system may have to read some of its own records.
+    if read > wanted + (4 << 20):
+        sys.exit(f"run {tree} read {read} bytes from the drive, and only needs {wanted}")
+
+
 if not has_drive():
     Path(os.environ["SKIP_FILE"]).write_text("this folder's reads don't reach a drive")
     sys.exit()
@@ -159,5 +179,7 @@ test_holes()
 test_other_files()
 test_page_held_in_memory()
 test_no_drive()
+for size, piece in (4096, 4096), (50_000, 16 << 10), (64 << 20, 4096), (64 << 20, 1 << 20):
+    test_rewrites(size, piece)
 for seed, schedule in enumerate([(1, 1000), (5, 1000), (20, 1000), (50, 100), (100, 1000)]):
     test_run(seed, *schedule)
