@@ -11,6 +11,7 @@ import ./inventory { Entry, Id, Inventory, Kind }
 import ./model { Operation }
 import ./names
 import ./page_cache { PageCache }
+import ./sectors { Unsynced }
 import ./steps
 import ./units { ByteCount }
 
@@ -220,6 +221,21 @@ fn compare_piece(
   :wrong_bytes(try compare_contents(opened, Recipe { ..recipe, size: piece.end() }, piece.offset))
 }
 
+// Compares a file with its recipe, but lets a sector hold what an unfinished batch would have
+// rewritten it with. Bytes beyond the recipe's end aren't read.
+pub fn compare_unsynced(
+  top: io.Folder,
+  path: Str,
+  recipe: Recipe,
+  unsynced: Unsynced,
+) -> WrongBytes? {
+  found = file_details.metadata_in(top, path) else fail top.error(path, :missing)
+  shared_part = Recipe { ..recipe, size: min(found.size, recipe.size) }
+  opened = top.open(path)
+  drive.bypass_cache(opened, found, 0, shared_part.size)
+  compare_contents(opened, shared_part, 0, unsynced)
+}
+
 // Whether a folder has been listed, and had only the names that it should. If it wasn't there at
 // all, that's for `was_seen_intact` to say.
 spec fn was_seen_without_strays(expected: Inventory, folder: Id) -> Bool {
@@ -401,7 +417,12 @@ spec fn is_true_report(
     and told.expected == byte_at(recipe, told.first)
 }
 
-fn compare_contents(file: io.File, recipe: Recipe, start: ByteCount = 0) -> WrongBytes? {
+fn compare_contents(
+  file: io.File,
+  recipe: Recipe,
+  start: ByteCount = 0,
+  unsynced: read Unsynced? = none,
+) -> WrongBytes? {
   require start <= recipe.size
   claim never uses files except [files.read]
 
@@ -421,6 +442,7 @@ fn compare_contents(file: io.File, recipe: Recipe, start: ByteCount = 0) -> Wron
 
     recipe.read_chunk(offset, edit expected)
     found = file.read_exact(offset, expected.size) else fail file.error(:changed)
+    if unsynced is some(rewrites) { rewrites.allow_for(offset, found, edit expected) }
     if found == expected {
       prove every bytes: List<u8> {
         if io.holds(file.name, bytes) {

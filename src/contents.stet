@@ -122,7 +122,7 @@ fn Recipe.fill_pieces(self, offset: ByteCount, edit chunk: [u8]) {
   }
 }
 
-fn fill_data(key: u64, offset: ByteCount, edit chunk: [u8]) {
+pub fn fill_data(key: u64, offset: ByteCount, edit chunk: [u8]) {
   require offset + chunk.size <= units.max_bytes
   claim every at in 0..chunk.size { chunk[at] == data_byte(key, offset + at) }
 

@@ -999,3 +999,67 @@ test "a file with holes is never rewritten, and a skipped rewrite takes no numbe
     ]
   })
 }
+
+const lone_path = "tree/budget-1.xlsx"
+
+// Makes a file of one piece, which each later operation rewrites. Returns its bytes after each
+// operation up to `last`, from the first on.
+fn rewrite_lone_file(last: Int) -> List<List<u8>> {
+  init_still_files(("4095", "4K"), 100, `"files": 1, "rewrites": { "every": "1s", "files": 1 }`)
+  List.filled_by(last, at => {
+    _ = succeeds_with("run state tree --ops {at + 1}")
+    read_file_bytes(lone_path) else panic("it was made first")
+  })
+}
+
+// Leaves the state as if operations 4 and 5 had been cut short.
+fn rewrite_lone_file_in_batch() -> List<List<u8>> {
+  versions = rewrite_lone_file(6)
+  main_host().run_function(() => io.remove_tree("state") catch e { panic("{e}") })
+  remove_file(lone_path)
+  _ = rewrite_lone_file(3)
+  record_unfinished(3, 5)
+  versions
+}
+
+test "an undo restores the sectors that its batch rewrote, and prints nothing more" with scenarios {
+  on_machine(() => {
+    versions = rewrite_lone_file_in_batch()
+    synced = snapshot()
+    write_file(lone_path, versions[4][..512] + versions[2][512..3584] + versions[3][3584..])
+    expect run_command("check state tree").exit_code == 4
+    expect succeeds_with("run state tree --ops 0").lines() == [
+      "undid operations 4 to 5, which were cut short",
+      "intact at operation 3, age 0y000d00:00:02, 1 of 100 entries, 4.0 KiB of 1.0 MiB",
+    ]
+
+    expect snapshot() == synced
+  })
+}
+
+test "a sector from before the last sync, after the batch or another place is damage"
+    with scenarios {
+  on_machine(() => {
+    versions = rewrite_lone_file_in_batch()
+    sector = each(versions[1][512..1024], versions[5][512..1024], versions[4][..512])
+    write_file(lone_path, versions[4][..512] + sector + versions[3][1024..])
+    evidence = snapshot()
+    result = run_command(each("check state tree", "run state tree"))
+    expect result.exit_code == 1 and result.stdout.contains(" wrong bytes at offsets 512 to 1023;")
+    expect snapshot() == evidence
+  })
+}
+
+test "a batch that only rewrites a file doesn't explain a change to its name, length or links"
+    with scenarios {
+  on_machine(() => {
+    _ = rewrite_lone_file_in_batch()
+    change_tree(top => match each(0..3) {
+      0 => top.remove("budget-1.xlsx")
+      1 => top.open_to_write("budget-1.xlsx").add("x")
+      else => file_details.make_hard_link_in(io.Folder.open_to_edit("."), lone_path, "outside")
+    })
+
+    expect run_command("check state tree").exit_code == 1
+  })
+}

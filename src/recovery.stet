@@ -1,14 +1,16 @@
 // Deals with a batch that was cut short by a kill, a power cut or an error. Any part of it may be
-// on the disk, so it's undone, and the run then does the same operations again. Undoing never
-// rewrites a byte that has survived, so it can't hide damage, and it can itself be cut short and
+// on the disk, so it's undone, and the run then does the same operations again. Undoing only writes
+// over what the batch itself wrote, so it can't hide damage, and it can itself be cut short and
 // repeated.
 import file_details
 import io
+import ./audit
 import ./differences { Difference }
 import ./inventory { Id, Inventory, Kind }
 import ./model { Action, Model }
 import ./names
 import ./planner
+import ./sectors { Unsynced }
 import ./steps
 import ./tree
 
@@ -26,6 +28,7 @@ pub type Batch {
   other_paths: Set<Text> = Set(),  // of all that's touched
   new_paths: Set<Text> = Set(),  // of new files and links, and of drafts that undoing makes
   pub readonly new_folders: Set<Text> = Set(),  // parents first
+  rewritten: Map<Id, Unsynced> = Map(),  // of the files from before the batch
 }
 
 // Works out what the operations after the model's, up to `begun`, would do.
@@ -33,6 +36,15 @@ pub fn Batch.new(done: Model, begun: Id) -> Batch {
   var batch = Batch {}, model = copy done
   while model.operations < begun {
     operation = planner.next_operation(model)
+    if operation.action is :rewrite(id, piece) {
+      if id <= done.operations {
+        batch.rewritten.get_or_insert(id, Unsynced(piece.size)).add(piece)
+      }
+
+      model.apply(operation)
+      continue  // It changes no name, length or link count, so it mustn't explain one that's wrong.
+    }
+
     new_path = steps.of(operation, model.inventory).new_path()
     subjects = steps.subjects(operation, model.inventory)
     batch.note_kinds(subjects, model.inventory)
@@ -94,8 +106,29 @@ spec fn Batch.has_path(self, path: Str) -> Bool {
     }
 }
 
-// Whether the batch accounts for a difference from the tree as it was before.
-pub fn Batch.explains(self, top: io.Folder, difference: Difference) -> Bool {
+// What's left of a difference from the tree as it was before, once the batch is allowed for. A file
+// that it rewrote is compared again, wherever it has been moved.
+pub fn Batch.remainder(
+  self,
+  top: io.Folder,
+  before: Inventory,
+  difference: Difference,
+) -> Difference? {
+  path = difference.path
+  is_explained = @explains(top, difference)
+  is_moved = is_explained and difference.problem is :unexpected and @other_paths.has(path)
+  if (is_moved or difference.problem is :wrong_bytes(_))
+      and names.subject_of(path) is some(id)
+      and @rewritten.get(id) is some(unsynced) {
+    wrong = try audit.compare_unsynced(top, path, before.file(id).recipe, unsynced)
+    return Difference { path, problem: :wrong_bytes(wrong) }
+  }
+
+  if is_explained { none } else { difference }
+}
+
+// Whether the batch's changes to names and lengths account for a difference.
+fn Batch.explains(self, top: io.Folder, difference: Difference) -> Bool {
   claim if difference.problem is :wrong_bytes(_)
       | :unreadable(_)
       | :wrong_kind(_, _)
@@ -164,9 +197,14 @@ pub fn Batch.undo(self, top: io.Folder, before: Inventory) -> Size {
   }
 
   @take_away(top, before)
-  rewritten = @put_back(top, before)
+  written_again = @put_back(top, before)
+  for id, unsynced in @rewritten {
+    home = before.path(id)
+    if exists(top, home) { tree.restore_sectors(top, home, before.file(id), unsynced) }
+  }
+
   top.sync_tree()
-  rewritten
+  written_again
 }
 
 fn Batch.take_away(self, top: io.Folder, before: Inventory) {

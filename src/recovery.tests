@@ -1,6 +1,7 @@
+import random
 import system { FakeDisk }
-import ./audit
-import ./fixtures { FakeCache, model_of, old_model_of, small_profile }
+import ./fixtures { FakeCache, model_of, old_model_of, small_profile, with_rewrites }
+import ./differences { WrongBytes }
 import ./page_cache { PageCache }
 
 with Fs, Disk, FileInfo, FileControl = FakeDisk.new(), PageCache = FakeCache {}
@@ -20,7 +21,8 @@ fn open_top() -> io.Folder { io.Folder.open_or_create("tree") }
 
 fn cut_short(seed: u64, age: Age, begun: Count) -> CutShort {
   top = open_top()
-  tight = small_profile(max_bytes, max_entries)
+  plain = small_profile(max_bytes, max_entries)
+  tight = each(plain, with_rewrites(plain))
   var model = if seed % 2 == 0 { model_of(seed, tight) } else { old_model_of(seed, tight) }
   advance(top, edit model, age)
   top.sync_tree()
@@ -59,7 +61,9 @@ fn CutShort.differences(self) -> List<Difference> { audit.check_tree(open_top(),
 fn CutShort.unexplained(self) -> List<Difference> {
   in_new_folders =
     @batch.new_folders.keys().flat_map(path => audit.check_unknown_folder(open_top(), path))
-  (@differences() + in_new_folders).filter(found => not @batch.explains(open_top(), found))
+  (@differences() + in_new_folders).filter_map(
+    found => @batch.remainder(open_top(), @done.inventory, found)
+  )
 }
 
 // A real kill in test/interrupt.sh found this batch. Operation 429 had moved file 150 into folder
@@ -99,7 +103,8 @@ test "every batch of a run that keeps moving its files can be undone" (
 ) {
   activity = `"activity": { "create": 1, "copy": 1, "grow": 1, "move": 6 }, "links"`
   top = open_top()
-  var model = model_of(seed, small_profile().replace(`"links"`, activity))
+  moving = small_profile().replace(`"links"`, activity)
+  var model = model_of(seed, each(moving, with_rewrites(moving)))
   for count in begun {
     scene = CutShort { done: copy model, batch: Batch(model, model.operations + 60) }
     for _ in 0..count { perform_next(top, edit model) }
@@ -244,6 +249,114 @@ test "a batch doesn't explain any older hard link that has become a copy" (
     if entry.kind is :hard_link(_) and exists(top, path) {
       top.save(path, top.read(path))
       expect scene.unexplained().any(found => found.path == path)
+    }
+  }
+}
+
+// Its files often grow and move between rewrites, and a piece often straddles an old length.
+const busy_profile = `
+  {
+    "allowance": { "bytes": "1M", "entries": 100 },
+    "files": 6,
+    "folders": 2,
+    "sizes": [
+      { "up_to": "4000", "weight": 1 },
+      { "up_to": "9K", "weight": 1 },
+      { "up_to": "20K", "weight": 1 }
+    ],
+    "lifetimes": [{ "up_to": "30s", "weight": 1 }],
+    "depths": [1, 2],
+    "links": { "hard": 1 },
+    "activity": { "create": 1, "copy": 1, "grow": 4, "move": 4 },
+    "rewrites": { "every": "1s", "files": 3 }
+  }
+  `
+
+// An older file that a batch has rewritten. `versions` has its bytes at the sync, and then after
+// each rewrite, as the disk had them. The batch's own additions are left out.
+type BusyFile { path: Text, versions: List<List<u8>> }
+
+// Carries out a whole batch of 30 operations.
+fn rewritten_in_batch(seed: u64, age: Age) -> (CutShort, List<BusyFile>) {
+  top = open_top()
+  var model = model_of(seed, busy_profile), versions = Map<Id, List<List<u8>>>()
+  for _ in 0..age { perform_next(top, edit model) }
+  scene = CutShort { done: copy model, batch: Batch(model, age + 30) }
+  for _ in 0..30 {
+    if planner.next_operation(model).action is :rewrite(id, _) and id <= age {
+      (path, size) = (model.inventory.path(id), scene.done.inventory.file(id).recipe.size)
+      edit of_file = versions.get_or_insert(id, [copy top.read(path)[..size]])
+      perform_next(top, edit model)
+      of_file.push(copy top.read(path)[..size])
+    } else {
+      perform_next(top, edit model)
+    }
+  }
+
+  versions.retain((id, _) => model.inventory.entries.has(id))
+  (scene, versions.map((id, bytes) => BusyFile { path: model.inventory.path(id), versions: bytes }))
+}
+
+// Gives each sector its bytes from any one version, and spoils the bytes that the batch added.
+fn BusyFile.tear(self, seed: u64) {
+  var rng = random.new(seed)
+  (opened, size) = (open_top().open_to_write(@path), @versions[0].size)
+  for at in 0..size by 512 {
+    opened.write_at(at, @versions[rng.below(@versions.size)][at..min(at + 512, size)])
+  }
+
+  opened.write_at(size, "?".repeat(opened.size() - size))
+}
+
+test "any mix of a batch's rewrites is undone, and the files get their dates back" (
+  seed: u64,
+  age: Age,
+) {
+  (scene, busy) = rewritten_in_batch(seed, age)
+  for file in busy { file.tear(seed) }
+  expect scene.unexplained() == []
+  scene.undo()
+  expect scene.differences() == []
+  for id, entry in scene.done.inventory.entries {
+    :file(file) = entry.kind else continue
+    expect file_details.metadata_in(open_top(), scene.done.inventory.path(id))?.modified
+      == system.FileTime.from_seconds(1_420_070_400 + file.modified)
+  }
+}
+
+test "one wrong bit among a batch's rewrites is found wherever its file is, and an undo leaves it" (
+  seed: u64,
+  age: Age,
+  position: u16,
+) {
+  (scene, busy) = rewritten_in_batch(seed, age)
+  file = busy.first_where(file => file.versions[0].size > 0) else return
+  file.tear(seed)
+
+  // In a sector of one byte, a flipped bit could make another version's.
+  at = Int(position) % file.versions[0].size
+  expected = open_top().read(file.path)[at]
+  found = expected ^ 1
+  if file.versions.any(bytes => bytes[at] == found) { return }
+  open_top().open_to_write(file.path).write_at(at, [found])
+  expect scene.unexplained()
+      is [Difference { path, problem: :wrong_bytes(WrongBytes { count: 1, first, .. }) }]
+    and (path, first) == (file.path, at)
+
+  scene.undo()
+  expect scene.differences() is [Difference { path: home, problem: :wrong_bytes(_) }]
+    and open_top().read(home)[at] == found
+}
+
+test "a sector that's half of one version and half of another is damage" (seed: u64, age: Age) {
+  (scene, busy) = rewritten_in_batch(seed, age)
+  for file in busy {
+    (synced, latest) = (file.versions[0], file.versions[file.versions.size - 1])
+    for at in 0..synced.size - 511 by 4096 {
+      if synced[at..at + 512] == latest[at..at + 512] { continue }
+      open_top().open_to_write(file.path).write_at(at, synced[at..at + 256])
+      expect scene.unexplained().any(found => found.path == file.path)
+      return
     }
   }
 }

@@ -159,7 +159,7 @@ fn check_around(top: io.Folder, saved: State, batch: Batch) -> Outcome {
   claim if succeeds and result is :intact and not saved.has_unsynced_damage() {
     any audit.check_tree(_, inventory) returned found {
       inventory == saved.model.inventory
-        and every difference in found { Batch.explains(_, _, difference) returned true }
+        and every difference in found { Batch.remainder(_, _, inventory, difference) returned none }
     }
   }
 
@@ -168,16 +168,18 @@ fn check_around(top: io.Folder, saved: State, batch: Batch) -> Outcome {
   var unexplained = List<Difference>()
   for at, difference in found {
     invariant if unexplained.is_empty() and not saved.has_unsynced_damage() {
-      every seen in found[..at] { Batch.explains(_, _, seen) returned true }
+      every seen in found[..at] {
+        Batch.remainder(_, _, saved.model.inventory, seen) returned none
+      }
     }
 
     if saved.damage.has(difference.finding()) { continue }
-    is_explained = batch.explains(top, difference) catch e {
+    remainder = batch.remainder(top, saved.model.inventory, difference) catch e {
       unexplained.push(Difference { ..difference, problem: :unreadable(e.reason) })
       continue
     }
 
-    if not is_explained { unexplained.push(difference) }
+    if remainder is some(left) and not saved.damage.has(left.finding()) { unexplained.push(left) }
   }
 
   report(saved.model, unexplained, saved.begun)

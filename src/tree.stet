@@ -5,6 +5,7 @@ import io
 import system { FileTime }
 import ./contents { Recipe, byte_at }
 import ./inventory { File }
+import ./sectors { Unsynced, sector_size }
 import ./steps { Step }
 import ./units { ByteCount, Seconds }
 
@@ -62,6 +63,23 @@ pub fn cut_back(tree: io.Folder, path: Str, file: File) {
   if opened.size() < file.recipe.size { return }
   opened.resize(file.recipe.size)
   finish(opened, file)
+}
+
+// Takes back an unfinished batch's rewrites since the file was like this. A sector that holds
+// anything else is left for a check.
+pub fn restore_sectors(tree: io.Folder, path: Str, file: File, unsynced: Unsynced) {
+  opened = tree.open_to_write(path, create: false)
+  for start, _ in unsynced.keys {
+    for offset in start..min(start + unsynced.piece, file.recipe.size) by sector_size {
+      end = min(offset + sector_size, file.recipe.size)
+      sector = opened.read_exact(offset, end - offset) else break
+      if unsynced.wrote(offset, sector) {
+        write_data(opened, Recipe { ..file.recipe, size: end }, offset)
+      }
+    }
+  }
+
+  close_with_date(opened, file.modified)
 }
 
 fn write(take opened: io.File, file: File, start: ByteCount) {
