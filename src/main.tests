@@ -483,8 +483,9 @@ fn is_cut_short() -> Bool {
 }
 
 // Has a fault strike between two operations, and expects the next run to end with the right tree.
-fn expect_recovery(from: Int, to: Int, with_faults: fn()) {
+fn expect_recovery(from: Int, to: Int, profile_text: Str? = none, with_faults: fn()) {
   on_machine(() => {
+    if profile_text is some(text) { write_file("small.json", text) }
     _ = succeeds_with(init_command)
     _ = succeeds_with("init state2 tree2 --profile small.json --seed 7")
     _ = succeeds_with("run state2 tree2 --ops {to}")
@@ -558,6 +559,48 @@ test "after a kill or a power cut in an undo, a run ends with the same tree" wit
 test "after any other fault in an undo, a run ends with the same tree" with scenarios {
   set_time_limit(120s)
   expect_recovery_of_undo(() => simulate(except: [:crash, :power_loss], run_undo))
+}
+
+// Operations 17 to 20 grow a file from 493 bytes, rewrite the piece that those are in, and rewrite
+// another file. Operations 21 to 23 delete that one, and grow and move the first.
+const three_files = `
+  {
+    "allowance": { "bytes": "1M", "entries": 100 },
+    "files": 3,
+    "folders": 1,
+    "sizes": [{ "up_to": "6K", "weight": 1 }, { "up_to": "10K", "weight": 1 }],
+    "lifetimes": [{ "up_to": "9s", "weight": 1 }],
+    "depths": [1, 1],
+    "activity": { "create": 1, "copy": 0, "grow": 4, "move": 2 },
+    "rewrites": { "every": "1s", "files": 2 }
+  }
+  `
+
+test "after any fault in a batch of rewrites, a run ends with the same tree" with scenarios {
+  set_time_limit(120s)
+  expect_recovery(16, 23, three_files, () => {
+    simulate(() => { _ = run_command("run state tree --ops 23") })
+  })
+}
+
+// A write that's cut short here would leave half a sector, which no drive does. Nothing could tell
+// that from damage, and another test has it reported as that.
+fn expect_undo_of_rewrites(last: Int) {
+  expect_recovery(16, last, three_files, () => {
+    leave_unfinished(last)
+    simulate(except: [:cut_short], run_undo)
+  })
+}
+
+test "after a fault in an undo of rewrites, a run ends with the same tree" with scenarios {
+  set_time_limit(120s)
+  expect_undo_of_rewrites(20)
+}
+
+test "after a fault in an undo of rewrites and a move, a run ends with the same tree"
+    with scenarios {
+  set_time_limit(120s)
+  expect_undo_of_rewrites(23)
 }
 
 test "an undo says that it wrote a tree's lost files again" with scenarios {
