@@ -218,7 +218,7 @@ fn compare_piece(
   found = file_details.metadata_in(top, path) else return :missing
   opened = top.open(path)
   if extent is :contents { drive.bypass_cache(opened, found, piece.offset, piece.end()) }
-  :wrong_bytes(try compare_contents(opened, Recipe { ..recipe, size: piece.end() }, piece.offset))
+  :wrong_bytes(try diagnose(opened, Recipe { ..recipe, size: piece.end() }, piece.offset))
 }
 
 // Compares a file with its recipe, but lets a sector hold what an unfinished batch would have
@@ -233,7 +233,7 @@ pub fn compare_unsynced(
   shared_part = Recipe { ..recipe, size: min(found.size, recipe.size) }
   opened = top.open(path)
   drive.bypass_cache(opened, found, 0, shared_part.size)
-  compare_contents(opened, shared_part, 0, unsynced)
+  diagnose(opened, shared_part, 0, unsynced)
 }
 
 // Whether a folder has been listed, and had only the names that it should. If it wasn't there at
@@ -367,7 +367,7 @@ fn find_problems(
       shared_part = Recipe { ..file.recipe, size: min(found.size, file.recipe.size) }
       opened = top.open(path)
       if extent is :contents { drive.bypass_cache(opened, found, 0, shared_part.size) }
-      if compare_contents(opened, shared_part) is some(wrong) { problems.push(:wrong_bytes(wrong)) }
+      if diagnose(opened, shared_part) is some(wrong) { problems.push(:wrong_bytes(wrong)) }
     }
     :hard_link(file) => {
       original = file_details.metadata_in(top, expected.path(file))
@@ -388,6 +388,29 @@ table on_disk(kind: Kind) -> FileKind {
   :folder(_)                => :folder
   :file(_) or :hard_link(_) => :file
   :symlink(_)               => :link
+}
+
+// Compares a file from `start` on, and works out what any wrong pieces hold instead.
+fn diagnose(
+  file: io.File,
+  recipe: Recipe,
+  start: ByteCount = 0,
+  unsynced: read Unsynced? = none,
+) -> WrongBytes? {
+  var wrong = try compare_contents(file, recipe, start, unsynced)
+  rewritten = recipe.rewritten else return wrong
+  for position, key in rewritten.keys {
+    offset = position * rewritten.piece
+    if offset < start or offset + rewritten.piece > recipe.size { continue }
+    word = file.read_exact(offset, 8)?.le64(0) else fail file.error(:changed)
+    held = Piece { offset, size: rewritten.piece, key: contents.key_of(word, offset / 8) }
+    is_right = held.key == key or unsynced is some(batch) and batch.keys_at(offset).has(held.key)
+    if not is_right and compare_contents(file, held.recipe(), offset) is none {
+      wrong.stale.push(held)
+    }
+  }
+
+  wrong
 }
 
 // The offsets from `start` up to `end` at which a file's bytes aren't those of its recipe.

@@ -73,6 +73,13 @@ inline fn data_word(key: u64, index: Int) -> u64 {
   splitmix.mix(key +% u64(index + 1) *% splitmix.increment)
 }
 
+// The one key whose data has this word at this index. It undoes each step of SplitMix64.
+pub fn key_of(word: u64, index: Int) -> u64 {
+  var state = (word ^ (word >> 31) ^ (word >> 62)) *% 0x3196_42b2_d24d_8ec3
+  state = (state ^ (state >> 27) ^ (state >> 54)) *% 0x96de_1b17_3f11_9089
+  (state ^ (state >> 30) ^ (state >> 60)) -% u64(index + 1) *% splitmix.increment
+}
+
 fn data_byte(key: u64, offset: ByteCount) -> u8 {
   u8.wrap(data_word(key, offset / 8) >> (offset % 8 * 8))
 }

@@ -80,3 +80,7 @@ test "a copy of a recipe keeps its bytes when the original is rewritten, and bot
   expect whole(duplicate) == bytes and whole(source) != bytes
   expect whole(Recipe { ..duplicate, size: 99 }) == bytes + whole(Recipe { key: 3, size: 99 }, 40)
 }
+
+test "any word of data gives away its key" (key: u64, index: u32) {
+  expect key_of(data_word(key, index), index) == key
+}

@@ -1,9 +1,11 @@
 // The ways in which a tree can differ from its model, and how they're reported.
 import printf
 import system { FileKind, FsError }
+import ./contents { Piece }
 import ./history
 import ./inventory { Id }
 import ./model { Model }
+import ./names
 
 pub data Difference { path: Text, problem: Problem }
 
@@ -18,8 +20,16 @@ pub type Problem =
   | wrong_link_count(found: Int, expected: Int)
   | not_linked_to(file_path: Text)
 
-// `found` and `expected` are the bytes at offset `first`.
-pub data WrongBytes { count: Int, first: Int, last: Int, found: u8, expected: u8 }
+// `found` and `expected` are the bytes at offset `first`. `stale` has each wrong piece that's
+// wholly some other key's data. Only the file's history can tell whether it ever had that key.
+pub data WrongBytes {
+  count: Int,
+  first: Int,
+  last: Int,
+  found: u8,
+  expected: u8,
+  stale: List<Piece> = [],
+}
 
 fn Problem.describe(self) -> Text {
   match self {
@@ -38,10 +48,11 @@ fn Problem.describe(self) -> Text {
 }
 
 // A difference in words, which is how it's saved.
-pub data Finding { path: Text, complaint: Text }
+pub data Finding { path: Text, complaint: Text, stale: List<Piece> = [] }
 
 pub fn Difference.finding(self) -> Finding {
-  Finding { path: @path, complaint: @problem.describe() }
+  stale: List<Piece> = if @problem is :wrong_bytes(wrong) { wrong.stale } else { [] }
+  Finding { path: @path, complaint: @problem.describe(), stale }
 }
 
 pub fn findings(found: [Difference]) -> List<Finding> {
@@ -57,7 +68,13 @@ pub fn report(model: Model, found: [Difference], begun: Id) -> Text {
 
 pub fn report_findings(model: Model, found: [Finding], begun: Id) -> Text {
   paths = found.map(finding => finding.path)
-  histories = history.of(model, begun, paths, mark: " (cut short)")
+  var stale = Set<(Id, Piece)>()
+  for finding in found {
+    file = names.subject_of(finding.path) else continue
+    for piece in finding.stale { stale.add((file, piece)) }
+  }
+
+  histories = history.of(model, begun, paths, mark: " (cut short)", stale: stale)
   var text = ""
   for finding in found {
     // A stray name or a link's text may hold anything.

@@ -1,4 +1,5 @@
 // Past operations. No journal is kept, since planning them again from the seed gives the same ones.
+import ./contents { Piece }
 import ./inventory { Id, Inventory }
 import ./model { Model, Operation }
 import ./names
@@ -17,17 +18,31 @@ pub fn replay<E>(current: Model, last: Id, visit: fn(Operation, Inventory) fails
 
 // Describes the operations up to `last` that touched the file, folder or link with each path's last
 // name. A name that no operation gave has none, even if it holds an entry's id. `mark` is added to
-// each operation that the model hasn't taken.
-pub fn of(current: Model, last: Id, paths: [Text], mark: Str = "") -> Map<Text, List<Text>> {
+// each operation that the model hasn't taken. `stale` has what some files' pieces were found to
+// hold. The rewrite that replaced that is marked as lost, and so are that piece's later ones.
+pub fn of(
+  current: Model,
+  last: Id,
+  paths: [Text],
+  mark: Str = "",
+  stale: Set<(Id, Piece)> = Set(),
+) -> Map<Text, List<Text>> {
   var histories = Map.of(paths, path => (path, List<Text>()))
   var by_subject = Map.of(paths.filter_map(names.subject_of), id => (id, List<Text>()))
   if by_subject.is_empty() { return histories }
 
-  var given = Set<Text>()
+  var given = Set<Text>(), behind = Set<(Id, Int)>()
   replay(current, last, (operation, before) => {
     for id in steps.subjects(operation, before) {
       edit lines = by_subject.get(id) else continue
-      suffix = if operation.number > current.operations { mark } else { "" }
+      var suffix = ""
+      if operation.action is :rewrite(_, piece) {
+        replaced = Piece { ..piece, key: before.file(id).recipe.key_at(piece.offset) }
+        if stale.has((id, replaced)) { behind.add((id, piece.offset)) }
+        if behind.has((id, piece.offset)) { suffix = " (lost)" }
+      }
+
+      if operation.number > current.operations { suffix = mark }
       lines.push(steps.describe(operation, before) + suffix)
       if operation.action is :add(entry) | :copy_file(_, entry) {
         given.add(entry.name(operation.number))

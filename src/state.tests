@@ -25,3 +25,12 @@ test "progress that was saved before it could hold damage is read as it was" {
   saved: [u8; 15] = [130, 7, 63, 130, 166, 25, 104, 66, 25, 128, 62, 30, 101, 210, 222]
   expect bytes.try_decode<Progress>(unseal(saved)) == Progress { done: 16_000, begun: 17_000 }
 }
+
+test "damage that was saved before it could have stale pieces is read as it was" {
+  saved: List<u8> = [
+    131, 169, 21, 7, 63, 130, 166, 161, 2, 177, 201, 81, 217, 65, 97, 74, 105, 115, 32, 109, 105,
+    115, 115, 105, 110, 103, 2, 1, 31, 42, 159, 216,
+  ]
+  damage: List<Finding> = [Finding { path: "a", complaint: "is missing" }]
+  expect bytes.try_decode<Progress>(unseal(saved)) == Progress { done: 1, begun: 2, damage }
+}
