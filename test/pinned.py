@@ -28,6 +28,10 @@ PINNED = {
     "9M": ("66407a1196bb9ca4", "2cee9bef700af242"),
 }
 
+# The digest of the bytes in the first of those, with these rewrites.
+REWRITES = {"every": "20m", "files": 30, "piece": "12K"}
+PINNED_REWRITES = "bc1d296f715df172"
+
 
 def holes(path):
     """The ranges of a file that take no space, as the file system reports them."""
@@ -50,13 +54,17 @@ def has_exact_holes():
     return holes(Path("probe")) == [(4096, 8192)]
 
 
-def age(allowance):
-    profile = {**PROFILE, "allowance": {"bytes": allowance, "entries": 1000}}
+def age(tree, allowance, **fields):
+    profile = {**PROFILE, "allowance": {"bytes": allowance, "entries": 1000}, **fields}
     Path("profile.json").write_text(json.dumps(profile))
     for command, *options in ["init", "--profile=profile.json", "--seed=3"], ["run", "--ops=3000"]:
-        arguments = [command, f"state-{allowance}", allowance, *options]
+        arguments = [command, f"state-{tree}", tree, *options]
         subprocess.run([os.environ["PROGRAM"], *arguments], check=True)
-    return sorted(p for p in Path(allowance).rglob("*") if not p.is_symlink() and p.is_file())
+    return sorted(p for p in Path(tree).rglob("*") if not p.is_symlink() and p.is_file())
+
+
+def digest_of(path):
+    return hashlib.sha256(path.read_bytes()).hexdigest()
 
 
 def expect(what, files, describe, pinned):
@@ -66,9 +74,11 @@ def expect(what, files, describe, pinned):
 
 
 for allowance, (pinned_bytes, pinned_holes) in PINNED.items():
-    files = age(allowance)
-    expect("bytes", files, lambda path: hashlib.sha256(path.read_bytes()).hexdigest(), pinned_bytes)
+    files = age(allowance, allowance)
+    expect("bytes", files, digest_of, pinned_bytes)
     if has_exact_holes():
         expect("holes", files, holes, pinned_holes)
     else:
         Path(os.environ["SKIP_FILE"]).write_text("this file system doesn't report 4K holes")
+
+expect("rewritten bytes", age("busy", "64M", rewrites=REWRITES), digest_of, PINNED_REWRITES)
