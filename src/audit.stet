@@ -136,6 +136,10 @@ pub fn check_operands(
     was_seen_intact(top, expected, id, :contents)
   }
 
+  claim if result.is_empty() and operation.action is :rewrite(id, piece) {
+    was_piece_seen_intact(top, expected, id, piece)
+  }
+
   // Only a file that was made after that sync may come from memory.
   claim before io.File.read_exact(file, at, count) {
     is_past_cache(file, at, at + count)
@@ -193,6 +197,8 @@ fn check_piece(
   piece: Piece,
   extent: Extent,
 ) -> List<Difference> {
+  claim if result.is_empty() { was_piece_seen_intact(top, expected, id, piece) }
+
   var found = inspect(top, expected, id, :metadata)
   if found.is_empty() {
     path = expected.path(id)
@@ -215,6 +221,10 @@ fn compare_piece(
   piece: Piece,
   extent: Extent,
 ) -> Problem? {
+  claim if succeeds and result is none {
+    was_read_as(top.name_of(path), recipe, piece.offset, piece.end())
+  }
+
   found = file_details.metadata_in(top, path) else return :missing
   opened = top.open(path)
   if extent is :contents { drive.bypass_cache(opened, found, piece.offset, piece.end()) }
@@ -315,6 +325,18 @@ pub spec fn was_seen_intact(top: io.Folder, expected: Inventory, id: Id, extent:
   }
 }
 
+// Whether a file has been seen with the right length, and the right bytes where this piece is.
+pub spec fn was_piece_seen_intact(
+  top: io.Folder,
+  expected: Inventory,
+  id: Id,
+  piece: Piece,
+) -> Bool {
+  was_seen_intact(top, expected, id, :metadata)
+    and expected.entries[id].kind is :file(file)
+    and was_read_as(top.name_of(expected.path(id)), file.recipe, piece.offset, piece.end())
+}
+
 // Whether enough of a file has been read to know that it has the recipe's bytes in this range.
 spec fn was_read_as(name: Str, recipe: Recipe, start: Int, end: Int) -> Bool {
   every bytes: List<u8> {
@@ -397,13 +419,19 @@ fn diagnose(
   start: ByteCount = 0,
   unsynced: read Unsynced? = none,
 ) -> WrongBytes? {
+  claim never uses files except [files.read]
+  claim every bytes: List<u8> {
+    if succeeds and unsynced is none and io.holds(file.name, bytes) {
+      is_true_report(result, bytes, recipe, start, recipe.size)
+    }
+  }
+
   var wrong = try compare_contents(file, recipe, start, unsynced)
   rewritten = recipe.rewritten else return wrong
   for position, key in rewritten.keys {
     offset = position * rewritten.piece
     if offset < start or offset + rewritten.piece > recipe.size { continue }
-    word = file.read_exact(offset, 8)?.le64(0) else fail file.error(:changed)
-    held = Piece { offset, size: rewritten.piece, key: contents.key_of(word, offset / 8) }
+    held = guess_piece(file, offset, rewritten.piece)
     is_right = held.key == key or unsynced is some(batch) and batch.keys_at(offset).has(held.key)
     if not is_right and compare_contents(file, held.recipe(), offset) is none {
       wrong.stale.push(held)
@@ -411,6 +439,14 @@ fn diagnose(
   }
 
   wrong
+}
+
+// A piece with the key that its first word has.
+fn guess_piece(file: io.File, offset: ByteCount, size: ByteCount) -> Piece {
+  require size >= 8
+
+  word = file.read_exact(offset, 8)?.le64(0) else fail file.error(:changed)
+  Piece { offset, size, key: contents.key_of(word, offset / 8) }
 }
 
 // The offsets from `start` up to `end` at which a file's bytes aren't those of its recipe.
@@ -451,7 +487,7 @@ fn compare_contents(
 
   // It reads all of the file from `start` on, misses no wrong byte, and blames no right one.
   claim every bytes: List<u8> {
-    if succeeds and io.holds(file.name, bytes) {
+    if succeeds and unsynced is none and io.holds(file.name, bytes) {
       is_true_report(result, bytes, recipe, start, recipe.size)
     }
   }
@@ -460,7 +496,9 @@ fn compare_contents(
   while offset < recipe.size {
     invariant start <= offset <= recipe.size
     invariant every bytes: List<u8> {
-      if io.holds(file.name, bytes) { is_true_report(wrong, bytes, recipe, start, offset) }
+      if unsynced is none and io.holds(file.name, bytes) {
+        is_true_report(wrong, bytes, recipe, start, offset)
+      }
     }
 
     recipe.read_chunk(offset, edit expected)
@@ -468,7 +506,7 @@ fn compare_contents(
     if unsynced is some(rewrites) { rewrites.allow_for(offset, found, edit expected) }
     if found == expected {
       prove every bytes: List<u8> {
-        if io.holds(file.name, bytes) {
+        if unsynced is none and io.holds(file.name, bytes) {
           is_true_report(wrong, bytes, recipe, start, offset + found.size)
         }
       } by {
@@ -477,7 +515,9 @@ fn compare_contents(
     } else {
       for at, byte in found {
         invariant every bytes: List<u8> {
-          if io.holds(file.name, bytes) { is_true_report(wrong, bytes, recipe, start, offset + at) }
+          if unsynced is none and io.holds(file.name, bytes) {
+            is_true_report(wrong, bytes, recipe, start, offset + at)
+          }
         }
 
         if byte != expected[at] { note_wrong_byte(edit wrong, offset + at, byte, expected[at]) }

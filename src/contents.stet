@@ -80,7 +80,7 @@ pub fn key_of(word: u64, index: Int) -> u64 {
   (state ^ (state >> 30) ^ (state >> 60)) -% u64(index + 1) *% splitmix.increment
 }
 
-fn data_byte(key: u64, offset: ByteCount) -> u8 {
+pub fn data_byte(key: u64, offset: ByteCount) -> u8 {
   u8.wrap(data_word(key, offset / 8) >> (offset % 8 * 8))
 }
 

@@ -173,12 +173,7 @@ pub fn Model.apply(edit self, operation: Operation) {
         course.after_change(before, without, self, quota, kind, kind)
       }
     }
-    :rewrite(id, piece) => {
-      var entry = @withdraw(id)
-      :file(file) = edit entry.kind else panic("only a file is rewritten")
-      file.rewrite(piece, @clock)
-      @enter(id, entry)
-    }
+    :rewrite(id, piece) => @rewrite(id, piece)
     :remove(id) => {
       entry = @withdraw(id)
       proof if is_on_course(before) and @quota is some(quota) {
@@ -194,8 +189,32 @@ pub fn Model.apply(edit self, operation: Operation) {
   if @target.rewrites is some(rewrites) { @track_busy_files(operation, rewrites.piece.bytes) }
 }
 
+// The file's recipe is changed while nothing else holds it, so its keys aren't copied.
+fn Model.rewrite(edit self, id: Id, piece: Piece) {
+  claim if is_consistent(old self) { is_consistent(self) }
+  claim if is_on_course(old self) { is_on_course(self) }
+  claim before Model.enter(model, _, entry) {
+    if is_on_course(old self) { model.inventory.has_room_for(entry.kind) }
+  }
+
+  spec before = self
+  var entry = @withdraw(id)
+  spec without = self
+  spec was = entry.kind
+  :file(file) = edit entry.kind else panic("only a file is rewritten")
+  file.rewrite(piece, @clock)
+  prove course.are_alike(was, entry.kind) and was.charge() == entry.kind.charge()
+  @enter(id, entry)
+  proof if is_on_course(before) and @quota is some(quota) {
+    course.after_change(before, without, self, quota, was, entry.kind)
+  }
+}
+
 // Follows an operation that has just been applied.
 fn Model.track_busy_files(edit self, operation: Operation, piece: ByteCount) {
+  claim if is_consistent(old self) { is_consistent(self) }
+  claim if is_on_course(old self) { is_on_course(self) }
+
   match operation.action {
     :add(_) | :copy_file(_, _) => @note_if_idle(operation.number, piece)
     :grow(id, _) => @note_if_idle(id, piece)

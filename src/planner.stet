@@ -27,6 +27,32 @@ pub fn next_operation(model: Model) -> Operation uses nothing {
     holds_quota(model, quota)
   }
 
+  // A rewrite comes at a multiple of its interval, once, when that second has nothing else left.
+  claim if result.action is :rewrite(_, _) {
+    model.target.rewrites is some(rewrites)
+      and result.time % rewrites.interval.seconds == 0
+      and result.time > model.last_rewrite
+      and model.next_expiry() is some(expiry)
+      and model.clock <= result.time < expiry.time
+  }
+
+  // The clock passes none that's due while the model lists a file for it.
+  claim if model.target.rewrites is some(rewrites)
+      and rewrites.files > 0
+      and model.busy_files.size + model.idle_files.size > 0 {
+    every time in max(model.clock, model.last_rewrite + 1)..result.time {
+      time % rewrites.interval.seconds != 0
+    }
+  }
+
+  // It covers one whole piece of its file, and never makes too many files busy.
+  claim if result.action is :rewrite(id, piece) {
+    model.target.rewrites is some(rewrites)
+      and piece.size == rewrites.piece.bytes
+      and piece.offset + piece.size <= model.inventory.file(id).recipe.size
+      and (model.busy_files.has(id) or model.busy_files.size < rewrites.files)
+  }
+
   // Room is kept for every vacancy.
   claim if is_on_course(model) { out_of_room never called }
   claim if is_on_course(model) and model.quota is not none { no_vacant_depth never called }

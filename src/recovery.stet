@@ -114,6 +114,15 @@ pub fn Batch.remainder(
   before: Inventory,
   difference: Difference,
 ) -> Difference? {
+  // Wrong bytes are only let off in a file that the batch rewrote, and that's then found right.
+  claim if succeeds and result is none {
+    Batch.explains(_, _, difference) returned true
+      or difference.problem is :wrong_bytes(_)
+        and names.subject_of(difference.path) is some(id)
+        and @rewritten.has(id)
+        and audit.compare_unsynced(_, difference.path) returned none
+  }
+
   path = difference.path
   is_explained = @explains(top, difference)
   is_moved = is_explained and difference.problem is :unexpected and @other_paths.has(path)
@@ -194,6 +203,18 @@ pub fn Batch.undo(self, top: io.Folder, before: Inventory) -> Size {
   claim if succeeds {
     Batch.put_back returned _
       and after Batch.put_back returned _ { io.Folder.sync_tree(_, "") returned _ }
+  }
+
+  // It writes over nothing but the sectors that it restores, and syncs those too.
+  claim never uses files except [
+    files.read,
+    Batch.take_away,
+    Batch.put_back,
+    tree.restore_sectors,
+    io.Folder.sync_tree,
+  ]
+  claim if succeeds {
+    after tree.restore_sectors returned _ { io.Folder.sync_tree(_, "") returned _ }
   }
 
   @take_away(top, before)

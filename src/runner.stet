@@ -357,6 +357,15 @@ fn carry_out(
     }
   }
 
+  // Nor is a piece written over until its bytes have been.
+  claim before tree.perform(_, step) {
+    if step is :rewrite(path, piece, _) {
+      operation.action is :rewrite(id, planned)
+        and (path, piece) == ((old model.inventory).path(id), planned)
+        and audit.was_piece_seen_intact(top, old model.inventory, id, piece)
+    }
+  }
+
   // The model takes each operation before the disk does, since it enforces the allowance.
   claim before tree.perform(_, _) { Model.apply(_, operation) returned _ }
 

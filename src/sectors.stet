@@ -1,6 +1,6 @@
 // What an unfinished batch's rewrites may have left in one file. A drive writes a sector wholly or
 // not at all, but any of the sectors may have reached it, from any of the rewrites.
-import ./contents { Piece }
+import ./contents { Piece, data_byte }
 import ./units { ByteCount }
 
 pub const sector_size = 512
@@ -24,7 +24,13 @@ pub fn Unsynced.keys_at(self, offset: ByteCount) -> [u64] {
 }
 
 // Whether one of the rewrites has just these bytes at a sector's offset.
+pub spec fn Unsynced.has_written(self, offset: ByteCount, sector: [u8]) -> Bool {
+  any key in @keys_at(offset) { is_data_of(key, offset, sector) }
+}
+
 pub fn Unsynced.wrote(self, offset: ByteCount, sector: [u8]) -> Bool {
+  claim result == @has_written(offset, sector)
+
   @keys_at(offset).any(key => sector == bytes_of(key, offset, sector.size))
 }
 
@@ -35,26 +41,49 @@ pub fn Unsynced.allow_for(self, offset: ByteCount, found: [u8], edit expected: [
 
   for start in 0..found.size by sector_size {
     end = min(start + sector_size, found.size)
-    var fewest = count_differences(found[start..end], expected[start..end])
-    for key in @keys_at(offset + start) {
-      if fewest == 0 { break }
-      written = bytes_of(key, offset + start, end - start)
-      count = count_differences(found[start..end], written)
-      if count < fewest {
-        fewest = count
-        expected[start..end].copy_from(written)
-      }
+    @choose_nearest(offset + start, found[start..end], edit expected[start..end])
+  }
+}
+
+fn Unsynced.choose_nearest(self, offset: ByteCount, found: [u8], edit expected: [u8]) {
+  require found.size == expected.size
+
+  // A sector passes just if it holds its synced bytes, or all of one rewrite's.
+  claim (found == expected) == (found == old expected or @has_written(offset, found))
+
+  keys = @keys_at(offset)
+  var fewest = count_differences(found, expected)
+  for at, key in keys {
+    invariant (fewest == 0) == (found == expected)
+    invariant (fewest == 0)
+      == (found == old expected or any tried in keys[..at] { is_data_of(tried, offset, found) })
+
+    if fewest == 0 { break }
+    written = bytes_of(key, offset, found.size)
+    count = count_differences(found, written)
+    if count < fewest {
+      fewest = count
+      expected.copy_from(written)
     }
   }
 }
 
+spec fn is_data_of(key: u64, offset: ByteCount, sector: [u8]) -> Bool {
+  every at, byte in sector { byte == data_byte(key, offset + at) }
+}
+
 fn bytes_of(key: u64, offset: ByteCount, size: Size) -> List<u8> {
+  claim result.size == size and every at, byte in result { byte == data_byte(key, offset + at) }
+
   var bytes = List.filled(size, u8(0))
   contents.fill_data(key, offset, edit bytes)
   bytes
 }
 
 fn count_differences(found: [u8], expected: [u8]) -> Size {
+  require found.size == expected.size
+  claim (result == 0) == (found == expected)
+
   var count = 0
   for at, byte in found { count += Int(byte != expected[at]) }
   count

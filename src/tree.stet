@@ -68,6 +68,17 @@ pub fn cut_back(tree: io.Folder, path: Str, file: File) {
 // Takes back an unfinished batch's rewrites since the file was like this. A sector that holds
 // anything else is left for a check.
 pub fn restore_sectors(tree: io.Folder, path: Str, file: File, unsynced: Unsynced) {
+  // It writes only the file's old bytes, over a sector that it has just read as a rewrite's.
+  claim before io.File.write_at(_, offset, chunk) {
+    last io.File.read_exact(_, start, size) returned some(sector)
+      and start <= offset
+      and offset + chunk.size <= start + size
+      and unsynced.has_written(start, sector)
+      and every at in 0..chunk.size { chunk[at] == byte_at(file.recipe, offset + at) }
+  }
+
+  claim io.File.resize never called
+
   opened = tree.open_to_write(path, create: false)
   for start, _ in unsynced.keys {
     for offset in start..min(start + unsynced.piece, file.recipe.size) by sector_size {

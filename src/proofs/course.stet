@@ -71,7 +71,15 @@ pub proof fn after_adding(before: Model, after: Model, quota: Quota, entry: Entr
   }
 }
 
-// A file that grows or an entry that moves is taken out of the model, and then put back.
+// Whether two entries count the same toward everything, as a file does before and after a rewrite.
+pub spec fn are_alike(was: Kind, now: Kind) -> Bool {
+  :file(first) = was else return was == now
+  now is :file(second)
+    and (first.recipe.size, first.recipe.holes, first.lifetime_class)
+      == (second.recipe.size, second.recipe.holes, second.lifetime_class)
+}
+
+// An entry that grows, moves or is rewritten is taken out of the model, and then put back.
 pub proof fn after_change(
   before: Model,
   without: Model,
@@ -84,7 +92,7 @@ pub proof fn after_change(
   require has_one_more(before, without, was),
     has_one_more(after, without, now),
     has_whole_holes(after)
-  require was == now
+  require are_alike(was, now)
     or missing_folders(before) == 0
       and was is :file(small)
       and now is :file(grown)
@@ -98,7 +106,7 @@ pub proof fn after_change(
     in_one_class(after.target, now, size_class(after.target, file.recipe.size))
   }
 
-  prove if was == now {
+  prove if are_alike(was, now) {
     lacking(after, quota.target) == lacking(before, quota.target)
   }
 }
