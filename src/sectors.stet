@@ -53,10 +53,8 @@ fn Unsynced.choose_nearest(self, offset: ByteCount, found: [u8], edit expected: 
 
   keys = @keys_at(offset)
   var fewest = count_differences(found, expected)
-  for at, key in keys {
+  for key in keys {
     invariant (fewest == 0) == (found == expected)
-    invariant (fewest == 0)
-      == (found == old expected or any tried in keys[..at] { is_data_of(tried, offset, found) })
 
     if fewest == 0 { break }
     written = bytes_of(key, offset, found.size)

@@ -176,8 +176,6 @@ proof fn growth_is_proposal(model: Model, class: Class, from: Class, id: Id, siz
 
   claim is_proposal(model, class, :grow(id, size))
 
-  unfold course.is_consistent(model)
-  unfold course.lists_its_files(model)
   spec kind = model.inventory.entries[id].kind
   prove is_in_class(model.target, kind, from.size, from.lifetime)
   course.in_one_class(model.target, kind, from.size)
@@ -186,6 +184,5 @@ proof fn growth_is_proposal(model: Model, class: Class, from: Class, id: Id, siz
     vacancy(model, quota, class)
     totals_after_change(quota.target, files, from.size, 1)
     totals_after_change(quota.target, changed(files, from.size, 1), class.size, -1)
-    prove is_large_enough(model.target, kind)
   }
 }

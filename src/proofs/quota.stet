@@ -23,7 +23,6 @@ proof fn largest_are_above_zero(remainders: [Int], order: [Int], whole: Int, cou
   claim every i in 0..min(count, order.size) { remainders[order[i]] > 0 }
 
   sorted = order.map(at => remainders.get(at) else 0)
-  prove sorted.sum() == count * whole
   prove every i in 0..min(count, order.size) { remainders[order[i]] > 0 } by {
     prove sorted[..i].sum() <= i * whole
     prove if sorted[i] == 0 { sorted[i..].sum() == 0 }

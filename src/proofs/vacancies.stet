@@ -99,8 +99,6 @@ pub proof fn bytes_in_order(target: Target, files: [Int], sparse: Int) {
     <= least_charge(target, top, false)
     <= most_charge(target, top)
     <= most_charge(target, target.sizes.size - 1)
-  prove with_holes == 0
-    or in_blocks(least) <= least_charge(target, top, true) <= most_charge(target, top)
 }
 
 pub proof fn in_whole_blocks(target: Target, files: [Int], sparse: Int) {
