@@ -1,9 +1,9 @@
 # wear
 
-Years of wear overnight. `wear` ages a test folder by creating, growing, copying, moving, linking and deleting real files, steers it toward the mix in a profile, and checks that every byte survives. The same seed and profile always give the same operations, and a run can be stopped, killed or lose power, and then carry on.
+Years of wear overnight. `wear` ages a test folder by creating, growing, rewriting, copying, moving, linking and deleting real files, steers it toward the mix in a profile, and checks that every byte survives. The same seed and profile always give the same operations, and a run can be stopped, killed or lose power, and then carry on.
 
 ## Running it
-Build it with `stet build -o wear`, which needs a C compiler, `cc`. That also makes a folder, wear.foreign, which has to stay beside the program, so copy both to a folder on your PATH. To run, it needs only Linux and its C library. `tree` goes on the drive under test. `state` holds the model, about 60 bytes an entry, and is best kept on another drive.
+Build it with `stet build -o wear`, which needs a C compiler, `cc`. That also makes a folder, wear.foreign, which has to stay beside the program, so copy both to a folder on your PATH. To run, it needs only Linux and its C library. `tree` goes on the drive under test. `state` holds the model, about 60 bytes an entry and 12 for each rewritten piece in the tree, and is best kept on another drive.
 
     wear sample > profile.json
     wear init state tree --profile profile.json --seed 1
@@ -14,13 +14,13 @@ Build it with `stet build -o wear`, which needs a C compiler, `cc`. That also ma
 
 `--age` and `--ops` count from the empty tree, so repeating a command that was stopped finishes its work. `wear log state --path PATH` lists the operations that touched one file, and `wear expected state PATH` prints the bytes that it should have. PATH is from the top of the tree.
 
-A run checks the whole tree when it starts, every 100,000 operations (`--check-every`) and when it reaches its goal. It also reads each file before it deletes or copies it. It stops at the first sign of damage, with a report like this:
+A run checks the whole tree when it starts, every 100,000 operations (`--check-every`) and when it reaches its goal. It also reads each file before it deletes or copies it, and each piece before it rewrites it. It stops at the first sign of damage, with a report like this:
 
     downloads-1472/index-897986.html has 1012 bytes, and should have 1010
         897986 0y000d00:00:00 copy clients-502/index-30679.html to downloads-1472/index-897986.html, 1010 bytes
     1 difference after operation 1600000
 
-An operation that's marked `(cut short)` was in a batch that didn't finish, so it may not have been done.
+An operation that's marked `(cut short)` was in a batch that didn't finish, so it may not have been done. A rewrite that's marked `(lost)` was done, but its piece holds exactly what it held at some time before, so the drive has kept old data.
 
 **If the tree can't be synced after a run finds damage,** the run gives that error on standard error, and keeps its report in the state. Every later `run` or `check` with that state repeats the report, lists any other differences, and exits with 1, without changing the tree. `status` and `log` still work, but to age a tree again, begin a new one. If the state can't be written either, the report is still printed, but keep it: the next run may undo the batch, and the evidence with it.
 
@@ -32,7 +32,7 @@ An operation that's marked `(cut short)` was in a batch that didn't finish, so i
 | 3 | A file operation failed, as on a full disk |
 | 4 | `check` found no damage, but the last run was cut short, so the entries that it was changing couldn't all be checked. `wear run state tree --ops 0` undoes that batch, and checks them |
 
-**A file's bytes are read from the drive,** in every whole check and before the file is deleted or copied. Just before it reads a file, wear drops that one file from Linux's page cache, which doesn't need root. Only a file that's been written since the tree's last sync may come from memory, as may names, lengths and links. `--sync-every 1` leaves no such file.
+**A file's bytes are read from the drive,** in every whole check and before the file is deleted or copied. So are a piece's, before it's rewritten. Just before it reads a file, wear drops that one file from Linux's page cache, which doesn't need root. Only a file that's been written since the tree's last sync may come from memory, as may names, lengths and links. `--sync-every 1` leaves no such file.
 
 If wear can't get past the cache, it says so once on standard error, and goes on to its usual verdict. That happens on tmpfs, FUSE and ZFS, for a file that another program is reading or has mapped, and for one that you neither own nor may write. It can't see a cache on the far side of the device, such as the drive's own, a virtual machine's host's or a file server's.
 
@@ -42,6 +42,8 @@ If wear can't get past the cache, it says so once on standard error, and goes on
     wrote 19 missing files again, which that batch deleted or the drive lost
 
 In a small tree that may be every file. For a test of power cuts, `--sync-every 1` narrows it to one. If the undo is itself cut short, the next run counts only the files that were still missing.
+
+The undo also takes back the batch's rewrites, without a word. Each 512-byte sector that they cover may hold what it had at the last sync, or after any of them. Anything else there is damage, and nothing is undone.
 
 **Don't swap the states of trees that have the same seed and profile.** A state doesn't know its own tree. If its last run was cut short, and the other tree's age is within that batch, the undo rolls that tree back.
 
@@ -57,8 +59,19 @@ In a small tree that may be every file. For a test of power cuts, `--sync-every 
 | `holes` | In each of `files` files, about `percent` (50) of the pieces of size `piece` (64K) are holes. Only a file of two pieces or more can be one of them |
 | `links` | How many `hard` and `symbolic` links to keep |
 | `activity` | Weights for the ways to work on a gap: `create` (45), `copy` (10), `grow` (30) and `move` (15) |
+| `rewrites` | Once in `every` (at least 1s), write over one piece of size `piece` (4K, or a multiple) in one of `files` busy files (from 1 to the profile's `files`) |
 
 `allowance`, `files`, `sizes` and `lifetimes` are required.
+
+**To write over files in place,** as databases and mailboxes do, add this field. The sample doesn't have it.
+
+    "rewrites": { "every": "10m", "files": 200, "piece": "16K" }
+
+At each multiple of `every` in the tree's age, one piece of one file gets new, incompressible bytes. A file will do if it has a whole piece and no holes, and if none will, that rewrite is skipped. A file is *busy* from its first rewrite until it's deleted. Rewrites take new files until `files` are busy, and otherwise choose evenly among those. `status` counts them, and `log` shows each rewrite:
+
+    57 0y000d00:10:00 rewrite docs-3/store-9.db, 16384 bytes at offset 32768
+
+Only the piece is read first, so a rewrite costs about the same in a file of any size. If that piece is still waiting to be written, and its file is older than the last sync, the file is synced first.
 
 **If either allowance can't hold the target,** the tree holds a smaller copy of it, which `init` works out. That copy fits, and wouldn't with one more file, though rounding sometimes lets a still larger one fit. At every age, each size class, lifetime class, depth and kind of link has the same fraction of its target, to within one file. So do files with holes, if enough files are large enough. Folders keep their full count, some room may stay free, and `status` still shows the whole target.
 
@@ -86,30 +99,34 @@ A tree's *quota* is what it's steered toward: its target, or the smaller copy of
 
 A tree that was begun before quotas has none, so only the first two apply to it. That a saved model reads back as it was, including one that an earlier build saved, is only tested, and its checksum is checked on every load.
 
-**Checked at run time, and tested:** the planner's other assumptions, such as that an entry that it picks exists, that entries expire in order, and that no number overflows. If one failed, the run would stop at the same operation on every retry.
+**Proved of rewrites:** each comes at a multiple of `every`, later than the last one that the model noted and before the next expiry, and covers a whole piece within its file. None takes a new file while the model lists `files` as busy. The clock passes none that's due while the model lists a file that's busy or could be. That those lists and that note are right is only tested.
 
-**Only tested:** that time does pass; that files live as long as their class says; that a folder is empty when it's deleted; and that a seed's operations are the same as in earlier builds, with and without room to spare.
+**Checked at run time, and tested:** the planner's other assumptions, such as that an entry that it picks exists, that entries expire in order, that a rewritten file has no holes, and that no number overflows. If one failed, the run would stop at the same operation on every retry.
+
+**Only tested:** that time does pass; that files live as long as their class says; that a folder is empty when it's deleted; that rewrites are spread evenly, and don't make the state grow with age; and that a seed's operations are the same as in earlier builds, with and without room to spare.
 
 ### Contents and checks
 **Proved,** where a file doesn't change while it's being read:
 - A file's bytes have a short definition. Creating or growing a file writes each new byte of it outside the holes, at its own offset, and nothing else. A copy writes those same places with what it read there. `wear expected` prints exactly those bytes.
-- Comparing a file reads all of it, misses no wrong byte and blames no right one. The count, the first and last offsets and the two bytes that it reports are exact.
+- A rewrite writes each byte of its piece and no other, and changes the definition for just those.
+- Comparing a file or a piece, with no unfinished rewrites to allow for, reads all of it, misses no wrong byte and blames no right one. The count, the first and last offsets and the two bytes that it reports are exact.
 - A check that finds nothing has seen every entry with the right kind, length, bytes and link, and has found no stray name in any folder that it could list. `check` only ends with the tree intact after such a check, and `run` only with one that came after its last batch. A check only reads the tree, apart from what the C does to drop a file from the cache, and no error from reading its entries keeps `check` from a verdict.
-- Before a whole check reads any of a file, it has asked for that much of it to be dropped from the cache, and has either been told that it was, or called for the warning. So has the read before a deletion or a copy, unless the file was made in the same batch.
-- No file is deleted or copied until its length and all of its bytes have been found right. No operation goes ahead if a difference was found in what it uses. An undo is the exception: it removes or cuts off what the unfinished batch wrote, unread.
+- Before a whole check reads any of a file, it has asked for that much of it to be dropped from the cache, and has either been told that it was, or called for the warning. So has the read before a deletion, a copy or a rewrite, unless the file was made in the same batch.
+- No file is deleted or copied until its length and all of its bytes have been found right, and no piece is rewritten until its file's length and its own bytes have. No operation goes ahead if a difference was found in what it uses. An undo is the exception: it removes or cuts off what the unfinished batch added, unread.
 - A batch that finds such a difference saves it in the state, or fails to, before the report is worked out, and drops that record only once the tree has been synced and there's nothing to undo. Whatever fails, the report is still worked out, and the batch ends as damaged unless that can't be printed.
 - While the state has such a record, no run undoes anything or starts a batch.
 
-**Only tested:** that the bytes then do come from the drive, by the kernel's count on ext4; that the warning is printed once, on tmpfs and for a mapped file (its other causes weren't tried); that the definition is SplitMix64; that the bytes and the holes on a real disk are the same as in earlier builds; names and paths, which the writer and the check get from the same code; that each step opens the right file, and that a file which ends in a hole gets its full length; link counts; that a healthy tree gets no other false alarm; the histories in a report; that recorded damage reads back, and is reported again; that two commands keep out of each other's way; and the exit codes.
+**Only tested:** that the bytes then do come from the drive, by the kernel's count on ext4; that the warning is printed once, on tmpfs and for a mapped file (its other causes weren't tried); that the definition is SplitMix64; that a rewrite's bytes differ from its piece's earlier ones, and that it keeps its file's inode, length and links, and sets its date; that only the piece is read, and the whole file if that's wrong; that the bytes and the holes on a real disk are the same as in earlier builds; names and paths, which the writer and the check get from the same code; that each step opens the right file, and that a file which ends in a hole gets its full length; link counts; that a healthy tree gets no other false alarm; the histories in a report, and which rewrites are marked as lost; that recorded damage reads back, and is reported again; that two commands keep out of each other's way; and the exit codes.
 
 ### Recovery
 **Proved:**
 - Only an operation or an undo changes what's in the tree.
 - An operation starts only once a saved record covers it, and isn't recorded as done until a sync of the whole tree that came after it has succeeded. One that failed isn't recorded as done.
 - A run starts no batch until any unfinished one has been undone, and the whole tree has been checked. The record of that batch stays until its undo has been synced.
-- A batch isn't undone if a check found a difference that it doesn't explain. It never explains wrong bytes, a read error, a wrong kind, a symbolic link that leads elsewhere, a file that has shrunk, or a stray, lost or grown file at a path that it didn't touch.
-- An undo frees before it makes anything, removes only paths that the batch touched, and gives a rewritten file its name only after a sync.
+- A batch isn't undone if a check found a difference that it doesn't explain. It never explains wrong bytes in a file that it didn't rewrite, a read error, a wrong kind, a symbolic link that leads elsewhere, a file that has shrunk, or a stray, lost or grown file at a path that it didn't touch.
+- In a file that it did rewrite, wrong bytes are only let off after a second comparison, whose test passes a sector just if it holds its synced bytes or all of one of the batch's rewrites. Restoring a sector writes only its synced bytes, and only just after reading a rewrite's there.
+- An undo frees before it makes anything, removes only paths that the batch touched, and gives a file that it writes again its name only after a sync.
 
-**Only tested:** the count of files that's printed after an undo; that the batch's paths are worked out rightly, and so that other people's files are left alone; that strays are found in the folders that it made; that a wrong kind, too great a length or a broken hard link is found under one of its own names; that the real tree stays within its allowance, during an undo too; and that a stop, a kill, a power cut or a disk error leads to the same tree, with no false alarm.
+**Only tested:** the count of files that's printed after an undo; that the batch's paths are worked out rightly, and so that other people's files are left alone; that its rewrites are listed rightly, that each of their sectors gets that test, even in a file that has moved, and that each is restored; that strays are found in the folders that it made; that a wrong kind, too great a length or a broken hard link is found under one of its own names; that the real tree stays within its allowance, during an undo too; and that a stop, a kill, a power cut or a disk error leads to the same tree, with no false alarm.
 
-`stet test --thorough` tries every single fault that the simulated disk offers, in three small batches that have each kind of operation between them, and in the undo of a fourth. Several faults together are only sampled. Kills are tested on a real disk too. Two of the scripts in test/ need Python 3.
+`stet test --thorough` tries every single fault that the simulated disk offers, in four small batches that have each kind of operation between them, and in three undos. The two undos of rewrites leave out a write that stops partway, since half a sector counts as damage. Several faults together are only sampled. Kills are tested on a real disk too. Two of the scripts in test/ need Python 3.
