@@ -108,7 +108,7 @@ A tree that was begun before quotas has none, so only the first two apply to it.
 ### Contents and checks
 **Proved,** where a file doesn't change while it's being read:
 - A file's bytes have a short definition. Creating or growing a file writes each new byte of it outside the holes, at its own offset, and nothing else. A copy writes those same places with what it read there. `wear expected` prints exactly those bytes.
-- A rewrite writes each byte of its piece and no other, and changes the definition for just those.
+- A rewrite writes each byte of its piece and no other. Entering it in a file's recipe changes just those bytes. That the model enters it there is only tested.
 - Comparing a file or a piece, with no unfinished rewrites to allow for, reads all of it, misses no wrong byte and blames no right one. The count, the first and last offsets and the two bytes that it reports are exact.
 - A check that finds nothing has seen every entry with the right kind, length, bytes and link, and has found no stray name in any folder that it could list. `check` only ends with the tree intact after such a check, and `run` only with one that came after its last batch. A check only reads the tree, apart from what the C does to drop a file from the cache, and no error from reading its entries keeps `check` from a verdict.
 - Before a whole check reads any of a file, it has asked for that much of it to be dropped from the cache, and has either been told that it was, or called for the warning. So has the read before a deletion, a copy or a rewrite, unless the file was made in the same batch.
