@@ -1,11 +1,10 @@
 # Notes
 
 ## Open questions about the spec
-- Should a rewrite be marked `(lost)` if its piece is no longer all there? That happens when a file is saved, grows, is rewritten in its new part, and is then replaced by the shorter copy. For now it isn't, since the piece doesn't hold what it held earlier, and the report gives the wrong length.
-- Should `rewrites.files` shrink with a smaller copy of the target? For now it doesn't, so in such a tree a larger share of the files is busy.
+None.
 
 ## Rules that must always hold
-1. The same seed and profile give the same operations and bytes, however often the run is stopped, killed or loses power.
+1. The same seed and profile give the same operations and bytes, however often the run is stopped, killed or loses power, and whichever of its runs skip their first check.
 2. The tree never exceeds its byte or entry allowance, not even for a moment, or while a stopped run is tidied up.
 3. Every file's contents can be recomputed exactly from the model, with no second copy.
 4. Damage never goes unreported: a check names every difference with the operations that touched that file, no file is deleted or copied before its bytes are checked, and no piece is rewritten before its bytes are. So a synced rewrite that the drive loses is always reported.
@@ -16,6 +15,7 @@
 9. No later run erases damage that was reported, so long as the state could be written.
 10. An undo writes over a sector only if it holds just what one of the unfinished batch's rewrites put there.
 11. The state may grow with the tree's size, but not without limit as the tree ages.
+12. A run that exits with 0 has checked the whole tree since its last operation.
 
 ## Other rules
 - The byte allowance counts whole 4 KiB blocks: each file's length rounded up, holes included, once however many hard links it has, and one block for each folder and symbolic link. The file system's own bookkeeping, such as a folder that outgrows a block, isn't counted. The entry allowance counts every name below the top of the tree.
@@ -29,10 +29,11 @@
 - The second piece of a file with holes is always a hole, whatever `holes.percent` is.
 - If too few files are large enough for holes, that target is missed, and `status` shows it.
 - A rewrite is due at each multiple of `rewrites.every` from `every` on, after that second's other operations. If no file has a whole piece and no holes, it's skipped, and takes no number.
+- `rewrites.files` doesn't shrink with a smaller copy, so in such a tree a larger share of the files is busy.
 - A file is busy from its first rewrite until it's deleted, and a copy starts out not busy. While fewer than `rewrites.files` are busy, the seed chooses evenly among the others that will do. If there are none, or enough are busy, it chooses evenly among the busy ones, and then among the file's pieces.
 - A rewrite's bytes differ from all that its piece has held, in every sector. It changes the file's date, and not its inode, length or links. A copy keeps the bytes that its source had then.
 - Before a rewrite, only the file's kind, its length and that piece are checked. If one is wrong, the whole file is read for the report.
-- A rewrite is marked `(lost)` if its piece is wrong, and holds exactly what it held in that file at some time before that rewrite. What only a copy's source ever held doesn't count. One that's `(cut short)` isn't marked, and `log` marks none.
+- A rewrite is marked `(lost)` if its piece is wrong, and holds exactly what it held in that file at some time before that rewrite. What only a copy's source ever held doesn't count, and nor does a piece that's no longer all there. One that's `(cut short)` isn't marked, and `log` marks none.
 - A folder is deleted when the last thing in it leaves, and a new one is made at its depth. Only files move.
 - A link's lifetime is drawn from its file's class. A hard link goes with its file at the latest, and a symbolic link may be left dangling.
 - A year is 365 days. Files carry simulated dates from 2015-01-01 on, and folders and symbolic links carry real ones.
@@ -45,6 +46,8 @@
 - The tree is synced every 1,000 operations (`--sync-every`, at most 1,000,000). A batch that's cut short is undone and done again, so the tree is the same, though its place on the drive may not be.
 - An undo removes whatever has a name that the unfinished batch would have made, if it's of the right kind and no longer than it would have been. Any other stray is reported, even in a folder that the batch made, and nothing is undone.
 - Each 512-byte sector that an unfinished batch would have rewritten may hold what it had at the last sync, or after any of that batch's rewrites. The undo restores it and the file's date, without a word. Anything else there is damage, wherever the batch has moved the file, and its wrong bytes are counted against the nearest of those contents. Bytes that the batch added aren't read.
+- With `--skip-first-check`, an undo first checks only what's in its batch's reach: the entries that the batch uses, the folders above them up to the top, the names in those folders, and the pieces that it rewrote. Damage there stops the undo. Damage elsewhere doesn't.
+- Until such a run has checked the whole tree, it ends each batch before any operation whose entries or names are already wrong, and reports them when that operation is next. Otherwise a kill would let the undo erase the damage (rule 9). Its reports also list the undone operations that it hasn't done again, as `(cut short)`.
 - Undoing a batch writes again any missing file that it would have deleted, and says how many this run wrote, without links or folders. For none, there's no line.
 - After a power cut, a file system that doesn't keep changes in order may bring deleted files back beside new ones. The next run removes the new ones before it writes anything.
 - Histories are worked out again from the seed, at about two million operations a second, so a report on a very old tree takes a while.
