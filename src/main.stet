@@ -40,6 +40,7 @@ data RunOptions {
   age: WrittenSpan?,                // stop once the tree is this old, such as 5y
   check_every: Interval = 100_000,  // check the whole tree every N operations
   sync_every: BatchSize = 1000,     // make the tree durable every N operations
+  skip_first_check: Bool,           // get to work without reading the whole tree first
 }
 
 data LogOptions {
@@ -132,6 +133,7 @@ fn run(state_folder: Path, tree: Path, options: RunOptions) -> Outcome {
     last_time: options.age?.seconds else Int.max_value(),
     sync_every: options.sync_every,
     check_every: options.check_every,
+    skips_first_check: options.skip_first_check,
   }
 
   top = io.Folder.open_to_edit(tree)

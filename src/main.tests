@@ -154,14 +154,15 @@ test "a saved tree with a smaller quota carries on as it began" with scenarios {
 type Stop = Int where 0 <= it <= 150
 type Stops = List<Stop> where it.size <= 3
 
-test "stopping and restarting gives the same tree as one run" (seed: u64, stops: Stops)
+test "stopping and restarting gives the same tree as one run" (seed: u64, stops: Stops, skips: u8)
     with scenarios {
   on_machine(() => {
     if each(false, true) { write_file("small.json", with_rewrites(small_profile())) }
     _ = succeeds_with("init state tree --profile small.json --seed {seed}")
     _ = succeeds_with("init state2 tree2 --profile small.json --seed {seed}")
-    for stop in stops {
-      _ = succeeds_with("run state tree --ops {stop} --sync-every 7")
+    for at, stop in stops {
+      option = if skips >> at & 1 == 1 { " --skip-first-check" } else { "" }
+      _ = succeeds_with("run state tree --ops {stop} --sync-every 7{option}")
     }
 
     _ = succeeds_with("run state tree --ops 150")
@@ -1235,5 +1236,84 @@ test "damage to a piece that an unsynced batch rewrote is listed once" with scen
     expect process.stdout().contains("{name} has 1 wrong byte at offsets 0 to 0")
     expect run_command("check state tree")
       == CommandResult { exit_code: 1, stdout: repeated(process) }
+  })
+}
+
+fn run_skipping(options: Str) -> CommandResult {
+  run_command("run state tree {options} --skip-first-check")
+}
+
+fn init_three_files() { init_still_files(("4095", "4K"), 100, `"files": 3`) }
+
+test "a run that skips its first check still checks at each multiple it reaches, and once at its goal"
+    with scenarios {
+  on_machine(() => {
+    init_three_files()
+    at_3 = "intact at operation 3, age 0y000d00:00:00, 3 of 100 entries, 12.0 KiB of 1.0 MiB\n"
+    at_6 = "intact at operation 6, age 0y000d00:01:40, 0 of 100 entries, 0 B of 1.0 MiB\n"
+    at_9 = "intact at operation 9, age 0y000d00:01:40, 3 of 100 entries, 12.0 KiB of 1.0 MiB\n"
+    at_10 = "intact at operation 10, age 0y000d00:03:20, 2 of 100 entries, 8.0 KiB of 1.0 MiB\n"
+    expect run_skipping("--ops 3") == CommandResult { stdout: at_3 }
+    expect succeeds_with("run state tree --skip-first-check --age 99s") == at_3
+    expect run_skipping("--ops 9 --check-every 3") == CommandResult { stdout: at_6 + at_9 }
+    expect succeeds_with("run state tree --ops 10") == at_9 + at_10
+
+    write_file("tree/stray.txt", "x\n")
+    for goal in ["--ops 14", "--ops 0"] {
+      expect run_skipping(goal) == CommandResult {
+        exit_code: 1,
+        stdout: "stray.txt shouldn't exist\n1 difference after operation 14\n",
+      }
+    }
+  })
+}
+
+test "only run takes --skip-first-check, and without a value" with scenarios {
+  on_machine(() => {
+    init_three_files()
+    expect succeeds_with("run --help").contains("--skip-first-check  get to work without reading")
+    for command in [
+      "sample --skip-first-check",
+      "init state2 tree2 --profile p.json --seed 1 --skip-first-check",
+      "check state tree --skip-first-check",
+      "status state --skip-first-check",
+      "log state --skip-first-check",
+      "expected state budget-1.xlsx --skip-first-check",
+      "run state tree --ops 1 --skip-first-check=true",
+    ] {
+      result = run_command(command)
+      expect result.exit_code == 2 and result.stdout == ""
+      expect result.stderr.contains("--skip-first-check")
+    }
+  })
+}
+
+test "damage that a first check would have found is reported when an operation comes to it"
+    with scenarios {
+  on_machine(() => {
+    init_three_files()
+    _ = succeeds_with("run state tree --ops 3")
+    contents = read_file_bytes(lone_path) else panic("it was made first")
+    write_file(lone_path, [~contents[0]] + contents[1..])
+    report = run_command("check state tree").stdout
+    expect run_skipping("--ops 20") == CommandResult {
+      exit_code: 1,
+      stdout: report.replace("after operation 3", "after operation 5"),
+    }
+  })
+}
+
+// Operation 61 moves this file. An undo takes it home without noticing that it has shrunk.
+test "until the tree passes a check, a history has the operations that were undone" with scenarios {
+  on_machine(() => {
+    _ = succeeds_with(init_command)
+    _ = succeeds_with("run state tree --ops 57")
+    leave_unfinished(74)
+    write_file("tree/old-2/backup-3/clients-49/track-22.mp3", "")
+    result = run_skipping(each("--ops 0", "--ops 59", "--ops 74"))
+    expect result.exit_code == 1
+      and result.stdout.starts_with("undid operations 58 to 74, which were cut short\n")
+    expect result.stdout.contains("\narchive-1/track-22.mp3 has 0 bytes, ")
+    expect result.stdout.contains(" to old-2/backup-3/clients-49/track-22.mp3 (cut short)\n")
   })
 }

@@ -28,6 +28,7 @@ pub data Schedule {
   last_time: Seconds,
   sync_every: BatchSize,
   check_every: Interval,
+  skips_first_check: Bool,
 }
 
 fn Schedule.includes(self, operation: Operation) -> Bool {
@@ -47,14 +48,14 @@ pub type Outcome =
   | stopped(SignalKind)
   | unsettled  // No damage was found, but an unfinished batch kept some entries from being checked.
 
-// Checks the whole tree first, at regular intervals, and last. It stops at the first sign of
-// damage.
+// Checks the whole tree at regular intervals and last, and first too unless that's skipped. It
+// stops at the first sign of damage.
 pub fn run(state_folder: Path, top: io.Folder, take saved: State, schedule: Schedule) -> Outcome {
   proved require not saved.has_unsynced_damage()
 
-  // No batch starts until one that was cut short has been undone, and the whole tree checked.
-  claim before run_batch(_, _, _, _, _) {
-    check_settled returned :intact
+  // No batch starts until one that was cut short has been undone, and any first check has passed.
+  claim before run_batch(_, _, _, _, _, _) {
+    (schedule.skips_first_check or check_settled returned :intact)
       and (not (old saved).has_unfinished_batch() or Batch.undo returned _)
   }
 
@@ -79,22 +80,29 @@ pub fn run(state_folder: Path, top: io.Folder, take saved: State, schedule: Sche
     return :damaged
   }
 
-  if check_settled(top, saved.model, saved.begun) is :damaged { return :damaged }
+  // With no work to do, the first check is also the last.
+  is_skipping = schedule.skips_first_check and schedule.has_work(saved.model)
+  if not is_skipping and check_settled(top, saved.model, saved.begun) is :damaged {
+    return :damaged
+  }
 
+  // Until a check passes, a batch that was undone may have had a part in any damage.
+  var undone: Id = if is_skipping { saved.begun } else { 0 }
   var model = take saved.model
   while schedule.has_work(model) {
     invariant schedule.has_work(model) or is_freshly_checked()
 
     // Between batches there's nothing to finish, so a signal can end the program as usual.
     outcome = sockets.receive_signals([:int, :term, :hup], signals => {
-      run_batch(state_folder, top, edit model, schedule, signals)
+      run_batch(state_folder, top, edit model, schedule, undone, signals)
     })
 
     if outcome is :stopped(_) { io.write_stdout("stopped at {status.summary(model)}\n") }
     if outcome is not :intact { return outcome }
     if model.operations % schedule.check_every == 0 or not schedule.has_work(model) {
       state.save_model(state_folder, model)
-      if check_settled(top, model, model.operations) is :damaged { return :damaged }
+      if check_settled(top, model, max(model.operations, undone)) is :damaged { return :damaged }
+      undone = 0
     }
   }
 
@@ -223,12 +231,13 @@ fn recover(state_folder: Path, top: io.Folder, saved: State) -> Outcome {
 }
 
 // Says on the disk how far the batch may go before it starts, and counts it as done only once the
-// drive has all of it.
+// drive has all of it. A report's histories go at least up to operation `undone`.
 fn run_batch(
   state_folder: Path,
   top: io.Folder,
   edit model: Model,
   schedule: Schedule,
+  undone: Id,
   signals: SignalQueue,
 ) -> Outcome {
   // No operation starts before the batch is recorded, or after the tree has been synced.
@@ -311,7 +320,7 @@ fn run_batch(
       damage: findings(found),
     })
 
-    return report(model, found, model.operations)
+    return report(model, found, max(model.operations, undone))
   }
 
   close_batch(state_folder, top, model.operations)
