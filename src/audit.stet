@@ -179,14 +179,24 @@ pub fn check_operands(
   }
 
   if found.is_empty() and steps.of(operation, expected).new_path() is some(path) {
-    is_taken = (file_details.metadata_in(top, path) is not none) catch e {
-      return [Difference { path, problem: :unreadable(e.reason) }]
-    }
-
-    if is_taken { return [Difference { path, problem: :unexpected }] }
+    return check_unused(top, path)
   }
 
   found
+}
+
+// Checks that nothing has this path.
+pub fn check_unused(top: io.Folder, path: Str) -> List<Difference> {
+  is_taken = (file_details.metadata_in(top, path) is not none) catch e {
+    return [Difference { path, problem: :unreadable(e.reason) }]
+  }
+
+  if is_taken { [Difference { path, problem: :unexpected }] } else { [] }
+}
+
+// Checks these entries' kinds, lengths and where they lead, and reads no file.
+pub fn check_entries(top: io.Folder, expected: Inventory, ids: [Id]) -> List<Difference> {
+  ids.flat_map(id => inspect(top, expected, id, :metadata))
 }
 
 // Reads only the piece, unless something's wrong, and then the report covers the whole file.

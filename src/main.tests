@@ -1317,3 +1317,64 @@ test "until the tree passes a check, a history has the operations that were undo
     expect result.stdout.contains(" to old-2/backup-3/clients-49/track-22.mp3 (cut short)\n")
   })
 }
+
+// Operations 58 to 74 delete the link, make track-69.mp3, move track-22.mp3 and grow
+// invoice-57.pdf. An undo of them would mend each of these kinds of damage.
+fn damage_ahead() -> Text {
+  folder = "old-2/backup-3/downloads-5"
+  path = each(
+    "{folder}/budget-11-link19.xlsx",
+    "{folder}/invoice-57.pdf",
+    "track-69.mp3",
+    "track-22.mp3",
+  )
+
+  change_tree(top => {
+    if path.ends_with(".xlsx") { return top.remove(path) }
+    top.open_to_write(path).add("x")
+  })
+
+  path
+}
+
+test "reported damage outlasts a run that skips its first check, wherever that's killed"
+    with scenarios {
+  set_time_limit(120s)
+  on_machine(() => {
+    _ = succeeds_with(init_command)
+    _ = succeeds_with("run state tree --ops 57")
+    path = damage_ahead()
+    complaint = run_command("check state tree").stdout
+        .lines()
+        .map(line => copy line)
+        .first_where(line => line.starts_with("{path} "))
+      else panic("a check finds it")
+
+    process = start_command("run state tree --ops 74 --skip-first-check")
+    wait(20ms * each(0..10))
+    process.signal(:kill)
+    _ = process.wait_for_exit(1m)
+    result = run_command("run state tree --ops 74" + each("", " --skip-first-check"))
+    expect result.exit_code == 1 and result.stdout.contains(complaint)
+  })
+}
+
+test "a lost file is reported when an operation comes to it, and the earlier ones are done"
+    with scenarios {
+  on_machine(() => {
+    init_three_files()
+    _ = succeeds_with("run state tree --ops 3")
+    remove_file(lone_path)
+    stdout = """
+      budget-1.xlsx is missing
+          1 0y000d00:00:00 create budget-1.xlsx, 4096 bytes
+      1 difference after operation 5
+
+      """
+
+    for goal in ["--ops 20", "--age 1d", "--ops 5"] {
+      expect run_skipping(goal) == CommandResult { exit_code: 1, stdout }
+      expect not is_cut_short()
+    }
+  })
+}

@@ -6,7 +6,7 @@ import file_details
 import io
 import ./audit
 import ./differences { Difference }
-import ./inventory { Id, Inventory, Kind }
+import ./inventory { Entry, Id, Inventory, Kind }
 import ./model { Action, Model }
 import ./names
 import ./planner
@@ -29,13 +29,21 @@ pub type Batch {
   new_paths: Set<Text> = Set(),  // of new files and links, and of drafts that undoing makes
   pub readonly new_folders: Set<Text> = Set(),  // parents first
   rewritten: Map<Id, Unsynced> = Map(),  // of the files from before the batch
+  reach: Set<Id> = Set(),  // the older entries that it uses, and the folders above them
 }
 
 // Works out what the operations after the model's, up to `begun`, would do.
 pub fn Batch.new(done: Model, begun: Id) -> Batch {
-  var batch = Batch {}, model = copy done
+  var model = copy done
+  Batch.planned(done, edit model, begun)
+}
+
+// The same, where `model` starts as a copy of `done`, and takes those operations.
+pub fn Batch.planned(done: Model, edit model: Model, begun: Id) -> Batch {
+  var batch = Batch {}
   while model.operations < begun {
     operation = planner.next_operation(model)
+    for id in entries_used(operation.action) { batch.note_reach(done.inventory, id) }
     if operation.action is :rewrite(id, piece) {
       if id <= done.operations {
         batch.rewritten.get_or_insert(id, Unsynced(piece.size)).add(piece)
@@ -63,6 +71,22 @@ pub fn Batch.new(done: Model, begun: Id) -> Batch {
   }
 
   batch
+}
+
+fn entries_used(action: Action) -> List<Id> {
+  match action {
+    :add(Entry { kind: :hard_link(file), folder, .. }) | :move(file, folder) => [file, folder]
+    :add(entry) => [entry.folder]
+    :copy_file(source, entry) => [source, entry.folder]
+    :grow(id, _) | :rewrite(id, _) | :remove(id) => [id]
+  }
+}
+
+fn Batch.note_reach(edit self, before: Inventory, id: Id) {
+  entry = before.entries.get(id) else return
+  if not @reach.add(id) { return }
+  @note_reach(before, entry.folder)
+  if entry.kind is :hard_link(file) { @note_reach(before, file) }
 }
 
 // An entry isn't there before the operation that makes it, or after the one that deletes it.
@@ -104,6 +128,13 @@ spec fn Batch.has_path(self, path: Str) -> Bool {
     or any _, touched in @touched {
       any other in touched.other_paths { other == path }
     }
+}
+
+// Looks at what the batch would use, and at each name that it or its undo would give.
+pub fn Batch.check_unbegun(self, top: io.Folder, before: Inventory) -> List<Difference> {
+  unused = @new_folders.keys() + @new_paths.keys() + @other_paths.keys()
+  audit.check_entries(top, before, @reach.keys())
+    + unused.flat_map(path => audit.check_unused(top, path))
 }
 
 // What's left of a difference from the tree as it was before, once the batch is allowed for. A file

@@ -7,6 +7,7 @@ import ./course { is_on_course, keeps_course }
 import ./differences { Difference, findings }
 import ./history
 import ./inventory { Id }
+import ./lookahead { Lookahead }
 import ./model { Model, Operation }
 import ./page_cache { PageCache }
 import ./planner
@@ -54,7 +55,7 @@ pub fn run(state_folder: Path, top: io.Folder, take saved: State, schedule: Sche
   proved require not saved.has_unsynced_damage()
 
   // No batch starts until one that was cut short has been undone, and any first check has passed.
-  claim before run_batch(_, _, _, _, _, _) {
+  claim before run_batch(_, _, _, _, _, _, _) {
     (schedule.skips_first_check or check_settled returned :intact)
       and (not (old saved).has_unfinished_batch() or Batch.undo returned _)
   }
@@ -89,12 +90,21 @@ pub fn run(state_folder: Path, top: io.Folder, take saved: State, schedule: Sche
   // Until a check passes, a batch that was undone may have had a part in any damage.
   var undone: Id = if is_skipping { saved.begun } else { 0 }
   var model = take saved.model
+  var lookahead: Lookahead? = if is_skipping { Lookahead(model) } else { none }
   while schedule.has_work(model) {
     invariant schedule.has_work(model) or is_freshly_checked()
 
+    var last = schedule.batch_end(model.operations)
+    if edit lookahead is some(scout) {
+      match scout.clear(top, model, last) {
+        :up_to(end) => last = end
+        :blocked(found) => return report(model, found, max(model.operations, undone))
+      }
+    }
+
     // Between batches there's nothing to finish, so a signal can end the program as usual.
     outcome = sockets.receive_signals([:int, :term, :hup], signals => {
-      run_batch(state_folder, top, edit model, schedule, undone, signals)
+      run_batch(state_folder, top, edit model, schedule, last, undone, signals)
     })
 
     if outcome is :stopped(_) { io.write_stdout("stopped at {status.summary(model)}\n") }
@@ -102,7 +112,7 @@ pub fn run(state_folder: Path, top: io.Folder, take saved: State, schedule: Sche
     if model.operations % schedule.check_every == 0 or not schedule.has_work(model) {
       state.save_model(state_folder, model)
       if check_settled(top, model, max(model.operations, undone)) is :damaged { return :damaged }
-      undone = 0
+      (undone, lookahead) = (0, none)
     }
   }
 
@@ -237,6 +247,7 @@ fn run_batch(
   top: io.Folder,
   edit model: Model,
   schedule: Schedule,
+  last: Id,
   undone: Id,
   signals: SignalQueue,
 ) -> Outcome {
@@ -301,7 +312,6 @@ fn run_batch(
   }
 
   done = model.operations
-  last = schedule.batch_end(done)
   state.save_progress(state_folder, Progress { done, begun: last })
   var found = List<Difference>(), signal: SignalKind? = none
   while model.operations < last and found.is_empty() and signal is none {
