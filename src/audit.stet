@@ -256,6 +256,29 @@ pub fn compare_unsynced(
   diagnose(opened, shared_part, 0, unsynced)
 }
 
+// The same, for just the pieces that the batch rewrote. It tells of the first that's wrong. If
+// there's no file at this path, `inspect` says so.
+pub fn compare_rewritten_pieces(
+  top: io.Folder,
+  path: Str,
+  recipe: Recipe,
+  unsynced: Unsynced,
+) -> WrongBytes? {
+  found = try file_details.metadata_in(top, path)
+  if found.kind is not :file { return none }
+  opened = top.open(path)
+  for start, _ in unsynced.keys {
+    end = min(start + unsynced.piece, min(found.size, recipe.size))
+    if end <= start { continue }
+    drive.bypass_cache(opened, found, start, end)
+    if diagnose(opened, Recipe { ..recipe, size: end }, start, unsynced) is some(wrong) {
+      return wrong
+    }
+  }
+
+  none
+}
+
 // Whether a folder has been listed, and had only the names that it should. If it wasn't there at
 // all, that's for `was_seen_intact` to say.
 spec fn was_seen_without_strays(expected: Inventory, folder: Id) -> Bool {
@@ -291,6 +314,18 @@ fn find_strays(
   listed
     .filter(name => not known.has(name))
     .map(name => Difference { path: names.join(path, name), problem: :unexpected })
+}
+
+// Finds the strays at the top of the tree, and in those of these entries that are folders.
+pub fn find_strays_among(top: io.Folder, expected: Inventory, ids: Set<Id>) -> List<Difference> {
+  var found = List<Difference>()
+  for folder, children in children_by_folder(expected) {
+    if folder == inventory.top or ids.has(folder) {
+      found.append(find_strays(top, expected, folder, children))
+    }
+  }
+
+  found
 }
 
 // `check_tree` doesn't look inside a folder that the inventory lacks. This does, if there is one.

@@ -623,7 +623,7 @@ test "an undo says that it wrote a tree's lost files again" with scenarios {
     count = snapshot().size
     leave_unfinished(1300)
     change_tree(top => for name in top.list_names() { top.remove(name) })
-    expect succeeds_with("run state tree --ops 0").lines() == [
+    expect succeeds_with("run state tree --ops 0" + each("", " --skip-first-check")).lines() == [
       "undid operations 1001 to 1300, which were cut short",
       "wrote {count} missing files again, which that batch deleted or the drive lost",
       intact,
@@ -677,6 +677,11 @@ test "an undo counts just the files that it had to write again" (
   })
 }
 
+// The commands that look at an unfinished batch.
+fn each_look_at_batch() -> Str {
+  each("run state tree --ops 74", "run state tree --ops 74 --skip-first-check", "check state tree")
+}
+
 test "a stray in a folder that an unfinished batch made is reported, and nothing is undone"
     with scenarios {
   on_machine(() => {
@@ -685,7 +690,7 @@ test "a stray in a folder that an unfinished batch made is reported, and nothing
     leave_unfinished(74)
     write_file("tree/old-2/backup-3/work-68/thesis", "years of work")
     evidence = snapshot()
-    expect run_command(each("run state tree --ops 74", "check state tree")) == CommandResult {
+    expect run_command(each_look_at_batch()) == CommandResult {
       exit_code: 1,
       stdout: "old-2/backup-3/work-68/thesis shouldn't exist\n1 difference after operation 57\n",
     }
@@ -724,7 +729,7 @@ test "what an unfinished batch can't have made is reported, even under one of it
     })
 
     evidence = snapshot()
-    result = run_command(each("run state tree --ops 74", "check state tree"))
+    result = run_command(each_look_at_batch())
     expect result.exit_code == 1 and result.stdout.starts_with("{name} ")
     expect snapshot() == evidence
   })
@@ -743,7 +748,7 @@ test "a path that can't be looked up doesn't hide the differences in an unfinish
       file_details.make_symlink_below(top, folder, "elsewhere")
     })
 
-    result = run_command(each("run state tree --ops 74", "check state tree"))
+    result = run_command(each_look_at_batch())
     expect result.exit_code == 1 and result.stderr == ""
     expect result.stdout.contains("{folder} is a link, and should be a folder\n")
     expect result.stdout.contains("archive-1/track-22.mp3 can't be read: ")
@@ -1072,7 +1077,7 @@ test "an undo restores the sectors that its batch rewrote, and prints nothing mo
     synced = snapshot()
     write_file(lone_path, versions[4][..512] + versions[2][512..3584] + versions[3][3584..])
     expect run_command("check state tree").exit_code == 4
-    expect succeeds_with("run state tree --ops 0").lines() == [
+    expect succeeds_with("run state tree --ops 0" + each("", " --skip-first-check")).lines() == [
       "undid operations 4 to 5, which were cut short",
       "intact at operation 3, age 0y000d00:00:02, 1 of 100 entries, 4.0 KiB of 1.0 MiB",
     ]
@@ -1088,7 +1093,7 @@ test "a sector from before the last sync, after the batch or another place is da
     sector = each(versions[1][512..1024], versions[5][512..1024], versions[4][..512])
     write_file(lone_path, versions[4][..512] + sector + versions[3][1024..])
     evidence = snapshot()
-    result = run_command(each("check state tree", "run state tree"))
+    result = run_command(each_look_at_batch())
     expect result.exit_code == 1 and result.stdout.contains(" wrong bytes at offsets 512 to 1023;")
     expect snapshot() == evidence
   })
@@ -1144,7 +1149,7 @@ test "a piece that holds exactly an earlier version has its later rewrites marke
 test "a rewrite that was cut short isn't marked as lost" with scenarios {
   on_machine(() => {
     write_file(lone_path, rewrite_lone_file_in_batch()[0])
-    result = run_command(each("check state tree", "run state tree"))
+    result = run_command(each_look_at_batch())
     expect result.exit_code == 1
       and result.stdout.lines()[2..6] == [
         "    2 0y000d00:00:01 rewrite budget-1.xlsx, 4096 bytes at offset 0 (lost)",
@@ -1376,5 +1381,49 @@ test "a lost file is reported when an operation comes to it, and the earlier one
       expect run_skipping(goal) == CommandResult { exit_code: 1, stdout }
       expect not is_cut_short()
     }
+  })
+}
+
+test "after a kill, a run that skips its first check reads the tree once, besides its batch's pieces"
+    with scenarios {
+  on_machine(() => {
+    init_still_files(("65535", "64K"), 100, `"files": 5, "rewrites": { "every": "1s", "files": 1 }`)
+    _ = succeeds_with("run state tree --ops 6")
+    leave_unfinished(7)
+    (goal, pieces) = each((6, 1), (7, 2))
+    earlier = PageCache.evict.calls.size
+    expect succeeds_with("run state tree --ops {goal} --skip-first-check").lines() == [
+      "undid operations 7 to 7, which were cut short",
+      "intact at operation {goal}, age 0y000d00:00:0{goal - 5}, 5 of 100 entries, 320.0 KiB of 1.0 MiB",
+    ]
+
+    expect PageCache.evict.calls[earlier..].map(call => call.args.size)
+      == List.filled(pieces, 4096) + List.filled(5, 65_536)
+  })
+}
+
+test "a run that skips its first check undoes nothing in the wrong folder" with scenarios {
+  on_machine(() => {
+    init_three_files()
+    record_unfinished(0, 3)
+    for name in ["budget-1.xlsx", "thesis"] { write_file("home/{name}", "years of work") }
+    before = snapshot("home")
+    expect run_command("run state home --skip-first-check") == CommandResult {
+      exit_code: 1,
+      stdout: "thesis shouldn't exist\n1 difference after operation 0\n",
+    }
+
+    expect snapshot("home") == before
+  })
+}
+
+test "a piece that can't be read stops an undo with a report, if the first check is skipped"
+    with scenarios {
+  on_machine(() => {
+    _ = rewrite_lone_file_in_batch()
+    PageCache.evict.answer_next(:write_failed)
+    result = run_skipping("--ops 9")
+    expect result.exit_code == 1 and result.stdout.starts_with("budget-1.xlsx can't be read: ")
+    expect is_cut_short()
   })
 }

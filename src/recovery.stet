@@ -5,7 +5,7 @@
 import file_details
 import io
 import ./audit
-import ./differences { Difference }
+import ./differences { Difference, WrongBytes }
 import ./inventory { Entry, Id, Inventory, Kind }
 import ./model { Action, Model }
 import ./names
@@ -137,6 +137,30 @@ pub fn Batch.check_unbegun(self, top: io.Folder, before: Inventory) -> List<Diff
     + unused.flat_map(path => audit.check_unused(top, path))
 }
 
+// How much is checked before an undo.
+pub type Scope = whole_tree | reach
+
+// Checks all that an undo would change or rely on. Of the files' bytes, that's only the pieces that
+// the batch rewrote. The names in its folders show up a tree that isn't this one.
+pub fn Batch.check_reach(self, top: io.Folder, before: Inventory) -> List<Difference> {
+  var found =
+    audit.check_entries(top, before, @reach.keys()) + audit.find_strays_among(top, before, @reach)
+  for id, unsynced in @rewritten {
+    path = before.path(id)
+    wrong = audit.compare_rewritten_pieces(top, path, before.file(id).recipe, unsynced) catch e {
+      found.push_unique(Difference { path, problem: :unreadable(e.reason) })
+      continue
+    }
+
+    if wrong is some(bytes) {
+      found.push(Difference { path, problem: :wrong_bytes(bytes) })
+    }
+  }
+
+  found.sort_by(difference => difference.path[..])
+  found
+}
+
 // What's left of a difference from the tree as it was before, once the batch is allowed for. A file
 // that it rewrote is compared again, wherever it has been moved.
 pub fn Batch.remainder(
@@ -144,6 +168,7 @@ pub fn Batch.remainder(
   top: io.Folder,
   before: Inventory,
   difference: Difference,
+  scope: Scope = :whole_tree,
 ) -> Difference? {
   // Wrong bytes are only let off in a file that the batch rewrote, and that's then found right.
   claim if succeeds and result is none {
@@ -160,7 +185,15 @@ pub fn Batch.remainder(
   if (is_moved or difference.problem is :wrong_bytes(_))
       and names.subject_of(path) is some(id)
       and @rewritten.get(id) is some(unsynced) {
-    wrong = try audit.compare_unsynced(top, path, before.file(id).recipe, unsynced)
+    // Within the reach, the rest of the file is only read to report on a piece that's wrong.
+    recipe = before.file(id).recipe
+    in_piece: WrongBytes? = match (scope, difference.problem) {
+      (:whole_tree, _) => none
+      (:reach, :wrong_bytes(wrong)) => wrong
+      (:reach, _) => try audit.compare_rewritten_pieces(top, path, recipe, unsynced)
+    }
+
+    wrong = try (audit.compare_unsynced(top, path, recipe, unsynced) else in_piece)
     return Difference { path, problem: :wrong_bytes(wrong) }
   }
 

@@ -58,11 +58,24 @@ fn expect_within_allowance(top: io.Folder) {
 fn CutShort.undo(self) { _ = @batch.undo(open_top(), @done.inventory) }
 fn CutShort.differences(self) -> List<Difference> { audit.check_tree(open_top(), @done.inventory) }
 
+// This also expects that a check of the reach alone finds nothing that the whole one doesn't.
 fn CutShort.unexplained(self) -> List<Difference> {
+  found = @unexplained_in(:whole_tree)
+  expect @unexplained_in(:reach).all(difference => found.has(difference))
+  found
+}
+
+fn CutShort.unexplained_in(self, scope: Scope) -> List<Difference> {
+  in_scope = if scope is :reach {
+    @batch.check_reach(open_top(), @done.inventory)
+  } else {
+    @differences()
+  }
+
   in_new_folders =
     @batch.new_folders.keys().flat_map(path => audit.check_unknown_folder(open_top(), path))
-  (@differences() + in_new_folders).filter_map(
-    found => @batch.remainder(open_top(), @done.inventory, found)
+  (in_scope + in_new_folders).filter_map(
+    found => @batch.remainder(open_top(), @done.inventory, found, scope)
   )
 }
 
@@ -343,6 +356,11 @@ test "one wrong bit among a batch's rewrites is found wherever its file is, and 
       is [Difference { path, problem: :wrong_bytes(WrongBytes { count: 1, first, .. }) }]
     and (path, first) == (file.path, at)
 
+  // Within the reach, it's found just if it's in a piece that the batch rewrote.
+  id = names.subject_of(file.path) else panic("wear named it")
+  is_in_piece = not scene.batch.rewritten[id].keys_at(at).is_empty()
+  expect scene.unexplained_in(:reach) == if is_in_piece { scene.unexplained() } else { [] }
+
   scene.undo()
   expect scene.differences() is [Difference { path: home, problem: :wrong_bytes(_) }]
     and open_top().read(home)[at] == found
@@ -359,4 +377,48 @@ test "a sector that's half of one version and half of another is damage" (seed: 
       return
     }
   }
+}
+
+type Harm = lost | longer | emptied | replaced | linked_elsewhere | has_stray
+
+fn Harm.do_to(self, top: io.Folder, path: Str) {
+  kind = file_details.metadata_in(top, path)?.kind
+  match self {
+    :lost => top.remove_tree(path)
+    :longer => if kind == :file { top.open_to_write(path).add("x".repeat(20_000)) }
+    :emptied => if kind == :file { top.open_to_write(path).resize(0) }
+    :replaced => {
+      top.remove_tree(path)
+      top.save(path, "mine")
+    }
+    :linked_elsewhere => {
+      top.remove_tree(path)
+      file_details.make_symlink_below(top, path, "elsewhere")
+    }
+    :has_stray => if kind == :folder { top.save("{path}/thesis", "years of work") }
+  }
+}
+
+test "an undo that has checked only its reach neither fails on damage elsewhere nor erases it" (
+  seed: u64,
+  age: Age,
+  length: Count,
+  begun: Count,
+  choice: u8,
+) {
+  top = open_top()
+  var model = model_of(seed, each(small_profile(), with_rewrites(small_profile())))
+  for _ in 0..=age { perform_next(top, edit model) }
+  scene = CutShort { done: copy model, batch: Batch(model, model.operations + length) }
+  for _ in 0..min(begun, length) { perform_next(top, edit model) }
+  entries = top.walk(_ => true)
+  each(Harm.all).do_to(top, entries[Int(choice) % entries.size].name)
+
+  // A run reports a path that it can't look up, and then undoes nothing.
+  in_reach = scene.unexplained_in(:reach) catch _ { return }
+  if not in_reach.is_empty() { return }
+  damage = scene.unexplained()
+  scene.undo()
+  left = scene.differences()
+  expect damage.all(difference => left.has(difference))
 }

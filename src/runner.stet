@@ -11,7 +11,7 @@ import ./lookahead { Lookahead }
 import ./model { Model, Operation }
 import ./page_cache { PageCache }
 import ./planner
-import ./recovery { Batch }
+import ./recovery { Batch, Scope }
 import ./state { Progress, State }
 import ./status
 import ./steps
@@ -77,7 +77,8 @@ pub fn run(state_folder: Path, top: io.Folder, take saved: State, schedule: Sche
 
   // The last run may have been killed before its save of this was durable.
   state.save_progress(state_folder, Progress { done: saved.model.operations, begun: saved.begun })
-  if saved.has_unfinished_batch() and recover(state_folder, top, saved) is :damaged {
+  scope: Scope = if schedule.skips_first_check { :reach } else { :whole_tree }
+  if saved.has_unfinished_batch() and recover(state_folder, top, saved, scope) is :damaged {
     return :damaged
   }
 
@@ -173,16 +174,29 @@ fn check_settled(top: io.Folder, model: Model, begun: Id) -> Outcome {
 }
 
 // Looks for differences that an unfinished batch doesn't account for, and that aren't on record.
-fn check_around(top: io.Folder, saved: State, batch: Batch) -> Outcome {
+fn check_around(top: io.Folder, saved: State, batch: Batch, scope: Scope = :whole_tree) -> Outcome {
   claim if succeeds and result is :intact and not saved.has_unsynced_damage() {
-    any audit.check_tree(_, inventory) returned found {
-      inventory == saved.model.inventory
-        and every difference in found { Batch.remainder(_, _, inventory, difference) returned none }
+    match scope {
+      :whole_tree => any audit.check_tree(_, inventory) returned found {
+        inventory == saved.model.inventory and every difference in found {
+          Batch.remainder(_, _, inventory, difference) returned none
+        }
+      }
+      :reach => any Batch.check_reach(_, _, inventory) returned found {
+        inventory == saved.model.inventory and every difference in found {
+          Batch.remainder(_, _, inventory, difference) returned none
+        }
+      }
     }
   }
 
-  found = audit.check_tree(top, saved.model.inventory)
-    + batch.new_folders.keys().flat_map(path => audit.check_unknown_folder(top, path))
+  in_scope = match scope {
+    :whole_tree => audit.check_tree(top, saved.model.inventory)
+    :reach => batch.check_reach(top, saved.model.inventory)
+  }
+
+  found =
+    in_scope + batch.new_folders.keys().flat_map(path => audit.check_unknown_folder(top, path))
   var unexplained = List<Difference>()
   for at, difference in found {
     invariant if unexplained.is_empty() and not saved.has_unsynced_damage() {
@@ -192,7 +206,7 @@ fn check_around(top: io.Folder, saved: State, batch: Batch) -> Outcome {
     }
 
     if saved.damage.has(difference.finding()) { continue }
-    remainder = batch.remainder(top, saved.model.inventory, difference) catch e {
+    remainder = batch.remainder(top, saved.model.inventory, difference, scope) catch e {
       unexplained.push(Difference { ..difference, problem: :unreadable(e.reason) })
       continue
     }
@@ -210,9 +224,9 @@ fn report(model: Model, found: [Difference], begun: Id) -> Outcome {
 }
 
 // Looks before it writes, so that it neither disturbs evidence nor changes the wrong folder.
-fn recover(state_folder: Path, top: io.Folder, saved: State) -> Outcome {
+fn recover(state_folder: Path, top: io.Folder, saved: State, scope: Scope) -> Outcome {
   proved require not saved.has_unsynced_damage()
-  claim before Batch.undo(_, _, _) { check_around returned :intact }
+  claim before Batch.undo(_, _, _) { check_around(scope: scope) returned :intact }
   claim before Batch.undo(_, _, _) { Batch.new(_, saved.begun) returned _ }
 
   // The batch stays on record until it has been undone, so an undo that's cut short is repeated.
@@ -224,7 +238,7 @@ fn recover(state_folder: Path, top: io.Folder, saved: State) -> Outcome {
 
   done = saved.model.operations
   batch = Batch(saved.model, saved.begun)
-  if check_around(top, saved, batch) is not :intact { return :damaged }
+  if check_around(top, saved, batch, scope) is not :intact { return :damaged }
 
   // No later run could count these files, so they're told of before the save has a chance to fail.
   rewritten = batch.undo(top, saved.model.inventory)
