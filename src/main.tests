@@ -1390,7 +1390,9 @@ test "after a kill, a run that skips its first check reads the tree once, beside
     init_still_files(("65535", "64K"), 100, `"files": 5, "rewrites": { "every": "1s", "files": 1 }`)
     _ = succeeds_with("run state tree --ops 6")
     leave_unfinished(7)
-    (goal, pieces) = each((6, 1), (7, 2))
+
+    // The piece is read to check it, to restore it, and before it's rewritten again.
+    (goal, pieces) = each((6, 2), (7, 3))
     earlier = PageCache.evict.calls.size
     expect succeeds_with("run state tree --ops {goal} --skip-first-check").lines() == [
       "undid operations 7 to 7, which were cut short",

@@ -261,7 +261,7 @@ fn exists(top: io.Folder, path: Str) -> Bool { file_details.metadata_in(top, pat
 
 // Puts the tree back as it was before the batch, durably. It frees all that it can before it makes
 // anything, so the allowance holds throughout. Returns how many files it wrote again.
-pub fn Batch.undo(self, top: io.Folder, before: Inventory) -> Size {
+pub fn Batch.undo(self, top: io.Folder, before: Inventory, checked: Scope = :whole_tree) -> Size {
   claim if succeeds { result == publish_draft.calls.size }
   claim before Batch.put_back(_, _, _) { Batch.take_away returned _ }
   claim if succeeds {
@@ -285,7 +285,15 @@ pub fn Batch.undo(self, top: io.Folder, before: Inventory) -> Size {
   written_again = @put_back(top, before)
   for id, unsynced in @rewritten {
     home = before.path(id)
-    if exists(top, home) { tree.restore_sectors(top, home, before.file(id), unsynced) }
+    if exists(top, home) {
+      tree.restore_sectors(
+        top,
+        home,
+        before.file(id),
+        unsynced,
+        was_read_whole: checked is :whole_tree,
+      )
+    }
   }
 
   top.sync_tree()

@@ -226,8 +226,8 @@ fn report(model: Model, found: [Difference], begun: Id) -> Outcome {
 // Looks before it writes, so that it neither disturbs evidence nor changes the wrong folder.
 fn recover(state_folder: Path, top: io.Folder, saved: State, scope: Scope) -> Outcome {
   proved require not saved.has_unsynced_damage()
-  claim before Batch.undo(_, _, _) { check_around(scope: scope) returned :intact }
-  claim before Batch.undo(_, _, _) { Batch.new(_, saved.begun) returned _ }
+  claim before Batch.undo(_, _, _, _) { check_around(scope: scope) returned :intact }
+  claim before Batch.undo(_, _, _, _) { Batch.new(_, saved.begun) returned _ }
 
   // The batch stays on record until it has been undone, so an undo that's cut short is repeated.
   claim before state.save_progress(_, progress) {
@@ -241,7 +241,7 @@ fn recover(state_folder: Path, top: io.Folder, saved: State, scope: Scope) -> Ou
   if check_around(top, saved, batch, scope) is not :intact { return :damaged }
 
   // No later run could count these files, so they're told of before the save has a chance to fail.
-  rewritten = batch.undo(top, saved.model.inventory)
+  rewritten = batch.undo(top, saved.model.inventory, scope)
   io.write_stdout("undid operations {done + 1} to {saved.begun}, which were cut short\n")
   if rewritten > 0 {
     files = if rewritten == 1 { "file" } else { "files" }

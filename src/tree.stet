@@ -4,6 +4,7 @@ import file_details
 import io
 import system { FileTime }
 import ./contents { Recipe, byte_at }
+import ./drive
 import ./inventory { File }
 import ./sectors { Unsynced, sector_size }
 import ./steps { Step }
@@ -66,8 +67,15 @@ pub fn cut_back(tree: io.Folder, path: Str, file: File) {
 }
 
 // Takes back an unfinished batch's rewrites since the file was like this. A sector that holds
-// anything else is left for a check.
-pub fn restore_sectors(tree: io.Folder, path: Str, file: File, unsynced: Unsynced) {
+// anything else is left for a check. Unless the whole file has just been read, each piece is
+// fetched first, or Linux would take the small reads as a sign to read far past it.
+pub fn restore_sectors(
+  tree: io.Folder,
+  path: Str,
+  file: File,
+  unsynced: Unsynced,
+  was_read_whole: Bool,
+) {
   // It writes only the file's old bytes, over a sector that it has just read as a rewrite's.
   claim before io.File.write_at(_, offset, chunk) {
     last io.File.read_exact(_, start, size) returned some(sector)
@@ -81,7 +89,12 @@ pub fn restore_sectors(tree: io.Folder, path: Str, file: File, unsynced: Unsynce
 
   opened = tree.open_to_write(path, create: false)
   for start, _ in unsynced.keys {
-    for offset in start..min(start + unsynced.piece, file.recipe.size) by sector_size {
+    piece_end = min(start + unsynced.piece, file.recipe.size)
+    if not was_read_whole and file_details.metadata_in(tree, path) is some(found) {
+      drive.bypass_cache(opened, found, start, min(piece_end, found.size))
+    }
+
+    for offset in start..piece_end by sector_size {
       end = min(offset + sector_size, file.recipe.size)
       sector = opened.read_exact(offset, end - offset) else break
       if unsynced.wrote(offset, sector) {

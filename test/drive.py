@@ -7,6 +7,7 @@ import resource
 import subprocess
 import sys
 import tempfile
+import time
 from pathlib import Path
 
 # No file is small, so one that came from memory isn't made up for by other reads.
@@ -150,23 +151,59 @@ def test_run(seed, sync_every, check_every):
     expect_reads(synced_bytes_checked(log, 100, sync_every, check_every), "run", tree, *options)
 
 
-def test_rewrites(size, piece):
-    """Each piece comes from the drive, even if its batch has rewritten it, and nothing else does."""
-    tree, count = f"busy-{size}-{piece}", 100
-    profile = {
+def one_busy_file(size, piece):
+    return {
         "allowance": {"bytes": "64M", "entries": 1},
         "files": 1,
         "sizes": [{"up_to": f"{size - 1}", "weight": 0}, {"up_to": f"{size}", "weight": 1}],
         "lifetimes": [{"up_to": "1d", "weight": 0}, {"up_to": "2d", "weight": 1}],
         "rewrites": {"every": "1s", "files": 1, "piece": f"{piece}"},
     }
-    age(tree, 1, 1, profile)
+
+
+def test_rewrites(size, piece):
+    """Each piece comes from the drive, even if its batch has rewritten it, and nothing else does."""
+    tree, count = f"busy-{size}-{piece}", 100
+    age(tree, 1, 1, one_busy_file(size, piece))
     wanted = 2 * size + count * piece  # A run begins and ends with a whole check.
     read = expect_reads(wanted, "run", tree, f"--ops={1 + count}")
 
     # The file system may have to read some of its own records.
     if read > wanted + (4 << 20):
         sys.exit(f"run {tree} read {read} bytes from the drive, and only needs {wanted}")
+
+
+def test_skipped_check(piece, is_killed):
+    """Only the last check reads the whole file, however the last run ended."""
+    tree, size, batch = f"skipped-{piece}-{is_killed}", 64 << 20, 20
+    state = f"{tree}-state"
+    age(tree, 1, 1, one_busy_file(size, piece))
+    if is_killed:
+        kill_in_batch(tree, "--skip-first-check", f"--sync-every={batch}")
+
+    done = len(wear("log", state).splitlines())
+    options = f"--ops={done + 1}", "--skip-first-check"
+    read = expect_reads(size + piece, "run", tree, *options)
+
+    # An undo reads each of its pieces to check it, and again to restore it.
+    wanted = size + piece + (2 * batch * piece if is_killed else 0)
+    if read > wanted + (4 << 20):
+        sys.exit(f"run {tree} read {read} bytes from the drive, and only needs {wanted}")
+
+
+def kill_in_batch(tree, *options):
+    """A kill may land between two batches, so this tries until one doesn't."""
+    program, folders = os.environ["PROGRAM"], [f"{tree}-state", tree]
+    for attempt in range(1, 21):
+        with subprocess.Popen([program, "run", *folders, *options]) as running:
+            time.sleep(0.1 * attempt)
+            running.kill()
+        code = subprocess.run([program, "check", *folders], stdout=subprocess.DEVNULL).returncode
+        if code == 4:
+            return
+        if code != 0:
+            sys.exit(f"check {tree} exited with {code}")
+    sys.exit(f"no kill of {tree} landed in a batch")
 
 
 if not has_drive():
@@ -181,5 +218,7 @@ test_page_held_in_memory()
 test_no_drive()
 for size, piece in (4096, 4096), (50_000, 16 << 10), (64 << 20, 4096), (64 << 20, 1 << 20):
     test_rewrites(size, piece)
+for piece, is_killed in (4096, False), (4096, True), (1 << 20, True):
+    test_skipped_check(piece, is_killed)
 for seed, schedule in enumerate([(1, 1000), (5, 1000), (20, 1000), (50, 100), (100, 1000)]):
     test_run(seed, *schedule)
