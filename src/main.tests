@@ -484,7 +484,14 @@ fn is_cut_short() -> Bool {
 }
 
 // Has a fault strike between two operations, and expects the next run to end with the right tree.
-fn expect_recovery(from: Int, to: Int, profile_text: Str? = none, with_faults: fn()) {
+// That run is given `option`.
+fn expect_recovery(
+  from: Int,
+  to: Int,
+  profile_text: Str? = none,
+  option: Str = "",
+  with_faults: fn(),
+) {
   on_machine(() => {
     if profile_text is some(text) { write_file("small.json", text) }
     _ = succeeds_with(init_command)
@@ -497,7 +504,7 @@ fn expect_recovery(from: Int, to: Int, profile_text: Str? = none, with_faults: f
     // This is read first, since the simulation may cut the power again after the check.
     expected_code = if is_cut_short() { 4 } else { 0 }
     expect run_command("check state tree").exit_code == expected_code
-    expect run_command("run state tree --ops {to}").exit_code == 0
+    expect run_command("run state tree --ops {to}{option}").exit_code == 0
     power_loss()
     expect snapshot("tree") == snapshot("tree2")
     expect succeeds_with("status state") == succeeds_with("status state2")
@@ -1427,5 +1434,23 @@ test "a piece that can't be read stops an undo with a report, if the first check
     result = run_skipping("--ops 9")
     expect result.exit_code == 1 and result.stdout.starts_with("budget-1.xlsx can't be read: ")
     expect is_cut_short()
+  })
+}
+
+test "after a fault in a run that skips its first check, another such run ends with the same tree"
+    with scenarios {
+  set_time_limit(120s)
+  expect_recovery(16, 23, three_files, " --skip-first-check", () => {
+    simulate(() => { _ = run_skipping("--ops 23 --sync-every 4") })
+  })
+}
+
+// As in the other undos of rewrites, a write that's cut short would leave half a sector.
+test "after a fault in an undo with no first check, another such run ends with the same tree"
+    with scenarios {
+  set_time_limit(120s)
+  expect_recovery(16, 23, three_files, " --skip-first-check", () => {
+    leave_unfinished(23)
+    simulate(except: [:cut_short], () => { _ = run_skipping("--ops 17") })
   })
 }

@@ -1,6 +1,7 @@
 #!/bin/sh
 # Kills and interrupts real runs of a tree that's pressing on its allowance. It has to stay within
-# that, and end up the same as a tree that was left in peace, with or without rewrites.
+# that, and end up the same as a tree that was left in peace, with or without rewrites, and
+# whether or not the runs skip their first check.
 set -e
 
 cat > profile.json <<'END'
@@ -31,10 +32,12 @@ describe() {
   (cd "$1" && find . -type f -printf '%p %n %T@\n' -o -printf '%p %y %l\n' | sort)
 }
 
+# Its arguments are options for the runs that are killed, and for the undo after them.
 interrupt_runs() {
   "$PROGRAM" init state tree --profile profile.json --seed 42
   for delay in 0.05 0.3 0.02 0.11 0.4 0.03 0.17 0.25 0.04 0.21; do
-    expect_exit 137 timeout --foreground -s KILL "$delay" "$PROGRAM" run state tree --sync-every 300
+    expect_exit 137 timeout --foreground -s KILL "$delay" \
+      "$PROGRAM" run state tree --sync-every 300 "$@"
     test "$(find tree -mindepth 1 | wc -l)" -le 206
     bytes=$(find tree ! -type d -printf '%i %s\n' | sort -u |
       awk '{ sum += $2 } END { print sum + 0 }')
@@ -45,7 +48,7 @@ interrupt_runs() {
   done
 
   # This batch would take minutes, so Ctrl-C has to be noticed inside it.
-  "$PROGRAM" run state tree --ops 0
+  "$PROGRAM" run state tree --ops 0 "$@"
   expect_exit 130 timeout --foreground --preserve-status -k 120 -s INT 1 \
     "$PROGRAM" run state tree --sync-every 1000000 --check-every 1000000
   "$PROGRAM" check state tree
@@ -59,10 +62,12 @@ interrupt_runs() {
   cmp state/model calm-state/model
 }
 
-mkdir plain busy
+mkdir plain busy skipping
 cp profile.json plain
 sed 's/"links"/"rewrites": { "every": "20m", "files": 40, "piece": "8K" }, &/' profile.json \
   > busy/profile.json
+cp busy/profile.json skipping
 (cd plain; interrupt_runs)
 (cd busy; interrupt_runs)
+(cd skipping; interrupt_runs --skip-first-check)
 "$PROGRAM" log busy/state | grep -c ' rewrite '
