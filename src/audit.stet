@@ -264,6 +264,8 @@ pub fn compare_rewritten_pieces(
   recipe: Recipe,
   unsynced: Unsynced,
 ) -> WrongBytes? {
+  claim before io.File.read_exact(file, at, count) { is_past_cache(file, at, at + count) }
+
   found = try file_details.metadata_in(top, path)
   if found.kind is not :file { return none }
   opened = top.open(path)

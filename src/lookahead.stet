@@ -6,6 +6,7 @@ import ./audit
 import ./differences { Difference }
 import ./inventory { Id }
 import ./model { Model }
+import ./page_cache { PageCache }
 import ./planner
 import ./recovery { Batch }
 
@@ -20,6 +21,13 @@ pub type Clearance = up_to(Id) | blocked(List<Difference>)
 // ahead.
 pub fn Lookahead.clear(edit self, top: io.Folder, model: Model, last: Id) -> Clearance {
   require last > model.operations
+  claim never uses files except [files.read, PageCache.evict]
+  claim if result is :blocked(found) { not found.is_empty() }
+  claim if result is :up_to(end) {
+    model.operations < end <= last
+      and (last Batch.planned(_, _, end) returned _)
+      and (last Batch.check_unbegun returned [])
+  }
 
   var end = last
   loop {

@@ -1,6 +1,5 @@
 import system { FakeDisk }
 import ./fixtures { FakeCache, model_of, small_profile, with_rewrites }
-import ./page_cache { PageCache }
 import ./steps
 import ./tree
 

@@ -9,6 +9,7 @@ import ./differences { Difference, WrongBytes }
 import ./inventory { Entry, Id, Inventory, Kind }
 import ./model { Action, Model }
 import ./names
+import ./page_cache { PageCache }
 import ./planner
 import ./sectors { Unsynced }
 import ./steps
@@ -143,6 +144,8 @@ pub type Scope = whole_tree | reach
 // Checks all that an undo would change or rely on. Of the files' bytes, that's only the pieces that
 // the batch rewrote. The names in its folders show up a tree that isn't this one.
 pub fn Batch.check_reach(self, top: io.Folder, before: Inventory) -> List<Difference> {
+  claim never uses files except [files.read, PageCache.evict]
+
   var found =
     audit.check_entries(top, before, @reach.keys()) + audit.find_strays_among(top, before, @reach)
   for id, unsynced in @rewritten {

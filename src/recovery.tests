@@ -2,7 +2,6 @@ import random
 import system { FakeDisk }
 import ./fixtures { FakeCache, model_of, old_model_of, small_profile, with_rewrites }
 import ./differences { WrongBytes }
-import ./page_cache { PageCache }
 
 with Fs, Disk, FileInfo, FileControl = FakeDisk.new(), PageCache = FakeCache {}
 

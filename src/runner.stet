@@ -60,7 +60,13 @@ pub fn run(state_folder: Path, top: io.Folder, take saved: State, schedule: Sche
       and (not (old saved).has_unfinished_batch() or Batch.undo returned _)
   }
 
-  // Until then, the record of that batch is kept as it is.
+  // Until a whole check has passed, a batch goes only as far as has been looked at.
+  claim before run_batch(_, _, _, _, end, _, _) {
+    check_settled returned :intact
+      or last Lookahead.clear returned :up_to(cleared) and cleared == end
+  }
+
+  // Until that undo, the record of that batch is kept as it is.
   claim before state.save_progress(_, progress) {
     not (old saved).has_unfinished_batch()
       or Batch.undo returned _
@@ -94,6 +100,8 @@ pub fn run(state_folder: Path, top: io.Folder, take saved: State, schedule: Sche
   var lookahead: Lookahead? = if is_skipping { Lookahead(model) } else { none }
   while schedule.has_work(model) {
     invariant schedule.has_work(model) or is_freshly_checked()
+    invariant check_settled returned :intact
+      or lookahead is not none and undone >= (old saved).begun
 
     var last = schedule.batch_end(model.operations)
     if edit lookahead is some(scout) {
