@@ -1,7 +1,7 @@
 # Notes
 
 ## Open questions about the spec
-None.
+- Should a run with `--skip-first-check` also read the pieces that a batch will rewrite, before it begins that batch? For now it doesn't, since with large pieces that's the whole tree. That leaves one gap in rule 9: if a reported sector holds exactly what a coming rewrite will put there, as when the drive has lost an undo's write, and the run is cut short before that rewrite, the next undo restores the sector.
 
 ## Rules that must always hold
 1. The same seed and profile give the same operations and bytes, however often the run is stopped, killed or loses power, and whichever of its runs skip their first check.

@@ -14,13 +14,21 @@ Build it with `stet build -o wear`, which needs a C compiler, `cc`. That also ma
 
 `--age` and `--ops` count from the empty tree, so repeating a command that was stopped finishes its work. `wear log state --path PATH` lists the operations that touched one file, and `wear expected state PATH` prints the bytes that it should have. PATH is from the top of the tree.
 
-A run checks the whole tree when it starts, every 100,000 operations (`--check-every`) and when it reaches its goal. It also reads each file before it deletes or copies it, and each piece before it rewrites it. It stops at the first sign of damage, with a report like this:
+A run checks the whole tree when it starts (unless it's told to skip that), every 100,000 operations (`--check-every`) and when it reaches its goal. It also reads each file before it deletes or copies it, and each piece before it rewrites it. It stops at the first sign of damage, with a report like this:
 
     downloads-1472/index-897986.html has 1012 bytes, and should have 1010
         897986 0y000d00:00:00 copy clients-502/index-30679.html to downloads-1472/index-897986.html, 1010 bytes
     1 difference after operation 1600000
 
 An operation that's marked `(cut short)` was in a batch that didn't finish, so it may not have been done. A rewrite that's marked `(lost)` was done, but its piece holds exactly what it held at some time before, so the drive has kept old data.
+
+**To get to work without reading the whole tree first,** add `--skip-first-check`, which only `run` takes, and which isn't remembered:
+
+    wear run state tree --age 2y --skip-first-check
+
+There's then no opening `intact at` line, and the operations and bytes are the same. The run still checks the whole tree at each multiple of `--check-every` that its own operations reach, and at its goal, just once if that has been reached already. So exit code 0 means what it did. Damage that was there at the start is reported in the usual way, when an operation or a whole check comes to it. A batch that was cut short is still undone, after a check of just the entries, folders and pieces that it uses. Make sure that you've named the right folder, and that its drive is mounted, since such a run may write in the wrong one before it notices.
+
+Until its first whole check, such a run keeps a second model in memory, and looks up each batch's names before it begins that batch. That keeps the undo after another kill from mending a file that was already lost.
 
 **If the tree can't be synced after a run finds damage,** the run gives that error on standard error, and keeps its report in the state. Every later `run` or `check` with that state repeats the report, lists any other differences, and exits with 1, without changing the tree. `status` and `log` still work, but to age a tree again, begin a new one. If the state can't be written either, the report is still printed, but keep it: the next run may undo the batch, and the evidence with it.
 
@@ -45,7 +53,7 @@ In a small tree that may be every file. For a test of power cuts, `--sync-every 
 
 The undo also takes back the batch's rewrites, without a word. Each 512-byte sector that they cover may hold what it had at the last sync, or after any of them. Anything else there is damage, and nothing is undone.
 
-**Don't swap the states of trees that have the same seed and profile.** A state doesn't know its own tree. If its last run was cut short, and the other tree's age is within that batch, the undo rolls that tree back.
+**Don't swap the states of trees that have the same seed and profile.** A state doesn't know its own tree. If its last run was cut short, and the other tree's age is within that batch, the undo rolls that tree back. With `--skip-first-check`, the trees only have to match where that batch works.
 
 ## The profile
 [profiles/desktop.json](profiles/desktop.json) is the sample. Sizes are in powers of 1,024, such as `"64K"`. Times are simulated, in `s`, `m`, `h`, `d` or `y`, and the clock jumps ahead to the next expiry whenever no gap can be closed.
@@ -110,7 +118,7 @@ A tree that was begun before quotas has none, so only the first two apply to it.
 - A file's bytes have a short definition. Creating or growing a file writes each new byte of it outside the holes, at its own offset, and nothing else. A copy writes those same places with what it read there. `wear expected` prints exactly those bytes.
 - A rewrite writes each byte of its piece and no other. Entering it in a file's recipe changes just those bytes. That the model enters it there is only tested.
 - Comparing a file or a piece, with no unfinished rewrites to allow for, reads all of it, misses no wrong byte and blames no right one. The count, the first and last offsets and the two bytes that it reports are exact.
-- A check that finds nothing has seen every entry with the right kind, length, bytes and link, and has found no stray name in any folder that it could list. `check` only ends with the tree intact after such a check, and `run` only with one that came after its last batch. A check only reads the tree, apart from what the C does to drop a file from the cache, and no error from reading its entries keeps `check` from a verdict.
+- A check that finds nothing has seen every entry with the right kind, length, bytes and link, and has found no stray name in any folder that it could list. `check` only ends with the tree intact after such a check, and `run` only with one that came after its last batch, even if it skipped its first. A check only reads the tree, apart from what the C does to drop a file from the cache, and no error from reading its entries keeps `check` from a verdict.
 - Before a whole check reads any of a file, it has asked for that much of it to be dropped from the cache, and has either been told that it was, or called for the warning. So has the read before a deletion, a copy or a rewrite, unless the file was made in the same batch.
 - No file is deleted or copied until its length and all of its bytes have been found right, and no piece is rewritten until its file's length and its own bytes have. No operation goes ahead if a difference was found in what it uses. An undo is the exception: it removes or cuts off what the unfinished batch added, unread.
 - A batch that finds such a difference saves it in the state, or fails to, before the report is worked out, and drops that record only once the tree has been synced and there's nothing to undo. Whatever fails, the report is still worked out, and the batch ends as damaged unless that can't be printed.
@@ -122,11 +130,12 @@ A tree that was begun before quotas has none, so only the first two apply to it.
 **Proved:**
 - Only an operation or an undo changes what's in the tree.
 - An operation starts only once a saved record covers it, and isn't recorded as done until a sync of the whole tree that came after it has succeeded. One that failed isn't recorded as done.
-- A run starts no batch until any unfinished one has been undone, and the whole tree has been checked. The record of that batch stays until its undo has been synced.
+- A run starts no batch until any unfinished one has been undone and, without `--skip-first-check`, the whole tree has been checked. The record of that batch stays until its undo has been synced.
+- Until a whole check has passed, a batch is only begun after a look at its names has found nothing, and that look changes nothing. That it covers all the names and lengths that an undo could mend is only tested.
 - A batch isn't undone if a check found a difference that it doesn't explain. It never explains wrong bytes in a file that it didn't rewrite, a read error, a wrong kind, a symbolic link that leads elsewhere, a file that has shrunk, or a stray, lost or grown file at a path that it didn't touch.
 - In a file that it did rewrite, wrong bytes are only let off after a second comparison, whose test passes a sector just if it holds its synced bytes or all of one of the batch's rewrites. Restoring a sector writes only its synced bytes, and only just after reading a rewrite's there.
 - An undo frees before it makes anything, removes only paths that the batch touched, and gives a file that it writes again its name only after a sync.
 
-**Only tested:** the count of files that's printed after an undo; that the batch's paths are worked out rightly, and so that other people's files are left alone; that its rewrites are listed rightly, that each of their sectors gets that test, even in a file that has moved, and that each is restored; that strays are found in the folders that it made; that a wrong kind, too great a length or a broken hard link is found under one of its own names; that the real tree stays within its allowance, during an undo too; and that a stop, a kill, a power cut or a disk error leads to the same tree, with no false alarm.
+**Only tested:** that with `--skip-first-check`, the check before an undo covers all that the undo changes, and a run reads little else before its first operation; the count of files that's printed after an undo; that the batch's paths are worked out rightly, and so that other people's files are left alone; that its rewrites are listed rightly, that each of their sectors gets that test, even in a file that has moved, and that each is restored; that strays are found in the folders that it made; that a wrong kind, too great a length or a broken hard link is found under one of its own names; that the real tree stays within its allowance, during an undo too; and that a stop, a kill, a power cut or a disk error leads to the same tree, with no false alarm.
 
-`stet test --thorough` tries every single fault that the simulated disk offers, in four small batches that have each kind of operation between them, and in three undos. The two undos of rewrites leave out a write that stops partway, since half a sector counts as damage. Several faults together are only sampled. Kills are tested on a real disk too. Two of the scripts in test/ need Python 3.
+`stet test --thorough` tries every single fault that the simulated disk offers, in four small batches that have each kind of operation between them, and in three undos, and again in two batches and an undo with `--skip-first-check`. The undos of rewrites leave out a write that stops partway, since half a sector counts as damage. Several faults together are only sampled. Kills are tested on a real disk too. Two of the scripts in test/ need Python 3.
