@@ -96,7 +96,7 @@ A tree's *quota* is what it's steered toward: its target, or the smaller copy of
 - For any profile that's accepted, the quota fits both allowances, with every file as small as its class and holes allow.
 - Each size class, lifetime class and depth of the quota is within one file of the same fraction of the target. So are files with holes, or else every file that can have holes has them. So are both kinds of link, unless there's no room for one file with its share of them.
 
-**Only tested:** that the quota is the whole target when there's room, and otherwise that it fills an allowance which holds an exact fraction; which quotas get the floor of three quarters; and that a lone file's links are cut alike.
+**Only tested:** that the target has the profile's own weights, counts and allowances; that the quota is the whole target when there's room, and otherwise that it fills an allowance which holds an exact fraction; which quotas get the floor of three quarters; and that a lone file's links are cut alike.
 
 ### Planning
 **Proved,** for the model that `init` makes and every model that follows from it:
@@ -118,24 +118,31 @@ A tree that was begun before quotas has none, so only the first two apply to it.
 - A file's bytes have a short definition. Creating or growing a file writes each new byte of it outside the holes, at its own offset, and nothing else. A copy writes those same places with what it read there. `wear expected` prints exactly those bytes.
 - A rewrite writes each byte of its piece and no other. Entering it in a file's recipe changes just those bytes. That the model enters it there is only tested.
 - Comparing a file or a piece, with no unfinished rewrites to allow for, reads all of it, misses no wrong byte and blames no right one. The count, the first and last offsets and the two bytes that it reports are exact.
-- A check that finds nothing has seen every entry with the right kind, length, bytes and link, and has found no stray name in any folder that it could list. `check` only ends with the tree intact after such a check, and `run` only with one that came after its last batch, even if it skipped its first. A check only reads the tree, apart from what the C does to drop a file from the cache, and no error from reading its entries keeps `check` from a verdict.
-- Before a whole check reads any of a file, it has asked for that much of it to be dropped from the cache, and has either been told that it was, or called for the warning. So has the read before a deletion, a copy or a rewrite, unless the file was made in the same batch.
+- A whole check that finds nothing has seen every entry with the right kind, length, bytes and link, and has found no stray name in any folder that it could list.
+- `check` only ends with the tree intact after such a check. So does `run`, and that check comes after its last batch, even if it skipped its first.
+- A check changes nothing in the tree, and an entry that can't be read doesn't keep `check` from a verdict.
+- Before a whole check reads a file, wear asks for it to be dropped from the cache, and calls for the warning unless it's told that it was. It does the same before a deletion, a copy or a rewrite, unless the file was made in the same batch.
 - No file is deleted or copied until its length and all of its bytes have been found right, and no piece is rewritten until its file's length and its own bytes have. No operation goes ahead if a difference was found in what it uses. An undo is the exception: it removes or cuts off what the unfinished batch added, unread.
 - A batch that finds such a difference saves it in the state, or fails to, before the report is worked out, and drops that record only once the tree has been synced and there's nothing to undo. Whatever fails, the report is still worked out, and the batch ends as damaged unless that can't be printed.
 - While the state has such a record, no run undoes anything or starts a batch.
 
-**Only tested:** that the bytes then do come from the drive, by the kernel's count on ext4; that the warning is printed once, on tmpfs and for a mapped file (its other causes weren't tried); that the definition is SplitMix64; that a rewrite's bytes differ from its piece's earlier ones, and that it keeps its file's inode, length and links, and sets its date; that only the piece is read, and the whole file if that's wrong; that the bytes and the holes on a real disk are the same as in earlier builds; names and paths, which the writer and the check get from the same code; that each step opens the right file, and that a file which ends in a hole gets its full length; link counts; that a healthy tree gets no other false alarm; the histories in a report, and which rewrites are marked as lost; that recorded damage reads back, and is reported again; that two commands keep out of each other's way; and the exit codes.
+**Only tested:** that the bytes then do come from the drive, by the kernel's count on ext4; that the warning is printed once, on tmpfs and for a mapped file (its other causes weren't tried); that the definition is SplitMix64; that a rewrite's bytes differ from its piece's earlier ones, and that it keeps its file's inode, length and links, and sets its date; that only the piece is read, and the whole file if that's wrong; that the bytes and the holes on a real disk are the same as in earlier builds; names and paths, which the writer and the check get from the same code; that each step is given the right file, with the model's recipe for it, and that a file which ends in a hole gets its full length; link counts; that a healthy tree gets no other false alarm; the histories in a report, and which rewrites are marked as lost; that recorded damage reads back, and is reported again; that two commands keep out of each other's way; and the exit codes.
 
 ### Recovery
+A *batch* is the operations between two syncs of the tree. wear doesn't know how far an unfinished one got, so below, what it *touches* or *rewrites* means all that it would have if it had done its full count of operations, even past the run's `--age`.
+
 **Proved:**
 - Only an operation or an undo changes what's in the tree.
 - An operation starts only once a saved record covers it, and isn't recorded as done until a sync of the whole tree that came after it has succeeded. One that failed isn't recorded as done.
 - A run starts no batch until any unfinished one has been undone and, without `--skip-first-check`, the whole tree has been checked. The record of that batch stays until its undo has been synced.
-- Until a whole check has passed, a batch is only begun after a look at its names has found nothing, and that look changes nothing. That it covers all the names and lengths that an undo could mend is only tested.
-- A batch isn't undone if a check found a difference that it doesn't explain. It never explains wrong bytes in a file that it didn't rewrite, a read error, a wrong kind, a symbolic link that leads elsewhere, a file that has shrunk, or a stray, lost or grown file at a path that it didn't touch.
-- In a file that it did rewrite, wrong bytes are only let off after a second comparison, whose test passes a sector just if it holds its synced bytes or all of one of the batch's rewrites. Restoring a sector writes only its synced bytes, and only just after reading a rewrite's there.
-- An undo frees before it makes anything, removes only paths that the batch touched, and gives a file that it writes again its name only after a sync.
+- With `--skip-first-check`, until a whole check has passed, wear looks up the names that a batch will use, and only begins it if nothing is wrong with them. That look changes nothing. That it covers all the names and lengths that an undo could mend is only tested.
+- A batch isn't undone if the check before the undo finds any of these: wrong bytes in a file that the batch doesn't rewrite, a read error, a wrong kind, a symbolic link that leads elsewhere, a file that has shrunk, or a stray, lost or grown file at a path that the batch doesn't touch.
+- If that check finds wrong bytes in a file that the batch does rewrite, the file is compared again before they're let off. A sector then passes just if it holds its synced bytes, or all of one rewrite's.
+- An undo writes over a sector only with its synced bytes, and only just after reading a rewrite's there.
+- An undo frees before it makes anything, removes only paths that the batch touches, and gives a file that it writes again its name only after a sync.
 
-**Only tested:** that with `--skip-first-check`, the check before an undo covers all that the undo changes, and a run reads little else before its first operation; the count of files that's printed after an undo; that the batch's paths are worked out rightly, and so that other people's files are left alone; that its rewrites are listed rightly, that each of their sectors gets that test, even in a file that has moved, and that each is restored; that strays are found in the folders that it made; that a wrong kind, too great a length or a broken hard link is found under one of its own names; that the real tree stays within its allowance, during an undo too; and that a stop, a kill, a power cut or a disk error leads to the same tree, with no false alarm.
+**The check before an undo doesn't see all damage,** even without `--skip-first-check`. It doesn't read what the batch has made. If the batch has moved a file, it doesn't notice that the file has shrunk, and only reads it if the batch also rewrites it. Such a file is moved back, and its damage is left for a later check. Until then, `check` says `no damage found`, and exits with 4.
+
+**Only tested:** that with `--skip-first-check`, the check before an undo covers all that the undo changes, and a run reads little else before its first operation; the count of files that's printed after an undo; that the batch's paths are worked out rightly, and so that other people's files are left alone, unless they have one of its names; that its rewrites are listed rightly, that each of their sectors gets that test, even in a file that has moved, and that each is restored; that strays are found in the folders that it made; that a wrong kind, too great a length or a broken hard link is found under one of its own names; that the real tree stays within its allowance, during an undo too; and that a stop, a kill, a power cut or a disk error leads to the same tree, with no false alarm.
 
 `stet test --thorough` tries every single fault that the simulated disk offers, in four small batches that have each kind of operation between them, and in three undos, and again in two batches and an undo with `--skip-first-check`. The undos of rewrites leave out a write that stops partway, since half a sector counts as damage. Several faults together are only sampled. Kills are tested on a real disk too. Two of the scripts in test/ need Python 3.
