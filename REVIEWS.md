@@ -62,3 +62,84 @@ README.md or NOTES.md names each of these. Each was tried, and could hurt a user
 - **Reported damage can be erased** (the open question in NOTES.md). In a tree of one 4K file, an undone rewrite's bytes were put back, as if the drive had lost the undo's write, and `check` reported 4,080 wrong bytes. After a run with `--skip-first-check` was killed before its first rewrite, the next run mended the file without a word, and exited with 0.
 - **A state that was cut short rolls back another tree of the same seed and profile.** One at operation 500 took a tree at 900 back to 500, and exited with 0. That tree's own state then found 187 differences. Engineers who compare drives are likely to have such pairs. A mark that ties a state to its tree bears on bug 1 as well.
 - **An undo removes a user's own file if it has a name that the batch would have made,** even one that the batch never came to, and doesn't say so. Such a name is unlikely by chance.
+
+## 2027-01-09, of 45f5c70
+The code is the same as in the review above, so this one looks where that didn't. Its bugs and gaps weren't tried again.
+
+### What was tried
+All with the built program, on ext4 and tmpfs. The drive's errors were injected with `strace`. A real failing drive, a real full disk and real power cuts weren't tried.
+- About 1,000 runs with EIO from one system call, of 18 kinds, in checks, batches and undos. Each time, the next run ended with the same tree as a calm run.
+- 600 drawn trees that were begun by one of five earlier builds, from c3f11b2 on, and mostly killed in mid-batch. This build finished each with the same operations, bytes and dates as that build, and raised no false alarm.
+- Trees of 500,000 files; a report on 499,999 lost files (2 s); undoing a batch of 1,000,000 operations (9 s); and the sample with rewrites for three years, whose files, holes and bytes on the disk matched `status`.
+- 180,000 batches, with SIGSTOP, SIGCONT and `status` meanwhile, and no growth in memory or open files; Ctrl-C in a check; 41 neighboring seeds, whose files shared no data; odd spellings of sizes, options and paths; a closed or full output; and a state replaced in mid-run.
+
+Bugs 1, 2 and 5 use flat.json, from above.
+
+### Bugs, worst first
+**1. If the first read of a file from the drive fails, and a second works, the error is never reported.**
+
+    wear init state tree --profile flat.json --seed 1
+    wear run state tree --ops 500
+    strace -f -y -o trace -e trace=pread64 -e inject=pread64:error=EIO:when=3+ wear check state tree
+
+This gives EIO to the first read of each file, and lets its later reads work, as a weak sector may. The two calls that it skips are the loader's.
+
+- **Right:** `can't be read` for each file, and exit code 1 (rule 4). That's what happens if any later read fails just once (`inject=preadv2:error=EIO:when=1`, with `-P` and a file's full path). Finding such a drive is what the program is for, and for a small file, the first read is the only one that reaches the drive.
+- **Seen:** the trace has 99 failed reads, one for every file. wear printed `intact at operation 500`, gave no warning, and exited with 0.
+- It's the same before a deletion. With that error in session-450.log alone, `run --ops 502 --skip-first-check` deleted the file and exited with 0, so the evidence is gone too.
+
+**2. If the state's path comes to name another state during a run, the run overwrites that one, and both healthy trees are blamed.**
+
+    wear init a tree-a --profile flat.json --seed 1
+    wear init b tree-b --profile flat.json --seed 2
+    wear run b tree-b --ops 5000
+    ln -s a current
+    wear run current tree-a --ops 50000 &
+    sleep 0.5; ln -sfn b current; wait    # getting ready for the next drive
+    wear run b tree-b --ops 5000
+
+- **Right:** the run keeps to the state that it locked, as it does with a tree that's renamed, or else it stops with an error. Either way, b is left alone, and tree-b is intact (rule 5). Runs last all night, so there's plenty of time for this.
+- **Seen:** the run exited with 0, without a word. b now has seed 1 and operation 50000, and its own model is gone, so tree-b gets `199 differences` and can't be carried on. a was left at operation 9000, and finds `100 differences` in tree-a.
+- It needs no link. With the sample, `mv state state-a; wear init state tree2 --profile profile.json --seed 2` during a run's first check did the same. That `init` wasn't refused.
+
+**3. After a kill, wrong bytes that the drive returns just once go unreported, anywhere in a file that the batch rewrites.**
+
+    {"allowance": {"bytes": "20M", "entries": 10}, "files": 1,
+     "sizes": [{"up_to": "9M", "weight": 0}, {"up_to": "10M", "weight": 1}],
+     "lifetimes": [{"up_to": "1y", "weight": 0}, {"up_to": "2y", "weight": 1}],
+     "rewrites": {"every": "1m", "files": 1}}
+
+    wear init state tree --profile one.json --seed 1
+    wear run state tree --ops 10
+    strace -f -o trace -e inject=utimensat:signal=KILL wear run state tree --ops 12
+    # Flip the lowest bit of byte 10 of tree/budget-1.xlsx. No rewrite comes near it.
+    strace -f -o trace -e inject=preadv2:delay_exit=2s:when=3 wear run state tree --ops 12 &
+    # A second later, when the trace shows that the wrong byte has been read, flip it back.
+
+- **Right:** `budget-1.xlsx has 1 wrong byte at offsets 10 to 10`, exit code 1, and nothing undone (rule 4). That's the report if the kill is left out. README.md says that such a file is compared again, but the batch can't account for this byte, and just after a power cut is when a drive is likeliest to give a wrong answer.
+- **Seen:** `undid operations 11 to 12`, two `intact at` lines, and exit code 0. In its place, `check` says `no damage found`, and exits with 4.
+
+**4. With many files at the top of the tree, each sync takes time in proportion to them, so `--sync-every 1` takes minutes where seconds would do.** A profile with no `depths` puts every file there.
+
+    {"allowance": {"bytes": "1G", "entries": 600000}, "files": 500000,
+     "sizes": [{"up_to": "0", "weight": 1}], "lifetimes": [{"up_to": "1y", "weight": 1}]}
+
+    wear init state tree --profile many.json --seed 1
+    wear run state tree --age 0s
+    wear run state tree --ops 500500 --sync-every 1 --skip-first-check
+
+- **Right:** seconds. With `"folders": 1000, "depths": [0, 1]` added, 500 such operations and the last check take 5.7 s, of which the check is about 4. README.md recommends `--sync-every 1` for tests of power cuts.
+- **Seen:** 170 s, or 3 operations a second, though a whole check of this tree takes 3 s. The result is right. With the default `--sync-every`, a similar tree did 47,000 operations in 20 s, and 200,000 with folders.
+
+**5. A state that's named with `/.` at the end can't be used.** This one is small.
+
+    wear init state tree --profile flat.json --seed 1
+    wear run state/. tree --ops 200
+
+- **Right:** it runs, as it does with `state/`, `.`, `..` and `tree/.`.
+- **Seen:** `wear: "(an invalid path, such as one with a name that's empty, . or .., or contains a slash)": the path or the operation is invalid`, and exit code 3, which a script takes for a failed disk. `check` does the same.
+
+### Known gaps, for the owner to decide
+NOTES.md names both of these.
+- **A full disk can be recorded as damage, for good.** Some file systems, such as NFS, may only say that they're full at a sync. With flat.json at operation 500, a run to 1000 was given ENOSPC from `fdatasync` and `syncfs`. It said `store-107.db can't be read: the system reported an error`, and exited with 1. So did the next run, with no errors, since that record is never cleared. Nothing said that the disk was full. Should this exit with 3 and be undone, as it is when a write finds the disk full?
+- **The byte allowance leaves out the growth of folders.** The tree in bug 4 counts as `0 B`, and takes 18M, or about 38 bytes a name. An allowance that's set to a drive's free space would overfill it. Should README.md advise a margin?
