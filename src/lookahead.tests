@@ -85,3 +85,14 @@ test "a read error is reported, though a second look would pass" {
   expect lookahead.clear(top, model, 74)
     is :blocked([Difference { problem: :unreadable(:other), .. }])
 }
+
+test "a read error is reported, whatever other damage is in the batch's reach" {
+  model = aged(7, 57)
+  top = open_top()
+  id = model.inventory.entries.keys()[each(0..20)]
+  if model.inventory.entries[id].kind is not :folder(_) { top.remove(model.inventory.path(id)) }
+  var lookahead = Lookahead(model)
+  FileInfo.stat.answer_next(:failed(:other))
+  expect lookahead.clear(top, model, 74) is :blocked(found)
+    and found.any(difference => difference.problem is :unreadable(:other))
+}

@@ -1,0 +1,109 @@
+import sockets { FakeSignals }
+import system { FakeDisk, FakeStdout, OpenFile }
+import ./fixtures { FakeCache, model_of }
+
+with Fs, Disk, FileInfo, FileControl = FakeDisk.new(), PageCache = FakeCache {}
+with Stdout, Console = FakeStdout.new(), Signals = FakeSignals.new()
+
+// A drive that fails one read, after `sound_reads` that it gets right.
+type WeakDrive { sound_reads: Int, reads: Int = 0 }
+
+WeakDrive is Disk {
+  forward open, open_like, open_to_change, open_above, save_target, draft, draft_in_turn, draft_like
+  forward create_to_replace, publish, copy_range, read_at_yielding, write_at, sync, sync_yielding
+
+  forward resize,
+    reserve,
+    truncate_and_reopen,
+    size,
+    stat_file,
+    lock,
+    is_locked,
+    sync_parent,
+    unlink
+
+  forward keep_open, free_space, close, real_path
+
+  fn read_at(edit self, file: OpenFile, at: Int, edit into: [u8]) -> Disk.read_at {
+    @reads += 1
+    if @reads == @sound_reads + 1 { :failed(:other) } else { Disk.read_at(file, at, edit into) }
+  }
+}
+
+// A few operations are likely to have a copy, a deletion, a growth, a move and a rewrite.
+const lively_profile = `
+  {
+    "allowance": { "bytes": "1M", "entries": 100 },
+    "files": 3,
+    "folders": 1,
+    "sizes": [{ "up_to": "6K", "weight": 1 }, { "up_to": "10K", "weight": 1 }],
+    "lifetimes": [{ "up_to": "9s", "weight": 1 }],
+    "depths": [1, 1],
+    "activity": { "create": 1, "copy": 3, "grow": 3, "move": 3 },
+    "rewrites": { "every": "2s", "files": 2 }
+  }
+  `
+
+type Age = Int where 4 <= it <= 40  // in operations
+type Count = Int where 0 <= it <= 6
+
+const batch_size = 6
+
+// A tree at this age. If a batch was then cut short, `reached` says how much of it was done.
+data Scene { seed: u64, age: Age, reached: Count? }
+
+fn Scene.set_up(self) -> State {
+  for folder in ["state", "tree"] { io.Folder.open_to_edit(".").remove_tree(folder) }
+  io.make_folders("state")
+  top = io.Folder.open_or_create("tree")
+  var model = model_of(@seed, lively_profile)
+  advance(top, edit model, @age)
+  saved = State { model, begun: @age + if @reached is none { 0 } else { batch_size }, damage: [] }
+  advance(top, edit model, @reached else 0)
+  saved
+}
+
+fn advance(top: io.Folder, edit model: Model, count: Int) {
+  for _ in 0..count {
+    operation = planner.next_operation(model)
+    tree.perform(top, steps.of(operation, model.inventory))
+    model.apply(operation)
+  }
+}
+
+type Command = check | run | run_skipping
+
+fn Command.carry_out(self, saved: State, last_operation: Id) -> Outcome {
+  top = io.Folder.open_to_edit("tree")
+  if self is :check { return check(top, saved) }
+  run("state", top, saved, Schedule {
+    last_operation,
+    last_time: Int.max_value(),
+    sync_every: batch_size,
+    check_every: 1000,
+    skips_first_check: self is :run_skipping,
+  })
+}
+
+// Gives the fault to each of the command's reads in turn.
+fn Scene.expect_each_read_to_count(self, command: Command, complaint: Str) {
+  var sound_reads = 0
+  loop {
+    saved = @set_up()
+    Stdout.out = []
+    var drive = WeakDrive { sound_reads }
+    outcome = with Disk = edit drive { command.carry_out(saved, @age + batch_size) }
+    if drive.reads <= sound_reads {
+      expect outcome is :intact | :unsettled
+      return
+    }
+
+    expect outcome is :damaged and Stdout.out.contains(complaint)
+    sound_reads += 1
+  }
+}
+
+test "any one read that fails is reported, whatever it was for" (scene: Scene) {
+  set_time_limit(120s)
+  scene.expect_each_read_to_count(each(Command.all), " can't be read: ")
+}
