@@ -12,13 +12,15 @@ pub fn bypass_cache(file: io.File, found: Metadata, start: ByteCount, end: ByteC
     PageCache.evict(start: start, size: size) returned :done or CacheWarning.give called
   }
 
+  claim if succeeds { PageCache.evict never returned :write_failed | :read_failed }
+
   if end <= start { return }
   path = system.raw_name_bytes(file.name)
   match PageCache.evict(path, found.device, found.inode, start, end - start) {
     :done => {}
     :unconfirmed => CacheWarning.give()
-    // Linux reports a lost write only once, so the tree's sync may never hear of this one.
-    :write_failed => fail file.error(:other)
+    // Linux reports a lost write only once, and a weak sector may be read well the next time.
+    :write_failed | :read_failed => fail file.error(:other)
   }
 }
 

@@ -398,12 +398,12 @@ test "a command that can't get past the cache says so once, and gives its usual 
   })
 }
 
-test "a write that the drive loses while a file is put out of memory is a difference"
+test "a write or a read that fails while a file is put out of memory is a difference"
     with scenarios {
   on_machine(() => {
     _ = succeeds_with(init_command)
     _ = succeeds_with("run state tree --ops 20")
-    PageCache.evict.answer_next(:write_failed)
+    PageCache.evict.answer_next(each(:write_failed, :read_failed))
     result = run_command("check state tree")
     expect result.exit_code == 1 and result.stdout.contains(" can't be read: ")
     expect result.stdout.ends_with("\n1 difference after operation 20\n")

@@ -41,20 +41,27 @@ static long blocks_read(void) {
   return getrusage(RUSAGE_THREAD, &usage) == 0 ? usage.ru_inblock : 0;
 }
 
+// For a call that has failed, and may have had to read the file system's own records.
+static Eviction after_failed_lookup(void) {
+  return errno == EIO ? Eviction_read_failed : Eviction_unconfirmed;
+}
+
 // The bytes may be in some other cache, as on FUSE, or where a small file is kept in its inode. So
-// this reads one, and sees whether a drive was asked. A read error is left for the caller's read.
-static bool reaches_drive(int file, int64_t start, int64_t end) {
+// this reads one, and sees whether a drive was asked. The caller then gets that page from memory,
+// so this is its only read from the drive, and an error here mustn't be lost.
+static Eviction probe_drive(int file, int64_t start, int64_t end) {
   // ZFS has a cache of its own, and counts a read from that as one from the drive.
   const long zfs = 0x2fc12fc1;
   struct statfs system;
-  if (fstatfs(file, &system) != 0 || system.f_type == zfs) return false;
+  if (fstatfs(file, &system) != 0 || system.f_type == zfs) return Eviction_unconfirmed;
 
   off_t data = lseek(file, start, SEEK_DATA);
-  if (data < 0) return errno == ENXIO;  // It's all holes, which no drive stores.
-  if (data >= end) return true;
+  if (data < 0 && errno != ENXIO) return after_failed_lookup();
+  if (data < 0 || data >= end) return Eviction_done;  // It's all holes, which no drive stores.
   char byte;
   long before = blocks_read();
-  return pread(file, &byte, 1, data) < 0 || blocks_read() > before;
+  if (TEMP_FAILURE_RETRY(pread(file, &byte, 1, data)) < 0) return Eviction_read_failed;
+  return blocks_read() > before ? Eviction_done : Eviction_unconfirmed;
 }
 
 // Left to itself, Linux would read megabytes past the end. Those that were still on their way
@@ -75,9 +82,9 @@ static Eviction evict(int file, int64_t start, int64_t end, bool has_more) {
     if (!drop_pages(file, start, end)) return Eviction_unconfirmed;
   }
   if (has_more) posix_fadvise(file, 0, 0, POSIX_FADV_RANDOM);
-  if (!reaches_drive(file, start, end)) return Eviction_unconfirmed;
-  if (has_more) fetch_exactly(file, start, end);
-  return Eviction_done;
+  Eviction result = probe_drive(file, start, end);
+  if (result == Eviction_done && has_more) fetch_exactly(file, start, end);
+  return result;
 }
 
 static Eviction page_cache_evict(
@@ -85,7 +92,7 @@ static Eviction page_cache_evict(
 ) {
   const char *name = stet_text((const char *)path.data, path.size).data;
   int file = open(name, O_RDONLY | O_NOFOLLOW | O_NONBLOCK | O_CLOEXEC);
-  if (file < 0) return Eviction_unconfirmed;
+  if (file < 0) return after_failed_lookup();
 
   struct stat found;
   bool is_same = fstat(file, &found) == 0 && (int64_t)found.st_dev == device
