@@ -262,10 +262,13 @@ fn is_another_file(top: io.Folder, place: Str, link: Str) -> Bool {
 
 fn exists(top: io.Folder, path: Str) -> Bool { file_details.metadata_in(top, path) is not none }
 
+// `found` has the faults that an undo met in its own reads. If there are any, it isn't finished.
+pub data Undone { files_written_again: Size, found: List<Difference> }
+
 // Puts the tree back as it was before the batch, durably. It frees all that it can before it makes
-// anything, so the allowance holds throughout. Returns how many files it wrote again.
-pub fn Batch.undo(self, top: io.Folder, before: Inventory, checked: Scope = :whole_tree) -> Size {
-  claim if succeeds { result == publish_draft.calls.size }
+// anything, so the allowance holds throughout.
+pub fn Batch.undo(self, top: io.Folder, before: Inventory, checked: Scope = :whole_tree) -> Undone {
+  claim if succeeds { result.files_written_again == publish_draft.calls.size }
   claim before Batch.put_back(_, _, _) { Batch.take_away returned _ }
   claim if succeeds {
     Batch.put_back returned _
@@ -285,22 +288,23 @@ pub fn Batch.undo(self, top: io.Folder, before: Inventory, checked: Scope = :who
   }
 
   @take_away(top, before)
-  written_again = @put_back(top, before)
+  files_written_again = @put_back(top, before)
+  var found = List<Difference>()
   for id, unsynced in @rewritten {
     home = before.path(id)
-    if exists(top, home) {
-      tree.restore_sectors(
-        top,
-        home,
-        before.file(id),
-        unsynced,
-        was_read_whole: checked is :whole_tree,
-      )
-    }
+    if not exists(top, home) { continue }
+    problem = tree.restore_sectors(
+      top,
+      home,
+      before.file(id),
+      unsynced,
+      was_read_whole: checked is :whole_tree,
+    ) else continue
+    found.push(Difference { path: home, problem })
   }
 
   top.sync_tree()
-  written_again
+  Undone { files_written_again, found }
 }
 
 fn Batch.take_away(self, top: io.Folder, before: Inventory) {

@@ -239,7 +239,9 @@ fn recover(state_folder: Path, top: io.Folder, saved: State, scope: Scope) -> Ou
 
   // The batch stays on record until it has been undone, so an undo that's cut short is repeated.
   claim before state.save_progress(_, progress) {
-    Batch.undo returned _ and progress.done == saved.model.operations
+    last Batch.undo returned undone
+      and undone.found.is_empty()
+      and progress.done == saved.model.operations
   }
 
   claim if succeeds and result is not :damaged { Batch.undo returned _ }
@@ -249,7 +251,8 @@ fn recover(state_folder: Path, top: io.Folder, saved: State, scope: Scope) -> Ou
   if check_around(top, saved, batch, scope) is not :intact { return :damaged }
 
   // No later run could count these files, so they're told of before the save has a chance to fail.
-  rewritten = batch.undo(top, saved.model.inventory, scope)
+  undone = batch.undo(top, saved.model.inventory, scope)
+  rewritten = undone.files_written_again
   io.write_stdout("undid operations {done + 1} to {saved.begun}, which were cut short\n")
   if rewritten > 0 {
     files = if rewritten == 1 { "file" } else { "files" }
@@ -258,6 +261,7 @@ fn recover(state_folder: Path, top: io.Folder, saved: State, scope: Scope) -> Ou
     )
   }
 
+  if report(saved.model, undone.found, saved.begun) is :damaged { return :damaged }
   state.save_progress(state_folder, Progress { done, begun: done })
   :intact
 }

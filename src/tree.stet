@@ -4,6 +4,7 @@ import file_details
 import io
 import system { FileTime }
 import ./contents { Recipe, byte_at }
+import ./differences { Problem }
 import ./drive
 import ./inventory { File }
 import ./sectors { Unsynced, sector_size }
@@ -68,14 +69,15 @@ pub fn cut_back(tree: io.Folder, path: Str, file: File) {
 
 // Takes back an unfinished batch's rewrites since the file was like this. A sector that holds
 // anything else is left for a check. Unless the whole file has just been read, each piece is
-// fetched first, or Linux would take the small reads as a sign to read far past it.
+// fetched first, or Linux would take the small reads as a sign to read far past it. Returns what's
+// wrong with the file, if a read fails.
 pub fn restore_sectors(
   tree: io.Folder,
   path: Str,
   file: File,
   unsynced: Unsynced,
   was_read_whole: Bool,
-) {
+) -> Problem? {
   // It writes only the file's old bytes, over a sector that it has just read as a rewrite's.
   claim before io.File.write_at(_, offset, chunk) {
     last io.File.read_exact(_, start, size) returned some(sector)
@@ -91,12 +93,15 @@ pub fn restore_sectors(
   for start, _ in unsynced.keys {
     piece_end = min(start + unsynced.piece, file.recipe.size)
     if not was_read_whole and file_details.metadata_in(tree, path) is some(found) {
-      drive.bypass_cache(opened, found, start, min(piece_end, found.size))
+      drive.bypass_cache(opened, found, start, min(piece_end, found.size)) catch e {
+        return :unreadable(e.reason)
+      }
     }
 
     for offset in start..piece_end by sector_size {
       end = min(offset + sector_size, file.recipe.size)
-      sector = opened.read_exact(offset, end - offset) else break
+      answer = opened.read_exact(offset, end - offset) catch e { return :unreadable(e.reason) }
+      sector = answer else break
       if unsynced.wrote(offset, sector) {
         write_data(opened, Recipe { ..file.recipe, size: end }, offset)
       }
@@ -104,6 +109,7 @@ pub fn restore_sectors(
   }
 
   close_with_date(opened, file.modified)
+  none
 }
 
 fn write(take opened: io.File, file: File, start: ByteCount) {
