@@ -34,12 +34,17 @@ pub fn Lookahead.clear(edit self, top: io.Folder, model: Model, last: Id) -> Cle
     if @ahead.operations != model.operations { @ahead = copy model }
     found = Batch.planned(model, edit @ahead, end).check_unbegun(top, model.inventory)
     if found.is_empty() { return :up_to(end) }
-    if end == model.operations + 1 { return :blocked(prefer_own_report(top, model, found)) }
 
     // A read error might not happen again, and would then go unreported.
-    if found.all(difference => difference.problem is :unreadable(_)) { return :blocked(found) }
+    if found.any(is_read_error) { return :blocked(found) }
+    if end == model.operations + 1 { return :blocked(prefer_own_report(top, model, found)) }
     end = model.operations + (end - model.operations) / 2
   }
+}
+
+// A link in place of a folder keeps the names below it from being looked up, but is no read error.
+fn is_read_error(difference: Difference) -> Bool {
+  difference.problem is :unreadable(reason) and reason is not :link
 }
 
 // The next operation's own check also covers bytes and link counts.
