@@ -15,13 +15,15 @@ import ./units { ByteCount, Seconds }
 const clock_start = 1_420_070_400
 
 pub fn perform(tree: io.Folder, step: Step) {
-  // The claims on writing and copying cover the whole of each new file, growth and piece.
+  // Only a check reads a file's bytes, so a read that goes wrong is always compared and reported.
+  claim never uses Disk.read_at
+
+  // The claims on writing cover the whole of each new file, growth and piece.
   claim if succeeds {
     match step {
-      :create(_, file) => write_data(_, file.recipe, 0) returned _
+      :create(_, file) | :copy_file(_, _, file) => write_data(_, file.recipe, 0) returned _
       :grow(_, old_size, file) => write_data(_, file.recipe, old_size) returned _
       :rewrite(_, piece, _) => write_data(_, piece.recipe(), piece.offset) returned _
-      :copy_file(_, _, file) => copy_data(_, _, file.recipe) returned _
       else => true
     }
   }
@@ -29,13 +31,8 @@ pub fn perform(tree: io.Folder, step: Step) {
   match step {
     // This is durable, or a power cut could lose the folder along with an old file moved into it.
     :make_folder(path) => tree.make_folders(path)
-    :create(path, file) => write(tree.create_new(path, none), file, 0)
-    :copy_file(from, to, file) => {
-      source = tree.open(from)
-      duplicate = tree.create_new(to, none)
-      copy_data(source, duplicate, file.recipe)
-      finish(duplicate, file)
-    }
+    // A copy's source has just been read in full, and found to hold the bytes of this recipe.
+    :create(path, file) | :copy_file(_, path, file) => write(tree.create_new(path, none), file, 0)
     :grow(path, old_size, file) => write(tree.open_to_write(path, create: false), file, old_size)
     :move(from, to) => tree.rename_new(from, to, durable: false)
     :rewrite(path, piece, modified) => {
@@ -147,27 +144,6 @@ fn write_data(opened: io.File, recipe: Recipe, start: ByteCount) {
     recipe.read_chunk(offset, edit chunk)
     if not recipe.is_hole(offset) { opened.write_at(offset, chunk) }
     offset += chunk.size
-  }
-}
-
-// This reads the source as a real copy would, and leaves the same holes.
-fn copy_data(source: io.File, duplicate: io.File, recipe: Recipe) {
-  claim before io.File.write_at(_, offset, chunk) {
-    is_data(recipe, offset, chunk.size)
-      and last io.File.read_exact(_, offset, _) returned some(got)
-      and got == chunk
-  }
-
-  claim if succeeds { is_written(recipe, 0, recipe.size) }
-
-  var offset = 0
-  while offset < recipe.size {
-    size = recipe.chunk_size(offset)
-    if not recipe.is_hole(offset) {
-      duplicate.write_at(offset, source.read_exact(offset, size) else fail source.error(:changed))
-    }
-
-    offset += size
   }
 }
 
