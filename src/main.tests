@@ -1454,3 +1454,73 @@ test "after a fault in an undo with no first check, another such run ends with t
     simulate(except: [:cut_short], () => { _ = run_skipping("--ops 17") })
   })
 }
+
+const flat_profile = `
+  {
+    "allowance": { "bytes": "20M", "entries": 1000 },
+    "files": 100,
+    "sizes": [{ "up_to": "64K", "weight": 1 }],
+    "lifetimes": [{ "up_to": "30d", "weight": 1 }]
+  }
+  `
+
+fn age_flat_tree(operations: Int) {
+  write_file("flat.json", flat_profile)
+  _ = succeeds_with("init state tree --profile flat.json --seed 1")
+  _ = succeeds_with("run state tree --ops {operations}")
+}
+
+// Operation 501 creates a file, and 502 deletes one.
+test "a run that skips its first check leaves an empty mount point, and its state, as they were"
+    with scenarios {
+  set_time_limit(120s)
+  on_machine(() => {
+    is_killed = each(false, true)
+    age_flat_tree(if is_killed { 501 } else { 500 })
+    if is_killed { record_unfinished(501, 502) }
+    main_host().run_function(() => io.make_folders("mount") catch e { panic("{e}") })
+    saved = snapshot("state").map(((name, _, bytes)) => (name, bytes))
+    result = run_command("run state mount --ops 1000 --skip-first-check")
+    expect result.exit_code == 1 and result == run_command("run state mount --ops 1000")
+    expect snapshot("mount") == []
+    expect snapshot("state").map(((name, _, bytes)) => (name, bytes)) == saved
+    _ = succeeds_with("run state tree --ops 503")
+  })
+}
+
+const empty_files = `
+  {
+    "allowance": { "bytes": "1M", "entries": 10 },
+    "files": 3,
+    "sizes": [{ "up_to": "0", "weight": 1 }],
+    "lifetimes": [{ "up_to": "1y", "weight": 0 }, { "up_to": "2y", "weight": 1 }]
+  }
+  `
+
+test "a run that skips its first check reports all of a folder that has none of the tree's names"
+    with scenarios {
+  on_machine(() => {
+    write_file("p.json", empty_files)
+    _ = succeeds_with("init state tree --profile p.json --seed 1")
+    _ = succeeds_with("run state tree --ops 2")
+    _ = succeeds_with("init other empty --profile p.json --seed 2")
+    missing = """
+      budget-1.xlsx is missing
+          1 0y000d00:00:00 create budget-1.xlsx, 0 bytes
+      notes-2.txt is missing
+          2 0y000d00:00:00 create notes-2.txt, 0 bytes
+
+      """
+
+    expect run_command("run state empty --ops 3 --skip-first-check")
+      == CommandResult { exit_code: 1, stdout: missing + "2 differences after operation 2\n" }
+    write_file("wrong/readme.txt", "not mounted\n")
+    expect run_command("run state wrong --ops 3 --skip-first-check") == CommandResult {
+      exit_code: 1,
+      stdout: missing + "readme.txt shouldn't exist\n3 differences after operation 2\n",
+    }
+
+    expect succeeds_with("run state tree --ops 3 --skip-first-check")
+      == "intact at operation 3, age 0y000d00:00:00, 3 of 10 entries, 0 B of 1.0 MiB\n"
+  })
+}
