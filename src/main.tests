@@ -706,8 +706,13 @@ test "a stray in a folder that an unfinished batch made is reported, and nothing
   })
 }
 
+// `change` is given the working folder.
+fn change_machine(change: fn(io.Folder) fails io.Error) {
+  main_host().run_function(() => change(io.Folder.open_to_edit(".")) catch e { panic("{e}") })
+}
+
 fn change_tree(change: fn(io.Folder) fails io.Error) {
-  main_host().run_function(() => change(io.Folder.open_to_edit("tree")) catch e { panic("{e}") })
+  change_machine(here => change(here.subfolder("tree")))
 }
 
 // Operations 58 to 74 make the folder work-68 and a track-69.mp3 of 69 bytes, and grow
@@ -1478,7 +1483,7 @@ test "a run that skips its first check leaves an empty mount point, and its stat
     is_killed = each(false, true)
     age_flat_tree(if is_killed { 501 } else { 500 })
     if is_killed { record_unfinished(501, 502) }
-    main_host().run_function(() => io.make_folders("mount") catch e { panic("{e}") })
+    change_machine(here => here.make_folders("mount"))
     saved = snapshot("state").map(((name, _, bytes)) => (name, bytes))
     result = run_command("run state mount --ops 1000 --skip-first-check")
     expect result.exit_code == 1 and result == run_command("run state mount --ops 1000")
@@ -1522,5 +1527,32 @@ test "a run that skips its first check reports all of a folder that has none of 
 
     expect succeeds_with("run state tree --ops 3 --skip-first-check")
       == "intact at operation 3, age 0y000d00:00:00, 3 of 10 entries, 0 B of 1.0 MiB\n"
+  })
+}
+
+test "in a folder with none of the tree's names, skipping the first check only leaves out its line" (
+  seed: u64,
+  age: Stop,
+  unfinished: Stop?,
+  has_stray: Bool,
+) with scenarios {
+  on_machine(() => {
+    if each(false, true) { write_file("small.json", three_files) }
+    [checked, skipped] = ["", " --skip-first-check"].map(option => {
+      for folder in ["state", "tree"] { change_machine(here => here.remove_tree(folder)) }
+      _ = succeeds_with("init state tree --profile small.json --seed {seed}")
+      _ = succeeds_with("run state tree --ops {age + 1}")
+      if unfinished is some(length) { record_unfinished(age + 1, age + 2 + length) }
+      has_names = not snapshot().is_empty()  // A tree that has none can't be told from any folder.
+      change_tree(top => for name in top.list_names() { top.remove_tree(name) })
+      if has_stray and has_names { write_file("tree/readme.txt", "not mounted") }
+      result = run_command("run state tree --ops {age + 9}{option}")
+      (result, snapshot(), read_file_bytes("state/progress"))
+    }) else panic("there are two")
+
+    opening = "intact at operation {age + 1}, "
+    lines = checked.0.stdout.lines().filter(line => not line.starts_with(opening))
+    stdout = lines.map(line => "{line}\n").join("")
+    expect skipped == (CommandResult { ..checked.0, stdout }, checked.1, checked.2)
   })
 }
