@@ -194,6 +194,25 @@ pub fn check_unused(top: io.Folder, path: Str) -> List<Difference> {
   if is_taken { [Difference { path, problem: :unexpected }] } else { [] }
 }
 
+// Whether there should be names at the top, and none of them is there, as in an empty mount point.
+pub fn lacks_all_top_names(top: io.Folder, expected: Inventory) -> Bool fails Difference {
+  claim never uses files except [files.read]
+
+  var has_names = false
+  for id, entry in expected.entries {
+    if entry.folder != inventory.top { continue }
+    path = entry.name(id)
+    found = file_details.metadata_in(top, path) catch e {
+      fail Difference { path, problem: :unreadable(e.reason) }
+    }
+
+    if found is not none { return false }
+    has_names = true
+  }
+
+  has_names
+}
+
 // Checks these entries' kinds, lengths and where they lead, and reads no file.
 pub fn check_entries(top: io.Folder, expected: Inventory, ids: [Id]) -> List<Difference> {
   ids.flat_map(id => inspect(top, expected, id, :metadata))

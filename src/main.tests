@@ -1530,6 +1530,14 @@ test "a run that skips its first check reports all of a folder that has none of 
   })
 }
 
+// Its date is fixed, so that snapshots from different moments can be compared.
+fn put_own_file(path: Str, contents: [u8]) {
+  change_tree(top => {
+    top.save(path, contents)
+    file_details.set_metadata(top.open_to_write(path), modified: system.FileTime.from_seconds(1))
+  })
+}
+
 test "in a folder with none of the tree's names, skipping the first check only leaves out its line" (
   seed: u64,
   age: Stop,
@@ -1545,7 +1553,7 @@ test "in a folder with none of the tree's names, skipping the first check only l
       if unfinished is some(length) { record_unfinished(age + 1, age + 2 + length) }
       has_names = not snapshot().is_empty()  // A tree that has none can't be told from any folder.
       change_tree(top => for name in top.list_names() { top.remove_tree(name) })
-      if has_stray and has_names { write_file("tree/readme.txt", "not mounted") }
+      if has_stray and has_names { put_own_file("readme.txt", "not mounted") }
       result = run_command("run state tree --ops {age + 9}{option}")
       (result, snapshot(), read_file_bytes("state/progress"))
     }) else panic("there are two")

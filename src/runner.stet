@@ -56,9 +56,11 @@ pub fn run(state_folder: Path, top: io.Folder, take saved: State, schedule: Sche
 
   // No batch starts until one that was cut short has been undone, and any first check has passed.
   claim before run_batch(_, _, _, _, _, _, _) {
-    (schedule.skips_first_check or check_settled returned :intact)
+    (may_skip_first_check(schedule) or check_settled returned :intact)
       and (not (old saved).has_unfinished_batch() or Batch.undo returned _)
   }
+
+  claim before recover(_, _, _, scope) { may_skip_first_check(schedule) or scope is :whole_tree }
 
   // Until a whole check has passed, a batch goes only as far as has been looked at.
   claim before run_batch(_, _, _, _, end, _, _) {
@@ -83,14 +85,21 @@ pub fn run(state_folder: Path, top: io.Folder, take saved: State, schedule: Sche
 
   // The last run may have been killed before its save of this was durable.
   state.save_progress(state_folder, Progress { done: saved.model.operations, begun: saved.begun })
-  scope: Scope = if schedule.skips_first_check { :reach } else { :whole_tree }
+  may_skip = schedule.skips_first_check
+    and not (audit.lacks_all_top_names(top, saved.model.inventory) catch unreadable {
+      return report(saved.model, [unreadable], saved.begun)
+    })
+
+  scope: Scope = if may_skip { :reach } else { :whole_tree }
   if saved.has_unfinished_batch() and recover(state_folder, top, saved, scope) is :damaged {
     return :damaged
   }
 
   // With no work to do, the first check is also the last.
-  is_skipping = schedule.skips_first_check and schedule.has_work(saved.model)
-  if not is_skipping and check_settled(top, saved.model, saved.begun) is :damaged {
+  has_work = schedule.has_work(saved.model)
+  is_skipping = may_skip and has_work
+  is_quiet = schedule.skips_first_check and has_work
+  if not is_skipping and check_settled(top, saved.model, saved.begun, is_quiet) is :damaged {
     return :damaged
   }
 
@@ -126,6 +135,11 @@ pub fn run(state_folder: Path, top: io.Folder, take saved: State, schedule: Sche
   }
 
   :intact
+}
+
+// A folder that has none of the tree's names gets its first check after all.
+spec fn may_skip_first_check(schedule: Schedule) -> Bool {
+  schedule.skips_first_check and audit.lacks_all_top_names returned false
 }
 
 spec fn is_freshly_checked() -> Bool {
@@ -172,12 +186,12 @@ pub fn report_other_damage(top: io.Folder, saved: State) {
 }
 
 // `begun` is ahead of the model if a batch has just been undone.
-fn check_settled(top: io.Folder, model: Model, begun: Id) -> Outcome {
+fn check_settled(top: io.Folder, model: Model, begun: Id, is_quiet: Bool = false) -> Outcome {
   claim if succeeds { result is :intact | :damaged }
   claim if succeeds and result is :intact { audit.check_tree(_, model.inventory) returned [] }
 
   outcome = report(model, audit.check_tree(top, model.inventory), begun)
-  if outcome is :intact { io.write_stdout("intact at {status.summary(model)}\n") }
+  if outcome is :intact and not is_quiet { io.write_stdout("intact at {status.summary(model)}\n") }
   outcome
 }
 

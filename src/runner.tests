@@ -107,3 +107,10 @@ test "any one read that fails is reported, whatever it was for" (scene: Scene) {
   set_time_limit(120s)
   scene.expect_each_read_to_count(each(Command.all), " can't be read: ")
 }
+
+test "a name that can't be looked up is reported, while a run decides whether to skip its check" {
+  saved = Scene { seed: 1, age: 9, reached: none }.set_up()
+  FileInfo.stat.answer_next(:failed(:other))
+  expect Command.run_skipping.carry_out(saved, 10) is :damaged
+    and Stdout.out.contains(" can't be read: ")
+}
