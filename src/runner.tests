@@ -5,8 +5,10 @@ import ./fixtures { FakeCache, model_of }
 with Fs, Disk, FileInfo, FileControl = FakeDisk.new(), PageCache = FakeCache {}
 with Stdout, Console = FakeStdout.new(), Signals = FakeSignals.new()
 
-// A drive that fails one read, after `sound_reads` that it gets right.
-type WeakDrive { sound_reads: Int, reads: Int = 0 }
+type Fault = failure | wrong_bit(position: u16)
+
+// A drive that gets one read wrong, after `sound_reads` that it gets right.
+type WeakDrive { fault: Fault, sound_reads: Int, reads: Int = 0 }
 
 WeakDrive is Disk {
   forward open, open_like, open_to_change, open_above, save_target, draft, draft_in_turn, draft_like
@@ -25,8 +27,12 @@ WeakDrive is Disk {
   forward keep_open, free_space, close, real_path
 
   fn read_at(edit self, file: OpenFile, at: Int, edit into: [u8]) -> Disk.read_at {
+    answer = Disk.read_at(file, at, edit into)
     @reads += 1
-    if @reads == @sound_reads + 1 { :failed(:other) } else { Disk.read_at(file, at, edit into) }
+    if @reads != @sound_reads + 1 { return answer }
+    :wrong_bit(position) = @fault else return :failed(:other)
+    into[Int(position) % into.size] ^= 1
+    answer
   }
 }
 
@@ -52,11 +58,11 @@ const batch_size = 6
 // A tree at this age. If a batch was then cut short, `reached` says how much of it was done.
 data Scene { seed: u64, age: Age, reached: Count? }
 
-fn Scene.set_up(self) -> State {
+fn Scene.set_up(self, profile_text: Str = lively_profile) -> State {
   for folder in ["state", "tree"] { io.Folder.open_to_edit(".").remove_tree(folder) }
   io.make_folders("state")
   top = io.Folder.open_or_create("tree")
-  var model = model_of(@seed, lively_profile)
+  var model = model_of(@seed, profile_text)
   advance(top, edit model, @age)
   saved = State { model, begun: @age + if @reached is none { 0 } else { batch_size }, damage: [] }
   advance(top, edit model, @reached else 0)
@@ -86,12 +92,12 @@ fn Command.carry_out(self, saved: State, last_operation: Id) -> Outcome {
 }
 
 // Gives the fault to each of the command's reads in turn.
-fn Scene.expect_each_read_to_count(self, command: Command, complaint: Str) {
+fn Scene.expect_each_read_to_count(self, command: Command, fault: Fault, complaint: Str) {
   var sound_reads = 0
   loop {
     saved = @set_up()
     Stdout.out = []
-    var drive = WeakDrive { sound_reads }
+    var drive = WeakDrive { fault, sound_reads }
     outcome = with Disk = edit drive { command.carry_out(saved, @age + batch_size) }
     if drive.reads <= sound_reads {
       expect outcome is :intact | :unsettled
@@ -105,7 +111,7 @@ fn Scene.expect_each_read_to_count(self, command: Command, complaint: Str) {
 
 test "any one read that fails is reported, whatever it was for" (scene: Scene) {
   set_time_limit(120s)
-  scene.expect_each_read_to_count(each(Command.all), " can't be read: ")
+  scene.expect_each_read_to_count(each(Command.all), :failure, " can't be read: ")
 }
 
 test "a name that can't be looked up is reported, while a run decides whether to skip its check" {
@@ -113,4 +119,26 @@ test "a name that can't be looked up is reported, while a run decides whether to
   FileInfo.stat.answer_next(:failed(:other))
   expect Command.run_skipping.carry_out(saved, 10) is :damaged
     and Stdout.out.contains(" can't be read: ")
+}
+
+const one_large_file = `
+  {
+    "allowance": { "bytes": "20M", "entries": 10 },
+    "files": 1,
+    "sizes": [{ "up_to": "9M", "weight": 0 }, { "up_to": "10M", "weight": 1 }],
+    "lifetimes": [{ "up_to": "1y", "weight": 0 }, { "up_to": "2y", "weight": 1 }],
+    "rewrites": { "every": "1m", "files": 1 }
+  }
+  `
+
+test "after a kill, a byte that's wrong just once is reported, far from any rewrite" {
+  set_time_limit(120s)
+  saved = State { ..Scene { seed: 1, age: 10, reached: 1 }.set_up(one_large_file), begun: 12 }
+  evidence = io.read("tree/budget-1.xlsx")
+  with Disk = WeakDrive { fault: :wrong_bit(10), sound_reads: 0 } {
+    expect each(Command.check, :run).carry_out(saved, 12) is :damaged
+  }
+
+  expect Stdout.out.starts_with("budget-1.xlsx has 1 wrong byte at offsets 10 to 10;")
+  expect io.read("tree/budget-1.xlsx") == evidence
 }
