@@ -142,3 +142,11 @@ test "after a kill, a byte that's wrong just once is reported, far from any rewr
   expect Stdout.out.starts_with("budget-1.xlsx has 1 wrong byte at offsets 10 to 10;")
   expect io.read("tree/budget-1.xlsx") == evidence
 }
+
+test "a wrong bit in any one read is reported, whatever the read was for" (
+  scene: Scene,
+  position: u16,
+) {
+  set_time_limit(120s)
+  scene.expect_each_read_to_count(each(Command.all), :wrong_bit(position), " has 1 wrong byte at ")
+}
