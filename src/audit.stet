@@ -15,11 +15,17 @@ import ./sectors { Unsynced }
 import ./steps
 import ./units { ByteCount }
 
-pub fn check_tree(top: io.Folder, expected: Inventory) -> List<Difference> {
+// `rewritten` has what an unfinished batch may have left in some files. That's allowed for as
+// they're read, since a second read might not give the same wrong bytes.
+pub fn check_tree(
+  top: io.Folder,
+  expected: Inventory,
+  rewritten: Map<Id, Unsynced> = Map(),
+) -> List<Difference> {
   claim never uses files except [files.read, PageCache.evict]
   claim before io.File.read_exact(file, at, count) { is_past_cache(file, at, at + count) }
   claim if result.is_empty() {
-    every id, _ in expected.entries { was_seen_intact(top, expected, id, :contents) }
+    every id, _ in expected.entries { has_passed(top, expected, id, rewritten.has(id)) }
   }
 
   claim if result.is_empty() {
@@ -36,11 +42,11 @@ pub fn check_tree(top: io.Folder, expected: Inventory) -> List<Difference> {
       every done, inside in children {
         _rest.has(done)
           or was_seen_without_strays(expected, done)
-            and every id in inside { was_seen_intact(top, expected, id, :contents) }
+            and every id in inside { has_passed(top, expected, id, rewritten.has(id)) }
       }
     }
 
-    found.append(check_folder(top, expected, folder, ids, link_counts))
+    found.append(check_folder(top, expected, folder, ids, link_counts, rewritten))
   }
 
   found.sort_by(difference => difference.path[..])
@@ -101,22 +107,23 @@ fn check_folder(
   folder: Id,
   children: [Id],
   link_counts: Map<Id, Int>,
+  rewritten: Map<Id, Unsynced>,
 ) -> List<Difference> {
   claim if result.is_empty() and are_in(expected, children, folder) {
     was_seen_without_strays(expected, folder)
   }
 
   claim if result.is_empty() {
-    every id in children { was_seen_intact(top, expected, id, :contents) }
+    every id in children { has_passed(top, expected, id, rewritten.has(id)) }
   }
 
   var found = find_strays(top, expected, folder, children)
   for at, id in children {
     invariant if found.is_empty() {
-      every done in children[..at] { was_seen_intact(top, expected, done, :contents) }
+      every done in children[..at] { has_passed(top, expected, done, rewritten.has(done)) }
     }
 
-    found.append(inspect(top, expected, id, :contents, link_counts.get(id)))
+    found.append(inspect(top, expected, id, :contents, link_counts.get(id), rewritten.get(id)))
   }
 
   found
@@ -275,8 +282,8 @@ pub fn compare_unsynced(
   diagnose(opened, shared_part, 0, unsynced)
 }
 
-// The same, for just the pieces that the batch rewrote. It tells of the first that's wrong. If
-// there's no file at this path, `inspect` says so.
+// The same, but reads only the pieces that the batch rewrote, unless one is wrong, and then the
+// report covers the whole file. If there's no file at this path, `inspect` says so.
 pub fn compare_rewritten_pieces(
   top: io.Folder,
   path: Str,
@@ -293,7 +300,7 @@ pub fn compare_rewritten_pieces(
     if end <= start { continue }
     drive.bypass_cache(opened, found, start, end)
     if diagnose(opened, Recipe { ..recipe, size: end }, start, unsynced) is some(wrong) {
-      return wrong
+      return compare_unsynced(top, path, recipe, unsynced) else wrong
     }
   }
 
@@ -391,6 +398,19 @@ pub spec fn was_seen_intact(top: io.Folder, expected: Inventory, id: Id, extent:
   }
 }
 
+// Whether a whole check has found an entry right. A file that an unfinished batch rewrites may
+// differ from its recipe, so it's only known to have passed a comparison of all of it.
+spec fn has_passed(top: io.Folder, expected: Inventory, id: Id, is_rewritten: Bool) -> Bool {
+  if is_rewritten and expected.entries.get(id)?.kind is some(:file(file)) {
+    was_seen_intact(top, expected, id, :metadata)
+      and any diagnose(opened, recipe, start, _) returned none {
+        opened.name == top.name_of(expected.path(id)) and recipe == file.recipe and start == 0
+      }
+  } else {
+    was_seen_intact(top, expected, id, :contents)
+  }
+}
+
 // Whether a file has been seen with the right length, and the right bytes where this piece is.
 pub spec fn was_piece_seen_intact(
   top: io.Folder,
@@ -417,12 +437,16 @@ fn inspect(
   id: Id,
   extent: Extent,
   link_count: Int? = none,
+  unsynced: read Unsynced? = none,
 ) -> List<Difference> {
-  claim if result.is_empty() { was_seen_intact(top, expected, id, extent) }
+  claim if result.is_empty() and unsynced is none { was_seen_intact(top, expected, id, extent) }
+  claim if result.is_empty() and extent is :contents {
+    has_passed(top, expected, id, unsynced is not none)
+  }
 
   path = expected.path(id)
   var problems = List<Problem>()
-  find_problems(top, expected, id, extent, link_count, edit problems) catch e {
+  find_problems(top, expected, id, extent, link_count, unsynced, edit problems) catch e {
     problems.push(:unreadable(e.reason))
   }
 
@@ -435,9 +459,16 @@ fn find_problems(
   id: Id,
   extent: Extent,
   link_count: Int?,
+  unsynced: read Unsynced?,
   edit problems: List<Problem>,
 ) {
-  claim if succeeds and problems.is_empty() { was_seen_intact(top, expected, id, extent) }
+  claim if succeeds and problems.is_empty() and unsynced is none {
+    was_seen_intact(top, expected, id, extent)
+  }
+
+  claim if succeeds and problems.is_empty() and extent is :contents {
+    has_passed(top, expected, id, unsynced is not none)
+  }
 
   path = expected.path(id)
   kind = expected.entries[id].kind
@@ -455,7 +486,9 @@ fn find_problems(
       shared_part = Recipe { ..file.recipe, size: min(found.size, file.recipe.size) }
       opened = top.open(path)
       if extent is :contents { drive.bypass_cache(opened, found, 0, shared_part.size) }
-      if diagnose(opened, shared_part) is some(wrong) { problems.push(:wrong_bytes(wrong)) }
+      if diagnose(opened, shared_part, 0, unsynced) is some(wrong) {
+        problems.push(:wrong_bytes(wrong))
+      }
     }
     :hard_link(file) => {
       original = file_details.metadata_in(top, expected.path(file))

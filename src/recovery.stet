@@ -5,7 +5,7 @@
 import file_details
 import io
 import ./audit
-import ./differences { Difference, WrongBytes }
+import ./differences { Difference }
 import ./inventory { Entry, Id, Inventory, Kind }
 import ./model { Action, Model }
 import ./names
@@ -29,7 +29,7 @@ pub type Batch {
   other_paths: Set<Text> = Set(),  // of all that's touched
   new_paths: Set<Text> = Set(),  // of new files and links, and of drafts that undoing makes
   pub readonly new_folders: Set<Text> = Set(),  // parents first
-  rewritten: Map<Id, Unsynced> = Map(),  // of the files from before the batch
+  pub readonly rewritten: Map<Id, Unsynced> = Map(),  // of the files from before the batch
   reach: Set<Id> = Set(),  // the older entries that it uses, and the folders above them
 }
 
@@ -165,7 +165,7 @@ pub fn Batch.check_reach(self, top: io.Folder, before: Inventory) -> List<Differ
 }
 
 // What's left of a difference from the tree as it was before, once the batch is allowed for. A file
-// that it rewrote is compared again, wherever it has been moved.
+// that it rewrote is compared here if it has been moved.
 pub fn Batch.remainder(
   self,
   top: io.Folder,
@@ -173,34 +173,20 @@ pub fn Batch.remainder(
   difference: Difference,
   scope: Scope = :whole_tree,
 ) -> Difference? {
-  // Wrong bytes are only let off in a file that the batch rewrote, and that's then found right.
-  claim if succeeds and result is none {
-    Batch.explains(_, _, difference) returned true
-      or difference.problem is :wrong_bytes(_)
-        and names.subject_of(difference.path) is some(id)
-        and @rewritten.has(id)
-        and audit.compare_unsynced(_, difference.path) returned none
-  }
+  // So wrong bytes are never let off, whatever a second read would find.
+  claim if succeeds and result is none { Batch.explains(_, _, difference) returned true }
 
+  if not @explains(top, difference) { return difference }
   path = difference.path
-  is_explained = @explains(top, difference)
-  is_moved = is_explained and difference.problem is :unexpected and @other_paths.has(path)
-  if (is_moved or difference.problem is :wrong_bytes(_))
-      and names.subject_of(path) is some(id)
-      and @rewritten.get(id) is some(unsynced) {
-    // Within the reach, the rest of the file is only read to report on a piece that's wrong.
-    recipe = before.file(id).recipe
-    in_piece: WrongBytes? = match (scope, difference.problem) {
-      (:whole_tree, _) => none
-      (:reach, :wrong_bytes(wrong)) => wrong
-      (:reach, _) => try audit.compare_rewritten_pieces(top, path, recipe, unsynced)
-    }
-
-    wrong = try (audit.compare_unsynced(top, path, recipe, unsynced) else in_piece)
-    return Difference { path, problem: :wrong_bytes(wrong) }
+  if difference.problem is not :unexpected or not @other_paths.has(path) { return none }
+  id = names.subject_of(path) else panic("each of a batch's names has an id")
+  (recipe, unsynced) = (before.file(id).recipe, try @rewritten.get(id))
+  wrong = try match scope {
+    :whole_tree => audit.compare_unsynced(top, path, recipe, unsynced)
+    :reach => audit.compare_rewritten_pieces(top, path, recipe, unsynced)
   }
 
-  if is_explained { none } else { difference }
+  Difference { path, problem: :wrong_bytes(wrong) }
 }
 
 // Whether the batch's changes to names and lengths account for a difference.

@@ -68,7 +68,7 @@ fn CutShort.unexplained_in(self, scope: Scope) -> List<Difference> {
   in_scope = if scope is :reach {
     @batch.check_reach(open_top(), @done.inventory)
   } else {
-    @differences()
+    audit.check_tree(open_top(), @done.inventory, @batch.rewritten)
   }
 
   in_new_folders =

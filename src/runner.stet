@@ -188,7 +188,11 @@ pub fn report_other_damage(top: io.Folder, saved: State) {
 // `begun` is ahead of the model if a batch has just been undone.
 fn check_settled(top: io.Folder, model: Model, begun: Id, is_quiet: Bool = false) -> Outcome {
   claim if succeeds { result is :intact | :damaged }
-  claim if succeeds and result is :intact { audit.check_tree(_, model.inventory) returned [] }
+  claim if succeeds and result is :intact {
+    any audit.check_tree(_, inventory, rewritten) returned [] {
+      inventory == model.inventory and rewritten.is_empty()
+    }
+  }
 
   outcome = report(model, audit.check_tree(top, model.inventory), begun)
   if outcome is :intact and not is_quiet { io.write_stdout("intact at {status.summary(model)}\n") }
@@ -199,10 +203,12 @@ fn check_settled(top: io.Folder, model: Model, begun: Id, is_quiet: Bool = false
 fn check_around(top: io.Folder, saved: State, batch: Batch, scope: Scope = :whole_tree) -> Outcome {
   claim if succeeds and result is :intact and not saved.has_unsynced_damage() {
     match scope {
-      :whole_tree => any audit.check_tree(_, inventory) returned found {
-        inventory == saved.model.inventory and every difference in found {
-          Batch.remainder(_, _, inventory, difference) returned none
-        }
+      :whole_tree => any audit.check_tree(_, inventory, rewritten) returned found {
+        inventory == saved.model.inventory
+          and rewritten == batch.rewritten
+          and every difference in found {
+            Batch.remainder(_, _, inventory, difference) returned none
+          }
       }
       :reach => any Batch.check_reach(_, _, inventory) returned found {
         inventory == saved.model.inventory and every difference in found {
@@ -213,7 +219,7 @@ fn check_around(top: io.Folder, saved: State, batch: Batch, scope: Scope = :whol
   }
 
   in_scope = match scope {
-    :whole_tree => audit.check_tree(top, saved.model.inventory)
+    :whole_tree => audit.check_tree(top, saved.model.inventory, batch.rewritten)
     :reach => batch.check_reach(top, saved.model.inventory)
   }
 
