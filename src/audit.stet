@@ -629,6 +629,23 @@ fn compare_contents(
   wrong
 }
 
+// Compares a sector that has just been read from a file which an unfinished batch rewrites.
+pub fn compare_sector(
+  found: [u8],
+  offset: ByteCount,
+  recipe: Recipe,
+  unsynced: Unsynced,
+) -> WrongBytes? {
+  var wrong: WrongBytes? = none, expected = List<u8>()
+  Recipe { ..recipe, size: offset + found.size }.read_chunk(offset, edit expected)
+  unsynced.allow_for(offset, found, edit expected)
+  for at, byte in found {
+    if byte != expected[at] { note_wrong_byte(edit wrong, offset + at, byte, expected[at]) }
+  }
+
+  wrong
+}
+
 fn note_wrong_byte(edit wrong: WrongBytes?, offset: Int, found: u8, expected: u8) {
   before = wrong else WrongBytes { count: 0, first: offset, last: offset, found, expected }
   wrong = WrongBytes { ..before, count: before.count + 1, last: offset }

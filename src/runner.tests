@@ -60,9 +60,9 @@ data Scene { seed: u64, age: Age, reached: Count? }
 
 fn Scene.set_up(self, profile_text: Str = lively_profile) -> State {
   for folder in ["state", "tree"] { io.Folder.open_to_edit(".").remove_tree(folder) }
-  io.make_folders("state")
   top = io.Folder.open_or_create("tree")
   var model = model_of(@seed, profile_text)
+  state.create("state", model)
   advance(top, edit model, @age)
   saved = State { model, begun: @age + if @reached is none { 0 } else { batch_size }, damage: [] }
   advance(top, edit model, @reached else 0)
@@ -105,6 +105,12 @@ fn Scene.expect_each_read_to_count(self, command: Command, fault: Fault, complai
     }
 
     expect outcome is :damaged and Stdout.out.contains(complaint)
+
+    // The fault has done no lasting harm.
+    if command is not :check {
+      expect command.carry_out(state.load("state"), @age + batch_size) is :intact
+    }
+
     sound_reads += 1
   }
 }

@@ -3,6 +3,7 @@
 import file_details
 import io
 import system { FileTime }
+import ./audit
 import ./contents { Recipe, byte_at }
 import ./differences { Problem }
 import ./drive
@@ -65,9 +66,9 @@ pub fn cut_back(tree: io.Folder, path: Str, file: File) {
 }
 
 // Takes back an unfinished batch's rewrites since the file was like this. A sector that holds
-// anything else is left for a check. Unless the whole file has just been read, each piece is
-// fetched first, or Linux would take the small reads as a sign to read far past it. Returns what's
-// wrong with the file, if a read fails.
+// anything else is left as it is. Returns the first such fault, or a failed read, since a later
+// check might not meet it again. Unless the whole file has just been read, each piece is fetched
+// first, or Linux would take the small reads as a sign to read far past it.
 pub fn restore_sectors(
   tree: io.Folder,
   path: Str,
@@ -87,6 +88,7 @@ pub fn restore_sectors(
   claim io.File.resize never called
 
   opened = tree.open_to_write(path, create: false)
+  var problem: Problem? = none
   for start, _ in unsynced.keys {
     piece_end = min(start + unsynced.piece, file.recipe.size)
     if not was_read_whole and file_details.metadata_in(tree, path) is some(found) {
@@ -101,12 +103,15 @@ pub fn restore_sectors(
       sector = answer else break
       if unsynced.wrote(offset, sector) {
         write_data(opened, Recipe { ..file.recipe, size: end }, offset)
+      } else if problem is none
+          and audit.compare_sector(sector, offset, file.recipe, unsynced) is some(wrong) {
+        problem = :wrong_bytes(wrong)
       }
     }
   }
 
   close_with_date(opened, file.modified)
-  none
+  problem
 }
 
 fn write(take opened: io.File, file: File, start: ByteCount) {
