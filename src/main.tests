@@ -1484,11 +1484,11 @@ test "a run that skips its first check leaves an empty mount point, and its stat
     age_flat_tree(if is_killed { 501 } else { 500 })
     if is_killed { record_unfinished(501, 502) }
     change_machine(here => here.make_folders("mount"))
-    saved = snapshot("state").map(((name, _, bytes)) => (name, bytes))
+    saved = state_files("state")
     result = run_command("run state mount --ops 1000 --skip-first-check")
     expect result.exit_code == 1 and result == run_command("run state mount --ops 1000")
     expect snapshot("mount") == []
-    expect snapshot("state").map(((name, _, bytes)) => (name, bytes)) == saved
+    expect state_files("state") == saved
     _ = succeeds_with("run state tree --ops 503")
   })
 }
@@ -1562,5 +1562,36 @@ test "in a folder with none of the tree's names, skipping the first check only l
     lines = checked.0.stdout.lines().filter(line => not line.starts_with(opening))
     stdout = lines.map(line => "{line}\n").join("")
     expect skipped == (CommandResult { ..checked.0, stdout }, checked.1, checked.2)
+  })
+}
+
+// The bytes of each file in a state.
+fn state_files(path: Path) -> List<(Text, List<u8>)> {
+  snapshot(path).map(((name, _, bytes)) => (name, bytes))
+}
+
+// Makes the states a and b, with their trees, and the link `current`, which leads to a.
+fn init_two_states() {
+  _ = succeeds_with("init a tree-a --profile small.json --seed 1")
+  _ = succeeds_with("init b tree-b --profile small.json --seed 2")
+  _ = succeeds_with("run b tree-b --ops 9")
+  change_machine(here => file_details.make_symlink_below(here, "current", "a"))
+}
+
+fn repoint_to_b(here: io.Folder) {
+  file_details.make_symlink_below(here, "next", "b")
+  here.rename("next", "current")
+}
+
+test "a run keeps to its state when the link that named it is repointed" with scenarios {
+  on_machine(() => {
+    init_two_states()
+    other = state_files("b")
+    process = start_command("run current tree-a --ops 200 --sync-every 50")
+    wait(100ms)
+    change_machine(repoint_to_b)
+    expect process.wait_for_exit(1h) == 0 and state_files("b") == other
+    expect succeeds_with("check a tree-a").starts_with("intact at operation 200, ")
+    expect succeeds_with("check b tree-b").starts_with("intact at operation 9, ")
   })
 }
