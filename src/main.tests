@@ -1595,3 +1595,32 @@ test "a run keeps to its state when the link that named it is repointed" with sc
     expect succeeds_with("check b tree-b").starts_with("intact at operation 9, ")
   })
 }
+
+type Swap = link_repointed | folder_replaced | folder_gone
+
+test "a run writes only to the state that it began with, whenever its path comes to name another"
+    with scenarios {
+  set_time_limit(120s)
+  on_machine(() => {
+    init_two_states()
+    other = state_files("b")
+    if each(false, true) {
+      change_machine(here => file_details.make_symlink_below(here, "state", "a"))
+      record_unfinished(0, 3)
+    }
+
+    process = start_command("run current tree-a --ops 6 --sync-every 2 --check-every 4")
+    wait(10ms * each(1..30))  // By then it has begun.
+    swap = each(Swap.all)
+    change_machine(here => {
+      if swap is :link_repointed { return repoint_to_b(here) }
+      here.rename("a", "moved")
+      if swap is :folder_replaced { here.rename("b", "a") }
+    })
+
+    expect process.wait_for_exit(1h) == 0
+    expect state_files(if swap is :folder_replaced { "a" } else { "b" }) == other
+    own = if swap is :link_repointed { "a" } else { "moved" }
+    expect succeeds_with("check {own} tree-a").starts_with("intact at operation 6, ")
+  })
+}

@@ -54,6 +54,16 @@ pub type Outcome =
 pub fn run(state_folder: Path, top: io.Folder, take saved: State, schedule: Schedule) -> Outcome {
   proved require not saved.has_unsynced_damage()
 
+  // It changes nothing by a path, which may come to name another state, and opens no folder to edit.
+  claim never uses files except [
+    files.read,
+    PageCache.evict,
+    carry_out,
+    Batch.undo,
+    io.Folder.sync_tree,
+    io.Folder.save,
+  ]
+
   // No batch starts until one that was cut short has been undone, and any first check has passed.
   claim before run_batch(_, _, _, _, _, _, _) {
     (may_skip_first_check(schedule) or check_settled returned :intact)
