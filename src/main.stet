@@ -65,7 +65,7 @@ claim never uses files except [
   io.Folder.open_to_edit,
   io.Folder.lock,
   state.create,
-  state.lock,
+  state.hold,
   state.save_progress,
   state.save_model,
   state.sync,
@@ -124,9 +124,14 @@ fn init(state_folder: Path, tree: Path, options: Init) {
 }
 
 fn run(state_folder: Path, tree: Path, options: RunOptions) -> Outcome {
-  _state_lock = state.lock(state_folder, :to_change)
-  saved = state.load(state_folder)
-  if saved.has_unsynced_damage() { return report_unsynced_damage(state_folder, tree, saved) }
+  // It reads and writes one state, which it looks up once.
+  claim state.hold.calls.size <= 1
+  claim never uses state.peek
+  claim never uses state.create
+
+  held = state.hold(state_folder, :to_change)
+  saved = state.load(held)
+  if saved.has_unsynced_damage() { return report_unsynced_damage(held, tree, saved) }
   refuse_overlap(state_folder, tree)
   schedule = Schedule {
     last_operation: options.ops else Int.max_value(),
@@ -138,25 +143,25 @@ fn run(state_folder: Path, tree: Path, options: RunOptions) -> Outcome {
 
   top = io.Folder.open_to_edit(tree)
   _tree_lock = lock_tree(top, :to_change)
-  runner.run(state_folder, top, saved, schedule)
+  runner.run(held, top, saved, schedule)
 }
 
 fn check(state_folder: Path, tree: Path) -> Outcome {
-  _state_lock = state.lock(state_folder, :to_read)
-  saved = state.load(state_folder)
-  if saved.has_unsynced_damage() { return report_unsynced_damage(state_folder, tree, saved) }
+  held = state.hold(state_folder, :to_read)
+  saved = state.load(held)
+  if saved.has_unsynced_damage() { return report_unsynced_damage(held, tree, saved) }
   top = io.Folder.open_to_read(tree)
   _tree_lock = lock_tree(top, :to_read)
   runner.check(top, saved)
 }
 
 // The verdict doesn't depend on the tree, whose drive may be gone by now.
-fn report_unsynced_damage(state_folder: Path, tree: Path, saved: state.State) -> Outcome {
+fn report_unsynced_damage(held: state.Held, tree: Path, saved: state.State) -> Outcome {
   claim never uses files except [files.read, PageCache.evict, io.Folder.lock, state.sync]
   claim if succeeds { result is :damaged } else { io.write_stdout failed _ }
 
   // What's reported has to outlast a power cut.
-  state.sync(state_folder) catch e { io.print_error("wear: {e}") }
+  state.sync(held) catch e { io.print_error("wear: {e}") }
   runner.repeat_report(saved)
   look_for_other_damage(tree, saved) catch e {
     match e {
@@ -204,12 +209,12 @@ fn refuse_overlap(state_folder: Path, tree: Path) {
 }
 
 fn print_status(state_folder: Path) {
-  model = state.load(state_folder).model
+  model = state.peek(state_folder).model
   io.write_stdout("seed {model.seed}, {status.summary(model)}\n\n{status.mix(model)}")
 }
 
 fn print_log(state_folder: Path, options: LogOptions) {
-  model = state.load(state_folder).model
+  model = state.peek(state_folder).model
   last = options.ops else model.operations
   if options.path is some(path) { return print_history(model, last, path) }
   io.with_stdout(print => history.replay(model, last, (operation, before) => {
@@ -227,7 +232,7 @@ fn print_history(model: Model, last: Id, path: Text) {
 }
 
 fn print_expected(state_folder: Path, path: Str) {
-  file = state.load(state_folder).model.inventory.file_at(path)
+  file = state.peek(state_folder).model.inventory.file_at(path)
     else fail Refusal { reason: "the model has no file at {path}" }
 
   print_contents(file.recipe)

@@ -478,7 +478,7 @@ test "a run refuses a state that's in its tree" with scenarios {
 
 // Whether the state says that a batch was cut short.
 fn is_cut_short() -> Bool {
-  main_host().run_function(() => state.load("state").has_unfinished_batch() catch _ {
+  main_host().run_function(() => state.peek("state").has_unfinished_batch() catch _ {
     panic("the state is always readable")
   })
 }
@@ -543,7 +543,8 @@ fn leave_unfinished(last: Int) {
 
 fn record_unfinished(done: Int, last: Int) {
   main_host().run_function(() => {
-    state.save_progress("state", state.Progress { done, begun: last }) catch e { panic("{e}") }
+    progress = state.Progress { done, begun: last }
+    state.save_progress(state.hold("state", :to_change), progress) catch e { panic("{e}") }
   })
 
   expect is_cut_short()

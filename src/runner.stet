@@ -12,7 +12,7 @@ import ./model { Model, Operation }
 import ./page_cache { PageCache }
 import ./planner
 import ./recovery { Batch, Scope }
-import ./state { Progress, State }
+import ./state { Held, Progress, State }
 import ./status
 import ./steps
 import ./tree
@@ -51,10 +51,11 @@ pub type Outcome =
 
 // Checks the whole tree at regular intervals and last, and first too unless that's skipped. It
 // stops at the first sign of damage.
-pub fn run(state_folder: Path, top: io.Folder, take saved: State, schedule: Schedule) -> Outcome {
+pub fn run(held: Held, top: io.Folder, take saved: State, schedule: Schedule) -> Outcome {
   proved require not saved.has_unsynced_damage()
 
-  // It changes nothing by a path, which may come to name another state, and opens no folder to edit.
+  // It changes nothing by a path, which may come to name another state, and opens no folder to
+  // edit.
   claim never uses files except [
     files.read,
     PageCache.evict,
@@ -94,14 +95,14 @@ pub fn run(state_folder: Path, top: io.Folder, take saved: State, schedule: Sche
   claim if succeeds and result is :intact { is_freshly_checked() }
 
   // The last run may have been killed before its save of this was durable.
-  state.save_progress(state_folder, Progress { done: saved.model.operations, begun: saved.begun })
+  state.save_progress(held, Progress { done: saved.model.operations, begun: saved.begun })
   may_skip = schedule.skips_first_check
     and not (audit.lacks_all_top_names(top, saved.model.inventory) catch unreadable {
       return report(saved.model, [unreadable], saved.begun)
     })
 
   scope: Scope = if may_skip { :reach } else { :whole_tree }
-  if saved.has_unfinished_batch() and recover(state_folder, top, saved, scope) is :damaged {
+  if saved.has_unfinished_batch() and recover(held, top, saved, scope) is :damaged {
     return :damaged
   }
 
@@ -132,13 +133,13 @@ pub fn run(state_folder: Path, top: io.Folder, take saved: State, schedule: Sche
 
     // Between batches there's nothing to finish, so a signal can end the program as usual.
     outcome = sockets.receive_signals([:int, :term, :hup], signals => {
-      run_batch(state_folder, top, edit model, schedule, last, undone, signals)
+      run_batch(held, top, edit model, schedule, last, undone, signals)
     })
 
     if outcome is :stopped(_) { io.write_stdout("stopped at {status.summary(model)}\n") }
     if outcome is not :intact { return outcome }
     if model.operations % schedule.check_every == 0 or not schedule.has_work(model) {
-      state.save_model(state_folder, model)
+      state.save_model(held, model)
       if check_settled(top, model, max(model.operations, undone)) is :damaged { return :damaged }
       (undone, lookahead) = (0, none)
     }
@@ -262,7 +263,7 @@ fn report(model: Model, found: [Difference], begun: Id) -> Outcome {
 }
 
 // Looks before it writes, so that it neither disturbs evidence nor changes the wrong folder.
-fn recover(state_folder: Path, top: io.Folder, saved: State, scope: Scope) -> Outcome {
+fn recover(held: Held, top: io.Folder, saved: State, scope: Scope) -> Outcome {
   proved require not saved.has_unsynced_damage()
   claim before Batch.undo(_, _, _, _) { check_around(scope: scope) returned :intact }
   claim before Batch.undo(_, _, _, _) { Batch.new(_, saved.begun) returned _ }
@@ -292,14 +293,14 @@ fn recover(state_folder: Path, top: io.Folder, saved: State, scope: Scope) -> Ou
   }
 
   if report(saved.model, undone.found, saved.begun) is :damaged { return :damaged }
-  state.save_progress(state_folder, Progress { done, begun: done })
+  state.save_progress(held, Progress { done, begun: done })
   :intact
 }
 
 // Says on the disk how far the batch may go before it starts, and counts it as done only once the
 // drive has all of it. A report's histories go at least up to operation `undone`.
 fn run_batch(
-  state_folder: Path,
+  held: Held,
   top: io.Folder,
   edit model: Model,
   schedule: Schedule,
@@ -368,7 +369,7 @@ fn run_batch(
   }
 
   done = model.operations
-  state.save_progress(state_folder, Progress { done, begun: last })
+  state.save_progress(held, Progress { done, begun: last })
   var found = List<Difference>(), signal: SignalKind? = none
   while model.operations < last and found.is_empty() and signal is none {
     invariant every audit.check_operands returned seen { seen.is_empty() or seen == found }
@@ -380,31 +381,27 @@ fn run_batch(
   }
 
   if not found.is_empty() {
-    keep_evidence(state_folder, top, Progress {
-      done,
-      begun: model.operations,
-      damage: findings(found),
-    })
+    keep_evidence(held, top, Progress { done, begun: model.operations, damage: findings(found) })
 
     return report(model, found, max(model.operations, undone))
   }
 
-  close_batch(state_folder, top, model.operations)
+  close_batch(held, top, model.operations)
   if (signal else signals.next(wait: 0s)) is some(kind) { :stopped(kind) } else { :intact }
 }
 
 // The record comes first, since the sync of a failing drive may never return.
-fn keep_evidence(state_folder: Path, top: io.Folder, progress: Progress) {
-  state.save_progress(state_folder, progress) catch e {
+fn keep_evidence(held: Held, top: io.Folder, progress: Progress) {
+  state.save_progress(held, progress) catch e {
     io.print_error("wear: the damage couldn't be recorded: {e}")
   }
 
-  close_batch(state_folder, top, progress.begun) catch e { io.print_error("wear: {e}") }
+  close_batch(held, top, progress.begun) catch e { io.print_error("wear: {e}") }
 }
 
-fn close_batch(state_folder: Path, top: io.Folder, done: Id) {
+fn close_batch(held: Held, top: io.Folder, done: Id) {
   top.sync_tree()
-  state.save_progress(state_folder, Progress { done, begun: done })
+  state.save_progress(held, Progress { done, begun: done })
 }
 
 // Returns any differences that kept the operation from going ahead.

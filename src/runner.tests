@@ -82,7 +82,7 @@ type Command = check | run | run_skipping
 fn Command.carry_out(self, saved: State, last_operation: Id) -> Outcome {
   top = io.Folder.open_to_edit("tree")
   if self is :check { return check(top, saved) }
-  run("state", top, saved, Schedule {
+  run(state.hold("state", :to_change), top, saved, Schedule {
     last_operation,
     last_time: Int.max_value(),
     sync_every: batch_size,
@@ -108,7 +108,7 @@ fn Scene.expect_each_read_to_count(self, command: Command, fault: Fault, complai
 
     // The fault has done no lasting harm.
     if command is not :check {
-      expect command.carry_out(state.load("state"), @age + batch_size) is :intact
+      expect command.carry_out(state.peek("state"), @age + batch_size) is :intact
     }
 
     sound_reads += 1

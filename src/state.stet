@@ -30,55 +30,72 @@ pub table StateError | message: Str {
   damaged            | "the state folder is damaged, or comes from another version of wear"
 }
 
-pub fn create(folder: Path, model: Model) {
-  io.make_folders(folder)
-  _lock = lock(folder, :to_change)
-  if io.exists("{folder}/model") { fail StateError.exists }
-
-  // The model comes last, so a creation that's cut short can be repeated.
-  save_progress(folder, Progress { done: 0, begun: 0 })
-  save_model(folder, model)
-}
+// A state folder that's open and locked. It stays the same folder, whatever its path comes to name,
+// and it's the only way to write a state. Until it's dropped, nobody else can change that state.
+pub type Held { folder: io.Folder, _lock: io.Lock }
 
 pub type Purpose = to_read | to_change
 
-// Until the result is dropped, nobody else can change the state.
-pub fn lock(folder: Path, purpose: Purpose) -> io.Lock {
-  io.lock("{folder}/", wait: 0s, shared: purpose is :to_read) catch e {
+pub fn create(path: Path, model: Model) {
+  io.make_folders(path)
+  held = hold(path, :to_change)
+  if held.folder.exists("model") { fail StateError.exists }
+
+  // The model comes last, so a creation that's cut short can be repeated.
+  save_progress(held, Progress { done: 0, begun: 0 })
+  save_model(held, model)
+}
+
+pub fn hold(path: Path, purpose: Purpose) -> Held {
+  folder = open(path, purpose)
+  lock = folder.lock(wait: 0s, shared: purpose is :to_read) catch e {
     if e.reason is :busy { fail StateError.busy }
+    fail e
+  }
+
+  Held { folder, _lock: lock }
+}
+
+fn open(path: Path, purpose: Purpose) -> io.Folder {
+  {
+    if purpose is :to_read { io.Folder.open_to_read(path) } else { io.Folder.open_to_edit(path) }
+  } catch e {
     if e.reason is :missing | :not_folder { fail StateError.missing }
     fail e
   }
 }
 
-// This needs no lock. A snapshot is only saved after its progress, and is read before it here.
-pub fn load(folder: Path) -> State {
-  snapshot = read_if_there("{folder}/model") else fail StateError.missing
+pub fn load(held: Held) -> State { load_from(held.folder) }
+
+// This needs no lock. A snapshot is only saved after its progress, and is read before it.
+pub fn peek(path: Path) -> State { load_from(open(path, :to_read)) }
+
+fn load_from(folder: io.Folder) -> State {
+  snapshot = read_if_there(folder, "model") else fail StateError.missing
   var model = bytes.try_decode<Model>(unseal(snapshot)) else fail StateError.damaged
-  saved = read_if_there("{folder}/progress") else fail StateError.damaged
+  saved = read_if_there(folder, "progress") else fail StateError.damaged
   progress = bytes.try_decode<Progress>(unseal(saved)) else fail StateError.damaged
   if progress.done < model.operations { fail StateError.damaged }
   while model.operations < progress.done { model.apply(planner.next_operation(model)) }
   State { model, begun: progress.begun, damage: progress.damage }
 }
 
-fn read_if_there(path: Path) -> List<u8>? {
-  io.read(path) catch e {
-    if e.reason is :missing | :not_folder | :is_folder { return none }
+fn read_if_there(folder: io.Folder, name: Str) -> List<u8>? {
+  folder.read(name) catch e {
+    if e.reason is :missing | :is_folder { return none }
+    if e.reason is :link { fail StateError.damaged }
     fail e
   }
 }
 
-pub fn save_progress(folder: Path, progress: Progress) {
-  io.save("{folder}/progress", seal(bytes.encode(progress)))
+pub fn save_progress(held: Held, progress: Progress) {
+  held.folder.save("progress", seal(bytes.encode(progress)))
 }
 
 // Makes durable whatever was saved last, in case its run was killed first.
-pub fn sync(folder: Path) { io.sync(folder) }
+pub fn sync(held: Held) { held.folder.sync() }
 
-pub fn save_model(folder: Path, model: Model) {
-  io.save("{folder}/model", seal(bytes.encode(model)))
-}
+pub fn save_model(held: Held, model: Model) { held.folder.save("model", seal(bytes.encode(model))) }
 
 // The checksum keeps damage to the state from being blamed on the tree.
 fn seal(take payload: List<u8>) -> List<u8> {

@@ -6,9 +6,9 @@ with Fs, Disk, FileInfo, FileControl = FakeDisk.new()
 test "a snapshot that's behind is brought up to the progress" {
   var model = model_of(5, small_profile())
   create("state", model)
-  save_progress("state", Progress { done: 40, begun: 50 })
+  save_progress(hold("state", :to_change), Progress { done: 40, begun: 50 })
   for _ in 0..40 { model.apply(planner.next_operation(model)) }
-  loaded = load("state")
+  loaded = peek("state")
   expect bytes.encode(loaded.model) == bytes.encode(model) and loaded.begun == 50
 }
 
@@ -18,7 +18,7 @@ test "a changed byte in either file is noticed" (position: u16) {
   var saved = io.read("state/{name}")
   saved[Int(position) % saved.size] ^= 1
   io.save("state/{name}", saved)
-  expect load("state") fails StateError.damaged
+  expect peek("state") fails StateError.damaged
 }
 
 test "progress that was saved before it could hold damage is read as it was" {
