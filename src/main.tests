@@ -66,6 +66,16 @@ test "init keeps away from anything that's there already" with scenarios {
   })
 }
 
+test "init refuses a state folder that has someone's file named progress" with scenarios {
+  on_machine(() => {
+    write_file("state/progress", "my notes\n")
+    result = run_command(init_command)
+    expect result.exit_code == 2 and result.stdout == ""
+    expect result.stderr.contains("state/progress")
+    expect state_files("state") == [("progress", copy "my notes\n".bytes)]
+  })
+}
+
 test "a state that has lost its progress is refused as damaged" with scenarios {
   on_machine(() => {
     _ = succeeds_with(init_command)
