@@ -76,6 +76,34 @@ test "init refuses a state folder that has someone's file named progress" with s
   })
 }
 
+type Belonging = file(List<u8>) | folder | link_to_notes | dangling_link | aged_progress
+
+test "init changes nothing that's in the state folder, and refuses just if it needs the name" (
+  belonging: Belonging,
+) with scenarios {
+  on_machine(() => {
+    name = each("progress", "model", "progress.txt")
+    write_file("state/notes.txt", "my notes\n")
+    _ = succeeds_with("init aged aged-tree --profile small.json --seed 7")
+    _ = succeeds_with("run aged aged-tree --ops 1")
+    change_machine(here => match belonging {
+      :file(contents) => here.save("state/{name}", contents)
+      :folder => here.make_folders("state/{name}")
+      :link_to_notes => file_details.make_symlink_below(here, "state/{name}", "notes.txt")
+      :dangling_link => file_details.make_symlink_below(here, "state/{name}", "nothing")
+      :aged_progress => here.copy_file("aged/progress", "state/{name}")
+    })
+
+    before = snapshot("state")
+    result = run_command(init_command)
+    if name == "progress.txt" {
+      expect result == CommandResult {} and before.all(entry => snapshot("state").has(entry))
+    } else {
+      expect result.exit_code == 2 and result.stderr.contains(name) and snapshot("state") == before
+    }
+  })
+}
+
 test "a state that has lost its progress is refused as damaged" with scenarios {
   on_machine(() => {
     _ = succeeds_with(init_command)
