@@ -13,7 +13,7 @@ import ./profile { InvalidProfile }
 import ./quota
 import ./recovery
 import ./runner { BatchSize, Interval, Outcome, Schedule }
-import ./state { StateError }
+import ./state { InTheWay, StateError }
 import ./status
 import ./steps
 import ./target
@@ -86,6 +86,7 @@ fn main() -> u8 {
       Refusal(refusal) => report(exit_refused, refusal.reason)
       InvalidProfile(invalid) => report(exit_refused, "bad profile: {invalid.reason}")
       StateError(error) => report(exit_refused, error.message)
+      InTheWay(file) => report(exit_refused, "{file.path} is in the way of the new state")
       io.Error(error) => report(exit_io_error, "{error}")
     }
   }

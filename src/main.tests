@@ -136,6 +136,16 @@ test "a bad profile is refused" with scenarios {
   })
 }
 
+test "an init that got as far as its progress can be repeated, beside other files" with scenarios {
+  on_machine(() => {
+    write_file("state/notes.txt", "my notes\n")
+    _ = succeeds_with(init_command)
+    whole = state_files("state")
+    remove_file("state/model")
+    expect run_command(init_command) == CommandResult {} and state_files("state") == whole
+  })
+}
+
 test "an init that's cut short can be repeated" with scenarios {
   on_machine(() => check_all_or_nothing(init_command, reads: ["status state"]))
 }

@@ -36,14 +36,31 @@ pub type Held { folder: io.Folder, _lock: io.Lock }
 
 pub type Purpose = to_read | to_change
 
+// Something that a new state would have to replace.
+pub data InTheWay { path: Text }
+
 pub fn create(path: Path, model: Model) {
+  claim before save_progress(_, _) { is_progress_unused returned true }
+
   io.make_folders(path)
   held = hold(path, :to_change)
   if held.folder.exists("model") { fail StateError.exists }
+  if not is_progress_unused(held.folder) { fail InTheWay { path: held.folder.name_of("progress") } }
 
   // The model comes last, so a creation that's cut short can be repeated.
   save_progress(held, Progress { done: 0, begun: 0 })
   save_model(held, model)
+}
+
+// Whether that name is free, or has just what a creation that was cut short leaves there.
+fn is_progress_unused(folder: io.Folder) -> Bool {
+  saved = folder.read("progress", max_bytes: 1024) catch e {
+    if e.reason is :missing { return true }
+    if e.reason is :too_large | :is_folder | :link | :not_file | :denied { return false }
+    fail e
+  }
+
+  (bytes.try_decode<Progress>(unseal(saved)) == Progress { done: 0, begun: 0 }) catch _ { false }
 }
 
 pub fn hold(path: Path, purpose: Purpose) -> Held {
