@@ -1673,3 +1673,19 @@ test "a run writes only to the state that it began with, whenever its path comes
     expect succeeds_with("check {own} tree-a").starts_with("intact at operation 6, ")
   })
 }
+
+// Operation 600 grows this file from 13,929 bytes to 14,463.
+test "someone's file in place of one that was being grown is reported, and isn't cut"
+    with scenarios {
+  set_time_limit(120s)
+  on_machine(() => {
+    age_flat_tree(599)
+    record_unfinished(599, 600)
+    put_own_file("budget-447.xlsx", "x".repeat(14_463))
+    evidence = snapshot()
+    report = run_command("check state tree")
+    expect report.exit_code == 1 and report.stdout.starts_with("budget-447.xlsx has ")
+    expect run_skipping("--ops 600") == report
+    expect snapshot() == evidence and is_cut_short()
+  })
+}
