@@ -421,3 +421,39 @@ test "an undo that has checked only its reach neither fails on damage elsewhere 
   left = scene.differences()
   expect damage.all(difference => left.has(difference))
 }
+
+// Nothing could tell such a file from wear's if it had all of that one's synced bytes.
+test "an undo leaves someone's file whole, whichever older file it stands in for" (
+  seed: u64,
+  age: Age,
+  begun: Count,
+  choice: u8,
+  filler: u8,
+) {
+  scene = cut_short(seed, age, begun)
+  (top, before) = (open_top(), scene.done.inventory)
+  ids = scene.batch.reach.keys().filter(id => before.entries[id].kind is :file(_) | :hard_link(_))
+  if ids.is_empty() { return }
+  id = ids[Int(choice) % ids.size]
+  recipe = before.file(before.entries[id].kind.subject(id)).recipe
+  var synced = List<u8>(), chunk = List<u8>()
+  while synced.size < recipe.size {
+    recipe.read_chunk(synced.size, edit chunk)
+    synced.extend(chunk)
+  }
+
+  own = List.filled(recipe.size + each(0, 1), filler)
+  if own.starts_with(synced) { return }
+
+  // It goes wherever wear's file is now, or else where it was.
+  name = before.entries[id].name(id)
+  path = top.walk(_ => true).first_where(entry => names.last_name(entry.name) == name)?.name
+    else before.path(id)
+  top.save(path, own) catch io.Error { reason: :missing, .. } { return }
+  was = file_details.metadata_in(top, path) else panic("it was just saved")
+  if not scene.unexplained_in(each(Scope.all)).is_empty() { return }
+
+  scene.undo()
+  left = top.walk(_ => true).first_where(entry => entry.stat.inode == was.inode)
+  expect left is some(entry) and entry.stat.modified == was.modified and top.read(entry.name) == own
+}
