@@ -267,41 +267,34 @@ fn compare_piece(
   :wrong_bytes(try diagnose(opened, Recipe { ..recipe, size: piece.end() }, piece.offset))
 }
 
-// Compares a file with its recipe, but lets a sector hold what an unfinished batch would have
-// rewritten it with. Bytes beyond the recipe's end aren't read.
-pub fn compare_unsynced(
-  top: io.Folder,
-  path: Str,
-  recipe: Recipe,
-  unsynced: Unsynced,
-) -> WrongBytes? {
-  found = file_details.metadata_in(top, path) else fail top.error(path, :missing)
-  shared_part = Recipe { ..recipe, size: min(found.size, recipe.size) }
-  opened = top.open(path)
-  drive.bypass_cache(opened, found, 0, shared_part.size)
-  diagnose(opened, shared_part, 0, unsynced)
-}
+// The bytes of a file from `start` up to `end`.
+pub data Part { start: ByteCount, end: Int }
 
-// The same, but reads only the pieces that the batch rewrote, unless one is wrong, and then the
-// report covers the whole file. If there's no file at this path, `inspect` says so.
-pub fn compare_rewritten_pieces(
+// Compares these parts of a file with its recipe, but lets a sector hold what an unfinished batch
+// would have rewritten it with. If one is wrong, the report covers the whole file. Bytes beyond the
+// recipe's end aren't read. If there's no file at this path, `inspect` says so.
+pub fn compare_parts(
   top: io.Folder,
   path: Str,
   recipe: Recipe,
-  unsynced: Unsynced,
+  parts: [Part],
+  unsynced: read Unsynced?,
 ) -> WrongBytes? {
   claim before io.File.read_exact(file, at, count) { is_past_cache(file, at, at + count) }
 
   found = try file_details.metadata_in(top, path)
   if found.kind is not :file { return none }
+  shared_part = Recipe { ..recipe, size: min(found.size, recipe.size) }
   opened = top.open(path)
-  for start, _ in unsynced.keys {
-    end = min(start + unsynced.piece, min(found.size, recipe.size))
-    if end <= start { continue }
-    drive.bypass_cache(opened, found, start, end)
-    if diagnose(opened, Recipe { ..recipe, size: end }, start, unsynced) is some(wrong) {
-      return compare_unsynced(top, path, recipe, unsynced) else wrong
-    }
+  for part in parts {
+    end = min(part.end, shared_part.size)
+    if end <= part.start { continue }
+    drive.bypass_cache(opened, found, part.start, end)
+    wrong = diagnose(opened, Recipe { ..recipe, size: end }, part.start, unsynced) else continue
+
+    // A drive that answers rightly the second time has still given a wrong answer.
+    drive.bypass_cache(opened, found, 0, shared_part.size)
+    return diagnose(opened, shared_part, 0, unsynced) else wrong
   }
 
   none

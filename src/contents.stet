@@ -89,6 +89,16 @@ pub fn Recipe.is_hole(self, offset: ByteCount) -> Bool {
   is_hole_piece(@key, offset / holes.piece, holes.percent)
 }
 
+// Where the first bytes outside a hole are, or 0 if there are none.
+pub fn Recipe.first_data(self) -> ByteCount {
+  holes = @holes else return 0
+  for offset in 0..@size by holes.piece {
+    if not @is_hole(offset) { return offset }
+  }
+
+  0
+}
+
 fn is_hole_piece(key: u64, piece: ByteCount, percent: Percent) -> Bool {
   piece == 1 or Int(data_word(~key, piece) % 100) < percent
 }

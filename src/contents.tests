@@ -84,3 +84,14 @@ test "a copy of a recipe keeps its bytes when the original is rewritten, and bot
 test "any word of data gives away its key" (key: u64, index: u32) {
   expect key_of(data_word(key, index), index) == key
 }
+
+test "a file's first data is the first byte that's outside a hole, if there is one" (
+  key: u64,
+  size: u16,
+) {
+  holes: HolePattern? = each(none, HolePattern { piece: 4096, percent: each(50, 100) })
+  recipe = Recipe { key, size, holes }
+  var first = 0
+  while first < size and recipe.is_hole(first) { first += 1 }
+  expect recipe.first_data() == if first < size { first } else { 0 }
+}

@@ -4,8 +4,8 @@
 // repeated.
 import file_details
 import io
-import ./audit
-import ./differences { Difference }
+import ./audit { Part }
+import ./differences { Difference, WrongBytes }
 import ./inventory { Entry, Id, Inventory, Kind }
 import ./model { Action, Model }
 import ./names
@@ -141,16 +141,20 @@ pub fn Batch.check_unbegun(self, top: io.Folder, before: Inventory) -> List<Diff
 // How much is checked before an undo.
 pub type Scope = whole_tree | reach
 
+// This much of a file is enough to tell that it's someone else's.
+const sample_size = 4096
+
 // Checks all that an undo would change or rely on. Of the files' bytes, that's only the pieces that
-// the batch rewrote. The names in its folders show up a tree that isn't this one.
+// the batch rewrote, and a sample of each file that it grew. The names in its folders show up a
+// tree that isn't this one.
 pub fn Batch.check_reach(self, top: io.Folder, before: Inventory) -> List<Difference> {
   claim never uses files except [files.read, PageCache.evict]
 
   var found =
     audit.check_entries(top, before, @reach.keys()) + audit.find_strays_among(top, before, @reach)
-  for id, unsynced in @rewritten {
+  for id in @reach {
     path = before.path(id)
-    wrong = audit.compare_rewritten_pieces(top, path, before.file(id).recipe, unsynced) catch e {
+    wrong = @compare_changed(top, before, id, path, :reach) catch e {
       found.push_unique(Difference { path, problem: :unreadable(e.reason) })
       continue
     }
@@ -164,8 +168,38 @@ pub fn Batch.check_reach(self, top: io.Folder, before: Inventory) -> List<Differ
   found
 }
 
-// What's left of a difference from the tree as it was before, once the batch is allowed for. A file
-// that it rewrote is compared here if it has been moved.
+// Compares an older file, which is now at `path`, if an undo would write in it or cut it.
+fn Batch.compare_changed(
+  self,
+  top: io.Folder,
+  before: Inventory,
+  id: Id,
+  path: Str,
+  scope: Scope,
+) -> WrongBytes? {
+  var parts = List<Part>()
+  if @rewritten.get(id) is some(unsynced) {
+    for start, _ in unsynced.keys { parts.push(Part { start, end: start + unsynced.piece }) }
+  }
+
+  if @touched.get(before.path(id))?.is_grown else false {
+    start = before.file(id).recipe.first_data()
+    parts.push(Part { start, end: start + sample_size })
+  }
+
+  if parts.is_empty() { return none }
+  if scope is :whole_tree { return @compare_whole(top, before, id, path) }
+  audit.compare_parts(top, path, before.file(id).recipe, parts, @rewritten.get(id))
+}
+
+fn Batch.compare_whole(self, top: io.Folder, before: Inventory, id: Id, path: Str) -> WrongBytes? {
+  recipe = before.file(id).recipe
+  audit.compare_parts(top, path, recipe, [Part { start: 0, end: recipe.size }], @rewritten.get(id))
+}
+
+// What's left of a difference from the tree as it was before, once the batch is allowed for. If it
+// shows an older file that's away from its own name, and that an undo would change, that's
+// compared.
 pub fn Batch.remainder(
   self,
   top: io.Folder,
@@ -178,15 +212,21 @@ pub fn Batch.remainder(
 
   if not @explains(top, difference) { return difference }
   path = difference.path
-  if difference.problem is not :unexpected or not @other_paths.has(path) { return none }
   id = names.subject_of(path) else panic("each of a batch's names has an id")
-  (recipe, unsynced) = (before.file(id).recipe, try @rewritten.get(id))
-  wrong = try match scope {
-    :whole_tree => audit.compare_unsynced(top, path, recipe, unsynced)
-    :reach => audit.compare_rewritten_pieces(top, path, recipe, unsynced)
+  wrong = try match difference.problem {
+    :unexpected if @other_paths.has(path) => @compare_changed(top, before, id, path, scope)
+    // The undo removes this link, and there's no file left to show that it's wear's own.
+    :not_linked_to(home) if @touched.has(path) and not @is_anywhere(top, home) =>
+      @compare_whole(top, before, id, path)
+    else => none
   }
 
   Difference { path, problem: :wrong_bytes(wrong) }
+}
+
+// Whether a file that the batch touches is at home, or anywhere that it may have been moved.
+fn Batch.is_anywhere(self, top: io.Folder, home: Text) -> Bool {
+  exists(top, home) or @touched[home].other_paths.any(other => exists(top, other))
 }
 
 // Whether the batch's changes to names and lengths account for a difference.

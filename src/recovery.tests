@@ -355,10 +355,13 @@ test "one wrong bit among a batch's rewrites is found wherever its file is, and 
       is [Difference { path, problem: :wrong_bytes(WrongBytes { count: 1, first, .. }) }]
     and (path, first) == (file.path, at)
 
-  // Within the reach, it's found just if it's in a piece that the batch rewrote.
+  // Within the reach, it's found just if it's in a piece that the batch rewrote, or in the first 4K
+  // of a file that the batch grew.
   id = names.subject_of(file.path) else panic("wear named it")
   is_in_piece = not scene.batch.rewritten[id].keys_at(at).is_empty()
-  expect scene.unexplained_in(:reach) == if is_in_piece { scene.unexplained() } else { [] }
+  is_grown = scene.batch.touched.any((_, touched) => touched.id == id and touched.is_grown)
+  is_read = is_in_piece or is_grown and at < 4096
+  expect scene.unexplained_in(:reach) == if is_read { scene.unexplained() } else { [] }
 
   scene.undo()
   expect scene.differences() is [Difference { path: home, problem: :wrong_bytes(_) }]
@@ -456,4 +459,25 @@ test "an undo leaves someone's file whole, whichever older file it stands in for
   scene.undo()
   left = top.walk(_ => true).first_where(entry => entry.stat.inode == was.inode)
   expect left is some(entry) and entry.stat.modified == was.modified and top.read(entry.name) == own
+}
+
+test "a check of the reach reads 4K at most of each file that the batch grew, and no other" (
+  seed: u64,
+  age: Age,
+  begun: Count,
+) {
+  top = open_top()
+  var model = model_of(seed, small_profile())
+  for _ in 0..age { perform_next(top, edit model) }
+  scene = CutShort { done: copy model, batch: Batch(model, age + 60) }
+  for _ in 0..begun { perform_next(top, edit model) }
+  expect scene.unexplained_in(:reach) == []
+
+  var grown =
+    Set.of(scene.batch.touched.values().filter(file => file.is_grown).map(file => file.id))
+  for call in PageCache.evict.calls {
+    id = names.subject_of(call.args.path.utf8_lossy()) else panic("wear named it")
+    expect call.args.size <= 4096 and grown.has(id)
+    grown.retain(other => other != id)
+  }
 }
