@@ -1689,3 +1689,13 @@ test "someone's file in place of one that was being grown is reported, and isn't
     expect snapshot() == evidence and is_cut_short()
   })
 }
+
+test "expected takes a path that begins with a dot" with scenarios {
+  on_machine(() => {
+    write_file("p.json", empty_files)
+    write_file("state/notes.txt", "my notes\n")
+    _ = succeeds_with("init state tree --profile p.json --seed 1")
+    _ = succeeds_with("run state tree --ops 3")
+    expect run_command("expected state ./notes-2.txt") == CommandResult {}
+  })
+}
