@@ -1699,3 +1699,27 @@ test "expected takes a path that begins with a dot" with scenarios {
     expect run_command("expected state ./notes-2.txt") == CommandResult {}
   })
 }
+
+type Prefix = List<u8> where it.size <= 4
+
+test "log and expected take a path to mean the same file, however it's spelled" (
+  prefix: Prefix,
+  choice: u8,
+) with scenarios {
+  on_machine(() => {
+    _ = succeeds_with(init_command)
+    _ = succeeds_with("run state tree --ops 30")
+    files = snapshot().filter(((_, kind, _)) => kind.contains(" names, "))
+    (path, _, contents) = files[Int(choice) % files.size]
+    folders = prefix.map(pick => ["./", "/", "../", "tree/", "old-2/"][Int(pick) % 5]).join("")
+    spelling = folders + each(copy path, copy names.last_name(path))
+    expect succeeds_with("log state --path {spelling}") == succeeds_with("log state --path {path}")
+    process = start_command("expected state {spelling}")
+    expect process.wait_for_exit(1m) == 0 and process.stdout_bytes() == contents
+
+    // Another name doesn't mean that file, though it has its number.
+    expect succeeds_with("log state --path {spelling}x") == ""
+    expect run_command("expected state {spelling}x")
+      == refused("the model has no file at {spelling}x")
+  })
+}
