@@ -113,11 +113,11 @@ pub fn Inventory.path_for(self, id: Id, entry: Entry) -> Text {
   names.join(@path(entry.folder), entry.name(id))
 }
 
-// Finds a file by any of its names.
+// Finds a file by any of its names. No name is used twice, so only the path's last one counts.
 pub fn Inventory.file_at(self, path: Str) -> File? {
   subject = try names.subject_of(path)
   for id, entry in @entries {
-    if entry.kind.subject(id) != subject or @path(id) != path { continue }
+    if entry.kind.subject(id) != subject or entry.name(id) != names.last_name(path) { continue }
     if @entries[subject].kind is :file(file) { return file }
   }
 
