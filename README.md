@@ -127,7 +127,7 @@ A tree that was begun before quotas has none, so only the first two apply to it.
 - `check` only ends with the tree intact after such a check. So does `run`, and that check comes after its last batch, even if it skipped its first.
 - A check changes nothing in the tree, and an entry that can't be read doesn't keep `check` from a verdict.
 - Before a whole check reads a file, wear asks for it to be dropped from the cache, and calls for the warning unless it's told that it was. It does the same before a deletion, a copy or a rewrite, unless the file was made in the same batch. If it's told that the drive failed a read or a write meanwhile, that request fails.
-- Only a check or an undo reads a file's bytes, and never the operation itself.
+- An operation itself reads no file's bytes, so a copy has no second read that could go wrong unseen.
 - No file is deleted or copied until its length and all of its bytes have been found right, and no piece is rewritten until its file's length and its own bytes have. No operation goes ahead if a difference was found in what it uses. An undo is the exception: it removes or cuts off what the unfinished batch added, unread.
 - A batch that finds such a difference saves it in the state, or fails to, before the report is worked out, and drops that record only once the tree has been synced and there's nothing to undo. Whatever fails, the report is still worked out, and the batch ends as damaged unless that can't be printed.
 - While the state has such a record, no run undoes anything or starts a batch.
@@ -144,12 +144,12 @@ A *batch* is the operations between two syncs of the tree. wear doesn't know how
 - A run starts no batch until any unfinished one has been undone and the whole tree has been checked. It only skips that check, or narrows the one before an undo, with `--skip-first-check` and after a look for the names at the top. That this look finds none of them in a wrong folder is only tested. The record of that batch stays until its undo has been synced.
 - With `--skip-first-check`, until a whole check has passed, wear looks up the names that a batch will use, and only begins it if nothing is wrong with them. That look changes nothing. That it covers all the names and lengths that an undo could mend is only tested.
 - A batch isn't undone if the check before the undo finds any of these: wrong bytes, a read error, a wrong kind, a symbolic link that leads elsewhere, a file that has shrunk, or a stray, lost or grown file at a path that the batch doesn't touch.
-- Without `--skip-first-check`, that check compares all of each file that's in its old place. Where it allows for the batch's rewrites, a sector passes just if it holds its synced bytes, or all of one rewrite's.
+- Where that check allows for the batch's rewrites, a sector passes just if it holds its synced bytes, or all of one rewrite's.
 - An undo writes over a sector only with its synced bytes, and only just after reading a rewrite's there.
 - An undo frees before it makes anything, removes only paths that the batch touches, and gives a file that it writes again its name only after a sync.
 
 **The check before an undo doesn't see all damage,** even without `--skip-first-check`. It doesn't read what the batch has made. If the batch has moved a file, it doesn't notice that the file has shrunk, and only reads it if the batch also rewrites or grows it. Such a file is moved back, and its damage is left for a later check. Until then, `check` says `no damage found`, and exits with 4.
 
-**Only tested:** that with `--skip-first-check`, the check before an undo covers all that the undo changes, and a run reads little else before its first operation; the count of files that's printed after an undo; that the batch's paths are worked out rightly, and so that other people's files are left alone, unless they have one of its names; that someone's file in place of an older one isn't cut, dated or removed; that its rewrites are listed rightly, that each of their sectors gets that test, even in a file that has moved, and that each is restored; that strays are found in the folders that it made; that a wrong kind, too great a length or a broken hard link is found under one of its own names; that the real tree stays within its allowance, during an undo too; and that a stop, a kill, a power cut or a disk error leads to the same tree, with no false alarm.
+**Only tested:** that with `--skip-first-check`, the check before an undo covers all that the undo changes, and a run reads little else before its first operation; the count of files that's printed after an undo; that the batch's paths are worked out rightly, and so that other people's files are left alone, unless they have one of its names; that someone's file in place of an older one isn't cut, dated or removed; that its rewrites are listed rightly, that the files which it rewrites or grows are read before an undo, that each of their sectors gets that test, even in a file that has moved, and that each is restored; that strays are found in the folders that it made; that a wrong kind, too great a length or a broken hard link is found under one of its own names; that the real tree stays within its allowance, during an undo too; and that a stop, a kill, a power cut or a disk error leads to the same tree, with no false alarm.
 
 `stet test --thorough` tries every single fault that the simulated disk offers, in four small batches that have each kind of operation between them, and in three undos, and again in two batches and an undo with `--skip-first-check`. The undos of rewrites leave out a write that stops partway, since half a sector counts as damage. Several faults together are only sampled. Kills are tested on a real disk too. Three of the scripts in test/ need Python 3, and one of those is skipped without strace.
