@@ -150,6 +150,6 @@ A *batch* is the operations between two syncs of the tree. wear doesn't know how
 
 **The check before an undo doesn't see all damage,** even without `--skip-first-check`. It doesn't read what the batch has made. If the batch has moved a file, it doesn't notice that the file has shrunk, and only reads it if the batch also rewrites or grows it. Such a file is moved back, and its damage is left for a later check. Until then, `check` says `no damage found`, and exits with 4.
 
-**Only tested:** that with `--skip-first-check`, the check before an undo covers all that the undo changes, and a run reads little else before its first operation; the count of files that's printed after an undo; that the batch's paths are worked out rightly, and so that other people's files are left alone, unless they have one of its names; that someone's file in place of an older one isn't cut, dated or removed; that its rewrites are listed rightly, that the files which it rewrites or grows are read before an undo, that each of their sectors gets that test, even in a file that has moved, and that each is restored; that strays are found in the folders that it made; that a wrong kind, too great a length or a broken hard link is found under one of its own names; that the real tree stays within its allowance, during an undo too; and that a stop, a kill, a power cut or a disk error leads to the same tree, with no false alarm.
+**Only tested:** that with `--skip-first-check`, the check before an undo covers all that the undo changes, and a run reads little else before its first operation; the count of files that's printed after an undo; that the batch's paths are worked out rightly, and so that other people's files are left alone, unless they have one of its names; that someone's file in place of an older one isn't cut, dated or removed; that its rewrites are listed rightly, that the files which it rewrites or grows are read before an undo, that each of their sectors gets that test, even in a file that has moved, and that each is restored; that strays are found in the folders that it made; that a wrong kind, too great a length or a broken hard link is found under one of its own names; that the real tree stays within its allowance, during an undo too; and that a stop, a kill, a power cut or a disk error leads to the same tree, with no false alarm, unless a read error is kept on record because its batch couldn't be synced.
 
 `stet test --thorough` tries every single fault that the simulated disk offers, in four small batches that have each kind of operation between them, and in three undos, and again in two batches and an undo with `--skip-first-check`. The undos of rewrites leave out a write that stops partway, since half a sector counts as damage. Several faults together are only sampled. Kills are tested on a real disk too. Three of the scripts in test/ need Python 3, and one of those is skipped without strace.

@@ -531,6 +531,28 @@ fn is_cut_short() -> Bool {
   })
 }
 
+// A read error is damage. If a second fault then keeps its batch from being closed, the state keeps
+// it for good, and so every later command has to report it, and leave the tree as it is.
+fn has_kept_read_error() -> Bool {
+  damage = main_host().run_function(() => state.peek("state").damage catch _ {
+    panic("the state is always readable")
+  })
+
+  if damage.is_empty() { return false }
+  checked = run_command("check state tree")
+  power_loss()  // Otherwise the simulation may cut the power between the two snapshots.
+  evidence = snapshot()
+  for result in [checked, run_command("run state tree --ops 0")] {
+    expect result.exit_code == 1
+    for finding in damage {
+      expect result.stdout.contains("{finding.path} can't be read: the system reported an error\n")
+    }
+  }
+
+  expect snapshot() == evidence
+  true
+}
+
 // Has a fault strike between two operations, and expects the next run to end with the right tree.
 // That run is given `option`.
 fn expect_recovery(
@@ -551,7 +573,9 @@ fn expect_recovery(
 
     // This is read first, since the simulation may cut the power again after the check.
     expected_code = if is_cut_short() { 4 } else { 0 }
-    expect run_command("check state tree").exit_code == expected_code
+    checked = run_command("check state tree")
+    if has_kept_read_error() { return }
+    expect checked.exit_code == expected_code
     expect run_command("run state tree --ops {to}{option}").exit_code == 0
     power_loss()
     expect snapshot("tree") == snapshot("tree2")
@@ -1496,6 +1520,15 @@ test "after a fault in a run that skips its first check, another such run ends w
   set_time_limit(120s)
   expect_recovery(16, 23, three_files, " --skip-first-check", () => {
     simulate(() => { _ = run_skipping("--ops 23 --sync-every 4") })
+  })
+}
+
+test "a read error is kept on record if its run is then killed before the tree is synced"
+    with scenarios {
+  expect_recovery(16, 23, three_files, " --skip-first-check", () => {
+    faults = "error(Fs.stat_path, 1, failed(other)), crash(Disk.sync_yielding, 6)"
+    simulate(replay: faults, () => { _ = run_skipping("--ops 23 --sync-every 4") })
+    expect has_kept_read_error()
   })
 }
 
