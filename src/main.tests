@@ -408,6 +408,87 @@ test "a name that no operation gave has no history, though it has a number" with
   })
 }
 
+// Each round makes a folder, a file and both kinds of link, and deletes them ten seconds later.
+fn age_linked_file() {
+  init_still_files(
+    ("3", "4"),
+    10,
+    `"files": 1, "folders": 1, "depths": [0, 1], "links": { "hard": 1, "symbolic": 1 }`,
+    entries: 10,
+  )
+
+  expect succeeds_with("run state tree --age 19s").lines() == [
+    "intact at operation 0, age 0y000d00:00:00, 0 of 10 entries, 0 B of 1.0 MiB",
+    "intact at operation 12, age 0y000d00:00:10, 4 of 10 entries, 12.0 KiB of 1.0 MiB",
+  ]
+}
+
+test "log lists folders and links, and a hard link's history is its file's" with scenarios {
+  on_machine(() => {
+    age_linked_file()
+    log = [
+      "1 0y000d00:00:00 mkdir archive-1\n",
+      "2 0y000d00:00:00 create archive-1/notes-2.txt, 4 bytes\n",
+      "3 0y000d00:00:00 link archive-1/notes-2-link3.txt to archive-1/notes-2.txt\n",
+      "4 0y000d00:00:00 symlink archive-1/shortcut-4 to ../archive-1/notes-2.txt\n",
+      "5 0y000d00:00:10 delete archive-1/shortcut-4\n",
+      "6 0y000d00:00:10 delete archive-1/notes-2-link3.txt\n",
+      "7 0y000d00:00:10 delete archive-1/notes-2.txt\n",
+      "8 0y000d00:00:10 delete archive-1\n",
+      "9 0y000d00:00:10 mkdir src-9\n",
+      "10 0y000d00:00:10 create src-9/index-10.html, 4 bytes\n",
+      "11 0y000d00:00:10 link src-9/index-10-link11.html to src-9/index-10.html\n",
+      "12 0y000d00:00:10 symlink src-9/shortcut-12 to ../src-9/index-10.html\n",
+    ]
+
+    expect succeeds_with("log state") == log.join("")
+    expect succeeds_with("log state --path archive-1/notes-2-link3.txt")
+      == [2, 3, 6, 7].map(number => log[number - 1]).join("")
+  })
+}
+
+test "a deleted folder that has come back is reported once, with its history" with scenarios {
+  on_machine(() => {
+    age_linked_file()
+    write_file("tree/archive-1/notes-2.txt", "back")
+    write_file("tree/src-9/thesis.txt", "mine\n")
+    stdout = """
+      archive-1 shouldn't exist
+          1 0y000d00:00:00 mkdir archive-1
+          8 0y000d00:00:10 delete archive-1
+      src-9/thesis.txt shouldn't exist
+      2 differences after operation 12
+
+      """
+
+    expect run_command("check state tree") == CommandResult { exit_code: 1, stdout }
+  })
+}
+
+test "expected refuses a symbolic link" with scenarios {
+  on_machine(() => {
+    age_linked_file()
+    expect run_command("expected state src-9/shortcut-12")
+      == refused("the model has no file at src-9/shortcut-12")
+  })
+}
+
+test "a run doesn't make a tree that isn't there" with scenarios {
+  on_machine(() => {
+    age_linked_file()
+    expect run_command("run state nowhere --ops 20")
+      == CommandResult { exit_code: 3, stderr: "wear: {io.error("nowhere", :missing)}\n" }
+  })
+}
+
+test "init refuses a tree that another state has aged" with scenarios {
+  on_machine(() => {
+    age_linked_file()
+    expect run_command("init other tree --profile p.json --seed 1")
+      == refused("the tree must be an empty folder, or a new one")
+  })
+}
+
 // A file that has some bytes, and no other name.
 fn lone_file() -> (Text, Text, List<u8>) {
   snapshot().first_where(((_, kind, contents)) => kind.starts_with("1 names") and contents.size > 2)
@@ -1050,10 +1131,10 @@ test "no later run erases damage that was reported, whatever else went wrong" wi
 }
 
 // Takes the fields that differ among these profiles, whose files are never copied, grown or moved.
-fn init_still_files(size: (Str, Str), lifetime: Int, fields: Str) {
+fn init_still_files(size: (Str, Str), lifetime: Int, fields: Str, entries: Int = 100) {
   still_files = """
     \{
-      "allowance": \{ "bytes": "1M", "entries": 100 },
+      "allowance": \{ "bytes": "1M", "entries": {entries} },
       "sizes": [\{ "up_to": "{size.0}", "weight": 0 }, \{ "up_to": "{size.1}", "weight": 1 }],
       "lifetimes": [
         \{ "up_to": "{lifetime - 1}s", "weight": 0 },
