@@ -1,6 +1,6 @@
 import system { FakeDisk }
 import ./contents { HolePattern }
-import ./fixtures { FakeCache, model_of, small_profile, with_rewrites }
+import ./fixtures { FakeCache, model_of, open_top, perform_next, small_profile, with_rewrites }
 import ./planner
 import ./steps
 import ./target
@@ -12,14 +12,10 @@ type Aged { top: io.Folder, expected: Inventory }
 
 // Stops where time passes, so the tree has something of every kind.
 fn aged(seed: u64 = 1) -> Aged {
-  top = io.Folder.open_or_create("tree")
+  top = open_top()
   var model = model_of(seed, small_profile())
-  loop {
-    operation = planner.next_operation(model)
-    if operation.time > 10 { return Aged { top, expected: model.inventory } }
-    tree.perform(top, steps.of(operation, model.inventory))
-    model.apply(operation)
-  }
+  while planner.next_operation(model).time <= 10 { perform_next(top, edit model) }
+  Aged { top, expected: model.inventory }
 }
 
 fn Aged.check(self) -> List<Difference> { check_tree(@top, @expected) }
@@ -59,7 +55,7 @@ test "wrong bytes are found on both sides of a chunk's edge, and at the end of a
   recipe = Recipe { key: 5, size: (1 << 20) + 3, holes }
   first = each(0, (256 << 10) - 1, 256 << 10, (300 << 10) - 1, 300 << 10, 600 << 10, 1 << 20)
   last = recipe.size - 1
-  top = io.Folder.open_or_create("tree")
+  top = open_top()
   tree.perform(top, :create("large", inventory.File { recipe, lifetime_class: 0, modified: 0 }))
   expect compare_contents(top.open("large"), recipe) is none
 
@@ -113,11 +109,10 @@ test "a symbolic link that points elsewhere is found" {
 }
 
 test "damage is found before the operation that would destroy or copy it" (seed: u64, synced: u8) {
-  top = io.Folder.open_or_create("tree")
+  top = open_top()
   var model = model_of(seed, small_profile())
   for _ in 0..150 {
     operation = planner.next_operation(model)
-    step = steps.of(operation, model.inventory)
     if operation.action is :remove(id) | :copy_file(id, _)
         and model.inventory.entries[id].kind is :file(file)
         and file.recipe.size > 0 {
@@ -129,8 +124,7 @@ test "damage is found before the operation that would destroy or copy it" (seed:
     }
 
     expect check_operands(top, model.inventory, operation, synced) == []
-    tree.perform(top, step)
-    model.apply(operation)
+    perform_next(top, edit model)
   }
 }
 
@@ -139,15 +133,13 @@ test "damage is found before the rewrite that would cover it, and from the drive
   synced: u8,
   position: u16,
 ) {
-  top = io.Folder.open_or_create("tree")
+  top = open_top()
   var model = model_of(seed, with_rewrites(small_profile()))
   for _ in 0..150 {
     operation = planner.next_operation(model)
     if operation.action is :rewrite(id, piece) {
-      (sample, at) = (
-        Aged { top: io.Folder.open_to_edit("tree"), expected: model.inventory },
-        piece.offset + position % 4096,
-      )
+      (sample, at) =
+        (Aged { top: open_top(), expected: model.inventory }, piece.offset + position % 4096)
       sample.flip_bit(at, id)
       found = check_operands(top, model.inventory, operation, synced)
       expect found.size == 1 and found == sample.check()
@@ -159,8 +151,7 @@ test "damage is found before the rewrite that would cover it, and from the drive
         == if id <= synced { [(piece.offset, 4096)] } else { [] }
     }
 
-    tree.perform(top, steps.of(operation, model.inventory))
-    model.apply(operation)
+    perform_next(top, edit model)
   }
 }
 
@@ -198,7 +189,7 @@ test "all that a check would find in a file is found before the file is deleted"
   seed: u64,
   age: u8,
 ) {
-  top = io.Folder.open_or_create("tree")
+  top = open_top()
   var model = model_of(seed, small_profile())
   loop {
     operation = planner.next_operation(model)
@@ -210,8 +201,7 @@ test "all that a check would find in a file is found before the file is deleted"
       return
     }
 
-    tree.perform(top, steps.of(operation, model.inventory))
-    model.apply(operation)
+    perform_next(top, edit model)
   }
 }
 
@@ -221,7 +211,7 @@ fn flip_last_bit(top: io.Folder, path: Str) {
 }
 
 test "a stray is found before an operation takes its name" {
-  top = io.Folder.open_or_create("tree")
+  top = open_top()
   model = model_of(1, small_profile())
   top.make_folders("archive-1")
   expect check_operands(top, model.inventory, planner.next_operation(model), 0)
@@ -240,7 +230,7 @@ test "a deletion or a copy goes to the drive for just the files that have synced
   seed: u64,
   synced: u8,
 ) {
-  top = io.Folder.open_or_create("tree")
+  top = open_top()
   var model = model_of(seed, small_profile()), wanted = List<(Text, Int)>()
   for _ in 0..150 {
     operation = planner.next_operation(model)
@@ -252,8 +242,7 @@ test "a deletion or a copy goes to the drive for just the files that have synced
     }
 
     expect check_operands(top, model.inventory, operation, synced) == []
-    tree.perform(top, steps.of(operation, model.inventory))
-    model.apply(operation)
+    perform_next(top, edit model)
   }
 
   expect PageCache.evict.calls.map(call => (call.args.path.utf8_lossy(), call.args.size)) == wanted
@@ -268,7 +257,7 @@ fn one_file() -> Aged {
   }
 
   var expected = Inventory(target.Allowance { bytes: 1 << 20, entries: 1 })
-  top = io.Folder.open_or_create("tree")
+  top = open_top()
   tree.perform(top, steps.to_make(1, entry, expected))
   expected.add(1, entry)
   Aged { top, expected }

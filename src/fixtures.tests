@@ -1,9 +1,13 @@
 // What the tests of several modules share.
+import io
 import ./model { Model }
 import ./page_cache { Eviction, PageCache }
+import ./planner
 import ./profile
 import ./quota
+import ./steps
 import ./target
+import ./tree
 
 // The simulated disk has no cache that C could reach. test/drive.py tries the real one.
 pub shared type FakeCache { pub answer: Eviction = :done }
@@ -74,4 +78,18 @@ pub fn model_of(seed: u64, profile_text: [u8]) -> Model {
 // A model as the build before quotas began it.
 pub fn old_model_of(seed: u64, profile_text: [u8]) -> Model {
   Model(seed, target.of(profile.parse(profile_text)), none)
+}
+
+// Each call opens the tree afresh, as a new run would.
+pub fn open_top() -> io.Folder { io.Folder.open_or_create("tree") }
+
+// Carries out the next operation in the tree and in the model, with no check and no sync.
+pub fn perform_next(top: io.Folder, edit model: Model) {
+  operation = planner.next_operation(model)
+  tree.perform(top, steps.of(operation, model.inventory))
+  model.apply(operation)
+}
+
+pub fn advance(top: io.Folder, edit model: Model, count: Int) {
+  for _ in 0..count { perform_next(top, edit model) }
 }

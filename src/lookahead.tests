@@ -1,26 +1,15 @@
 import system { FakeDisk }
-import ./fixtures { FakeCache, model_of, small_profile, with_rewrites }
+import ./fixtures { FakeCache, advance, model_of, open_top, small_profile, with_rewrites }
 import ./steps
-import ./tree
 
 with Fs, Disk, FileInfo, FileControl = FakeDisk.new(), PageCache = FakeCache {}
 
 type Age = Int where 0 <= it <= 200  // in operations
 type Length = Int where 1 <= it <= 60
 
-fn open_top() -> io.Folder { io.Folder.open_or_create("tree") }
-
-fn advance(edit model: Model, last: Id) {
-  while model.operations < last {
-    operation = planner.next_operation(model)
-    tree.perform(open_top(), steps.of(operation, model.inventory))
-    model.apply(operation)
-  }
-}
-
 fn aged(seed: u64, age: Id) -> Model {
   var model = model_of(seed, each(small_profile(), with_rewrites(small_profile())))
-  advance(edit model, age)
+  advance(open_top(), edit model, age)
   model
 }
 
@@ -33,7 +22,7 @@ test "a healthy tree's batches are never shortened, and none of its files is rea
   for length in lengths {
     last = model.operations + length
     expect lookahead.clear(open_top(), model, last) == :up_to(last)
-    advance(edit model, last)
+    advance(open_top(), edit model, length)
   }
 
   expect PageCache.evict never called

@@ -1,6 +1,8 @@
 import random
 import system { FakeDisk }
-import ./fixtures { FakeCache, model_of, old_model_of, small_profile, with_rewrites }
+import ./fixtures {
+  FakeCache, advance, model_of, old_model_of, open_top, perform_next, small_profile, with_rewrites,
+}
 import ./differences { WrongBytes }
 
 with Fs, Disk, FileInfo, FileControl = FakeDisk.new(), PageCache = FakeCache {}
@@ -15,32 +17,23 @@ type Age = Int where 0 <= it <= 200  // in operations
 // odd seed, it was begun before quotas.
 type CutShort { done: Model, batch: Batch }
 
-// Each call opens the tree afresh, as a new run would.
-fn open_top() -> io.Folder { io.Folder.open_or_create("tree") }
-
 fn cut_short(seed: u64, age: Age, begun: Count) -> CutShort {
   top = open_top()
   plain = small_profile(max_bytes, max_entries)
   tight = each(plain, with_rewrites(plain))
   var model = if seed % 2 == 0 { model_of(seed, tight) } else { old_model_of(seed, tight) }
-  advance(top, edit model, age)
+  advance_within_allowance(top, edit model, age)
   top.sync_tree()
   done = copy model
-  advance(top, edit model, begun)
+  advance_within_allowance(top, edit model, begun)
   CutShort { batch: Batch(done, age + 60), done }
 }
 
-fn advance(top: io.Folder, edit model: Model, count: Int) {
+fn advance_within_allowance(top: io.Folder, edit model: Model, count: Int) {
   for _ in 0..count {
     perform_next(top, edit model)
     expect_within_allowance(top)
   }
-}
-
-fn perform_next(top: io.Folder, edit model: Model) {
-  operation = planner.next_operation(model)
-  tree.perform(top, steps.of(operation, model.inventory))
-  model.apply(operation)
 }
 
 fn expect_within_allowance(top: io.Folder) {
@@ -100,9 +93,9 @@ test "a file is put back in a folder that's younger than it" {
 
   top = open_top()
   var model = old_model_of(42, profile_text)
-  while model.operations < 2700 { perform_next(top, edit model) }
+  advance(top, edit model, 2700)
   scene = CutShort { done: copy model, batch: Batch(model, 3000) }
-  while model.operations < 3000 { perform_next(top, edit model) }
+  advance(top, edit model, 300)
   expect scene.done.inventory.entries[150].folder == 313 and not model.inventory.entries.has(313)
 
   scene.undo()
@@ -119,13 +112,13 @@ test "every batch of a run that keeps moving its files can be undone" (
   var model = model_of(seed, each(moving, with_rewrites(moving)))
   for count in begun {
     scene = CutShort { done: copy model, batch: Batch(model, model.operations + 60) }
-    for _ in 0..count { perform_next(top, edit model) }
+    advance(top, edit model, count)
     expect scene.unexplained() == []
     scene.undo()
     expect scene.differences() == []
 
     model = scene.done
-    for _ in 0..60 { perform_next(top, edit model) }
+    advance(top, edit model, 60)
   }
 }
 
@@ -292,7 +285,7 @@ type BusyFile { path: Text, versions: List<List<u8>> }
 fn rewritten_in_batch(seed: u64, age: Age) -> (CutShort, List<BusyFile>) {
   top = open_top()
   var model = model_of(seed, busy_profile), versions = Map<Id, List<List<u8>>>()
-  for _ in 0..age { perform_next(top, edit model) }
+  advance(top, edit model, age)
   scene = CutShort { done: copy model, batch: Batch(model, age + 30) }
   for _ in 0..30 {
     if planner.next_operation(model).action is :rewrite(id, _) and id <= age {
@@ -410,9 +403,9 @@ test "an undo that has checked only its reach neither fails on damage elsewhere 
 ) {
   top = open_top()
   var model = model_of(seed, each(small_profile(), with_rewrites(small_profile())))
-  for _ in 0..=age { perform_next(top, edit model) }
+  advance(top, edit model, age + 1)
   scene = CutShort { done: copy model, batch: Batch(model, model.operations + length) }
-  for _ in 0..min(begun, length) { perform_next(top, edit model) }
+  advance(top, edit model, min(begun, length))
   entries = top.walk(_ => true)
   each(Harm.all).do_to(top, entries[Int(choice) % entries.size].name)
 
@@ -468,9 +461,9 @@ test "a check of the reach reads 4K at most of each file that the batch grew, an
 ) {
   top = open_top()
   var model = model_of(seed, small_profile())
-  for _ in 0..age { perform_next(top, edit model) }
+  advance(top, edit model, age)
   scene = CutShort { done: copy model, batch: Batch(model, age + 60) }
-  for _ in 0..begun { perform_next(top, edit model) }
+  advance(top, edit model, begun)
   expect scene.unexplained_in(:reach) == []
 
   var grown =

@@ -1,6 +1,6 @@
 import sockets { FakeSignals }
 import system { FakeDisk, FakeStdout, OpenFile }
-import ./fixtures { FakeCache, model_of }
+import ./fixtures { FakeCache, advance, model_of, open_top }
 
 with Fs, Disk, FileInfo, FileControl = FakeDisk.new(), PageCache = FakeCache {}
 with Stdout, Console = FakeStdout.new(), Signals = FakeSignals.new()
@@ -60,21 +60,13 @@ data Scene { seed: u64, age: Age, reached: Count? }
 
 fn Scene.set_up(self, profile_text: Str = lively_profile) -> State {
   for folder in ["state", "tree"] { io.Folder.open_to_edit(".").remove_tree(folder) }
-  top = io.Folder.open_or_create("tree")
+  top = open_top()
   var model = model_of(@seed, profile_text)
   state.create("state", model)
   advance(top, edit model, @age)
   saved = State { model, begun: @age + if @reached is none { 0 } else { batch_size }, damage: [] }
   advance(top, edit model, @reached else 0)
   saved
-}
-
-fn advance(top: io.Folder, edit model: Model, count: Int) {
-  for _ in 0..count {
-    operation = planner.next_operation(model)
-    tree.perform(top, steps.of(operation, model.inventory))
-    model.apply(operation)
-  }
 }
 
 type Command = check | run | run_skipping

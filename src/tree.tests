@@ -1,6 +1,6 @@
 import system { FakeDisk }
 import ./audit
-import ./fixtures { FakeCache, model_of, small_profile, with_rewrites }
+import ./fixtures { FakeCache, model_of, open_top, perform_next, small_profile, with_rewrites }
 import ./page_cache { PageCache }
 import ./planner
 import ./steps
@@ -16,21 +16,19 @@ fn identity(top: io.Folder, path: Str) -> (Int, Int, Int) {
 test "a rewrite gives its piece new bytes and its file a new date, and changes no more" (
   seed: u64,
 ) {
-  top = io.Folder.open_or_create("tree")
+  top = open_top()
   var model = model_of(seed, with_rewrites(small_profile())), seen = Set<List<u8>>()
   for _ in 0..300 {
     operation = planner.next_operation(model)
-    step = steps.of(operation, model.inventory)
     expect audit.check_operands(top, model.inventory, operation, 0) == []
-    model.apply(operation)
-    :rewrite(path, piece, _) = step else {
-      perform(top, step)
+    :rewrite(path, piece, _) = steps.of(operation, model.inventory) else {
+      perform_next(top, edit model)
       continue
     }
 
     (before, was) = (top.read(path), identity(top, path))
     seen.add(before[piece.offset..piece.end()])
-    perform(top, step)
+    perform_next(top, edit model)
     after = top.read(path)
     expect identity(top, path) == was
     expect file_details.metadata_in(top, path)?.modified
