@@ -1,6 +1,8 @@
 import system { FakeDisk }
 import ./contents { HolePattern }
-import ./fixtures { FakeCache, model_of, open_top, perform_next, small_profile, with_rewrites }
+import ./fixtures {
+  FakeCache, Harm, flip_bit, model_of, open_top, perform_next, small_profile, with_rewrites,
+}
 import ./planner
 import ./steps
 import ./target
@@ -77,10 +79,9 @@ test "a file that's too long or too short is found" {
 test "any entry that's lost, or replaced by a pipe, is found" {
   sample = aged()
   path = sample.paths(_ => true)[each(0..23)]
-  sample.top.remove_tree(path)
+  Harm.lost.do_to(sample.top, path)
   expect sample.has_problem(path, :missing)
-  top: Path = "tree"
-  file_details.make_pipe(top.inside(path) else panic("it's inside"), 0o600)
+  Harm.replaced_by_pipe.do_to(sample.top, path)
   expect sample.check().any(found => found.path == path and found.problem is :wrong_kind(:pipe, _))
 }
 
@@ -103,8 +104,7 @@ test "a hard link that has become a copy is found, and so is its file's link cou
 test "a symbolic link that points elsewhere is found" {
   sample = aged()
   path = sample.paths(kind => kind is :symlink(_))[0]
-  sample.top.remove(path)
-  file_details.make_symlink_below(sample.top, path, "elsewhere")
+  Harm.replaced_by_symlink.do_to(sample.top, path)
   expect sample.check() is [Difference { problem: :wrong_link_text("elsewhere", _), .. }]
 }
 
@@ -117,10 +117,10 @@ test "damage is found before the operation that would destroy or copy it" (seed:
         and model.inventory.entries[id].kind is :file(file)
         and file.recipe.size > 0 {
       path = model.inventory.path(id)
-      flip_last_bit(top, path)
+      Harm.last_bit_flipped.do_to(top, path)
       expect check_operands(top, model.inventory, operation, synced).map(found => found.path)
         == [path]
-      flip_last_bit(top, path)
+      Harm.last_bit_flipped.do_to(top, path)
     }
 
     expect check_operands(top, model.inventory, operation, synced) == []
@@ -138,12 +138,11 @@ test "damage is found before the rewrite that would cover it, and from the drive
   for _ in 0..150 {
     operation = planner.next_operation(model)
     if operation.action is :rewrite(id, piece) {
-      (sample, at) =
-        (Aged { top: open_top(), expected: model.inventory }, piece.offset + position % 4096)
-      sample.flip_bit(at, id)
+      (path, at) = (model.inventory.path(id), piece.offset + position % 4096)
+      flip_bit(top, path, at)
       found = check_operands(top, model.inventory, operation, synced)
-      expect found.size == 1 and found == sample.check()
-      sample.flip_bit(at, id)
+      expect found.size == 1 and found == check_tree(top, model.inventory)
+      flip_bit(top, path, at)
 
       earlier = PageCache.evict.calls.size
       expect check_operands(top, model.inventory, operation, synced) == []
@@ -162,27 +161,10 @@ test "a wrong link count is found before its file is deleted" {
       and not sample.expected.entries.any((_, entry) => entry.kind == :hard_link(id))
   ) else panic("most files have one name")
   path = sample.expected.path(id)
-  file_details.make_hard_link_in(io.Folder.open_to_edit("."), "tree/{path}", "outside")
+  Harm.linked_from_outside.do_to(sample.top, path)
   deletion = Operation { number: 1000, time: 10, action: :remove(id) }
   expect check_operands(sample.top, sample.expected, deletion, 0)
     == [Difference { path, problem: :wrong_link_count(2, 1) }]
-}
-
-type Harm = lose | replace_with_pipe | add_byte | flip_bit | add_name
-
-fn Harm.do_to(self, top: io.Folder, path: Str) {
-  match self {
-    :lose => top.remove(path)
-    :replace_with_pipe => {
-      top.remove(path)
-      tree_path: Path = "tree"
-      file_details.make_pipe(tree_path.inside(path) else panic("it's inside"), 0o600)
-    }
-    :add_byte => top.open_to_write(path).add("x")
-    :flip_bit => if top.read(path).size > 0 { flip_last_bit(top, path) }
-    :add_name =>
-      file_details.make_hard_link_in(io.Folder.open_to_edit("."), "tree/{path}", "outside")
-  }
 }
 
 test "all that a check would find in a file is found before the file is deleted" (
@@ -196,18 +178,14 @@ test "all that a check would find in a file is found before the file is deleted"
     if operation.number > Int(age)
         and operation.action is :remove(id)
         and model.inventory.entries[id].kind is :file(_) {
-      each(Harm.all).do_to(top, model.inventory.path(id))
+      harm = each(Harm.lost, :replaced_by_pipe, :longer(1), :last_bit_flipped, :linked_from_outside)
+      harm.do_to(top, model.inventory.path(id))
       expect check_operands(top, model.inventory, operation, 0) == check_tree(top, model.inventory)
       return
     }
 
     perform_next(top, edit model)
   }
-}
-
-fn flip_last_bit(top: io.Folder, path: Str) {
-  bytes = top.read(path)
-  top.open_to_write(path).write_at(bytes.size - 1, [bytes[bytes.size - 1] ^ 1])
 }
 
 test "a stray is found before an operation takes its name" {
@@ -267,14 +245,9 @@ fn Aged.check_third_piece(self, extent: Extent = :contents) -> List<Difference> 
   check_piece(@top, @expected, 1, Piece { offset: 16_384, size: 8192, key: 0 }, extent)
 }
 
-fn Aged.flip_bit(self, at: Int, file: Id = 1) {
-  path = @expected.path(file)
-  @top.open_to_write(path).write_at(at, [@top.read(path)[at] ^ 1])
-}
-
 test "a piece that's right is all that's read, and it comes from the drive if it has to" {
   sample = one_file()
-  for at in [16_383, 24_576] { sample.flip_bit(at) }
+  for at in [16_383, 24_576] { flip_bit(sample.top, sample.expected.path(1), at) }
   (extent, earlier) = (each(Extent.contents, :cached_contents), Disk.read_at.calls.size)
   expect sample.check_third_piece(extent) == []
   expect Disk.read_at.calls[earlier..].map(call => call.result) == [:ok(8192)]
@@ -284,7 +257,7 @@ test "a piece that's right is all that's read, and it comes from the drive if it
 
 test "a piece that's wrong brings a report on its whole file" {
   sample = one_file()
-  for at in [3, each(16_384, 24_575), 40_968] { sample.flip_bit(at) }
+  for at in [3, each(16_384, 24_575), 40_968] { flip_bit(sample.top, sample.expected.path(1), at) }
   expect sample.check_third_piece() == sample.check()
   expect sample.check() is [
     Difference { problem: :wrong_bytes(WrongBytes { count: 3, first: 3, last: 40_968, .. }), .. },
@@ -293,8 +266,8 @@ test "a piece that's wrong brings a report on its whole file" {
 
 test "a piece's file is reported in full if it's lost, or of the wrong kind or length" {
   sample = one_file()
-  sample.flip_bit(3)
-  each(Harm.lose, :replace_with_pipe, :add_byte).do_to(sample.top, sample.expected.path(1))
+  flip_bit(sample.top, sample.expected.path(1), 3)
+  each(Harm.lost, :replaced_by_pipe, :longer(1)).do_to(sample.top, sample.expected.path(1))
   expect sample.check() != [] and sample.check_third_piece() == sample.check()
 }
 

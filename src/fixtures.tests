@@ -1,6 +1,8 @@
 // What the tests of several modules share.
+import file_details
 import io
 import ./model { Model }
+import ./names
 import ./page_cache { Eviction, PageCache }
 import ./planner
 import ./profile
@@ -92,4 +94,54 @@ pub fn perform_next(top: io.Folder, edit model: Model) {
 
 pub fn advance(top: io.Folder, edit model: Model, count: Int) {
   for _ in 0..count { perform_next(top, edit model) }
+}
+
+// What a drive or a person may do at a path in the tree. Each test lists those that it tries.
+pub type Harm =
+  | lost
+  | longer(bytes: Size)
+  | emptied
+  | last_bit_flipped
+  | linked_from_outside
+  | replaced_by_file
+  | replaced_by_pipe
+  | replaced_by_symlink
+  | stray_inside
+  | stray_at_top  // where an undo would have the file wait
+  | stray_draft   // where an undo would write the file again
+  | name_taken    // for a path that's still to be made
+
+// A harm that doesn't suit what's at the path, such as emptying a folder, does nothing.
+pub fn Harm.do_to(self, top: io.Folder, path: Str) {
+  kind = file_details.metadata_in(top, path)?.kind
+  if self is :lost | :replaced_by_file | :replaced_by_pipe | :replaced_by_symlink {
+    top.remove_tree(path)
+  }
+
+  match self {
+    :lost => {}
+    :longer(bytes) => if kind == :file { top.open_to_write(path).add("x".repeat(bytes)) }
+    :emptied => if kind == :file { top.open_to_write(path).resize(0) }
+    :last_bit_flipped => if kind == :file and top.read(path).size > 0 {
+      flip_bit(top, path, top.read(path).size - 1)
+    }
+    :linked_from_outside =>
+      file_details.make_hard_link_in(io.Folder.open_to_edit("."), "tree/{path}", "outside")
+    :replaced_by_file => top.save(path, "mine")
+    :replaced_by_pipe => {
+      tree_path: Path = "tree"
+      file_details.make_pipe(tree_path.inside(path) else panic("it's inside"), 0o600)
+    }
+    :replaced_by_symlink => file_details.make_symlink_below(top, path, "elsewhere")
+    :stray_inside => if kind == :folder { top.save("{path}/thesis", "years of work") }
+    :stray_at_top => if not top.exists(names.last_name(path)) {
+      top.save(names.last_name(path), "")
+    }
+    :stray_draft => top.save("{path}.draft", "")
+    :name_taken => top.save(path, "") catch io.Error { reason: :missing, .. } {}
+  }
+}
+
+pub fn flip_bit(top: io.Folder, path: Str, at: Int) {
+  top.open_to_write(path).write_at(at, [top.read(path)[at] ^ 1])
 }

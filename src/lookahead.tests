@@ -1,5 +1,5 @@
 import system { FakeDisk }
-import ./fixtures { FakeCache, advance, model_of, open_top, small_profile, with_rewrites }
+import ./fixtures { FakeCache, Harm, advance, model_of, open_top, small_profile, with_rewrites }
 import ./steps
 
 with Fs, Disk, FileInfo, FileControl = FakeDisk.new(), PageCache = FakeCache {}
@@ -28,7 +28,11 @@ test "a healthy tree's batches are never shortened, and none of its files is rea
   expect PageCache.evict never called
 }
 
-type Harm = lost | longer | at_top | drafted | made_early
+// The path that an operation will bring into use, after this many others.
+fn coming_path(take model: Model, others: Int) -> Text? {
+  for _ in 0..others { model.apply(planner.next_operation(model)) }
+  steps.of(planner.next_operation(model), model.inventory).new_path()
+}
 
 test "an undo of a batch that was cleared leaves earlier damage as it was" (
   seed: u64,
@@ -38,21 +42,14 @@ test "an undo of a batch that was cleared leaves earlier damage as it was" (
 ) {
   model = aged(seed, age + 10)
   (top, ids) = (open_top(), model.inventory.entries.keys())
-  id = ids[Int(choice) % ids.size]
-  (entry, path) = (model.inventory.entries[id], model.inventory.path(id))
-  match each(Harm.all) {
-    :lost => top.remove_tree(path)
-    :longer => if entry.kind is :file(_) { top.open_to_write(path).add("x") }
-    :at_top => if not top.exists(entry.name(id)) { top.save(entry.name(id), "") }
-    :drafted => top.save("{path}.draft", "")
-    :made_early => {
-      var later = copy model
-      for _ in 0..Int(choice) % length { later.apply(planner.next_operation(later)) }
-      name = steps.of(planner.next_operation(later), later.inventory).new_path() else return
-      top.save(name, "") catch io.Error { reason: :missing, .. } { return }
-    }
+  harm = each(Harm.lost, :longer(1), :stray_at_top, :stray_draft, :name_taken)
+  path = if harm is :name_taken {
+    coming_path(model, Int(choice) % length) else return
+  } else {
+    model.inventory.path(ids[Int(choice) % ids.size])
   }
 
+  harm.do_to(top, path)
   damage = audit.check_tree(top, model.inventory)
   var lookahead = Lookahead(model)
   match lookahead.clear(top, model, model.operations + length) {

@@ -1,7 +1,8 @@
 import random
 import system { FakeDisk }
 import ./fixtures {
-  FakeCache, advance, model_of, old_model_of, open_top, perform_next, small_profile, with_rewrites,
+  FakeCache, Harm, advance, model_of, old_model_of, open_top, perform_next, small_profile,
+  with_rewrites,
 }
 import ./differences { WrongBytes }
 
@@ -374,26 +375,6 @@ test "a sector that's half of one version and half of another is damage" (seed: 
   }
 }
 
-type Harm = lost | longer | emptied | replaced | linked_elsewhere | has_stray
-
-fn Harm.do_to(self, top: io.Folder, path: Str) {
-  kind = file_details.metadata_in(top, path)?.kind
-  match self {
-    :lost => top.remove_tree(path)
-    :longer => if kind == :file { top.open_to_write(path).add("x".repeat(20_000)) }
-    :emptied => if kind == :file { top.open_to_write(path).resize(0) }
-    :replaced => {
-      top.remove_tree(path)
-      top.save(path, "mine")
-    }
-    :linked_elsewhere => {
-      top.remove_tree(path)
-      file_details.make_symlink_below(top, path, "elsewhere")
-    }
-    :has_stray => if kind == :folder { top.save("{path}/thesis", "years of work") }
-  }
-}
-
 test "an undo that has checked only its reach neither fails on damage elsewhere nor erases it" (
   seed: u64,
   age: Age,
@@ -407,7 +388,15 @@ test "an undo that has checked only its reach neither fails on damage elsewhere 
   scene = CutShort { done: copy model, batch: Batch(model, model.operations + length) }
   advance(top, edit model, min(begun, length))
   entries = top.walk(_ => true)
-  each(Harm.all).do_to(top, entries[Int(choice) % entries.size].name)
+  harm = each(
+    Harm.lost,
+    :longer(20_000),
+    :emptied,
+    :replaced_by_file,
+    :replaced_by_symlink,
+    :stray_inside,
+  )
+  harm.do_to(top, entries[Int(choice) % entries.size].name)
 
   // A run reports a path that it can't look up, and then undoes nothing.
   in_reach = scene.unexplained_in(:reach) catch _ { return }
