@@ -4,8 +4,9 @@ import file_details
 import io
 import system { FileKind }
 import unix { Metadata }
-import ./contents { Piece, Recipe, byte_at }
-import ./differences { Difference, Problem, WrongBytes }
+import ./comparison { diagnose, is_past_cache, was_read_as }
+import ./contents { Piece, Recipe }
+import ./differences { Difference, Problem }
 import ./drive
 import ./inventory { Entry, Id, Inventory, Kind }
 import ./model { Operation }
@@ -13,7 +14,6 @@ import ./names
 import ./page_cache { PageCache }
 import ./sectors { Unsynced }
 import ./steps
-import ./units { ByteCount }
 
 // `rewritten` has what an unfinished batch may have left in some files. That's allowed for as
 // they're read, since a second read might not give the same wrong bytes.
@@ -51,14 +51,6 @@ pub fn check_tree(
 
   found.sort_by(difference => difference.path[..])
   found
-}
-
-// Whether the cache was last bypassed for this file, at least from `start` up to `end`.
-spec fn is_past_cache(file: io.File, start: Int, end: Int) -> Bool {
-  last drive.bypass_cache(bypassed, _, from, to) returned _
-    and bypassed.name == file.name
-    and from <= start
-    and end <= to
 }
 
 spec fn is_folder(expected: Inventory, id: Id) -> Bool {
@@ -267,39 +259,6 @@ fn compare_piece(
   :wrong_bytes(try diagnose(opened, Recipe { ..recipe, size: piece.end() }, piece.offset))
 }
 
-// The bytes of a file from `start` up to `end`.
-pub data Part { start: ByteCount, end: Int }
-
-// Compares these parts of a file with its recipe, but lets a sector hold what an unfinished batch
-// would have rewritten it with. If one is wrong, the report covers the whole file. Bytes beyond the
-// recipe's end aren't read. If there's no file at this path, `inspect` says so.
-pub fn compare_parts(
-  top: io.Folder,
-  path: Str,
-  recipe: Recipe,
-  parts: [Part],
-  unsynced: read Unsynced?,
-) -> WrongBytes? {
-  claim before io.File.read_exact(file, at, count) { is_past_cache(file, at, at + count) }
-
-  found = try file_details.metadata_in(top, path)
-  if found.kind is not :file { return none }
-  shared_part = Recipe { ..recipe, size: min(found.size, recipe.size) }
-  opened = top.open(path)
-  for part in parts {
-    end = min(part.end, shared_part.size)
-    if end <= part.start { continue }
-    drive.bypass_cache(opened, found, part.start, end)
-    wrong = diagnose(opened, Recipe { ..recipe, size: end }, part.start, unsynced) else continue
-
-    // A drive that answers rightly the second time has still given a wrong answer.
-    drive.bypass_cache(opened, found, 0, shared_part.size)
-    return diagnose(opened, shared_part, 0, unsynced) else wrong
-  }
-
-  none
-}
-
 // Whether a folder has been listed, and had only the names that it should. If it wasn't there at
 // all, that's for `was_seen_intact` to say.
 spec fn was_seen_without_strays(expected: Inventory, folder: Id) -> Bool {
@@ -416,13 +375,6 @@ pub spec fn was_piece_seen_intact(
     and was_read_as(top.name_of(expected.path(id)), file.recipe, piece.offset, piece.end())
 }
 
-// Whether enough of a file has been read to know that it has the recipe's bytes in this range.
-spec fn was_read_as(name: Str, recipe: Recipe, start: Int, end: Int) -> Bool {
-  every bytes: List<u8> {
-    if io.holds(name, bytes) { wrong_offsets(bytes, recipe, start, end).is_empty() }
-  }
-}
-
 // A file's link count is only compared if one is given.
 fn inspect(
   top: io.Folder,
@@ -502,149 +454,4 @@ table on_disk(kind: Kind) -> FileKind {
   :folder(_)                => :folder
   :file(_) or :hard_link(_) => :file
   :symlink(_)               => :link
-}
-
-// Compares a file from `start` on, and works out what any wrong pieces hold instead.
-fn diagnose(
-  file: io.File,
-  recipe: Recipe,
-  start: ByteCount = 0,
-  unsynced: read Unsynced? = none,
-) -> WrongBytes? {
-  claim never uses files except [files.read]
-  claim every bytes: List<u8> {
-    if succeeds and unsynced is none and io.holds(file.name, bytes) {
-      is_true_report(result, bytes, recipe, start, recipe.size)
-    }
-  }
-
-  var wrong = try compare_contents(file, recipe, start, unsynced)
-  rewritten = recipe.rewritten else return wrong
-  for position, key in rewritten.keys {
-    offset = position * rewritten.piece
-    if offset < start or offset + rewritten.piece > recipe.size { continue }
-    held = guess_piece(file, offset, rewritten.piece)
-    is_right = held.key == key or unsynced is some(batch) and batch.keys_at(offset).has(held.key)
-    if not is_right and compare_contents(file, held.recipe(), offset) is none {
-      wrong.stale.push(held)
-    }
-  }
-
-  wrong
-}
-
-// A piece with the key that its first word has.
-fn guess_piece(file: io.File, offset: ByteCount, size: ByteCount) -> Piece {
-  require size >= 8
-
-  word = file.read_exact(offset, 8)?.le64(0) else fail file.error(:changed)
-  Piece { offset, size, key: contents.key_of(word, offset / 8) }
-}
-
-// The offsets from `start` up to `end` at which a file's bytes aren't those of its recipe.
-spec fn wrong_offsets(bytes: [u8], recipe: Recipe, start: Int, end: Int) -> [Int] {
-  range_list(start, end).filter(at => is_wrong(bytes, recipe, at))
-}
-
-spec fn is_wrong(bytes: [u8], recipe: Recipe, at: Int) -> Bool {
-  0 <= at < recipe.size and bytes.get(at) != byte_at(recipe, at)
-}
-
-// Whether `wrong` tells the truth about those bytes.
-spec fn is_true_report(
-  wrong: WrongBytes?,
-  bytes: [u8],
-  recipe: Recipe,
-  start: Int,
-  end: Int,
-) -> Bool {
-  offsets = wrong_offsets(bytes, recipe, start, end)
-  told = wrong else return offsets.is_empty()
-  told.count == offsets.size
-    and offsets.first() == told.first
-    and offsets.last() == told.last
-    and bytes.get(told.first) == told.found
-    and 0 <= told.first < recipe.size
-    and told.expected == byte_at(recipe, told.first)
-}
-
-fn compare_contents(
-  file: io.File,
-  recipe: Recipe,
-  start: ByteCount = 0,
-  unsynced: read Unsynced? = none,
-) -> WrongBytes? {
-  require start <= recipe.size
-  claim never uses files except [files.read]
-
-  // It reads all of the file from `start` on, misses no wrong byte, and blames no right one.
-  claim every bytes: List<u8> {
-    if succeeds and unsynced is none and io.holds(file.name, bytes) {
-      is_true_report(result, bytes, recipe, start, recipe.size)
-    }
-  }
-
-  var wrong: WrongBytes? = none, offset = start, expected = List<u8>()
-  while offset < recipe.size {
-    invariant start <= offset <= recipe.size
-    invariant every bytes: List<u8> {
-      if unsynced is none and io.holds(file.name, bytes) {
-        is_true_report(wrong, bytes, recipe, start, offset)
-      }
-    }
-
-    recipe.read_chunk(offset, edit expected)
-    found = file.read_exact(offset, expected.size) else fail file.error(:changed)
-    if unsynced is some(rewrites) { rewrites.allow_for(offset, found, edit expected) }
-    if found == expected {
-      prove every bytes: List<u8> {
-        if unsynced is none and io.holds(file.name, bytes) {
-          is_true_report(wrong, bytes, recipe, start, offset + found.size)
-        }
-      } by {
-        nothing_more_is_wrong(bytes, recipe, start, offset, offset + found.size)
-      }
-    } else {
-      for at, byte in found {
-        invariant every bytes: List<u8> {
-          if unsynced is none and io.holds(file.name, bytes) {
-            is_true_report(wrong, bytes, recipe, start, offset + at)
-          }
-        }
-
-        if byte != expected[at] { note_wrong_byte(edit wrong, offset + at, byte, expected[at]) }
-      }
-    }
-
-    offset += expected.size
-  }
-
-  wrong
-}
-
-// Compares a sector that has just been read from a file which an unfinished batch rewrites.
-pub fn compare_sector(
-  found: [u8],
-  offset: ByteCount,
-  recipe: Recipe,
-  unsynced: Unsynced,
-) -> WrongBytes? {
-  var wrong: WrongBytes? = none, expected = List<u8>()
-  Recipe { ..recipe, size: offset + found.size }.read_chunk(offset, edit expected)
-  unsynced.allow_for(offset, found, edit expected)
-  for at, byte in found {
-    if byte != expected[at] { note_wrong_byte(edit wrong, offset + at, byte, expected[at]) }
-  }
-
-  wrong
-}
-
-fn note_wrong_byte(edit wrong: WrongBytes?, offset: Int, found: u8, expected: u8) {
-  before = wrong else WrongBytes { count: 0, first: offset, last: offset, found, expected }
-  wrong = WrongBytes { ..before, count: before.count + 1, last: offset }
-}
-
-proof fn nothing_more_is_wrong(bytes: [u8], recipe: Recipe, start: Int, done: Int, end: Int) {
-  require 0 <= start <= done <= end, every at in done..end { not is_wrong(bytes, recipe, at) }
-  claim wrong_offsets(bytes, recipe, start, end) == wrong_offsets(bytes, recipe, start, done)
 }

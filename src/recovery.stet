@@ -4,7 +4,8 @@
 // repeated.
 import file_details
 import io
-import ./audit { Part }
+import ./audit
+import ./comparison { Part }
 import ./differences { Difference, WrongBytes }
 import ./inventory { Entry, Id, Inventory, Kind }
 import ./model { Action, Model }
@@ -189,12 +190,18 @@ fn Batch.compare_changed(
 
   if parts.is_empty() { return none }
   if scope is :whole_tree { return @compare_whole(top, before, id, path) }
-  audit.compare_parts(top, path, before.file(id).recipe, parts, @rewritten.get(id))
+  comparison.compare_parts(top, path, before.file(id).recipe, parts, @rewritten.get(id))
 }
 
 fn Batch.compare_whole(self, top: io.Folder, before: Inventory, id: Id, path: Str) -> WrongBytes? {
   recipe = before.file(id).recipe
-  audit.compare_parts(top, path, recipe, [Part { start: 0, end: recipe.size }], @rewritten.get(id))
+  comparison.compare_parts(
+    top,
+    path,
+    recipe,
+    [Part { start: 0, end: recipe.size }],
+    @rewritten.get(id),
+  )
 }
 
 // What's left of a difference from the tree as it was before, once the batch is allowed for. If it

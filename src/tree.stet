@@ -3,7 +3,7 @@
 import file_details
 import io
 import system { FileTime }
-import ./audit
+import ./comparison
 import ./contents { Recipe, byte_at }
 import ./differences { Problem }
 import ./drive
@@ -104,7 +104,7 @@ pub fn restore_sectors(
       if unsynced.wrote(offset, sector) {
         write_data(opened, Recipe { ..file.recipe, size: end }, offset)
       } else if problem is none
-          and audit.compare_sector(sector, offset, file.recipe, unsynced) is some(wrong) {
+          and comparison.compare_sector(sector, offset, file.recipe, unsynced) is some(wrong) {
         problem = :wrong_bytes(wrong)
       }
     }
