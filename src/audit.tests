@@ -1,8 +1,9 @@
 import system { FakeDisk }
-import ./differences { WrongBytes }
+import ./differences { Problem, WrongBytes }
 import ./fixtures {
   FakeCache, Harm, flip_bit, model_of, open_top, perform_next, small_profile, with_rewrites,
 }
+import ./inventory { Kind }
 import ./planner
 import ./steps
 import ./target

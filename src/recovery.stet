@@ -7,6 +7,7 @@ import io
 import ./audit
 import ./comparison { Part }
 import ./differences { Difference, WrongBytes }
+import ./inspection
 import ./inventory { Entry, Id, Inventory, Kind }
 import ./model { Action, Model }
 import ./names
@@ -135,8 +136,8 @@ spec fn Batch.has_path(self, path: Str) -> Bool {
 // Looks at what the batch would use, and at each name that it or its undo would give.
 pub fn Batch.check_unbegun(self, top: io.Folder, before: Inventory) -> List<Difference> {
   unused = @new_folders.keys() + @new_paths.keys() + @other_paths.keys()
-  audit.check_entries(top, before, @reach.keys())
-    + unused.flat_map(path => audit.check_unused(top, path))
+  inspection.check_entries(top, before, @reach.keys())
+    + unused.flat_map(path => inspection.check_unused(top, path))
 }
 
 // How much is checked before an undo.
@@ -151,8 +152,8 @@ const sample_size = 4096
 pub fn Batch.check_reach(self, top: io.Folder, before: Inventory) -> List<Difference> {
   claim never uses files except [files.read, PageCache.evict]
 
-  var found =
-    audit.check_entries(top, before, @reach.keys()) + audit.find_strays_among(top, before, @reach)
+  var found = inspection.check_entries(top, before, @reach.keys())
+    + audit.find_strays_among(top, before, @reach)
   for id in @reach {
     path = before.path(id)
     wrong = @compare_changed(top, before, id, path, :reach) catch e {

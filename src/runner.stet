@@ -6,6 +6,7 @@ import ./audit
 import ./course { is_on_course, keeps_course }
 import ./differences { Difference, findings }
 import ./history
+import ./inspection
 import ./inventory { Id }
 import ./lookahead { Lookahead }
 import ./model { Model, Operation }
@@ -425,7 +426,7 @@ fn carry_out(
     if step is :remove(path) | :copy_file(path, _, _) {
       operation.action is :remove(id) | :copy_file(id, _)
         and path == (old model.inventory).path(id)
-        and audit.was_seen_intact(top, old model.inventory, id, :contents)
+        and inspection.was_seen_intact(top, old model.inventory, id, :contents)
     }
   }
 
