@@ -1,18 +1,13 @@
-// Compares the real tree with the inventory. What can't be read is a difference like any other, so
-// one bad sector doesn't hide the rest.
+// Walks the real tree, to inspect each entry of the inventory and find the names that it lacks.
 import file_details
 import io
-import ./comparison { diagnose, is_past_cache, was_read_as }
-import ./contents { Piece, Recipe }
-import ./differences { Difference, Problem }
-import ./drive
-import ./inspection { Extent, check_unused, has_passed, inspect, was_seen_intact }
-import ./inventory { Entry, Id, Inventory }
-import ./model { Operation }
+import ./comparison { is_past_cache }
+import ./differences { Difference }
+import ./inspection { has_passed, inspect }
+import ./inventory { Id, Inventory }
 import ./names
 import ./page_cache { PageCache }
 import ./sectors { Unsynced }
-import ./steps
 
 // `rewritten` has what an unfinished batch may have left in some files. That's allowed for as
 // they're read, since a second read might not give the same wrong bytes.
@@ -120,69 +115,6 @@ fn check_folder(
   found
 }
 
-// Checks what an operation is about to use. A deletion would destroy the evidence of damage, and a
-// copy would spread it, so those read every byte. A rewrite reads those that it will write over.
-// The tree was last synced after operation `synced`.
-pub fn check_operands(
-  top: io.Folder,
-  expected: Inventory,
-  operation: Operation,
-  synced: Id,
-) -> List<Difference> {
-  claim never uses files except [files.read, PageCache.evict]
-  claim if result.is_empty() and operation.action is :remove(id) | :copy_file(id, _) {
-    was_seen_intact(top, expected, id, :contents)
-  }
-
-  claim if result.is_empty() and operation.action is :rewrite(id, piece) {
-    was_piece_seen_intact(top, expected, id, piece)
-  }
-
-  // Only a file that was made after that sync may come from memory.
-  claim before io.File.read_exact(file, at, count) {
-    is_past_cache(file, at, at + count)
-      or operation.action is :remove(id) | :copy_file(id, _) | :rewrite(id, _) and id > synced
-  }
-
-  claim if result.is_empty()
-      and operation.action is :grow(id, _)
-        | :move(id, _)
-        | :add(Entry { kind: :hard_link(id), .. }) {
-    was_seen_intact(top, expected, id, :metadata)
-  }
-
-  operands: List<(Id, Extent)> = match operation.action {
-    :add(Entry { kind: :hard_link(file), folder, .. }) => [(file, :metadata), (folder, :metadata)]
-    :add(entry) => [(entry.folder, :metadata)]
-    :copy_file(source, entry) => [(source, all_of(source, synced)), (entry.folder, :metadata)]
-    :grow(file, _) => [(file, :metadata)]
-    :move(file, folder) => [(file, :metadata), (folder, :metadata)]
-    :rewrite(file, piece) => return check_piece(top, expected, file, piece, all_of(file, synced))
-    :remove(id) => [(id, all_of(id, synced))]
-  }
-
-  // A file's hard links are deleted before it is.
-  link_count: Int? = if operation.action is :remove(_) { 1 } else { none }
-  var found = List<Difference>()
-  for at, (id, extent) in operands {
-    invariant if found.is_empty() {
-      every (done, how) in operands[..at] { was_seen_intact(top, expected, done, how) }
-    }
-
-    if id != inventory.top { found.append(inspect(top, expected, id, extent, link_count)) }
-  }
-
-  if operation.action is :remove(id) and expected.entries[id].kind is :folder(_) {
-    found.append(find_strays(top, expected, id, []))
-  }
-
-  if found.is_empty() and steps.of(operation, expected).new_path() is some(path) {
-    return check_unused(top, path)
-  }
-
-  found
-}
-
 // Whether there should be names at the top, and none of them is there, as in an empty mount point.
 pub fn lacks_all_top_names(top: io.Folder, expected: Inventory) -> Bool fails Difference {
   claim never uses files except [files.read]
@@ -202,48 +134,6 @@ pub fn lacks_all_top_names(top: io.Folder, expected: Inventory) -> Bool fails Di
   has_names
 }
 
-// Reads only the piece, unless something's wrong, and then the report covers the whole file.
-fn check_piece(
-  top: io.Folder,
-  expected: Inventory,
-  id: Id,
-  piece: Piece,
-  extent: Extent,
-) -> List<Difference> {
-  claim if result.is_empty() { was_piece_seen_intact(top, expected, id, piece) }
-
-  var found = inspect(top, expected, id, :metadata)
-  if found.is_empty() {
-    path = expected.path(id)
-    problem = compare_piece(top, path, expected.file(id).recipe, piece, extent) catch e {
-      :unreadable(e.reason)
-    }
-
-    found.push(Difference { path, problem: problem else return [] })
-  }
-
-  // A drive that answers rightly the second time has still given a wrong answer.
-  whole = inspect(top, expected, id, extent)
-  if whole.is_empty() { found } else { whole }
-}
-
-fn compare_piece(
-  top: io.Folder,
-  path: Str,
-  recipe: Recipe,
-  piece: Piece,
-  extent: Extent,
-) -> Problem? {
-  claim if succeeds and result is none {
-    was_read_as(top.name_of(path), recipe, piece.offset, piece.end())
-  }
-
-  found = file_details.metadata_in(top, path) else return :missing
-  opened = top.open(path)
-  if extent is :contents { drive.bypass_cache(opened, found, piece.offset, piece.end()) }
-  :wrong_bytes(try diagnose(opened, Recipe { ..recipe, size: piece.end() }, piece.offset))
-}
-
 // Whether a folder has been listed, and had only the names that it should. If it wasn't there at
 // all, that's for `was_seen_intact` to say.
 spec fn was_seen_without_strays(expected: Inventory, folder: Id) -> Bool {
@@ -258,7 +148,7 @@ spec fn was_seen_without_strays(expected: Inventory, folder: Id) -> Bool {
 }
 
 // Finds the names in a folder that don't belong to one of `children`.
-fn find_strays(
+pub fn find_strays(
   top: io.Folder,
   expected: Inventory,
   folder: Id,
@@ -303,22 +193,4 @@ pub fn check_unknown_folder(top: io.Folder, path: Str) -> List<Difference> {
   }
 
   listed.map(name => Difference { path: names.join(path, name), problem: :unexpected })
-}
-
-// A file that's newer than the last sync needn't be on the drive yet, and putting it there would
-// cost a sync for each deletion. An older one has synced bytes, even if it has grown since.
-fn all_of(id: Id, synced: Id) -> Extent {
-  if id > synced { :cached_contents } else { :contents }
-}
-
-// Whether a file has been seen with the right length, and the right bytes where this piece is.
-pub spec fn was_piece_seen_intact(
-  top: io.Folder,
-  expected: Inventory,
-  id: Id,
-  piece: Piece,
-) -> Bool {
-  was_seen_intact(top, expected, id, :metadata)
-    and expected.entries[id].kind is :file(file)
-    and was_read_as(top.name_of(expected.path(id)), file.recipe, piece.offset, piece.end())
 }

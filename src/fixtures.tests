@@ -1,6 +1,9 @@
 // What the tests of several modules share.
 import file_details
 import io
+import ./audit
+import ./differences { Difference }
+import ./inventory { Inventory }
 import ./model { Model }
 import ./names
 import ./page_cache { Eviction, PageCache }
@@ -145,3 +148,16 @@ pub fn Harm.do_to(self, top: io.Folder, path: Str) {
 pub fn flip_bit(top: io.Folder, path: Str, at: Int) {
   top.open_to_write(path).write_at(at, [top.read(path)[at] ^ 1])
 }
+
+// A tree, with what it should hold.
+pub data Aged { top: io.Folder, expected: Inventory }
+
+// Stops where time passes, so the tree has something of every kind.
+pub fn aged(seed: u64 = 1) -> Aged {
+  top = open_top()
+  var model = model_of(seed, small_profile())
+  while planner.next_operation(model).time <= 10 { perform_next(top, edit model) }
+  Aged { top, expected: model.inventory }
+}
+
+pub fn Aged.check(self) -> List<Difference> { audit.check_tree(@top, @expected) }

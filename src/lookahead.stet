@@ -2,10 +2,10 @@
 // its undo writes missing files again, cuts off growth and removes new names, whether or not the
 // batch got that far. So a batch is only begun if there's nothing like that in its reach yet.
 import io
-import ./audit
 import ./differences { Difference }
 import ./inventory { Id }
 import ./model { Model }
+import ./operands
 import ./page_cache { PageCache }
 import ./planner
 import ./recovery { Batch }
@@ -50,6 +50,6 @@ fn is_read_error(difference: Difference) -> Bool {
 // The next operation's own check also covers bytes and link counts.
 fn prefer_own_report(top: io.Folder, model: Model, found: [Difference]) -> List<Difference> {
   operation = planner.next_operation(model)
-  own = audit.check_operands(top, model.inventory, operation, model.operations)
+  own = operands.check_operands(top, model.inventory, operation, model.operations)
   if own.is_empty() { found } else { own }
 }

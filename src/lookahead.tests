@@ -1,4 +1,5 @@
 import system { FakeDisk }
+import ./audit
 import ./fixtures { FakeCache, Harm, advance, model_of, open_top, small_profile, with_rewrites }
 import ./steps
 

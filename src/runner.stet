@@ -10,6 +10,7 @@ import ./inspection
 import ./inventory { Id }
 import ./lookahead { Lookahead }
 import ./model { Model, Operation }
+import ./operands
 import ./page_cache { PageCache }
 import ./planner
 import ./recovery { Batch, Scope }
@@ -321,7 +322,7 @@ fn run_batch(
   }
 
   // Every file from before the batch is taken to be on the drive, and so is read from there.
-  claim before audit.check_operands(_, _, _, synced) { synced == old model.operations }
+  claim before operands.check_operands(_, _, _, synced) { synced == old model.operations }
 
   // No operation is recorded as done until a sync of the whole tree has succeeded.
   claim before state.save_progress(_, progress) {
@@ -343,7 +344,7 @@ fn run_batch(
 
   // The record only goes once the batch has been synced, and there's nothing left to undo.
   claim before state.save_progress(_, progress) {
-    (every audit.check_operands returned found {
+    (every operands.check_operands returned found {
       found.is_empty() or progress.damage == findings(found)
     }) or progress.done == progress.begun and io.Folder.sync_tree(_, "") returned _
   }
@@ -356,24 +357,24 @@ fn run_batch(
   }
 
   // Damage that's been found is reported, whatever else fails.
-  claim after audit.check_operands returned found {
+  claim after operands.check_operands returned found {
     found.is_empty() or differences.report(_, found) called
   }
 
   // It's the outcome too, unless the report can't be printed.
-  claim (every audit.check_operands returned found { found.is_empty() })
+  claim (every operands.check_operands returned found { found.is_empty() })
     or (succeeds and result is :damaged)
     or io.write_stdout failed _
 
   claim if succeeds and result is not :damaged {
-    every audit.check_operands returned found { found.is_empty() }
+    every operands.check_operands returned found { found.is_empty() }
   }
 
   done = model.operations
   state.save_progress(held, Progress { done, begun: last })
   var found = List<Difference>(), signal: SignalKind? = none
   while model.operations < last and found.is_empty() and signal is none {
-    invariant every audit.check_operands returned seen { seen.is_empty() or seen == found }
+    invariant every operands.check_operands returned seen { seen.is_empty() or seen == found }
 
     operation = planner.next_operation(model)
     if not schedule.includes(operation) { break }
@@ -419,7 +420,7 @@ fn carry_out(
   claim never uses files except [files.read, PageCache.evict, tree.perform]
 
   // No operation goes ahead if a difference was found in what it uses.
-  claim before tree.perform(_, _) { last audit.check_operands(_, _, operation) returned [] }
+  claim before tree.perform(_, _) { last operands.check_operands(_, _, operation) returned [] }
 
   // No file is deleted or copied until all of its bytes have been read, and found to be right.
   claim before tree.perform(_, step) {
@@ -435,14 +436,14 @@ fn carry_out(
     if step is :rewrite(path, piece, _) {
       operation.action is :rewrite(id, planned)
         and (path, piece) == ((old model.inventory).path(id), planned)
-        and audit.was_piece_seen_intact(top, old model.inventory, id, piece)
+        and operands.was_piece_seen_intact(top, old model.inventory, id, piece)
     }
   }
 
   // The model takes each operation before the disk does, since it enforces the allowance.
   claim before tree.perform(_, _) { Model.apply(_, operation) returned _ }
 
-  found = audit.check_operands(top, model.inventory, operation, synced)
+  found = operands.check_operands(top, model.inventory, operation, synced)
   if not found.is_empty() { return found }
   step = steps.of(operation, model.inventory)
   model.apply(operation)

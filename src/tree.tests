@@ -1,6 +1,7 @@
 import system { FakeDisk }
 import ./audit
 import ./fixtures { FakeCache, model_of, open_top, perform_next, small_profile, with_rewrites }
+import ./operands
 import ./page_cache { PageCache }
 import ./planner
 import ./steps
@@ -20,7 +21,7 @@ test "a rewrite gives its piece new bytes and its file a new date, and changes n
   var model = model_of(seed, with_rewrites(small_profile())), seen = Set<List<u8>>()
   for _ in 0..300 {
     operation = planner.next_operation(model)
-    expect audit.check_operands(top, model.inventory, operation, 0) == []
+    expect operands.check_operands(top, model.inventory, operation, 0) == []
     :rewrite(path, piece, _) = steps.of(operation, model.inventory) else {
       perform_next(top, edit model)
       continue

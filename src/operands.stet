@@ -1,0 +1,135 @@
+// Checks what an operation is about to use, so that it neither destroys damage nor spreads it.
+import file_details
+import io
+import ./audit
+import ./comparison { diagnose, is_past_cache, was_read_as }
+import ./contents { Piece, Recipe }
+import ./differences { Difference, Problem }
+import ./drive
+import ./inspection { Extent, check_unused, inspect, was_seen_intact }
+import ./inventory { Entry, Id, Inventory }
+import ./model { Operation }
+import ./page_cache { PageCache }
+import ./steps
+
+// A deletion or a copy reads every byte of its file, and a rewrite reads those that it will write
+// over. The tree was last synced after operation `synced`.
+pub fn check_operands(
+  top: io.Folder,
+  expected: Inventory,
+  operation: Operation,
+  synced: Id,
+) -> List<Difference> {
+  claim never uses files except [files.read, PageCache.evict]
+  claim if result.is_empty() and operation.action is :remove(id) | :copy_file(id, _) {
+    was_seen_intact(top, expected, id, :contents)
+  }
+
+  claim if result.is_empty() and operation.action is :rewrite(id, piece) {
+    was_piece_seen_intact(top, expected, id, piece)
+  }
+
+  // Only a file that was made after that sync may come from memory.
+  claim before io.File.read_exact(file, at, count) {
+    is_past_cache(file, at, at + count)
+      or operation.action is :remove(id) | :copy_file(id, _) | :rewrite(id, _) and id > synced
+  }
+
+  claim if result.is_empty()
+      and operation.action is :grow(id, _)
+        | :move(id, _)
+        | :add(Entry { kind: :hard_link(id), .. }) {
+    was_seen_intact(top, expected, id, :metadata)
+  }
+
+  operands: List<(Id, Extent)> = match operation.action {
+    :add(Entry { kind: :hard_link(file), folder, .. }) => [(file, :metadata), (folder, :metadata)]
+    :add(entry) => [(entry.folder, :metadata)]
+    :copy_file(source, entry) => [(source, all_of(source, synced)), (entry.folder, :metadata)]
+    :grow(file, _) => [(file, :metadata)]
+    :move(file, folder) => [(file, :metadata), (folder, :metadata)]
+    :rewrite(file, piece) => return check_piece(top, expected, file, piece, all_of(file, synced))
+    :remove(id) => [(id, all_of(id, synced))]
+  }
+
+  // A file's hard links are deleted before it is.
+  link_count: Int? = if operation.action is :remove(_) { 1 } else { none }
+  var found = List<Difference>()
+  for at, (id, extent) in operands {
+    invariant if found.is_empty() {
+      every (done, how) in operands[..at] { was_seen_intact(top, expected, done, how) }
+    }
+
+    if id != inventory.top { found.append(inspect(top, expected, id, extent, link_count)) }
+  }
+
+  if operation.action is :remove(id) and expected.entries[id].kind is :folder(_) {
+    found.append(audit.find_strays(top, expected, id, []))
+  }
+
+  if found.is_empty() and steps.of(operation, expected).new_path() is some(path) {
+    return check_unused(top, path)
+  }
+
+  found
+}
+
+// A file that's newer than the last sync needn't be on the drive yet, and putting it there would
+// cost a sync for each deletion. An older one has synced bytes, even if it has grown since.
+fn all_of(id: Id, synced: Id) -> Extent {
+  if id > synced { :cached_contents } else { :contents }
+}
+
+// Reads only the piece, unless something's wrong, and then the report covers the whole file.
+fn check_piece(
+  top: io.Folder,
+  expected: Inventory,
+  id: Id,
+  piece: Piece,
+  extent: Extent,
+) -> List<Difference> {
+  claim if result.is_empty() { was_piece_seen_intact(top, expected, id, piece) }
+
+  var found = inspect(top, expected, id, :metadata)
+  if found.is_empty() {
+    path = expected.path(id)
+    problem = compare_piece(top, path, expected.file(id).recipe, piece, extent) catch e {
+      :unreadable(e.reason)
+    }
+
+    found.push(Difference { path, problem: problem else return [] })
+  }
+
+  // A drive that answers rightly the second time has still given a wrong answer.
+  whole = inspect(top, expected, id, extent)
+  if whole.is_empty() { found } else { whole }
+}
+
+fn compare_piece(
+  top: io.Folder,
+  path: Str,
+  recipe: Recipe,
+  piece: Piece,
+  extent: Extent,
+) -> Problem? {
+  claim if succeeds and result is none {
+    was_read_as(top.name_of(path), recipe, piece.offset, piece.end())
+  }
+
+  found = file_details.metadata_in(top, path) else return :missing
+  opened = top.open(path)
+  if extent is :contents { drive.bypass_cache(opened, found, piece.offset, piece.end()) }
+  :wrong_bytes(try diagnose(opened, Recipe { ..recipe, size: piece.end() }, piece.offset))
+}
+
+// Whether a file has been seen with the right length, and the right bytes where this piece is.
+pub spec fn was_piece_seen_intact(
+  top: io.Folder,
+  expected: Inventory,
+  id: Id,
+  piece: Piece,
+) -> Bool {
+  was_seen_intact(top, expected, id, :metadata)
+    and expected.entries[id].kind is :file(file)
+    and was_read_as(top.name_of(expected.path(id)), file.recipe, piece.offset, piece.end())
+}
