@@ -1,6 +1,7 @@
 // Compares a file's bytes with its recipe.
 import file_details
 import io
+import unix { Metadata }
 import ./contents { Piece, Recipe, byte_at }
 import ./differences { WrongBytes }
 import ./drive
@@ -9,6 +10,20 @@ import ./units { ByteCount }
 
 // The bytes of a file from `start` up to `end`.
 pub data Part { start: ByteCount, end: Int }
+
+// Compares one part of an open file, whose metadata is `found`. Every check of bytes goes through
+// here. `unsynced` lets a sector hold what an unfinished batch would have rewritten it with.
+pub fn compare_part(
+  opened: io.File,
+  found: Metadata,
+  recipe: Recipe,
+  part: Part,
+  from_drive: Bool = true,
+  unsynced: read Unsynced? = none,
+) -> WrongBytes? {
+  if from_drive { drive.bypass_cache(opened, found, part.start, part.end) }
+  diagnose(opened, Recipe { ..recipe, size: part.end }, part.start, unsynced)
+}
 
 // Compares these parts of a file with its recipe, but lets a sector hold what an unfinished batch
 // would have rewritten it with. If one is wrong, the report covers the whole file. Bytes beyond the
@@ -24,17 +39,15 @@ pub fn compare_parts(
 
   found = try file_details.metadata_in(top, path)
   if found.kind is not :file { return none }
-  shared_part = Recipe { ..recipe, size: min(found.size, recipe.size) }
+  whole = Part { start: 0, end: min(found.size, recipe.size) }
   opened = top.open(path)
-  for part in parts {
-    end = min(part.end, shared_part.size)
-    if end <= part.start { continue }
-    drive.bypass_cache(opened, found, part.start, end)
-    wrong = diagnose(opened, Recipe { ..recipe, size: end }, part.start, unsynced) else continue
+  for wanted in parts {
+    part = Part { ..wanted, end: min(wanted.end, whole.end) }
+    if part.end <= part.start { continue }
+    wrong = compare_part(opened, found, recipe, part, unsynced: unsynced) else continue
 
     // A drive that answers rightly the second time has still given a wrong answer.
-    drive.bypass_cache(opened, found, 0, shared_part.size)
-    return diagnose(opened, shared_part, 0, unsynced) else wrong
+    return compare_part(opened, found, recipe, whole, unsynced: unsynced) else wrong
   }
 
   none
@@ -56,7 +69,7 @@ pub spec fn was_read_as(name: Str, recipe: Recipe, start: Int, end: Int) -> Bool
 }
 
 // Compares a file from `start` on, and works out what any wrong pieces hold instead.
-pub fn diagnose(
+fn diagnose(
   file: io.File,
   recipe: Recipe,
   start: ByteCount = 0,

@@ -4,10 +4,8 @@ import file_details
 import io
 import system { FileKind }
 import unix { Metadata }
-import ./comparison { diagnose, was_read_as }
-import ./contents { Recipe }
+import ./comparison { Part, compare_part, was_read_as }
 import ./differences { Difference, Problem }
-import ./drive
 import ./inventory { Id, Inventory, Kind }
 import ./sectors { Unsynced }
 
@@ -40,7 +38,7 @@ pub spec fn was_seen_intact(top: io.Folder, expected: Inventory, id: Id, extent:
 pub spec fn has_passed(top: io.Folder, expected: Inventory, id: Id, is_rewritten: Bool) -> Bool {
   if is_rewritten and expected.entries.get(id)?.kind is some(:file(file)) {
     was_seen_intact(top, expected, id, :metadata)
-      and any diagnose(opened, recipe, start, _) returned none {
+      and any comparison.diagnose(opened, recipe, start, _) returned none {
         opened.name == top.name_of(expected.path(id)) and recipe == file.recipe and start == 0
       }
   } else {
@@ -101,10 +99,10 @@ fn find_problems(
 
       if found.size != file.recipe.size { problems.push(:wrong_size(found.size, file.recipe.size)) }
       if extent is :metadata { return }
-      shared_part = Recipe { ..file.recipe, size: min(found.size, file.recipe.size) }
-      opened = top.open(path)
-      if extent is :contents { drive.bypass_cache(opened, found, 0, shared_part.size) }
-      if diagnose(opened, shared_part, 0, unsynced) is some(wrong) {
+      whole = Part { start: 0, end: min(found.size, file.recipe.size) }
+      from_drive = extent is :contents
+      if compare_part(top.open(path), found, file.recipe, whole, from_drive, unsynced)
+          is some(wrong) {
         problems.push(:wrong_bytes(wrong))
       }
     }

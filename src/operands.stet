@@ -2,10 +2,9 @@
 import file_details
 import io
 import ./audit
-import ./comparison { diagnose, is_past_cache, was_read_as }
+import ./comparison { Part, compare_part, is_past_cache, was_read_as }
 import ./contents { Piece, Recipe }
 import ./differences { Difference, Problem }
-import ./drive
 import ./inspection { Extent, check_unused, inspect, was_seen_intact }
 import ./inventory { Entry, Id, Inventory }
 import ./model { Operation }
@@ -117,9 +116,10 @@ fn compare_piece(
   }
 
   found = file_details.metadata_in(top, path) else return :missing
-  opened = top.open(path)
-  if extent is :contents { drive.bypass_cache(opened, found, piece.offset, piece.end()) }
-  :wrong_bytes(try diagnose(opened, Recipe { ..recipe, size: piece.end() }, piece.offset))
+  part = Part { start: piece.offset, end: piece.end() }
+  :wrong_bytes(
+    try compare_part(top.open(path), found, recipe, part, from_drive: extent is :contents)
+  )
 }
 
 // Whether a file has been seen with the right length, and the right bytes where this piece is.
