@@ -3,7 +3,7 @@ import file_details
 import io
 import unix { Metadata }
 import ./contents { Piece, Recipe, byte_at }
-import ./differences { WrongBytes }
+import ./differences { Difference, WrongBytes }
 import ./drive
 import ./sectors { Unsynced }
 import ./units { ByteCount }
@@ -25,32 +25,35 @@ pub fn compare_part(
   diagnose(opened, Recipe { ..recipe, size: part.end }, part.start, unsynced)
 }
 
-// Compares these parts of a file with its recipe, but lets a sector hold what an unfinished batch
-// would have rewritten it with. If one is wrong, the report covers the whole file. Bytes beyond the
-// recipe's end aren't read. If there's no file at this path, `inspect` says so.
-pub fn compare_parts(
+// Checks these parts of a file before an undo, and reads nothing beyond the recipe's end. If one is
+// wrong, the report covers all of the file's bytes. It says nothing of a file that's missing, or of
+// the wrong kind or length, since the unfinished batch may account for that.
+pub fn check_parts(
   top: io.Folder,
   path: Str,
   recipe: Recipe,
   parts: [Part],
   unsynced: read Unsynced?,
-) -> WrongBytes? {
+) -> List<Difference> {
   claim before io.File.read_exact(file, at, count) { is_past_cache(file, at, at + count) }
 
-  found = try file_details.metadata_in(top, path)
-  if found.kind is not :file { return none }
+  found = file_details.metadata_in(top, path) else return []
+  if found.kind is not :file { return [] }
   whole = Part { start: 0, end: min(found.size, recipe.size) }
   opened = top.open(path)
   for wanted in parts {
     part = Part { ..wanted, end: min(wanted.end, whole.end) }
     if part.end <= part.start { continue }
-    wrong = compare_part(opened, found, recipe, part, unsynced: unsynced) else continue
-
-    // A drive that answers rightly the second time has still given a wrong answer.
-    return compare_part(opened, found, recipe, whole, unsynced: unsynced) else wrong
+    in_part = compare_part(opened, found, recipe, part, unsynced: unsynced) else continue
+    in_whole = compare_part(opened, found, recipe, whole, unsynced: unsynced)
+    return differences.after_second_look(at_path(path, in_part), at_path(path, in_whole))
   }
 
-  none
+  []
+}
+
+fn at_path(path: Str, wrong: WrongBytes?) -> List<Difference> {
+  if wrong is some(bytes) { [Difference { path, problem: :wrong_bytes(bytes) }] } else { [] }
 }
 
 // Whether the cache was last bypassed for this file, at least from `start` up to `end`.

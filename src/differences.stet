@@ -31,6 +31,17 @@ pub data WrongBytes {
   stale: List<Piece> = [],
 }
 
+// What to report when a quick look has found something, and a fuller one has followed. A drive that
+// answers rightly the second time has still given a wrong answer.
+pub fn after_second_look(
+  take first: List<Difference>,
+  take second: List<Difference>,
+) -> List<Difference> {
+  claim if result.is_empty() { (old first).is_empty() and (old second).is_empty() }
+
+  if second.is_empty() { first } else { second }
+}
+
 fn Problem.describe(self) -> Text {
   match self {
     :missing => "is missing"

@@ -48,8 +48,12 @@ fn is_read_error(difference: Difference) -> Bool {
 }
 
 // The next operation's own check also covers bytes and link counts.
-fn prefer_own_report(top: io.Folder, model: Model, found: [Difference]) -> List<Difference> {
+fn prefer_own_report(
+  top: io.Folder,
+  model: Model,
+  take found: List<Difference>,
+) -> List<Difference> {
   operation = planner.next_operation(model)
   own = operands.check_operands(top, model.inventory, operation, model.operations)
-  if own.is_empty() { found } else { own }
+  differences.after_second_look(found, own)
 }

@@ -79,7 +79,8 @@ fn all_of(id: Id, synced: Id) -> Extent {
   if id > synced { :cached_contents } else { :contents }
 }
 
-// Reads only the piece, unless something's wrong, and then the report covers the whole file.
+// Reads only the piece, unless something's wrong, and then the report covers the whole file. Unlike
+// `comparison.check_parts`, it has no unfinished batch to allow for, so the kind and length count.
 fn check_piece(
   top: io.Folder,
   expected: Inventory,
@@ -99,9 +100,7 @@ fn check_piece(
     found.push(Difference { path, problem: problem else return [] })
   }
 
-  // A drive that answers rightly the second time has still given a wrong answer.
-  whole = inspect(top, expected, id, extent)
-  if whole.is_empty() { found } else { whole }
+  differences.after_second_look(found, inspect(top, expected, id, extent))
 }
 
 fn compare_piece(

@@ -6,7 +6,7 @@ import file_details
 import io
 import ./audit
 import ./comparison { Part }
-import ./differences { Difference, WrongBytes }
+import ./differences { Difference }
 import ./inspection
 import ./inventory { Entry, Id, Inventory, Kind }
 import ./model { Action, Model }
@@ -156,14 +156,12 @@ pub fn Batch.check_reach(self, top: io.Folder, before: Inventory) -> List<Differ
     + audit.find_strays_among(top, before, @reach)
   for id in @reach {
     path = before.path(id)
-    wrong = @compare_changed(top, before, id, path, :reach) catch e {
+    wrong = @check_changed(top, before, id, path, :reach) catch e {
       found.push_unique(Difference { path, problem: :unreadable(e.reason) })
       continue
     }
 
-    if wrong is some(bytes) {
-      found.push(Difference { path, problem: :wrong_bytes(bytes) })
-    }
+    found.append(wrong)
   }
 
   found.sort_by(difference => difference.path[..])
@@ -171,14 +169,14 @@ pub fn Batch.check_reach(self, top: io.Folder, before: Inventory) -> List<Differ
 }
 
 // Compares an older file, which is now at `path`, if an undo would write in it or cut it.
-fn Batch.compare_changed(
+fn Batch.check_changed(
   self,
   top: io.Folder,
   before: Inventory,
   id: Id,
   path: Str,
   scope: Scope,
-) -> WrongBytes? {
+) -> List<Difference> {
   var parts = List<Part>()
   if @rewritten.get(id) is some(unsynced) {
     for start, _ in unsynced.keys { parts.push(Part { start, end: start + unsynced.piece }) }
@@ -189,14 +187,20 @@ fn Batch.compare_changed(
     parts.push(Part { start, end: start + sample_size })
   }
 
-  if parts.is_empty() { return none }
-  if scope is :whole_tree { return @compare_whole(top, before, id, path) }
-  comparison.compare_parts(top, path, before.file(id).recipe, parts, @rewritten.get(id))
+  if parts.is_empty() { return [] }
+  if scope is :whole_tree { return @check_whole(top, before, id, path) }
+  comparison.check_parts(top, path, before.file(id).recipe, parts, @rewritten.get(id))
 }
 
-fn Batch.compare_whole(self, top: io.Folder, before: Inventory, id: Id, path: Str) -> WrongBytes? {
+fn Batch.check_whole(
+  self,
+  top: io.Folder,
+  before: Inventory,
+  id: Id,
+  path: Str,
+) -> List<Difference> {
   recipe = before.file(id).recipe
-  comparison.compare_parts(
+  comparison.check_parts(
     top,
     path,
     recipe,
@@ -221,15 +225,15 @@ pub fn Batch.remainder(
   if not @explains(top, difference) { return difference }
   path = difference.path
   id = names.subject_of(path) else panic("each of a batch's names has an id")
-  wrong = try match difference.problem {
-    :unexpected if @other_paths.has(path) => @compare_changed(top, before, id, path, scope)
+  wrong: List<Difference> = match difference.problem {
+    :unexpected if @other_paths.has(path) => @check_changed(top, before, id, path, scope)
     // The undo removes this link, and there's no file left to show that it's wear's own.
     :not_linked_to(home) if @touched.has(path) and not @is_anywhere(top, home) =>
-      @compare_whole(top, before, id, path)
-    else => none
+      @check_whole(top, before, id, path)
+    else => []
   }
 
-  Difference { path, problem: :wrong_bytes(wrong) }
+  try wrong.first()
 }
 
 // Whether a file that the batch touches is at home, or anywhere that it may have been moved.
