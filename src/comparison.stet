@@ -172,15 +172,7 @@ fn compare_contents(
         nothing_more_is_wrong(bytes, recipe, start, offset, offset + found.size)
       }
     } else {
-      for at, byte in found {
-        invariant every bytes: List<u8> {
-          if unsynced is none and io.holds(file.name, bytes) {
-            is_true_report(wrong, bytes, recipe, start, offset + at)
-          }
-        }
-
-        if byte != expected[at] { note_wrong_byte(edit wrong, offset + at, byte, expected[at]) }
-      }
+      note_wrong_bytes(edit wrong, offset, found, expected)
     }
 
     offset += expected.size
@@ -199,11 +191,42 @@ pub fn compare_sector(
   var wrong: WrongBytes? = none, expected = List<u8>()
   Recipe { ..recipe, size: offset + found.size }.read_chunk(offset, edit expected)
   unsynced.allow_for(offset, found, edit expected)
-  for at, byte in found {
-    if byte != expected[at] { note_wrong_byte(edit wrong, offset + at, byte, expected[at]) }
+  note_wrong_bytes(edit wrong, offset, found, expected)
+  wrong
+}
+
+// Adds to a report the wrong bytes among those that were read at `offset`.
+fn note_wrong_bytes(edit wrong: WrongBytes?, offset: Int, found: [u8], expected: [u8]) {
+  // A report that was true up to these bytes is then true up to their end.
+  claim every bytes: List<u8>, recipe: Recipe, start: Int {
+    if is_true_report(old wrong, bytes, recipe, start, offset)
+        and 0 <= start <= offset
+        and is_chunk_of(bytes, recipe, offset, found, expected) {
+      is_true_report(wrong, bytes, recipe, start, offset + found.size)
+    }
   }
 
-  wrong
+  for at, byte in found {
+    invariant every bytes: List<u8>, recipe: Recipe, start: Int {
+      if is_true_report(old wrong, bytes, recipe, start, offset)
+          and 0 <= start <= offset
+          and is_chunk_of(bytes, recipe, offset, found, expected) {
+        is_true_report(wrong, bytes, recipe, start, offset + at)
+      }
+    }
+
+    if byte != expected[at] { note_wrong_byte(edit wrong, offset + at, byte, expected[at]) }
+  }
+}
+
+// Whether `found` is what the file has at `offset`, and `expected` is what its recipe has there.
+spec fn is_chunk_of(bytes: [u8], recipe: Recipe, offset: Int, found: [u8], expected: [u8]) -> Bool {
+  0 <= offset
+    and offset + found.size <= recipe.size
+    and found.size == expected.size
+    and every at in 0..found.size {
+      bytes.get(offset + at) == found[at] and expected[at] == byte_at(recipe, offset + at)
+    }
 }
 
 fn note_wrong_byte(edit wrong: WrongBytes?, offset: Int, found: u8, expected: u8) {
