@@ -158,17 +158,8 @@ pub fn find_strays(
     was_seen_without_strays(expected, folder)
   }
 
-  path = expected.path(folder)
-  listed = top.list_names(path) catch e {
-    // If there's no folder there, `inspect` says so.
-    if e.reason is :missing | :not_folder | :link and folder != inventory.top { return [] }
-    return [Difference { path, problem: :unreadable(e.reason) }]
-  }
-
   known = Set.of(children.map(id => expected.entries[id].name(id)))
-  listed
-    .filter(name => not known.has(name))
-    .map(name => Difference { path: names.join(path, name), problem: :unexpected })
+  find_unknown_names(top, expected.path(folder), known)
 }
 
 // Finds the strays at the top of the tree, and in those of these entries that are folders.
@@ -187,10 +178,17 @@ pub fn find_strays_among(top: io.Folder, expected: Inventory, ids: Set<Id>) -> L
 pub fn check_unknown_folder(top: io.Folder, path: Str) -> List<Difference> {
   claim never uses files except [files.read]
 
+  find_unknown_names(top, path, known: Set())
+}
+
+fn find_unknown_names(top: io.Folder, path: Str, known: Set<Text>) -> List<Difference> {
   listed = top.list_names(path) catch e {
-    if e.reason is :missing | :not_folder | :link { return [] }
+    // If there's no folder there, `inspect` says so. Nothing inspects the top, whose path is empty.
+    if e.reason is :missing | :not_folder | :link and not path.is_empty() { return [] }
     return [Difference { path, problem: :unreadable(e.reason) }]
   }
 
-  listed.map(name => Difference { path: names.join(path, name), problem: :unexpected })
+  listed
+    .filter(name => not known.has(name))
+    .map(name => Difference { path: names.join(path, name), problem: :unexpected })
 }
