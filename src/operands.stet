@@ -7,9 +7,20 @@ import ./contents { Piece, Recipe }
 import ./differences { Difference, Problem }
 import ./inspection { Extent, check_unused, inspect, was_seen_intact }
 import ./inventory { Entry, Id, Inventory }
-import ./model { Operation }
+import ./model { Action, Operation }
 import ./page_cache { PageCache }
 import ./steps
+
+// The entries that an operation uses, which may include the top of the tree. They're checked just
+// before it, and they make up the reach of a batch.
+pub fn entries_used(action: Action) -> List<Id> {
+  match action {
+    :add(Entry { kind: :hard_link(file), folder, .. }) | :move(file, folder) => [file, folder]
+    :add(entry) => [entry.folder]
+    :copy_file(source, entry) => [source, entry.folder]
+    :grow(id, _) | :rewrite(id, _) | :remove(id) => [id]
+  }
+}
 
 // A deletion or a copy reads every byte of its file, and a rewrite reads those that it will write
 // over. The tree was last synced after operation `synced`.
@@ -41,25 +52,27 @@ pub fn check_operands(
     was_seen_intact(top, expected, id, :metadata)
   }
 
-  operands: List<(Id, Extent)> = match operation.action {
-    :add(Entry { kind: :hard_link(file), folder, .. }) => [(file, :metadata), (folder, :metadata)]
-    :add(entry) => [(entry.folder, :metadata)]
-    :copy_file(source, entry) => [(source, all_of(source, synced)), (entry.folder, :metadata)]
-    :grow(file, _) => [(file, :metadata)]
-    :move(file, folder) => [(file, :metadata), (folder, :metadata)]
-    :rewrite(file, piece) => return check_piece(top, expected, file, piece, all_of(file, synced))
-    :remove(id) => [(id, all_of(id, synced))]
+  claim if result.is_empty() {
+    every id in entries_used(operation.action) { was_seen_intact(top, expected, id, :metadata) }
+  }
+
+  if operation.action is :rewrite(file, piece) {
+    return check_piece(top, expected, file, piece, all_of(file, synced))
   }
 
   // A file's hard links are deleted before it is.
   link_count: Int? = if operation.action is :remove(_) { 1 } else { none }
+  used = entries_used(operation.action)
   var found = List<Difference>()
-  for at, (id, extent) in operands {
+  for at, id in used {
     invariant if found.is_empty() {
-      every (done, how) in operands[..at] { was_seen_intact(top, expected, done, how) }
+      every done in used[..at] {
+        was_seen_intact(top, expected, done, extent_for(operation.action, done, synced))
+      }
     }
 
-    if id != inventory.top { found.append(inspect(top, expected, id, extent, link_count)) }
+    if id == inventory.top { continue }
+    found.append(inspect(top, expected, id, extent_for(operation.action, id, synced), link_count))
   }
 
   if operation.action is :remove(id) and expected.entries[id].kind is :folder(_) {
@@ -71,6 +84,15 @@ pub fn check_operands(
   }
 
   found
+}
+
+// How much to check of one of the entries that an operation uses, unless that's a rewrite.
+fn extent_for(action: Action, id: Id, synced: Id) -> Extent {
+  if action is :remove(read_id) | :copy_file(read_id, _) and read_id == id {
+    all_of(id, synced)
+  } else {
+    :metadata
+  }
 }
 
 // A file that's newer than the last sync needn't be on the drive yet, and putting it there would

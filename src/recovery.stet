@@ -8,9 +8,10 @@ import ./audit
 import ./comparison { Part }
 import ./differences { Difference }
 import ./inspection
-import ./inventory { Entry, Id, Inventory, Kind }
+import ./inventory { Id, Inventory, Kind }
 import ./model { Action, Model }
 import ./names
+import ./operands
 import ./page_cache { PageCache }
 import ./planner
 import ./sectors { Unsynced }
@@ -46,7 +47,7 @@ pub fn Batch.planned(done: Model, edit model: Model, begun: Id) -> Batch {
   var batch = Batch {}
   while model.operations < begun {
     operation = planner.next_operation(model)
-    for id in entries_used(operation.action) { batch.note_reach(done.inventory, id) }
+    for id in operands.entries_used(operation.action) { batch.note_reach(done.inventory, id) }
     if operation.action is :rewrite(id, piece) {
       if id <= done.operations {
         batch.rewritten.get_or_insert(id, Unsynced(piece.size)).add(piece)
@@ -74,15 +75,6 @@ pub fn Batch.planned(done: Model, edit model: Model, begun: Id) -> Batch {
   }
 
   batch
-}
-
-fn entries_used(action: Action) -> List<Id> {
-  match action {
-    :add(Entry { kind: :hard_link(file), folder, .. }) | :move(file, folder) => [file, folder]
-    :add(entry) => [entry.folder]
-    :copy_file(source, entry) => [source, entry.folder]
-    :grow(id, _) | :rewrite(id, _) | :remove(id) => [id]
-  }
 }
 
 fn Batch.note_reach(edit self, before: Inventory, id: Id) {
