@@ -25,14 +25,14 @@ pub fn Lookahead.clear(edit self, top: io.Folder, model: Model, last: Id) -> Cle
   claim if result is :blocked(found) { not found.is_empty() }
   claim if result is :up_to(end) {
     model.operations < end <= last
-      and (last Batch.planned(_, _, end) returned _)
+      and (last Batch.plan_by_advancing(_, _, end) returned _)
       and (last Batch.check_unbegun returned [])
   }
 
   var end = last
   loop {
     if @ahead.operations != model.operations { @ahead = copy model }
-    found = Batch.planned(model, edit @ahead, end).check_unbegun(top, model.inventory)
+    found = Batch.plan_by_advancing(model, edit @ahead, end).check_unbegun(top, model.inventory)
     if found.is_empty() { return :up_to(end) }
 
     // A read error might not happen again, and would then go unreported.

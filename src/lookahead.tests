@@ -56,7 +56,7 @@ test "an undo of a batch that was cleared leaves earlier damage as it was" (
   match lookahead.clear(top, model, model.operations + length) {
     :up_to(end) => {
       expect model.operations < end <= model.operations + length
-      _ = Batch(model, end).undo(top, model.inventory)
+      _ = Batch.plan_in_copy(model, end).undo(top, model.inventory)
     }
     :blocked(found) => expect not found.is_empty() and not damage.is_empty()
   }

@@ -28,8 +28,10 @@ data Touched {
 
 pub type Batch {
   touched: Map<Text, Touched> = Map(),  // by the entry's path before the batch
-  subjects: Map<Id, Kind> = Map(),  // as they last were, so each file is at its longest
-  other_paths: Set<Text> = Set(),  // of all that's touched
+  subjects: Map<Id, Kind> = Map(),      // as they last were, so each file is at its longest
+  // Every Touched's `other_paths`, in one set. An undo goes from a file to its paths, but a check
+  // starts from a stray path, and can't search all the files for each one.
+  all_other_paths: Set<Text> = Set(),
   new_paths: Set<Text> = Set(),  // of new files and links, and of drafts that undoing makes
   pub readonly new_folders: Set<Text> = Set(),  // parents first
   pub readonly rewritten: Map<Id, Unsynced> = Map(),  // of the files from before the batch
@@ -37,29 +39,29 @@ pub type Batch {
 }
 
 // Works out what the operations after the model's, up to `begun`, would do.
-pub fn Batch.new(done: Model, begun: Id) -> Batch {
-  var model = copy done
-  Batch.planned(done, edit model, begun)
+pub fn Batch.plan_in_copy(done: Model, begun: Id) -> Batch {
+  var ahead = copy done
+  Batch.plan_by_advancing(done, edit ahead, begun)
 }
 
-// The same, where `model` starts as a copy of `done`, and takes those operations.
-pub fn Batch.planned(done: Model, edit model: Model, begun: Id) -> Batch {
+// The same, with no copy made. `ahead` starts out equal to `done`, and takes those operations.
+pub fn Batch.plan_by_advancing(done: Model, edit ahead: Model, begun: Id) -> Batch {
   var batch = Batch {}
-  while model.operations < begun {
-    operation = planner.next_operation(model)
+  while ahead.operations < begun {
+    operation = planner.next_operation(ahead)
     for id in operands.entries_used(operation.action) { batch.note_reach(done.inventory, id) }
     if operation.action is :rewrite(id, piece) {
       if id <= done.operations {
         batch.rewritten.get_or_insert(id, Unsynced(piece.size)).add(piece)
       }
 
-      model.apply(operation)
+      ahead.apply(operation)
       continue  // It changes no name, length or link count, so it mustn't explain one that's wrong.
     }
 
-    new_path = steps.of(operation, model.inventory).new_path()
-    subjects = steps.subjects(operation, model.inventory)
-    batch.note_kinds(subjects, model.inventory)
+    new_path = steps.of(operation, ahead.inventory).new_path()
+    subjects = steps.subjects(operation, ahead.inventory)
+    batch.note_kinds(subjects, ahead.inventory)
     match operation.action {
       :grow(id, _) | :move(id, _) | :remove(id) if id <= done.operations => {
         batch.note_change(done.inventory, id, operation.action, new_path)
@@ -70,8 +72,8 @@ pub fn Batch.planned(done: Model, edit model: Model, begun: Id) -> Batch {
       else => if new_path is some(path) { batch.new_paths.add(path) }
     }
 
-    model.apply(operation)
-    batch.note_kinds(subjects, model.inventory)
+    ahead.apply(operation)
+    batch.note_kinds(subjects, ahead.inventory)
   }
 
   batch
@@ -102,7 +104,7 @@ fn Batch.note_change(edit self, before: Inventory, id: Id, action: Action, new_p
   if action is :remove(_) { touched.is_deleted = true }
   if new_path is some(moved_to) {
     for path in [moved_to, waiting_path(home)] {
-      if path != home and @other_paths.add(path) { touched.other_paths.push(path) }
+      if path != home and @all_other_paths.add(path) { touched.other_paths.push(path) }
     }
   }
 }
@@ -119,7 +121,7 @@ spec fn Batch.has_path(self, path: Str) -> Bool {
   @touched.has(path)
     or @new_paths.has(path)
     or @new_folders.has(path)
-    or @other_paths.has(path)
+    or @all_other_paths.has(path)
     or any _, touched in @touched {
       any other in touched.other_paths { other == path }
     }
@@ -127,7 +129,7 @@ spec fn Batch.has_path(self, path: Str) -> Bool {
 
 // Looks at what the batch would use, and at each name that it or its undo would give.
 pub fn Batch.check_unbegun(self, top: io.Folder, before: Inventory) -> List<Difference> {
-  unused = @new_folders.keys() + @new_paths.keys() + @other_paths.keys()
+  unused = @new_folders.keys() + @new_paths.keys() + @all_other_paths.keys()
   inspection.check_entries(top, before, @reach.keys())
     + unused.flat_map(path => inspection.check_unused(top, path))
 }
@@ -201,10 +203,10 @@ fn Batch.check_whole(
   )
 }
 
-// What's left of a difference from the tree as it was before, once the batch is allowed for. If it
-// shows an older file that's away from its own name, and that an undo would change, that's
-// compared.
-pub fn Batch.remainder(
+// Looks at the disk to see whether the batch accounts for a difference from the tree as it was
+// before, and returns any damage. If the difference shows an older file that's away from its own
+// name, and that an undo would change, this reads that file.
+pub fn Batch.investigate(
   self,
   top: io.Folder,
   before: Inventory,
@@ -218,7 +220,7 @@ pub fn Batch.remainder(
   path = difference.path
   id = names.subject_of(path) else panic("each of a batch's names has an id")
   wrong: List<Difference> = match difference.problem {
-    :unexpected if @other_paths.has(path) => @check_changed(top, before, id, path, scope)
+    :unexpected if @all_other_paths.has(path) => @check_changed(top, before, id, path, scope)
     // The undo removes this link, and there's no file left to show that it's wear's own.
     :not_linked_to(home) if @touched.has(path) and not @is_anywhere(top, home) =>
       @check_whole(top, before, id, path)
@@ -254,7 +256,7 @@ fn Batch.explains(self, top: io.Folder, difference: Difference) -> Bool {
 
   path = difference.path
   match difference.problem {
-    :unexpected => (@new_paths.has(path) or @new_folders.has(path) or @other_paths.has(path))
+    :unexpected => (@new_paths.has(path) or @new_folders.has(path) or @all_other_paths.has(path))
       and @could_have_left(top, path)
     :missing => {
       touched = @touched.get(path) else return false

@@ -27,7 +27,7 @@ fn cut_short(seed: u64, age: Age, begun: Count) -> CutShort {
   top.sync_tree()
   done = copy model
   advance_within_allowance(top, edit model, begun)
-  CutShort { batch: Batch(done, age + 60), done }
+  CutShort { batch: Batch.plan_in_copy(done, age + 60), done }
 }
 
 fn advance_within_allowance(top: io.Folder, edit model: Model, count: Int) {
@@ -68,7 +68,7 @@ fn CutShort.unexplained_in(self, scope: Scope) -> List<Difference> {
   in_new_folders =
     @batch.new_folders.keys().flat_map(path => audit.check_unknown_folder(open_top(), path))
   (in_scope + in_new_folders).filter_map(
-    found => @batch.remainder(open_top(), @done.inventory, found, scope)
+    found => @batch.investigate(open_top(), @done.inventory, found, scope)
   )
 }
 
@@ -95,7 +95,7 @@ test "a file is put back in a folder that's younger than it" {
   top = open_top()
   var model = old_model_of(42, profile_text)
   advance(top, edit model, 2700)
-  scene = CutShort { done: copy model, batch: Batch(model, 3000) }
+  scene = CutShort { done: copy model, batch: Batch.plan_in_copy(model, 3000) }
   advance(top, edit model, 300)
   expect scene.done.inventory.entries[150].folder == 313 and not model.inventory.entries.has(313)
 
@@ -112,7 +112,7 @@ test "every batch of a run that keeps moving its files can be undone" (
   moving = small_profile().replace(`"links"`, activity)
   var model = model_of(seed, each(moving, with_rewrites(moving)))
   for count in begun {
-    scene = CutShort { done: copy model, batch: Batch(model, model.operations + 60) }
+    scene = CutShort { done: copy model, batch: Batch.plan_in_copy(model, model.operations + 60) }
     advance(top, edit model, count)
     expect scene.unexplained() == []
     scene.undo()
@@ -287,7 +287,7 @@ fn rewritten_in_batch(seed: u64, age: Age) -> (CutShort, List<BusyFile>) {
   top = open_top()
   var model = model_of(seed, busy_profile), versions = Map<Id, List<List<u8>>>()
   advance(top, edit model, age)
-  scene = CutShort { done: copy model, batch: Batch(model, age + 30) }
+  scene = CutShort { done: copy model, batch: Batch.plan_in_copy(model, age + 30) }
   for _ in 0..30 {
     if planner.next_operation(model).action is :rewrite(id, _) and id <= age {
       (path, size) = (model.inventory.path(id), scene.done.inventory.file(id).recipe.size)
@@ -385,7 +385,7 @@ test "an undo that has checked only its reach neither fails on damage elsewhere 
   top = open_top()
   var model = model_of(seed, each(small_profile(), with_rewrites(small_profile())))
   advance(top, edit model, age + 1)
-  scene = CutShort { done: copy model, batch: Batch(model, model.operations + length) }
+  scene = CutShort { done: copy model, batch: Batch.plan_in_copy(model, model.operations + length) }
   advance(top, edit model, min(begun, length))
   entries = top.walk(_ => true)
   harm = each(
@@ -451,7 +451,7 @@ test "a check of the reach reads 4K at most of each file that the batch grew, an
   top = open_top()
   var model = model_of(seed, small_profile())
   advance(top, edit model, age)
-  scene = CutShort { done: copy model, batch: Batch(model, age + 60) }
+  scene = CutShort { done: copy model, batch: Batch.plan_in_copy(model, age + 60) }
   advance(top, edit model, begun)
   expect scene.unexplained_in(:reach) == []
 

@@ -172,7 +172,10 @@ pub fn check(top: io.Folder, saved: State) -> Outcome {
   claim if fails { io.write_stdout failed _ }
 
   if not saved.has_unfinished_batch() { return check_settled(top, saved.model, saved.begun) }
-  if check_around(top, saved, Batch(saved.model, saved.begun)) is :damaged { return :damaged }
+  if check_around(top, saved, Batch.plan_in_copy(saved.model, saved.begun)) is :damaged {
+    return :damaged
+  }
+
   io.write_stdout(
     "no damage found, but operations {saved.model.operations + 1} to {saved.begun} were cut short, "
       + "and what they touched can't all be checked until the next run\n"
@@ -195,7 +198,7 @@ pub fn repeat_report(saved: State) {
 
 // Prints any differences that aren't in that report.
 pub fn report_other_damage(top: io.Folder, saved: State) {
-  _ = check_around(top, saved, Batch(saved.model, saved.begun))
+  _ = check_around(top, saved, Batch.plan_in_copy(saved.model, saved.begun))
 }
 
 // `begun` is ahead of the model if a batch has just been undone.
@@ -220,12 +223,12 @@ fn check_around(top: io.Folder, saved: State, batch: Batch, scope: Scope = :whol
         inventory == saved.model.inventory
           and rewritten == batch.rewritten
           and every difference in found {
-            Batch.remainder(_, _, inventory, difference) returned none
+            Batch.investigate(_, _, inventory, difference) returned none
           }
       }
       :reach => any Batch.check_reach(_, _, inventory) returned found {
         inventory == saved.model.inventory and every difference in found {
-          Batch.remainder(_, _, inventory, difference) returned none
+          Batch.investigate(_, _, inventory, difference) returned none
         }
       }
     }
@@ -242,17 +245,17 @@ fn check_around(top: io.Folder, saved: State, batch: Batch, scope: Scope = :whol
   for at, difference in found {
     invariant if unexplained.is_empty() and not saved.has_unsynced_damage() {
       every seen in found[..at] {
-        Batch.remainder(_, _, saved.model.inventory, seen) returned none
+        Batch.investigate(_, _, saved.model.inventory, seen) returned none
       }
     }
 
     if saved.damage.has(difference.finding()) { continue }
-    remainder = batch.remainder(top, saved.model.inventory, difference, scope) catch e {
+    left = batch.investigate(top, saved.model.inventory, difference, scope) catch e {
       unexplained.push(Difference { ..difference, problem: :unreadable(e.reason) })
       continue
     }
 
-    if remainder is some(left) and not saved.damage.has(left.finding()) { unexplained.push(left) }
+    if left is some(damage) and not saved.damage.has(damage.finding()) { unexplained.push(damage) }
   }
 
   report(saved.model, unexplained, saved.begun)
@@ -268,7 +271,7 @@ fn report(model: Model, found: [Difference], begun: Id) -> Outcome {
 fn recover(held: Held, top: io.Folder, saved: State, scope: Scope) -> Outcome {
   proved require not saved.has_unsynced_damage()
   claim before Batch.undo(_, _, _, _) { check_around(scope: scope) returned :intact }
-  claim before Batch.undo(_, _, _, _) { Batch.new(_, saved.begun) returned _ }
+  claim before Batch.undo(_, _, _, _) { Batch.plan_in_copy(_, saved.begun) returned _ }
 
   // The batch stays on record until it has been undone, so an undo that's cut short is repeated.
   claim before state.save_progress(_, progress) {
@@ -280,7 +283,7 @@ fn recover(held: Held, top: io.Folder, saved: State, scope: Scope) -> Outcome {
   claim if succeeds and result is not :damaged { Batch.undo returned _ }
 
   done = saved.model.operations
-  batch = Batch(saved.model, saved.begun)
+  batch = Batch.plan_in_copy(saved.model, saved.begun)
   if check_around(top, saved, batch, scope) is not :intact { return :damaged }
 
   // No later run could count these files, so they're told of before the save has a chance to fail.
