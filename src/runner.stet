@@ -288,18 +288,20 @@ fn recover(held: Held, top: io.Folder, saved: State, scope: Scope) -> Outcome {
 
   // No later run could count these files, so they're told of before the save has a chance to fail.
   undone = batch.undo(top, saved.model.inventory, scope)
-  rewritten = undone.files_written_again
-  io.write_stdout("undid operations {done + 1} to {saved.begun}, which were cut short\n")
-  if rewritten > 0 {
-    files = if rewritten == 1 { "file" } else { "files" }
-    io.write_stdout(
-      "wrote {rewritten} missing {files} again, which that batch deleted or the drive lost\n"
-    )
-  }
-
+  announce_undo(saved, undone.files_written_again)
   if report(saved.model, undone.found, saved.begun) is :damaged { return :damaged }
   state.save_progress(held, Progress { done, begun: done })
   :intact
+}
+
+fn announce_undo(saved: State, files_written_again: Size) {
+  first = saved.model.operations + 1
+  io.write_stdout("undid operations {first} to {saved.begun}, which were cut short\n")
+  if files_written_again == 0 { return }
+  files = if files_written_again == 1 { "file" } else { "files" }
+  io.write_stdout(
+    "wrote {files_written_again} missing {files} again, which that batch deleted or the drive lost\n"
+  )
 }
 
 // Says on the disk how far the batch may go before it starts, and counts it as done only once the

@@ -8,6 +8,7 @@ import ./contents { Recipe, byte_at }
 import ./differences { Problem }
 import ./drive
 import ./inventory { File }
+import ./recovery { Scope }
 import ./sectors { Unsynced, sector_size }
 import ./steps { Step }
 import ./units { ByteCount, Seconds }
@@ -67,14 +68,15 @@ pub fn cut_back(tree: io.Folder, path: Str, file: File) {
 
 // Takes back an unfinished batch's rewrites since the file was like this. A sector that holds
 // anything else is left as it is. Returns the first such fault, or a failed read, since a later
-// check might not meet it again. Unless the whole file has just been read, each piece is fetched
-// first, or Linux would take the small reads as a sign to read far past it.
+// check might not meet it again. A check of the whole tree has just read all of the file. After a
+// narrower one, each piece is fetched first, or Linux would take the small reads as a sign to read
+// far past it.
 pub fn restore_sectors(
   tree: io.Folder,
   path: Str,
   file: File,
   unsynced: Unsynced,
-  was_read_whole: Bool,
+  scope: Scope,
 ) -> Problem? {
   // It writes only the file's old bytes, over a sector that it has just read as a rewrite's.
   claim before io.File.write_at(_, offset, chunk) {
@@ -91,7 +93,7 @@ pub fn restore_sectors(
   var problem: Problem? = none
   for start, _ in unsynced.keys {
     piece_end = min(start + unsynced.piece, file.recipe.size)
-    if not was_read_whole and file_details.metadata_in(tree, path) is some(found) {
+    if scope is :reach and file_details.metadata_in(tree, path) is some(found) {
       drive.bypass_cache(opened, found, start, min(piece_end, found.size)) catch e {
         return :unreadable(e.reason)
       }

@@ -8,7 +8,8 @@ pub fn Batch.check_unbegun(self, top: io.Folder, before: Inventory) -> List<Diff
     + unused.flat_map(path => inspection.check_unused(top, path))
 }
 
-// How much is checked before an undo.
+// How much is checked before an undo. A batch's reach is just what its undo would change or rely
+// on.
 pub type Scope = whole_tree | reach
 
 // This much of a file is enough to tell that it's someone else's.

@@ -5,8 +5,8 @@ part of recovery
 pub data Undone { files_written_again: Size, found: List<Difference> }
 
 // Puts the tree back as it was before the batch, durably. It frees all that it can before it makes
-// anything, so the allowance holds throughout.
-pub fn Batch.undo(self, top: io.Folder, before: Inventory, checked: Scope = :whole_tree) -> Undone {
+// anything, so the allowance holds throughout. `scope` is that of the check that came first.
+pub fn Batch.undo(self, top: io.Folder, before: Inventory, scope: Scope = :whole_tree) -> Undone {
   claim if succeeds { result.files_written_again == publish_draft.calls.size }
   claim before Batch.put_back(_, _, _) { Batch.take_away returned _ }
   claim if succeeds {
@@ -32,13 +32,7 @@ pub fn Batch.undo(self, top: io.Folder, before: Inventory, checked: Scope = :who
   for id, unsynced in @rewritten {
     home = before.path(id)
     if not exists(top, home) { continue }
-    problem = tree.restore_sectors(
-      top,
-      home,
-      before.file(id),
-      unsynced,
-      was_read_whole: checked is :whole_tree,
-    ) else continue
+    problem = tree.restore_sectors(top, home, before.file(id), unsynced, scope) else continue
     found.push(Difference { path: home, problem })
   }
 
