@@ -1,5 +1,4 @@
 // Walks the real tree, to inspect each entry of the inventory and find the names that it lacks.
-import file_details
 import io
 import ./comparison { is_past_cache }
 import ./differences { Difference }
@@ -113,25 +112,6 @@ fn check_folder(
   }
 
   found
-}
-
-// Whether there should be names at the top, and none of them is there, as in an empty mount point.
-pub fn lacks_all_top_names(top: io.Folder, expected: Inventory) -> Bool fails Difference {
-  claim never uses files except [files.read]
-
-  var has_names = false
-  for id, entry in expected.entries {
-    if entry.folder != inventory.top { continue }
-    path = entry.name(id)
-    found = file_details.metadata_in(top, path) catch e {
-      fail Difference { path, problem: :unreadable(e.reason) }
-    }
-
-    if found is not none { return false }
-    has_names = true
-  }
-
-  has_names
 }
 
 // Whether a folder has been listed, and had only the names that it should. If it wasn't there at

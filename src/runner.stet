@@ -5,6 +5,7 @@ import unix { SignalKind }
 import ./audit
 import ./course { is_on_course, keeps_course }
 import ./differences { Difference, findings }
+import ./first_check { Standing }
 import ./history
 import ./inspection
 import ./inventory { Id }
@@ -98,52 +99,74 @@ pub fn run(held: Held, top: io.Folder, take saved: State, schedule: Schedule) ->
 
   // The last run may have been killed before its save of this was durable.
   state.save_progress(held, Progress { done: saved.model.operations, begun: saved.begun })
-  may_skip = schedule.skips_first_check
-    and not (audit.lacks_all_top_names(top, saved.model.inventory) catch unreadable {
-      return report(saved.model, [unreadable], saved.begun)
-    })
+  opening = first_check.choose(
+    top, saved.model.inventory, schedule.skips_first_check,
+  ) catch unreadable {
+    return report(saved.model, [unreadable], saved.begun)
+  }
 
-  scope: Scope = if may_skip { :reach } else { :whole_tree }
-  if saved.has_unfinished_batch() and recover(held, top, saved, scope) is :damaged {
+  if saved.has_unfinished_batch() and recover(held, top, saved, opening.undo_scope) is :damaged {
     return :damaged
   }
 
   // With no work to do, the first check is also the last.
-  has_work = schedule.has_work(saved.model)
-  is_skipping = may_skip and has_work
-  is_quiet = schedule.skips_first_check and has_work
-  if not is_skipping and check_settled(top, saved.model, saved.begun, is_quiet) is :damaged {
-    return :damaged
+  if not schedule.has_work(saved.model) { return check_and_announce(top, saved.model, saved.begun) }
+  verdict = match opening {
+    :announced => check_and_announce(top, saved.model, saved.begun)
+    :unannounced => check_settled(top, saved.model, saved.begun)
+    :skipped => {
+      standing = Standing.unchecked(Lookahead(saved.model), saved.begun)
+      return run_batches(held, top, take saved.model, schedule, standing)
+    }
   }
 
-  // Until a check passes, a batch that was undone may have had a part in any damage.
-  var undone: Id = if is_skipping { saved.begun } else { 0 }
-  var model = take saved.model
-  var lookahead: Lookahead? = if is_skipping { Lookahead(model) } else { none }
-  while schedule.has_work(model) {
-    invariant schedule.has_work(model) or is_freshly_checked()
-    invariant check_settled returned :intact
-      or lookahead is not none and undone >= (old saved).begun
+  if verdict is :damaged { return :damaged }
+  run_batches(held, top, take saved.model, schedule, :checked)
+}
 
-    var last = schedule.batch_end(model.operations)
-    if edit lookahead is some(scout) {
-      match scout.clear(top, model, last) {
-        :up_to(end) => last = end
-        :blocked(found) => return report(model, found, max(model.operations, undone))
-      }
+// Carries on to the goal, with a whole check there and at each multiple of `check_every`.
+fn run_batches(
+  held: Held,
+  top: io.Folder,
+  take model: Model,
+  schedule: Schedule,
+  take standing: Standing,
+) -> Outcome {
+  // These are the loop's share of the claims on `run`.
+  claim before run_batch(_, _, _, _, end, _, _) {
+    old standing is :checked
+      or check_settled returned :intact
+      or last Lookahead.clear returned :up_to(cleared) and cleared == end
+  }
+
+  claim before history.of(_, last, _) {
+    check_settled returned :intact
+      or if old standing is :unchecked(_, begun_before) { last >= begun_before }
+  }
+
+  claim if succeeds and result is :intact and schedule.has_work(old model) { is_freshly_checked() }
+
+  while schedule.has_work(model) {
+    invariant if schedule.has_work(old model) { schedule.has_work(model) or is_freshly_checked() }
+    invariant check_settled returned :intact
+      or if old standing is :unchecked(_, was) { standing is :unchecked(_, now) and now == was }
+
+    last = match standing.clear(top, model, schedule.batch_end(model.operations)) {
+      :up_to(end) => end
+      :blocked(found) => return report(model, found, standing.history_end(model))
     }
 
     // Between batches there's nothing to finish, so a signal can end the program as usual.
     outcome = sockets.receive_signals([:int, :term, :hup], signals => {
-      run_batch(held, top, edit model, schedule, last, undone, signals)
+      run_batch(held, top, edit model, schedule, last, standing, signals)
     })
 
     if outcome is :stopped(_) { io.write_stdout("stopped at {status.summary(model)}\n") }
     if outcome is not :intact { return outcome }
     if model.operations % schedule.check_every == 0 or not schedule.has_work(model) {
       state.save_model(held, model)
-      if check_settled(top, model, max(model.operations, undone)) is :damaged { return :damaged }
-      (undone, lookahead) = (0, none)
+      if check_and_announce(top, model, standing.history_end(model)) is :damaged { return :damaged }
+      standing = :checked
     }
   }
 
@@ -152,7 +175,7 @@ pub fn run(held: Held, top: io.Folder, take saved: State, schedule: Schedule) ->
 
 // A folder that has none of the tree's names gets its first check after all.
 spec fn may_skip_first_check(schedule: Schedule) -> Bool {
-  schedule.skips_first_check and audit.lacks_all_top_names returned false
+  schedule.skips_first_check and first_check.lacks_all_top_names returned false
 }
 
 spec fn is_freshly_checked() -> Bool {
@@ -171,7 +194,7 @@ pub fn check(top: io.Folder, saved: State) -> Outcome {
   // Whatever the drive answers, a check gets as far as its verdict.
   claim if fails { io.write_stdout failed _ }
 
-  if not saved.has_unfinished_batch() { return check_settled(top, saved.model, saved.begun) }
+  if not saved.has_unfinished_batch() { return check_and_announce(top, saved.model, saved.begun) }
   if check_around(top, saved, Batch.plan_in_copy(saved.model, saved.begun)) is :damaged {
     return :damaged
   }
@@ -202,7 +225,7 @@ pub fn report_other_damage(top: io.Folder, saved: State) {
 }
 
 // `begun` is ahead of the model if a batch has just been undone.
-fn check_settled(top: io.Folder, model: Model, begun: Id, is_quiet: Bool = false) -> Outcome {
+fn check_settled(top: io.Folder, model: Model, begun: Id) -> Outcome {
   claim if succeeds { result is :intact | :damaged }
   claim if succeeds and result is :intact {
     any audit.check_tree(_, inventory, rewritten) returned [] {
@@ -210,8 +233,12 @@ fn check_settled(top: io.Folder, model: Model, begun: Id, is_quiet: Bool = false
     }
   }
 
-  outcome = report(model, audit.check_tree(top, model.inventory), begun)
-  if outcome is :intact and not is_quiet { io.write_stdout("intact at {status.summary(model)}\n") }
+  report(model, audit.check_tree(top, model.inventory), begun)
+}
+
+fn check_and_announce(top: io.Folder, model: Model, begun: Id) -> Outcome {
+  outcome = check_settled(top, model, begun)
+  if outcome is :intact { io.write_stdout("intact at {status.summary(model)}\n") }
   outcome
 }
 
@@ -305,14 +332,14 @@ fn announce_undo(saved: State, files_written_again: Size) {
 }
 
 // Says on the disk how far the batch may go before it starts, and counts it as done only once the
-// drive has all of it. A report's histories go at least up to operation `undone`.
+// drive has all of it.
 fn run_batch(
   held: Held,
   top: io.Folder,
   edit model: Model,
   schedule: Schedule,
   last: Id,
-  undone: Id,
+  standing: Standing,
   signals: SignalQueue,
 ) -> Outcome {
   // No operation starts before the batch is recorded, or after the tree has been synced.
@@ -390,7 +417,7 @@ fn run_batch(
   if not found.is_empty() {
     keep_evidence(held, top, Progress { done, begun: model.operations, damage: findings(found) })
 
-    return report(model, found, max(model.operations, undone))
+    return report(model, found, standing.history_end(model))
   }
 
   close_batch(held, top, model.operations)
