@@ -5,7 +5,7 @@ import server/scenarios {
   CommandResult, check_all_or_nothing, check_concurrent, main_host, power_loss, read_file_bytes,
   remove_file, run_command, start_command, wait, write_file,
 }
-import system { FakeDisk }
+import system { FakeDisk, FileTime }
 import ./fixtures { FakeCache, small_profile, with_rewrites }
 
 with PageCache = FakeCache {}
@@ -21,19 +21,28 @@ fn refused(message: Str) -> CommandResult {
   CommandResult { exit_code: 2, stderr: "wear: {message}\n" }
 }
 
-// Everything in a tree, as the disk has it: each path, its kind and links, and its bytes.
-fn snapshot(path: Path = "tree") -> List<(Text, Text, List<u8>)> {
+// One name in a tree, as the disk has it. A symbolic link's `contents` are where it leads.
+data DiskEntry { path: Text, kind: DiskKind, contents: List<u8> }
+
+type DiskKind = file(link_count: Int, modified: FileTime) | symlink | folder
+
+fn snapshot(path: Path = "tree") -> List<DiskEntry> {
   main_host().run_function(() => read_tree(path) catch e { panic("{e}") })
 }
 
-fn read_tree(path: Path) -> List<(Text, Text, List<u8>)> {
-  top = io.Folder.open_to_read(path)
+fn read_tree(folder: Path) -> List<DiskEntry> {
+  top = io.Folder.open_to_read(folder)
   top.walk(_ => true).map(entry => {
-    found = file_details.metadata_in(top, entry.name) else panic("it was just listed")
+    path = entry.name
+    found = file_details.metadata_in(top, path) else panic("it was just listed")
     match found.kind {
-      :file => (entry.name, "{found.links} names, {found.modified}", top.read(entry.name))
-      :link => (entry.name, "link", file_details.link_target_in(top, entry.name))
-      else => (entry.name, "folder", List<u8>())
+      :file => DiskEntry {
+        path,
+        kind: :file(found.links, found.modified),
+        contents: top.read(path),
+      }
+      :link => DiskEntry { path, kind: :symlink, contents: file_details.link_target_in(top, path) }
+      else => DiskEntry { path, kind: :folder, contents: [] }
     }
   })
 }
@@ -362,9 +371,9 @@ test "expected prints every file's bytes, by any of its names" with scenarios {
     if each(false, true) { write_file("small.json", with_rewrites(small_profile())) }
     _ = succeeds_with(init_command)
     _ = succeeds_with("run state tree --ops 200")
-    for (path, kind, contents) in snapshot() {
+    for DiskEntry { path, kind, contents } in snapshot() {
       process = start_command("expected state {path}")
-      if kind == "folder" or kind == "link" {
+      if kind is :folder | :symlink {
         expect process.wait_for_exit(1m) == 2
       } else {
         expect process.wait_for_exit(1m) == 0 and process.stdout_bytes() == contents
@@ -379,7 +388,7 @@ test "check reports damage with the file's history, and exits with 1" with scena
     _ = succeeds_with("run state tree --ops 200")
     expect succeeds_with("check state tree").starts_with("intact at operation 200, ")
 
-    (path, _, contents) = lone_file()
+    DiskEntry { path, contents, .. } = lone_file()
     history = succeeds_with("log state --path {path}").lines().map(line => "    {line}\n").join("")
     write_file("tree/{path}", [~contents[0], ~contents[1]] + contents[2..])
     write_file("tree/stray\nname", "")
@@ -490,8 +499,8 @@ test "init refuses a tree that another state has aged" with scenarios {
 }
 
 // A file that has some bytes, and no other name.
-fn lone_file() -> (Text, Text, List<u8>) {
-  snapshot().first_where(((_, kind, contents)) => kind.starts_with("1 names") and contents.size > 2)
+fn lone_file() -> DiskEntry {
+  snapshot().first_where(entry => entry.kind is :file(1, _) and entry.contents.size > 2)
     else panic("the small profile has one")
 }
 
@@ -519,7 +528,7 @@ test "a command that can't get past the cache says so once, and gives its usual 
       expect result.stdout.contains("intact at operation 200, ")
     }
 
-    (path, _, contents) = lone_file()
+    DiskEntry { path, contents, .. } = lone_file()
     write_file("tree/{path}", [~contents[0]] + contents[1..])
     result = run_command("check state tree")
     expect result.exit_code == 1 and result.stderr == cache_warning
@@ -551,7 +560,7 @@ test "a run leaves a damaged tree, or the wrong one, as it is" with scenarios {
     expect snapshot("home").size == 1
 
     _ = succeeds_with("run state tree --ops 200")
-    write_file("tree/{lone_file().0}", "")
+    write_file("tree/{lone_file().path}", "")
     damaged = snapshot()
     expect run_command("run state tree --ops 300").exit_code == 1
     expect snapshot() == damaged
@@ -794,11 +803,8 @@ test "an undo says that it wrote a tree's lost files again" with scenarios {
 
 // Finds each file by its own name, wherever it has been moved, and not by a hard link's.
 fn own_files() -> Map<Text, Text> {
-  paths = snapshot().filter_map(((path, kind, _)) => {
-    if kind.contains(" names, ") and not path.contains("-link") { path } else { none }
-  })
-
-  Map.of(paths, path => (copy names.last_name(path), path))
+  files = snapshot().filter(entry => entry.kind is :file(_, _) and not entry.path.contains("-link"))
+  Map.of(files, file => (copy names.last_name(file.path), file.path))
 }
 
 type BatchLength = Int where 1 <= it <= 40
@@ -975,7 +981,7 @@ test "damage between checks stops the run before the file is deleted" with scena
     process = start_command("run state tree")
     wait(300ms)
     process.signal(:stop)
-    (path, _, contents) = lone_file()
+    DiskEntry { path, contents, .. } = lone_file()
     write_file("tree/{path}", [~contents[0]] + contents[1..])
     process.signal(:cont)
 
@@ -994,7 +1000,7 @@ test "damage that a run has found is still there to report, if the run's output 
     process = start_command("run state tree")
     wait(300ms)
     process.signal(:stop)
-    (path, _, contents) = lone_file()
+    DiskEntry { path, contents, .. } = lone_file()
     write_file("tree/{path}", [~contents[0]] + contents[1..])
     process.close_output()
     process.signal(:cont)
@@ -1020,7 +1026,7 @@ fn start_damaged_run() -> (scenarios.HostProcess, Text) {
   process = start_command("run state tree")
   wait(600ms)
   process.signal(:stop)
-  (path, _, contents) = lone_file()
+  DiskEntry { path, contents, .. } = lone_file()
   write_file("tree/{path}", [contents[0] ^ 1] + contents[1..])
   (process, "{names.last_name(path)} has 1 wrong byte at offsets 0 to 0")
 }
@@ -1071,7 +1077,7 @@ test "damage in a batch that can't be synced is listed once, and doesn't hide ot
   on_machine(() => {
     init_wide(7)
     _ = succeeds_with("run state tree --ops 100")
-    (path, _, contents) = lone_file()
+    DiskEntry { path, contents, .. } = lone_file()
     process = start_command("run state tree")
     while not is_cut_short() { wait(10ms) }
     process.signal(:stop)
@@ -1335,7 +1341,7 @@ test "putting a tree's saved bytes back marks just the rewrites in between" (
     write_file("small.json", with_rewrites(small_profile(), files: 4))
     _ = succeeds_with("init state tree --profile small.json --seed {seed}")
     _ = succeeds_with("run state tree --ops {age}")
-    saved = Map.of(snapshot(), ((path, _, bytes)) => (copy names.last_name(path), bytes))
+    saved = Map.of(snapshot(), entry => (copy names.last_name(entry.path), entry.contents))
     _ = succeeds_with("run state tree --ops {age + length}")
     var expected = List<Int>()
     for name, path in own_files() {
@@ -1697,7 +1703,7 @@ test "a run that skips its first check reports all of a folder that has none of 
 fn put_own_file(path: Str, contents: [u8]) {
   change_tree(top => {
     top.save(path, contents)
-    file_details.set_metadata(top.open_to_write(path), modified: system.FileTime.from_seconds(1))
+    file_details.set_metadata(top.open_to_write(path), modified: FileTime.from_seconds(1))
   })
 }
 
@@ -1730,7 +1736,7 @@ test "in a folder with none of the tree's names, skipping the first check only l
 
 // The bytes of each file in a state.
 fn state_files(path: Path) -> List<(Text, List<u8>)> {
-  snapshot(path).map(((name, _, bytes)) => (name, bytes))
+  snapshot(path).map(entry => (entry.path, entry.contents))
 }
 
 // Makes the states a and b, with their trees, and the link `current`, which leads to a.
@@ -1823,8 +1829,8 @@ test "log and expected take a path to mean the same file, however it's spelled" 
   on_machine(() => {
     _ = succeeds_with(init_command)
     _ = succeeds_with("run state tree --ops 30")
-    files = snapshot().filter(((_, kind, _)) => kind.contains(" names, "))
-    (path, _, contents) = files[Int(choice) % files.size]
+    files = snapshot().filter(entry => entry.kind is :file(_, _))
+    DiskEntry { path, contents, .. } = files[Int(choice) % files.size]
     folders = prefix.map(pick => ["./", "/", "../", "tree/", "old-2/"][Int(pick) % 5]).join("")
     spelling = folders + each(copy path, copy names.last_name(path))
     expect succeeds_with("log state --path {spelling}") == succeeds_with("log state --path {path}")
