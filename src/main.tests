@@ -241,31 +241,58 @@ test "a run stops on target at the age that's asked for" with scenarios {
   })
 }
 
-// A quarter of these files are empty, and the rest take one block each.
-fn init_blocks(allowance: Str) -> CommandResult {
-  blocks = """
+// Each class's `up_to` and weight.
+type Classes = List<(Text, Int)>
+
+const four_bytes: Classes = [("3", 0), ("4", 1)]
+const one_block: Classes = [("4095", 0), ("4K", 1)]
+const one_busy_file = `"rewrites": { "every": "1s", "files": 1 }`
+
+fn lasting(seconds: Int) -> Classes {
+  if seconds == 1 { [("1s", 1)] } else { [("{seconds - 1}s", 0), ("{seconds}s", 1)] }
+}
+
+// A profile whose files are never copied, grown or moved. `more` has any other fields, in JSON.
+fn still_profile(
+  files: Int,
+  sizes: Classes,
+  lifetimes: Classes,
+  more: [Str] = [],
+  bytes: Str = "1M",
+  entries: Int = 100,
+) -> Text {
+  """
     \{
-      "allowance": \{ "bytes": "{allowance}", "entries": 1000 },
-      "files": 100,
-      "sizes": [
-        \{ "up_to": "0", "weight": 1 },
-        \{ "up_to": "4095", "weight": 0 },
-        \{ "up_to": "4K", "weight": 3 }
-      ],
-      "lifetimes": [\{ "up_to": "1s", "weight": 1 }],
-      "links": \{ "hard": 10 },
+      "allowance": \{ "bytes": "{bytes}", "entries": {entries} },
+      "files": {files},
+      "sizes": [{classes_in_json(sizes)}],
+      "lifetimes": [{classes_in_json(lifetimes)}],
+      {more.map(field => "{field},").join("")}
       "activity": \{ "create": 1, "copy": 0, "grow": 0, "move": 0 }
     }
     """
+}
 
-  write_file("p.json", blocks)
-  run_command("init state tree --profile p.json --seed 1")
+fn classes_in_json(classes: Classes) -> Text {
+  classes.map(((up_to, weight)) => "\{ \"up_to\": \"{up_to}\", \"weight\": {weight} }").join(", ")
+}
+
+// Begins a tree with seed 1, and leaves its profile in p.json.
+fn init_with(profile_text: Str) {
+  write_file("p.json", profile_text)
+  expect run_command("init state tree --profile p.json --seed 1") == CommandResult {}
+}
+
+// A quarter of these files are empty, and the rest take one block each.
+fn blocks_profile(bytes: Str) -> Text {
+  sizes: Classes = [("0", 1), ("4095", 0), ("4K", 3)]
+  still_profile(100, sizes, lasting(1), [`"links": { "hard": 10 }`], bytes, entries: 1000)
 }
 
 test "a fifth of the room holds a fifth of everything, and status shows the whole target"
     with scenarios {
   on_machine(() => {
-    expect init_blocks("60K") == CommandResult {}
+    init_with(blocks_profile("60K"))
     young = "operation 22, age 0y000d00:00:00, 22 of 1000 entries, 60.0 KiB of 60.0 KiB"
     aged = "operation 462, age 0y000d00:00:10, 22 of 1000 entries, 60.0 KiB of 60.0 KiB"
     expect succeeds_with("run state tree --age 0s")
@@ -294,12 +321,13 @@ test "a fifth of the room holds a fifth of everything, and status shows the whol
 test "an allowance that just holds the target is filled, and one that holds no block is refused"
     with scenarios {
   on_machine(() => {
-    expect init_blocks("4095") == refused(
+    write_file("small.json", blocks_profile("4095"))
+    expect run_command(init_command) == refused(
       "bad profile: the allowance must hold the folders and a file of the largest class: "
         + "1 entries and 4096 bytes"
     )
 
-    expect init_blocks("300K") == CommandResult {}
+    init_with(blocks_profile("300K"))
     expect succeeds_with("run state tree --age 2s").lines() == [
       "intact at operation 0, age 0y000d00:00:00, 0 of 1000 entries, 0 B of 300.0 KiB",
       "intact at operation 550, age 0y000d00:00:02, 110 of 1000 entries, 300.0 KiB of 300.0 KiB",
@@ -307,28 +335,10 @@ test "an allowance that just holds the target is filled, and one that holds no b
   })
 }
 
-// Takes the fields that differ among these profiles, whose files are only created and deleted.
-fn init_brief_lives(fields: Str) {
-  brief_lives = """
-    \{
-      "allowance": \{ "bytes": "1M", "entries": 100 },
-      "lifetimes": [\{ "up_to": "1s", "weight": 1 }],
-      "activity": \{ "create": 1, "copy": 0, "grow": 0, "move": 0 },
-      {fields}
-    }
-    """
-
-  write_file("p.json", brief_lives)
-  expect run_command("init state tree --profile p.json --seed 1") == CommandResult {}
-}
-
 test "a tree that's synced after each operation is intact until a file is overwritten"
     with scenarios {
   on_machine(() => {
-    init_brief_lives(
-      `"files": 2, "sizes": [{ "up_to": "3", "weight": 0 }, { "up_to": "4", "weight": 1 }]`
-    )
-
+    init_with(still_profile(2, four_bytes, lasting(1)))
     expect succeeds_with("run state tree --age 2s --sync-every 1 --check-every 4").lines() == [
       "intact at operation 0, age 0y000d00:00:00, 0 of 100 entries, 0 B of 1.0 MiB",
       "intact at operation 4, age 0y000d00:00:01, 0 of 100 entries, 0 B of 1.0 MiB",
@@ -353,11 +363,9 @@ test "a tree that's synced after each operation is intact until a file is overwr
 test "empty files, holes and links are intact when they're synced after each operation"
     with scenarios {
   on_machine(() => {
-    init_brief_lives(
-      `"files": 4, "sizes": [{ "up_to": "0", "weight": 1 }, { "up_to": "8191", "weight": 0 }, `
-        + `{ "up_to": "8K", "weight": 1 }], "holes": { "files": 2, "piece": "4K", "percent": 100 }, `
-        + `"links": { "hard": 1, "symbolic": 1 }`
-    )
+    holes = `"holes": { "files": 2, "piece": "4K", "percent": 100 }`
+    links = `"links": { "hard": 1, "symbolic": 1 }`
+    init_with(still_profile(4, [("0", 1), ("8191", 0), ("8K", 1)], lasting(1), [holes, links]))
 
     aged = "intact at operation 42, age 0y000d00:00:03, 6 of 100 entries, 20.0 KiB of 1.0 MiB\n"
     expect succeeds_with("run state tree --age 3s --sync-every 1")
@@ -419,13 +427,8 @@ test "a name that no operation gave has no history, though it has a number" with
 
 // Each round makes a folder, a file and both kinds of link, and deletes them ten seconds later.
 fn age_linked_file() {
-  init_still_files(
-    ("3", "4"),
-    10,
-    `"files": 1, "folders": 1, "depths": [0, 1], "links": { "hard": 1, "symbolic": 1 }`,
-    entries: 10,
-  )
-
+  more = [`"folders": 1`, `"depths": [0, 1]`, `"links": { "hard": 1, "symbolic": 1 }`]
+  init_with(still_profile(1, four_bytes, lasting(10), more, entries: 10))
   expect succeeds_with("run state tree --age 19s").lines() == [
     "intact at operation 0, age 0y000d00:00:00, 0 of 10 entries, 0 B of 1.0 MiB",
     "intact at operation 12, age 0y000d00:00:10, 4 of 10 entries, 12.0 KiB of 1.0 MiB",
@@ -776,19 +779,15 @@ test "after a fault in an undo of rewrites and a move, a run ends with the same 
 
 test "an undo says that it wrote a tree's lost files again" with scenarios {
   on_machine(() => {
-    write_file(
-      "p.json",
-      """
-        \{
-          "allowance": \{ "bytes": "1M", "entries": 100 },
-          "files": 20,
-          "sizes": [\{ "up_to": "4K", "weight": 1 }],
-          "lifetimes": [\{ "up_to": "1d", "weight": 1 }]
-        }
-        """,
-    )
+    init_with("""
+      \{
+        "allowance": \{ "bytes": "1M", "entries": 100 },
+        "files": 20,
+        "sizes": [\{ "up_to": "4K", "weight": 1 }],
+        "lifetimes": [\{ "up_to": "1d", "weight": 1 }]
+      }
+      """)
 
-    _ = succeeds_with("init state tree --profile p.json --seed 1")
     intact = copy succeeds_with("run state tree --ops 1000").lines()[1]
     count = snapshot().size
     leave_unfinished(1300)
@@ -1136,31 +1135,13 @@ test "no later run erases damage that was reported, whatever else went wrong" wi
   })
 }
 
-// Takes the fields that differ among these profiles, whose files are never copied, grown or moved.
-fn init_still_files(size: (Str, Str), lifetime: Int, fields: Str, entries: Int = 100) {
-  still_files = """
-    \{
-      "allowance": \{ "bytes": "1M", "entries": {entries} },
-      "sizes": [\{ "up_to": "{size.0}", "weight": 0 }, \{ "up_to": "{size.1}", "weight": 1 }],
-      "lifetimes": [
-        \{ "up_to": "{lifetime - 1}s", "weight": 0 },
-        \{ "up_to": "{lifetime}s", "weight": 1 }
-      ],
-      "activity": \{ "create": 1, "copy": 0, "grow": 0, "move": 0 },
-      {fields}
-    }
-    """
-
-  write_file("p.json", still_files)
-  expect run_command("init state tree --profile p.json --seed 1") == CommandResult {}
-}
-
 const empty_tree = "intact at operation 0, age 0y000d00:00:00, 0 of 100 entries, 0 B of 1.0 MiB\n"
 
 test "a rewrite comes after its second's other operations, and is in its file's history"
     with scenarios {
   on_machine(() => {
-    init_still_files(("4095", "4K"), 10, `"files": 1, "rewrites": { "every": "5s", "files": 1 }`)
+    rewrites = `"rewrites": { "every": "5s", "files": 1 }`
+    init_with(still_profile(1, one_block, lasting(10), [rewrites]))
     expect succeeds_with("run state tree --age 15s")
       == empty_tree
         + "intact at operation 6, age 0y000d00:00:15, 1 of 100 entries, 4.0 KiB of 1.0 MiB\n"
@@ -1181,7 +1162,7 @@ test "a rewrite comes after its second's other operations, and is in its file's 
 test "status counts the busy files" with scenarios {
   on_machine(() => {
     rewrites = `"rewrites": { "every": "10s", "files": 2, "piece": "4K" }`
-    init_still_files(("4K", "7K"), 100, `"files": 3, ` + rewrites)
+    init_with(still_profile(3, [("4K", 0), ("7K", 1)], lasting(100), [rewrites]))
     aged = "operation 8, age 0y000d00:00:50, 3 of 100 entries, 24.0 KiB of 1.0 MiB"
     expect succeeds_with("run state tree --age 59s") == "{empty_tree}intact at {aged}\n"
     expect succeeds_with("status state") == """
@@ -1206,13 +1187,8 @@ test "status counts the busy files" with scenarios {
 
 test "a file with holes is never rewritten, and a skipped rewrite takes no number" with scenarios {
   on_machine(() => {
-    init_still_files(
-      ("8191", "8K"),
-      10,
-      `"files": 1, "holes": { "files": 1, "piece": "4K", "percent": 0 }, `
-        + `"rewrites": { "every": "1s", "files": 1 }`,
-    )
-
+    holes = `"holes": { "files": 1, "piece": "4K", "percent": 0 }`
+    init_with(still_profile(1, [("8191", 0), ("8K", 1)], lasting(10), [holes, one_busy_file]))
     expect succeeds_with("log state --ops 3").lines() == [
       "1 0y000d00:00:00 create budget-1.xlsx, 8192 bytes with holes",
       "2 0y000d00:00:10 delete budget-1.xlsx",
@@ -1226,7 +1202,7 @@ const lone_path = "tree/budget-1.xlsx"
 // Makes a file of one piece, which each later operation rewrites. Returns its bytes after each
 // operation up to `last`, from the first on.
 fn rewrite_lone_file(last: Int) -> List<List<u8>> {
-  init_still_files(("4095", "4K"), 100, `"files": 1, "rewrites": { "every": "1s", "files": 1 }`)
+  init_with(still_profile(1, one_block, lasting(100), [one_busy_file]))
   List.filled_by(last, at => {
     _ = succeeds_with("run state tree --ops {at + 1}")
     read_file_bytes(lone_path) else panic("it was made first")
@@ -1368,7 +1344,7 @@ test "putting a tree's saved bytes back marks just the rewrites in between" (
 // Starts a batch that only rewrites one older file, of one piece, and pauses it after a few. The
 // tree is as wide as `init_wide`'s. Returns the file's name too.
 fn start_rewriting() -> (scenarios.HostProcess, Text) {
-  init_still_files(("4095", "4K"), 9000, `"files": 40, "rewrites": { "every": "1s", "files": 1 }`)
+  init_with(still_profile(40, one_block, lasting(9000), [one_busy_file]))
   _ = succeeds_with("run state tree --ops 41")
   [.., name, _, _, _, _, _] = succeeds_with("log state")
       .words()
@@ -1420,7 +1396,7 @@ fn run_skipping(options: Str) -> CommandResult {
   run_command("run state tree {options} --skip-first-check")
 }
 
-fn init_three_files() { init_still_files(("4095", "4K"), 100, `"files": 3`) }
+fn init_three_files() { init_with(still_profile(3, one_block, lasting(100))) }
 
 test "a run that skips its first check still checks at each multiple it reaches, and once at its goal"
     with scenarios {
@@ -1559,7 +1535,7 @@ test "a lost file is reported when an operation comes to it, and the earlier one
 test "after a kill, a run that skips its first check reads the tree once, besides its batch's pieces"
     with scenarios {
   on_machine(() => {
-    init_still_files(("65535", "64K"), 100, `"files": 5, "rewrites": { "every": "1s", "files": 1 }`)
+    init_with(still_profile(5, [("65535", 0), ("64K", 1)], lasting(100), [one_busy_file]))
     _ = succeeds_with("run state tree --ops 6")
     leave_unfinished(7)
 
@@ -1639,8 +1615,7 @@ const flat_profile = `
   `
 
 fn age_flat_tree(operations: Int) {
-  write_file("flat.json", flat_profile)
-  _ = succeeds_with("init state tree --profile flat.json --seed 1")
+  init_with(flat_profile)
   _ = succeeds_with("run state tree --ops {operations}")
 }
 
@@ -1674,8 +1649,7 @@ const empty_files = `
 test "a run that skips its first check reports all of a folder that has none of the tree's names"
     with scenarios {
   on_machine(() => {
-    write_file("p.json", empty_files)
-    _ = succeeds_with("init state tree --profile p.json --seed 1")
+    init_with(empty_files)
     _ = succeeds_with("run state tree --ops 2")
     _ = succeeds_with("init other empty --profile p.json --seed 2")
     missing = """
@@ -1812,9 +1786,8 @@ test "someone's file in place of one that was being grown is reported, and isn't
 
 test "expected takes a path that begins with a dot" with scenarios {
   on_machine(() => {
-    write_file("p.json", empty_files)
     write_file("state/notes.txt", "my notes\n")
-    _ = succeeds_with("init state tree --profile p.json --seed 1")
+    init_with(empty_files)
     _ = succeeds_with("run state tree --ops 3")
     expect run_command("expected state ./notes-2.txt") == CommandResult {}
   })
