@@ -1,56 +1,23 @@
 // These tests run the real main on a simulated machine.
 import crc
 import file_details
+import system { FakeDisk }
 import server/scenarios {
   CommandResult, check_all_or_nothing, check_concurrent, main_host, power_loss, read_file_bytes,
   remove_file, run_command, start_command, wait, write_file,
 }
-import system { FakeDisk, FileTime }
 import ./fixtures { FakeCache, small_profile, with_rewrites }
+import ./end_to_end/machine {
+  DiskEntry, change_machine, change_tree, each_look_at_batch, init_command, is_cut_short,
+  leave_unfinished, lone_file, own_files, put_own_file, record_unfinished, refused, run_skipping,
+  snapshot, state_files, succeeds_with,
+}
 
 with PageCache = FakeCache {}
 
-const init_command = "init state tree --profile small.json --seed 7"
-
-fn on_machine(scene: fn()) {
+pub fn on_machine(scene: fn()) {
   small = small_profile()
   scenarios.run(main, autostart: false, files: [("small.json", small)], scene)
-}
-
-fn refused(message: Str) -> CommandResult {
-  CommandResult { exit_code: 2, stderr: "wear: {message}\n" }
-}
-
-// One name in a tree, as the disk has it. A symbolic link's `contents` are where it leads.
-data DiskEntry { path: Text, kind: DiskKind, contents: List<u8> }
-
-type DiskKind = file(link_count: Int, modified: FileTime) | symlink | folder
-
-fn snapshot(path: Path = "tree") -> List<DiskEntry> {
-  main_host().run_function(() => read_tree(path) catch e { panic("{e}") })
-}
-
-fn read_tree(folder: Path) -> List<DiskEntry> {
-  top = io.Folder.open_to_read(folder)
-  top.walk(_ => true).map(entry => {
-    path = entry.name
-    found = file_details.metadata_in(top, path) else panic("it was just listed")
-    match found.kind {
-      :file => DiskEntry {
-        path,
-        kind: :file(found.links, found.modified),
-        contents: top.read(path),
-      }
-      :link => DiskEntry { path, kind: :symlink, contents: file_details.link_target_in(top, path) }
-      else => DiskEntry { path, kind: :folder, contents: [] }
-    }
-  })
-}
-
-fn succeeds_with(arguments: Str) -> Text {
-  result = run_command(arguments)
-  expect result.exit_code == 0 and result.stderr == ""
-  result.stdout
 }
 
 test "sample prints a profile that init takes" with scenarios {
@@ -242,7 +209,7 @@ test "a run stops on target at the age that's asked for" with scenarios {
 }
 
 // Each class's `up_to` and weight.
-type Classes = List<(Text, Int)>
+pub type Classes = List<(Text, Int)>
 
 const four_bytes: Classes = [("3", 0), ("4", 1)]
 const one_block: Classes = [("4095", 0), ("4K", 1)]
@@ -501,12 +468,6 @@ test "init refuses a tree that another state has aged" with scenarios {
   })
 }
 
-// A file that has some bytes, and no other name.
-fn lone_file() -> DiskEntry {
-  snapshot().first_where(entry => entry.kind is :file(1, _) and entry.contents.size > 2)
-    else panic("the small profile has one")
-}
-
 test "a run checks first, at every interval, and last" with scenarios {
   on_machine(() => {
     _ = succeeds_with(init_command)
@@ -617,13 +578,6 @@ test "a run refuses a state that's in its tree" with scenarios {
   })
 }
 
-// Whether the state says that a batch was cut short.
-fn is_cut_short() -> Bool {
-  main_host().run_function(() => state.peek("state").has_unfinished_batch() catch _ {
-    panic("the state is always readable")
-  })
-}
-
 // A read error is damage. If a second fault then keeps its batch from being closed, the state keeps
 // it for good, and so every later command has to report it, and leave the tree as it is.
 fn has_kept_read_error() -> Bool {
@@ -695,24 +649,6 @@ test "after any fault in a copy, a run ends with the same tree" with scenarios {
   expect_recovery(73, 79, () => {
     simulate(() => { _ = run_command("run state tree --ops 79") })
   })
-}
-
-// Leaves the state as a kill would have, just before the batch up to `last` was recorded as done.
-fn leave_unfinished(last: Int) {
-  model = read_file_bytes("state/model") else panic("there's a model")
-  done = succeeds_with("log state").lines().size
-  _ = succeeds_with("run state tree --ops {last}")
-  write_file("state/model", model)
-  record_unfinished(done, last)
-}
-
-fn record_unfinished(done: Int, last: Int) {
-  main_host().run_function(() => {
-    progress = state.Progress { done, begun: last }
-    state.save_progress(state.hold("state", :to_change), progress) catch e { panic("{e}") }
-  })
-
-  expect is_cut_short()
 }
 
 // This batch deletes an older file, folder and link of each kind, and moves and grows older files.
@@ -800,12 +736,6 @@ test "an undo says that it wrote a tree's lost files again" with scenarios {
   })
 }
 
-// Finds each file by its own name, wherever it has been moved, and not by a hard link's.
-fn own_files() -> Map<Text, Text> {
-  files = snapshot().filter(entry => entry.kind is :file(_, _) and not entry.path.contains("-link"))
-  Map.of(files, file => (copy names.last_name(file.path), file.path))
-}
-
 type BatchLength = Int where 1 <= it <= 40
 
 test "an undo counts just the files that it had to write again" (
@@ -843,11 +773,6 @@ test "an undo counts just the files that it had to write again" (
   })
 }
 
-// The commands that look at an unfinished batch.
-fn each_look_at_batch() -> Str {
-  each("run state tree --ops 74", "run state tree --ops 74 --skip-first-check", "check state tree")
-}
-
 test "a stray in a folder that an unfinished batch made is reported, and nothing is undone"
     with scenarios {
   on_machine(() => {
@@ -863,15 +788,6 @@ test "a stray in a folder that an unfinished batch made is reported, and nothing
 
     expect snapshot() == evidence
   })
-}
-
-// `change` is given the working folder.
-fn change_machine(change: fn(io.Folder) fails io.Error) {
-  main_host().run_function(() => change(io.Folder.open_to_edit(".")) catch e { panic("{e}") })
-}
-
-fn change_tree(change: fn(io.Folder) fails io.Error) {
-  change_machine(here => change(here.subfolder("tree")))
 }
 
 // Operations 58 to 74 make the folder work-68 and a track-69.mp3 of 69 bytes, and grow
@@ -1392,10 +1308,6 @@ test "damage to a piece that an unsynced batch rewrote is listed once" with scen
   })
 }
 
-fn run_skipping(options: Str) -> CommandResult {
-  run_command("run state tree {options} --skip-first-check")
-}
-
 fn init_three_files() { init_with(still_profile(3, one_block, lasting(100))) }
 
 test "a run that skips its first check still checks at each multiple it reaches, and once at its goal"
@@ -1673,14 +1585,6 @@ test "a run that skips its first check reports all of a folder that has none of 
   })
 }
 
-// Its date is fixed, so that snapshots from different moments can be compared.
-fn put_own_file(path: Str, contents: [u8]) {
-  change_tree(top => {
-    top.save(path, contents)
-    file_details.set_metadata(top.open_to_write(path), modified: FileTime.from_seconds(1))
-  })
-}
-
 test "in a folder with none of the tree's names, skipping the first check only leaves out its line" (
   seed: u64,
   age: Stop,
@@ -1706,11 +1610,6 @@ test "in a folder with none of the tree's names, skipping the first check only l
     stdout = lines.map(line => "{line}\n").join("")
     expect skipped == (CommandResult { ..checked.0, stdout }, checked.1, checked.2)
   })
-}
-
-// The bytes of each file in a state.
-fn state_files(path: Path) -> List<(Text, List<u8>)> {
-  snapshot(path).map(entry => (entry.path, entry.contents))
 }
 
 // Makes the states a and b, with their trees, and the link `current`, which leads to a.
