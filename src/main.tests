@@ -12,6 +12,11 @@ import ./end_to_end/machine {
   leave_unfinished, lone_file, own_files, put_own_file, record_unfinished, refused, run_skipping,
   snapshot, state_files, succeeds_with,
 }
+import ./end_to_end/trees {
+  BatchLength, Classes, Stop, Stops, age_flat_tree, age_linked_file, empty_files, fail_tree_sync,
+  four_bytes, init_three_files, init_wide, init_with, lasting, lone_path, one_block, one_busy_file,
+  rewrite_lone_file, rewrite_lone_file_in_batch, start_rewriting, still_profile, three_files,
+}
 
 with PageCache = FakeCache {}
 
@@ -175,9 +180,6 @@ test "a saved tree with a smaller quota carries on as it began" with scenarios {
   })
 }
 
-type Stop = Int where 0 <= it <= 150
-type Stops = List<Stop> where it.size <= 3
-
 test "stopping and restarting gives the same tree as one run" (seed: u64, stops: Stops, skips: u8)
     with scenarios {
   on_machine(() => {
@@ -206,48 +208,6 @@ test "a run stops on target at the age that's asked for" with scenarios {
     expect ages[done - 1] <= "0y000d00:01:00" < ages[done]
     expect snapshot().size == 12 + 6 + 3 + 2
   })
-}
-
-// Each class's `up_to` and weight.
-pub type Classes = List<(Text, Int)>
-
-const four_bytes: Classes = [("3", 0), ("4", 1)]
-const one_block: Classes = [("4095", 0), ("4K", 1)]
-const one_busy_file = `"rewrites": { "every": "1s", "files": 1 }`
-
-fn lasting(seconds: Int) -> Classes {
-  if seconds == 1 { [("1s", 1)] } else { [("{seconds - 1}s", 0), ("{seconds}s", 1)] }
-}
-
-// A profile whose files are never copied, grown or moved. `more` has any other fields, in JSON.
-fn still_profile(
-  files: Int,
-  sizes: Classes,
-  lifetimes: Classes,
-  more: [Str] = [],
-  bytes: Str = "1M",
-  entries: Int = 100,
-) -> Text {
-  """
-    \{
-      "allowance": \{ "bytes": "{bytes}", "entries": {entries} },
-      "files": {files},
-      "sizes": [{classes_in_json(sizes)}],
-      "lifetimes": [{classes_in_json(lifetimes)}],
-      {more.map(field => "{field},").join("")}
-      "activity": \{ "create": 1, "copy": 0, "grow": 0, "move": 0 }
-    }
-    """
-}
-
-fn classes_in_json(classes: Classes) -> Text {
-  classes.map(((up_to, weight)) => "\{ \"up_to\": \"{up_to}\", \"weight\": {weight} }").join(", ")
-}
-
-// Begins a tree with seed 1, and leaves its profile in p.json.
-fn init_with(profile_text: Str) {
-  write_file("p.json", profile_text)
-  expect run_command("init state tree --profile p.json --seed 1") == CommandResult {}
 }
 
 // A quarter of these files are empty, and the rest take one block each.
@@ -390,16 +350,6 @@ test "a name that no operation gave has no history, though it has a number" with
       == "{name} shouldn't exist\n1 difference after operation 20\n"
     expect succeeds_with("log state --path {name}") == ""
   })
-}
-
-// Each round makes a folder, a file and both kinds of link, and deletes them ten seconds later.
-fn age_linked_file() {
-  more = [`"folders": 1`, `"depths": [0, 1]`, `"links": { "hard": 1, "symbolic": 1 }`]
-  init_with(still_profile(1, four_bytes, lasting(10), more, entries: 10))
-  expect succeeds_with("run state tree --age 19s").lines() == [
-    "intact at operation 0, age 0y000d00:00:00, 0 of 10 entries, 0 B of 1.0 MiB",
-    "intact at operation 12, age 0y000d00:00:10, 4 of 10 entries, 12.0 KiB of 1.0 MiB",
-  ]
 }
 
 test "log lists folders and links, and a hard link's history is its file's" with scenarios {
@@ -671,21 +621,6 @@ test "after any other fault in an undo, a run ends with the same tree" with scen
   expect_recovery_of_undo(() => simulate(except: [:crash, :power_loss], run_undo))
 }
 
-// Operations 17 to 20 grow a file from 493 bytes, rewrite the piece that those are in, and rewrite
-// another file. Operations 21 to 23 delete that one, and grow and move the first.
-const three_files = `
-  {
-    "allowance": { "bytes": "1M", "entries": 100 },
-    "files": 3,
-    "folders": 1,
-    "sizes": [{ "up_to": "6K", "weight": 1 }, { "up_to": "10K", "weight": 1 }],
-    "lifetimes": [{ "up_to": "9s", "weight": 1 }],
-    "depths": [1, 1],
-    "activity": { "create": 1, "copy": 0, "grow": 4, "move": 2 },
-    "rewrites": { "every": "1s", "files": 2 }
-  }
-  `
-
 test "after any fault in a batch of rewrites, a run ends with the same tree" with scenarios {
   set_time_limit(120s)
   expect_recovery(16, 23, three_files, () => {
@@ -735,8 +670,6 @@ test "an undo says that it wrote a tree's lost files again" with scenarios {
     ]
   })
 }
-
-type BatchLength = Int where 1 <= it <= 40
 
 test "an undo counts just the files that it had to write again" (
   seed: u64,
@@ -927,14 +860,6 @@ test "damage that a run has found is still there to report, if the run's output 
   })
 }
 
-// This tree has enough files for its sync to be a call of its own, which a test can have fail.
-fn init_wide(seed: u64) {
-  write_file("wide.json", small_profile().replace(`"files": 12`, `"files": 40`))
-  _ = succeeds_with("init state tree --profile wide.json --seed {seed}")
-}
-
-fn fail_tree_sync() { FileControl.sync_filesystem.answer_next(:failed(:other)) }
-
 // Starts a run's first batch, and pauses it once a file that it made has had a bit flipped.
 fn start_damaged_run() -> (scenarios.HostProcess, Text) {
   init_wide(7)
@@ -1113,28 +1038,6 @@ test "a file with holes is never rewritten, and a skipped rewrite takes no numbe
   })
 }
 
-const lone_path = "tree/budget-1.xlsx"
-
-// Makes a file of one piece, which each later operation rewrites. Returns its bytes after each
-// operation up to `last`, from the first on.
-fn rewrite_lone_file(last: Int) -> List<List<u8>> {
-  init_with(still_profile(1, one_block, lasting(100), [one_busy_file]))
-  List.filled_by(last, at => {
-    _ = succeeds_with("run state tree --ops {at + 1}")
-    read_file_bytes(lone_path) else panic("it was made first")
-  })
-}
-
-// Leaves the state as if operations 4 and 5 had been cut short.
-fn rewrite_lone_file_in_batch() -> List<List<u8>> {
-  versions = rewrite_lone_file(6)
-  main_host().run_function(() => io.remove_tree("state") catch e { panic("{e}") })
-  remove_file(lone_path)
-  _ = rewrite_lone_file(3)
-  record_unfinished(3, 5)
-  versions
-}
-
 test "an undo restores the sectors that its batch rewrote, and prints nothing more" with scenarios {
   on_machine(() => {
     versions = rewrite_lone_file_in_batch()
@@ -1257,22 +1160,6 @@ test "putting a tree's saved bytes back marks just the rewrites in between" (
   })
 }
 
-// Starts a batch that only rewrites one older file, of one piece, and pauses it after a few. The
-// tree is as wide as `init_wide`'s. Returns the file's name too.
-fn start_rewriting() -> (scenarios.HostProcess, Text) {
-  init_with(still_profile(40, one_block, lasting(9000), [one_busy_file]))
-  _ = succeeds_with("run state tree --ops 41")
-  [.., name, _, _, _, _, _] = succeeds_with("log state")
-      .words()
-      .map(word => copy word.trim_suffix(","))
-    else panic("the last line is a rewrite")
-  synced = read_file_bytes("tree/{name}") else panic("it was just rewritten")
-  process = start_command("run state tree")
-  while read_file_bytes("tree/{name}") == synced { wait(10ms) }
-  process.signal(:stop)
-  (process, name)
-}
-
 test "a write that the drive acknowledges and drops stops the run, and is marked in every report"
     with scenarios {
   on_machine(() => {
@@ -1307,8 +1194,6 @@ test "damage to a piece that an unsynced batch rewrote is listed once" with scen
       == CommandResult { exit_code: 1, stdout: repeated(process) }
   })
 }
-
-fn init_three_files() { init_with(still_profile(3, one_block, lasting(100))) }
 
 test "a run that skips its first check still checks at each multiple it reaches, and once at its goal"
     with scenarios {
@@ -1517,20 +1402,6 @@ test "after a fault in an undo with no first check, another such run ends with t
   })
 }
 
-const flat_profile = `
-  {
-    "allowance": { "bytes": "20M", "entries": 1000 },
-    "files": 100,
-    "sizes": [{ "up_to": "64K", "weight": 1 }],
-    "lifetimes": [{ "up_to": "30d", "weight": 1 }]
-  }
-  `
-
-fn age_flat_tree(operations: Int) {
-  init_with(flat_profile)
-  _ = succeeds_with("run state tree --ops {operations}")
-}
-
 // Operation 501 creates a file, and 502 deletes one.
 test "a run that skips its first check leaves an empty mount point, and its state, as they were"
     with scenarios {
@@ -1548,15 +1419,6 @@ test "a run that skips its first check leaves an empty mount point, and its stat
     _ = succeeds_with("run state tree --ops 503")
   })
 }
-
-const empty_files = `
-  {
-    "allowance": { "bytes": "1M", "entries": 10 },
-    "files": 3,
-    "sizes": [{ "up_to": "0", "weight": 1 }],
-    "lifetimes": [{ "up_to": "1y", "weight": 0 }, { "up_to": "2y", "weight": 1 }]
-  }
-  `
 
 test "a run that skips its first check reports all of a folder that has none of the tree's names"
     with scenarios {
