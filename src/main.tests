@@ -6,15 +6,15 @@ import server/scenarios {
 }
 import ./fixtures { FakeCache, small_profile, with_rewrites }
 import ./end_to_end/machine {
-  DiskEntry, change_machine, change_tree, each_look_at_batch, init_command, is_cut_short,
-  leave_unfinished, lone_file, own_files, put_own_file, record_unfinished, run_skipping, snapshot,
-  state_files, succeeds_with,
+  change_machine, change_tree, each_look_at_batch, init_command, is_cut_short, leave_unfinished,
+  own_files, put_own_file, record_unfinished, run_skipping, snapshot, state_files, succeeds_with,
 }
 import ./end_to_end/trees {
-  BatchLength, Stop, age_flat_tree, empty_files, fail_tree_sync, init_three_files, init_wide,
-  init_with, lasting, lone_path, one_busy_file, rewrite_lone_file, rewrite_lone_file_in_batch,
-  start_rewriting, still_profile, three_files,
+  BatchLength, Stop, age_flat_tree, empty_files, fail_tree_sync, init_three_files, init_with,
+  lasting, lone_path, one_busy_file, rewrite_lone_file, rewrite_lone_file_in_batch, start_rewriting,
+  still_profile, three_files,
 }
+import ./end_to_end/unsynced_damage { repeated }
 
 with PageCache = FakeCache {}
 
@@ -149,113 +149,6 @@ test "after a fault in an undo of rewrites and a move, a run ends with the same 
   expect_undo_of_rewrites(23)
 }
 
-// Starts a run's first batch, and pauses it once a file that it made has had a bit flipped.
-fn start_damaged_run() -> (scenarios.HostProcess, Text) {
-  init_wide(7)
-  process = start_command("run state tree")
-  wait(600ms)
-  process.signal(:stop)
-  DiskEntry { path, contents, .. } = lone_file()
-  write_file("tree/{path}", [contents[0] ^ 1] + contents[1..])
-  (process, "{names.last_name(path)} has 1 wrong byte at offsets 0 to 0")
-}
-
-// What later commands print, after this run found damage and couldn't sync.
-fn repeated(process: scenarios.HostProcess) -> Text {
-  (_, some(printed)) = process.stdout().cut('\n') else panic("a run begins with a check")
-  printed + "this was found in a batch that couldn't be synced, so the tree is kept as it is\n"
-}
-
-test "damage in a batch that can't be synced is reported by every later run and check"
-    with scenarios {
-  on_machine(() => {
-    (process, complaint) = start_damaged_run()
-    fail_tree_sync()
-    process.signal(:cont)
-    expect process.wait_for_exit(1h) == 1 and process.stdout().contains(complaint)
-    expect process.stderr() == "wear: {io.error("tree", :other)}\n"
-
-    evidence = snapshot()
-    for command in ["check state tree", "run state tree --ops 0", "run state tree"] {
-      expect run_command(command) == CommandResult { exit_code: 1, stdout: repeated(process) }
-      expect snapshot() == evidence
-    }
-
-    expect succeeds_with("status state").starts_with("seed 7, operation 0, ")
-    expect succeeds_with("log state --ops 5").lines().size == 5
-  })
-}
-
-test "damage in a batch that can't be synced is reported once the tree is gone" with scenarios {
-  on_machine(() => {
-    (process, _) = start_damaged_run()
-    fail_tree_sync()
-    process.signal(:cont)
-    expect process.wait_for_exit(1h) == 1
-    main_host().run_function(() => io.remove_tree("tree") catch e { panic("{e}") })
-    expect run_command(each("check state tree", "run state tree")) == CommandResult {
-      exit_code: 1,
-      stdout: repeated(process),
-      stderr: "wear: {io.error("tree", :missing)}\n",
-    }
-  })
-}
-
-test "damage in a batch that can't be synced is listed once, and doesn't hide other damage"
-    with scenarios {
-  on_machine(() => {
-    init_wide(7)
-    _ = succeeds_with("run state tree --ops 100")
-    DiskEntry { path, contents, .. } = lone_file()
-    process = start_command("run state tree")
-    while not is_cut_short() { wait(10ms) }
-    process.signal(:stop)
-    write_file("tree/{path}", [~contents[0]] + contents[1..])
-    fail_tree_sync()
-    process.signal(:cont)
-    expect process.wait_for_exit(1h) == 1
-
-    write_file("tree/stray", "")
-    expect run_command(each("check state tree", "run state tree")) == CommandResult {
-      exit_code: 1,
-      stdout: repeated(process) + "stray shouldn't exist\n1 difference after operation 100\n",
-    }
-  })
-}
-
-test "damage is reported if neither the tree nor the state can be written" with scenarios {
-  on_machine(() => {
-    (process, complaint) = start_damaged_run()
-    fail_tree_sync()
-    main_host().edit_disk((edit disk) => disk.denied = ["state", "state/progress"])
-    process.signal(:cont)
-    expect process.wait_for_exit(1h) == 1 and process.stdout().contains(complaint)
-    expect process.stderr().lines() is [unrecorded, unsynced]
-      and unrecorded.starts_with("wear: the damage couldn't be recorded: ")
-      and unsynced == "wear: {io.error("tree", :other)}"
-  })
-}
-
-test "no later run erases damage that was reported, whatever else went wrong" with scenarios {
-  set_time_limit(120s)
-  on_machine(() => {
-    (process, complaint) = start_damaged_run()
-    if each(false, true) { fail_tree_sync() }
-    simulate(() => {
-      process.signal(:cont)
-      _ = process.wait_for_exit(1h)
-    })
-
-    // Whatever has been reported by now has to outlast a power cut.
-    reports = process.stdout() + run_command("check state tree").stdout
-    if not reports.contains(complaint) or process.stderr().contains("state/progress") { return }
-    power_loss()
-    evidence = snapshot()
-    result = run_command("run state tree --ops 0")
-    expect result.exit_code == 1 and snapshot() == evidence
-  })
-}
-
 // The numbers of the operations that a report marks as lost.
 fn lost_in(report: Str) -> List<Int> {
   report.lines().filter_map(line => (try line.strip_suffix(" (lost)")).trim().cut(' ').0.to_int())
@@ -354,20 +247,6 @@ test "a write that the drive acknowledges and drops stops the run, and is marked
     for command in ["run state tree", "check state tree"] {
       expect run_command(command) == CommandResult { exit_code: 1, stdout }
     }
-  })
-}
-
-test "damage to a piece that an unsynced batch rewrote is listed once" with scenarios {
-  on_machine(() => {
-    (process, name) = start_rewriting()
-    fail_tree_sync()
-    spoiled = read_file_bytes("tree/{name}") else panic("it's there")
-    write_file("tree/{name}", [spoiled[0] ^ 1] + spoiled[1..])
-    process.signal(:cont)
-    expect process.wait_for_exit(1h) == 1
-    expect process.stdout().contains("{name} has 1 wrong byte at offsets 0 to 0")
-    expect run_command("check state tree")
-      == CommandResult { exit_code: 1, stdout: repeated(process) }
   })
 }
 
