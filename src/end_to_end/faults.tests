@@ -76,6 +76,14 @@ test "after a disk error or any other fault, a run ends with the same tree" with
   expect_recovery(40, 64, () => simulate(except: [:crash, :power_loss], run_two_batches))
 }
 
+// The simulations leave the cache alone, since it's outside the simulated disk.
+test "after a fault in getting past the cache, a run ends with the same tree" with scenarios {
+  expect_recovery(40, 64, () => {
+    PageCache.evict.answer_next(each(:unconfirmed, :write_failed, :read_failed))
+    run_two_batches()
+  })
+}
+
 // The batches above copy nothing. This one does, and grows an older file that it then deletes.
 test "after any fault in a copy, a run ends with the same tree" with scenarios {
   set_time_limit(120s)
