@@ -1,11 +1,11 @@
 # Notes
 
 ## Rules that must always hold
-1. The same seed and profile give the same operations and bytes, however a run is stopped and restarted. A later build must give them too, for any saved tree, and for a new one whose profile has room to spare.
+1. The same seed and profile give the same operations and bytes, however its runs are stopped and restarted, with or without a first check. A later build must give them too, for any saved tree, and for a new one whose profile has room to spare.
 2. The tree never exceeds its byte or entry allowance, not even for a moment, or during an undo.
 3. Every file's contents can be recomputed exactly from the model, with no second copy.
 4. Damage never goes unreported: a check names every difference with the operations that touched that file, no file is deleted or copied before its bytes are checked, and no piece is rewritten before its bytes are. So a synced rewrite that the drive loses is always reported. So is a file's failed read, or a wrong byte that no unfinished batch explains, even if it comes only once.
-5. A healthy drive is never blamed, even after a kill or a power cut.
+5. A healthy drive is never blamed, even after a kill or a power cut, or if its tree was begun by an earlier build.
 6. The tree reaches the target mix and stays there. One that's short of room keeps the target's proportions, however old it gets.
 7. Nothing that the program didn't make is changed or removed.
 8. Synced bytes that wear calls right came from the drive, unless it has warned otherwise.
